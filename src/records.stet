@@ -19,6 +19,7 @@ pub data Amenity {
   location: Location = :on_site,
   months: Months? = none,
   rooms: RoomNames? = none,
+  topic: Text = "",
 } where available or months is none, "give the months when it's open, in a record that's available"
 
 // A fee says nothing about the months that it leaves out. With no location, it's for both.
@@ -30,6 +31,7 @@ pub data Fee {
   location: Location? = none,
   months: Months? = none,
   rooms: RoomNames? = none,
+  topic: Text = "",
 }
 
 // If `beds` is there, it lists all of the room's beds.
@@ -44,6 +46,9 @@ pub data Hotel {
   rooms: List<Room> = [],
 }
 
+// A topic is the phrase list's name for what a record is about. It's filled in after reading.
+pub Amenity is Json { skip topic }
+pub Fee is Json { skip topic }
 pub Hotel is Json
 
 pub data Invalid { message: Text }
