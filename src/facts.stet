@@ -1,17 +1,22 @@
 // What the records say about one room in one month. Where the room has records of its own for a
-// topic, they replace the hotel-wide ones. A room of none stands for any room.
+// topic, they replace the hotel-wide ones. A room is given by its position, and none stands for
+// any room.
 
 import ./months { Month }
-import ./records { Amenity, Hotel, Location, Room, RoomNames }
+import ./promises { Price }
+import ./records { Amenity, Fee, Hotel, Location, RoomNames }
 import ./verdicts { Outcome, Source }
 
-fn names(rooms: RoomNames?, room: Room?) -> Bool {
-  rooms is some(listed) and room is some(asked) and listed.has(asked.name)
+fn names(hotel: Hotel, rooms: RoomNames?, room: Size?) -> Bool {
+  rooms is some(listed) and room is some(at) and listed.has(hotel.rooms[at].name)
 }
 
 // Returns the positions of the topic's amenity records that speak for this room.
-fn amenities_for(hotel: Hotel, topic: Str, room: Room?) -> List<Size> {
-  own = positions(hotel.amenities, amenity => amenity.topic == topic and names(amenity.rooms, room))
+fn amenities_for(hotel: Hotel, topic: Str, room: Size?) -> List<Size> {
+  own = positions(
+    hotel.amenities,
+    amenity => amenity.topic == topic and names(hotel, amenity.rooms, room),
+  )
   if not own.is_empty() { return own }
   positions(hotel.amenities, amenity => amenity.topic == topic and amenity.rooms is none)
 }
@@ -27,7 +32,7 @@ fn positions<T>(items: [T], is_wanted: fn(T) -> Bool) -> List<Size> {
 
 // What's on site is near enough to count as nearby. Not having it on site says nothing about the
 // neighborhood, but a record that puts it nearby, with none on site, says that it isn't here.
-pub fn offered(hotel: Hotel, topic: Str, location: Location, room: Room?, month: Month) -> Outcome {
+pub fn offered(hotel: Hotel, topic: Str, location: Location, room: Size?, month: Month) -> Outcome {
   all = amenities_for(hotel, topic, room)
   there = all.filter(at => hotel.amenities[at].location == location)
   open = all.filter(at => {
@@ -58,3 +63,92 @@ fn denies(one: Amenity, other: Amenity) -> Bool {
 }
 
 fn as_amenities(found: [Size]) -> List<Source> { found.map(at => :amenity(at)) }
+
+// Returns the positions of the fees that a guest in this room would be billed, even those of 0.
+fn billed(hotel: Hotel, room: Size?, month: Month, is_wanted: fn(Fee) -> Bool) -> List<Size> {
+  positions(hotel.fees, fee => {
+    is_wanted(fee)
+      and fee.applies_in(month)
+      and (names(hotel, fee.rooms, room)
+        or (fee.rooms is none and not is_replaced(hotel, fee, room, month)))
+  })
+}
+
+fn is_replaced(hotel: Hotel, general: Fee, room: Size?, month: Month) -> Bool {
+  hotel.fees.any(own => {
+    own.topic == general.topic
+      and names(hotel, own.rooms, room)
+      and own.applies_in(month)
+      and (own.location is none or own.location == general.location)
+  })
+}
+
+fn is_for(fee: Fee, topic: Str, location: Location) -> Bool {
+  fee.topic == topic and (fee.location is none or fee.location == location)
+}
+
+pub fn free(hotel: Hotel, topic: Str, location: Location, room: Size?, month: Month) -> Outcome {
+  all_zero(hotel, billed(hotel, room, month, fee => is_for(fee, topic, location)))
+}
+
+pub fn no_mandatory_fees(hotel: Hotel, room: Size?, month: Month) -> Outcome {
+  all_zero(hotel, billed(hotel, room, month, fee => fee.mandatory))
+}
+
+fn all_zero(hotel: Hotel, fees: [Size]) -> Outcome {
+  charged = fees.filter(at => hotel.fees[at].amount > 0)
+  if charged.is_empty() {
+    verdicts.decided(true, as_fees(fees))
+  } else {
+    verdicts.decided(false, as_fees(charged))
+  }
+}
+
+// A price holds if a fee has that amount and none for the same period is higher. "From" a price
+// holds if any fee is that low. A price in another currency can't be compared.
+pub fn costs(
+  hotel: Hotel,
+  topic: Str,
+  price: Price,
+  location: Location,
+  room: Size?,
+  month: Month,
+) -> Outcome {
+  if hotel.currency_code is some(code) and code != price.currency { return verdicts.unconfirmed() }
+
+  all = billed(hotel, room, month, fee => is_for(fee, topic, location))
+  comparable = all.filter(at => {
+    price.period is none or hotel.fees[at].period is none or hotel.fees[at].period == price.period
+  })
+
+  higher = comparable.filter(at => hotel.fees[at].amount > price.amount)
+  if not price.is_lowest and not higher.is_empty() {
+    return verdicts.decided(false, as_fees(higher))
+  }
+
+  matching = comparable.filter(at => {
+    amount = hotel.fees[at].amount
+    if price.is_lowest { amount <= price.amount } else { amount == price.amount }
+  })
+
+  if matching.is_empty() {
+    verdicts.decided(false, as_fees(all))
+  } else {
+    verdicts.decided(true, as_fees(matching))
+  }
+}
+
+fn as_fees(found: [Size]) -> List<Source> { found.map(at => :fee(at)) }
+
+pub fn beds(hotel: Hotel, room: Size?, topic: Text?, at_least: Int) -> Outcome {
+  at = room else return verdicts.unconfirmed()
+  listed = hotel.rooms[at].beds else return verdicts.unconfirmed()
+  count = listed.sum(beds => if topic is none or topic == beds.topic { Int(beds.count) } else { 0 })
+  verdicts.decided(count >= at_least, [:room(at)])
+}
+
+pub fn sleeps(hotel: Hotel, room: Size?, at_least: Int) -> Outcome {
+  at = room else return verdicts.unconfirmed()
+  limit = hotel.rooms[at].sleeps else return verdicts.unconfirmed()
+  verdicts.decided(limit >= at_least, [:room(at)])
+}

@@ -1,5 +1,6 @@
 import ./months
-import ./promises { Assertion, Rooms, Season }
+import ./promises { Assertion, Price, Rooms, Season }
+import ./records { Beds, Money, Room }
 import ./verdicts { Quantifier, Verdict }
 
 // A hotel with rooms A and B, whose records' names are their topics.
@@ -8,6 +9,12 @@ fn inn(fields: Str) -> Hotel {
     "\{\"name\": \"Inn\", \"rooms\": [\{\"name\": \"A\"}, \{\"name\": \"B\"}], {fields}}"
   )
   for edit amenity in hotel.amenities { amenity.topic = amenity.name }
+  for edit fee in hotel.fees {
+    fee.topic = fee.name
+    fee.period = fee.per
+  }
+
+  hotel.currency_code = hotel.currency
   hotel
 }
 
@@ -77,4 +84,94 @@ test "on site and nearby" {
 test "records that disagree settle nothing" {
   expect verdict(`"amenities": [{"name": "pool"}, {"name": "pool", "available": false}]`, pool())
     == :unconfirmed
+}
+
+fn free_wifi() -> Promise { of_rooms(:every_one, :free("wifi")) }
+
+test "free needs a fee of nothing, for every room and month" {
+  expect verdict(`"fees": [{"name": "wifi", "amount": 0}]`, free_wifi()) == :confirmed
+  expect verdict(`"amenities": [{"name": "wifi"}]`, free_wifi()) == :unconfirmed
+  expect verdict(`"fees": [{"name": "wifi", "amount": 0, "months": "jun"}]`, free_wifi())
+    == :unconfirmed
+  expect verdict(
+    `"fees": [{"name": "wifi", "amount": 0.01, "months": "jun", "rooms": ["B"]}]`,
+    free_wifi(),
+  ) == :contradicted
+  expect verdict(
+    `"fees": [{"name": "wifi", "amount": 0}, {"name": "wifi", "amount": 5}]`,
+    free_wifi(),
+  ) == :contradicted
+}
+
+test "a room's own fee replaces the hotel's, in its months" {
+  fees = `"fees": [{"name": "wifi", "amount": 5}, {"name": "wifi", "amount": 0, "rooms": ["B"], "months": "jun"}]`
+  in_some = of_rooms(:at_least_one, :free("wifi"))
+  expect verdict(fees, Promise { ..in_some, season: during(6, 6) }) == :confirmed
+  expect verdict(fees, in_some) == :contradicted
+}
+
+test "a fee for one location says nothing of the other" {
+  fees = `"fees": [{"name": "wifi", "amount": 5, "location": "on_site"}]`
+  expect verdict(fees, free_wifi()) == :contradicted
+  expect verdict(fees, Promise { ..free_wifi(), location: :nearby }) == :unconfirmed
+}
+
+test "what isn't there is neither free nor for sale" {
+  missing = `"amenities": [{"name": "wifi", "available": false}]`
+  expect verdict(missing, of_rooms(:every_one, each(:free("wifi"), :charged("wifi"))))
+    == :contradicted
+  expect verdict(missing, Promise { ..free_wifi(), is_negated: true }) == :confirmed
+}
+
+fn price_verdict(price: Price) -> Verdict {
+  fees = `
+    "currency": "USD",
+    "fees": [
+      {"name": "car", "amount": 20, "per": "night"},
+      {"name": "car", "amount": 10, "per": "night"},
+      {"name": "car", "amount": 3, "per": "hour"}
+    ]
+    `
+  verdict(fees, of_rooms(:every_one, :costs("car", price)))
+}
+
+fn dollars(amount: Money, period: Text?, is_lowest: Bool = false) -> Price {
+  Price { amount, currency: "USD", period, is_lowest }
+}
+
+test "prices" {
+  expect price_verdict(each(dollars(20, "night"), dollars(20, none), dollars(3, "hour")))
+    == :confirmed
+  expect price_verdict(each(dollars(10, "night"), dollars(21, "night"), dollars(20, "stay")))
+    == :contradicted
+  expect price_verdict(dollars(10, "night", is_lowest: true)) == :confirmed
+  expect price_verdict(dollars(9.99, "night", is_lowest: true)) == :contradicted
+  expect price_verdict(Price { amount: 1, currency: "EUR" }) == :unconfirmed
+}
+
+test "no hidden fees is about the mandatory ones" {
+  promise = of_rooms(:every_one, :no_mandatory_fees)
+  expect verdict(`"fees": [{"name": "resort", "amount": 30, "mandatory": true}]`, promise)
+    == :contradicted
+  expect verdict(`"fees": [{"name": "resort", "amount": 0, "mandatory": true}]`, promise)
+    == :confirmed
+  expect verdict(`"fees": [{"name": "wifi", "amount": 5}]`, promise) == :unconfirmed
+}
+
+fn room_verdict(room: Room, assertion: Assertion) -> Verdict {
+  promise = Promise { assertion, rooms: Rooms { quantifier: :every_one, places: [:room(0)] } }
+  judge(Hotel { name: "Inn", rooms: [room] }, promise).outcome.verdict
+}
+
+test "beds and occupancy" {
+  beds: List<Beds> = [
+    Beds { kind: "Queen", count: 2, topic: "queen" },
+    Beds { kind: "Sofa", topic: "sofa" },
+  ]
+  room = Room { name: "A", sleeps: 4, beds }
+  expect room_verdict(room, each(:beds("queen", 2), :beds(none, 3), :sleeps(4), :sleeps(2)))
+    == :confirmed
+  expect room_verdict(room, each(:beds("queen", 3), :beds("king", 1), :beds(none, 4), :sleeps(5)))
+    == :contradicted
+  expect room_verdict(Room { name: "A" }, each(:beds("king", 1), :sleeps(5))) == :unconfirmed
 }

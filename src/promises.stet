@@ -2,7 +2,7 @@
 // `claim` is a word of the language.
 
 import ./months { Months }
-import ./records { Location }
+import ./records { Location, Money }
 import ./verdicts { Quantifier }
 
 pub data Promise {
@@ -15,8 +15,23 @@ pub data Promise {
   has_condition: Bool = false,
 }
 
-// A topic is the phrase list's name for an amenity or a fee.
-pub type Assertion = offered(topic: Text)
+// A topic is the phrase list's name for an amenity, a fee or a kind of bed.
+pub type Assertion =
+  | offered(topic: Text)
+  | free(topic: Text)
+  | charged(topic: Text)
+  | costs(topic: Text, price: Price)
+  | no_mandatory_fees
+  | beds(topic: Text?, at_least: Int)  // with no topic, beds of any kind
+  | sleeps(at_least: Int)
+
+// `is_lowest` is for "from $20".
+pub data Price { amount: Money, currency: Text, period: Text? = none, is_lowest: Bool = false }
+
+pub table is_about_money(assertion: Assertion) -> Bool {
+  :free(_) or :charged(_) or :costs(_, _) or :no_mandatory_fees => true
+  :offered(_) or :beds(_, _) or :sleeps(_)                      => false
+}
 
 pub data Rooms { quantifier: Quantifier, places: List<Place> }
 

@@ -32,11 +32,12 @@ pub data Fee {
   months: Months? = none,
   rooms: RoomNames? = none,
   topic: Text = "",
+  period: Text? = none,
 }
 
 // If `beds` is there, it lists all of the room's beds.
 pub data Room { name: Name, sleeps: u32? = none, beds: List<Beds>? = none }
-pub data Beds { kind: Name, count: u32 = 1 }
+pub data Beds { kind: Name, count: u32 = 1, topic: Text = "" }
 
 pub data Hotel {
   name: Name,
@@ -44,12 +45,20 @@ pub data Hotel {
   amenities: List<Amenity> = [],
   fees: List<Fee> = [],
   rooms: List<Room> = [],
+  currency_code: Text? = none,
 }
 
-// A topic is the phrase list's name for what a record is about. It's filled in after reading.
+// The skipped fields hold the phrase list's names for the records' own words, and are filled in
+// after reading.
 pub Amenity is Json { skip topic }
-pub Fee is Json { skip topic }
-pub Hotel is Json
+
+pub Fee is Json {
+  skip topic
+  skip period
+}
+
+pub Beds is Json { skip topic }
+pub Hotel is Json { skip currency_code }
 
 pub data Invalid { message: Text }
 
