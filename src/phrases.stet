@@ -1,0 +1,150 @@
+// The phrase list, which says what the words of a description mean. Its format is explained at the
+// top of phrases.txt.
+
+import ./months { Month, Months }
+import ./words { Token }
+
+pub const built_in: Str = embed "phrases.txt"
+
+pub type Meaning =
+  | amenity(topic: Text, is_service: Bool)
+  | without(topic: Text)
+  | fee(topic: Text)
+  | bed(topic: Text)
+  | room_kind(Text)
+  | season(name: Text, months: Months)
+  | month(Month)
+  | number(u32)
+  | currency(Text)
+  | period(Text)
+  | role(Role)
+
+// The meanings that need no name or value. `head` is how the list writes each.
+pub table Role      | head: Str {
+  no_mandatory_fees | "no mandatory fees"
+  any_bed           | "any bed"
+  sleeps            | "sleeps"
+  guests            | "guests"
+  children          | "children"
+  negation          | "not"
+  nearby            | "nearby"
+  on_site           | "on site"
+  free              | "free"
+  charged           | "charged"
+  from              | "from"
+  up_to             | "up to"
+  seasonal          | "seasonal"
+  only              | "only"
+  between           | "between"
+  through           | "through"
+  room              | "room"
+  all_of            | "all"
+  some_of           | "some"
+  except            | "except"
+  pronoun           | "pronoun"
+  condition         | "condition"
+  and_word          | "and"
+  or_word           | "or"
+  with_word         | "with"
+  but_word          | "but"
+  singular_be       | "is"
+  plural_be         | "are"
+  verb              | "verb"
+  preposition       | "preposition"
+  article           | "article"
+  filler            | "filler"
+  ignore            | "ignore"
+}
+
+type Phrase { keys: List<Text>, needs_capital: Bool, meaning: Meaning, line: Int }
+
+pub type PhraseList { by_first_key: Map<Text, List<Phrase>> }
+pub data Match { meaning: Meaning, size: Size }
+pub data BadLine { line: Int, message: Text }
+
+pub fn parse(text: Str) -> PhraseList {
+  var list = PhraseList { by_first_key: Map() }
+  for index, raw in text.lines() {
+    line = index + 1
+    if raw.is_blank() or raw.trim().starts_with("#") { continue }
+    (head, some(phrases)) = raw.cut(':')
+      else fail BadLine { line, message: "expected a meaning, a colon and phrases" }
+    meaning = parse_head(head.lower_ascii().words().list().join(" "))
+      else fail BadLine { line, message: "\"{head.trim()}\" isn't a meaning" }
+
+    for written in phrases.split(',') {
+      quoted = written.trim().strip_prefix("\"")?.strip_suffix("\"")
+      keys = words.tokens(quoted else written).map(token => token.key)
+      if not keys.is_empty() {
+        list.add(Phrase { keys, needs_capital: quoted is not none, meaning, line })
+      }
+    }
+  }
+
+  list
+}
+
+fn parse_head(head: Str) -> Meaning? {
+  if Role.all.first_where(role => role.head == head) is some(role) { return :role(role) }
+  if head.strip_prefix("room kind ") is some(kind) { return :room_kind(kind) }
+
+  (kind, some(name)) = head.cut(' ') else return none
+  match kind {
+    "amenity" => :amenity(name, false)
+    "service" => :amenity(name, true)
+    "without" => :without(name)
+    "fee" => :fee(name)
+    "bed" => :bed(name)
+    "month" => :month(try months.parse_month(name))
+    "number" => :number(try u32.of(try name.to_int()))
+    "currency" => :currency(name.upper_ascii())
+    "per" => :period(name)
+    "season" => {
+      (season, span) = name.cut('=')
+      :season(season.trim(), try Months.read(try span))
+    }
+    else => none
+  }
+}
+
+// One phrase may be listed both with and without quotes, as "May" and may are.
+fn PhraseList.add(edit self, take phrase: Phrase) {
+  edit similar = @by_first_key.get_or_insert(phrase.keys[0], [])
+  for other in similar {
+    if other.keys == phrase.keys
+        and other.needs_capital == phrase.needs_capital
+        and other.meaning != phrase.meaning {
+      message = "\"{phrase.keys.join(" ")}\" has another meaning on line {other.line}"
+      fail BadLine { line: phrase.line, message }
+    }
+  }
+
+  similar.push(phrase)
+}
+
+// Finds the longest phrase that these tokens start with.
+pub fn PhraseList.longest(self, tokens: [Token]) -> Match? {
+  first = try tokens.first()
+  var best: Match? = none
+  for phrase in try @by_first_key.get(first.key) {
+    size = phrase.keys.size
+    if size > tokens.size or (phrase.needs_capital and not first.is_capitalized) { continue }
+    if every at in 0..size { tokens[at].key == phrase.keys[at] } {
+      if best is some(other)
+          and (other.size > size or (other.size == size and not phrase.needs_capital)) {
+        continue
+      }
+
+      best = Match { meaning: phrase.meaning, size }
+    }
+  }
+
+  best
+}
+
+// The meaning of a whole name, such as a record's.
+pub fn PhraseList.meaning_of(self, name: Str) -> Meaning? {
+  tokens = words.tokens(name)
+  found = try @longest(tokens)
+  if found.size == tokens.size { found.meaning } else { none }
+}
