@@ -11,7 +11,7 @@ pub data Promise {
   location: Location = :on_site,
   rooms: Rooms,
   season: Season = whole_year(),
-  // It's limited by something that no record shows, as in "on weekends".
+  // It's limited by something that no record shows, as in "on weekends", or its wording is unclear.
   has_condition: Bool = false,
 }
 

@@ -1,0 +1,83 @@
+// Marks each run of a sentence's tokens with what it means.
+
+import ./phrases { Meaning, PhraseList, Role }
+import ./words { Token }
+
+// It covers the tokens from `first` up to `end`, which is left out.
+pub data Mark { sense: Sense, first: Size, end: Size }
+
+pub type Sense = phrase(Meaning) | comma | semicolon | unknown
+
+// The part that a mark plays in its sentence.
+pub table Class | is_qualifier: Bool {
+  subject       | false
+  negation      | true
+  location      | true
+  condition     | true
+  joiner        | false
+  verb          | false
+  preposition   | false
+  article       | false
+  filler        | false
+  unknown       | false
+}
+
+pub fn Mark.class(self) -> Class {
+  match @sense {
+    :phrase(:amenity(_, _) | :without(_)) => :subject
+    :phrase(:role(role)) => class_of(role)
+    :phrase(:fee(_) | :bed(_) | :room_kind(_)) | :unknown => :unknown
+    :phrase(:season(_, _) | :month(_) | :number(_) | :currency(_) | :period(_)) => :filler
+    :comma | :semicolon => :joiner
+  }
+}
+
+table class_of(role: Role) -> Class {
+  :negation                                        => :negation
+  :nearby or :on_site                              => :location
+  :condition or :children or :except               => :condition
+  :and_word or :or_word or :with_word or :but_word => :joiner
+  :singular_be or :plural_be or :verb              => :verb
+  :preposition or :from or :between or :through    => :preposition
+  :article or :all_of or :some_of                  => :article
+  :filler or :guests or :only or :pronoun or :up_to or :seasonal => :filler
+  :free or :charged or :no_mandatory_fees          => :filler
+  :ignore or :room or :any_bed or :sleeps          => :unknown
+}
+
+pub fn Mark.plays(self, role: Role) -> Bool { @sense == :phrase(:role(role)) }
+
+pub fn find(tokens: [Token], list: PhraseList) -> List<Mark> {
+  var marks = List<Mark>(), at = 0
+  while at < tokens.size {
+    mark = if list.longest(tokens[at..]) is some(found)
+        and stands_alone(tokens, at, at + found.size) {
+      Mark { sense: :phrase(found.meaning), first: at, end: at + found.size }
+    } else {
+      Mark { sense: sense_of(tokens[at]), first: at, end: at + 1 }
+    }
+
+    at = mark.end
+    marks.push(mark)
+  }
+
+  marks
+}
+
+// Part of a hyphenated word isn't a phrase, so "stress-free" isn't free.
+fn stands_alone(tokens: [Token], first: Int, end: Int) -> Bool {
+  not is_tied(tokens, first) and not is_tied(tokens, end)
+}
+
+fn is_tied(tokens: [Token], at: Int) -> Bool {
+  tokens.get(at) is some(token)
+    and token.is_joined
+    and token.kind is :word
+    and tokens[at - 1].kind is :word
+}
+
+fn sense_of(token: Token) -> Sense {
+  if token.key == "," { return :comma }
+  if token.key is ";" | "|" | "•" | "·" { return :semicolon }
+  if token.kind is :word { :unknown } else { :phrase(:role(:filler)) }
+}

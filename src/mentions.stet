@@ -1,0 +1,226 @@
+// Works out which qualifiers belong to which of the things that a sentence mentions. A sentence is
+// cut into parts at its commas and conjunctions, and a qualifier stays in its own part unless it's
+// shared along a list, as in "no pool or gym".
+
+import ./marks { Class, Mark }
+
+pub data Mention {
+  subject: Mark,
+  qualifiers: List<Mark> = [],
+  // There's a "not" beside it that may be about something else, as in "no glass in the pool".
+  is_unclear: Bool = false,
+}
+
+pub fn Mention.has(self, class: Class) -> Bool { has_class(@qualifiers, class) }
+
+fn has_class(marks: [Mark], class: Class) -> Bool { marks.any(mark => mark.class() == class) }
+
+// How a part is joined to the one before it.
+type Joiner = start | comma | and_word | comma_and | or_word | other
+
+type Part { joiner: Joiner, marks: List<Mark> = [], mentions: List<Mention> = [] }
+
+pub fn find(marks: [Mark]) -> List<Mention> {
+  var parts = split(marks)
+  for edit part in parts { part.mentions = mentions_in(part.marks) }
+  for at in 0..parts.size { share_backward(edit parts, at) }
+  for at in 0..parts.size { share_forward(edit parts, at) }
+  gather(parts)
+}
+
+fn split(marks: [Mark]) -> List<Part> {
+  var parts = List<Part>(), part = Part { joiner: :start }
+  for mark in marks {
+    if mark.class() is not :joiner {
+      part.marks.push(mark)
+    } else if not part.marks.is_empty() {
+      parts.push(part)
+      part = Part { joiner: joiner_of(mark) }
+    } else if part.joiner is :comma and mark.plays(:and_word) {
+      part.joiner = :comma_and
+    } else if part.joiner is not :start and mark.sense is not :comma {
+      part.joiner = joiner_of(mark)
+    }
+  }
+
+  parts.push(part)
+  parts
+}
+
+fn joiner_of(mark: Mark) -> Joiner {
+  match mark.sense {
+    :semicolon => :start
+    :comma => :comma
+    :phrase(:role(:and_word)) => :and_word
+    :phrase(:role(:or_word)) => :or_word
+    else => :other
+  }
+}
+
+fn mentions_in(marks: [Mark]) -> List<Mention> {
+  var mentions = marks.filter(mark => mark.class() is :subject).map(subject => Mention { subject })
+  var passed = 0
+  for at, mark in marks {
+    class = mark.class()
+    if class is :subject { passed += 1 }
+    if mentions.is_empty() or not class.is_qualifier { continue }
+
+    if class is :condition {
+      for edit mention in mentions { mention.qualifiers.push(mark) }
+    } else if subject_ahead(marks, at, passed > 0) is some(ahead) {
+      mentions[passed].qualifiers.push(mark)
+
+      // "No pool parties" doesn't deny the pool.
+      if class is :negation and is_before_unknown(marks, ahead) {
+        mentions[passed].is_unclear = true
+      }
+    } else if passed > 0 and reaches_back(marks, at) {
+      // After a verb, it's about the sentence's subject: "breakfast in the restaurant is free".
+      mentions[if follows_verb(marks, at) { 0 } else { passed - 1 }].qualifiers.push(mark)
+    } else if class is :negation {
+      for edit mention in mentions { mention.is_unclear = true }
+    }
+  }
+
+  mentions
+}
+
+// Finds the subject that the qualifier at `from` leads up to. Unknown words just before a subject
+// are taken as adjectives, but "free towels at the pool" isn't about the pool.
+fn subject_ahead(marks: [Mark], from: Int, has_subject_behind: Bool) -> Int? {
+  var has_passed_unknown = false
+  for at in from + 1..marks.size {
+    class = marks[at].class()
+    if class is :subject { return at }
+    if class is :unknown { has_passed_unknown = true }
+    if has_passed_unknown and class is :article | :preposition | :verb { return none }
+    if has_subject_behind and class is :preposition { return none }
+  }
+
+  none
+}
+
+// It doesn't in "the pool is not heated", or in "drinks at the bar are free".
+fn reaches_back(marks: [Mark], at: Int) -> Bool {
+  if marks[at].class() is :negation and is_before_unknown(marks, at) { return false }
+  subject = marks.find_where(mark => mark.class() is :subject) else return true
+  preposition =
+    marks[..subject].find_last_where(mark => mark.class() is :preposition) else return true
+  not (has_class(marks[..preposition], :unknown) and follows_verb(marks, at))
+}
+
+fn is_before_unknown(marks: [Mark], at: Int) -> Bool {
+  marks[at + 1..].first_where(mark => mark.class() is not :filler)?.class() == :unknown
+}
+
+// Says whether there's a verb between the first subject and `at`.
+fn follows_verb(marks: [Mark], at: Int) -> Bool {
+  subject = marks[..at].find_where(mark => mark.class() is :subject) else return false
+  has_class(marks[subject..at], :verb)
+}
+
+// Shares the qualifiers that end a list with its earlier items: "the pool and gym are nearby".
+fn share_backward(edit parts: List<Part>, last: Int) {
+  joiner = parts[last].joiner
+  if joiner is not :and_word | :comma_and | :or_word or parts[last].mentions.is_empty() { return }
+  if joiner is :comma_and and parts[last - 1].joiner is not :comma { return }
+  if parts[last].marks.any(mark => mark.plays(:singular_be)) { return }
+
+  closing = parts[last].mentions[0]
+  shared = closing.qualifiers.filter(mark => mark.first > closing.subject.first)
+  if shared.is_empty() or shared.size < closing.qualifiers.size { return }
+
+  has_verb = has_class(parts[last].marks, :verb)
+  for at in reverse 0..last {
+    edit part = parts[at]
+    is_clause = has_class(part.marks, :verb)
+    is_plain = part.marks.all(mark => {
+      not mark.class().is_qualifier or (joiner is :or_word and mark.class() is :negation)
+    })
+
+    if not is_plain or (is_clause and (has_verb or follows_verb(part.marks, part.marks.size))) {
+      return
+    }
+
+    for edit mention in part.mentions { mention.qualifiers.extend(shared) }
+    if is_clause or part.joiner is not :comma { return }
+  }
+}
+
+// Shares the qualifiers that open a list with its later items: "no pool, gym or spa". Items with
+// only commas between them are separate, unless they come after a colon.
+fn share_forward(edit parts: List<Part>, first: Int) {
+  shared = parts[first].opening_qualifiers()
+  if shared.is_empty() { return }
+  has_colon =
+    parts[first].marks.any(mark => mark.plays(:singular_be) and mark.first > shared[0].first)
+
+  var end = first + 1, closer: Joiner = :comma
+  while parts.get(end) is some(part) and closer is :comma and part.continues_list(end - first) {
+    closer = part.joiner
+    end += 1
+  }
+
+  if closer is :comma and not has_colon { return }
+  for edit part in parts[first + 1..end] {
+    edit mention = part.mentions.get(0) else continue
+    for mark in shared {
+      // "No pool and a gym" does have a gym.
+      is_shared = mark.class() is not :negation or closer is :or_word or has_colon
+      if is_shared and not mention.has(mark.class()) { mention.qualifiers.push(mark) }
+    }
+  }
+}
+
+// The qualifiers before the part's last item, even an unknown one, as in "near the station".
+fn Part.opening_qualifiers(self) -> List<Mark> {
+  opening = if @mentions.last() is some(mention) {
+    mention.qualifiers.filter(mark => @marks[0].first <= mark.first < mention.subject.first)
+  } else {
+    item = @marks.find_where(mark => mark.class() is :unknown) else return []
+    copy @marks[..item]
+  }
+
+  opening.filter(mark => mark.class() is :negation | :location)
+}
+
+fn Part.continues_list(self, items_before: Int) -> Bool {
+  if @joiner is :start | :other or (@joiner is :comma_and and items_before < 2) { return false }
+  if @joiner is :or_word { return not @marks.any(mark => mark.plays(:verb)) }
+  @opening_qualifiers().is_empty()
+    and @marks.all(mark => mark.class() is not :verb or mark.plays(:plural_be))
+}
+
+// A part that mentions nothing sets the scene for what follows, or adds to what came before.
+fn gather(parts: [Part]) -> List<Mention> {
+  var found = List<Mention>(), scene = List<Mark>(), clause_start = 0
+  for part in parts {
+    if part.joiner is :start {
+      scene.clear()
+      clause_start = found.size
+    }
+
+    if not part.mentions.is_empty() {
+      for mention in part.mentions { found.push(mention.in_scene(scene)) }
+    } else if found.size == clause_start {
+      scene.extend(part.marks.filter(mark => mark.class() is :condition))
+    } else {
+      add_afterthought(edit found, part.marks)
+    }
+  }
+
+  found
+}
+
+fn Mention.in_scene(self, scene: [Mark]) -> Mention {
+  Mention { ..self, qualifiers: @qualifiers + scene.filter(mark => not @has(mark.class())) }
+}
+
+// Takes in the end of "a pool, which is nearby", but not of "a pool, and the station is nearby".
+fn add_afterthought(edit found: List<Mention>, marks: [Mark]) {
+  has_unknown = has_class(marks, :unknown)
+  added = marks.filter(
+    mark => mark.class() is :condition or (mark.class().is_qualifier and not has_unknown)
+  )
+  found[found.size - 1].qualifiers.extend(added)
+}
