@@ -58,12 +58,12 @@ pub table Role      | head: Str {
 
 type Phrase { keys: List<Text>, needs_capital: Bool, meaning: Meaning, line: Int }
 
-pub type PhraseList { by_first_key: Map<Text, List<Phrase>> }
+pub type PhraseList { by_first_key: Map<Text, List<Phrase>>, topics: Set<Text> }
 pub data Match { meaning: Meaning, size: Size }
 pub data BadLine { line: Int, message: Text }
 
 pub fn parse(text: Str) -> PhraseList {
-  var list = PhraseList { by_first_key: Map() }
+  var list = PhraseList { by_first_key: Map(), topics: Set() }
   for index, raw in text.lines() {
     line = index + 1
     if raw.is_blank() or raw.trim().starts_with("#") { continue }
@@ -71,6 +71,10 @@ pub fn parse(text: Str) -> PhraseList {
       else fail BadLine { line, message: "expected a meaning, a colon and phrases" }
     meaning = parse_head(head.lower_ascii().words().list().join(" "))
       else fail BadLine { line, message: "\"{head.trim()}\" isn't a meaning" }
+
+    if meaning is :amenity(topic, _) | :without(topic) | :fee(topic) | :bed(topic) {
+      list.topics.add(topic)
+    }
 
     for written in phrases.split(',') {
       quoted = written.trim().strip_prefix("\"")?.strip_suffix("\"")
@@ -148,3 +152,5 @@ pub fn PhraseList.meaning_of(self, name: Str) -> Meaning? {
   found = try @longest(tokens)
   if found.size == tokens.size { found.meaning } else { none }
 }
+
+pub fn PhraseList.has_topic(self, name: Str) -> Bool { @topics.has(name) }

@@ -1,7 +1,8 @@
-// Puts promises into words, so that an editor can see how a sentence was understood.
+// Puts promises and records into words, so that an editor can compare them.
 
 import ./promises { Place, Promise, Rooms }
-import ./records { Hotel }
+import ./records { Amenity, Fee, Hotel, Location, Room, RoomNames }
+import ./verdicts { Source }
 
 pub fn promise_text(promise: Promise, hotel: Hotel) -> Text {
   var pieces: List<Text> = [assertion_text(promise)]
@@ -55,4 +56,58 @@ pub fn place_text(place: Place, hotel: Hotel) -> Text {
     :any_room => "any room"
     :unlisted(name) => "\"{name}\" (no such room in the records)"
   }
+}
+
+pub fn source_path(source: Source) -> Text {
+  match source {
+    :amenity(at) => "amenities[{at}]"
+    :fee(at) => "fees[{at}]"
+    :room(at) => "rooms[{at}]"
+  }
+}
+
+pub fn record_text(source: Source, hotel: Hotel) -> Text {
+  match source {
+    :amenity(at) => amenity_text(hotel.amenities[at])
+    :fee(at) => fee_text(hotel.fees[at], hotel.currency)
+    :room(at) => room_text(hotel.rooms[at])
+  }
+}
+
+fn amenity_text(amenity: Amenity) -> Text {
+  var text = "{amenity.name}: "
+  text += if amenity.available { "available " } else { "not available " }
+  text += location_text(amenity.location)
+  if amenity.months is some(months) { text += ", {months} only" }
+  text + names_text(amenity.rooms)
+}
+
+fn fee_text(fee: Fee, currency: Text?) -> Text {
+  var text = "{fee.name}: {fee.amount}"
+  if currency is some(name) { text += " {name}" }
+  if fee.per is some(per) { text += " per {per}" }
+  if fee.mandatory { text += ", mandatory" }
+  if fee.location is some(location) { text += ", {location_text(location)}" }
+  if fee.months is some(months) { text += ", in {months}" }
+  text + names_text(fee.rooms)
+}
+
+fn room_text(room: Room) -> Text {
+  var pieces = List<Text>()
+  if room.sleeps is some(limit) { pieces.push("sleeps {limit}") }
+  if room.beds is some(listed) {
+    if listed.is_empty() { pieces.push("no beds") }
+    for beds in listed { pieces.push("{beds.count} × {beds.kind}") }
+  }
+
+  "{room.name}: {pieces.join(", ")}"
+}
+
+table location_text(location: Location) -> Str {
+  :on_site => "on site"
+  :nearby  => "nearby"
+}
+
+fn names_text(rooms: RoomNames?) -> Text {
+  if rooms is some(names) { ", for {names.join(" / ")}" } else { "" }
 }

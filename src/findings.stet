@@ -1,0 +1,87 @@
+// Judges each claim of a listing, and puts the findings in the order that an editor should see
+// them.
+
+import ./judge
+import ./phrases { PhraseList }
+import ./promises
+import ./quotes { Cursor, Quote }
+import ./reading { Statement }
+import ./records { Hotel }
+import ./verdicts { Verdict }
+import ./wording
+
+pub data Listing { file: Text, description: Text, hotel: Hotel }
+
+pub data Finding {
+  verdict: Verdict,
+  is_about_money: Bool,
+  hotel: Text,
+  file: Text,
+  sentence: Quote,
+  words: Quote,
+  read_as: Text,
+  // The rooms that have this verdict. It's empty if that's all of the hotel's.
+  rooms: List<Text>,
+  records: List<CitedRecord>,
+}
+
+pub data CitedRecord { path: Text, says: Text }
+
+// Returns a finding for every claim, even a confirmed one, in the description's order.
+pub fn check(listing: Listing, list: PhraseList) -> List<Finding> {
+  var findings = List<Finding>(), cursor = Cursor(listing.description)
+  for statement in reading.read(listing.description, listing.hotel, list) {
+    cursor = cursor.moved_to(statement.sentence.start)
+    findings.push(finding_for(statement, cursor, listing))
+  }
+
+  findings
+}
+
+fn finding_for(statement: Statement, cursor: Cursor, listing: Listing) -> Finding {
+  hotel = listing.hotel
+  judgment = judge.judge(hotel, statement.promise)
+  is_every_room = judgment.places == promises.every_place(hotel.rooms.size)
+
+  Finding {
+    verdict: judgment.outcome.verdict,
+    is_about_money: promises.is_about_money(statement.promise.assertion),
+    hotel: hotel.name,
+    file: listing.file,
+    sentence: cursor.quote(statement.sentence.start, statement.sentence.end),
+    words: cursor.quote(statement.words.start, statement.words.end),
+    read_as: wording.promise_text(statement.promise, hotel),
+    rooms: if is_every_room {
+      []
+    } else {
+      judgment.places.map(place => wording.place_text(place, hotel))
+    },
+    records: judgment.outcome.evidence.map(source => {
+      CitedRecord { path: wording.source_path(source), says: wording.record_text(source, hotel) }
+    }),
+  }
+}
+
+table rank(verdict: Verdict, is_about_money: Bool) -> Int {
+  :contradicted | true  => 0
+  :unconfirmed  | true  => 1
+  :contradicted | false => 2
+  :unconfirmed  | false => 3
+  :confirmed    | _     => 4
+}
+
+spec fn is_money_problem(finding: Finding) -> Bool {
+  finding.is_about_money and finding.verdict is not :confirmed
+}
+
+// Findings of the same rank keep their order.
+pub fn put_money_first(edit findings: List<Finding>) {
+  claim is_permutation(findings, old findings)
+  claim every later in 0..findings.size {
+    every earlier in 0..later {
+      if is_money_problem(findings[later]) { is_money_problem(findings[earlier]) }
+    }
+  }
+
+  findings.sort_by(finding => rank(finding.verdict, finding.is_about_money))
+}

@@ -1,0 +1,48 @@
+// Matches the records' names to the phrase list, so that a record of "Wi-Fi" answers for
+// "internet".
+
+import ./phrases { PhraseList }
+import ./records { Hotel }
+
+// Fills in the hotel's topics, and returns the names that the list doesn't know.
+pub fn assign(edit hotel: Hotel, list: PhraseList) -> List<Text> {
+  var unknown = Set<Text>()
+  for edit amenity in hotel.amenities { amenity.topic = topic_of(amenity.name, list, edit unknown) }
+
+  for edit fee in hotel.fees {
+    fee.topic = topic_of(fee.name, list, edit unknown)
+    if fee.per is some(per) and list.meaning_of("per {per}") is some(:period(period)) {
+      fee.period = period
+    }
+  }
+
+  for edit room in hotel.rooms {
+    if edit room.beds is some(listed) {
+      for edit beds in listed { beds.topic = bed_topic_of(beds.kind, list, edit unknown) }
+    }
+  }
+
+  if hotel.currency is some(name) {
+    hotel.currency_code = if list.meaning_of(name) is some(:currency(code)) {
+      code
+    } else {
+      name.upper_ascii()
+    }
+  }
+
+  unknown.keys()
+}
+
+fn topic_of(name: Str, list: PhraseList, edit unknown: Set<Text>) -> Text {
+  meaning = list.meaning_of(name) else list.meaning_of(name.trim_suffix(" fee"))
+  if meaning is some(:amenity(topic, _) | :fee(topic)) { return topic }
+  if not list.has_topic(name.lower_ascii()) { unknown.add(name) }
+  name.lower_ascii()
+}
+
+fn bed_topic_of(kind: Str, list: PhraseList, edit unknown: Set<Text>) -> Text {
+  meaning = list.meaning_of("{kind} bed") else list.meaning_of(kind)
+  if meaning is some(:bed(topic)) { return topic }
+  if not list.has_topic(kind.lower_ascii()) { unknown.add(kind) }
+  kind.lower_ascii()
+}
