@@ -1,18 +1,21 @@
 // Marks each run of a sentence's tokens with what it means.
 
 import ./phrases { Meaning, PhraseList, Role }
+import ./promises { Price }
 import ./words { Token }
 
 // It covers the tokens from `first` up to `end`, which is left out.
 pub data Mark { sense: Sense, first: Size, end: Size }
 
-pub type Sense = phrase(Meaning) | comma | semicolon | unknown
+// Later passes join several marks into one, with the senses that follow `phrase`.
+pub type Sense = phrase(Meaning) | price(Price) | comma | semicolon | unknown
 
 // The part that a mark plays in its sentence.
 pub table Class | is_qualifier: Bool {
   subject       | false
   negation      | true
   location      | true
+  cost          | true
   condition     | true
   joiner        | false
   verb          | false
@@ -24,9 +27,10 @@ pub table Class | is_qualifier: Bool {
 
 pub fn Mark.class(self) -> Class {
   match @sense {
-    :phrase(:amenity(_, _) | :without(_)) => :subject
+    :phrase(:amenity(_, _) | :without(_) | :fee(_)) => :subject
+    :price(_) => :cost
     :phrase(:role(role)) => class_of(role)
-    :phrase(:fee(_) | :bed(_) | :room_kind(_)) | :unknown => :unknown
+    :phrase(:bed(_) | :room_kind(_)) | :unknown => :unknown
     :phrase(:season(_, _) | :month(_) | :number(_) | :currency(_) | :period(_)) => :filler
     :comma | :semicolon => :joiner
   }
@@ -41,7 +45,8 @@ table class_of(role: Role) -> Class {
   :preposition or :from or :between or :through    => :preposition
   :article or :all_of or :some_of                  => :article
   :filler or :guests or :only or :pronoun or :up_to or :seasonal => :filler
-  :free or :charged or :no_mandatory_fees          => :filler
+  :free or :charged                                => :cost
+  :no_mandatory_fees                               => :subject
   :ignore or :room or :any_bed or :sleeps          => :unknown
 }
 

@@ -25,6 +25,7 @@ pub fn find(marks: [Mark]) -> List<Mention> {
   for edit part in parts { part.mentions = mentions_in(part.marks) }
   for at in 0..parts.size { share_backward(edit parts, at) }
   for at in 0..parts.size { share_forward(edit parts, at) }
+  for at in 0..parts.size { complete_denial(edit parts, at) }
   gather(parts)
 }
 
@@ -93,6 +94,7 @@ fn subject_ahead(marks: [Mark], from: Int, has_subject_behind: Bool) -> Int? {
     class = marks[at].class()
     if class is :subject { return at }
     if class is :unknown { has_passed_unknown = true }
+    if has_passed_unknown and marks[from].sense is :price(_) { return none }
     if has_passed_unknown and class is :article | :preposition | :verb { return none }
     if has_subject_behind and class is :preposition { return none }
   }
@@ -100,14 +102,25 @@ fn subject_ahead(marks: [Mark], from: Int, has_subject_behind: Bool) -> Int? {
   none
 }
 
-// It doesn't in "the pool is not heated", or in "drinks at the bar are free".
+// It doesn't in "the pool is not heated", "the bar serves free snacks" or "drinks at the bar are
+// free".
 fn reaches_back(marks: [Mark], at: Int) -> Bool {
-  if marks[at].class() is :negation and is_before_unknown(marks, at) { return false }
+  if is_about_unknown(marks, at) { return false }
   subject = marks.find_where(mark => mark.class() is :subject) else return true
   preposition =
     marks[..subject].find_last_where(mark => mark.class() is :preposition) else return true
   not (has_class(marks[..preposition], :unknown) and follows_verb(marks, at))
 }
+
+fn is_about_unknown(marks: [Mark], at: Int) -> Bool {
+  match marks[at].class() {
+    :negation => is_before_unknown(marks, at)
+    :cost => marks.get(at + 1)?.class() == :unknown and not (at > 0 and is_be(marks[at - 1]))
+    else => false
+  }
+}
+
+fn is_be(mark: Mark) -> Bool { mark.plays(:singular_be) or mark.plays(:plural_be) }
 
 fn is_before_unknown(marks: [Mark], at: Int) -> Bool {
   marks[at + 1..].first_where(mark => mark.class() is not :filler)?.class() == :unknown
@@ -142,7 +155,12 @@ fn share_backward(edit parts: List<Part>, last: Int) {
       return
     }
 
-    for edit mention in part.mentions { mention.qualifiers.extend(shared) }
+    for edit mention in part.mentions {
+      if has_verb or not has_class(shared, :cost) or is_chargeable(mention) {
+        mention.qualifiers.extend(shared)
+      }
+    }
+
     if is_clause or part.joiner is not :comma { return }
   }
 }
@@ -164,12 +182,26 @@ fn share_forward(edit parts: List<Part>, first: Int) {
   if closer is :comma and not has_colon { return }
   for edit part in parts[first + 1..end] {
     edit mention = part.mentions.get(0) else continue
+    if has_class(shared, :cost) {
+      // "Free WiFi and a shuttle" and "free WiFi and air conditioning" make only the WiFi free.
+      is_shared = has_colon or (is_chargeable(mention) and not has_class(part.marks, :article))
+      if is_shared and not mention.has(:cost) {
+        mention.qualifiers.extend(shared.filter(mark => not mention.has(mark.class())))
+      }
+
+      continue
+    }
+
     for mark in shared {
       // "No pool and a gym" does have a gym.
       is_shared = mark.class() is not :negation or closer is :or_word or has_colon
       if is_shared and not mention.has(mark.class()) { mention.qualifiers.push(mark) }
     }
   }
+}
+
+fn is_chargeable(mention: Mention) -> Bool {
+  mention.subject.sense is :phrase(:amenity(_, true) | :fee(_))
 }
 
 // The qualifiers before the part's last item, even an unknown one, as in "near the station".
@@ -181,7 +213,7 @@ fn Part.opening_qualifiers(self) -> List<Mark> {
     copy @marks[..item]
   }
 
-  opening.filter(mark => mark.class() is :negation | :location)
+  opening.filter(mark => mark.class() is :negation | :location | :cost)
 }
 
 fn Part.continues_list(self, items_before: Int) -> Bool {
@@ -189,6 +221,15 @@ fn Part.continues_list(self, items_before: Int) -> Bool {
   if @joiner is :or_word { return not @marks.any(mark => mark.plays(:verb)) }
   @opening_qualifiers().is_empty()
     and @marks.all(mark => mark.class() is not :verb or mark.plays(:plural_be))
+}
+
+// The end of "parking is free, but breakfast is not" denies the price and not the breakfast.
+fn complete_denial(edit parts: List<Part>, at: Int) {
+  [.., verb, last] = parts[at].marks[..] else return
+  if verb.class() is not :verb or last.class() is not :negation or at == 0 { return }
+  costs =
+    (parts[at - 1].mentions.last() else return).qualifiers.filter(mark => mark.class() is :cost)
+  for edit mention in parts[at].mentions { mention.qualifiers.extend(costs) }
 }
 
 // A part that mentions nothing sets the scene for what follows, or adds to what came before.
@@ -205,7 +246,7 @@ fn gather(parts: [Part]) -> List<Mention> {
     } else if found.size == clause_start {
       scene.extend(part.marks.filter(mark => mark.class() is :condition))
     } else {
-      add_afterthought(edit found, part.marks)
+      add_afterthought(edit found, part)
     }
   }
 
@@ -217,10 +258,30 @@ fn Mention.in_scene(self, scene: [Mark]) -> Mention {
 }
 
 // Takes in the end of "a pool, which is nearby", but not of "a pool, and the station is nearby".
-fn add_afterthought(edit found: List<Mention>, marks: [Mark]) {
-  has_unknown = has_class(marks, :unknown)
-  added = marks.filter(
-    mark => mark.class() is :condition or (mark.class().is_qualifier and not has_unknown)
-  )
-  found[found.size - 1].qualifiers.extend(added)
+fn add_afterthought(edit found: List<Mention>, part: Part) {
+  edit last = found[found.size - 1]
+  for at, mark in part.marks {
+    if part.is_about_last(at) and not (mark.class() is :cost and last.is_priced()) {
+      last.qualifiers.push(mark)
+    }
+  }
+}
+
+fn Part.is_about_last(self, at: Int) -> Bool {
+  match @marks[at].class() {
+    :condition => true
+    :negation | :location => not has_class(@marks, :unknown)
+    // The unknown word in "for a modest fee" is harmless, unlike the one in "with free towels".
+    :cost => not @has_own_subject() and not is_about_unknown(@marks, at)
+    else => false
+  }
+}
+
+fn Part.has_own_subject(self) -> Bool {
+  @marks.first_where(mark => mark.class() is not :article | :filler)?.class() == :unknown
+}
+
+// A mere "for a fee" leaves room for an amount.
+fn Mention.is_priced(self) -> Bool {
+  @qualifiers.any(mark => mark.class() is :cost and not mark.plays(:charged))
 }

@@ -1,8 +1,9 @@
 // Reads a description into promises.
 
-import ./marks
+import ./marks { Mark }
 import ./mentions { Mention }
 import ./phrases { PhraseList, Role }
+import ./prices
 import ./promises { Assertion, Promise, Rooms }
 import ./records { Hotel }
 import ./words { Sentence }
@@ -16,7 +17,7 @@ pub fn read(description: Str, hotel: Hotel, list: PhraseList) -> List<Statement>
   var statements = List<Statement>()
   for sentence in words.sentences(description) {
     if sentence.tokens[sentence.tokens.size - 1].key == "?" { continue }
-    for mention in mentions.find(marks.find(sentence.tokens, list)) {
+    for mention in mentions.find(marks_of(sentence, list)) {
       statements.push(Statement {
         promise: promise_of(mention, hotel),
         sentence: Span { start: sentence.start(), end: sentence.end() },
@@ -26,6 +27,10 @@ pub fn read(description: Str, hotel: Hotel, list: PhraseList) -> List<Statement>
   }
 
   statements
+}
+
+fn marks_of(sentence: Sentence, list: PhraseList) -> List<Mark> {
+  prices.join(marks.find(sentence.tokens, list), sentence.tokens)
 }
 
 fn span_of(mention: Mention, sentence: Sentence) -> Span {
@@ -65,8 +70,26 @@ fn promise_of(mention: Mention, hotel: Hotel) -> Promise {
 // Returns what's asserted, and whether it's denied.
 fn assertion_of(mention: Mention, is_negated: Bool) -> (Assertion, Bool) {
   match mention.subject.sense {
-    :phrase(:amenity(topic, _)) => (:offered(topic), is_negated)
+    :phrase(:amenity(topic, _)) =>
+      cost_of(mention, topic, is_negated) else (:offered(topic), is_negated)
+    :phrase(:fee(topic)) =>
+      cost_of(mention, topic, is_negated) else (charge(topic, is_negated), false)
+    :phrase(:role(:no_mandatory_fees)) => (:no_mandatory_fees, false)
     :phrase(:without(topic)) => (:offered(topic), not is_negated)
     else => panic("only these marks are subjects")
   }
+}
+
+fn cost_of(mention: Mention, topic: Str, is_negated: Bool) -> (Assertion, Bool)? {
+  for mark in mention.qualifiers {
+    if mark.sense is :price(price) { return (:costs(topic, price), is_negated) }
+  }
+
+  // "The resort fee is included" means that nothing more is billed, as "free" does.
+  if says(mention, :free) { return (:free(topic), is_negated) }
+  if says(mention, :charged) { (charge(topic, is_negated), false) } else { none }
+}
+
+fn charge(topic: Str, is_negated: Bool) -> Assertion {
+  if is_negated { :free(topic) } else { :charged(topic) }
 }

@@ -80,3 +80,84 @@ test "conditions" {
   expect understood(each("The pool is closed on Mondays", "On Mondays, the pool is closed"))
     == "no pool, in some rooms, {unclear}"
 }
+
+test "free" {
+  for text in [
+    "Free parking",
+    "Free underground parking",
+    "Parking is included",
+    "Parking: free",
+    "Rates include parking",
+  ] {
+    expect understood(text) == "parking is free"
+  }
+
+  for text in [
+    "No parking fees",
+    "No charge for parking",
+    "Parking, at no extra cost",
+    "You won't pay for parking",
+  ] {
+    expect understood(text) == "parking is free"
+  }
+
+  for text in [
+    "Stress-free parking",
+    "Feel free to use our parking",
+    "Free drinks at the car park",
+    "Parking with free car washes",
+    "Parking, and the museum is free",
+  ] {
+    expect understood(text) == "has parking"
+  }
+
+  expect understood(each("The bar serves free snacks", "Drinks at the bar are free")) == "has bar"
+  expect understood("Breakfast in the restaurant is free") == "breakfast is free; has restaurant"
+  expect understood("Breakfast is not included") == "breakfast is not free"
+  expect understood("Parking is free but breakfast is not")
+    == "parking is free; breakfast is not free"
+  expect understood("Free parking for members") == "parking is free, in some rooms, {unclear}"
+}
+
+test "free along a list" {
+  for text in [
+    "Free WiFi and parking",
+    "WiFi and parking are free",
+    "WiFi and parking included",
+    "No charge for WiFi or parking",
+    "No WiFi or parking fees",
+    "Included: WiFi, parking",
+  ] {
+    expect understood(text) == "wifi is free; parking is free"
+  }
+
+  expect understood("Free WiFi, newspapers, TV and parking")
+    == "wifi is free; has tv; parking is free"
+  expect understood(each("Free WiFi and a shuttle", "Free WiFi, shuttle"))
+    == "wifi is free; has airport shuttle"
+  expect understood(each("WiFi and free parking", "We have WiFi and parking is free"))
+    == "has wifi; parking is free"
+  expect understood("Free WiFi and paid parking") == "wifi is free; parking is charged for"
+}
+
+test "prices and fees" {
+  for text in [
+    "Parking costs $12.50 a night",
+    "Parking (12,50 dollars per car per day)",
+    "$12.50/night for parking",
+    "Parking, for a modest fee of USD 12.5 nightly",
+  ] {
+    expect understood(text) == "parking is 12.50 USD per night"
+  }
+
+  expect understood(each("Parking from €5", "Parking is €5-9", "Parking is 5€ to 9€"))
+    == "parking is from 5.00 EUR"
+  expect understood("Parking is about $5") == "parking is 5.00 USD, in some rooms, {unclear}"
+  expect understood("WiFi is free, parking is $5") == "wifi is free; parking is 5.00 USD"
+  expect understood("Breakfast included, from $99") == "breakfast is free"
+  expect understood("No resort fee and no hidden charges")
+    == "resort fee is free; no mandatory fees"
+  expect understood("A resort fee applies") == "resort fee is charged for"
+  expect understood("A $30 resort fee applies") == "resort fee is 30.00 USD"
+  expect quoted("Note that parking costs $20 a night here.") == "parking costs $20 a night"
+}
