@@ -1,5 +1,6 @@
 // Marks each run of a sentence's tokens with what it means.
 
+import ./months { Months }
 import ./phrases { Meaning, PhraseList, Role }
 import ./promises { Price }
 import ./words { Token }
@@ -8,7 +9,10 @@ import ./words { Token }
 pub data Mark { sense: Sense, first: Size, end: Size }
 
 // Later passes join several marks into one, with the senses that follow `phrase`.
-pub type Sense = phrase(Meaning) | price(Price) | comma | semicolon | unknown
+pub type Sense = phrase(Meaning) | price(Price) | when(When) | comma | semicolon | unknown
+
+// `is_exclusive` is for "only", and `is_exception` for "except".
+pub data When { months: Months, is_exclusive: Bool = false, is_exception: Bool = false }
 
 // The part that a mark plays in its sentence.
 pub table Class | is_qualifier: Bool {
@@ -16,6 +20,7 @@ pub table Class | is_qualifier: Bool {
   negation      | true
   location      | true
   cost          | true
+  season        | true
   condition     | true
   joiner        | false
   verb          | false
@@ -29,6 +34,7 @@ pub fn Mark.class(self) -> Class {
   match @sense {
     :phrase(:amenity(_, _) | :without(_) | :fee(_)) => :subject
     :price(_) => :cost
+    :when(_) => :season
     :phrase(:role(role)) => class_of(role)
     :phrase(:bed(_) | :room_kind(_)) | :unknown => :unknown
     :phrase(:season(_, _) | :month(_) | :number(_) | :currency(_) | :period(_)) => :filler
@@ -37,17 +43,18 @@ pub fn Mark.class(self) -> Class {
 }
 
 table class_of(role: Role) -> Class {
-  :negation                                        => :negation
-  :nearby or :on_site                              => :location
-  :condition or :children or :except               => :condition
-  :and_word or :or_word or :with_word or :but_word => :joiner
-  :singular_be or :plural_be or :verb              => :verb
-  :preposition or :from or :between or :through    => :preposition
-  :article or :all_of or :some_of                  => :article
-  :filler or :guests or :only or :pronoun or :up_to or :seasonal => :filler
-  :free or :charged                                => :cost
-  :no_mandatory_fees                               => :subject
-  :ignore or :room or :any_bed or :sleeps          => :unknown
+  :negation                                         => :negation
+  :nearby or :on_site                               => :location
+  :condition or :children or :except                => :condition
+  :and_word or :or_word or :with_word or :but_word  => :joiner
+  :singular_be or :plural_be or :verb               => :verb
+  :preposition or :from or :between or :through     => :preposition
+  :article or :all_of or :some_of                   => :article
+  :filler or :guests or :only or :pronoun or :up_to => :filler
+  :seasonal                                         => :season
+  :free or :charged                                 => :cost
+  :no_mandatory_fees                                => :subject
+  :ignore or :room or :any_bed or :sleeps           => :unknown
 }
 
 pub fn Mark.plays(self, role: Role) -> Bool { @sense == :phrase(:role(role)) }
@@ -56,7 +63,7 @@ pub fn find(tokens: [Token], list: PhraseList) -> List<Mark> {
   var marks = List<Mark>(), at = 0
   while at < tokens.size {
     mark = if list.longest(tokens[at..]) is some(found)
-        and stands_alone(tokens, at, at + found.size) {
+        and (may_be_hyphenated(found.meaning) or stands_alone(tokens, at, at + found.size)) {
       Mark { sense: :phrase(found.meaning), first: at, end: at + found.size }
     } else {
       Mark { sense: sense_of(tokens[at]), first: at, end: at + 1 }
@@ -72,6 +79,11 @@ pub fn find(tokens: [Token], list: PhraseList) -> List<Mark> {
 // Part of a hyphenated word isn't a phrase, so "stress-free" isn't free.
 fn stands_alone(tokens: [Token], first: Int, end: Int) -> Bool {
   not is_tied(tokens, first) and not is_tied(tokens, end)
+}
+
+// As in "mid-May", "June-August" and "summer-only".
+fn may_be_hyphenated(meaning: Meaning) -> Bool {
+  meaning is :month(_) | :season(_, _) | :role(:only | :filler | :through)
 }
 
 fn is_tied(tokens: [Token], at: Int) -> Bool {

@@ -2,7 +2,7 @@
 // cut into parts at its commas and conjunctions, and a qualifier stays in its own part unless it's
 // shared along a list, as in "no pool or gym".
 
-import ./marks { Class, Mark }
+import ./marks { Class, Mark, When }
 
 pub data Mention {
   subject: Mark,
@@ -66,7 +66,7 @@ fn mentions_in(marks: [Mark]) -> List<Mention> {
     if class is :subject { passed += 1 }
     if mentions.is_empty() or not class.is_qualifier { continue }
 
-    if class is :condition {
+    if is_scope(mark) {
       for edit mention in mentions { mention.qualifiers.push(mark) }
     } else if subject_ahead(marks, at, passed > 0) is some(ahead) {
       mentions[passed].qualifiers.push(mark)
@@ -85,6 +85,9 @@ fn mentions_in(marks: [Mark]) -> List<Mention> {
 
   mentions
 }
+
+// A scope says when a claim applies, and covers everything in its part.
+fn is_scope(mark: Mark) -> Bool { mark.class() is :season | :condition }
 
 // Finds the subject that the qualifier at `from` leads up to. Unknown words just before a subject
 // are taken as adjectives, but "free towels at the pool" isn't about the pool.
@@ -242,9 +245,10 @@ fn gather(parts: [Part]) -> List<Mention> {
     }
 
     if not part.mentions.is_empty() {
+      if found.size == clause_start { scene.extend(part.opening_scopes()) }
       for mention in part.mentions { found.push(mention.in_scene(scene)) }
     } else if found.size == clause_start {
-      scene.extend(part.marks.filter(mark => mark.class() is :condition))
+      scene.extend(part.marks.filter(is_scope))
     } else {
       add_afterthought(edit found, part)
     }
@@ -253,27 +257,77 @@ fn gather(parts: [Part]) -> List<Mention> {
   found
 }
 
+// Finds the season in "in summer we serve breakfast and dinner".
+fn Part.opening_scopes(self) -> List<Mark> {
+  if @marks[0].class() is not :preposition { return [] }
+  @marks.filter(mark => is_scope(mark) and mark.first < @mentions[0].subject.first)
+}
+
 fn Mention.in_scene(self, scene: [Mark]) -> Mention {
   Mention { ..self, qualifiers: @qualifiers + scene.filter(mark => not @has(mark.class())) }
 }
 
 // Takes in the end of "a pool, which is nearby", but not of "a pool, and the station is nearby".
 fn add_afterthought(edit found: List<Mention>, part: Part) {
-  edit last = found[found.size - 1]
+  var added = List<Mark>()
   for at, mark in part.marks {
-    if part.is_about_last(at) and not (mark.class() is :cost and last.is_priced()) {
-      last.qualifiers.push(mark)
+    if part.is_about_last(at) { added.push(mark) }
+  }
+
+  edit last = found[found.size - 1]
+  if not is_contrast(added, last) {
+    last.qualifiers.extend(added.filter(mark => not (mark.class() is :cost and last.is_priced())))
+    return
+  }
+
+  // "Parking is free, but not in summer" denies the price, and keeps the rest.
+  is_denial = has_class(added, :negation)
+  kept = last.qualifiers.filter(
+    mark => mark.class() is :location or (mark.class() is :cost and is_denial)
+  )
+  contrast = Mention { subject: last.subject, qualifiers: added }.in_scene(kept)
+  if not has_class(added, :condition) { last.qualifiers.extend(added.filter_map(as_exception)) }
+  found.push(contrast)
+}
+
+// A contrast is a second claim about the same thing: "free in winter and $20 in summer".
+fn is_contrast(added: [Mark], last: Mention) -> Bool {
+  if not added.any(mark => as_exception(mark) is not none or mark.class() is :condition) {
+    return false
+  }
+
+  has_class(added, :negation)
+    or (has_class(added, :cost) and last.has(:cost))
+    or (has_class(added, :season) and last.has(:season) and last.has(:negation))
+}
+
+fn as_exception(mark: Mark) -> Mark? {
+  match mark.sense {
+    :when(when) if not when.is_exception and not when.months.is_all_year() => Mark {
+      ..mark,
+      sense: :when(When { months: when.months, is_exception: true }),
     }
+    else => none
   }
 }
 
 fn Part.is_about_last(self, at: Int) -> Bool {
   match @marks[at].class() {
     :condition => true
-    :negation | :location => not has_class(@marks, :unknown)
+    :location => not has_class(@marks, :unknown)
+    :negation =>
+      not has_class(@marks, :unknown) or (has_class(@marks, :season) and @has_plain_season())
+    :season => @has_plain_season()
     // The unknown word in "for a modest fee" is harmless, unlike the one in "with free towels".
     :cost => not @has_own_subject() and not is_about_unknown(@marks, at)
     else => false
+  }
+}
+
+// "Closed for repairs in May" says when something is there, and "not heated in May" doesn't.
+fn Part.has_plain_season(self) -> Bool {
+  not @has_own_subject() and every at, mark in @marks {
+    mark.class() is not :negation or not is_about_unknown(@marks, at)
   }
 }
 

@@ -38,6 +38,17 @@ pub fn Months.union(self, other: Months) -> Months {
 
 pub fn Months.others(self) -> Months { months_where(month => not @has(month)) }
 
+pub fn Months.without(self, other: Months) -> Months {
+  months_where(month => @has(month) and not other.has(month))
+}
+
+// From the start of these months to the end of the others, as in "spring to autumn".
+pub fn Months.through(self, last: Months) -> Months {
+  from = @list.first_where(month => not @has(before(month))) else return self
+  to = last.list.first_where(month => not last.has(after(month))) else return @union(last)
+  span(from, to)
+}
+
 // Reads a month's English name, or its first three letters.
 pub fn parse_month(text: Str) -> Month? {
   at = try names.find_where(name => {

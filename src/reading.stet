@@ -6,6 +6,7 @@ import ./phrases { PhraseList, Role }
 import ./prices
 import ./promises { Assertion, Promise, Rooms }
 import ./records { Hotel }
+import ./seasons
 import ./words { Sentence }
 
 // Byte offsets in the description.
@@ -17,7 +18,7 @@ pub fn read(description: Str, hotel: Hotel, list: PhraseList) -> List<Statement>
   var statements = List<Statement>()
   for sentence in words.sentences(description) {
     if sentence.tokens[sentence.tokens.size - 1].key == "?" { continue }
-    for mention in mentions.find(marks_of(sentence, list)) {
+    for mention in mentions.find(marks_of(sentence, hotel, list)) {
       statements.push(Statement {
         promise: promise_of(mention, hotel),
         sentence: Span { start: sentence.start(), end: sentence.end() },
@@ -29,8 +30,9 @@ pub fn read(description: Str, hotel: Hotel, list: PhraseList) -> List<Statement>
   statements
 }
 
-fn marks_of(sentence: Sentence, list: PhraseList) -> List<Mark> {
-  prices.join(marks.find(sentence.tokens, list), sentence.tokens)
+fn marks_of(sentence: Sentence, hotel: Hotel, list: PhraseList) -> List<Mark> {
+  tokens = sentence.tokens
+  seasons.join(prices.join(marks.find(tokens, list), tokens), tokens, hotel)
 }
 
 fn span_of(mention: Mention, sentence: Sentence) -> Span {
@@ -63,6 +65,7 @@ fn promise_of(mention: Mention, hotel: Hotel) -> Promise {
       :on_site
     },
     rooms: Rooms { quantifier: if is_hedged { :at_least_one } else { :every_one }, places },
+    season: seasons.season_of(mention.qualifiers),
     has_condition: mention.is_unclear or (is_hedged and not is_plain_offer),
   }
 }

@@ -1,3 +1,4 @@
+import ./months
 import ./records { Room }
 import ./wording
 
@@ -5,7 +6,11 @@ fn inn() -> Hotel {
   names = [
     "Standard Double", "Deluxe King", "Deluxe Twin", "Family Suite", "Spa Suite", "The Attic",
   ]
-  Hotel { name: "Inn", rooms: names[..].map(name => Room { name }) }
+  Hotel {
+    name: "Inn",
+    seasons: Map.of_pairs([("spring", months.span(4, 5))]),
+    rooms: names[..].map(name => Room { name }),
+  }
 }
 
 // How each promise in a description is understood, with semicolons between them.
@@ -160,4 +165,49 @@ test "prices and fees" {
   expect understood("A resort fee applies") == "resort fee is charged for"
   expect understood("A $30 resort fee applies") == "resort fee is 30.00 USD"
   expect quoted("Note that parking costs $20 a night here.") == "parking costs $20 a night"
+}
+
+test "seasons" {
+  for text in [
+    "The pool is open in summer",
+    "Pool (June-August)",
+    "Pool from mid-June to late August",
+    "A pool, open between June 15 and August 31",
+    "In June, July and August, enjoy the pool",
+  ] {
+    expect understood(text) == "has pool, in Jun-Aug"
+  }
+
+  for text in ["Pool (summer only)", "A summer-only pool", "The pool is only open in the summer"] {
+    expect understood(text) == "has pool, in Jun-Aug only"
+  }
+
+  expect understood("A seasonal pool") == "has pool, in some months"
+  expect understood("The pool is not open all year") == "no pool, in some months"
+  expect understood("The pool is open all year, except in January") == "has pool, in Feb-Dec"
+  expect understood("The pool is open from autumn to winter") == "has pool, in Sep-Feb"
+  expect understood("The pool opens in spring") == "has pool, in Apr-May"  // the inn's own spring
+  expect understood("You may use the pool in May") == "has pool, in some rooms, in May"
+  expect understood(each("A pool, heated in winter", "A pool, not heated in winter")) == "has pool"
+}
+
+test "a season covers only its own claims" {
+  expect understood("A gym and a pool (summer only)") == "has gym; has pool, in Jun-Aug only"
+  expect understood("We have a gym and a pool, and parking is free in June")
+    == "has gym; has pool; parking is free, in Jun"
+  expect understood("The gym and pool are closed in June") == "no gym, in Jun; no pool, in Jun"
+  expect understood("In June we offer a gym and a pool; parking too")
+    == "has gym, in Jun; has pool, in Jun; has parking"
+}
+
+test "contrasts between seasons" {
+  expect understood("Parking is free in winter but $20 in summer")
+    == "parking is free, in Dec-Feb; parking is 20.00 USD, in Jun-Aug"
+  expect understood("Parking is free, but not in summer")
+    == "parking is free, in Sep-May; parking is not free, in Jun-Aug"
+  expect understood("A pool (closed for repairs in January)")
+    == "has pool, in Feb-Dec; no pool, in Jan"
+  expect understood("The pool is closed in winter and open in summer")
+    == "no pool, in Dec-Feb; has pool, in Jun-Aug"
+  expect understood("A pool (closed on Mondays)") == "has pool; no pool, in some rooms, {unclear}"
 }

@@ -42,6 +42,7 @@ pub data Beds { kind: Name, count: u32 = 1, topic: Text = "" }
 pub data Hotel {
   name: Name,
   currency: Name? = none,
+  seasons: Map<Text, Months> = Map(),  // these replace the phrase list's, by name
   amenities: List<Amenity> = [],
   fees: List<Fee> = [],
   rooms: List<Room> = [],

@@ -1,6 +1,7 @@
 // Matches the records' names to the phrase list, so that a record of "Wi-Fi" answers for
 // "internet".
 
+import ./months { Months }
 import ./phrases { PhraseList }
 import ./records { Hotel }
 
@@ -22,6 +23,16 @@ pub fn assign(edit hotel: Hotel, list: PhraseList) -> List<Text> {
     }
   }
 
+  var seasons = Map<Text, Months>()
+  for name, months in hotel.seasons {
+    if list.meaning_of(name) is some(:season(known, _)) {
+      seasons[known] = months
+    } else {
+      unknown.add(name)
+    }
+  }
+
+  hotel.seasons = seasons
   if hotel.currency is some(name) {
     hotel.currency_code = if list.meaning_of(name) is some(:currency(code)) {
       code

@@ -1,6 +1,6 @@
 // Puts promises and records into words, so that an editor can compare them.
 
-import ./promises { Place, Promise, Rooms }
+import ./promises { Place, Promise, Rooms, Season }
 import ./records { Amenity, Fee, Hotel, Location, Room, RoomNames }
 import ./verdicts { Source }
 
@@ -8,6 +8,7 @@ pub fn promise_text(promise: Promise, hotel: Hotel) -> Text {
   var pieces: List<Text> = [assertion_text(promise)]
   if promise.location is :nearby { pieces.push("nearby") }
   if rooms_text(promise.rooms, hotel) is some(rooms) { pieces.push(rooms) }
+  if season_text(promise.season) is some(season) { pieces.push(season) }
   if promise.has_condition { pieces.push("with a condition or unclear wording") }
   pieces.join(", ")
 }
@@ -33,6 +34,17 @@ fn assertion_text(promise: Promise) -> Text {
     }
     :sleeps(count) => if promise.is_negated { "doesn't sleep {count}" } else { "sleeps {count}" }
   }
+}
+
+// Returns none for the whole year.
+fn season_text(season: Season) -> Text? {
+  if season.months.list.is_empty() { return "in no month" }
+  if season.quantifier is :at_least_one {
+    return if season.months.is_all_year() { "in some months" } else { "in some of {season.months}" }
+  }
+
+  if season.months.is_all_year() { return none }
+  "in {season.months}{if season.is_exclusive { " only" } else { "" }}"
 }
 
 // Returns none for a promise about the whole hotel.

@@ -1,0 +1,133 @@
+// Joins the marks of a time of year, such as "June to August only", into one.
+
+import ./marks { Mark, When }
+import ./months as calendar { Months }
+import ./phrases { Role }
+import ./promises { Season }
+import ./records { Hotel }
+import ./words { Token }
+
+pub fn join(marks: [Mark], tokens: [Token], hotel: Hotel) -> List<Mark> {
+  var joined = List<Mark>(), at = 0
+  while at < marks.size {
+    is_between = joined.last()?.plays(:between) == true
+    (first_months, first_end) = range_at(marks, at, tokens, hotel, is_between) else {
+      joined.push(marks[at])
+      at += 1
+      continue
+    }
+
+    // This takes in the rest of a list, as in "May, June and September".
+    var months = first_months, end = first_end
+    while range_at(marks, after_list_joiner(marks, end), tokens, hotel, false)
+          is some((more, more_end))
+        and after_list_joiner(marks, end) > end {
+      months = months.union(more)
+      end = more_end
+    }
+
+    has_only_after = marks.get(end)?.plays(:only) == true
+    if has_only_after { end += 1 }
+    only = take_earlier(edit joined, :only)
+    except = take_earlier(edit joined, :except)
+    when = When {
+      months,
+      is_exclusive: has_only_after or only is not none,
+      is_exception: except is not none,
+    }
+
+    joined.push(Mark {
+      sense: :when(when),
+      first: except else only else marks[at].first,
+      end: marks[end - 1].end,
+    })
+
+    at = end
+  }
+
+  joined
+}
+
+// Reads a month or a season, or a range from one to another. Returns it and where it ends.
+fn range_at(
+  marks: [Mark],
+  at: Int,
+  tokens: [Token],
+  hotel: Hotel,
+  is_between: Bool,
+) -> (Months, Int)? {
+  opening = try months_of(try marks.get(at), hotel)
+  link = after_fillers(marks, at + 1)
+  mark = marks.get(link) else return (opening, at + 1)
+
+  var last = link
+  if mark.plays(:through) or (is_between and mark.plays(:and_word)) {
+    last = after_fillers(marks, link + 1)
+  } else if not tokens[marks[at + 1].first].is_joined {
+    return (opening, at + 1)
+  }
+
+  if marks.get(last) is some(closing) and months_of(closing, hotel) is some(months) {
+    (opening.through(months), last + 1)
+  } else {
+    (opening, at + 1)
+  }
+}
+
+fn months_of(mark: Mark, hotel: Hotel) -> Months? {
+  match mark.sense {
+    :phrase(:month(month)) => calendar.span(month, month)
+    :phrase(:season(name, usual)) => hotel.seasons.get(name) else usual
+    else => none
+  }
+}
+
+// Skips the days in "June 15 to late August", since records go by whole months.
+fn after_fillers(marks: [Mark], from: Int) -> Int {
+  from + (marks[from..].find_where(mark => not mark.plays(:filler)) else (marks.size - from))
+}
+
+fn after_list_joiner(marks: [Mark], from: Int) -> Int {
+  var at = from
+  if marks.get(at)?.sense == :comma { at += 1 }
+  if marks.get(at) is some(mark) and (mark.plays(:and_word) or mark.plays(:or_word)) { at += 1 }
+  at
+}
+
+// Uses up the "only" of "only open in summer", or the "except" of "except in winter", and returns
+// its first token.
+fn take_earlier(edit marks: List<Mark>, role: Role) -> Size? {
+  at = try marks.find_last_where(
+    mark => mark.plays(role) or mark.class() is not :filler | :preposition | :article | :cost
+  )
+  if not marks[at].plays(role) { return none }
+  marks[at].sense = :phrase(:role(:filler))
+  marks[at].first
+}
+
+// The season that a mention's qualifiers add up to.
+pub fn season_of(qualifiers: [Mark]) -> Season {
+  var named: Months? = none, excepted = List<Months>(), is_exclusive = false
+  for mark in qualifiers {
+    :when(when) = mark.sense else continue
+    if when.is_exception {
+      excepted.push(when.months)
+    } else {
+      named = when.months.union(named else when.months)
+      is_exclusive = is_exclusive or when.is_exclusive
+    }
+  }
+
+  var months = named else calendar.all_year()
+  for exception in excepted { months = months.without(exception) }
+
+  is_seasonal = named is none and qualifiers.any(mark => mark.plays(:seasonal))
+  is_not_all_year = named?.is_all_year() == true
+    and qualifiers.any(mark => mark.plays(:negation))
+    and not qualifiers.any(mark => mark.plays(:charged))
+  Season {
+    quantifier: if is_seasonal or is_not_all_year { :at_least_one } else { :every_one },
+    months,
+    is_exclusive,
+  }
+}
