@@ -2,17 +2,32 @@
 
 import ./months { Months }
 import ./phrases { Meaning, PhraseList, Role }
-import ./promises { Price }
+import ./promises { Place, Price }
+import ./verdicts { Quantifier }
 import ./words { Token }
 
 // It covers the tokens from `first` up to `end`, which is left out.
 pub data Mark { sense: Sense, first: Size, end: Size }
 
 // Later passes join several marks into one, with the senses that follow `phrase`.
-pub type Sense = phrase(Meaning) | price(Price) | when(When) | comma | semicolon | unknown
+pub type Sense =
+  | phrase(Meaning)
+  | price(Price)
+  | when(When)
+  | rooms(Group)
+  | comma
+  | semicolon
+  | unknown
 
 // `is_exclusive` is for "only", and `is_exception` for "except".
 pub data When { months: Months, is_exclusive: Bool = false, is_exception: Bool = false }
+
+pub data Group {
+  places: List<Place>,
+  quantifier: Quantifier?,  // none if the words don't say
+  is_exception: Bool = false,
+  opens_clause: Bool = false,
+}
 
 // The part that a mark plays in its sentence.
 pub table Class | is_qualifier: Bool {
@@ -21,6 +36,7 @@ pub table Class | is_qualifier: Bool {
   location      | true
   cost          | true
   season        | true
+  rooms         | true
   condition     | true
   joiner        | false
   verb          | false
@@ -35,8 +51,9 @@ pub fn Mark.class(self) -> Class {
     :phrase(:amenity(_, _) | :without(_) | :fee(_)) => :subject
     :price(_) => :cost
     :when(_) => :season
+    :rooms(_) => :rooms
     :phrase(:role(role)) => class_of(role)
-    :phrase(:bed(_) | :room_kind(_)) | :unknown => :unknown
+    :phrase(:bed(_) | :room_kind(_) | :room_name) | :unknown => :unknown
     :phrase(:season(_, _) | :month(_) | :number(_) | :currency(_) | :period(_)) => :filler
     :comma | :semicolon => :joiner
   }
@@ -59,10 +76,19 @@ table class_of(role: Role) -> Class {
 
 pub fn Mark.plays(self, role: Role) -> Bool { @sense == :phrase(:role(role)) }
 
-pub fn find(tokens: [Token], list: PhraseList) -> List<Mark> {
+pub fn Mark.is_exception(self) -> Bool {
+  @sense is :when(When { is_exception: true, .. }) | :rooms(Group { is_exception: true, .. })
+}
+
+pub fn Mark.opens_clause(self) -> Bool { @sense is :rooms(group) and group.opens_clause }
+
+pub fn find(tokens: [Token], list: PhraseList, room_names: PhraseList) -> List<Mark> {
   var marks = List<Mark>(), at = 0
   while at < tokens.size {
-    mark = if list.longest(tokens[at..]) is some(found)
+    phrase = list.longest(tokens[at..])
+    name = room_names.longest(tokens[at..])
+    longer = if (name?.size else 0) >= (phrase?.size else 0) { name } else { phrase }
+    mark = if longer is some(found)
         and (may_be_hyphenated(found.meaning) or stands_alone(tokens, at, at + found.size)) {
       Mark { sense: :phrase(found.meaning), first: at, end: at + found.size }
     } else {

@@ -2,13 +2,15 @@
 // cut into parts at its commas and conjunctions, and a qualifier stays in its own part unless it's
 // shared along a list, as in "no pool or gym".
 
-import ./marks { Class, Mark, When }
+import ./marks { Class, Group, Mark, When }
 
 pub data Mention {
   subject: Mark,
   qualifiers: List<Mark> = [],
   // There's a "not" beside it that may be about something else, as in "no glass in the pool".
   is_unclear: Bool = false,
+  // It's one side of an "or".
+  is_alternative: Bool = false,
 }
 
 pub fn Mention.has(self, class: Class) -> Bool { has_class(@qualifiers, class) }
@@ -23,6 +25,13 @@ type Part { joiner: Joiner, marks: List<Mark> = [], mentions: List<Mention> = []
 pub fn find(marks: [Mark]) -> List<Mention> {
   var parts = split(marks)
   for edit part in parts { part.mentions = mentions_in(part.marks) }
+  for at in 1..parts.size {
+    if parts[at].joiner is not :or_word { continue }
+    for edit part in parts[at - 1..=at] {
+      for edit mention in part.mentions { mention.is_alternative = true }
+    }
+  }
+
   for at in 0..parts.size { share_backward(edit parts, at) }
   for at in 0..parts.size { share_forward(edit parts, at) }
   for at in 0..parts.size { complete_denial(edit parts, at) }
@@ -67,6 +76,8 @@ fn mentions_in(marks: [Mark]) -> List<Mention> {
     if mentions.is_empty() or not class.is_qualifier { continue }
 
     if is_scope(mark) {
+      // In "suites have a TV in each bedroom", it's the first group that counts.
+      if class is :rooms and not mark.is_exception() and sets(marks[..at], :rooms) { continue }
       for edit mention in mentions { mention.qualifiers.push(mark) }
     } else if subject_ahead(marks, at, passed > 0) is some(ahead) {
       mentions[passed].qualifiers.push(mark)
@@ -86,8 +97,13 @@ fn mentions_in(marks: [Mark]) -> List<Mention> {
   mentions
 }
 
-// A scope says when a claim applies, and covers everything in its part.
-fn is_scope(mark: Mark) -> Bool { mark.class() is :season | :condition }
+// A scope says when or where a claim applies, and covers everything in its part.
+fn is_scope(mark: Mark) -> Bool { mark.class() is :season | :rooms | :condition }
+
+// An exception only narrows a scope that's set elsewhere.
+fn sets(marks: [Mark], class: Class) -> Bool {
+  marks.any(mark => mark.class() == class and not mark.is_exception())
+}
 
 // Finds the subject that the qualifier at `from` leads up to. Unknown words just before a subject
 // are taken as adjectives, but "free towels at the pool" isn't about the pool.
@@ -97,7 +113,7 @@ fn subject_ahead(marks: [Mark], from: Int, has_subject_behind: Bool) -> Int? {
     class = marks[at].class()
     if class is :subject { return at }
     if class is :unknown { has_passed_unknown = true }
-    if has_passed_unknown and marks[from].sense is :price(_) { return none }
+    if marks[from].sense is :price(_) and class is :unknown | :verb | :rooms { return none }
     if has_passed_unknown and class is :article | :preposition | :verb { return none }
     if has_subject_behind and class is :preposition { return none }
   }
@@ -244,27 +260,58 @@ fn gather(parts: [Part]) -> List<Mention> {
       clause_start = found.size
     }
 
+    opens_with_rooms = part.marks.any(mark => mark.opens_clause())
+    if opens_with_rooms {
+      scene.retain(mark => mark.class() is not :rooms)
+      scene.extend(part.opening_rooms())
+    }
+
+    start = found.size
     if not part.mentions.is_empty() {
       if found.size == clause_start { scene.extend(part.opening_scopes()) }
       for mention in part.mentions { found.push(mention.in_scene(scene)) }
     } else if found.size == clause_start {
-      scene.extend(part.marks.filter(is_scope))
-    } else {
+      scene.extend(
+        part.marks.filter(mark => mark.class() is :season | :condition or mark.is_exception())
+      )
+    } else if not opens_with_rooms {
       add_afterthought(edit found, part)
+    }
+
+    if has_class(scene, :rooms) and not part.marks.any(is_be) and not found.is_empty() {
+      for edit mention in found[min(start, found.size - 1)..] { mention.doubt_price_in(part) }
     }
   }
 
   found
 }
 
+// The group that opens a clause, with its exceptions.
+fn Part.opening_rooms(self) -> List<Mark> {
+  first = @marks.first_where(mark => mark.opens_clause())?.first
+  @marks.filter(mark => mark.class() is :rooms and (mark.first == first or mark.is_exception()))
+}
+
+// In "rooms with breakfast from $120", the price is likely the room's.
+fn Mention.doubt_price_in(edit self, part: Part) {
+  price = part.marks.first_where(mark => mark.sense is :price(_)) else return
+  if not @qualifiers.has(price) { return }
+  if is_chargeable(self) { @is_unclear = true } else { @qualifiers.retain(mark => mark != price) }
+}
+
 // Finds the season in "in summer we serve breakfast and dinner".
 fn Part.opening_scopes(self) -> List<Mark> {
   if @marks[0].class() is not :preposition { return [] }
-  @marks.filter(mark => is_scope(mark) and mark.first < @mentions[0].subject.first)
+  @marks.filter(
+    mark => mark.class() is :season | :condition and mark.first < @mentions[0].subject.first
+  )
 }
 
 fn Mention.in_scene(self, scene: [Mark]) -> Mention {
-  Mention { ..self, qualifiers: @qualifiers + scene.filter(mark => not @has(mark.class())) }
+  Mention {
+    ..self,
+    qualifiers: @qualifiers + scene.filter(mark => not sets(@qualifiers, mark.class())),
+  }
 }
 
 // Takes in the end of "a pool, which is nearby", but not of "a pool, and the station is nearby".
@@ -283,10 +330,15 @@ fn add_afterthought(edit found: List<Mention>, part: Part) {
   // "Parking is free, but not in summer" denies the price, and keeps the rest.
   is_denial = has_class(added, :negation)
   kept = last.qualifiers.filter(
-    mark => mark.class() is :location or (mark.class() is :cost and is_denial)
+    mark => mark.class() is :location | :rooms | :season or (mark.class() is :cost and is_denial)
   )
   contrast = Mention { subject: last.subject, qualifiers: added }.in_scene(kept)
-  if not has_class(added, :condition) { last.qualifiers.extend(added.filter_map(as_exception)) }
+  if not has_class(added, :condition) {
+    last.qualifiers.extend(added.filter_map(as_exception))
+  } else if last.has(:cost) {
+    last.is_unclear = true
+  }
+
   found.push(contrast)
 }
 
@@ -307,6 +359,10 @@ fn as_exception(mark: Mark) -> Mark? {
       ..mark,
       sense: :when(When { months: when.months, is_exception: true }),
     }
+    :rooms(group) if not group.is_exception => Mark {
+      ..mark,
+      sense: :rooms(Group { ..group, is_exception: true }),
+    }
     else => none
   }
 }
@@ -316,8 +372,10 @@ fn Part.is_about_last(self, at: Int) -> Bool {
     :condition => true
     :location => not has_class(@marks, :unknown)
     :negation =>
-      not has_class(@marks, :unknown) or (has_class(@marks, :season) and @has_plain_season())
-    :season => @has_plain_season()
+      not has_class(@marks, :unknown) or (has_class(@marks, :season) and @has_plain_scope())
+    :season => @has_plain_scope()
+    :rooms => @marks[at].is_exception()
+      or (@has_plain_scope() and @marks[..at].any(mark => mark.class() is :preposition | :negation))
     // The unknown word in "for a modest fee" is harmless, unlike the one in "with free towels".
     :cost => not @has_own_subject() and not is_about_unknown(@marks, at)
     else => false
@@ -325,7 +383,7 @@ fn Part.is_about_last(self, at: Int) -> Bool {
 }
 
 // "Closed for repairs in May" says when something is there, and "not heated in May" doesn't.
-fn Part.has_plain_season(self) -> Bool {
+fn Part.has_plain_scope(self) -> Bool {
   not @has_own_subject() and every at, mark in @marks {
     mark.class() is not :negation or not is_about_unknown(@marks, at)
   }

@@ -12,6 +12,7 @@ pub type Meaning =
   | fee(topic: Text)
   | bed(topic: Text)
   | room_kind(Text)
+  | room_name
   | season(name: Text, months: Months)
   | month(Month)
   | number(u32)
@@ -62,8 +63,10 @@ pub type PhraseList { by_first_key: Map<Text, List<Phrase>>, topics: Set<Text> }
 pub data Match { meaning: Meaning, size: Size }
 pub data BadLine { line: Int, message: Text }
 
+pub fn empty() -> PhraseList { PhraseList { by_first_key: Map(), topics: Set() } }
+
 pub fn parse(text: Str) -> PhraseList {
-  var list = PhraseList { by_first_key: Map(), topics: Set() }
+  var list = empty()
   for index, raw in text.lines() {
     line = index + 1
     if raw.is_blank() or raw.trim().starts_with("#") { continue }
@@ -124,6 +127,16 @@ fn PhraseList.add(edit self, take phrase: Phrase) {
   }
 
   similar.push(phrase)
+}
+
+// A room's name needs its capital, or a room called Double would be found in "double glazing".
+pub fn PhraseList.add_room_name(edit self, tokens: [Token]) {
+  keys = tokens.map(token => token.key)
+  last = keys.last() else return
+  for form in [keys, (copy keys[..keys.size - 1]) + [last + "s"]] {
+    @by_first_key.get_or_insert(form[0], [])
+      .push(Phrase { keys: form, needs_capital: true, meaning: :room_name, line: 0 })
+  }
 }
 
 // Finds the longest phrase that these tokens start with.

@@ -1,11 +1,13 @@
 // Reads a description into promises.
 
-import ./marks { Mark }
+import ./marks { Group, Mark }
 import ./mentions { Mention }
 import ./phrases { PhraseList, Role }
 import ./prices
-import ./promises { Assertion, Promise, Rooms }
+import ./promises { Assertion, Place, Promise, Rooms }
 import ./records { Hotel }
+import ./room_groups
+import ./room_names { RoomNames }
 import ./seasons
 import ./words { Sentence }
 
@@ -15,10 +17,12 @@ pub data Span { start: Size, end: Size }
 pub data Statement { promise: Promise, sentence: Span, words: Span }
 
 pub fn read(description: Str, hotel: Hotel, list: PhraseList) -> List<Statement> {
-  var statements = List<Statement>()
+  names = RoomNames(hotel, list)
+  var statements = List<Statement>(), latest: Group? = none
   for sentence in words.sentences(description) {
+    if sentence.starts_paragraph { latest = none }
     if sentence.tokens[sentence.tokens.size - 1].key == "?" { continue }
-    for mention in mentions.find(marks_of(sentence, hotel, list)) {
+    for mention in mentions.find(marks_of(sentence, hotel, list, names, edit latest)) {
       statements.push(Statement {
         promise: promise_of(mention, hotel),
         sentence: Span { start: sentence.start(), end: sentence.end() },
@@ -30,9 +34,18 @@ pub fn read(description: Str, hotel: Hotel, list: PhraseList) -> List<Statement>
   statements
 }
 
-fn marks_of(sentence: Sentence, hotel: Hotel, list: PhraseList) -> List<Mark> {
+fn marks_of(
+  sentence: Sentence,
+  hotel: Hotel,
+  list: PhraseList,
+  names: RoomNames,
+  edit latest: Group?,
+) -> List<Mark> {
   tokens = sentence.tokens
-  seasons.join(prices.join(marks.find(tokens, list), tokens), tokens, hotel)
+  var found = marks.find(tokens, list, names.phrases)
+  found = prices.join(found, tokens)
+  found = seasons.join(found, tokens, hotel)
+  room_groups.join(found, tokens, list, names, edit latest)
 }
 
 fn span_of(mention: Mention, sentence: Sentence) -> Span {
@@ -54,7 +67,7 @@ fn promise_of(mention: Mention, hotel: Hotel) -> Promise {
   // "A crib on request" is still false if there's no crib at all, so it can be tested.
   is_hedged = mention.has(:condition)
   is_plain_offer = assertion is :offered(_) and not is_negated
-  places = promises.every_place(hotel.rooms.size)
+  is_optional = is_plain_offer and (is_hedged or mention.is_alternative)
 
   Promise {
     assertion,
@@ -64,10 +77,38 @@ fn promise_of(mention: Mention, hotel: Hotel) -> Promise {
     } else {
       :on_site
     },
-    rooms: Rooms { quantifier: if is_hedged { :at_least_one } else { :every_one }, places },
+    rooms: rooms_of(mention, hotel, is_optional),
     season: seasons.season_of(mention.qualifiers),
-    has_condition: mention.is_unclear or (is_hedged and not is_plain_offer),
+    has_condition: mention.is_unclear
+      or has_vague_exception(mention)
+      or (is_hedged and not is_plain_offer),
   }
+}
+
+fn groups_of(mention: Mention) -> List<Group> {
+  mention.qualifiers.filter_map(mark => if mark.sense is :rooms(group) { group } else { none })
+}
+
+// A claim covers every room unless it says otherwise, or is only an option, as in "a bath or a
+// balcony".
+fn rooms_of(mention: Mention, hotel: Hotel, is_optional: Bool) -> Rooms {
+  groups = groups_of(mention)
+  named = groups.filter(group => not group.is_exception)
+
+  var places = if named.is_empty() { promises.every_place(hotel.rooms.size) } else { List<Place>() }
+  for group in named { places = room_groups.union(places, group.places) }
+  places.retain(place => not groups.any(group => group.is_exception and group.places.has(place)))
+
+  is_some = is_optional or named.any(group => group.quantifier == :at_least_one)
+  Rooms { quantifier: if is_some { :at_least_one } else { :every_one }, places }
+}
+
+// If we can't tell which rooms are excepted, any room that fails might be one of them.
+fn has_vague_exception(mention: Mention) -> Bool {
+  groups_of(mention).any(group => {
+    group.is_exception
+      and (group.quantifier == :at_least_one or group.places.any(place => place is :unlisted(_)))
+  })
 }
 
 // Returns what's asserted, and whether it's denied.

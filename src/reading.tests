@@ -83,7 +83,7 @@ test "nearby" {
 test "conditions" {
   expect understood("A crib on request") == "has crib, in some rooms"
   expect understood(each("The pool is closed on Mondays", "On Mondays, the pool is closed"))
-    == "no pool, in some rooms, {unclear}"
+    == "no pool, {unclear}"
 }
 
 test "free" {
@@ -121,7 +121,7 @@ test "free" {
   expect understood("Breakfast is not included") == "breakfast is not free"
   expect understood("Parking is free but breakfast is not")
     == "parking is free; breakfast is not free"
-  expect understood("Free parking for members") == "parking is free, in some rooms, {unclear}"
+  expect understood("Free parking for members") == "parking is free, {unclear}"
 }
 
 test "free along a list" {
@@ -157,7 +157,7 @@ test "prices and fees" {
 
   expect understood(each("Parking from €5", "Parking is €5-9", "Parking is 5€ to 9€"))
     == "parking is from 5.00 EUR"
-  expect understood("Parking is about $5") == "parking is 5.00 USD, in some rooms, {unclear}"
+  expect understood("Parking is about $5") == "parking is 5.00 USD, {unclear}"
   expect understood("WiFi is free, parking is $5") == "wifi is free; parking is 5.00 USD"
   expect understood("Breakfast included, from $99") == "breakfast is free"
   expect understood("No resort fee and no hidden charges")
@@ -209,5 +209,117 @@ test "contrasts between seasons" {
     == "has pool, in Feb-Dec; no pool, in Jan"
   expect understood("The pool is closed in winter and open in summer")
     == "no pool, in Dec-Feb; has pool, in Jun-Aug"
-  expect understood("A pool (closed on Mondays)") == "has pool; no pool, in some rooms, {unclear}"
+  expect understood("A pool (closed on Mondays)") == "has pool; no pool, {unclear}"
+}
+
+const suites = "Family Suite / Spa Suite"
+const all_but_attic = "Standard Double / Deluxe King / Deluxe Twin / {suites}"
+
+test "all, some and no rooms" {
+  for text in [
+    "All of our 40 bright, airy rooms have a TV",
+    "Every room has a TV",
+    "Our 40 rooms have TVs",
+    "A TV in your room",
+    "All rooms and villas have TVs",
+  ] {
+    expect understood(text) == "has tv"
+  }
+
+  for text in [
+    "Some of our bright, airy rooms have a TV",
+    "A TV (in select rooms)",
+    "Rooms with TVs",
+    "Three rooms have TVs",
+    "Our rooms are big, and most have a TV",
+    "We have 40 rooms, many of which have a TV",
+  ] {
+    expect understood(text) == "has tv, in some rooms"
+  }
+
+  expect understood(
+    each("No rooms have a TV", "None of the rooms has a TV", "Rooms don't have TVs")
+  ) == "no tv"
+  for text in [
+    "Not all rooms have a TV",
+    "Some rooms have no TV",
+    "TV is not available in every room",
+  ] {
+    expect understood(text) == "no tv, in some rooms"
+  }
+
+  expect understood("Pet-friendly rooms") == "has pets, in some rooms"
+  expect understood("Every room has a bath or a TV")
+    == "has bathtub, in some rooms; has tv, in some rooms"
+  expect quoted("Yes, all our rooms have a TV too.") == "all our rooms have a TV"
+}
+
+test "named rooms" {
+  expect understood(each("Suites have TVs", "In our spacious suites, you'll find a TV"))
+    == "has tv, in {suites}"
+  expect understood("No suite has a TV") == "no tv, in {suites}"
+  expect understood(each("Some suites have TVs", "Book a suite with a TV"))
+    == "has tv, in some of {suites}"
+  expect understood(each("Our sunny Spa Suite has a TV", "The spa suite has a TV"))
+    == "has tv, in Spa Suite"
+  expect understood("Deluxe rooms and the Attic have TVs")
+    == "has tv, in Deluxe King / Deluxe Twin / The Attic"
+  expect understood("Standard and Deluxe rooms have TVs")
+    == "has tv, in Standard Double / Deluxe King / Deluxe Twin"
+  expect understood("The Attic is snug. It has a TV.") == "has tv, in The Attic"
+  expect understood("The Spa Suite is snug. This suite has a TV.") == "has tv, in Spa Suite"
+}
+
+test "a room that isn't in the records isn't taken for another" {
+  for name in [
+    "garden room",
+    "royal suite",
+    "villas",
+    "room 12",
+    "top floor rooms",
+    "superior deluxe king room",
+  ] {
+    expect understood("Our {name} will have a TV")
+      == "has tv, in \"{name}\" (no such room in the records)"
+  }
+
+  expect understood("All rooms except the Garden Room have a TV") == "has tv, {unclear}"
+}
+
+test "exceptions" {
+  for text in [
+    "All rooms except the Attic have a TV",
+    "All rooms, apart from the Attic, have a TV",
+    "All rooms but the Attic have a TV",
+    "TV in every room (except in the Attic)",
+  ] {
+    expect understood(text) == "has tv, in {all_but_attic}"
+  }
+
+  expect understood("All rooms have a TV, but not the Attic")
+    == "has tv, in {all_but_attic}; no tv, in The Attic"
+}
+
+test "how far a group of rooms reaches" {
+  expect understood("Suites have a TV, but no bath")
+    == "has tv, in {suites}; no bathtub, in {suites}"
+  expect understood("All rooms have a TV and some have a bath")
+    == "has tv; has bathtub, in some rooms"
+  expect understood(each("Baths in some rooms, free WiFi", "Some rooms have baths; free WiFi"))
+    == "has bathtub, in some rooms; wifi is free"
+  expect understood("There are baths and TVs in some rooms")
+    == "has bathtub, in some rooms; has tv, in some rooms"
+  expect understood(each("Garden rooms, free WiFi", "We offer garden rooms and free WiFi"))
+    == "wifi is free"
+  expect understood("WiFi is free in suites and the Attic has a TV")
+    == "wifi is free, in {suites}; has tv, in The Attic"
+  expect understood("The Attic has two bedrooms and a TV") == "has tv, in The Attic"
+}
+
+test "a room's rate isn't an amenity's price" {
+  expect understood("Suites with TVs, from $200") == "has tv, in some of {suites}"
+  expect understood("Rooms from $99 include breakfast") == "has breakfast"
+  expect understood("Rooms with breakfast for $99")
+    == "breakfast is 99.00 USD, in some rooms, {unclear}"
+  expect understood("Rooms have TVs, and parking is $9") == "has tv; parking is 9.00 USD"
 }

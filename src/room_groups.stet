@@ -1,0 +1,289 @@
+// Joins the marks that name some rooms, such as "all of our Deluxe rooms and suites", into one.
+
+import ./marks { Group, Mark }
+import ./phrases { PhraseList }
+import ./promises { Place }
+import ./room_names { RoomNames }
+import ./verdicts { Quantifier }
+import ./words { Token }
+
+type Joining {
+  tokens: [Token],
+  list: read PhraseList,
+  names: read RoomNames,
+  // What "it" or "this suite" would mean.
+  latest: Group?,
+  joined: List<Mark> = [],
+}
+
+// `latest` is the group that the paragraph last spoke of, and is kept up to date.
+pub fn join(
+  marks: [Mark],
+  tokens: [Token],
+  list: PhraseList,
+  names: RoomNames,
+  edit latest: Group?,
+) -> List<Mark> {
+  var joining = Joining { tokens, list, names, latest }, at = 0
+  while at < marks.size {
+    at += joining.add_named(marks[at..])
+      else joining.add_reference(marks[at..])
+      else joining.add_other(marks[at])
+  }
+
+  latest = joining.latest
+  var joined = take joining.joined
+  for index in 0..joined.size {
+    opens = joined[index].sense is :rooms(group)
+      and opens_clause(group, joined[..index], joined[index + 1..])
+    if edit joined[index].sense is :rooms(group) { group.opens_clause = opens }
+  }
+
+  joined
+}
+
+fn Joining.add_other(edit self, mark: Mark) -> Int {
+  @joined.push(mark)
+  1
+}
+
+fn is_noun(mark: Mark) -> Bool {
+  mark.sense is :phrase(:room_kind(_) | :room_name | :role(:room))
+}
+
+// Adds the group whose noun starts `rest`, if one does, and returns how many marks it used.
+fn Joining.add_named(edit self, rest: [Mark]) -> Int? {
+  var size = rest.find_where(mark => not is_noun(mark)) else rest.size
+  if size == 0 { return none }
+  is_plural = @tokens[rest[size - 1].end - 1].key.ends_with("s")
+  if not is_plural
+      and rest.get(size) is some(next)
+      and next.plays(:filler)
+      and @tokens[next.first].kind is :number {
+    size += 1  // as in "Room 12"
+  }
+
+  var first = rest[0].first
+  end = rest[size - 1].end
+  while @joined.last() is some(before) and @is_part_of_name(before, first) {
+    first = before.first
+    _ = @joined.pop()
+  }
+
+  wanted = room_names.telling_words(@tokens[first..end], @list)
+  var places = @names.select(wanted, is_plural), quantifier: Quantifier? = none
+  if places.is_empty() {
+    places.push(:unlisted(@tokens[first..end].map(token => token.key).join(" ")))
+  }
+
+  if take_quantifier(edit @joined, @tokens) is some((said, start)) {
+    quantifier = said
+    first = start
+  } else if not is_plural
+      and @latest is some(latest)
+      and latest.places.all(place => places.has(place)) {
+    places = latest.places
+    quantifier = latest.quantifier
+  } else if (not is_plural and not wanted.is_empty() and places.size > 1)
+      or rest.get(size)?.plays(:with_word) == true
+      or @joined.last()?.class() == :subject {
+    // "A suite", "rooms with a view" and "pet-friendly rooms" don't speak for every room.
+    quantifier = :at_least_one
+  }
+
+  @add_group(Group { places, quantifier }, first, end, rest.get(size))
+  size
+}
+
+// An unknown word is taken as part of the name, so that a room with no record is never mistaken for
+// all rooms. But in "our sunny Garden Room", the capital shows where the name starts.
+fn Joining.is_part_of_name(self, mark: Mark, name_start: Size) -> Bool {
+  token = @tokens[mark.first]
+  if token.kind is not :word or token.key.ends_with("'s") { return false }
+  if @tokens[name_start].is_capitalized
+      and not token.is_capitalized
+      and not @tokens[name_start].is_joined {
+    return false
+  }
+
+  mark.sense is :unknown or (mark.class() is :subject | :filler | :unknown and @is_in_a_name(mark))
+}
+
+fn Joining.is_in_a_name(self, mark: Mark) -> Bool {
+  @names.any_has(room_names.telling_words(@tokens[mark.first..mark.end], @list))
+}
+
+// Uses up the "all" of "all of our 40 bright, airy rooms". Returns what it says, and its first
+// token.
+fn take_quantifier(edit before: List<Mark>, tokens: [Token]) -> (Quantifier, Size)? {
+  var count: Size? = none
+  for at in reverse 0..before.size {
+    mark = before[at]
+    earlier = before.get(at - 1)
+    if mark.plays(:all_of) or mark.plays(:some_of) {
+      is_all = mark.plays(:all_of) and not ends_in_denial(before[..at])
+      before[at].sense = :phrase(:role(:article))
+      return (if is_all { :every_one } else { :at_least_one }, before[at].first)
+    }
+
+    if mark.class() is :negation { return (:every_one, mark.first) }
+    if is_count(mark, tokens) and earlier?.plays(:article) != true { count = mark.first }
+
+    is_between = match mark.class() {
+      :article | :filler => true
+      :subject => at == before.size - 1
+      :preposition =>
+        earlier is some(word) and (word.class() is :article | :negation or is_count(word, tokens))
+      :joiner =>
+        earlier is some(word) and word.plays(:filler) and before.get(at + 1)?.plays(:filler) == true
+      else => false
+    }
+
+    if not is_between { break }
+  }
+
+  (:at_least_one, try count)
+}
+
+fn is_count(mark: Mark, tokens: [Token]) -> Bool {
+  mark.class() is :filler
+    and (mark.sense is :phrase(:number(_)) or tokens[mark.first].kind is :number)
+}
+
+// "Not all rooms" and "not available in all rooms" deny something of only some.
+fn ends_in_denial(before: [Mark]) -> Bool {
+  before
+      .last_where(mark => mark.class() is not :filler | :preposition and not mark.plays(:free))
+      ?.class()
+    == :negation
+}
+
+// Adds a group for the first word of "some have balconies" or "it has a bath".
+fn Joining.add_reference(edit self, rest: [Mark]) -> Int? {
+  word = rest[0]
+  if word.plays(:pronoun) {
+    if rest.first_where(mark => mark.class() is :subject | :joiner)?.class() != :subject {
+      return none
+    }
+
+    @add_group(try @latest, word.first, word.end, none)
+    return 1
+  }
+
+  if not word.plays(:all_of) and not word.plays(:some_of) { return none }
+  has_of_them = rest is [_, link, them, ..]
+    and link.plays(:preposition)
+    and (them.plays(:pronoun) or them.plays(:but_word))
+  size = if has_of_them { 3 } else { 1 }
+  next = try rest[size..].first_where(mark => not mark.plays(:filler))
+  if next.class() is not :verb | :negation and not next.plays(:with_word) { return none }
+
+  is_all = word.plays(:all_of) and not ends_in_denial(@joined)
+  places = @latest?.places else @names.select([], true)
+  @add_group(
+    Group { places, quantifier: if is_all { :every_one } else { :at_least_one } },
+    word.first,
+    rest[size - 1].end,
+    none,
+  )
+  size
+}
+
+// Adds the group to the one before it, if they make a list.
+fn Joining.add_group(edit self, take group: Group, first: Size, end: Size, next: Mark?) {
+  var start = first, places = group.places
+  while @list_item_before() is some(at)
+      and @joined[at].sense is :unknown
+      and @is_in_a_name(@joined[at]) {
+    // This is the first word of "Standard and Deluxe rooms".
+    start = @joined[at].first
+    places = union(
+      @names.select(room_names.telling_words(@tokens[start..@joined[at].end], @list), true),
+      places,
+    )
+    @joined.truncate(at)
+    if take_quantifier(edit @joined, @tokens) is some((said, said_at)) {
+      group.quantifier = said
+      start = said_at
+    }
+  }
+
+  if @list_item_before() is some(at)
+      and @joined[at].sense is :rooms(earlier)
+      and group.quantifier is none
+      and not (next?.class() == :verb and is_after_statement(@joined[..at])) {
+    is_every_room = earlier.places == @names.select([], true)
+    group = Group {
+      ..earlier,
+      places: if is_every_room { earlier.places } else { union(earlier.places, places) },
+    }
+
+    start = @joined[at].first
+    @joined.truncate(at)
+  } else {
+    group = Group { places, quantifier: group.quantifier }
+    if @take_except() is some(except) {
+      group.is_exception = true
+      start = min(start, except)
+    }
+  }
+
+  // "Has two bedrooms" doesn't change what the paragraph is about.
+  is_aside = group.places == @names.select([], true) and is_after_statement(@joined)
+  if not group.is_exception and not is_aside { @latest = group }
+  @joined.push(Mark { sense: :rooms(group), first: start, end })
+}
+
+pub fn union(one: [Place], other: [Place]) -> List<Place> {
+  (copy one) + other.filter(place => not one.has(place))
+}
+
+// If the marks so far end with an item and then a comma, "and" or "or", returns where the item is.
+fn Joining.list_item_before(self) -> Size? {
+  joiner = try @joined.find_last_where(mark => mark.class() is not :article | :filler)
+  item = try @joined[..=joiner].find_last_where(
+    mark => not (mark.sense is :comma or mark.plays(:and_word) or mark.plays(:or_word))
+  )
+  if item < joiner { item } else { none }
+}
+
+// Uses up the "except" of "except in the Attic", or the "but" of "all rooms but the Attic", and
+// returns its first token.
+fn Joining.take_except(edit self) -> Size? {
+  at = try @joined.find_last_where(mark => mark.class() is not :article | :filler | :preposition)
+  is_but = @tokens[@joined[at].first].key == "but"
+    and @joined.get(at - 1)?.class() == :rooms
+    and not is_after_statement(@joined[..at])
+  if not @joined[at].plays(:except) and not is_but { return none }
+  @joined[at].sense = :phrase(:role(:filler))
+  @joined[at].first
+}
+
+// Says whether the part that these marks end with has a verb or a subject already.
+fn is_after_statement(before: [Mark]) -> Bool {
+  before.last_where(mark => mark.class() is :verb | :subject | :joiner) is some(mark)
+    and mark.class() is not :joiner
+}
+
+// A group that opens a clause covers the rest of it, as in "suites have a balcony and a bath". One
+// that ends a claim, as in "balconies in some rooms", or that's just an item of a list, doesn't.
+fn opens_clause(group: Group, before: [Mark], after: [Mark]) -> Bool {
+  if group.is_exception or ends_in_denial(before) and after.first()?.class() != :verb {
+    return false
+  }
+
+  if before.last_where(mark => mark.class() is not :article | :filler)?.class() == :preposition {
+    return before
+          .last_where(
+            mark => mark.class() is :subject or mark.sense is :semicolon or mark.plays(:but_word)
+          )
+          ?.class()
+        != :subject
+      and after.any(mark => mark.class() is :subject)
+  }
+
+  if after.first()?.plays(:with_word) == true { return true }
+  if before.last_where(mark => mark.class() is :verb | :joiner)?.class() == :verb { return false }
+  after.first_where(mark => mark.class() is :subject | :joiner)?.class() == :subject
+    or after.any(mark => mark.class() is :verb)
+}
