@@ -15,6 +15,8 @@ pub type Sense =
   | price(Price)
   | when(When)
   | rooms(Group)
+  | beds(topic: Text?, count: u32)
+  | sleeps(Occupancy)
   | comma
   | semicolon
   | unknown
@@ -28,6 +30,9 @@ pub data Group {
   is_exception: Bool = false,
   opens_clause: Bool = false,
 }
+
+// `is_most` is for "up to". It stands alone if nothing before it could be what holds the guests.
+pub data Occupancy { guests: u32, is_most: Bool, stands_alone: Bool }
 
 // The part that a mark plays in its sentence.
 pub table Class | is_qualifier: Bool {
@@ -52,6 +57,7 @@ pub fn Mark.class(self) -> Class {
     :price(_) => :cost
     :when(_) => :season
     :rooms(_) => :rooms
+    :beds(_, _) | :sleeps(_) => :subject
     :phrase(:role(role)) => class_of(role)
     :phrase(:bed(_) | :room_kind(_) | :room_name) | :unknown => :unknown
     :phrase(:season(_, _) | :month(_) | :number(_) | :currency(_) | :period(_)) => :filler
@@ -75,6 +81,13 @@ table class_of(role: Role) -> Class {
 }
 
 pub fn Mark.plays(self, role: Role) -> Bool { @sense == :phrase(:role(role)) }
+
+// The whole number that a mark is, in digits or as a word.
+pub fn Mark.count(self, tokens: [Token]) -> u32? {
+  if @sense is :phrase(:number(count)) { return count }
+  if not @plays(:filler) { return none }
+  u32.of(try tokens[@first].key.parse_digits(10))
+}
 
 pub fn Mark.is_exception(self) -> Bool {
   @sense is :when(When { is_exception: true, .. }) | :rooms(Group { is_exception: true, .. })

@@ -152,7 +152,7 @@ number 12: twelve
 
 # ---- The words that hold a sentence together
 
-and: and, &, plus, as well as
+and: and, &, +, plus, as well as
 or: or, nor
 with: with
 but: but, though, although, however, while, whereas, which, that, where, so, because, (, ), —
@@ -172,7 +172,7 @@ filler: hotel, hotel's, property, stay, own, private, en-suite, as standard, per
 filler: per car, per vehicle, per pet, mid, early, late, minute, minutes, short, equipped, fully
 filler: spacious, comfortable, stylish, elegant, modern, bright, cozy, cosy, beautiful, lovely
 filler: charming, airy, quiet, newly, renovated, refurbished, beautifully, individually, tastefully
-filler: decorated, furnished, appointed, well-appointed, designed, luxurious, not only
+filler: decorated, furnished, appointed, well-appointed, designed, luxurious, not only, ideal, perfect, suitable
 filler: don't miss, not to be missed, feel free, no matter, look no further
 
 ignore: pool table, pool view, pool views, beach view, beach views, coffee bar, snack bar, sound bar

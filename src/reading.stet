@@ -1,5 +1,6 @@
 // Reads a description into promises.
 
+import ./capacities
 import ./marks { Group, Mark }
 import ./mentions { Mention }
 import ./phrases { PhraseList, Role }
@@ -22,9 +23,10 @@ pub fn read(description: Str, hotel: Hotel, list: PhraseList) -> List<Statement>
   for sentence in words.sentences(description) {
     if sentence.starts_paragraph { latest = none }
     if sentence.tokens[sentence.tokens.size - 1].key == "?" { continue }
+    earlier = latest
     for mention in mentions.find(marks_of(sentence, hotel, list, names, edit latest)) {
       statements.push(Statement {
-        promise: promise_of(mention, hotel),
+        promise: promise_of(in_context(mention, earlier) else continue, hotel),
         sentence: Span { start: sentence.start(), end: sentence.end() },
         words: span_of(mention, sentence),
       })
@@ -45,7 +47,18 @@ fn marks_of(
   var found = marks.find(tokens, list, names.phrases)
   found = prices.join(found, tokens)
   found = seasons.join(found, tokens, hotel)
+  found = capacities.join(found, tokens)
   room_groups.join(found, tokens, list, names, edit latest)
+}
+
+// Beds and guests belong to a room, so with none named, they belong to the one last spoken of.
+// Returns none if it isn't a claim after all.
+fn in_context(mention: Mention, latest: Group?) -> Mention? {
+  subject = mention.subject
+  if subject.sense is not :beds(_, _) | :sleeps(_) or mention.has(:rooms) { return mention }
+  if subject.sense is :sleeps(occupancy) and not occupancy.stands_alone { return none }
+  group = latest else return mention
+  Mention { ..mention, qualifiers: mention.qualifiers + [Mark { ..subject, sense: :rooms(group) }] }
 }
 
 fn span_of(mention: Mention, sentence: Sentence) -> Span {
@@ -66,8 +79,8 @@ fn promise_of(mention: Mention, hotel: Hotel) -> Promise {
 
   // "A crib on request" is still false if there's no crib at all, so it can be tested.
   is_hedged = mention.has(:condition)
-  is_plain_offer = assertion is :offered(_) and not is_negated
-  is_optional = is_plain_offer and (is_hedged or mention.is_alternative)
+  is_plain_offer = not promises.is_about_money(assertion) and not is_negated
+  is_optional = is_plain_offer and (is_hedged or mention.is_alternative or is_best_case(mention))
 
   Promise {
     assertion,
@@ -82,6 +95,17 @@ fn promise_of(mention: Mention, hotel: Hotel) -> Promise {
     has_condition: mention.is_unclear
       or has_vague_exception(mention)
       or (is_hedged and not is_plain_offer),
+  }
+}
+
+// "Suites sleep up to 6", or a king bed in no room in particular, needs only one such room.
+fn is_best_case(mention: Mention) -> Bool {
+  groups = groups_of(mention)
+  match mention.subject.sense {
+    :beds(_, _) => groups.is_empty()
+    :sleeps(occupancy) =>
+      groups.is_empty() or (occupancy.is_most and groups.all(group => group.quantifier is none))
+    else => false
   }
 }
 
@@ -120,6 +144,8 @@ fn assertion_of(mention: Mention, is_negated: Bool) -> (Assertion, Bool) {
       cost_of(mention, topic, is_negated) else (charge(topic, is_negated), false)
     :phrase(:role(:no_mandatory_fees)) => (:no_mandatory_fees, false)
     :phrase(:without(topic)) => (:offered(topic), not is_negated)
+    :beds(topic, count) => (:beds(topic, count), is_negated)
+    :sleeps(occupancy) => (:sleeps(occupancy.guests), is_negated)
     else => panic("only these marks are subjects")
   }
 }

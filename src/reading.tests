@@ -323,3 +323,35 @@ test "a room's rate isn't an amenity's price" {
     == "breakfast is 99.00 USD, in some rooms, {unclear}"
   expect understood("Rooms have TVs, and parking is $9") == "has tv; parking is 9.00 USD"
 }
+
+test "beds" {
+  expect understood(each("The Attic has two queen beds", "The Attic: 2 x queen-size beds"))
+    == "has 2 queen beds, in The Attic"
+  expect understood("Every room has a king bed and a sofa bed") == "has 1 king bed; has 1 sofa bed"
+  expect understood("Suites have 3 comfortable beds") == "has 3 beds, in {suites}"
+  expect understood("Sink into a king bed") == "has 1 king bed, in some rooms"
+  expect understood("All rooms have a king bed or two twin beds")
+    == "has 1 king bed, in some rooms; has 2 single beds, in some rooms"
+  expect understood("No rooms have bunk beds") == "doesn't have 1 bunk bed"
+  expect understood("Stay in bed") == ""
+}
+
+test "occupancy" {
+  for text in [
+    "The Attic sleeps four",
+    "The Attic sleeps 2-4",
+    "The Attic is ideal for up to 4 guests",
+    "The Attic accommodates 2 adults and 2 children",
+    "The Attic is snug. Maximum occupancy: 4",
+  ] {
+    expect understood(text) == "sleeps 4, in The Attic"
+  }
+
+  expect understood("Suites sleep up to 6") == "sleeps 6, in some of {suites}"
+  expect understood(each("All suites sleep up to 6", "Suites sleep 6")) == "sleeps 6, in {suites}"
+  expect understood("Rooms sleep 2, and some sleep 3") == "sleeps 2; sleeps 3, in some rooms"
+  expect understood("Sleeps 4") == "sleeps 4, in some rooms"
+  expect understood(each("The ballroom accommodates 200 guests", "The hall is big. It fits 200."))
+    == ""
+  expect understood("Breakfast for two guests is included") == "breakfast is free"
+}

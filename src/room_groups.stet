@@ -119,7 +119,7 @@ fn take_quantifier(edit before: List<Mark>, tokens: [Token]) -> (Quantifier, Siz
   var count: Size? = none
   for at in reverse 0..before.size {
     mark = before[at]
-    earlier = before.get(at - 1)
+    earlier: read Mark? = before.get(at - 1)
     if mark.plays(:all_of) or mark.plays(:some_of) {
       is_all = mark.plays(:all_of) and not ends_in_denial(before[..at])
       before[at].sense = :phrase(:role(:article))
@@ -127,13 +127,13 @@ fn take_quantifier(edit before: List<Mark>, tokens: [Token]) -> (Quantifier, Siz
     }
 
     if mark.class() is :negation { return (:every_one, mark.first) }
-    if is_count(mark, tokens) and earlier?.plays(:article) != true { count = mark.first }
+    if mark.count(tokens) is not none and earlier?.plays(:article) != true { count = mark.first }
 
     is_between = match mark.class() {
       :article | :filler => true
       :subject => at == before.size - 1
-      :preposition =>
-        earlier is some(word) and (word.class() is :article | :negation or is_count(word, tokens))
+      :preposition => earlier is some(word)
+        and (word.class() is :article | :negation or word.count(tokens) is not none)
       :joiner =>
         earlier is some(word) and word.plays(:filler) and before.get(at + 1)?.plays(:filler) == true
       else => false
@@ -143,11 +143,6 @@ fn take_quantifier(edit before: List<Mark>, tokens: [Token]) -> (Quantifier, Siz
   }
 
   (:at_least_one, try count)
-}
-
-fn is_count(mark: Mark, tokens: [Token]) -> Bool {
-  mark.class() is :filler
-    and (mark.sense is :phrase(:number(_)) or tokens[mark.first].kind is :number)
 }
 
 // "Not all rooms" and "not available in all rooms" deny something of only some.
@@ -176,7 +171,11 @@ fn Joining.add_reference(edit self, rest: [Mark]) -> Int? {
     and (them.plays(:pronoun) or them.plays(:but_word))
   size = if has_of_them { 3 } else { 1 }
   next = try rest[size..].first_where(mark => not mark.plays(:filler))
-  if next.class() is not :verb | :negation and not next.plays(:with_word) { return none }
+  if next.class() is not :verb | :negation
+      and next.sense is not :sleeps(_)
+      and not next.plays(:with_word) {
+    return none
+  }
 
   is_all = word.plays(:all_of) and not ends_in_denial(@joined)
   places = @latest?.places else @names.select([], true)
