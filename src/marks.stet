@@ -108,6 +108,13 @@ pub fn find(tokens: [Token], list: PhraseList, room_names: PhraseList) -> List<M
       Mark { sense: sense_of(tokens[at]), first: at, end: at + 1 }
     }
 
+    // The stop in "Parking is available. It is free." separates two parts, as a "which" would.
+    if mark.plays(:pronoun)
+        and edit marks.last() is some(stop)
+        and tokens[stop.first].key is "." | "!" {
+      stop.sense = :phrase(:role(:but_word))
+    }
+
     at = mark.end
     marks.push(mark)
   }

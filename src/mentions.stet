@@ -15,6 +15,15 @@ pub data Mention {
 
 pub fn Mention.has(self, class: Class) -> Bool { has_class(@qualifiers, class) }
 
+// Adds the heading's qualifiers where the mention has none of its own. They take the subject's
+// position, since they're outside the sentence.
+pub fn Mention.under(self, heading: [Mark]) -> Mention {
+  keeps_own_terms =
+    @has(:cost) or @has(:negation) or (has_class(heading, :cost) and not is_chargeable(self))
+  usable = heading.filter(mark => mark.class() is not :cost | :negation or not keeps_own_terms)
+  @in_scene(usable.map(mark => Mark { ..@subject, sense: mark.sense }))
+}
+
 fn has_class(marks: [Mark], class: Class) -> Bool { marks.any(mark => mark.class() == class) }
 
 // How a part is joined to the one before it.

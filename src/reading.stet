@@ -1,6 +1,7 @@
 // Reads a description into promises.
 
 import ./capacities
+import ./headings { Heading }
 import ./marks { Group, Mark }
 import ./mentions { Mention }
 import ./phrases { PhraseList, Role }
@@ -17,16 +18,24 @@ pub data Span { start: Size, end: Size }
 
 pub data Statement { promise: Promise, sentence: Span, words: Span }
 
+type Reader { hotel: read Hotel, list: read PhraseList, names: RoomNames }
+
 pub fn read(description: Str, hotel: Hotel, list: PhraseList) -> List<Statement> {
-  names = RoomNames(hotel, list)
-  var statements = List<Statement>(), latest: Group? = none
-  for sentence in words.sentences(description) {
-    if sentence.starts_paragraph { latest = none }
-    if sentence.tokens[sentence.tokens.size - 1].key == "?" { continue }
-    earlier = latest
-    for mention in mentions.find(marks_of(sentence, hotel, list, names, edit latest)) {
+  reader = Reader { hotel, list, names: RoomNames(hotel, list) }
+  var statements = List<Statement>(), heading = Heading(), latest: Group? = none
+  for sentence in reader.join_follow_ups(words.sentences(description)) {
+    if sentence.starts_paragraph {
+      heading.start_paragraph()
+      if heading.qualifiers.is_empty() { latest = none }
+    }
+
+    if sentence.last_key() == "?" { continue }
+    earlier = copy latest
+    found = reader.marks_of(sentence, edit latest)
+    heading.pass(sentence, found)
+    for mention in mentions.find(found) {
       statements.push(Statement {
-        promise: promise_of(in_context(mention, earlier) else continue, hotel),
+        promise: promise_of(in_context(mention, heading, earlier) else continue, hotel),
         sentence: Span { start: sentence.start(), end: sentence.end() },
         words: span_of(mention, sentence),
       })
@@ -36,29 +45,56 @@ pub fn read(description: Str, hotel: Hotel, list: PhraseList) -> List<Statement>
   statements
 }
 
-fn marks_of(
-  sentence: Sentence,
-  hotel: Hotel,
-  list: PhraseList,
-  names: RoomNames,
-  edit latest: Group?,
-) -> List<Mark> {
+fn Reader.marks_of(self, sentence: Sentence, edit latest: Group?) -> List<Mark> {
   tokens = sentence.tokens
-  var found = marks.find(tokens, list, names.phrases)
+  var found = marks.find(tokens, @list, @names.phrases)
   found = prices.join(found, tokens)
-  found = seasons.join(found, tokens, hotel)
+  found = seasons.join(found, tokens, @hotel)
   found = capacities.join(found, tokens)
-  room_groups.join(found, tokens, list, names, edit latest)
+  room_groups.join(found, tokens, @list, @names, edit latest)
 }
 
-// Beds and guests belong to a room, so with none named, they belong to the one last spoken of.
-// Returns none if it isn't a claim after all.
-fn in_context(mention: Mention, latest: Group?) -> Mention? {
-  subject = mention.subject
-  if subject.sense is not :beds(_, _) | :sleeps(_) or mention.has(:rooms) { return mention }
-  if subject.sense is :sleeps(occupancy) and not occupancy.stands_alone { return none }
-  group = latest else return mention
-  Mention { ..mention, qualifiers: mention.qualifiers + [Mark { ..subject, sense: :rooms(group) }] }
+// "We have a pool. It's open in summer." is read, and quoted, as one sentence.
+fn Reader.join_follow_ups(self, take sentences: List<Sentence>) -> List<Sentence> {
+  var joined = List<Sentence>()
+  for sentence in take sentences {
+    if @is_follow_up(sentence) and edit joined.last() is some(last) {
+      last.tokens.extend(sentence.tokens)
+    } else {
+      joined.push(sentence)
+    }
+  }
+
+  joined
+}
+
+fn Reader.is_follow_up(self, sentence: Sentence) -> Bool {
+  if sentence.starts_paragraph
+      or sentence.last_key() == "?"
+      or @list.longest(sentence.tokens)?.meaning != :role(:pronoun) {
+    return false
+  }
+
+  var latest: Group? = none
+  found = @marks_of(sentence, edit latest)
+  found.any(mark => mark.class() is :cost | :season | :location)
+    and not found.any(mark => mark.class() is :subject)
+}
+
+// Adds what the earlier sentences say. Beds and guests belong to a room, so with none named, they
+// belong to the one last spoken of. Returns none if it isn't a claim after all.
+fn in_context(mention: Mention, heading: Heading, latest: Group?) -> Mention? {
+  sense = mention.subject.sense
+  if sense is :sleeps(occupancy) and not occupancy.stands_alone and not mention.has(:rooms) {
+    return none
+  }
+
+  qualified = mention.under(heading.qualifiers)
+  if sense is :beds(_, _) | :sleeps(_) and latest is some(group) {
+    qualified.under([Mark { ..mention.subject, sense: :rooms(group) }])
+  } else {
+    qualified
+  }
 }
 
 fn span_of(mention: Mention, sentence: Sentence) -> Span {

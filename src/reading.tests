@@ -355,3 +355,34 @@ test "occupancy" {
     == ""
   expect understood("Breakfast for two guests is included") == "breakfast is free"
 }
+
+test "a heading covers the paragraph below it" {
+  for heading in [
+    "The Attic\n",
+    "## The Attic\n\n",
+    "**The Attic**\n",
+    "The Attic comes with:\n",
+    "The Attic: snug. ",
+  ] {
+    expect understood("{heading}Sleeps 2. A TV.\n\nA gym.")
+      == "sleeps 2, in The Attic; has tv, in The Attic; has gym"
+  }
+
+  expect understood("The Attic (sleeps 2)\nTV\nSpa Suite\nBath")
+    == "sleeps 2, in The Attic; has tv, in The Attic; has bathtub, in Spa Suite"
+  expect understood("Nearby:\n- beach\n- spa\nOn site:\n- gym")
+    == "has beach, nearby; has spa, nearby; has gym"
+  expect understood(
+    "Included:\n- WiFi\n- TV\n- Parking $5\nNot included:\n- Breakfast\nLeisure:\n- Spa"
+  ) == "wifi is free; has tv; parking is 5.00 USD; breakfast is not free; has spa"
+  expect understood("- Suites\n- TV") == "has tv"
+  expect quoted("The Attic\nA big TV") == "TV"
+}
+
+test "a sentence that starts with it finishes the one before" {
+  expect understood("We have a pool. It's open in summer.") == "has pool, in Jun-Aug"
+  expect understood("Parking is available! It is nearby. It costs $5.")
+    == "parking is 5.00 USD, nearby"
+  expect understood("We have a pool.\n\nIt's free.") == "has pool"
+  expect quoted("We have parking. It is free.") == "parking. It is free"
+}

@@ -284,5 +284,5 @@ fn opens_clause(group: Group, before: [Mark], after: [Mark]) -> Bool {
   if after.first()?.plays(:with_word) == true { return true }
   if before.last_where(mark => mark.class() is :verb | :joiner)?.class() == :verb { return false }
   after.first_where(mark => mark.class() is :subject | :joiner)?.class() == :subject
-    or after.any(mark => mark.class() is :verb)
+    or after.any(mark => mark.class() is :verb or mark.sense is :sleeps(_))
 }

@@ -20,6 +20,14 @@ pub fn Sentence.start(self) -> Size { @tokens[0].start }
 
 pub fn Sentence.end(self) -> Size { @tokens[@tokens.size - 1].end }
 
+pub fn Sentence.last_key(self) -> Str { @tokens[@tokens.size - 1].key }
+
+// The # of a heading and the * of **bold** aren't an item's bullet.
+pub fn Sentence.is_list_item(self) -> Bool {
+  first = @tokens[0]
+  bullets.has(first.key) and first.key != "#" and @tokens.get(1)?.start != first.end
+}
+
 // A hyphen between two words isn't a token, so "year-round" and "year round" have the same keys.
 pub fn tokens(text: Str) -> List<Token> {
   var found = List<Token>(), at = 0, is_joined = false

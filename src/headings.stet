@@ -1,0 +1,66 @@
+// A heading, such as "Family Suite" or "Nearby:", qualifies the claims in the paragraph below it.
+
+import ./marks { Mark }
+import ./words { Sentence }
+
+pub type Heading {
+  pub readonly qualifiers: List<Mark> = [],
+  // Nothing has come under it yet, so a blank line doesn't end it.
+  is_fresh: Bool = false,
+}
+
+pub fn Heading.new() -> Heading { Heading {} }
+
+pub fn Heading.start_paragraph(edit self) {
+  if not @is_fresh { @qualifiers.clear() }
+}
+
+// Takes up the sentence's qualifiers, if it's a heading.
+pub fn Heading.pass(edit self, sentence: Sentence, marks: [Mark]) {
+  @is_fresh = false
+  has_subject = marks.any(mark => mark.class() is :subject)
+  if heads_with_rooms(sentence, marks, has_subject) {
+    first = marks.find_where(mark => mark.class() is :rooms) else return
+    @qualifiers = [marks[first]]
+    @qualifiers.extend(marks.filter(mark => mark.class() is :rooms and mark.is_exception()))
+  } else if is_title(sentence)
+      and not has_subject
+      and not marks.any(mark => mark.class() is :unknown) {
+    @qualifiers.retain(mark => mark.class() is :rooms)
+    @qualifiers.extend(
+      marks.filter(mark => mark.class().is_qualifier and mark.sense is not :price(_) | :rooms(_))
+    )
+  } else {
+    if not has_subject and sentence.last_key() == ":" {
+      @qualifiers.retain(mark => mark.class() is :rooms)
+    }
+
+    return
+  }
+
+  @is_fresh = not has_subject
+}
+
+fn is_title(sentence: Sentence) -> Bool {
+  sentence.last_key() == ":"
+    or (sentence.last_key() is not "." | "!" and not sentence.is_list_item())
+}
+
+// As in "Family Suite (sleeps 4)", "Family Suite: sleeps 4." or "Our suites come with:".
+fn heads_with_rooms(sentence: Sentence, marks: [Mark], has_subject: Bool) -> Bool {
+  at = marks.find_where(mark => mark.class() is not :article | :filler | :preposition)
+    else return false
+  if marks[at].class() is not :rooms { return false }
+  if sentence.last_key() == ":" or sentence.tokens.get(marks[at].end)?.key == ":" { return true }
+
+  // "Suites, free WiFi and a pool" is a list.
+  if marks.get(at + 1) is some(next)
+      and (next.sense is :comma or next.plays(:and_word))
+      and has_subject {
+    return false
+  }
+
+  is_title(sentence)
+    and (sentence.starts_paragraph or not has_subject)
+    and not marks.any(mark => mark.class() is :verb)
+}
