@@ -68,8 +68,8 @@ pub fn Mark.class(self) -> Class {
 table class_of(role: Role) -> Class {
   :negation                                         => :negation
   :nearby or :on_site                               => :location
-  :condition or :children or :except                => :condition
-  :and_word or :or_word or :with_word or :but_word  => :joiner
+  :condition or :children or :except or :otherwise  => :condition
+  :and_word or :or_word or :with_word or :but_word or :which => :joiner
   :singular_be or :plural_be or :verb               => :verb
   :preposition or :from or :between or :through     => :preposition
   :article or :all_of or :some_of                   => :article
@@ -112,13 +112,14 @@ pub fn find(tokens: [Token], list: PhraseList, room_names: PhraseList) -> List<M
     if mark.plays(:pronoun)
         and edit marks.last() is some(stop)
         and tokens[stop.first].key is "." | "!" {
-      stop.sense = :phrase(:role(:but_word))
+      stop.sense = :phrase(:role(:which))
     }
 
     at = mark.end
     marks.push(mark)
   }
 
+  while marks.last() is some(last) and tokens[last.first].key is "." | "!" { _ = marks.pop() }
   marks
 }
 

@@ -3,6 +3,7 @@
 // shared along a list, as in "no pool or gym".
 
 import ./marks { Class, Group, Mark, When }
+import ./seasons
 
 pub data Mention {
   subject: Mark,
@@ -43,7 +44,7 @@ pub fn find(marks: [Mark]) -> List<Mention> {
 
   for at in 0..parts.size { share_backward(edit parts, at) }
   for at in 0..parts.size { share_forward(edit parts, at) }
-  for at in 0..parts.size { complete_denial(edit parts, at) }
+  for at in 0..parts.size { complete_cost(edit parts, at) }
   gather(parts)
 }
 
@@ -143,7 +144,9 @@ fn reaches_back(marks: [Mark], at: Int) -> Bool {
 fn is_about_unknown(marks: [Mark], at: Int) -> Bool {
   match marks[at].class() {
     :negation => is_before_unknown(marks, at)
-    :cost => marks.get(at + 1)?.class() == :unknown and not (at > 0 and is_be(marks[at - 1]))
+    :cost => marks[at].sense is not :price(_)
+      and marks.get(at + 1)?.class() == :unknown
+      and not (at > 0 and is_be(marks[at - 1]))
     else => false
   }
 }
@@ -165,7 +168,7 @@ fn share_backward(edit parts: List<Part>, last: Int) {
   joiner = parts[last].joiner
   if joiner is not :and_word | :comma_and | :or_word or parts[last].mentions.is_empty() { return }
   if joiner is :comma_and and parts[last - 1].joiner is not :comma { return }
-  if parts[last].marks.any(mark => mark.plays(:singular_be)) { return }
+  if joiner is not :or_word and parts[last].marks.any(mark => mark.plays(:singular_be)) { return }
 
   closing = parts[last].mentions[0]
   shared = closing.qualifiers.filter(mark => mark.first > closing.subject.first)
@@ -251,12 +254,18 @@ fn Part.continues_list(self, items_before: Int) -> Bool {
     and @marks.all(mark => mark.class() is not :verb or mark.plays(:plural_be))
 }
 
-// The end of "parking is free, but breakfast is not" denies the price and not the breakfast.
-fn complete_denial(edit parts: List<Part>, at: Int) {
-  [.., verb, last] = parts[at].marks[..] else return
-  if verb.class() is not :verb or last.class() is not :negation or at == 0 { return }
-  costs =
-    (parts[at - 1].mentions.last() else return).qualifiers.filter(mark => mark.class() is :cost)
+// The ends of "parking is free, but breakfast is not" and "parking isn't free, but WiFi is" are
+// about the price.
+fn complete_cost(edit parts: List<Part>, at: Int) {
+  earlier = parts.get(at - 1)?.mentions.last() else return
+  is_cut_short = match parts[at].marks[..] {
+    [.., verb, last] if last.class() is :negation => verb.class() is :verb
+    [.., last] => is_be(last) and earlier.has(:negation)
+    [] => false
+  }
+
+  if not is_cut_short { return }
+  costs = earlier.qualifiers.filter(mark => mark.class() is :cost)
   for edit mention in parts[at].mentions { mention.qualifiers.extend(costs) }
 }
 
@@ -267,6 +276,13 @@ fn gather(parts: [Part]) -> List<Mention> {
     if part.joiner is :start {
       scene.clear()
       clause_start = found.size
+    }
+
+    // The condition in "children stay free and breakfast is included" is only on the first half.
+    if found.size == clause_start
+        and part.joiner is :and_word | :comma_and
+        and has_class(part.marks, :verb) {
+      scene.retain(mark => mark.class() is not :condition)
     }
 
     opens_with_rooms = part.marks.any(mark => mark.opens_clause())
@@ -331,6 +347,12 @@ fn add_afterthought(edit found: List<Mention>, part: Part) {
   }
 
   edit last = found[found.size - 1]
+  for edit mark in added {
+    if mark.plays(:otherwise) and last.has(:season) {
+      mark.sense = :when(When { months: seasons.season_of(last.qualifiers).months.others() })
+    }
+  }
+
   if not is_contrast(added, last) {
     last.qualifiers.extend(added.filter(mark => not (mark.class() is :cost and last.is_priced())))
     return

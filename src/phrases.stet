@@ -36,6 +36,7 @@ pub table Role      | head: Str {
   up_to             | "up to"
   seasonal          | "seasonal"
   only              | "only"
+  otherwise         | "otherwise"
   between           | "between"
   through           | "through"
   room              | "room"
@@ -48,6 +49,7 @@ pub table Role      | head: Str {
   or_word           | "or"
   with_word         | "with"
   but_word          | "but"
+  which             | "which"
   singular_be       | "is"
   plural_be         | "are"
   verb              | "verb"

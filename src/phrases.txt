@@ -72,7 +72,7 @@ guests: guest, guests, people, person, persons, adult, adults
 # ---- Qualifiers
 
 not: no, not, never, none, neither, without, cannot, can't, don't, doesn't, isn't, aren't, won't
-not: unable, lack, lacks, closed, closes, unavailable, prohibited, forbidden, banned
+not: no longer, unable, lack, lacks, closed, closes, unavailable, prohibited, forbidden, banned
 nearby: nearby, near, close to, close by, next to, next door, off-site, offsite, opposite, away
 nearby: walk, walk to, walk from, drive, drive to, drive from, stroll, stroll to, stroll from
 nearby: steps from, minutes from, miles from, km from, meters from, metres from, not far, not far from
@@ -82,7 +82,7 @@ on site: on-site, onsite, on the premises
 free: free, complimentary, included, free of charge, on the house, waived
 free: rate includes, rates include, price includes, prices include, stay includes
 charged: paid, pay, fee, fees, charge, charges, charged, chargeable, surcharge, cost
-charged: costs extra, cost extra, is extra, fees may apply, charges may apply
+charged: costs extra, cost extra, is extra, fees may apply, charges may apply, subject to charges
 from: from, starting at, starting from, starts at, start at, starts from, start from, as little as
 up to: up to, at most, maximum, max, maximum of, under, less than, about, around
 currency USD: $, us$, usd, dollar, dollars
@@ -113,6 +113,7 @@ month nov: november, nov
 month dec: december, dec
 seasonal: seasonal, seasonally, in season
 only: only
+otherwise: otherwise, rest of the year, at other times
 between: between
 through: to, through, thru, until, till, -, –
 
@@ -134,7 +135,7 @@ condition: if, unless, may, might, on request, upon request, subject to availabi
 condition: after, before, at night, overnight, first hour, first night, minimum stay
 condition: weekend, weekends, weekdays, holidays, mondays, tuesdays, wednesdays, thursdays, fridays
 condition: saturdays, sundays, members, non-guests, book direct, direct bookings
-condition: high season, low season, peak season, off-season, off-peak
+condition: high season, low season, peak season, off-season, off-peak, public areas, lobby
 children: child, children, kids
 
 number 1: one
@@ -155,7 +156,8 @@ number 12: twelve
 and: and, &, +, plus, as well as
 or: or, nor
 with: with
-but: but, though, although, however, while, whereas, which, that, where, so, because, (, ), —
+but: but, though, although, however, while, whereas, where, so, because, (, ), —
+which: which, that
 is: is, was, costs, remains, stays, :
 are: are, were, remain
 verb: has, have, having, offer, offers, offering, feature, features, featuring, include, includes
@@ -176,7 +178,7 @@ filler: decorated, furnished, appointed, well-appointed, designed, luxurious, no
 filler: don't miss, not to be missed, feel free, no matter, look no further
 
 ignore: pool table, pool view, pool views, beach view, beach views, coffee bar, snack bar, sound bar
-ignore: free of, free from, free time, free weights, bed and breakfast, bed & breakfast, ski lift
+ignore: free of, free time, free weights, bed and breakfast, bed & breakfast, ski lift
 ignore: ski lifts, hot spring, spring water, bath towels, bath products, sun beds, summer house
 ignore: room for, room to, plenty of room, living room, dining room, steam room, meeting room
 ignore: meeting rooms, conference room, conference rooms, game room, changing rooms, yoga studio

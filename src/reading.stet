@@ -187,8 +187,11 @@ fn assertion_of(mention: Mention, is_negated: Bool) -> (Assertion, Bool) {
 }
 
 fn cost_of(mention: Mention, topic: Str, is_negated: Bool) -> (Assertion, Bool)? {
+  // The "not" in "a tax of $2 is not included" isn't about the amount.
   for mark in mention.qualifiers {
-    if mark.sense is :price(price) { return (:costs(topic, price), is_negated) }
+    if mark.sense is :price(price) {
+      return (:costs(topic, price), is_negated and not says(mention, :free))
+    }
   }
 
   // "The resort fee is included" means that nothing more is billed, as "free" does.

@@ -386,3 +386,26 @@ test "a sentence that starts with it finishes the one before" {
   expect understood("We have a pool.\n\nIt's free.") == "has pool"
   expect quoted("We have parking. It is free.") == "parking. It is free"
 }
+
+test "wording from real listings" {
+  expect understood(
+    each("Parking is $25, or free from October to April", "Parking is $25 (free October-April)")
+  ) == "parking is 25.00 USD, in May-Sep; parking is free, in Oct-Apr"
+  expect understood("Parking is free in winter and $25 during the rest of the year.")
+    == "parking is free, in Dec-Feb; parking is 25.00 USD, in Mar-Nov"
+  expect understood("Kids stay free and breakfast is included.") == "breakfast is free"
+  expect understood("A city tax of €2.50 is not included.") == "city tax is 2.50 EUR"
+  expect understood(
+    each("Neither parking nor breakfast is included.", "Parking isn't free, and breakfast is not.")
+  ) == "parking is not free; breakfast is not free"
+  expect understood("Parking isn't free, but WiFi is.") == "parking is not free; wifi is free"
+  expect understood("We no longer offer free parking.") == "parking is not free"
+  expect understood("All rooms have a TV except the Attic, which has a bath.")
+    == "has tv, in {all_but_attic}; has bathtub, in The Attic"
+  expect understood("We offer rooms that have a TV.") == "has tv, in some rooms"
+  expect understood("All rooms at the Inn have a TV.") == "has tv"
+  for rooms in ["rooms on the top floor", "rooms overlooking the pool"] {
+    expect understood("All {rooms} have a TV.")
+      == "has tv, in \"{rooms}\" (no such room in the records)"
+  }
+}

@@ -63,6 +63,9 @@ fn Joining.add_named(edit self, rest: [Mark]) -> Int? {
     size += 1  // as in "Room 12"
   }
 
+  restriction = @restriction_size(rest[size..])
+  size += restriction
+
   var first = rest[0].first
   end = rest[size - 1].end
   while @joined.last() is some(before) and @is_part_of_name(before, first) {
@@ -71,7 +74,8 @@ fn Joining.add_named(edit self, rest: [Mark]) -> Int? {
   }
 
   wanted = room_names.telling_words(@tokens[first..end], @list)
-  var places = @names.select(wanted, is_plural), quantifier: Quantifier? = none
+  var places = if restriction > 0 { List<Place>() } else { @names.select(wanted, is_plural) }
+  var quantifier: Quantifier? = none
   if places.is_empty() {
     places.push(:unlisted(@tokens[first..end].map(token => token.key).join(" ")))
   }
@@ -85,7 +89,7 @@ fn Joining.add_named(edit self, rest: [Mark]) -> Int? {
     places = latest.places
     quantifier = latest.quantifier
   } else if (not is_plural and not wanted.is_empty() and places.size > 1)
-      or rest.get(size)?.plays(:with_word) == true
+      or (rest.get(size) is some(next) and (next.plays(:with_word) or next.plays(:which)))
       or @joined.last()?.class() == :subject {
     // "A suite", "rooms with a view" and "pet-friendly rooms" don't speak for every room.
     quantifier = :at_least_one
@@ -93,6 +97,22 @@ fn Joining.add_named(edit self, rest: [Mark]) -> Int? {
 
   @add_group(Group { places, quantifier }, first, end, rest.get(size))
   size
+}
+
+// Counts the marks of the "on the top floor" in "rooms on the top floor have a view". No record
+// says which rooms those are. The hotel's own name, in "rooms at the Ritz", leaves none out.
+fn Joining.restriction_size(self, after: [Mark]) -> Int {
+  verb =
+    after.find_where(mark => mark.class() is :verb | :joiner or mark.plays(:except)) else return 0
+  if verb == 0 or after[verb].class() is not :verb { return 0 }
+
+  opens = after[0].class() is :preposition | :location
+    or (after[0].sense is :unknown and @tokens[after[0].first].key.ends_with("ing"))
+  narrows = after[..verb].any(
+    mark => mark.class() is :unknown | :subject
+      and not @names.words_of_hotel.has(@tokens[mark.first].key)
+  )
+  if opens and narrows { verb } else { 0 }
 }
 
 // An unknown word is taken as part of the name, so that a room with no record is never mistaken for
@@ -165,10 +185,21 @@ fn Joining.add_reference(edit self, rest: [Mark]) -> Int? {
     return 1
   }
 
+  // In "the Attic, which has a bath", the group is repeated for the new part.
+  if word.plays(:which)
+      and @joined[..] is [.., before, comma]
+      and comma.sense is :comma
+      and before.sense is :rooms(group)
+      and rest.get(1)?.plays(:verb) == true {
+    repeated = Mark { ..word, sense: :rooms(Group { ..group, is_exception: false }) }
+    @joined.extend([word, repeated])
+    return 1
+  }
+
   if not word.plays(:all_of) and not word.plays(:some_of) { return none }
   has_of_them = rest is [_, link, them, ..]
     and link.plays(:preposition)
-    and (them.plays(:pronoun) or them.plays(:but_word))
+    and (them.plays(:pronoun) or them.plays(:which))
   size = if has_of_them { 3 } else { 1 }
   next = try rest[size..].first_where(mark => not mark.plays(:filler))
   if next.class() is not :verb | :negation
@@ -281,7 +312,7 @@ fn opens_clause(group: Group, before: [Mark], after: [Mark]) -> Bool {
       and after.any(mark => mark.class() is :subject)
   }
 
-  if after.first()?.plays(:with_word) == true { return true }
+  if after.first() is some(next) and (next.plays(:with_word) or next.plays(:which)) { return true }
   if before.last_where(mark => mark.class() is :verb | :joiner)?.class() == :verb { return false }
   after.first_where(mark => mark.class() is :subject | :joiner)?.class() == :subject
     or after.any(mark => mark.class() is :verb or mark.sense is :sleeps(_))

@@ -10,6 +10,7 @@ pub type RoomNames {
   // The rooms' whole names, as phrases.
   pub readonly phrases: PhraseList,
   words_of_rooms: List<List<Text>>,
+  pub readonly words_of_hotel: List<Text>,
 }
 
 pub fn RoomNames.new(hotel: Hotel, list: PhraseList) -> RoomNames {
@@ -21,7 +22,11 @@ pub fn RoomNames.new(hotel: Hotel, list: PhraseList) -> RoomNames {
     words_of_rooms.push(telling_words(tokens, list))
   }
 
-  RoomNames { phrases: names, words_of_rooms }
+  RoomNames {
+    phrases: names,
+    words_of_rooms,
+    words_of_hotel: words.tokens(hotel.name).map(token => token.key),
+  }
 }
 
 // The words that tell one room from another, so not "the" or "room". Plurals lose their s.
