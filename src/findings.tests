@@ -20,8 +20,7 @@ test "a finding has the sentence, its words and the record" {
   expect tv.verdict == :contradicted and tv.rooms == ["B"]
   expect (tv.sentence.text, tv.sentence.line, tv.sentence.column) == ("Enjoy a Television!", 2, 8)
   expect (tv.words.text, tv.words.line, tv.words.column) == ("Television", 2, 16)
-  expect tv.records
-    == [CitedRecord { path: "amenities[1]", says: "TV: not available on site, for B" }]
+  expect tv.records == [CitedRecord { path: "amenities[1]", says: "TV: not available, for B" }]
 }
 
 test "money comes first, then contradictions, and ties keep their order" (

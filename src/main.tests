@@ -22,7 +22,7 @@ test "each doubtful sentence is shown beside its record" with scenarios {
                    heated pool\u{fffd}!
         Words:     pool
         Read as:   has pool
-        Record:    amenities[1] pool: available on site, Jun-Aug only
+        Record:    amenities[1] pool: available, Jun-Aug only
 
       inn/description.txt:1:13: unconfirmed, Inn
         Sentence:  A gym and a sauna.

@@ -94,7 +94,7 @@ test "free" {
     "Parking: free",
     "Rates include parking",
   ] {
-    expect understood(text) == "parking is free"
+    expect understood(text) == "no charge for parking"
   }
 
   for text in [
@@ -103,7 +103,7 @@ test "free" {
     "Parking, at no extra cost",
     "You won't pay for parking",
   ] {
-    expect understood(text) == "parking is free"
+    expect understood(text) == "no charge for parking"
   }
 
   for text in [
@@ -117,11 +117,12 @@ test "free" {
   }
 
   expect understood(each("The bar serves free snacks", "Drinks at the bar are free")) == "has bar"
-  expect understood("Breakfast in the restaurant is free") == "breakfast is free; has restaurant"
-  expect understood("Breakfast is not included") == "breakfast is not free"
+  expect understood("Breakfast in the restaurant is free")
+    == "no charge for breakfast; has restaurant"
+  expect understood("Breakfast is not included") == "breakfast not free"
   expect understood("Parking is free but breakfast is not")
-    == "parking is free; breakfast is not free"
-  expect understood("Free parking for members") == "parking is free, {unclear}"
+    == "no charge for parking; breakfast not free"
+  expect understood("Free parking for members") == "no charge for parking, {unclear}"
 }
 
 test "free along a list" {
@@ -133,16 +134,16 @@ test "free along a list" {
     "No WiFi or parking fees",
     "Included: WiFi, parking",
   ] {
-    expect understood(text) == "wifi is free; parking is free"
+    expect understood(text) == "no charge for wifi; no charge for parking"
   }
 
   expect understood("Free WiFi, newspapers, TV and parking")
-    == "wifi is free; has tv; parking is free"
+    == "no charge for wifi; has tv; no charge for parking"
   expect understood(each("Free WiFi and a shuttle", "Free WiFi, shuttle"))
-    == "wifi is free; has airport shuttle"
+    == "no charge for wifi; has airport shuttle"
   expect understood(each("WiFi and free parking", "We have WiFi and parking is free"))
-    == "has wifi; parking is free"
-  expect understood("Free WiFi and paid parking") == "wifi is free; parking is charged for"
+    == "has wifi; no charge for parking"
+  expect understood("Free WiFi and paid parking") == "no charge for wifi; a charge for parking"
 }
 
 test "prices and fees" {
@@ -152,18 +153,18 @@ test "prices and fees" {
     "$12.50/night for parking",
     "Parking, for a modest fee of USD 12.5 nightly",
   ] {
-    expect understood(text) == "parking is 12.50 USD per night"
+    expect understood(text) == "parking at 12.50 USD per night"
   }
 
   expect understood(each("Parking from €5", "Parking is €5-9", "Parking is 5€ to 9€"))
-    == "parking is from 5.00 EUR"
-  expect understood("Parking is about $5") == "parking is 5.00 USD, {unclear}"
-  expect understood("WiFi is free, parking is $5") == "wifi is free; parking is 5.00 USD"
-  expect understood("Breakfast included, from $99") == "breakfast is free"
+    == "parking from 5.00 EUR"
+  expect understood("Parking is about $5") == "parking at 5.00 USD, {unclear}"
+  expect understood("WiFi is free, parking is $5") == "no charge for wifi; parking at 5.00 USD"
+  expect understood("Breakfast included, from $99") == "no charge for breakfast"
   expect understood("No resort fee and no hidden charges")
-    == "resort fee is free; no mandatory fees"
-  expect understood("A resort fee applies") == "resort fee is charged for"
-  expect understood("A $30 resort fee applies") == "resort fee is 30.00 USD"
+    == "no charge for resort fee; no mandatory fees"
+  expect understood("A resort fee applies") == "a charge for resort fee"
+  expect understood("A $30 resort fee applies") == "resort fee at 30.00 USD"
   expect quoted("Note that parking costs $20 a night here.") == "parking costs $20 a night"
 }
 
@@ -194,7 +195,7 @@ test "seasons" {
 test "a season covers only its own claims" {
   expect understood("A gym and a pool (summer only)") == "has gym; has pool, in Jun-Aug only"
   expect understood("We have a gym and a pool, and parking is free in June")
-    == "has gym; has pool; parking is free, in Jun"
+    == "has gym; has pool; no charge for parking, in Jun"
   expect understood("The gym and pool are closed in June") == "no gym, in Jun; no pool, in Jun"
   expect understood("In June we offer a gym and a pool; parking too")
     == "has gym, in Jun; has pool, in Jun; has parking"
@@ -202,9 +203,9 @@ test "a season covers only its own claims" {
 
 test "contrasts between seasons" {
   expect understood("Parking is free in winter but $20 in summer")
-    == "parking is free, in Dec-Feb; parking is 20.00 USD, in Jun-Aug"
+    == "no charge for parking, in Dec-Feb; parking at 20.00 USD, in Jun-Aug"
   expect understood("Parking is free, but not in summer")
-    == "parking is free, in Sep-May; parking is not free, in Jun-Aug"
+    == "no charge for parking, in Sep-May; parking not free, in Jun-Aug"
   expect understood("A pool (closed for repairs in January)")
     == "has pool, in Feb-Dec; no pool, in Jan"
   expect understood("The pool is closed in winter and open in summer")
@@ -306,13 +307,13 @@ test "how far a group of rooms reaches" {
   expect understood("All rooms have a TV and some have a bath")
     == "has tv; has bathtub, in some rooms"
   expect understood(each("Baths in some rooms, free WiFi", "Some rooms have baths; free WiFi"))
-    == "has bathtub, in some rooms; wifi is free"
+    == "has bathtub, in some rooms; no charge for wifi"
   expect understood("There are baths and TVs in some rooms")
     == "has bathtub, in some rooms; has tv, in some rooms"
   expect understood(each("Garden rooms, free WiFi", "We offer garden rooms and free WiFi"))
-    == "wifi is free"
+    == "no charge for wifi"
   expect understood("WiFi is free in suites and the Attic has a TV")
-    == "wifi is free, in {suites}; has tv, in The Attic"
+    == "no charge for wifi, in {suites}; has tv, in The Attic"
   expect understood("The Attic has two bedrooms and a TV") == "has tv, in The Attic"
 }
 
@@ -320,8 +321,8 @@ test "a room's rate isn't an amenity's price" {
   expect understood("Suites with TVs, from $200") == "has tv, in some of {suites}"
   expect understood("Rooms from $99 include breakfast") == "has breakfast"
   expect understood("Rooms with breakfast for $99")
-    == "breakfast is 99.00 USD, in some rooms, {unclear}"
-  expect understood("Rooms have TVs, and parking is $9") == "has tv; parking is 9.00 USD"
+    == "breakfast at 99.00 USD, in some rooms, {unclear}"
+  expect understood("Rooms have TVs, and parking is $9") == "has tv; parking at 9.00 USD"
 }
 
 test "beds" {
@@ -353,7 +354,7 @@ test "occupancy" {
   expect understood("Sleeps 4") == "sleeps 4, in some rooms"
   expect understood(each("The ballroom accommodates 200 guests", "The hall is big. It fits 200."))
     == ""
-  expect understood("Breakfast for two guests is included") == "breakfast is free"
+  expect understood("Breakfast for two guests is included") == "no charge for breakfast"
 }
 
 test "a heading covers the paragraph below it" {
@@ -374,7 +375,7 @@ test "a heading covers the paragraph below it" {
     == "has beach, nearby; has spa, nearby; has gym"
   expect understood(
     "Included:\n- WiFi\n- TV\n- Parking $5\nNot included:\n- Breakfast\nLeisure:\n- Spa"
-  ) == "wifi is free; has tv; parking is 5.00 USD; breakfast is not free; has spa"
+  ) == "no charge for wifi; has tv; parking at 5.00 USD; breakfast not free; has spa"
   expect understood("- Suites\n- TV") == "has tv"
   expect quoted("The Attic\nA big TV") == "TV"
 }
@@ -382,7 +383,7 @@ test "a heading covers the paragraph below it" {
 test "a sentence that starts with it finishes the one before" {
   expect understood("We have a pool. It's open in summer.") == "has pool, in Jun-Aug"
   expect understood("Parking is available! It is nearby. It costs $5.")
-    == "parking is 5.00 USD, nearby"
+    == "parking at 5.00 USD, nearby"
   expect understood("We have a pool.\n\nIt's free.") == "has pool"
   expect quoted("We have parking. It is free.") == "parking. It is free"
 }
@@ -390,16 +391,16 @@ test "a sentence that starts with it finishes the one before" {
 test "wording from real listings" {
   expect understood(
     each("Parking is $25, or free from October to April", "Parking is $25 (free October-April)")
-  ) == "parking is 25.00 USD, in May-Sep; parking is free, in Oct-Apr"
+  ) == "parking at 25.00 USD, in May-Sep; no charge for parking, in Oct-Apr"
   expect understood("Parking is free in winter and $25 during the rest of the year.")
-    == "parking is free, in Dec-Feb; parking is 25.00 USD, in Mar-Nov"
-  expect understood("Kids stay free and breakfast is included.") == "breakfast is free"
-  expect understood("A city tax of €2.50 is not included.") == "city tax is 2.50 EUR"
+    == "no charge for parking, in Dec-Feb; parking at 25.00 USD, in Mar-Nov"
+  expect understood("Kids stay free and breakfast is included.") == "no charge for breakfast"
+  expect understood("A city tax of €2.50 is not included.") == "city tax at 2.50 EUR"
   expect understood(
     each("Neither parking nor breakfast is included.", "Parking isn't free, and breakfast is not.")
-  ) == "parking is not free; breakfast is not free"
-  expect understood("Parking isn't free, but WiFi is.") == "parking is not free; wifi is free"
-  expect understood("We no longer offer free parking.") == "parking is not free"
+  ) == "parking not free; breakfast not free"
+  expect understood("Parking isn't free, but WiFi is.") == "parking not free; no charge for wifi"
+  expect understood("We no longer offer free parking.") == "parking not free"
   expect understood("All rooms have a TV except the Attic, which has a bath.")
     == "has tv, in {all_but_attic}; has bathtub, in The Attic"
   expect understood("We offer rooms that have a TV.") == "has tv, in some rooms"

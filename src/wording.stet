@@ -17,19 +17,17 @@ fn assertion_text(promise: Promise) -> Text {
   not_if_negated = if promise.is_negated { "not " } else { "" }
   match promise.assertion {
     :offered(topic) => if promise.is_negated { "no {topic}" } else { "has {topic}" }
-    :free(topic) => "{topic} is {not_if_negated}free"
-    :charged(topic) => "{topic} is {not_if_negated}charged for"
+    :free(topic) => if promise.is_negated { "{topic} not free" } else { "no charge for {topic}" }
+    :charged(topic) => "{not_if_negated}a charge for {topic}"
     :costs(topic, price) => {
-      from = if price.is_lowest { "from " } else { "" }
+      at = if price.is_lowest { "from" } else { "at" }
       per = if price.period is some(period) { " per {period}" } else { "" }
-      "{topic} is {not_if_negated}{from}{price.amount} {price.currency}{per}"
+      "{topic} {not_if_negated}{at} {price.amount} {price.currency}{per}"
     }
     :no_mandatory_fees => "no mandatory fees"
     :beds(topic, count) => {
-      beds = count.with_noun(
-        if topic is some(kind) { "{kind} bed" } else { "bed" },
-        if topic is some(kind) { "{kind} beds" } else { "beds" },
-      )
+      bed = if topic is some(kind) { "{kind} bed" } else { "bed" }
+      beds = count.with_noun(bed, "{bed}s")
       if promise.is_negated { "doesn't have {beds}" } else { "has {beds}" }
     }
     :sleeps(count) => if promise.is_negated { "doesn't sleep {count}" } else { "sleeps {count}" }
@@ -88,8 +86,8 @@ pub fn record_text(source: Source, hotel: Hotel) -> Text {
 
 fn amenity_text(amenity: Amenity) -> Text {
   var text = "{amenity.name}: "
-  text += if amenity.available { "available " } else { "not available " }
-  text += location_text(amenity.location)
+  text += if amenity.available { "available" } else { "not available" }
+  if amenity.location is :nearby { text += " nearby" }
   if amenity.months is some(months) { text += ", {months} only" }
   text + names_text(amenity.rooms)
 }
