@@ -1,6 +1,7 @@
 // Judges each claim of a listing, and puts the findings in the order that an editor should see
 // them.
 
+import json { Json }
 import ./judge
 import ./phrases { PhraseList }
 import ./promises
@@ -26,6 +27,8 @@ pub data Finding {
 }
 
 pub data CitedRecord { path: Text, says: Text }
+
+pub Finding is Json
 
 // Returns a finding for every claim, even a confirmed one, in the description's order.
 pub fn check(listing: Listing, list: PhraseList) -> List<Finding> {

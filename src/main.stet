@@ -1,4 +1,4 @@
-// listing-check [--phrases FILE] [--all] FOLDER...
+// listing-check [--phrases FILE] [--all] [--json] FOLDER...
 
 import cli
 import io
@@ -17,6 +17,7 @@ data Options {
   phrases: cli.File?,   // use this phrase list in place of the built-in one
   print_phrases: Bool,  // print the built-in phrase list, to start your own from
   all: Bool,            // show the confirmed claims too
+  json: Bool,           // print each finding as one line of JSON
 } where print_phrases == folders.is_empty(), "give either a hotel's folder or --print-phrases"
 
 Options is cli.Cli { folders as "FOLDER", phrases as "--phrases FILE" }
@@ -60,10 +61,11 @@ fn complain(message: Str) { Log.line("listing-check: {system.unquoted_line(messa
 fn print(found: [Finding], listings: Int, options: Options) {
   io.with_stdout(add => {
     for finding in found {
-      if options.all or finding.verdict is not :confirmed { add(report.finding_text(finding)) }
+      if finding.verdict is :confirmed and not options.all { continue }
+      add(if options.json { report.finding_json(finding) } else { report.finding_text(finding) })
     }
 
-    add(report.summary(found, listings))
+    if not options.json { add(report.summary(found, listings)) }
   })
 }
 

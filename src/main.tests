@@ -74,3 +74,18 @@ test "the phrase list can be printed, edited and used" with scenarios {
     }
   })
 }
+
+test "JSON has the exact words, with money first across hotels" with scenarios {
+  with_inn("A pool", () => {
+    write_file("lodge/description.txt", "A gym.\nOh, FREE\tparking!")
+    write_file("lodge/records.json", inn_records)
+    [first, second] = run_command("--json inn lodge").stdout.lines() else panic("two findings")
+    expect first
+      == `{"verdict":"contradicted","is_about_money":true,"hotel":"Inn",`
+        + `"file":"lodge/description.txt",`
+        + `"sentence":{"text":"Oh, FREE\tparking!","line":2,"column":1},`
+        + `"words":{"text":"FREE\tparking","line":2,"column":5},"read_as":"no charge for parking",`
+        + `"rooms":[],"records":[{"path":"fees[0]","says":"parking: 25.00 USD per night"}]}`
+    expect second.contains(`"file":"inn/description.txt"`)
+  })
+}

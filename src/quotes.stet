@@ -1,7 +1,11 @@
 // Exact quotations from a description, with their positions.
 
+import json { Json }
+
 // Lines and columns count from 1, and a column is one character.
 pub type Quote { pub readonly text: Text, pub readonly line: Int, pub readonly column: Int }
+
+pub Quote is Json
 
 pub spec fn line_after(before: [u8]) -> Int { 1 + before.count(byte => byte == '\n') }
 

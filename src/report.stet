@@ -1,5 +1,6 @@
-// Writes findings for an editor to read.
+// Writes findings for an editor or a program to read.
 
+import json
 import printf
 import ./findings { Finding }
 import ./verdicts { Verdict }
@@ -45,3 +46,5 @@ pub fn summary(findings: [Finding], listings: Int) -> Text {
   )
   "{findings.size.with_noun("claim", "claims")} in {listings.with_noun("listing", "listings")}: {counts.join(", ")}.\n"
 }
+
+pub fn finding_json(finding: Finding) -> Text { json.encode(finding) + "\n" }
