@@ -45,3 +45,37 @@ test "money comes first, then contradictions, and ties keep their order" (
   put_money_first(edit given)
   expect given == expected
 }
+
+const pieces: List<Text> = [
+  "no", "not", "all", "some", "of them", "rooms", "room", "suite", "A", "B", "Garden", "except",
+  "but", "which", "and", "or", "with", ",", ";", ":", "(", ".", "?", "-", "\n", "\r\n\r\n", "It",
+  "is", "are", "have", "in", "the", "TV", "parking", "resort fee", "no hidden fees", "free", "fee",
+  "from", "$", "4", "4294967295", "99999999999999999999", "per night", "nearby", "summer", "May",
+  "all year", "to", "between", "only", "otherwise", "weekends", "sleeps", "up to", "guests",
+  "king bed", "beds", "café",
+]
+
+type Piece = Int where 0 <= it < pieces.size
+
+// Walks to the position by characters, as a person would.
+fn is_found_at_its_position(quote: Quote, description: Str) -> Bool {
+  from_line = description.split_inclusive('\n')[quote.line - 1..].join("")
+  from_line[from_line.first_chars(quote.column - 1).size..].starts_with(quote.text)
+}
+
+fn expect_exact_quotes(description: Str) {
+  for finding in findings_of(description) {
+    expect is_found_at_its_position(finding.sentence, description)
+    expect is_found_at_its_position(finding.words, description)
+    expect not finding.words.text.is_blank() and finding.sentence.text.contains(finding.words.text)
+  }
+}
+
+test "any jumble of phrases is read, and quoted exactly" (
+  chosen: List<(Piece, Piece, Piece)>,
+  noise: Text,
+) {
+  text = chosen.map(((a, b, c)) => "{pieces[a]} {pieces[b]} {pieces[c]}").join(" ")
+  expect_exact_quotes(text)
+  expect_exact_quotes("{noise} TV {text.replace(" ", "-")}{noise}")
+}

@@ -1,6 +1,6 @@
 import ./months
 import ./promises { Assertion, Price, Rooms, Season }
-import ./records { Beds, Money, Room }
+import ./records { Beds, Fee, Money, Room }
 import ./verdicts { Quantifier, Verdict }
 
 // A hotel with rooms A and B, whose records' names are their topics.
@@ -174,4 +174,97 @@ test "beds and occupancy" {
   expect room_verdict(room, each(:beds("queen", 3), :beds("king", 1), :beds(none, 4), :sleeps(5)))
     == :contradicted
   expect room_verdict(Room { name: "A" }, each(:beds("king", 1), :sleeps(5))) == :unconfirmed
+}
+
+// A small world for the model: one topic, two rooms, and records for all year or for half of it.
+type Which = both | only_a | only_b
+type Half = whole | first | second
+data Entry { rooms: Which, half: Half, is_yes: Bool }
+
+fn covers(half: Half, month: Int) -> Bool { half is :whole or (half is :first) == (month <= 6) }
+
+fn months_of(half: Half) -> months.Months {
+  match half {
+    :whole => months.all_year()
+    :first => months.span(1, 6)
+    :second => months.span(7, 12)
+  }
+}
+
+fn fee_of(entry: Entry) -> Fee {
+  var fee = Fee {
+    name: "x",
+    topic: "x",
+    amount: if entry.is_yes { 0 } else { 5 },
+    months: months_of(entry.half),
+  }
+
+  if entry.rooms is not :both {
+    fee.rooms = [if entry.rooms is :only_a { "A" } else { "B" }]
+  }
+
+  fee
+}
+
+// Whether it's free, or none if no record says.
+fn model_is_free(entries: [Entry], room: Which, month: Int) -> Bool? {
+  for level in [room, Which.both] {
+    found = entries.filter(entry => entry.rooms == level and covers(entry.half, month))
+    if not found.is_empty() { return found.all(entry => entry.is_yes) }
+  }
+
+  none
+}
+
+// A claim is confirmed if it holds however the gaps in the records are filled, and contradicted if
+// it fails however they're filled. Filling them all for it, or all against it, covers that.
+test "verdicts agree with filling in the missing records" (
+  entries: List<Entry>,
+  rooms: Quantifier,
+  times: Quantifier,
+  half: Half,
+  is_negated: Bool,
+) {
+  var holds_if_gaps_are = List<Bool>()
+  for gap in [false, true] {
+    by_room = [Which.only_a, Which.only_b].map(room => {
+      var by_month = List<Bool>()
+      for month in 1..=12 {
+        if covers(half, month) {
+          by_month.push(
+            model_is_free(entries, room, month).map(is_free => is_free != is_negated) else gap
+          )
+        }
+      }
+
+      if times is :every_one { not by_month.has(false) } else { by_month.has(true) }
+    })
+
+    holds_if_gaps_are.push(
+      if rooms is :every_one { not by_room.has(false) } else { by_room.has(true) }
+    )
+  }
+
+  expected: Verdict = if holds_if_gaps_are[0] {
+    :confirmed
+  } else if holds_if_gaps_are[1] {
+    :unconfirmed
+  } else {
+    :contradicted
+  }
+
+  hotel = Hotel { ..inn(`"fees": []`), fees: entries.map(fee_of) }
+  promise = Promise {
+    ..of_rooms(rooms, :free("x")),
+    is_negated,
+    season: Season { quantifier: times, months: months_of(half) },
+  }
+
+  outcome = judge(hotel, promise).outcome
+  expect outcome.verdict == expected
+
+  // Each cited record is one that points the way of the verdict.
+  for source in outcome.evidence {
+    expect source is :fee(at) and (entries[at].is_yes != is_negated) == (expected is :confirmed)
+  }
 }
