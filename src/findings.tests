@@ -79,3 +79,7 @@ test "any jumble of phrases is read, and quoted exactly" (
   expect_exact_quotes(text)
   expect_exact_quotes("{noise} TV {text.replace(" ", "-")}{noise}")
 }
+
+test "a room that starts in the middle of a hyphenated word" {
+  expect_exact_quotes("TV no-4-rooms")
+}

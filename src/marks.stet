@@ -134,7 +134,8 @@ fn may_be_hyphenated(meaning: Meaning) -> Bool {
 }
 
 fn is_tied(tokens: [Token], at: Int) -> Bool {
-  tokens.get(at) is some(token)
+  at > 0
+    and tokens.get(at) is some(token)
     and token.is_joined
     and token.kind is :word
     and tokens[at - 1].kind is :word
