@@ -7,6 +7,47 @@ import ./promises { Price }
 import ./records { Amenity, Fee, Hotel, Location, RoomNames }
 import ./verdicts { Outcome, Source }
 
+pub spec fn has_no_amenity(hotel: Hotel, topic: Str) -> Bool {
+  every amenity in hotel.amenities { amenity.topic != topic }
+}
+
+pub spec fn has_no_fee(hotel: Hotel, topic: Str) -> Bool {
+  every fee in hotel.fees { fee.topic != topic }
+}
+
+spec fn is_own(hotel: Hotel, fee: Fee, room: Size?) -> Bool {
+  room is some(at)
+    and at < hotel.rooms.size
+    and fee.rooms is some(listed)
+    and listed.has(hotel.rooms[at].name)
+}
+
+spec fn is_due(fee: Fee, topic: Str, month: Month) -> Bool {
+  fee.topic == topic and match fee.months {
+    some(months) => months.list.has(month)
+    none => true
+  }
+}
+
+// A fee above zero names this room, or is hotel-wide while the room has none of its own.
+pub spec fn bills_for(
+  hotel: Hotel,
+  topic: Str,
+  location: Location,
+  room: Size?,
+  month: Month,
+) -> Bool {
+  any fee in hotel.fees {
+    fee.amount > 0
+      and is_due(fee, topic, month)
+      and (fee.location is none or fee.location == location)
+      and (is_own(hotel, fee, room)
+        or (fee.rooms is none and every other in hotel.fees {
+          not (is_own(hotel, other, room) and is_due(other, topic, month))
+        }))
+  }
+}
+
 fn names(hotel: Hotel, rooms: RoomNames?, room: Size?) -> Bool {
   rooms is some(listed) and room is some(at) and listed.has(hotel.rooms[at].name)
 }
@@ -33,6 +74,8 @@ fn positions<T>(items: [T], is_wanted: fn(T) -> Bool) -> List<Size> {
 // What's on site is near enough to count as nearby. Not having it on site says nothing about the
 // neighborhood, but a record that puts it nearby, with none on site, says that it isn't here.
 pub fn offered(hotel: Hotel, topic: Str, location: Location, room: Size?, month: Month) -> Outcome {
+  claim if has_no_amenity(hotel, topic) { result.verdict is :unconfirmed }
+
   all = amenities_for(hotel, topic, room)
   there = all.filter(at => hotel.amenities[at].location == location)
   open = all.filter(at => {
@@ -88,6 +131,9 @@ fn is_for(fee: Fee, topic: Str, location: Location) -> Bool {
 }
 
 pub fn free(hotel: Hotel, topic: Str, location: Location, room: Size?, month: Month) -> Outcome {
+  claim if has_no_fee(hotel, topic) { result.verdict is :unconfirmed }
+  claim if bills_for(hotel, topic, location, room, month) { result.verdict is :contradicted }
+
   all_zero(hotel, billed(hotel, room, month, fee => is_for(fee, topic, location)))
 }
 
@@ -114,6 +160,8 @@ pub fn costs(
   room: Size?,
   month: Month,
 ) -> Outcome {
+  claim if has_no_fee(hotel, topic) { result.verdict is :unconfirmed }
+
   if hotel.currency_code is some(code) and code != price.currency { return verdicts.unconfirmed() }
 
   all = billed(hotel, room, month, fee => is_for(fee, topic, location))

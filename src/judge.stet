@@ -2,14 +2,67 @@
 
 import ./facts
 import ./months { Month }
-import ./promises { Place, Promise }
+import ./promises { Assertion, Place, Promise }
 import ./records { Hotel }
 import ./verdicts { Outcome }
 
 // `places` are those that have the promise's own verdict, such as the exceptions to an "all".
 pub data Judgment { outcome: Outcome, places: List<Place> }
 
+// No record at all is about this.
+spec fn is_unrecorded(hotel: Hotel, assertion: Assertion) -> Bool {
+  match assertion {
+    :offered(topic) => facts.has_no_amenity(hotel, topic)
+    :free(topic) | :charged(topic) | :costs(topic, _) =>
+      facts.has_no_amenity(hotel, topic) and facts.has_no_fee(hotel, topic)
+    :no_mandatory_fees => every fee in hotel.fees { not fee.mandatory }
+    :beds(_, _) => every room in hotel.rooms { room.beds is none }
+    :sleeps(_) => every room in hotel.rooms { room.sleeps is none }
+  }
+}
+
+// It promises that something is free, and a guest in this room would be billed for it this month.
+spec fn hides_a_charge(hotel: Hotel, promise: Promise, room: Size?, month: Month) -> Bool {
+  promise.assertion is :free(topic)
+    and not promise.is_negated
+    and facts.bills_for(hotel, topic, promise.location, room, month)
+}
+
+spec fn hides_a_charge_in_season(hotel: Hotel, promise: Promise, room: Size?) -> Bool {
+  promise.season.quantifier is :every_one
+    and any month in promise.season.months.list { hides_a_charge(hotel, promise, room, month) }
+}
+
+spec fn hides_a_charge_in(hotel: Hotel, promise: Promise, place: Place) -> Bool {
+  not promise.has_condition and match place {
+    :room(at) => hides_a_charge_in_season(hotel, promise, at)
+    :any_room => hides_a_charge_in_season(hotel, promise, none)
+    :unlisted(_) => false
+  }
+}
+
 pub fn judge(hotel: Hotel, promise: Promise) -> Judgment {
+  // A claim about all rooms fails if and only if there's an exception.
+  claim if promise.rooms.quantifier is :every_one {
+    (result.outcome.verdict is :contradicted) == any place in promise.rooms.places {
+      in_place(hotel, promise, place).verdict is :contradicted
+    }
+  }
+
+  // A claim about some rooms holds if and only if there's an example.
+  claim if promise.rooms.quantifier is :at_least_one {
+    (result.outcome.verdict is :confirmed)
+      == any place in promise.rooms.places { in_place(hotel, promise, place).verdict is :confirmed }
+  }
+
+  claim if is_unrecorded(hotel, promise.assertion) { result.outcome.verdict is :unconfirmed }
+
+  // A guest who was told that it's free never finds it on the bill without a finding.
+  claim if promise.rooms.quantifier is :every_one
+      and any place in promise.rooms.places { hides_a_charge_in(hotel, promise, place) } {
+    result.outcome.verdict is :contradicted
+  }
+
   cases = promise.rooms.places.map(place => in_place(hotel, promise, place))
   outcome = verdicts.combine(promise.rooms.quantifier, cases)
 
@@ -22,6 +75,9 @@ pub fn judge(hotel: Hotel, promise: Promise) -> Judgment {
 }
 
 fn in_place(hotel: Hotel, promise: Promise, place: Place) -> Outcome {
+  claim if is_unrecorded(hotel, promise.assertion) { result.verdict is :unconfirmed }
+  claim if hides_a_charge_in(hotel, promise, place) { result.verdict is :contradicted }
+
   if promise.has_condition { return verdicts.unconfirmed() }
   match place {
     :room(at) => in_room(hotel, promise, at)
@@ -31,6 +87,9 @@ fn in_place(hotel: Hotel, promise: Promise, place: Place) -> Outcome {
 }
 
 fn in_room(hotel: Hotel, promise: Promise, room: Size?) -> Outcome {
+  claim if is_unrecorded(hotel, promise.assertion) { result.verdict is :unconfirmed }
+  claim if hides_a_charge_in_season(hotel, promise, room) { result.verdict is :contradicted }
+
   season = promise.season
   cases = season.months.list.map(month => in_month(hotel, promise, room, month))
   in_season = verdicts.combine(season.quantifier, cases)
@@ -41,6 +100,9 @@ fn in_room(hotel: Hotel, promise: Promise, room: Size?) -> Outcome {
 }
 
 fn in_month(hotel: Hotel, promise: Promise, room: Size?, month: Month) -> Outcome {
+  claim if is_unrecorded(hotel, promise.assertion) { result.verdict is :unconfirmed }
+  claim if hides_a_charge(hotel, promise, room, month) { result.verdict is :contradicted }
+
   location = promise.location
   outcome = match promise.assertion {
     :offered(topic) => facts.offered(hotel, topic, location, room, month)
