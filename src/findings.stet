@@ -6,7 +6,7 @@ import ./judge
 import ./phrases { PhraseList }
 import ./promises
 import ./quotes { Cursor, Quote }
-import ./reading { Statement }
+import ./reading { Span, Statement }
 import ./records { Hotel }
 import ./verdicts { Verdict }
 import ./wording
@@ -41,7 +41,18 @@ pub fn check(listing: Listing, list: PhraseList) -> List<Finding> {
   findings
 }
 
+spec fn quotes_exactly(quote: Quote, text: [u8], span: Span) -> Bool {
+  span.start <= span.end <= text.size
+    and quote.text.bytes == text[span.start..span.end]
+    and quote.line == quotes.line_after(text[..span.start])
+    and quote.column == quotes.column_after(text[..span.start])
+}
+
 fn finding_for(statement: Statement, cursor: Cursor, listing: Listing) -> Finding {
+  proved require cursor.text == listing.description
+  claim quotes_exactly(result.sentence, listing.description, statement.sentence)
+  claim quotes_exactly(result.words, listing.description, statement.words)
+
   hotel = listing.hotel
   judgment = judge.judge(hotel, statement.promise)
   is_every_room = judgment.places == promises.every_place(hotel.rooms.size)
