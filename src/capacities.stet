@@ -73,13 +73,15 @@ fn occupancy_at(rest: [Mark], tokens: [Token], before: [Mark]) -> (marks.Sense, 
     at += 3
   }
 
+  has_verb_inside = rest[..at].any(mark => mark.plays(:sleeps))
+  if not has_verb_inside and not has_noun { return none }
+
   // "Breakfast for two guests" isn't about sleeping, and "the ballroom fits 200" isn't about a
   // room.
   other = before
     .last_where(mark => mark.class() is :joiner | :subject | :unknown or mark.plays(:pronoun))
     ?.class()
-  has_verb_inside = rest[..at].any(mark => mark.plays(:sleeps))
-  if not has_verb_inside and (not has_noun or other == :subject) { return none }
+  if not has_verb_inside and other == :subject { return none }
   (
     :sleeps(Occupancy {
       guests,

@@ -116,7 +116,9 @@ fn promise_of(mention: Mention, hotel: Hotel) -> Promise {
   // "A crib on request" is still false if there's no crib at all, so it can be tested.
   is_hedged = mention.has(:condition)
   is_plain_offer = not promises.is_about_money(assertion) and not is_negated
-  is_optional = is_plain_offer and (is_hedged or mention.is_alternative or is_best_case(mention))
+  says_all = groups_of(mention).any(group => group.quantifier == :every_one)
+  is_optional = is_plain_offer
+    and ((is_hedged and not says_all) or mention.is_alternative or is_best_case(mention))
 
   Promise {
     assertion,

@@ -82,6 +82,7 @@ test "nearby" {
 
 test "conditions" {
   expect understood("A crib on request") == "has crib, in some rooms"
+  expect understood("A crib in every room on request") == "has crib"
   expect understood(each("The pool is closed on Mondays", "On Mondays, the pool is closed"))
     == "no pool, {unclear}"
 }
