@@ -42,7 +42,7 @@ fn shown(text: Str) -> Text {
 
 pub fn summary(findings: [Finding], listings: Int) -> Text {
   counts = Verdict.all.map(
-    verdict => "{findings.count(finding => finding.verdict == verdict)} {verdict.name}"
+    verdict => "{findings.count(finding => finding.verdict == verdict).with_commas()} {verdict.name}"
   )
   "{findings.size.with_noun("claim", "claims")} in {listings.with_noun("listing", "listings")}: {counts.join(", ")}.\n"
 }

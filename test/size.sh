@@ -1,0 +1,15 @@
+#!/bin/sh
+# Checks a chain of 2,000 hotels, and then one description of 10,000 paragraphs.
+set -e
+
+example="$(dirname "$0")/../examples/harbour-view"
+cp -r "$example" hotel
+
+"$PROGRAM" $(yes hotel | head -n 2000) > out || [ $? = 1 ]
+tail -n 1 out | grep -qxF '24,000 claims in 2,000 listings: 8,000 contradicted, 2,000 unconfirmed, 14,000 confirmed.'
+[ "$(grep '^hotel/' out | head -n 2000 | grep -c '(money)')" = 2000 ]
+
+awk '{ text = text $0 "\n" } END { for (n = 0; n < 3334; n++) print text }' "$example/description.txt" > hotel/description.txt
+"$PROGRAM" hotel > out || [ $? = 1 ]
+tail -n 1 out | grep -qxF '40,008 claims in 1 listing: 13,336 contradicted, 3,334 unconfirmed, 23,338 confirmed.'
+grep -qF 'hotel/description.txt:29998:65: contradicted (money)' out
