@@ -5,6 +5,7 @@
 - **Does a claim that names no rooms cover them all?** It's taken to, so "free WiFi" is contradicted by one room that pays for it.
 - **Does an unconfirmed price come before a contradicted amenity?** It does, since the spec puts money first.
 - **Are the room records all of the hotel's rooms?** They're taken to be, so "some rooms have a bath" is contradicted once every listed room is recorded as having none.
+- **Does a record of "parking, nearby" contradict parking on site?** It's taken to, unless another record puts parking on site as well.
 
 ## Rules that must always hold
 1. A claim about all rooms fails on one exception.
@@ -13,3 +14,30 @@
 4. Nothing is confirmed as free while the records charge for it.
 5. Every finding quotes my description's exact words, and says where they are.
 6. Money problems come first, and no problem is lost in the sorting.
+
+## Other rules
+Reading:
+- A question makes no claim.
+- A claim with no location is about the hotel itself. What's on site also counts as nearby.
+- A price or a denial with a condition that no record shows ("for members", "on Mondays") is unconfirmed, and so is a claim beside a "not" that may be about something else.
+- These need only one room: "rooms with a view", "pet-friendly rooms", each side of an "or", a bed or a number of guests with no room named, and, unless it says all, "up to 6 guests" and "a crib on request".
+- An unknown word before "rooms" is taken as part of a name. A claim about rooms that aren't in the records, such as "garden rooms" or "rooms on the top floor", is unconfirmed.
+- A heading, such as "Family Suite" or "Nearby:", covers the one paragraph below it.
+- A sentence such as "It's free." is read and quoted with the one before.
+- "Free" runs along a list ("free WiFi and parking") only to what the phrase list calls a service or a fee.
+- Dates count as whole months.
+
+Judging:
+- "Summer only" fails if it doesn't hold all summer, or if it holds all year. "Seasonal" needs one month.
+- Promising fewer beds or guests than a room has is fine.
+- A price holds if a fee has that amount and none for the same period is higher. "From" a price holds if any fee is that low. A price in another currency is unconfirmed.
+- Calling something free, or giving it a price, also promises that it's there.
+- "No hidden fees" is contradicted by any mandatory fee above 0.
+- If two records for the same rooms disagree on whether an amenity is there, the claim is unconfirmed. If two fees do, it isn't free.
+- Topics don't imply each other, so a record of an indoor pool doesn't confirm "a pool".
+
+Reporting:
+- The order is contradicted money claims, unconfirmed money claims, other contradicted claims and other unconfirmed claims, each by folder and then by sentence.
+- A folder that can't be read is reported, and the others are still checked.
+- A misspelled field, a repeated room or an unknown room in the records is refused. A name that the phrase list doesn't know gets a note on standard error.
+- The text report replaces control characters, and the JSON keeps them. A byte-order mark isn't counted as a column.
