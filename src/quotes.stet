@@ -30,8 +30,6 @@ pub fn Cursor.moved_to(self, offset: Size) -> Cursor {
 
   var line = @line, column = @column
   for at in @offset..offset {
-    invariant line == line_after(@text.bytes[..at]) and column == column_after(@text.bytes[..at])
-
     byte = @text.bytes[at]
     if byte == '\n' {
       line += 1

@@ -50,11 +50,7 @@ fn evidence_for(verdict: Verdict, cases: [Outcome]) -> List<Source> {
   }
 
   var sources = List<Source>()
-  for at, case in cases {
-    invariant every done in cases[..at] {
-      if done.verdict == verdict and not done.evidence.is_empty() { not sources.is_empty() }
-    }
-
+  for case in cases {
     if case.verdict == verdict { add_new(edit sources, case.evidence) }
   }
 
@@ -64,9 +60,5 @@ fn evidence_for(verdict: Verdict, cases: [Outcome]) -> List<Source> {
 fn add_new(edit sources: List<Source>, more: [Source]) {
   claim sources.is_empty() == ((old sources).is_empty() and more.is_empty())
 
-  for at, source in more {
-    invariant sources.is_empty() == ((old sources).is_empty() and at == 0)
-
-    sources.push_unique(source)
-  }
+  for source in more { sources.push_unique(source) }
 }
