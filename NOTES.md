@@ -1,11 +1,7 @@
 # Notes
 
 ## Open questions
-- **Does a claim with no season promise the whole year?** It's taken to, so "an outdoor pool" is contradicted by a pool that opens from June to August. A guest who comes in March would complain.
-- **Does a claim that names no rooms cover them all?** It's taken to, so "free WiFi" is contradicted by one room that pays for it.
-- **Does an unconfirmed price come before a contradicted amenity?** It does, since the spec puts money first.
-- **Are the room records all of the hotel's rooms?** They're taken to be, so "some rooms have a bath" is contradicted once every listed room is recorded as having none.
-- **Does a record of "parking, nearby" contradict parking on site?** It's taken to, unless another record puts parking on site as well.
+None.
 
 ## Rules that must always hold
 1. A claim about all rooms fails on one exception.
@@ -18,6 +14,8 @@
 ## Other rules
 Reading:
 - A question makes no claim.
+- A claim with no season promises the whole year, so "an outdoor pool" is contradicted by a pool that opens from June to August.
+- A claim that names no rooms covers them all, so "free WiFi" is contradicted by one room that pays for it.
 - A claim with no location is about the hotel itself. What's on site also counts as nearby.
 - A price or a denial with a condition that no record shows ("for members", "on Mondays") is unconfirmed, and so is a claim beside a "not" that may be about something else.
 - These need only one room: "rooms with a view", "pet-friendly rooms", each side of an "or", a bed or a number of guests with no room named, and, unless it says all, "up to 6 guests" and "a crib on request".
@@ -28,6 +26,8 @@ Reading:
 - Dates count as whole months.
 
 Judging:
+- The room records are all of the hotel's rooms, so "some rooms have a bath" is contradicted once every listed room is recorded as having none.
+- A record of "parking, nearby" contradicts parking on site, unless another record puts parking on site as well.
 - "Summer only" fails if it doesn't hold all summer, or if it holds all year. "Seasonal" needs one month.
 - Promising fewer beds or guests than a room has is fine.
 - A price holds if a fee has that amount and none for the same period is higher. "From" a price holds if any fee is that low. A price in another currency is unconfirmed.
@@ -37,7 +37,7 @@ Judging:
 - Topics don't imply each other, so a record of an indoor pool doesn't confirm "a pool".
 
 Reporting:
-- The order is contradicted money claims, unconfirmed money claims, other contradicted claims and other unconfirmed claims, each by folder and then by sentence.
+- The order is contradicted money claims, unconfirmed money claims, other contradicted claims and other unconfirmed claims, each by folder and then by sentence. So an unconfirmed price comes before a contradicted amenity.
 - A folder that can't be read is reported, and the others are still checked.
 - A misspelled field, a repeated room or an unknown room in the records is refused. A name that the phrase list doesn't know gets a note on standard error.
 - The text report replaces control characters, and the JSON keeps them. A byte-order mark isn't counted as a column.
