@@ -89,3 +89,67 @@ test "JSON has the exact words, with money first across hotels" with scenarios {
     expect second.contains(`"file":"inn/description.txt"`)
   })
 }
+
+test "a kind of room in the hotel's name doesn't hide a charge" with scenarios {
+  with_inn("", () => {
+    write_file("h/description.txt", "Harbour Suites offers free parking.\n")
+    h_records = `
+      {
+        "name": "Harbour Suites",
+        "currency": "USD",
+        "fees": [{"name": "parking", "amount": 10}],
+        "rooms": [{"name": "Family Suite"}, {"name": "Twin"}]
+      }
+      `
+    write_file("h/records.json", h_records)
+
+    stdout = """
+      h/description.txt:1:23: contradicted (money), Harbour Suites
+        Sentence:  Harbour Suites offers free parking.
+        Words:     free parking
+        Read as:   no charge for parking
+        Record:    fees[0] parking: 10.00 USD
+
+      1 claim in 1 listing: 1 contradicted, 0 unconfirmed, 0 confirmed.
+
+      """
+    expect run_command("h") == CommandResult { exit_code: 1, stdout }
+  })
+}
+
+test "a season or an amenity in the hotel's name means nothing" with scenarios {
+  with_inn("", () => {
+    write_file("a/description.txt", "Welcome to the Palm Beach Hotel.\nThe beach is nearby.\n")
+    a_records = `
+      {
+        "name": "The Palm Beach Hotel",
+        "amenities": [{"name": "beach", "location": "nearby"}]
+      }
+      `
+    write_file("a/records.json", a_records)
+    write_file("b/description.txt", "Free parking at Summer Lodge.\n")
+    b_records = `
+      {
+        "name": "Summer Lodge",
+        "currency": "USD",
+        "fees": [
+          {"name": "parking", "amount": 0, "months": "jun-aug"},
+          {"name": "parking", "amount": 10, "months": "sep-may"}
+        ]
+      }
+      `
+    write_file("b/records.json", b_records)
+
+    stdout = """
+      b/description.txt:1:1: contradicted (money), Summer Lodge
+        Sentence:  Free parking at Summer Lodge.
+        Words:     Free parking
+        Read as:   no charge for parking
+        Record:    fees[1] parking: 10.00 USD, in Sep-May
+
+      2 claims in 2 listings: 1 contradicted, 0 unconfirmed, 1 confirmed.
+
+      """
+    expect run_command("a b") == CommandResult { exit_code: 1, stdout }
+  })
+}
