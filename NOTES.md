@@ -10,6 +10,7 @@ None.
 4. Nothing is confirmed as free while the records charge for it.
 5. Every finding quotes my description's exact words, and says where they are.
 6. Money problems come first, and no problem is lost in the sorting.
+7. The hotel's name never changes a verdict, so long as it isn't also used for something else.
 
 ## Other rules
 Reading:
@@ -23,6 +24,8 @@ Reading:
 - A heading, such as "Family Suite" or "Nearby:", covers the one paragraph below it.
 - A sentence such as "It's free." is read and quoted with the one before.
 - "Free" runs along a list ("free WiFi and parking") only to what the phrase list calls a service or a fee.
+- The hotel's whole name, spelled and capitalized as in its records, claims and qualifies nothing. A leading "The" may be left off, and "'s" added. A recorded room whose name contains it is still that room.
+- Part of the hotel's name is just words, so at the Ritz Hotel, "rooms at the Ritz" are rooms that have no record.
 - Dates count as whole months.
 
 Judging:

@@ -79,7 +79,11 @@ fn occupancy_at(rest: [Mark], tokens: [Token], before: [Mark]) -> (marks.Sense, 
   // "Breakfast for two guests" isn't about sleeping, and "the ballroom fits 200" isn't about a
   // room.
   other = before
-    .last_where(mark => mark.class() is :joiner | :subject | :unknown or mark.plays(:pronoun))
+    .last_where(mark => {
+      mark.class() is :joiner | :subject | :unknown
+        or mark.plays(:pronoun)
+        or mark.sense is :hotel_name
+    })
     ?.class()
   if not has_verb_inside and other == :subject { return none }
   (

@@ -147,6 +147,7 @@ test "the hotel's name changes no verdict in everyday wording" {
     "@\nA TV\n\nNear @:\n- beach",
     "Welcome to @\nNo parking",
     "Free parking\n@ has a TV",
+    "No king bed in Garden @ rooms",
   )
   for name in hotel_names {
     expect verdicts_at(name, text, list) == verdicts_at("Zed", text, list)

@@ -17,6 +17,7 @@ pub type Sense =
   | rooms(Group)
   | beds(topic: Text?, count: u32)
   | sleeps(Occupancy)
+  | hotel_name
   | comma
   | semicolon
   | unknown
@@ -61,6 +62,7 @@ pub fn Mark.class(self) -> Class {
     :phrase(:role(role)) => class_of(role)
     :phrase(:bed(_) | :room_kind(_) | :room_name) | :unknown => :unknown
     :phrase(:season(_, _) | :month(_) | :number(_) | :currency(_) | :period(_)) => :filler
+    :hotel_name => :filler
     :comma | :semicolon => :joiner
   }
 }
@@ -142,6 +144,7 @@ fn is_tied(tokens: [Token], at: Int) -> Bool {
 }
 
 fn sense_of(token: Token) -> Sense {
+  if token.kind is :hotel_name { return :hotel_name }
   if token.key == "," { return :comma }
   if token.key is ";" | "|" | "•" | "·" { return :semicolon }
   if token.kind is :word { :unknown } else { :phrase(:role(:filler)) }

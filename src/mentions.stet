@@ -401,9 +401,8 @@ fn as_exception(mark: Mark) -> Mark? {
 fn Part.is_about_last(self, at: Int) -> Bool {
   match @marks[at].class() {
     :condition => true
-    :location => not has_class(@marks, :unknown)
-    :negation =>
-      not has_class(@marks, :unknown) or (has_class(@marks, :season) and @has_plain_scope())
+    :location => not @names_another()
+    :negation => not @names_another() or (has_class(@marks, :season) and @has_plain_scope())
     :season => @has_plain_scope()
     :rooms => @marks[at].is_exception()
       or (@has_plain_scope() and @marks[..at].any(mark => mark.class() is :preposition | :negation))
@@ -421,8 +420,13 @@ fn Part.has_plain_scope(self) -> Bool {
 }
 
 fn Part.has_own_subject(self) -> Bool {
-  @marks.first_where(mark => mark.class() is not :article | :filler)?.class() == :unknown
+  first = @marks.first_where(
+    mark => mark.class() is not :article | :filler or mark.sense is :hotel_name
+  ) else return false
+  first.class() is :unknown or first.sense is :hotel_name
 }
+
+fn Part.names_another(self) -> Bool { has_class(@marks, :unknown) or @has_own_subject() }
 
 // A mere "for a fee" leaves room for an amount.
 fn Mention.is_priced(self) -> Bool {

@@ -148,7 +148,9 @@ pub fn PhraseList.longest(self, tokens: [Token]) -> Match? {
   for phrase in try @by_first_key.get(first.key) {
     size = phrase.keys.size
     if size > tokens.size or (phrase.needs_capital and not first.is_capitalized) { continue }
-    if every at in 0..size { tokens[at].key == phrase.keys[at] } {
+    if every at in 0..size {
+      tokens[at].key == phrase.keys[at] and tokens[at].kind is not :hotel_name
+    } {
       if best is some(other)
           and (other.size > size or (other.size == size and not phrase.needs_capital)) {
         continue

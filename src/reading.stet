@@ -2,6 +2,7 @@
 
 import ./capacities
 import ./headings { Heading }
+import ./hotel_names
 import ./marks { Group, Mark }
 import ./mentions { Mention }
 import ./phrases { PhraseList, Role }
@@ -23,7 +24,8 @@ type Reader { hotel: read Hotel, list: read PhraseList, names: RoomNames }
 pub fn read(description: Str, hotel: Hotel, list: PhraseList) -> List<Statement> {
   reader = Reader { hotel, list, names: RoomNames(hotel, list) }
   var statements = List<Statement>(), heading = Heading(), latest: Group? = none
-  for sentence in reader.join_follow_ups(words.sentences(description)) {
+  sentences = words.sentences(description, hotel_names.tokens(description, hotel, list))
+  for sentence in reader.join_follow_ups(sentences) {
     if sentence.starts_paragraph {
       heading.start_paragraph()
       if heading.qualifiers.is_empty() { latest = none }

@@ -14,8 +14,7 @@ fn inn() -> Hotel {
 }
 
 // How each promise in a description is understood, with semicolons between them.
-fn understood(description: Str) -> Text {
-  hotel = inn()
+fn understood(description: Str, hotel: Hotel = inn()) -> Text {
   statements = read(description, hotel, phrases.parse(phrases.built_in))
   statements.map(statement => wording.promise_text(statement.promise, hotel)).join("; ")
 }
@@ -410,4 +409,46 @@ test "wording from real listings" {
     expect understood("All {rooms} have a TV.")
       == "has tv, in \"{rooms}\" (no such room in the records)"
   }
+}
+
+fn inn_called(name: Str) -> Hotel { Hotel { ..inn(), name } }
+
+test "the hotel's whole name claims and qualifies nothing" {
+  hotel = inn_called("The Palm Beach Hotel")
+  for name in ["The Palm Beach Hotel", "the Palm Beach Hotel", "Palm  Beach\nHotel"] {
+    expect understood("Welcome to {name}. {name}’s gym is big.", hotel) == "has gym"
+    expect understood("All rooms at {name} have a TV", hotel) == "has tv"
+    expect understood("Some of {name}'s suites have a TV", hotel) == "has tv, in some of {suites}"
+    expect understood("Near {name}:\n- spa", hotel) == "has spa, nearby"
+    expect understood("{name} accommodates 200 guests", hotel) == ""
+    expect understood("A gym, but {name} is closed in winter", hotel) == "has gym"
+    expect understood("A gym, near {name}", hotel) == "has gym, nearby"
+  }
+
+  expect understood("Deluxe Palm Beach Hotel rooms have a TV", hotel)
+    == "has tv, in Deluxe King / Deluxe Twin"
+  expect understood(
+    "Stay at Smith & Co. No pets. Smith & Co. has a gym.",
+    inn_called("Smith & Co."),
+  ) == "no pets; has gym"
+  expect understood("Free parking at Why Not?", inn_called("Why Not?")) == "no charge for parking"
+}
+
+test "the words of the hotel's name are read as usual anywhere else" {
+  hotel = inn_called("Palm Beach Hotel")
+  expect understood(
+    each("A palm beach hotel", "PALM BEACH HOTEL", "Palm Beach", "Palm\n\nBeach Hotel"),
+    hotel,
+  ) == "has beach"
+  expect understood("Rooms by the beach have a TV", hotel)
+    == "has tv, in \"rooms by the beach\" (no such room in the records)"
+}
+
+test "a room whose name contains the hotel's is still that room" {
+  expect understood("The Spa Suite has a TV. The Spa has a gym.", inn_called("The Spa"))
+    == "has tv, in Spa Suite; has gym"
+  expect understood("The Attic has a TV", inn_called("Attic")) == "has tv, in The Attic"
+
+  // This name is a room's plural, and isn't inside the room's.
+  expect understood("Family Suites has a gym", inn_called("Family Suites")) == "has gym"
 }

@@ -68,9 +68,12 @@ fn Joining.add_named(edit self, rest: [Mark]) -> Int? {
 
   var first = rest[0].first
   end = rest[size - 1].end
-  while @joined.last() is some(before) and @is_part_of_name(before, first) {
-    first = before.first
-    _ = @joined.pop()
+
+  // "Deluxe Ritz rooms" are the Deluxe rooms.
+  while @joined.find_last_where(mark => mark.sense is not :hotel_name) is some(at)
+      and @is_part_of_name(@joined[at], first) {
+    first = @joined[at].first
+    @joined.truncate(at)
   }
 
   wanted = room_names.telling_words(@tokens[first..end], @list)
@@ -100,7 +103,7 @@ fn Joining.add_named(edit self, rest: [Mark]) -> Int? {
 }
 
 // Counts the marks of the "on the top floor" in "rooms on the top floor have a view". No record
-// says which rooms those are. The hotel's own name, in "rooms at the Ritz", leaves none out.
+// says which rooms those are.
 fn Joining.restriction_size(self, after: [Mark]) -> Int {
   verb =
     after.find_where(mark => mark.class() is :verb | :joiner or mark.plays(:except)) else return 0
@@ -108,10 +111,7 @@ fn Joining.restriction_size(self, after: [Mark]) -> Int {
 
   opens = after[0].class() is :preposition | :location
     or (after[0].sense is :unknown and @tokens[after[0].first].key.ends_with("ing"))
-  narrows = after[..verb].any(
-    mark => mark.class() is :unknown | :subject
-      and not @names.words_of_hotel.has(@tokens[mark.first].key)
-  )
+  narrows = after[..verb].any(mark => mark.class() is :unknown | :subject)
   if opens and narrows { verb } else { 0 }
 }
 

@@ -10,23 +10,22 @@ pub type RoomNames {
   // The rooms' whole names, as phrases.
   pub readonly phrases: PhraseList,
   words_of_rooms: List<List<Text>>,
-  pub readonly words_of_hotel: List<Text>,
 }
 
 pub fn RoomNames.new(hotel: Hotel, list: PhraseList) -> RoomNames {
   var names = phrases.empty(), words_of_rooms = List<List<Text>>()
   for room in hotel.rooms {
     tokens = words.tokens(room.name)
-    has_article = tokens.size > 1 and list.longest(tokens[..1])?.meaning == :role(:article)
-    names.add_room_name(tokens[if has_article { 1 } else { 0 }..])
+    names.add_room_name(without_article(tokens, list))
     words_of_rooms.push(telling_words(tokens, list))
   }
 
-  RoomNames {
-    phrases: names,
-    words_of_rooms,
-    words_of_hotel: words.tokens(hotel.name).map(token => token.key),
-  }
+  RoomNames { phrases: names, words_of_rooms }
+}
+
+pub fn without_article(name: [Token], list: PhraseList) -> List<Token> {
+  has_article = name.size > 1 and list.longest(name[..1])?.meaning == :role(:article)
+  copy name[if has_article { 1 } else { 0 }..]
 }
 
 // The words that tell one room from another, so not "the" or "room". Plurals lose their s.
@@ -35,7 +34,7 @@ pub fn telling_words(tokens: [Token], list: PhraseList) -> List<Text> {
   for mark in marks.find(tokens, list, phrases.empty()) {
     if mark.sense is :phrase(:room_kind(kind)) {
       found.push(kind)
-    } else if not mark.plays(:room) and not mark.plays(:article) {
+    } else if not mark.plays(:room) and not mark.plays(:article) and mark.sense is not :hotel_name {
       for token in tokens[mark.first..mark.end] { found.push(token.key.trim_suffix("s")) }
     }
   }

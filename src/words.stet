@@ -2,7 +2,7 @@
 
 import unicode
 
-pub type Kind = word | number | symbol
+pub type Kind = word | number | symbol | hotel_name
 
 pub data Token {
   kind: Kind,
@@ -85,7 +85,7 @@ fn continues(kind: Kind, text: Str, at: Int, next: Char) -> Bool {
       or unicode.category(next) is :nonspacing_mark
       or (next is '\'' | '’' and kind_at(text, at + next.utf8_size()) is :word)
     :number => next.is_digit() or (next is '.' | ',' and kind_at(text, at + 1) is :number)
-    :symbol => false
+    :symbol | :hotel_name => false
   }
 }
 
@@ -98,10 +98,15 @@ const bullets: List<Text> = ["-", "*", "•", "·", "#", "–", "✓"]
 // A line this long may have been wrapped in the middle of a sentence.
 const wrapped_line_bytes = 60
 
-pub fn sentences(text: Str) -> List<Sentence> {
-  all = tokens(text)
+// The hotel's name counts as this long, so that a longer one can't move the end of a sentence.
+const hotel_name_bytes = 15
+
+// `all` are the text's tokens.
+pub fn sentences(text: Str, all: [Token]) -> List<Sentence> {
   var found = List<Sentence>(), first = 0, line_start = 0, starts_paragraph = true
   for at, token in all {
+    if token.kind is :hotel_name { line_start += token.end - token.start - hotel_name_bytes }
+
     var is_last = true, breaks = 0
     if all.get(at + 1) is some(next) {
       breaks = text[token.end..next.start].count("\n")
@@ -125,15 +130,19 @@ fn ends_sentence(so_far: [Token], next: Token) -> Bool {
   last = so_far[so_far.size - 1]
   if next.start == last.end and not next.is_capitalized { return false }
 
+  // One stop serves both the name and the sentence in "Stay at Smith & Co. Parking is free."
+  if last.kind is :hotel_name {
+    return next.is_capitalized and last.key.last_bytes(1) is "." | "!" | "?"
+  }
+
   // A closing quote or bracket stays with the sentence that it closes.
   stop = so_far.find_last_where(token => token.key is not "\"" | "”" | "’" | ")") else return false
   if so_far[stop].key is "!" | "?" { return true }
   if so_far[stop].key != "." { return false }
 
   before = so_far.get(stop - 1) else return true
-  is_initial = before.kind is :word
-    and before.key.size == 1
-    and (not next.is_capitalized or next.start == last.end)
+  if before.kind is not :word { return true }
+  is_initial = before.key.size == 1 and (not next.is_capitalized or next.start == last.end)
   not is_initial and not abbreviations.has(before.key)
 }
 

@@ -1,7 +1,9 @@
 fn keys(text: Str) -> Text { tokens(text).map(token => token.key).join("|") }
 
+fn sentences_of(text: Str) -> List<Sentence> { sentences(text, tokens(text)) }
+
 fn split(text: Str) -> Text {
-  sentences(text).map(sentence => text[sentence.start()..sentence.end()]).join("|")
+  sentences_of(text).map(sentence => text[sentence.start()..sentence.end()]).join("|")
 }
 
 expect keys("Don’t pay $1,200.50, Wi-Fi - 10am") == "don't|pay|$|1,200.50|,|wi|fi|-|10|am"
@@ -23,11 +25,11 @@ expect split("Parking is not\nfree") == "Parking is not\nfree"
 expect not split("Set among the pines above the bay, our heated pool is open from\nJune.")
   .contains("|")
 
-expect sentences("A\nB\n \nC").map(sentence => sentence.starts_paragraph) == [true, false, true]
+expect sentences_of("A\nB\n \nC").map(sentence => sentence.starts_paragraph) == [true, false, true]
 
 test "every token is in one sentence, in order" (text: Text) {
   all = tokens(text)
-  expect sentences(text).flat_map(sentence => sentence.tokens) == all
+  expect sentences_of(text).flat_map(sentence => sentence.tokens) == all
   for at, token in all {
     expect token.start < token.end and text.slice(token.start, token.end) is not none
     if at > 0 { expect all[at - 1].end <= token.start }
