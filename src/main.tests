@@ -153,3 +153,43 @@ test "a season or an amenity in the hotel's name means nothing" with scenarios {
     expect run_command("a b") == CommandResult { exit_code: 1, stdout }
   })
 }
+
+test "what rooms include is promised free" with scenarios {
+  with_inn("", () => {
+    description = """
+      All rooms include breakfast.
+      All rooms include a TV.
+      Amenities include parking.
+      The Family Suite includes breakfast.
+      The Twin does not include breakfast.
+      """
+    write_file("h/description.txt", description)
+    h_records = `
+      {
+        "name": "Inn",
+        "currency": "USD",
+        "amenities": [{"name": "breakfast"}, {"name": "TV"}, {"name": "parking"}],
+        "fees": [
+          {"name": "breakfast", "amount": 15},
+          {"name": "breakfast", "amount": 0, "rooms": ["Family Suite"]},
+          {"name": "parking", "amount": 10}
+        ],
+        "rooms": [{"name": "Family Suite"}, {"name": "Twin"}]
+      }
+      `
+    write_file("h/records.json", h_records)
+
+    stdout = """
+      h/description.txt:1:1: contradicted (money), Inn
+        Sentence:  All rooms include breakfast.
+        Words:     All rooms include breakfast
+        Read as:   no charge for breakfast
+        Fails for: Twin
+        Record:    fees[0] breakfast: 15.00 USD
+
+      5 claims in 1 listing: 1 contradicted, 0 unconfirmed, 4 confirmed.
+
+      """
+    expect run_command("h") == CommandResult { exit_code: 1, stdout }
+  })
+}
