@@ -153,3 +153,61 @@ test "the hotel's name changes no verdict in everyday wording" {
     expect verdicts_at(name, text, list) == verdicts_at("Zed", text, list)
   }
 }
+
+// The verdicts on claims about money, where only the suite is spared the fees.
+fn money_verdicts(description: Str, list: PhraseList) -> List<Verdict> {
+  var hotel = records.read(`
+    {
+      "name": "Inn",
+      "fees": [
+        {"name": "breakfast", "amount": 15},
+        {"name": "breakfast", "amount": 0, "rooms": ["Family Suite"]},
+        {"name": "resort fee", "amount": 30},
+        {"name": "resort fee", "amount": 0, "rooms": ["Family Suite"]}
+      ],
+      "rooms": [{"name": "Family Suite"}, {"name": "Twin"}]
+    }
+    `)
+
+  _ = topics.assign(edit hotel, list)
+  check(Listing { file: "inn.txt", description, hotel }, list)
+    .filter(finding => finding.is_about_money)
+    .map(finding => finding.verdict)
+}
+
+test "what rooms include is true only if they aren't billed for it" {
+  list = phrases.parse(phrases.built_in)
+
+  // Whether it's true that these rooms include it, and that they don't.
+  groups: List<(Text, Bool, Bool)> = [
+    ("Rooms", false, false),
+    ("All of our rooms", false, false),
+    ("Rooms at the Inn", false, false),
+    ("Some rooms", true, true),
+    ("Suites", true, false),
+    ("Twin rooms", false, true),
+    ("All rooms except the Twin", true, false),
+    ("All rooms, apart from the Family Suite,", false, true),
+  ]
+
+  service = each("breakfast", "a hot breakfast", "the resort fee")
+  for (rooms, do_include, do_not) in groups {
+    for items in [
+      "{service}",
+      "a TV and {service}",
+      "towels, {service} and a TV",
+      ":\n- {service}",
+    ] {
+      for (verb, is_true) in [
+        ("include", do_include),
+        ("are bright and also include", do_include),
+        ("do not include", do_not),
+        ("don't include", do_not),
+      ] {
+        text = "{rooms} {verb} {items}"
+        expected: List<Verdict> = [if is_true { :confirmed } else { :contradicted }]
+        expect (text, money_verdicts(text, list)) == (text, expected)
+      }
+    }
+  }
+}
