@@ -7,17 +7,32 @@ pub type Heading {
   pub readonly qualifiers: List<Mark> = [],
   // Nothing has come under it yet, so a blank line doesn't end it.
   is_fresh: Bool = false,
+  // It's "All rooms include:" or the like, whose terms last only as long as its list.
+  has_list_terms: Bool = false,
 }
 
 pub fn Heading.new() -> Heading { Heading {} }
 
 pub fn Heading.start_paragraph(edit self) {
-  if not @is_fresh { @qualifiers.clear() }
+  if not @is_fresh { self = Heading() }
+}
+
+pub fn Heading.has_rooms(self) -> Bool { @qualifiers.any(mark => mark.class() is :rooms) }
+
+pub fn Heading.add_list_terms(edit self, terms: [Mark]) {
+  if terms.is_empty() or not @has_rooms() { return }
+  @qualifiers.extend(terms)
+  @has_list_terms = true
 }
 
 // Takes up the sentence's qualifiers, if it's a heading.
 pub fn Heading.pass(edit self, sentence: Sentence, marks: [Mark]) {
   @is_fresh = false
+  if @has_list_terms and not sentence.is_list_item() and marks.any(mark => mark.class() is :verb) {
+    @qualifiers.retain(mark => mark.class() is :rooms)
+    @has_list_terms = false
+  }
+
   has_subject = marks.any(mark => mark.class() is :subject)
   if heads_with_rooms(sentence, marks, has_subject) {
     first = marks.find_where(mark => mark.class() is :rooms) else return
@@ -39,6 +54,7 @@ pub fn Heading.pass(edit self, sentence: Sentence, marks: [Mark]) {
   }
 
   @is_fresh = not has_subject
+  @has_list_terms = false
 }
 
 fn is_title(sentence: Sentence) -> Bool {

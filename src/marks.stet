@@ -72,7 +72,7 @@ table class_of(role: Role) -> Class {
   :nearby or :on_site                               => :location
   :condition or :children or :except or :otherwise  => :condition
   :and_word or :or_word or :with_word or :but_word or :which => :joiner
-  :singular_be or :plural_be or :verb               => :verb
+  :singular_be or :plural_be or :verb or :helper or :include => :verb
   :preposition or :from or :between or :through     => :preposition
   :article or :all_of or :some_of                   => :article
   :filler or :guests or :only or :pronoun or :up_to => :filler
@@ -83,6 +83,9 @@ table class_of(role: Role) -> Class {
 }
 
 pub fn Mark.plays(self, role: Role) -> Bool { @sense == :phrase(:role(role)) }
+
+// Any verb but "is" and "are".
+pub fn Mark.is_action(self) -> Bool { @sense is :phrase(:role(:verb | :helper | :include)) }
 
 // The whole number that a mark is, in digits or as a word.
 pub fn Mark.count(self, tokens: [Token]) -> u32? {

@@ -117,7 +117,7 @@ fn sets(marks: [Mark], class: Class) -> Bool {
 
 // Finds the subject that the qualifier at `from` leads up to. Unknown words just before a subject
 // are taken as adjectives, but "free towels at the pool" isn't about the pool.
-fn subject_ahead(marks: [Mark], from: Int, has_subject_behind: Bool) -> Int? {
+pub fn subject_ahead(marks: [Mark], from: Int, has_subject_behind: Bool) -> Int? {
   var has_passed_unknown = false
   for at in from + 1..marks.size {
     class = marks[at].class()
@@ -231,7 +231,7 @@ fn share_forward(edit parts: List<Part>, first: Int) {
   }
 }
 
-fn is_chargeable(mention: Mention) -> Bool {
+pub fn is_chargeable(mention: Mention) -> Bool {
   mention.subject.sense is :phrase(:amenity(_, true) | :fee(_))
 }
 
@@ -249,7 +249,7 @@ fn Part.opening_qualifiers(self) -> List<Mark> {
 
 fn Part.continues_list(self, items_before: Int) -> Bool {
   if @joiner is :start | :other or (@joiner is :comma_and and items_before < 2) { return false }
-  if @joiner is :or_word { return not @marks.any(mark => mark.plays(:verb)) }
+  if @joiner is :or_word { return not @marks.any(mark => mark.is_action()) }
   @opening_qualifiers().is_empty()
     and @marks.all(mark => mark.class() is not :verb or mark.plays(:plural_be))
 }

@@ -53,6 +53,8 @@ pub table Role      | head: Str {
   singular_be       | "is"
   plural_be         | "are"
   verb              | "verb"
+  helper            | "helper"
+  include           | "include"
   preposition       | "preposition"
   article           | "article"
   filler            | "filler"

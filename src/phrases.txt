@@ -81,6 +81,8 @@ on site: on-site, onsite, on the premises
 
 free: free, complimentary, included, free of charge, on the house, waived
 free: rate includes, rates include, price includes, prices include, stay includes
+# A service or a fee that rooms include is free in those rooms.
+include: include, includes
 charged: paid, pay, fee, fees, charge, charges, charged, chargeable, surcharge, cost
 charged: costs extra, cost extra, is extra, fees may apply, charges may apply, subject to charges
 from: from, starting at, starting from, starts at, start at, starts from, start from, as little as
@@ -160,9 +162,10 @@ but: but, though, although, however, while, whereas, where, so, because, (, ), â
 which: which, that
 is: is, was, costs, remains, stays, :
 are: are, were, remain
-verb: has, have, having, offer, offers, offering, feature, features, featuring, include, includes
+verb: has, have, having, offer, offers, offering, feature, features, featuring
 verb: provide, provides, boast, boasts, enjoy, enjoys, come with, comes with, get, gets, find
-verb: do, does, be, will, can, allow, accept, serve, serves, there's, you'll, we've, book, choose
+verb: allow, accept, serve, serves, there's, you'll, we've, book, choose
+helper: do, does, be, will, can
 preposition: in, at, on, for, of, by, into, during, throughout, within, inside, over, across
 article: a, an, the, our, your, its, their, this, these, those, any
 

@@ -3,6 +3,7 @@
 import ./capacities
 import ./headings { Heading }
 import ./hotel_names
+import ./inclusions
 import ./marks { Group, Mark }
 import ./mentions { Mention }
 import ./phrases { PhraseList, Role }
@@ -35,13 +36,16 @@ pub fn read(description: Str, hotel: Hotel, list: PhraseList) -> List<Statement>
     earlier = copy latest
     found = reader.marks_of(sentence, edit latest)
     heading.pass(sentence, found)
-    for mention in mentions.find(found) {
+    included = inclusions.find(found, sentence.tokens, heading.has_rooms())
+    for mention in mentions.find(found).map(plain => included.qualify(plain)) {
       statements.push(Statement {
         promise: promise_of(in_context(mention, heading, earlier) else continue, hotel),
         sentence: Span { start: sentence.start(), end: sentence.end() },
         words: span_of(mention, sentence),
       })
     }
+
+    heading.add_list_terms(included.terms_of_list)
   }
 
   statements

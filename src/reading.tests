@@ -319,7 +319,7 @@ test "how far a group of rooms reaches" {
 
 test "a room's rate isn't an amenity's price" {
   expect understood("Suites with TVs, from $200") == "has tv, in some of {suites}"
-  expect understood("Rooms from $99 include breakfast") == "has breakfast"
+  expect understood("Rooms from $99 include breakfast") == "no charge for breakfast"
   expect understood("Rooms with breakfast for $99")
     == "breakfast at 99.00 USD, in some rooms, {unclear}"
   expect understood("Rooms have TVs, and parking is $9") == "has tv; parking at 9.00 USD"
@@ -451,4 +451,81 @@ test "a room whose name contains the hotel's is still that room" {
 
   // This name is a room's plural, and isn't inside the room's.
   expect understood("Family Suites has a gym", inn_called("Family Suites")) == "has gym"
+}
+
+test "a service that rooms include is free" {
+  for text in [
+    "Rooms usually include breakfast",
+    "In our hotel, every room will include a hot breakfast",
+    "Rooms include: breakfast",
+    "Rooms include breakfast at no extra cost",
+  ] {
+    expect understood(text) == "no charge for breakfast"
+  }
+
+  for text in [
+    "The Attic is snug. It includes breakfast.",
+    "The Attic\nIncludes breakfast.",
+    "The Attic: includes breakfast.",
+    "The Attic\nIncludes:\n- breakfast",
+    "Try the Attic, which includes breakfast",
+  ] {
+    expect understood(text) == "no charge for breakfast, in The Attic"
+  }
+
+  expect understood(
+    each("Rooms with a view and a desk include breakfast", "We offer rooms that include breakfast")
+  ) == "no charge for breakfast, in some rooms"
+  expect understood(
+    each(
+      "Rooms include a TV with cable, WiFi (fast) and access to the spa",
+      "Rooms include a TV, WiFi, spa",
+      "Rooms include:\n- TV\n- WiFi\n- Spa",
+    )
+  ) == "has tv; no charge for wifi; no charge for spa"
+  expect understood("Rooms include breakfast, but not in summer")
+    == "no charge for breakfast, in Sep-May; breakfast not free, in Jun-Aug"
+  expect quoted("Rooms include WiFi and breakfast")
+    == "Rooms include WiFi|Rooms include WiFi and breakfast"
+}
+
+test "a service that rooms don't include isn't free" {
+  expect understood(
+    each("Rooms do not include WiFi or parking", "No rooms include WiFi and parking")
+  ) == "wifi not free; parking not free"
+  expect understood("Rooms do not include a TV or parking") == "no tv; parking not free"
+  expect understood("Not all rooms include WiFi") == "wifi not free, in some rooms"
+  expect understood("Rooms include WiFi but not parking") == "no charge for wifi; parking not free"
+  expect understood("Rooms don't include parking (charges apply)") == "parking not free"
+}
+
+test "nothing else is made free by include" {
+  for text in [
+    "Amenities include parking",
+    "Room amenities include parking",
+    "Room features include parking",
+    "Amenities in all of our rooms include parking",
+    "In all rooms, amenities include parking",
+    "Rooms are bright, and the hotel includes parking",
+    "Rooms have extras that include parking",
+    "Rooms include a discount on parking",
+    "The Inn includes parking",
+  ] {
+    expect understood(text) == "has parking"
+  }
+
+  for text in [
+    "Rooms include WiFi, and parking is available",
+    "Rooms include WiFi, parking available",
+    "Rooms include WiFi, with a garden and parking",
+    "Rooms include WiFi; parking too",
+    "Rooms include:\n- WiFi\nParking is available.",
+  ] {
+    expect understood(text) == "no charge for wifi; has parking"
+  }
+
+  expect understood("Rooms include a TV and no pets") == "has tv; no pets"
+  expect understood(each("Rooms include no resort fee", "Rooms include absolutely no resort fee"))
+    == "no charge for resort fee"
+  expect understood("Rooms include parking (for a fee)") == "a charge for parking"
 }

@@ -190,7 +190,7 @@ fn Joining.add_reference(edit self, rest: [Mark]) -> Int? {
       and @joined[..] is [.., before, comma]
       and comma.sense is :comma
       and before.sense is :rooms(group)
-      and rest.get(1)?.plays(:verb) == true {
+      and rest.get(1)?.is_action() == true {
     repeated = Mark { ..word, sense: :rooms(Group { ..group, is_exception: false }) }
     @joined.extend([word, repeated])
     return 1

@@ -1,0 +1,138 @@
+// Finds what a sentence says that rooms include, since a service or a fee that they include is
+// free. It takes rooms to say so: "amenities include parking" is just a list.
+
+import ./marks { Mark }
+import ./mentions { Mention }
+import ./words { Token }
+
+// Terms are the qualifiers that "include" stands for: free, and any denial.
+pub type Inclusions {
+  terms_by_subject: Map<Size, List<Mark>> = Map(),  // by the subject's first token
+  // The terms of a sentence such as "All rooms include:", whose list is still to come.
+  pub readonly terms_of_list: List<Mark> = [],
+}
+
+// A cost of its own comes first, as in "rooms include parking, for a fee". But "rooms don't include
+// parking ($10)" isn't denying the amount.
+pub fn Inclusions.qualify(self, mention: Mention) -> Mention {
+  terms = @terms_by_subject.get(mention.subject.first) else return mention
+  is_denied = terms.any(mark => mark.class() is :negation)
+  if not mentions.is_chargeable(mention) or (mention.has(:cost) and not is_denied) {
+    return mention
+  }
+
+  added = terms.filter(mark => mark.class() is :cost or not mention.has(:negation))
+  Mention { ..mention, qualifiers: mention.qualifiers + added }
+}
+
+// A verb with no subject has that of the verb before it, or else the heading's.
+pub fn find(marks: [Mark], tokens: [Token], is_under_rooms: Bool) -> Inclusions {
+  var found = Inclusions {}, is_of_rooms = is_under_rooms, start = 0, has_verb = false
+
+  // We're between the subject and the verb of "rooms with a view and a bath include".
+  var is_describing = false
+  for at, mark in marks {
+    lead = marks[start..at]
+    if mark.class() is :joiner {
+      follows_rooms = lead.last()?.class() == :rooms
+      if mark.sense is :semicolon { is_of_rooms = is_under_rooms }
+      if mark.plays(:which) { is_of_rooms = follows_rooms }
+      is_describing =
+        (follows_rooms and mark.plays(:with_word)) or (is_describing and is_link(mark))
+      start = at + 1
+      has_verb = false
+    } else if mark.opens_clause() and not has_verb and not has_preposition_before(mark, lead) {
+      is_of_rooms = true
+    } else if mark.plays(:include)
+        or (mark.class() is :verb and not mark.plays(:helper) and not has_verb) {
+      if not is_describing { is_of_rooms = names_rooms(lead, tokens) else is_of_rooms }
+      is_describing = false
+      has_verb = true
+      if mark.plays(:include) and is_of_rooms { found.add_list(lead, marks[at..], tokens) }
+    }
+  }
+
+  found
+}
+
+fn is_link(mark: Mark) -> Bool { mark.plays(:and_word) or mark.plays(:or_word) }
+
+// The "of" in "all of our rooms" is part of the group, and doesn't count.
+fn has_preposition_before(group: Mark, marks: [Mark]) -> Bool {
+  marks.any(mark => mark.class() is :preposition and mark.first < group.first)
+}
+
+// Says whether the words before a verb have rooms as their subject, or returns none if they have no
+// subject. "Room features" and "amenities in all rooms" aren't rooms, but "rooms usually" are.
+fn names_rooms(lead: [Mark], tokens: [Token]) -> Bool? {
+  nouns = lead.filter(mark => {
+    (mark.class() is :rooms and not mark.is_exception())
+      or (mark.class() is :unknown and not tokens[mark.first].key.ends_with("ly"))
+      or mark.class() is :subject
+      or mark.plays(:verb)
+  })
+
+  last = nouns.last() else {
+    has_other = lead.any(
+      mark => mark.class() is :article or mark.plays(:pronoun) or mark.sense is :hotel_name
+    )
+    return if has_other { false } else { none }
+  }
+
+  last.class() is :rooms
+    and not has_preposition_before(last, lead.filter(mark => mark.first >= nouns[0].end))
+}
+
+// Adds the items of the list after the verb that `rest` starts with, up to the next clause.
+fn Inclusions.add_list(edit self, lead: [Mark], rest: [Mark], tokens: [Token]) {
+  free = Mark { ..rest[0], sense: :phrase(:role(:free)) }
+
+  // The "no" in "rooms with no view include" isn't a denial of what they include.
+  noun = lead.find_last_where(mark => mark.class() is :subject | :unknown)
+  var terms = lead[(noun else 0)..].filter(mark => mark.class() is :negation) + [free]
+  if tokens[tokens.size - 1].key == ":" and not rest.any(mark => mark.class() is :subject) {
+    @terms_of_list = terms
+  }
+
+  // Each item comes after its opener, which is the verb or a joiner.
+  var opener = 0
+  while opener < rest.size {
+    size = rest[opener + 1..].find_where(mark => mark.class() is :joiner)
+    end = if size is some(count) { opener + 1 + count } else { rest.size }
+    item = rest[opener + 1..end]
+    if opener > 0 and item.any(mark => mark.class() is :verb and tokens[mark.first].key != ":") {
+      return
+    }
+
+    // "But not parking" leaves it out of the price, while "but no parking" says that there's none.
+    if item.first_where(mark => mark.class() is :negation | :subject) is some(first)
+        and first.class() is :negation {
+      if tokens[first.first].key != "not" { return }
+      terms = [first, free]
+    } else if opener > 0 and ends_list(rest[opener], rest[opener - 1], tokens) {
+      return
+    }
+
+    is_aside = rest[opener].plays(:with_word)
+      or (rest[opener].sense is :comma and end == rest.size and is_remark(item))
+    if not is_aside and mentions.subject_ahead(rest[..end], opener, false) is some(at) {
+      @terms_by_subject[rest[at].first] = terms
+    }
+
+    opener = end
+    if rest.get(end) is some(next) and tokens[next.first].key == "(" {
+      opener += rest[end..].find_where(mark => tokens[mark.first].key == ")") else return
+    }
+  }
+}
+
+// A list goes on after the "with" of "a TV with cable", and after a remark in brackets.
+fn ends_list(joiner: Mark, before: Mark, tokens: [Token]) -> Bool {
+  if joiner.plays(:with_word) { return before.sense is :comma }
+  joiner.sense is not :comma and not is_link(joiner) and tokens[joiner.first].key != ")"
+}
+
+// As after the comma in "breakfast, served in the spa" or "breakfast, parking available".
+fn is_remark(item: [Mark]) -> Bool {
+  item.last()?.class() != :subject or item.any(mark => mark.class() is :preposition | :location)
+}
