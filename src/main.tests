@@ -193,3 +193,29 @@ test "what rooms include is promised free" with scenarios {
     expect run_command("h") == CommandResult { exit_code: 1, stdout }
   })
 }
+
+test "a fee's name may be in capitals" with scenarios {
+  with_inn("", () => {
+    write_file("h/description.txt", "Free parking.\n")
+    h_records = `
+      {
+        "name": "Inn",
+        "currency": "USD",
+        "fees": [{"name": "Parking Fee", "amount": 10}]
+      }
+      `
+    write_file("h/records.json", h_records)
+
+    stdout = """
+      h/description.txt:1:1: contradicted (money), Inn
+        Sentence:  Free parking.
+        Words:     Free parking
+        Read as:   no charge for parking
+        Record:    fees[0] Parking Fee: 10.00 USD
+
+      1 claim in 1 listing: 1 contradicted, 0 unconfirmed, 0 confirmed.
+
+      """
+    expect run_command("h") == CommandResult { exit_code: 1, stdout }
+  })
+}
