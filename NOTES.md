@@ -38,6 +38,7 @@ Judging:
 - Calling something free, or giving it a price, also promises that it's there.
 - "No hidden fees" is contradicted by any mandatory fee above 0.
 - If two records for the same rooms disagree on whether an amenity is there, the claim is unconfirmed. If two fees do, it isn't free.
+- A record's name may have "fee" after the phrase, in any case, as "Parking Fee" has.
 - Topics don't imply each other, so a record of an indoor pool doesn't confirm "a pool".
 
 Reporting:

@@ -45,7 +45,8 @@ pub fn assign(edit hotel: Hotel, list: PhraseList) -> List<Text> {
 }
 
 fn topic_of(name: Str, list: PhraseList, edit unknown: Set<Text>) -> Text {
-  meaning = list.meaning_of(name) else list.meaning_of(name.trim_suffix(" fee"))
+  without_fee = name[..name.lower_ascii().trim_suffix(" fee").size]
+  meaning = list.meaning_of(name) else list.meaning_of(without_fee)
   if meaning is some(:amenity(topic, _) | :fee(topic)) { return topic }
   if not list.has_topic(name.lower_ascii()) { unknown.add(name) }
   name.lower_ascii()
