@@ -219,3 +219,45 @@ test "a fee's name may be in capitals" with scenarios {
     expect run_command("h") == CommandResult { exit_code: 1, stdout }
   })
 }
+
+test "some units, or some chalets, aren't all rooms" with scenarios {
+  with_inn("", () => {
+    description = """
+      Some units have a balcony.
+      Some chalets have a balcony.
+      All units have a balcony.
+      """
+    write_file("h/description.txt", description)
+    h_records = `
+      {
+        "name": "Inn",
+        "amenities": [
+          {"name": "balcony", "available": false},
+          {"name": "balcony", "rooms": ["Family Suite"]}
+        ],
+        "rooms": [{"name": "Family Suite"}, {"name": "Twin"}]
+      }
+      `
+    write_file("h/records.json", h_records)
+
+    stdout = """
+      h/description.txt:3:1: contradicted, Inn
+        Sentence:  All units have a balcony.
+        Words:     All units have a balcony
+        Read as:   has balcony
+        Fails for: Twin
+        Record:    amenities[0] balcony: not available
+
+      h/description.txt:2:1: unconfirmed, Inn
+        Sentence:  Some chalets have a balcony.
+        Words:     Some chalets have a balcony
+        Read as:   has balcony, in "chalets" (no such room in the records)
+        Open for:  "chalets" (no such room in the records)
+        Record:    none settles this
+
+      3 claims in 1 listing: 1 contradicted, 1 unconfirmed, 1 confirmed.
+
+      """
+    expect run_command("h") == CommandResult { exit_code: 1, stdout }
+  })
+}
