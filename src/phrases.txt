@@ -23,6 +23,7 @@ amenity wheelchair access: wheelchair access, wheelchair accessible, step-free a
 amenity 24-hour reception: 24-hour reception, 24-hour front desk
 amenity room service: room service
 amenity air conditioning: air conditioning, air conditioned, aircon, a/c, ac
+amenity air conditioning: air conditioning unit, air conditioning units, a/c unit, ac unit
 amenity balcony: balcony, balconies
 amenity terrace: terrace, terraces
 amenity sea view: sea view, sea views, ocean view, ocean views, view of the sea, views of the sea
@@ -120,6 +121,7 @@ between: between
 through: to, through, thru, until, till, -, –
 
 room: room, rooms, guest room, guest rooms, guestroom, guestrooms, bedroom, bedrooms
+room: unit, units
 room kind suite: suite, suites
 room kind studio: studio, studios
 room kind apartment: apartment, apartments
@@ -185,3 +187,4 @@ ignore: free of, free time, free weights, bed and breakfast, bed & breakfast, sk
 ignore: ski lifts, hot spring, spring water, bath towels, bath products, sun beds, summer house
 ignore: room for, room to, plenty of room, living room, dining room, steam room, meeting room
 ignore: meeting rooms, conference room, conference rooms, game room, changing rooms, yoga studio
+ignore: shower unit, storage unit, storage units

@@ -529,3 +529,22 @@ test "nothing else is made free by include" {
     == "no charge for resort fee"
   expect understood("Rooms include parking (for a fee)") == "a charge for parking"
 }
+
+test "units are rooms" {
+  expect understood("Some units have a TV") == "has tv, in some rooms"
+  expect understood("All units have a TV and an air conditioning unit")
+    == "has tv; has air conditioning"
+
+  hotel = Hotel { name: "Inn", rooms: [Room { name: "Unit A" }, Room { name: "Unit B" }] }
+  expect understood("Unit A has a TV", hotel) == "has tv, in Unit A"
+}
+
+test "some isn't lost on the way to its rooms" {
+  expect understood(
+    each("Some large, bright suites have a TV", "Some of the resort's suites have a TV")
+  ) == "has tv, in some of {suites}"
+  expect understood("Some sunny Deluxe rooms have a TV")
+    == "has tv, in some of Deluxe King / Deluxe Twin"
+  expect understood("We have a gym, and some of our suites have a TV and a bath")
+    == "has gym; has tv, in some of {suites}; has bathtub, in some of {suites}"
+}

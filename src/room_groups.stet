@@ -35,7 +35,7 @@ pub fn join(
   var joined = take joining.joined
   for index in 0..joined.size {
     opens = joined[index].sense is :rooms(group)
-      and opens_clause(group, joined[..index], joined[index + 1..])
+      and opens_clause(group, joined[index].first, joined[..index], joined[index + 1..])
     if edit joined[index].sense is :rooms(group) { group.opens_clause = opens }
   }
 
@@ -154,8 +154,10 @@ fn take_quantifier(edit before: List<Mark>, tokens: [Token]) -> (Quantifier, Siz
       :subject => at == before.size - 1
       :preposition => earlier is some(word)
         and (word.class() is :article | :negation or word.count(tokens) is not none)
-      :joiner =>
-        earlier is some(word) and word.plays(:filler) and before.get(at + 1)?.plays(:filler) == true
+      :joiner => earlier is some(word)
+        and (word.plays(:filler) or word.sense is :unknown)
+        and before.get(at + 1)?.plays(:filler) == true
+      :unknown => follows_some(before[..at])
       else => false
     }
 
@@ -163,6 +165,16 @@ fn take_quantifier(edit before: List<Mark>, tokens: [Token]) -> (Quantifier, Siz
   }
 
   (:at_least_one, try count)
+}
+
+// An adjective that the list lacks doesn't turn "some sunny Deluxe rooms" into all of them.
+fn follows_some(before: [Mark]) -> Bool {
+  before
+      .last_where(mark => {
+        mark.plays(:some_of) or mark.class() is not :unknown | :filler | :article | :preposition
+      })
+      ?.plays(:some_of)
+    == true
 }
 
 // "Not all rooms" and "not available in all rooms" deny something of only some.
@@ -297,12 +309,14 @@ fn is_after_statement(before: [Mark]) -> Bool {
 
 // A group that opens a clause covers the rest of it, as in "suites have a balcony and a bath". One
 // that ends a claim, as in "balconies in some rooms", or that's just an item of a list, doesn't.
-fn opens_clause(group: Group, before: [Mark], after: [Mark]) -> Bool {
+fn opens_clause(group: Group, first: Size, before: [Mark], after: [Mark]) -> Bool {
   if group.is_exception or ends_in_denial(before) and after.first()?.class() != :verb {
     return false
   }
 
-  if before.last_where(mark => mark.class() is not :article | :filler)?.class() == :preposition {
+  // The "of" in "some of our suites" is part of the group.
+  outside = before.last_where(mark => mark.first < first and mark.class() is not :article | :filler)
+  if outside?.class() == :preposition {
     return before
           .last_where(
             mark => mark.class() is :subject or mark.sense is :semicolon or mark.plays(:but_word)

@@ -32,9 +32,11 @@ pub fn without_article(name: [Token], list: PhraseList) -> List<Token> {
 pub fn telling_words(tokens: [Token], list: PhraseList) -> List<Text> {
   var found = List<Text>()
   for mark in marks.find(tokens, list, phrases.empty()) {
+    // not "Unit A"
+    is_article = mark.plays(:article) and (mark.first == 0 or mark.end < tokens.size)
     if mark.sense is :phrase(:room_kind(kind)) {
       found.push(kind)
-    } else if not mark.plays(:room) and not mark.plays(:article) and mark.sense is not :hotel_name {
+    } else if not mark.plays(:room) and not is_article and mark.sense is not :hotel_name {
       for token in tokens[mark.first..mark.end] { found.push(token.key.trim_suffix("s")) }
     }
   }
