@@ -5,7 +5,7 @@ None.
 
 ## Rules that must always hold
 1. A claim about all rooms fails on one exception.
-2. A claim about some rooms needs only one example.
+2. A claim about some rooms needs only one example, and is never contradicted while one of those rooms is an example.
 3. A missing record never makes a claim false. Whatever is called false is shown beside a record that says so.
 4. Nothing is confirmed as free while the records charge for it.
 5. Every finding quotes my description's exact words, and says where they are.
@@ -21,6 +21,7 @@ Reading:
 - A price or a denial with a condition that no record shows ("for members", "on Mondays") is unconfirmed, and so is a claim beside a "not" that may be about something else.
 - These need only one room: "rooms with a view", "pet-friendly rooms", each side of an "or", a bed or a number of guests with no room named, and, unless it says all, "up to 6 guests" and "a crib on request".
 - An unknown word before "rooms" is taken as part of a name. A claim about rooms that aren't in the records, such as "garden rooms" or "rooms on the top floor", is unconfirmed.
+- So are the claims of a clause whose subject is a word for some with a noun that the phrase list lacks ("some chalets have"), even if a room's name has that word. A noun that it knows as something else ("many guests") names no rooms.
 - A heading, such as "Family Suite" or "Nearby:", covers the one paragraph below it.
 - A sentence such as "It's free." is read and quoted with the one before.
 - "Free" runs along a list ("free WiFi and parking") only to what the phrase list calls a service or a fee.

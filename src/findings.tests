@@ -227,6 +227,7 @@ test "a claim about some rooms isn't contradicted while one is an example" {
     `)
 
   _ = topics.assign(edit hotel, list)
+  var misread = List<Text>()
   opening = each("", "All rooms have a TV, and ", "In summer ")
   for word in ["some", "many", "a few", "most of our", "several of the resort's"] {
     for adjectives in ["", "wooden", "large, bright", "Inn"] {
@@ -241,11 +242,11 @@ test "a claim about some rooms isn't contradicted while one is an example" {
           description = "{opening}{word} {adjectives} {noun} {rest}."
           balcony = check(Listing { file: "inn.txt", description, hotel }, list)
             .last_where(finding => finding.read_as.starts_with("has balcony"))
-          if balcony?.verdict is not some(:confirmed | :unconfirmed) {
-            panic("{description} is read as {balcony?.read_as else "nothing"}")
-          }
+          if balcony?.verdict is not some(:confirmed | :unconfirmed) { misread.push(description) }
         }
       }
     }
   }
+
+  expect misread == []
 }

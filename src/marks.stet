@@ -18,6 +18,7 @@ pub type Sense =
   | beds(topic: Text?, count: u32)
   | sleeps(Occupancy)
   | hotel_name
+  | unknown_rooms
   | comma
   | semicolon
   | unknown
@@ -30,6 +31,7 @@ pub data Group {
   quantifier: Quantifier?,  // none if the words don't say
   is_exception: Bool = false,
   opens_clause: Bool = false,
+  is_guess: Bool = false,  // the phrase list lacks its noun, so it may not be rooms at all
 }
 
 // `is_most` is for "up to". It stands alone if nothing before it could be what holds the guests.
@@ -60,7 +62,7 @@ pub fn Mark.class(self) -> Class {
     :rooms(_) => :rooms
     :beds(_, _) | :sleeps(_) => :subject
     :phrase(:role(role)) => class_of(role)
-    :phrase(:bed(_) | :room_kind(_) | :room_name) | :unknown => :unknown
+    :phrase(:bed(_) | :room_kind(_) | :room_name) | :unknown_rooms | :unknown => :unknown
     :phrase(:season(_, _) | :month(_) | :number(_) | :currency(_) | :period(_)) => :filler
     :hotel_name => :filler
     :comma | :semicolon => :joiner

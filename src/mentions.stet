@@ -271,7 +271,7 @@ fn complete_cost(edit parts: List<Part>, at: Int) {
 
 // A part that mentions nothing sets the scene for what follows, or adds to what came before.
 fn gather(parts: [Part]) -> List<Mention> {
-  var found = List<Mention>(), scene = List<Mark>(), clause_start = 0
+  var found = List<Mention>(), scene = List<Mark>(), clause_start = 0, is_past_verb = false
   for part in parts {
     if part.joiner is :start {
       scene.clear()
@@ -285,12 +285,18 @@ fn gather(parts: [Part]) -> List<Mention> {
       scene.retain(mark => mark.class() is not :condition)
     }
 
+    // "Many visitors are families, and parking is free" says nothing of the visitors' parking.
+    if is_past_verb and part.is_statement() {
+      scene.retain(mark => mark.sense is not :rooms(Group { is_guess: true, .. }))
+    }
+
     opens_with_rooms = part.marks.any(mark => mark.opens_clause())
     if opens_with_rooms {
       scene.retain(mark => mark.class() is not :rooms)
       scene.extend(part.opening_rooms())
     }
 
+    is_past_verb = has_class(part.marks, :verb) or (is_past_verb and not opens_with_rooms)
     start = found.size
     if not part.mentions.is_empty() {
       if found.size == clause_start { scene.extend(part.opening_scopes()) }
@@ -309,6 +315,10 @@ fn gather(parts: [Part]) -> List<Mention> {
   }
 
   found
+}
+
+fn Part.is_statement(self) -> Bool {
+  @marks.find_where(is_be) is some(verb) and has_class(@marks[..verb], :subject)
 }
 
 // The group that opens a clause, with its exceptions.

@@ -13,6 +13,7 @@ import ./records { Hotel }
 import ./room_groups
 import ./room_names { RoomNames }
 import ./seasons
+import ./unknown_rooms
 import ./words { Sentence }
 
 // Byte offsets in the description.
@@ -57,6 +58,7 @@ fn Reader.marks_of(self, sentence: Sentence, edit latest: Group?) -> List<Mark> 
   found = prices.join(found, tokens)
   found = seasons.join(found, tokens, @hotel)
   found = capacities.join(found, tokens)
+  unknown_rooms.mark_nouns(edit found, tokens)
   room_groups.join(found, tokens, @list, @names, edit latest)
 }
 

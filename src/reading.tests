@@ -548,3 +548,50 @@ test "some isn't lost on the way to its rooms" {
   expect understood("We have a gym, and some of our suites have a TV and a bath")
     == "has gym; has tv, in some of {suites}; has bathtub, in some of {suites}"
 }
+
+test "some with an unknown noun is read like rooms that have no record" {
+  for text in [
+    "Some @ have a TV and a bath",
+    "Only a few of our wooden @ don't have a TV",
+    "Some beach @ are air-conditioned",
+    "Some @ sleep 6",
+    "Some @ include breakfast",
+    "Some @ even have a TV",
+    "Some @ overlook the pool",
+    "Some @ on the lake have a TV",
+    "Some @ with a TV and a bath have a balcony",
+    "Some @, however, have a TV",
+    "Some @ and suites have a TV",
+    "Some @ have a TV, and others have a bath",
+    "Rooms have a TV and some @ have a bath",
+    "Some @ have:\n- TV",
+  ] {
+    expected = understood(text.replace("@", "villas")).replace("villas", "chalets")
+    expect expected.contains("no such room")
+      and understood(text.replace("@", "chalets")) == expected
+  }
+
+  expect understood("Some accommodation has a TV")
+    == "has tv, in \"accommodation\" (no such room in the records)"
+  expect understood("Some chalets have a TV, and parking is free")
+    == "has tv, in \"chalets\" (no such room in the records); no charge for parking"
+}
+
+test "some is only about rooms where it's the subject, with an unknown noun" {
+  for text in [
+    "Many guests enjoy free parking",
+    "Many happy guests enjoy free parking",
+    "Most days parking is free",
+    "Most importantly we offer free parking",
+    "We offer many extras and free parking",
+    "Our most popular extras are free parking and newspapers",
+    "Some highlights: free parking",
+    "We have a garden, some loungers beside it and free parking",
+    "Many visitors come by car, and parking is free",
+  ] {
+    expect understood(text) == "no charge for parking"
+  }
+
+  expect understood(each("A few steps away is the beach", "Many shops and the beach are nearby"))
+    == "has beach, nearby"
+}

@@ -48,7 +48,7 @@ fn Joining.add_other(edit self, mark: Mark) -> Int {
 }
 
 fn is_noun(mark: Mark) -> Bool {
-  mark.sense is :phrase(:room_kind(_) | :room_name | :role(:room))
+  mark.sense is :phrase(:room_kind(_) | :room_name | :role(:room)) | :unknown_rooms
 }
 
 // Adds the group whose noun starts `rest`, if one does, and returns how many marks it used.
@@ -77,7 +77,13 @@ fn Joining.add_named(edit self, rest: [Mark]) -> Int? {
   }
 
   wanted = room_names.telling_words(@tokens[first..end], @list)
-  var places = if restriction > 0 { List<Place>() } else { @names.select(wanted, is_plural) }
+  is_guess = rest[0].sense is :unknown_rooms
+  var places = if restriction > 0 or is_guess {
+    List<Place>()
+  } else {
+    @names.select(wanted, is_plural)
+  }
+
   var quantifier: Quantifier? = none
   if places.is_empty() {
     places.push(:unlisted(@tokens[first..end].map(token => token.key).join(" ")))
@@ -98,7 +104,7 @@ fn Joining.add_named(edit self, rest: [Mark]) -> Int? {
     quantifier = :at_least_one
   }
 
-  @add_group(Group { places, quantifier }, first, end, rest.get(size))
+  @add_group(Group { places, quantifier, is_guess }, first, end, rest.get(size))
   size
 }
 
@@ -263,7 +269,7 @@ fn Joining.add_group(edit self, take group: Group, first: Size, end: Size, next:
     start = @joined[at].first
     @joined.truncate(at)
   } else {
-    group = Group { places, quantifier: group.quantifier }
+    group.places = places
     if @take_except() is some(except) {
       group.is_exception = true
       start = min(start, except)
