@@ -261,3 +261,36 @@ test "some units, or some chalets, aren't all rooms" with scenarios {
     expect run_command("h") == CommandResult { exit_code: 1, stdout }
   })
 }
+
+test "a closing time doesn't deny what closes" with scenarios {
+  with_inn("", () => {
+    description = """
+      The gym closes at 10 pm.
+      The bar closes at midnight.
+      The sauna is closed from 22:00 to 06:00.
+      Free breakfast is served from 7 am to 10 am.
+      """
+    write_file("h/description.txt", description)
+    h_records = `
+      {
+        "name": "Inn",
+        "currency": "USD",
+        "amenities": [{"name": "gym"}, {"name": "bar"}, {"name": "sauna"}],
+        "fees": [{"name": "breakfast", "amount": 15}]
+      }
+      `
+    write_file("h/records.json", h_records)
+
+    stdout = """
+      h/description.txt:4:1: contradicted (money), Inn
+        Sentence:  Free breakfast is served from 7 am to 10 am.
+        Words:     Free breakfast
+        Read as:   no charge for breakfast
+        Record:    fees[0] breakfast: 15.00 USD
+
+      4 claims in 1 listing: 1 contradicted, 0 unconfirmed, 3 confirmed.
+
+      """
+    expect run_command("h") == CommandResult { exit_code: 1, stdout }
+  })
+}
