@@ -595,3 +595,32 @@ test "some is only about rooms where it's the subject, with an unknown noun" {
   expect understood(each("A few steps away is the beach", "Many shops and the beach are nearby"))
     == "has beach, nearby"
 }
+
+test "closing at a time of day claims what being open until then does" {
+  list = phrases.parse(phrases.built_in)
+  closing = each(
+    "closes at @",
+    "closes daily at @",
+    "is closed from @ to 6 am",
+    "is closed between @ and 06:00",
+    "is closed after @",
+    "is closed (@ - 6 am)",
+    "never closes before @",
+    "opens at 7 am and closes at @",
+  )
+
+  for time in [
+    "10 pm", "10pm", "10 PM", "10:30 p.m.", "10.30pm", "ten pm", "22:00", "noon", "midnight",
+  ] {
+    for text in [
+      "The gym #.",
+      "A free sauna, which #.",
+      "No pool, but the bar #.",
+      "The gym # and WiFi is free.",
+    ] {
+      closed = read(text.replace("#", closing.replace("@", time)), inn(), list)
+      open = read(text.replace("#", "is open until {time}"), inn(), list)
+      expect closed.map(statement => statement.promise) == open.map(statement => statement.promise)
+    }
+  }
+}
