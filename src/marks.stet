@@ -70,7 +70,7 @@ pub fn Mark.class(self) -> Class {
 }
 
 table class_of(role: Role) -> Class {
-  :negation                                         => :negation
+  :negation or :closed                              => :negation
   :nearby or :on_site                               => :location
   :condition or :children or :except or :otherwise  => :condition
   :and_word or :or_word or :with_word or :but_word or :which => :joiner
@@ -82,6 +82,7 @@ table class_of(role: Role) -> Class {
   :free or :charged                                 => :cost
   :no_mandatory_fees                                => :subject
   :ignore or :room or :any_bed or :sleeps           => :unknown
+  :am_or_pm or :time_of_day                         => :unknown
 }
 
 pub fn Mark.plays(self, role: Role) -> Bool { @sense == :phrase(:role(role)) }
@@ -94,6 +95,11 @@ pub fn Mark.count(self, tokens: [Token]) -> u32? {
   if @sense is :phrase(:number(count)) { return count }
   if not @plays(:filler) { return none }
   u32.of(try tokens[@first].key.parse_digits(10))
+}
+
+// Any number, such as 1.5, 1,200 or two.
+pub fn Mark.is_number(self, tokens: [Token]) -> Bool {
+  @sense is :phrase(:number(_)) or (@plays(:filler) and tokens[@first].kind is :number)
 }
 
 pub fn Mark.is_exception(self) -> Bool {

@@ -28,6 +28,9 @@ pub table Role      | head: Str {
   guests            | "guests"
   children          | "children"
   negation          | "not"
+  closed            | "closed"
+  am_or_pm          | "am or pm"
+  time_of_day       | "time of day"
   nearby            | "nearby"
   on_site           | "on site"
   free              | "free"

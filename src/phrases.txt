@@ -73,12 +73,17 @@ guests: guest, guests, people, person, persons, adult, adults
 # ---- Qualifiers
 
 not: no, not, never, none, neither, without, cannot, can't, don't, doesn't, isn't, aren't, won't
-not: no longer, unable, lack, lacks, closed, closes, unavailable, prohibited, forbidden, banned
+not: no longer, unable, lack, lacks, unavailable, prohibited, forbidden, banned
 nearby: nearby, near, close to, close by, next to, next door, off-site, offsite, opposite, away
 nearby: walk, walk to, walk from, drive, drive to, drive from, stroll, stroll to, stroll from
 nearby: steps from, minutes from, miles from, km from, meters from, metres from, not far, not far from
 nearby: walking distance, walking distance of, across the street, across the road, around the corner
 on site: on-site, onsite, on the premises
+
+# With a time of day, as in 10 pm, 22:00 or noon, these give opening hours. Otherwise they mean not.
+closed: closed, closes
+am or pm: am, a.m, pm, p.m, o'clock
+time of day: noon, midday, midnight
 
 free: free, complimentary, included, free of charge, on the house, waived
 free: rate includes, rates include, price includes, prices include, stay includes

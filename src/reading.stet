@@ -3,6 +3,7 @@
 import ./capacities
 import ./headings { Heading }
 import ./hotel_names
+import ./hours
 import ./inclusions
 import ./marks { Group, Mark }
 import ./mentions { Mention }
@@ -55,6 +56,7 @@ pub fn read(description: Str, hotel: Hotel, list: PhraseList) -> List<Statement>
 fn Reader.marks_of(self, sentence: Sentence, edit latest: Group?) -> List<Mark> {
   tokens = sentence.tokens
   var found = marks.find(tokens, @list, @names.phrases)
+  found = hours.settle(found, tokens)
   found = prices.join(found, tokens)
   found = seasons.join(found, tokens, @hotel)
   found = capacities.join(found, tokens)

@@ -624,3 +624,26 @@ test "closing at a time of day claims what being open until then does" {
     }
   }
 }
+
+test "closed is a denial, unless it has a time of day of its own" {
+  expect understood(
+    each(
+      "After 10 pm, the gym is closed",
+      "The gym is closed between 2 and 4 pm",
+      "The gym is closed for cleaning, from 14:00 to 16:00",
+    )
+  ) == "has gym"
+  expect understood(
+    each("The gym is closed", "The 7 am gym is closed", "The gym is closed for 10 days")
+  ) == "no gym"
+  expect understood(
+    each("The gym is closed and the bar opens at noon", "The gym is closed - the bar opens at noon")
+  ) == "no gym; has bar"
+  expect understood("The gym is closed in winter, and closes at 10 pm in summer")
+    == "no gym, in Dec-Feb; has gym, in Jun-Aug"
+  expect understood("From 7 am, enjoy the gym (closed in winter)")
+    == "has gym, in Mar-Nov; no gym, in Dec-Feb"
+  expect understood("Free breakfast is served from 7 am to 10 am") == "no charge for breakfast"
+  expect understood("The Midnight Suite has a TV")
+    == "has tv, in \"midnight suite\" (no such room in the records)"
+}
