@@ -294,3 +294,39 @@ test "a closing time doesn't deny what closes" with scenarios {
     expect run_command("h") == CommandResult { exit_code: 1, stdout }
   })
 }
+
+test "a distance means nearby, and a length doesn't" with scenarios {
+  with_inn("", () => {
+    description = """
+      The beach is 300 m from the hotel.
+      The hotel is 1 mile from the golf course.
+      The tennis court is within 500 yards.
+      We have a 25 m pool.
+      """
+    write_file("h/description.txt", description)
+    h_records = `
+      {
+        "name": "Inn",
+        "amenities": [
+          {"name": "beach", "location": "nearby"},
+          {"name": "golf course", "location": "nearby"},
+          {"name": "tennis court", "location": "nearby"},
+          {"name": "pool", "location": "nearby"}
+        ]
+      }
+      `
+    write_file("h/records.json", h_records)
+
+    stdout = """
+      h/description.txt:4:16: contradicted, Inn
+        Sentence:  We have a 25 m pool.
+        Words:     pool
+        Read as:   has pool
+        Record:    amenities[3] pool: available nearby
+
+      4 claims in 1 listing: 1 contradicted, 0 unconfirmed, 3 confirmed.
+
+      """
+    expect run_command("h") == CommandResult { exit_code: 1, stdout }
+  })
+}
