@@ -647,3 +647,26 @@ test "closed is a denial, unless it has a time of day of its own" {
   expect understood("The Midnight Suite has a TV")
     == "has tv, in \"midnight suite\" (no such room in the records)"
 }
+
+test "a number and any unit mean nearby before from or after within, and nowhere else" {
+  list = phrases.parse(phrases.built_in)
+  number = each("300 ", "300", "1.5 ", "1,200-", "two ")
+  for unit in [
+    "m", "km", "mi", "ft", "ft.", "metre", "metres", "meter", "meters", "kilometre", "kilometres",
+    "kilometer", "kilometers", "mile", "miles", "yard", "yards", "foot", "feet", "block", "blocks",
+  ] {
+    for (text, expected) in [
+      ("The beach is @ from the hotel.", "nearby"),
+      ("We are just @ from the beach.", "nearby"),
+      ("The beach is within @", "nearby"),
+      ("Parking (within about @)", "nearby"),
+      ("Our pool is @ from the beach and the spa.", "on_site nearby nearby"),
+      ("We have a @ pool.", "on_site"),
+      ("The pool is @ long, from end to end.", "on_site"),
+    ] {
+      description = text.replace("@", number + unit)
+      locations = read(description, inn(), list).map(statement => statement.promise.location.name)
+      expect "{description} {locations.join(" ")}" == "{description} {expected}"
+    }
+  }
+}
