@@ -75,14 +75,14 @@ table class_of(role: Role) -> Class {
   :condition or :children or :except or :otherwise  => :condition
   :and_word or :or_word or :with_word or :but_word or :which => :joiner
   :singular_be or :plural_be or :verb or :helper or :include => :verb
-  :preposition or :from or :between or :through     => :preposition
+  :preposition or :from or :between or :through or :within => :preposition
   :article or :all_of or :some_of                   => :article
   :filler or :guests or :only or :pronoun or :up_to => :filler
   :seasonal                                         => :season
   :free or :charged                                 => :cost
   :no_mandatory_fees                                => :subject
   :ignore or :room or :any_bed or :sleeps           => :unknown
-  :am_or_pm or :time_of_day                         => :unknown
+  :am_or_pm or :time_of_day or :unit                => :unknown
 }
 
 pub fn Mark.plays(self, role: Role) -> Bool { @sense == :phrase(:role(role)) }

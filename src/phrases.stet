@@ -32,6 +32,8 @@ pub table Role      | head: Str {
   am_or_pm          | "am or pm"
   time_of_day       | "time of day"
   nearby            | "nearby"
+  unit              | "distance unit"
+  within            | "within"
   on_site           | "on site"
   free              | "free"
   charged           | "charged"

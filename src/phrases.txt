@@ -80,6 +80,11 @@ nearby: steps from, minutes from, miles from, km from, meters from, metres from,
 nearby: walking distance, walking distance of, across the street, across the road, around the corner
 on site: on-site, onsite, on the premises
 
+# A number and a unit mean nearby, before a word for from or after a word for within.
+distance unit: m, km, kms, mi, ft, metre, metres, meter, meters, kilometre, kilometres, kilometer
+distance unit: kilometers, mile, miles, yard, yards, foot, feet, block, blocks
+within: within
+
 # With a time of day, as in 10 pm, 22:00 or noon, these give opening hours. Otherwise they mean not.
 closed: closed, closes
 am or pm: am, a.m, pm, p.m, o'clock
@@ -173,7 +178,7 @@ verb: has, have, having, offer, offers, offering, feature, features, featuring
 verb: provide, provides, boast, boasts, enjoy, enjoys, come with, comes with, get, gets, find
 verb: allow, accept, serve, serves, there's, you'll, we've, book, choose
 helper: do, does, be, will, can
-preposition: in, at, on, for, of, by, into, during, throughout, within, inside, over, across
+preposition: in, at, on, for, of, by, into, during, throughout, inside, over, across
 article: a, an, the, our, your, its, their, this, these, those, any
 
 # Fillers change nothing. Any other word before "rooms" is taken as part of a room's name.

@@ -1,6 +1,7 @@
 // Reads a description into promises.
 
 import ./capacities
+import ./distances
 import ./headings { Heading }
 import ./hotel_names
 import ./hours
@@ -58,6 +59,7 @@ fn Reader.marks_of(self, sentence: Sentence, edit latest: Group?) -> List<Mark> 
   var found = marks.find(tokens, @list, @names.phrases)
   found = hours.settle(found, tokens)
   found = prices.join(found, tokens)
+  found = distances.join(found, tokens)
   found = seasons.join(found, tokens, @hotel)
   found = capacities.join(found, tokens)
   unknown_rooms.mark_nouns(edit found, tokens)

@@ -670,3 +670,15 @@ test "a number and any unit mean nearby before from or after within, and nowhere
     }
   }
 }
+
+test "a distance belongs to the place that it leads to" {
+  expect understood(each("The pool is within 50 m of the beach", "A pool, 500 ft. from the beach"))
+    == "has pool; has beach, nearby"
+  expect understood(each("The beach is within 2 to 3 km of the hotel", "Beach (300m from the Inn)"))
+    == "has beach, nearby"
+  expect understood("Within the hotel, a 25 m pool") == "has pool"
+  expect understood("Parking is within 200 m, from $10") == "parking from 10.00 USD, nearby"
+  expect understood("Yard rooms have a TV")
+    == "has tv, in \"yard rooms\" (no such room in the records)"
+  expect quoted("Only 300 m from the beach") == "300 m from the beach"
+}

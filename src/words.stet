@@ -143,7 +143,10 @@ fn ends_sentence(so_far: [Token], next: Token) -> Bool {
   before = so_far.get(stop - 1) else return true
   if before.kind is not :word { return true }
   is_initial = before.key.size == 1 and (not next.is_capitalized or next.start == last.end)
-  not is_initial and not abbreviations.has(before.key)
+
+  // As in "500 ft. from the beach".
+  is_unit = before.key.size == 2 and next.key is "from" | "of" and not next.is_capitalized
+  not is_initial and not is_unit and not abbreviations.has(before.key)
 }
 
 // Says whether a line break ends a heading or an item of a list, and isn't just wrapping.
