@@ -107,7 +107,7 @@ fn Inclusions.add_list(edit self, lead: [Mark], rest: [Mark], tokens: [Token]) {
     // "But not parking" leaves it out of the price, while "but no parking" says that there's none.
     if item.first_where(mark => mark.class() is :negation | :subject) is some(first)
         and first.class() is :negation {
-      if tokens[first.first].key != "not" { return }
+      if tokens[first.first].key is not "not" | "neither" { return }
       terms = [first, free]
     } else if opener > 0 and ends_list(rest[opener], rest[opener - 1], tokens) {
       return

@@ -491,7 +491,11 @@ test "a service that rooms include is free" {
 
 test "a service that rooms don't include isn't free" {
   expect understood(
-    each("Rooms do not include WiFi or parking", "No rooms include WiFi and parking")
+    each(
+      "Rooms do not include WiFi or parking",
+      "No rooms include WiFi and parking",
+      "Rooms include neither WiFi nor parking",
+    )
   ) == "wifi not free; parking not free"
   expect understood("Rooms do not include a TV or parking") == "no tv; parking not free"
   expect understood("Not all rooms include WiFi") == "wifi not free, in some rooms"
