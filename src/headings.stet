@@ -38,9 +38,7 @@ pub fn Heading.pass(edit self, sentence: Sentence, marks: [Mark]) {
     first = marks.find_where(mark => mark.class() is :rooms) else return
     @qualifiers = [marks[first]]
     @qualifiers.extend(marks.filter(mark => mark.class() is :rooms and mark.is_exception()))
-  } else if is_title(sentence)
-      and not has_subject
-      and not marks.any(mark => mark.class() is :unknown) {
+  } else if is_title(sentence) and not has_subject and not names_something_else(marks) {
     @qualifiers.retain(mark => mark.class() is :rooms)
     @qualifiers.extend(
       marks.filter(mark => mark.class().is_qualifier and mark.sense is not :price(_) | :rooms(_))
@@ -55,6 +53,13 @@ pub fn Heading.pass(edit self, sentence: Sentence, marks: [Mark]) {
 
   @is_fresh = not has_subject
   @has_list_terms = false
+}
+
+// "Near the Ritz:" is a heading, but a line with just the hotel's name isn't.
+fn names_something_else(marks: [Mark]) -> Bool {
+  marks.any(mark => mark.class() is :unknown)
+    or (marks.any(mark => mark.sense is :hotel_name)
+      and not marks.any(mark => mark.class().is_qualifier))
 }
 
 fn is_title(sentence: Sentence) -> Bool {

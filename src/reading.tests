@@ -420,6 +420,7 @@ test "the hotel's whole name claims and qualifies nothing" {
     expect understood("All rooms at {name} have a TV", hotel) == "has tv"
     expect understood("Some of {name}'s suites have a TV", hotel) == "has tv, in some of {suites}"
     expect understood("Near {name}:\n- spa", hotel) == "has spa, nearby"
+    expect understood("The Attic\nA TV\n{name}\n\nA gym", hotel) == "has tv, in The Attic; has gym"
     expect understood("{name} accommodates 200 guests", hotel) == ""
     expect understood("A gym, but {name} is closed in winter", hotel) == "has gym"
     expect understood("A gym, near {name}", hotel) == "has gym, nearby"
