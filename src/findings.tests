@@ -52,7 +52,8 @@ const pieces: List<Text> = [
   "is", "are", "have", "in", "the", "TV", "parking", "resort fee", "no hidden fees", "free", "fee",
   "from", "$", "4", "4294967295", "99999999999999999999", "per night", "nearby", "summer", "May",
   "all year", "to", "between", "only", "otherwise", "weekends", "sleeps", "up to", "guests",
-  "king bed", "beds", "café",
+  "king bed", "beds", "café", "include", "do", "units", "chalets", "closes", "pm", "22:00", "noon",
+  "m", "within", "of", ")",
 ]
 
 type Piece = Int where 0 <= it < pieces.size
@@ -148,6 +149,7 @@ test "the hotel's name changes no verdict in everyday wording" {
     "Welcome to @\nNo parking",
     "Free parking\n@ has a TV",
     "No king bed in Garden @ rooms",
+    "Some sunny The @ rooms have a TV",
   )
   for name in hotel_names {
     expect verdicts_at(name, text, list) == verdicts_at("Zed", text, list)

@@ -29,8 +29,9 @@ pub fn tokens(description: Str, hotel: Hotel, list: PhraseList) -> List<Token> {
       continue
     }
 
+    // A "The" before it is part of it, whether or not the records have one.
     var first = all[at]
-    if joined.last() is some(before)
+    while joined.last() is some(before)
         and (spelling(description, before) == the or spelling(description, before) == "The")
         and is_in_paragraph(description, before, first) {
       first = joined.remove(joined.size - 1)
