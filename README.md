@@ -41,6 +41,17 @@ It says which words are amenities, and which are qualifiers such as *no*, *some*
     echo 'amenity pool: lido' >> phrases.txt
     out/listing-check --phrases phrases.txt examples/harbour-view
 
+A list that you saved earlier still works, but it needs the built-in list's `include`, `helper`, `closed`, `am or pm`, `time of day`, `distance unit` and `within` lines, with those words taken off their old lines, to get the rules below.
+
+## Simple rules, and their limits
+| Wording | Read as | Limits |
+|-|-|-|
+| The hotel's name | Nothing, so "free parking at Summer Lodge" is about the whole year. A recorded room whose name contains it is still that room. | It has to be the whole name, spelled and capitalized as in the records, though a leading "The" may be left off. A short form, or a heading in capitals, is read as ordinary words. If the name ends in a stop ("Smith & Co."), a capital after it starts a new sentence. |
+| "Rooms include breakfast" | Free in those rooms, and "do not include" as not free. A cost that the sentence gives comes first. | It's only for a `service` or a `fee` in the phrase list, and only where rooms do the including, so not "amenities include" or "rooms come with". A service's word counts even in "rooms include spa products". The list ends at the next verb. |
+| "Some chalets have a balcony" | Unconfirmed, since the phrase list lacks the noun. Add `room kind chalet: chalet, chalets` to have it checked. | The noun has to be the clause's subject, so "a balcony in some chalets" is still read as all rooms. Any unknown noun counts, even in "many visitors enjoy free parking". It covers the rest of its sentence, up to a semicolon, other rooms or a statement such as "parking is free". |
+| "Closes at 10 pm" | It's there. The hours aren't checked. | The time has to be like 10 pm, 10:30 p.m., 22:00, noon or midnight, and in the same clause. "Closes at 10" is still a denial, and "closed until noon" isn't one. |
+| "300 m from", "within 2 miles" | Nearby, however far. | It needs a number, in digits or from the phrase list, so not "a mile from" or "fifty yards from". A length before "from", as in "25 m from end to end", is taken for a distance. |
+
 ## What's proved, and what's only tested
 Proved, for a claim as it was read:
 - A claim about all rooms is contradicted exactly when one of its rooms is an exception. A claim about some is confirmed exactly when one is an example.
@@ -50,6 +61,6 @@ Proved, for a claim as it was read:
 - Sorting loses no finding, and puts those that are money problems before all others.
 
 Only tested:
-- Reading the English: finding claims and their qualifiers, and choosing the words to quote. It goes by phrases and rules of thumb, so it can miss or misread a claim. "Read as" shows what it understood.
+- Reading the English: finding claims and their qualifiers, and choosing the words to quote. It goes by phrases and rules of thumb, so it can miss or misread a claim. "Read as" shows what it understood. That includes the simple rules above, that the hotel's name changes no verdict, and that "some" is read as some.
 - Matching the records' names to phrases, the rest of what a record means for one room and month, which records are cited, and which claims count as money.
 - Reading the files and printing the report.
