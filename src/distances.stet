@@ -4,7 +4,9 @@
 import ./marks { Mark }
 import ./words { Token }
 
-pub fn join(marks: [Mark], tokens: [Token]) -> List<Mark> {
+pub fn join(take marks: List<Mark>, tokens: [Token]) -> List<Mark> {
+  if not marks.any(mark => mark.plays(:unit)) { return marks }
+
   var joined = List<Mark>(), at = 0
   while at < marks.size {
     mark = marks[at]

@@ -4,27 +4,27 @@
 import ./marks { Mark }
 import ./words { Token }
 
-pub fn settle(marks: [Mark], tokens: [Token]) -> List<Mark> {
-  var settled = copy marks
-  for at, mark in marks {
-    if mark.plays(:am_or_pm) or mark.plays(:time_of_day) { settled[at].sense = :unknown }
-    if not mark.plays(:closed) { continue }
+pub fn settle(edit marks: List<Mark>, tokens: [Token]) {
+  for at in 0..marks.size {
+    if not marks[at].plays(:closed) { continue }
 
     time = time_after(marks, at, tokens) else time_before(marks, at, tokens) else {
-      settled[at].sense = :phrase(:role(:negation))
+      marks[at].sense = :phrase(:role(:negation))
       continue
     }
 
     // "Never closes before midnight" is no more a denial, or a condition, than "open until" is.
-    settled[at].sense = :phrase(:role(:filler))
-    if marks.get(at - 1)?.plays(:negation) == true { settled[at - 1].sense = settled[at].sense }
+    marks[at].sense = :phrase(:role(:filler))
+    if marks.get(at - 1)?.plays(:negation) == true { marks[at - 1].sense = :phrase(:role(:filler)) }
     if marks[..time].find_last_where(word => word.class() is not :filler) is some(before)
         and marks[before].plays(:condition) {
-      settled[before].sense = :phrase(:role(:preposition))
+      marks[before].sense = :phrase(:role(:preposition))
     }
   }
 
-  settled
+  for edit mark in marks {
+    if mark.sense is :phrase(:role(:am_or_pm | :time_of_day)) { mark.sense = :unknown }
+  }
 }
 
 // Finds a time in the rest of the same part, or one that's set off, as in "closed (10 pm - 6 am)".

@@ -14,7 +14,7 @@ pub type Inclusions {
 
 // A cost of its own comes first, as in "rooms include parking, for a fee". But "rooms don't include
 // parking ($10)" isn't denying the amount.
-pub fn Inclusions.qualify(self, mention: Mention) -> Mention {
+pub fn Inclusions.qualify(self, take mention: Mention) -> Mention {
   terms = @terms_by_subject.get(mention.subject.first) else return mention
   is_denied = terms.any(mark => mark.class() is :negation)
   if not mentions.is_chargeable(mention) or (mention.has(:cost) and not is_denied) {
@@ -27,6 +27,8 @@ pub fn Inclusions.qualify(self, mention: Mention) -> Mention {
 
 // A verb with no subject has that of the verb before it, or else the heading's.
 pub fn find(marks: [Mark], tokens: [Token], is_under_rooms: Bool) -> Inclusions {
+  if not marks.any(mark => mark.plays(:include)) { return Inclusions {} }
+
   var found = Inclusions {}, is_of_rooms = is_under_rooms, start = 0, has_verb = false
 
   // We're between the subject and the verb of "rooms with a view and a bath include".

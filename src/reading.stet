@@ -40,7 +40,8 @@ pub fn read(description: Str, hotel: Hotel, list: PhraseList) -> List<Statement>
     found = reader.marks_of(sentence, edit latest)
     heading.pass(sentence, found)
     included = inclusions.find(found, sentence.tokens, heading.has_rooms())
-    for mention in mentions.find(found).map(plain => included.qualify(plain)) {
+    for plain in take mentions.find(found) {
+      mention = included.qualify(plain)
       statements.push(Statement {
         promise: promise_of(in_context(mention, heading, earlier) else continue, hotel),
         sentence: Span { start: sentence.start(), end: sentence.end() },
@@ -57,7 +58,7 @@ pub fn read(description: Str, hotel: Hotel, list: PhraseList) -> List<Statement>
 fn Reader.marks_of(self, sentence: Sentence, edit latest: Group?) -> List<Mark> {
   tokens = sentence.tokens
   var found = marks.find(tokens, @list, @names.phrases)
-  found = hours.settle(found, tokens)
+  hours.settle(edit found, tokens)
   found = prices.join(found, tokens)
   found = distances.join(found, tokens)
   found = seasons.join(found, tokens, @hotel)
