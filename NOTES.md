@@ -1,7 +1,7 @@
 # Notes
 
 ## Open questions
-None.
+- **Should "a balcony in some chalets" be unconfirmed too?** The rule for an unknown noun covers only a clause's subject, so this is still read as all rooms, and can be contradicted although a chalet has one. Widening the rule would also leave "free parking in most cases" unconfirmed beside a fee.
 
 ## Rules that must always hold
 1. A claim about all rooms fails on one exception.
