@@ -330,3 +330,50 @@ test "a distance means nearby, and a length doesn't" with scenarios {
     expect run_command("h") == CommandResult { exit_code: 1, stdout }
   })
 }
+
+test "what's in some chalets isn't promised of all rooms" with scenarios {
+  with_inn("", () => {
+    description = """
+      There is a balcony in some chalets.
+      Free parking in most cases.
+      There is a balcony in some units.
+      """
+    write_file("h/description.txt", description)
+    h_records = `
+      {
+        "name": "Inn",
+        "currency": "USD",
+        "amenities": [
+          {"name": "balcony", "available": false},
+          {"name": "balcony", "rooms": ["Family Suite"]}
+        ],
+        "fees": [
+          {"name": "parking", "amount": 25, "per": "night"},
+          {"name": "parking", "amount": 0, "rooms": ["Family Suite"]}
+        ],
+        "rooms": [{"name": "Family Suite"}, {"name": "Twin"}]
+      }
+      `
+    write_file("h/records.json", h_records)
+
+    stdout = """
+      h/description.txt:2:1: unconfirmed (money), Inn
+        Sentence:  Free parking in most cases.
+        Words:     Free parking in most cases
+        Read as:   no charge for parking, in "cases" (no such room in the records)
+        Open for:  "cases" (no such room in the records)
+        Record:    none settles this
+
+      h/description.txt:1:12: unconfirmed, Inn
+        Sentence:  There is a balcony in some chalets.
+        Words:     balcony in some chalets
+        Read as:   has balcony, in "chalets" (no such room in the records)
+        Open for:  "chalets" (no such room in the records)
+        Record:    none settles this
+
+      3 claims in 1 listing: 0 contradicted, 2 unconfirmed, 1 confirmed.
+
+      """
+    expect run_command("h") == CommandResult { exit_code: 0, stdout }
+  })
+}
