@@ -687,3 +687,42 @@ test "a distance belongs to the place that it leads to" {
     == "has tv, in \"yard rooms\" (no such room in the records)"
   expect quoted("Only 300 m from the beach") == "300 m from the beach"
 }
+
+test "in some, with an unknown noun, is read and quoted like rooms that have no record" {
+  for text in [
+    "There is a balcony in # @.",
+    "No TV in # wooden @",
+    "TVs and baths in # @, and parking is free",
+    "A balcony (in # @)",
+    "Breakfast is included in # beach @",
+    "In # @ there is a TV and a bath",
+    "In # @, parking is free",
+    "Rooms have a TV, and in # @ there is a bath",
+    "A TV in # @ and suites",
+    "A TV in only # @",
+    "A TV, except in # @",
+    "In # @:\n- TV",
+  ] {
+    for word in ["some", "selected", "a few", "most of our", "several of the Inn's"] {
+      villas = text.replace("#", word).replace("@", "villas")
+      chalets = villas.replace("villas", "chalets")
+      expect understood(chalets) == understood(villas).replace("villas", "chalets")
+      expect quoted(chalets) == quoted(villas).replace("villas", "chalets")
+    }
+  }
+
+  expect understood(each("A TV in some accommodation.", "In some accommodation there is a TV"))
+    == "has tv, in \"accommodation\" (no such room in the records)"
+}
+
+test "in some makes no unknown rooms of what the phrase list knows" {
+  expect understood("A TV in some large, bright suites") == "has tv, in some of {suites}"
+  expect understood(
+    each(
+      "Free parking for some visitors",
+      "Free parking in our many garages",
+      "Free parking, and discounts in some shops",
+    )
+  ) == "no charge for parking"
+  expect understood("No smoking in most heated pools") == "no smoking; has pool"
+}
