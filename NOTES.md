@@ -1,7 +1,7 @@
 # Notes
 
 ## Open questions
-- **Should "a balcony in some chalets" be unconfirmed too?** The rule for an unknown noun covers only a clause's subject, so this is still read as all rooms, and can be contradicted although a chalet has one. Widening the rule would also leave "free parking in most cases" unconfirmed beside a fee.
+None.
 
 ## Rules that must always hold
 1. A claim about all rooms fails on one exception.
@@ -21,7 +21,7 @@ Reading:
 - A price or a denial with a condition that no record shows ("for members", "on Mondays") is unconfirmed, and so is a claim beside a "not" that may be about something else.
 - These need only one room: "rooms with a view", "pet-friendly rooms", each side of an "or", a bed or a number of guests with no room named, and, unless it says all, "up to 6 guests" and "a crib on request".
 - An unknown word before "rooms" is taken as part of a name. A claim about rooms that aren't in the records, such as "garden rooms" or "rooms on the top floor", is unconfirmed.
-- So are the claims of a clause whose subject is a word for some with a noun that the phrase list lacks ("some chalets have"), even if a room's name has that word. A noun that it knows as something else ("many guests") names no rooms.
+- So are the claims of a clause whose subject is a word for some with a noun that the phrase list lacks ("some chalets have"), and a claim with such words after "in" ("a balcony in some chalets", "free parking in most cases"), even if a room's name has that word. A noun that it knows as something else ("many guests") names no rooms.
 - A heading, such as "Family Suite" or "Nearby:", covers the one paragraph below it.
 - A sentence such as "It's free." is read and quoted with the one before.
 - "Free" runs along a list ("free WiFi and parking") only to what the phrase list calls a service or a fee.

@@ -62,7 +62,7 @@ pub fn Mark.class(self) -> Class {
     :rooms(_) => :rooms
     :beds(_, _) | :sleeps(_) => :subject
     :phrase(:role(role)) => class_of(role)
-    :phrase(:bed(_) | :room_kind(_) | :room_name) | :unknown_rooms | :unknown => :unknown
+    :phrase(:bed(_) | :room_kind(_) | :room_name | :cue(_)) | :unknown_rooms | :unknown => :unknown
     :phrase(:season(_, _) | :month(_) | :number(_) | :currency(_) | :period(_)) => :filler
     :hotel_name => :filler
     :comma | :semicolon => :joiner

@@ -19,6 +19,7 @@ pub type Meaning =
   | currency(Text)
   | period(Text)
   | role(Role)
+  | cue(Cue)
 
 // The meanings that need no name or value. `head` is how the list writes each.
 pub table Role      | head: Str {
@@ -66,13 +67,22 @@ pub table Role      | head: Str {
   ignore            | "ignore"
 }
 
+// A cue is a word that one rule looks out for. It keeps whatever other meaning the list gives it.
+pub table Cue | head: Str {
+  inside      | "cue in"
+}
+
 type Phrase { keys: List<Text>, needs_capital: Bool, meaning: Meaning, line: Int }
 
-pub type PhraseList { by_first_key: Map<Text, List<Phrase>>, topics: Set<Text> }
+type Index = Map<Text, List<Phrase>>  // by a phrase's first key
+
+pub type PhraseList { by_first_key: Index, cues: Index, topics: Set<Text> }
 pub data Match { meaning: Meaning, size: Size }
 pub data BadLine { line: Int, message: Text }
 
-pub fn empty() -> PhraseList { PhraseList { by_first_key: Map(), topics: Set() } }
+pub fn empty() -> PhraseList {
+  PhraseList { by_first_key: Map(), cues: Map(), topics: Set() }
+}
 
 pub fn parse(text: Str) -> PhraseList {
   var list = empty()
@@ -102,6 +112,7 @@ pub fn parse(text: Str) -> PhraseList {
 
 fn parse_head(head: Str) -> Meaning? {
   if Role.all.first_where(role => role.head == head) is some(role) { return :role(role) }
+  if Cue.all.first_where(cue => cue.head == head) is some(cue) { return :cue(cue) }
   if head.strip_prefix("room kind ") is some(kind) { return :room_kind(kind) }
 
   (kind, some(name)) = head.cut(' ') else return none
@@ -125,7 +136,8 @@ fn parse_head(head: Str) -> Meaning? {
 
 // One phrase may be listed both with and without quotes, as "May" and may are.
 fn PhraseList.add(edit self, take phrase: Phrase) {
-  edit similar = @by_first_key.get_or_insert(phrase.keys[0], [])
+  edit index = if phrase.meaning is :cue(_) { @cues } else { @by_first_key }
+  edit similar = index.get_or_insert(phrase.keys[0], [])
   for other in similar {
     if other.keys == phrase.keys
         and other.needs_capital == phrase.needs_capital
@@ -149,10 +161,22 @@ pub fn PhraseList.add_room_name(edit self, tokens: [Token]) {
 }
 
 // Finds the longest phrase that these tokens start with.
-pub fn PhraseList.longest(self, tokens: [Token]) -> Match? {
+pub fn PhraseList.longest(self, tokens: [Token]) -> Match? { longest_in(@by_first_key, tokens) }
+
+// Counts the tokens of this cue, if they start with it.
+pub fn PhraseList.cue_size(self, cue: Cue, tokens: [Token]) -> Size? {
+  found = try longest_in(@cues, tokens)
+  if found.meaning == :cue(cue) { found.size } else { none }
+}
+
+pub fn PhraseList.has_cue(self, cue: Cue, tokens: [Token]) -> Bool {
+  @cue_size(cue, tokens) is not none
+}
+
+fn longest_in(index: Index, tokens: [Token]) -> Match? {
   first = try tokens.first()
   var best: Match? = none
-  for phrase in try @by_first_key.get(first.key) {
+  for phrase in try index.get(first.key) {
     size = phrase.keys.size
     if size > tokens.size or (phrase.needs_capital and not first.is_capitalized) { continue }
     if every at in 0..size {

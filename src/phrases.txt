@@ -1,5 +1,5 @@
 # The phrase list. Each line is a meaning, a colon, and its phrases with commas between them.
-# A meaning may have several lines, but a phrase may have only one meaning.
+# A meaning may have several lines, but a phrase may have only one meaning, apart from a cue.
 #
 # The longest phrase wins, so "pool table" under `ignore` keeps it from being a pool.
 # Case and hyphens don't matter, except that a phrase in quotes needs a capital letter.
@@ -198,3 +198,8 @@ ignore: ski lifts, hot spring, spring water, bath towels, bath products, sun bed
 ignore: room for, room to, plenty of room, living room, dining room, steam room, meeting room
 ignore: meeting rooms, conference room, conference rooms, game room, changing rooms, yoga studio
 ignore: shower unit, storage unit, storage units
+
+# ---- Cues, which one rule looks out for. Anywhere else, they mean what they do above.
+
+# After this and a word for some, an unknown noun names rooms, as in "a balcony in some chalets".
+cue in: in

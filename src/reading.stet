@@ -63,7 +63,7 @@ fn Reader.marks_of(self, sentence: Sentence, edit latest: Group?) -> List<Mark> 
   found = distances.join(found, tokens)
   found = seasons.join(found, tokens, @hotel)
   found = capacities.join(found, tokens)
-  unknown_rooms.mark_nouns(edit found, tokens)
+  unknown_rooms.mark_nouns(edit found, tokens, @list)
   room_groups.join(found, tokens, @list, @names, edit latest)
 }
 

@@ -724,5 +724,9 @@ test "in some makes no unknown rooms of what the phrase list knows" {
       "Free parking, and discounts in some shops",
     )
   ) == "no charge for parking"
+  expect understood("A TV in some accommodation, and parking is free")
+    .ends_with("in the records); no charge for parking")
+  expect understood("A TV in some Standard and Deluxe rooms")
+    == "has tv, in some of Standard Double / Deluxe King / Deluxe Twin"
   expect understood("No smoking in most heated pools") == "no smoking; has pool"
 }

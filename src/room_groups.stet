@@ -149,6 +149,12 @@ fn take_quantifier(edit before: List<Mark>, tokens: [Token]) -> (Quantifier, Siz
     if mark.plays(:all_of) or mark.plays(:some_of) {
       is_all = mark.plays(:all_of) and not ends_in_denial(before[..at])
       before[at].sense = :phrase(:role(:article))
+
+      // The comma in "a TV in some large, bright suites" doesn't part the TV from its rooms.
+      for edit between in before[at..] {
+        if not is_all and between.class() is :joiner { between.sense = :phrase(:role(:filler)) }
+      }
+
       return (if is_all { :every_one } else { :at_least_one }, before[at].first)
     }
 

@@ -1,15 +1,53 @@
-// Marks the noun in "some chalets have a balcony" as rooms that have no record. Left as an unknown
-// word, it would drop out, and the claim would be about every room.
+// Marks the noun in "some chalets have a balcony" or "a balcony in some chalets" as rooms that have
+// no record. Left as an unknown word, it would drop out, and the claim would be about every room.
 
 import ./marks { Mark }
+import ./phrases { PhraseList }
 import ./words { Token }
 
-pub fn mark_nouns(edit marks: List<Mark>, tokens: [Token]) {
+pub fn mark_nouns(edit marks: List<Mark>, tokens: [Token], list: PhraseList) {
   for at in 0..marks.size {
-    if not marks[at].plays(:some_of) or not may_be_subject(marks[..at], tokens) { continue }
-    noun = noun_in(marks[at..], tokens, is_after_list(marks[..at])) else continue
-    marks[at + noun].sense = :unknown_rooms
+    if not marks[at].plays(:some_of) { continue }
+    noun = if follows_in(marks[..at], tokens, list) {
+      place_in(marks[at..], tokens)
+    } else if may_be_subject(marks[..at], tokens) {
+      subject_in(marks[at..], tokens, is_after_list(marks[..at]))
+    } else {
+      none
+    }
+
+    marks[at + (noun else continue)].sense = :unknown_rooms
   }
+}
+
+// This looks past the rest of "in only a few".
+fn follows_in(before: [Mark], tokens: [Token], list: PhraseList) -> Bool {
+  before.last_where(mark => mark.class() is not :filler and tokens[mark.first].key != "a")
+      is some(word)
+    and word.class() is :preposition
+    and list.has_cue(:inside, tokens[word.first..word.end])
+}
+
+// `rest` starts with the word for some. Returns where its noun is, if the list lacks it. With no
+// plural to show that, it's the last word, unless that's an adjective, as in "some sunny suites".
+fn place_in(rest: [Mark], tokens: [Token]) -> Int? {
+  var end = noun_phrase_end(rest, tokens)
+  if rest.get(end)?.sense is some(:phrase(:room_kind(_) | :room_name | :role(:room))) {
+    return none
+  }
+
+  // A link ends it, unless a known adjective follows, as in "some large, bright chalets".
+  for at in reverse 1..end {
+    if is_link(rest[at]) and rest.get(at + 1)?.plays(:filler) != true { end = at }
+  }
+
+  if rest.get(end) is some(next) {
+    if is_plural(next, tokens) { return end }
+    if next.class() is :subject | :season | :condition or next.plays(:guests) { return none }
+  }
+
+  first = try rest[..end].find_where(mark => mark.sense is :unknown)
+  first + (rest[first..end].find_where(mark => mark.sense is not :unknown) else (end - first)) - 1
 }
 
 // It isn't after a verb or a preposition, and "our many amenities" doesn't mean some of them.
@@ -36,24 +74,30 @@ fn is_after_list(before: [Mark]) -> Bool {
 }
 
 // `rest` starts with the word for some. Returns where its noun is, if that's an unknown subject.
-fn noun_in(rest: [Mark], tokens: [Token], is_after_list: Bool) -> Int? {
-  for at in 1..rest.size {
-    mark = rest[at]
-    after = rest[at + 1..]
-    if is_plural(mark, tokens) {
-      return if leads_to_verb(after, tokens, is_after_list) { at } else { none }
-    }
-
-    if mark.sense is :unknown
-        and not tokens[mark.first].key.ends_with("ly")
-        and after.first_where(next => not next.plays(:filler) and not next.plays(:negation))
-          is some(next)
+fn subject_in(rest: [Mark], tokens: [Token], is_after_list: Bool) -> Int? {
+  end = noun_phrase_end(rest, tokens)
+  for at in 1..end {
+    if rest[at].sense is :unknown
+        and not tokens[rest[at].first].key.ends_with("ly")
+        and rest[at + 1..].first_where(
+          next => not next.plays(:filler) and not next.plays(:negation)
+        ) is some(next)
         and is_verb(next, tokens) {
       return at
     }
+  }
 
+  is_subject =
+    is_plural(try rest.get(end), tokens) and leads_to_verb(rest[end + 1..], tokens, is_after_list)
+  if is_subject { end } else { none }
+}
+
+// Passes over what may come between a word for some and a plural noun, as "of our wooden" does.
+fn noun_phrase_end(rest: [Mark], tokens: [Token]) -> Int {
+  for at in 1..rest.size {
+    mark = rest[at]
     comes_before_noun = match mark.class() {
-      :unknown => mark.sense is :unknown
+      :unknown => mark.sense is :unknown and not is_plural(mark, tokens)
       :preposition => at == 1 and tokens[mark.first].key == "of"
       :article => rest[1].class() is :preposition or mark.plays(:some_of)
       :joiner => at > 1 and is_link(mark)
@@ -61,16 +105,16 @@ fn noun_in(rest: [Mark], tokens: [Token], is_after_list: Bool) -> Int? {
       // These are adjectives in "beach chalets" and "guest cottages", but not in "many guests".
       :subject | :filler if mark.class() is :subject or mark.plays(:guests) => not tokens[mark.end
           - 1].key.ends_with("s")
-        and after.first() is some(next)
+        and rest.get(at + 1) is some(next)
         and is_plural(next, tokens)
       :filler => true
       else => false
     }
 
-    if not comes_before_noun { break }
+    if not comes_before_noun { return at }
   }
 
-  none
+  rest.size
 }
 
 fn is_plural(mark: Mark, tokens: [Token]) -> Bool {
