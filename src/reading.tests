@@ -730,3 +730,59 @@ test "in some makes no unknown rooms of what the phrase list knows" {
     == "has tv, in some of Standard Double / Deluxe King / Deluxe Twin"
   expect understood("No smoking in most heated pools") == "no smoking; has pool"
 }
+
+test "a later clause about the hotel is read and quoted as a sentence of its own" {
+  earlier = each(
+    "Some rooms have a TV",
+    "The Attic has a TV and no bath",
+    "Many shops are nearby",
+    "Suites overlook the lake",
+    "In summer, all rooms except the Attic include breakfast",
+    "The Attic doesn't have a pool",
+  )
+  later = each(
+    "@ offers free parking",
+    "@ also has a gym and a pool, which is nearby",
+    "@ does not charge for parking",
+    "@ guarantees free WiFi in your room",
+    "@ has king beds",
+    "in winter, @ runs a free shuttle",
+    "@ offers free WiFi in suites",
+    "@ is closed in winter",
+  )
+  for subject in ["we", "the hotel", "our hotel", "Inn", "the Inn"] {
+    clause = later.replace("@", subject)
+    for joiner in [", and", " and", ", but", " while", "; and"] {
+      text = "{earlier}{joiner} {clause}."
+      expect (text, understood(text))
+        == (text, [understood(earlier), understood(clause)].filter(it => it != "").join("; "))
+      expect (text, quoted(text))
+        == (text, [quoted(earlier), quoted(clause)].filter(it => it != "").join("|"))
+    }
+  }
+}
+
+test "rooms still reach whatever isn't a later clause about the hotel" {
+  for text in [
+    "The Attic is snug, and there is a TV",
+    "In the Attic, we offer a TV",
+    "In the Attic, which is snug, we offer a TV",
+    "The Attic is snug, and the hotel shop has a TV",
+    "The Attic has views of the lake and the hotel gardens, and a TV",
+    "The Attic has a desk that we made, and a TV",
+    "The Attic has a desk (we made it in May) and a TV",
+    "The Attic is snug, and we are proud, and it has a TV",
+    "The Attic is snug, and we are proud. It has a TV.",
+    "The Attic\nIt's snug, and we offer a TV.",
+  ] {
+    expect (text, understood(text)) == (text, "has tv, in The Attic")
+  }
+
+  expect understood("The pool and the hotel are closed in June").starts_with("no pool")
+  expect understood(
+    each("If you book direct, we offer free parking", "Parking is free, but only if we have space")
+  ) == "no charge for parking, {unclear}"
+  expect understood(
+    each("There is parking, but we charge $5", "There is parking, and we offer it for $5")
+  ) == "parking at 5.00 USD"
+}
