@@ -1,7 +1,7 @@
 # Notes
 
 ## Open questions
-None.
+- **Should "There is parking, but we charge $5" stay one claim?** A later "we" clause is to be read as a sentence of its own, where this one would claim nothing and the charge would go unchecked. So for now, a clause that names nothing and only adds a cost, an "it" or an "if" stays with the claim before it.
 
 ## Rules that must always hold
 1. A claim about all rooms fails on one exception.
@@ -22,6 +22,7 @@ Reading:
 - These need only one room: "rooms with a view", "pet-friendly rooms", each side of an "or", a bed or a number of guests with no room named, and, unless it says all, "up to 6 guests" and "a crib on request".
 - An unknown word before "rooms" is taken as part of a name. A claim about rooms that aren't in the records, such as "garden rooms" or "rooms on the top floor", is unconfirmed.
 - So are the claims of a clause whose subject is a word for some with a noun that the phrase list lacks ("some chalets have"), and a claim with such words after "in" ("a balcony in some chalets", "free parking in most cases"), even if a room's name has that word. A noun that it knows as something else ("many guests") names no rooms.
+- A later clause whose subject is "we", "the hotel", "our hotel" or the hotel's name is read and quoted as a sentence of its own, with no rooms or season from the clauses before it. The clauses after it belong to that sentence. An opening such as "In our suites," or "If you book direct," isn't a clause before it.
 - A heading, such as "Family Suite" or "Nearby:", covers the one paragraph below it.
 - A sentence such as "It's free." is read and quoted with the one before.
 - "Free" runs along a list ("free WiFi and parking") only to what the phrase list calls a service or a fee.

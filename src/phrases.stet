@@ -70,6 +70,8 @@ pub table Role      | head: Str {
 // A cue is a word that one rule looks out for. It keeps whatever other meaning the list gives it.
 pub table Cue | head: Str {
   inside      | "cue in"
+  hotel       | "cue hotel"
+  adverb      | "cue adverb"
 }
 
 type Phrase { keys: List<Text>, needs_capital: Bool, meaning: Meaning, line: Int }

@@ -203,3 +203,8 @@ ignore: shower unit, storage unit, storage units
 
 # After this and a word for some, an unknown noun names rooms, as in "a balcony in some chalets".
 cue in: in
+
+# A later clause with one of these as its subject is read as a sentence of its own.
+cue hotel: we, we're, we've, we'll, the hotel, our hotel
+# These may come before that subject's verb, as may a filler or a word that ends in -ly.
+cue adverb: even, itself, often

@@ -1,6 +1,7 @@
 // Reads a description into promises.
 
 import ./capacities
+import ./clauses
 import ./distances
 import ./headings { Heading }
 import ./hotel_names
@@ -37,19 +38,24 @@ pub fn read(description: Str, hotel: Hotel, list: PhraseList) -> List<Statement>
 
     if sentence.last_key() == "?" { continue }
     earlier = copy latest
-    found = reader.marks_of(sentence, edit latest)
-    heading.pass(sentence, found)
-    included = inclusions.find(found, sentence.tokens, heading.has_rooms())
-    for plain in take mentions.find(found) {
-      mention = included.qualify(plain)
-      statements.push(Statement {
-        promise: promise_of(in_context(mention, heading, earlier) else continue, hotel),
-        sentence: Span { start: sentence.start(), end: sentence.end() },
-        words: span_of(mention, sentence),
-      })
-    }
+    for clause in clauses.split(sentence, list, reader.names.phrases) {
+      var spoken_of = if clause.refers_back { latest } else { earlier }
+      found = reader.marks_of(clause.sentence, edit spoken_of)
+      if spoken_of != earlier { latest = spoken_of }
 
-    heading.add_list_terms(included.terms_of_list)
+      heading.pass(clause.sentence, found)
+      included = inclusions.find(found, clause.sentence.tokens, heading.has_rooms())
+      for plain in take mentions.find(found) {
+        mention = included.qualify(plain)
+        statements.push(Statement {
+          promise: promise_of(in_context(mention, heading, earlier) else continue, hotel),
+          sentence: Span { start: sentence.start(), end: sentence.end() },
+          words: span_of(mention, clause.sentence),
+        })
+      }
+
+      heading.add_list_terms(included.terms_of_list)
+    }
   }
 
   statements

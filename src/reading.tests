@@ -731,11 +731,21 @@ test "in some makes no unknown rooms of what the phrase list knows" {
   expect understood("No smoking in most heated pools") == "no smoking; has pool"
 }
 
+// Each promise of a description, with its quoted words.
+fn readings(description: Str, list: PhraseList) -> List<Text> {
+  read(description, inn(), list).map(statement => {
+    words = description[statement.words.start..statement.words.end]
+    "{wording.promise_text(statement.promise, inn())}: {words}"
+  })
+}
+
 test "a later clause about the hotel is read and quoted as a sentence of its own" {
+  list = phrases.parse(phrases.built_in)
   earlier = each(
     "Some rooms have a TV",
     "The Attic has a TV and no bath",
     "Many shops are nearby",
+    "Suites face north",
     "Suites overlook the lake",
     "In summer, all rooms except the Attic include breakfast",
     "The Attic doesn't have a pool",
@@ -745,19 +755,18 @@ test "a later clause about the hotel is read and quoted as a sentence of its own
     "@ also has a gym and a pool, which is nearby",
     "@ does not charge for parking",
     "@ guarantees free WiFi in your room",
-    "@ has king beds",
+    "@ even has king beds",
+    "as a bonus @ charges nothing for towels and parking",
     "in winter, @ runs a free shuttle",
     "@ offers free WiFi in suites",
     "@ is closed in winter",
   )
   for subject in ["we", "the hotel", "our hotel", "Inn", "the Inn"] {
     clause = later.replace("@", subject)
-    for joiner in [", and", " and", ", but", " while", "; and"] {
+    for joiner in [", and", " and", ", but", " while", "; and", " -"] {
       text = "{earlier}{joiner} {clause}."
-      expect (text, understood(text))
-        == (text, [understood(earlier), understood(clause)].filter(it => it != "").join("; "))
-      expect (text, quoted(text))
-        == (text, [quoted(earlier), quoted(clause)].filter(it => it != "").join("|"))
+      expect (text, readings(text, list))
+        == (text, readings(earlier, list) + readings(clause, list))
     }
   }
 }
@@ -770,7 +779,7 @@ test "rooms still reach whatever isn't a later clause about the hotel" {
     "The Attic is snug, and the hotel shop has a TV",
     "The Attic has views of the lake and the hotel gardens, and a TV",
     "The Attic has a desk that we made, and a TV",
-    "The Attic has a desk (we made it in May) and a TV",
+    "The Attic has a desk (we are open in May) and a TV",
     "The Attic is snug, and we are proud, and it has a TV",
     "The Attic is snug, and we are proud. It has a TV.",
     "The Attic\nIt's snug, and we offer a TV.",
@@ -778,7 +787,8 @@ test "rooms still reach whatever isn't a later clause about the hotel" {
     expect (text, understood(text)) == (text, "has tv, in The Attic")
   }
 
-  expect understood("The pool and the hotel are closed in June").starts_with("no pool")
+  expect understood("The pool and the hotel are closed in June")
+    == "has pool, in Jul-May; no pool, in Jun"
   expect understood(
     each("If you book direct, we offer free parking", "Parking is free, but only if we have space")
   ) == "no charge for parking, {unclear}"
