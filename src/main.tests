@@ -441,3 +441,47 @@ test "a clause about the hotel takes no rooms from the one before" with scenario
     expect run_command("h") == CommandResult { exit_code: 1, stdout }
   })
 }
+
+test "what rates include is promised free, in the rooms that they're for" with scenarios {
+  with_inn("", () => {
+    description = """
+      Rates also include breakfast.
+      Rates for the Twin include breakfast.
+      Rates for the Family Suite include breakfast.
+      """
+    write_file("h/description.txt", description)
+    h_records = `
+      {
+        "name": "Inn",
+        "currency": "USD",
+        "amenities": [{"name": "breakfast"}],
+        "fees": [
+          {"name": "breakfast", "amount": 15},
+          {"name": "breakfast", "amount": 0, "rooms": ["Family Suite"]}
+        ],
+        "rooms": [{"name": "Family Suite"}, {"name": "Twin"}]
+      }
+      `
+    write_file("h/records.json", h_records)
+
+    stdout = """
+      h/description.txt:1:1: contradicted (money), Inn
+        Sentence:  Rates also include breakfast.
+        Words:     Rates also include breakfast
+        Read as:   no charge for breakfast
+        Fails for: Twin
+        Record:    fees[0] breakfast: 15.00 USD
+
+      h/description.txt:2:1: contradicted (money), Inn
+        Sentence:  Rates for the Twin include breakfast.
+        Words:     Rates for the Twin include breakfast
+        Read as:   no charge for breakfast, in Twin
+        Fails for: Twin
+        Record:    fees[0] breakfast: 15.00 USD
+
+      3 claims in 1 listing: 2 contradicted, 0 unconfirmed, 1 confirmed.
+
+      """
+    expect run_command("h") == CommandResult { exit_code: 1, stdout }
+  })
+}
