@@ -796,3 +796,40 @@ test "rooms still reach whatever isn't a later clause about the hotel" {
     each("There is parking, but we charge $5", "There is parking, and we offer it for $5")
   ) == "parking at 5.00 USD"
 }
+
+test "what rates include is free, and quoted from the word for rates" {
+  expect understood(each("Rates include a TV", "Our rates also include a TV")) == "no charge for tv"
+  expect understood("Rates also include WiFi, a TV and a shuttle")
+    == "no charge for wifi; has tv; no charge for airport shuttle"
+  expect understood("Summer rates also include WiFi and parking")
+    == "no charge for wifi, in Jun-Aug; no charge for parking, in Jun-Aug"
+  expect understood("Rates for the Attic include:\n- WiFi\nRates for suites include:\n\n- Parking")
+    == "no charge for wifi, in The Attic; no charge for parking, in {suites}"
+  expect quoted("All our rates also include WiFi and parking")
+    == "rates also include WiFi|rates also include WiFi and parking"
+}
+
+test "a word for rates means nothing where it isn't what includes" {
+  for text in [
+    "Highlights of your stay include parking",
+    "During your stay amenities include parking",
+    "First-rate service also includes parking",
+    "The garden stays open and includes parking",
+    "Rates are low, and the hotel includes parking",
+    "Rates are low. It includes parking.",
+    "Parking, and rates also include all taxes",
+  ] {
+    expect (text, understood(text)) == (text, "has parking")
+  }
+
+  for text in [
+    "Low prices, and all rooms include a TV",
+    "Great rates for families, and rooms include a TV",
+    "Rates are low, and rooms face north and include a TV",
+    "Stay in style - rooms include a TV",
+  ] {
+    expect (text, understood(text)) == (text, "has tv")
+  }
+
+  expect understood("Parking stays free") == "no charge for parking"
+}
