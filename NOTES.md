@@ -27,6 +27,7 @@ Reading:
 - A sentence such as "It's free." is read and quoted with the one before.
 - "Free" runs along a list ("free WiFi and parking") only to what the phrase list calls a service or a fee.
 - A service or a fee that rooms "include" is free in those rooms, unless the sentence gives it a cost. One that they "do not include" isn't free. Any other amenity, or one that something else includes ("amenities include parking"), is only said to be there.
+- What a rate, a price or a stay "includes" is free, in the rooms that it's for, and is quoted from the word for rates. Along a list, that runs only to services and fees.
 - "Closes" or "closed" with a time of day claims only that the thing is there, as "open until 10 pm" does. With no time, it's a denial.
 - A number and a unit of distance mean nearby, before "from" or after "within". "A 25 m pool" is on site.
 - The hotel's whole name, spelled and capitalized as in its records, claims and qualifies nothing. A leading "The" may be left off, and "'s" added. A recorded room whose name contains it is still that room.

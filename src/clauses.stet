@@ -138,7 +138,7 @@ fn Cutter.starts_with_verb(self, rest: [Mark]) -> Bool {
     return rest.get(size + 2)?.class() == :verb
   }
 
-  part = first_part(rest).filter(mark => not @is_adverb(mark))
+  part = first_part(rest).filter(mark => not mark.is_adverb(@tokens, @list))
   if part.find_where(mark => mark.class() is :verb) is some(verb) {
     return @key(part[verb]) != ":"
       and part[..verb].all(mark => mark.class() is :filler | :negation | :condition)
@@ -149,11 +149,6 @@ fn Cutter.starts_with_verb(self, rest: [Mark]) -> Bool {
       and part[at].sense is :unknown | :phrase(:role(:filler | :charged | :sleeps))
       and @key(part[at]).ends_with("s")
   }
-}
-
-fn Cutter.is_adverb(self, mark: Mark) -> Bool {
-  (mark.sense is :unknown and @key(mark).ends_with("ly"))
-    or @list.has_cue(:adverb, @tokens[mark.first..])
 }
 
 // "But we charge $5", "and we offer it free" and "if we have space" only add to the claim before

@@ -53,7 +53,7 @@ const pieces: List<Text> = [
   "from", "$", "4", "4294967295", "99999999999999999999", "per night", "nearby", "summer", "May",
   "all year", "to", "between", "only", "otherwise", "weekends", "sleeps", "up to", "guests",
   "king bed", "beds", "café", "include", "do", "units", "chalets", "closes", "pm", "22:00", "noon",
-  "m", "within", "of", ")", "we", "the hotel", "offers",
+  "m", "within", "of", ")", "we", "the hotel", "offers", "rates", "stay", "stays", "they",
 ]
 
 type Piece = Int where 0 <= it < pieces.size

@@ -19,8 +19,16 @@ pub fn Heading.start_paragraph(edit self) {
 
 pub fn Heading.has_rooms(self) -> Bool { @qualifiers.any(mark => mark.class() is :rooms) }
 
+// What rates include needs no rooms above it, and may bring its own.
 pub fn Heading.add_list_terms(edit self, terms: [Mark]) {
-  if terms.is_empty() or not @has_rooms() { return }
+  if terms.is_empty() { return }
+  if terms.any(mark => mark.sense is :in_rates) {
+    @qualifiers.retain(mark => not terms.any(term => term.class() == mark.class()))
+    @is_fresh = true
+  } else if not @has_rooms() {
+    return
+  }
+
   @qualifiers.extend(terms)
   @has_list_terms = true
 }

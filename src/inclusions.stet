@@ -1,11 +1,12 @@
-// Finds what a sentence says that rooms include, since a service or a fee that they include is
-// free. It takes rooms to say so: "amenities include parking" is just a list.
+// Finds what a sentence says that rooms or rates include, since a service or a fee that they
+// include is free. It takes one of those to say so: "amenities include parking" is just a list.
 
 import ./marks { Mark }
 import ./mentions { Mention }
 import ./words { Token }
 
-// Terms are the qualifiers that "include" stands for: free, and any denial.
+// Terms are the qualifiers that "include" stands for: free, and any denial. Those of rates also
+// have the rooms, season and condition that the rates are for.
 pub type Inclusions {
   terms_by_subject: Map<Size, List<Mark>> = Map(),  // by the subject's first token
   // The terms of a sentence such as "All rooms include:", whose list is still to come.
@@ -16,6 +17,12 @@ pub type Inclusions {
 // parking ($10)" isn't denying the amount.
 pub fn Inclusions.qualify(self, take mention: Mention) -> Mention {
   terms = @terms_by_subject.get(mention.subject.first) else return mention
+  if terms.any(mark => mark.sense is :in_rates) {
+    return mention.in_scene(
+      terms.filter(mark => mark.class() is not :cost or mentions.is_chargeable(mention))
+    )
+  }
+
   is_denied = terms.any(mark => mark.class() is :negation)
   if not mentions.is_chargeable(mention) or (mention.has(:cost) and not is_denied) {
     return mention
@@ -27,7 +34,7 @@ pub fn Inclusions.qualify(self, take mention: Mention) -> Mention {
 
 // A verb with no subject has that of the verb before it, or else the heading's.
 pub fn find(marks: [Mark], tokens: [Token], is_under_rooms: Bool) -> Inclusions {
-  if not marks.any(mark => mark.plays(:include)) { return Inclusions {} }
+  if not marks.any(mark => mark.plays(:include) or mark.sense is :in_rates) { return Inclusions {} }
 
   var found = Inclusions {}, is_of_rooms = is_under_rooms, start = 0, has_verb = false
 
@@ -50,7 +57,11 @@ pub fn find(marks: [Mark], tokens: [Token], is_under_rooms: Bool) -> Inclusions 
       if not is_describing { is_of_rooms = names_rooms(lead, tokens) else is_of_rooms }
       is_describing = false
       has_verb = true
-      if mark.plays(:include) and is_of_rooms { found.add_list(lead, marks[at..], tokens) }
+      if mark.plays(:include) and is_of_rooms {
+        found.add_list(terms_of_rooms(lead, mark), marks[at..], tokens)
+      }
+    } else if mark.sense is :in_rates {
+      found.add_list(scopes_of_rates(marks[..at], mark, lead) + [mark], marks[at..], tokens)
     }
   }
 
@@ -85,13 +96,26 @@ fn names_rooms(lead: [Mark], tokens: [Token]) -> Bool? {
     and not has_preposition_before(last, lead.filter(mark => mark.first >= nouns[0].end))
 }
 
-// Adds the items of the list after the verb that `rest` starts with, up to the next clause.
-fn Inclusions.add_list(edit self, lead: [Mark], rest: [Mark], tokens: [Token]) {
-  free = Mark { ..rest[0], sense: :phrase(:role(:free)) }
-
+fn terms_of_rooms(lead: [Mark], verb: Mark) -> List<Mark> {
   // The "no" in "rooms with no view include" isn't a denial of what they include.
   noun = lead.find_last_where(mark => mark.class() is :subject | :unknown)
-  var terms = lead[(noun else 0)..].filter(mark => mark.class() is :negation) + [free]
+  lead[(noun else 0)..].filter(mark => mark.class() is :negation)
+    + [Mark { ..verb, sense: :phrase(:role(:free)) }]
+}
+
+// Finds the season and the rooms of "summer rates for the Twin are low and include".
+fn scopes_of_rates(before: [Mark], cost: Mark, lead: [Mark]) -> List<Mark> {
+  noun = before.find_where(mark => mark.first >= cost.first) else before.size
+  start = before[..noun].find_last_where(mark => mark.class() is :joiner | :verb | :subject) else 0
+  size = before[noun..].find_where(mark => mark.class() is :verb or mark.sense is :in_rates)
+  end = noun + (size else (before.size - noun))
+  later = lead.filter(mark => before.get(end) is some(verb) and mark.first > verb.first)
+  ((copy before[start..end]) + later).filter(mentions.is_scope)
+}
+
+// Adds the items of the list after the verb that `rest` starts with, up to the next clause.
+fn Inclusions.add_list(edit self, take terms: List<Mark>, rest: [Mark], tokens: [Token]) {
+  free = Mark { ..rest[0], sense: :phrase(:role(:free)) }
   if tokens[tokens.size - 1].key == ":" and not rest.any(mark => mark.class() is :subject) {
     @terms_of_list = terms
   }

@@ -17,6 +17,7 @@ pub type Sense =
   | rooms(Group)
   | beds(topic: Text?, count: u32)
   | sleeps(Occupancy)
+  | in_rates  // "rates include", with any words in between
   | hotel_name
   | unknown_rooms
   | comma
@@ -57,7 +58,7 @@ pub table Class | is_qualifier: Bool {
 pub fn Mark.class(self) -> Class {
   match @sense {
     :phrase(:amenity(_, _) | :without(_) | :fee(_)) => :subject
-    :price(_) => :cost
+    :price(_) | :in_rates => :cost
     :when(_) => :season
     :rooms(_) => :rooms
     :beds(_, _) | :sleeps(_) => :subject
@@ -100,6 +101,15 @@ pub fn Mark.count(self, tokens: [Token]) -> u32? {
 // Any number, such as 1.5, 1,200 or two.
 pub fn Mark.is_number(self, tokens: [Token]) -> Bool {
   @sense is :phrase(:number(_)) or (@plays(:filler) and tokens[@first].kind is :number)
+}
+
+pub fn Mark.is_adverb(self, tokens: [Token], list: PhraseList) -> Bool {
+  @sense is :unknown
+    and (tokens[@first].key.ends_with("ly") or list.has_cue(:adverb, tokens[@first..]))
+}
+
+pub fn Mark.is_room_noun(self) -> Bool {
+  @sense is :phrase(:room_kind(_) | :room_name | :role(:room)) | :unknown_rooms
 }
 
 pub fn Mark.is_exception(self) -> Bool {

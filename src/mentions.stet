@@ -108,7 +108,7 @@ fn mentions_in(marks: [Mark]) -> List<Mention> {
 }
 
 // A scope says when or where a claim applies, and covers everything in its part.
-fn is_scope(mark: Mark) -> Bool { mark.class() is :season | :rooms | :condition }
+pub fn is_scope(mark: Mark) -> Bool { mark.class() is :season | :rooms | :condition }
 
 // An exception only narrows a scope that's set elsewhere.
 fn sets(marks: [Mark], class: Class) -> Bool {
@@ -342,7 +342,7 @@ fn Part.opening_scopes(self) -> List<Mark> {
   )
 }
 
-fn Mention.in_scene(self, scene: [Mark]) -> Mention {
+pub fn Mention.in_scene(self, scene: [Mark]) -> Mention {
   Mention {
     ..self,
     qualifiers: @qualifiers + scene.filter(mark => not sets(@qualifiers, mark.class())),
@@ -416,6 +416,9 @@ fn Part.is_about_last(self, at: Int) -> Bool {
     :season => @has_plain_scope()
     :rooms => @marks[at].is_exception()
       or (@has_plain_scope() and @marks[..at].any(mark => mark.class() is :preposition | :negation))
+    // It is in "breakfast, which rates include", but not in "a gym, and rates include all taxes".
+    :cost if @marks[at].sense is :in_rates =>
+      not @marks[at..].any(mark => mark.class() is :unknown | :verb)
     // The unknown word in "for a modest fee" is harmless, unlike the one in "with free towels".
     :cost => not @has_own_subject() and not is_about_unknown(@marks, at)
     else => false

@@ -72,6 +72,7 @@ pub table Cue | head: Str {
   inside      | "cue in"
   hotel       | "cue hotel"
   adverb      | "cue adverb"
+  rate        | "cue rate"
 }
 
 type Phrase { keys: List<Text>, needs_capital: Bool, meaning: Meaning, line: Int }

@@ -206,5 +206,7 @@ cue in: in
 
 # A later clause with one of these as its subject is read as a sentence of its own.
 cue hotel: we, we're, we've, we'll, the hotel, our hotel
-# These may come before that subject's verb, as may a filler or a word that ends in -ly.
+# What these include is free.
+cue rate: rate, rates, price, prices, stay, stays
+# These may come between either subject and its verb, as may a filler or a word that ends in -ly.
 cue adverb: even, itself, often

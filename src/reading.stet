@@ -12,6 +12,7 @@ import ./mentions { Mention }
 import ./phrases { PhraseList, Role }
 import ./prices
 import ./promises { Assertion, Place, Promise, Rooms }
+import ./rates
 import ./records { Hotel }
 import ./room_groups
 import ./room_names { RoomNames }
@@ -29,10 +30,12 @@ type Reader { hotel: read Hotel, list: read PhraseList, names: RoomNames }
 pub fn read(description: Str, hotel: Hotel, list: PhraseList) -> List<Statement> {
   reader = Reader { hotel, list, names: RoomNames(hotel, list) }
   var statements = List<Statement>(), heading = Heading(), latest: Group? = none
+  var topic: rates.Topic = :other
   sentences = words.sentences(description, hotel_names.tokens(description, hotel, list))
   for sentence in reader.join_follow_ups(sentences) {
     if sentence.starts_paragraph {
       heading.start_paragraph()
+      topic = :other
       if heading.qualifiers.is_empty() { latest = none }
     }
 
@@ -40,7 +43,7 @@ pub fn read(description: Str, hotel: Hotel, list: PhraseList) -> List<Statement>
     earlier = copy latest
     for clause in clauses.split(sentence, list, reader.names.phrases) {
       var spoken_of = if clause.refers_back { latest } else { earlier }
-      found = reader.marks_of(clause.sentence, edit spoken_of)
+      found = reader.marks_of(clause.sentence, edit spoken_of, edit topic)
       if spoken_of != earlier { latest = spoken_of }
 
       heading.pass(clause.sentence, found)
@@ -61,7 +64,12 @@ pub fn read(description: Str, hotel: Hotel, list: PhraseList) -> List<Statement>
   statements
 }
 
-fn Reader.marks_of(self, sentence: Sentence, edit latest: Group?) -> List<Mark> {
+fn Reader.marks_of(
+  self,
+  sentence: Sentence,
+  edit latest: Group?,
+  edit topic: rates.Topic,
+) -> List<Mark> {
   tokens = sentence.tokens
   var found = marks.find(tokens, @list, @names.phrases)
   hours.settle(edit found, tokens)
@@ -69,6 +77,7 @@ fn Reader.marks_of(self, sentence: Sentence, edit latest: Group?) -> List<Mark> 
   found = distances.join(found, tokens)
   found = seasons.join(found, tokens, @hotel)
   found = capacities.join(found, tokens)
+  found = rates.mark(found, tokens, @list, edit topic)
   unknown_rooms.mark_nouns(edit found, tokens, @list)
   room_groups.join(found, tokens, @list, @names, edit latest)
 }
@@ -94,8 +103,8 @@ fn Reader.is_follow_up(self, sentence: Sentence) -> Bool {
     return false
   }
 
-  var latest: Group? = none
-  found = @marks_of(sentence, edit latest)
+  var latest: Group? = none, topic: rates.Topic = :other
+  found = @marks_of(sentence, edit latest, edit topic)
   found.any(mark => mark.class() is :cost | :season | :location)
     and not found.any(mark => mark.class() is :subject)
 }
@@ -208,15 +217,17 @@ fn assertion_of(mention: Mention, is_negated: Bool) -> (Assertion, Bool) {
 }
 
 fn cost_of(mention: Mention, topic: Str, is_negated: Bool) -> (Assertion, Bool)? {
+  is_included = mention.qualifiers.any(mark => mark.plays(:free) or mark.sense is :in_rates)
+
   // The "not" in "a tax of $2 is not included" isn't about the amount.
   for mark in mention.qualifiers {
     if mark.sense is :price(price) {
-      return (:costs(topic, price), is_negated and not says(mention, :free))
+      return (:costs(topic, price), is_negated and not is_included)
     }
   }
 
   // "The resort fee is included" means that nothing more is billed, as "free" does.
-  if says(mention, :free) { return (:free(topic), is_negated) }
+  if is_included { return (:free(topic), is_negated) }
   if says(mention, :charged) { (charge(topic, is_negated), false) } else { none }
 }
 

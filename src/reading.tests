@@ -826,6 +826,8 @@ test "a word for rates means nothing where it isn't what includes" {
     "Low prices, and all rooms include a TV",
     "Great rates for families, and rooms include a TV",
     "Rates are low, and rooms face north and include a TV",
+    "Rooms, at a great price, include a TV",
+    "Rooms offer comfort and low rates, and include a TV",
     "Stay in style - rooms include a TV",
   ] {
     expect (text, understood(text)) == (text, "has tv")

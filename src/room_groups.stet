@@ -47,13 +47,9 @@ fn Joining.add_other(edit self, mark: Mark) -> Int {
   1
 }
 
-fn is_noun(mark: Mark) -> Bool {
-  mark.sense is :phrase(:room_kind(_) | :room_name | :role(:room)) | :unknown_rooms
-}
-
 // Adds the group whose noun starts `rest`, if one does, and returns how many marks it used.
 fn Joining.add_named(edit self, rest: [Mark]) -> Int? {
-  var size = rest.find_where(mark => not is_noun(mark)) else rest.size
+  var size = rest.find_where(mark => not mark.is_room_noun()) else rest.size
   if size == 0 { return none }
   is_plural = @tokens[rest[size - 1].end - 1].key.ends_with("s")
   if not is_plural

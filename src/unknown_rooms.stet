@@ -32,9 +32,7 @@ fn follows_in(before: [Mark], tokens: [Token], list: PhraseList) -> Bool {
 // plural to show that, it's the last word, unless that's an adjective, as in "some sunny suites".
 fn place_in(rest: [Mark], tokens: [Token]) -> Int? {
   var end = noun_phrase_end(rest, tokens)
-  if rest.get(end)?.sense is some(:phrase(:room_kind(_) | :room_name | :role(:room))) {
-    return none
-  }
+  if rest.get(end)?.is_room_noun() == true { return none }
 
   // A link ends it, unless a known adjective follows, as in "some large, bright chalets".
   for at in reverse 1..end {
