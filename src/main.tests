@@ -485,3 +485,42 @@ test "what rates include is promised free, in the rooms that they're for" with s
     expect run_command("h") == CommandResult { exit_code: 1, stdout }
   })
 }
+
+test "what rates don't include isn't free" with scenarios {
+  with_inn("", () => {
+    description = """
+      Rates do not include breakfast.
+      The price doesn't include the sauna.
+      Rates do not include the resort fee.
+      Rates include WiFi but not breakfast.
+      Prices do not include WiFi.
+      """
+    write_file("h/description.txt", description)
+    h_records = `
+      {
+        "name": "Inn",
+        "currency": "USD",
+        "amenities": [{"name": "breakfast"}, {"name": "sauna"}, {"name": "wifi"}],
+        "fees": [
+          {"name": "resort fee", "amount": 35, "per": "night", "mandatory": true},
+          {"name": "breakfast", "amount": 15},
+          {"name": "sauna", "amount": 10},
+          {"name": "wifi", "amount": 0}
+        ]
+      }
+      `
+    write_file("h/records.json", h_records)
+
+    stdout = """
+      h/description.txt:5:1: contradicted (money), Inn
+        Sentence:  Prices do not include WiFi.
+        Words:     Prices do not include WiFi
+        Read as:   wifi not free
+        Record:    fees[3] wifi: 0.00 USD
+
+      6 claims in 1 listing: 1 contradicted, 0 unconfirmed, 5 confirmed.
+
+      """
+    expect run_command("h") == CommandResult { exit_code: 1, stdout }
+  })
+}
