@@ -835,3 +835,68 @@ test "a word for rates means nothing where it isn't what includes" {
 
   expect understood("Parking stays free") == "no charge for parking"
 }
+
+test "what rates don't include isn't free, and is never said to be absent" {
+  list = phrases.parse(phrases.built_in)
+  (item, topic) = each(
+    ("breakfast", "breakfast"),
+    ("the sauna", "sauna"),
+    ("a TV", "tv"),
+    ("the resort fee", "resort fee"),
+    ("parking fees", "parking"),
+  )
+
+  for subject in [
+    "Rates", "Our prices", "Stays", "Room rates shown", "Rates from $99", "Rates and taxes",
+  ] {
+    for text in [
+      "# do not include @.",
+      "# don't include taxes or @.",
+      "# never include WiFi, towels and @.",
+      "# include neither WiFi nor @.",
+      "# do not, however, include @.",
+      "# are per night and do not include @.",
+      "# include WiFi but not @.",
+      "# include taxes, not towels or @.",
+      "# also include WiFi (but not @).",
+      "# include WiFi, which is fast, but do not include @.",
+      "# do not include WiFi, nor do they include @.",
+      "# are low. They do not include @.",
+      "# are low, not including @.",
+      "# do not include: towels, @",
+      "# do not include:\n- WiFi\n- @",
+      "WiFi is included in the rate, but not @.",
+      "We do not include @ in our rates.",
+    ] {
+      description = text.replace("#", subject).replace("@", item)
+      found = read(description, inn(), list).map(it => wording.promise_text(it.promise, inn()))
+      expect "{description} {found.last() else ""}" == "{description} {topic} not free"
+      expect not found.any(it => it.starts_with("no ") and not it.starts_with("no charge"))
+    }
+  }
+}
+
+test "a denial of what rates include reaches no further" {
+  expect understood("Rates for the Attic do not include WiFi or the sauna")
+    == "wifi not free, in The Attic; sauna not free, in The Attic"
+  expect understood("Rates do not include parking, but do include WiFi")
+    == "parking not free; no charge for wifi"
+  expect understood("Rates do not include parking and pets are welcome")
+    == "parking not free; has pets"
+  expect understood("Rates do not include:\n- parking\nWe have a gym.")
+    == "parking not free; has gym"
+  expect understood(
+    each(
+      "Rates include WiFi, but there is no gym",
+      "Rates include WiFi, no gym",
+      "Rates include WiFi; no gym",
+    )
+  ) == "no charge for wifi; no gym"
+  expect understood("Rates include WiFi but no resort fee")
+    == "no charge for wifi; no charge for resort fee"
+  expect understood("Rates include WiFi but no breakfast")
+    == "no charge for wifi; breakfast not free"
+  expect understood("Rates are low, but rooms do not include a TV") == "no tv"
+  expect quoted("Sorry, the price doesn't include WiFi or the sauna")
+    == "price doesn't include WiFi|price doesn't include WiFi or the sauna"
+}
