@@ -22,7 +22,7 @@ pub fn Heading.has_rooms(self) -> Bool { @qualifiers.any(mark => mark.class() is
 // What rates include needs no rooms above it, and may bring its own.
 pub fn Heading.add_list_terms(edit self, terms: [Mark]) {
   if terms.is_empty() { return }
-  if terms.any(mark => mark.sense is :in_rates) {
+  if terms.any(mark => mark.sense is :in_rates(_)) {
     @qualifiers.retain(mark => not terms.any(term => term.class() == mark.class()))
     @is_fresh = true
   } else if not @has_rooms() {

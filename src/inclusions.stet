@@ -9,6 +9,7 @@ import ./words { Token }
 // have the rooms, season and condition that the rates are for.
 pub type Inclusions {
   terms_by_subject: Map<Size, List<Mark>> = Map(),  // by the subject's first token
+  exceptions: List<Size> = [],  // the "not" of each "but not in summer" after what rates include
   // The terms of a sentence such as "All rooms include:", whose list is still to come.
   pub readonly terms_of_list: List<Mark> = [],
 }
@@ -17,11 +18,7 @@ pub type Inclusions {
 // parking ($10)" isn't denying the amount.
 pub fn Inclusions.qualify(self, take mention: Mention) -> Mention {
   terms = @terms_by_subject.get(mention.subject.first) else return mention
-  if terms.any(mark => mark.sense is :in_rates) {
-    return mention.in_scene(
-      terms.filter(mark => mark.class() is not :cost or mentions.is_chargeable(mention))
-    )
-  }
+  if terms.any(mark => mark.sense is :in_rates(_)) { return @qualify_by_rates(mention, terms) }
 
   is_denied = terms.any(mark => mark.class() is :negation)
   if not mentions.is_chargeable(mention) or (mention.has(:cost) and not is_denied) {
@@ -32,9 +29,19 @@ pub fn Inclusions.qualify(self, take mention: Mention) -> Mention {
   Mention { ..mention, qualifiers: mention.qualifiers + added }
 }
 
+// Anything can be left out of rates, but only a service or a fee is made free by their list.
+fn Inclusions.qualify_by_rates(self, take mention: Mention, terms: [Mark]) -> Mention {
+  if terms.first_where(mark => mark.is_left_out()) is some(cost) { mention.leave_out(cost) }
+  takes_cost = mentions.is_chargeable(mention)
+    or mention.qualifiers.any(mark => mark.class() is :negation and @exceptions.has(mark.first))
+  mention.in_scene(terms.filter(mark => mark.class() is not :cost or takes_cost))
+}
+
 // A verb with no subject has that of the verb before it, or else the heading's.
 pub fn find(marks: [Mark], tokens: [Token], is_under_rooms: Bool) -> Inclusions {
-  if not marks.any(mark => mark.plays(:include) or mark.sense is :in_rates) { return Inclusions {} }
+  if not marks.any(mark => mark.plays(:include) or mark.sense is :in_rates(_)) {
+    return Inclusions {}
+  }
 
   var found = Inclusions {}, is_of_rooms = is_under_rooms, start = 0, has_verb = false
 
@@ -60,7 +67,7 @@ pub fn find(marks: [Mark], tokens: [Token], is_under_rooms: Bool) -> Inclusions 
       if mark.plays(:include) and is_of_rooms {
         found.add_list(terms_of_rooms(lead, mark), marks[at..], tokens)
       }
-    } else if mark.sense is :in_rates {
+    } else if mark.sense is :in_rates(_) {
       found.add_list(scopes_of_rates(marks[..at], mark, lead) + [mark], marks[at..], tokens)
     }
   }
@@ -107,7 +114,7 @@ fn terms_of_rooms(lead: [Mark], verb: Mark) -> List<Mark> {
 fn scopes_of_rates(before: [Mark], cost: Mark, lead: [Mark]) -> List<Mark> {
   noun = before.find_where(mark => mark.first >= cost.first) else before.size
   start = before[..noun].find_last_where(mark => mark.class() is :joiner | :verb | :subject) else 0
-  size = before[noun..].find_where(mark => mark.class() is :verb or mark.sense is :in_rates)
+  size = before[noun..].find_where(mark => mark.class() is :verb or mark.sense is :in_rates(_))
   end = noun + (size else (before.size - noun))
   later = lead.filter(mark => before.get(end) is some(verb) and mark.first > verb.first)
   ((copy before[start..end]) + later).filter(mentions.is_scope)
@@ -134,6 +141,11 @@ fn Inclusions.add_list(edit self, take terms: List<Mark>, rest: [Mark], tokens: 
     if item.first_where(mark => mark.class() is :negation | :subject) is some(first)
         and first.class() is :negation {
       if tokens[first.first].key is not "not" | "neither" { return }
+      if rest[0].sense is :in_rates(_) {
+        @exceptions.push(first.first)
+        return
+      }
+
       terms = [first, free]
     } else if opener > 0 and ends_list(rest[opener], rest[opener - 1], tokens) {
       return
@@ -146,6 +158,7 @@ fn Inclusions.add_list(edit self, take terms: List<Mark>, rest: [Mark], tokens: 
     }
 
     opener = end
+    if rest.get(end) is some(next) and tokens[next.first].key == ")" { return }
     if rest.get(end) is some(next) and tokens[next.first].key == "(" {
       opener += rest[end..].find_where(mark => tokens[mark.first].key == ")") else return
     }
@@ -160,5 +173,6 @@ fn ends_list(joiner: Mark, before: Mark, tokens: [Token]) -> Bool {
 
 // As after the comma in "breakfast, served in the spa" or "breakfast, parking available".
 fn is_remark(item: [Mark]) -> Bool {
-  item.last()?.class() != :subject or item.any(mark => mark.class() is :preposition | :location)
+  item.last_where(mark => not mark.plays(:charged))?.class() != :subject
+    or item.any(mark => mark.class() is :preposition | :location)
 }

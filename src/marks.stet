@@ -17,7 +17,7 @@ pub type Sense =
   | rooms(Group)
   | beds(topic: Text?, count: u32)
   | sleeps(Occupancy)
-  | in_rates  // "rates include", with any words in between
+  | in_rates(RateTerms)
   | hotel_name
   | unknown_rooms
   | comma
@@ -34,6 +34,10 @@ pub data Group {
   opens_clause: Bool = false,
   is_guess: Bool = false,  // the phrase list lacks its noun, so it may not be rooms at all
 }
+
+// What "rates include" says, with any words in between. It takes in the "not" of what's left out,
+// so that this can't be read as saying that something isn't there.
+pub data RateTerms { is_left_out: Bool }
 
 // `is_most` is for "up to". It stands alone if nothing before it could be what holds the guests.
 pub data Occupancy { guests: u32, is_most: Bool, stands_alone: Bool }
@@ -58,7 +62,7 @@ pub table Class | is_qualifier: Bool {
 pub fn Mark.class(self) -> Class {
   match @sense {
     :phrase(:amenity(_, _) | :without(_) | :fee(_)) => :subject
-    :price(_) | :in_rates => :cost
+    :price(_) | :in_rates(_) => :cost
     :when(_) => :season
     :rooms(_) => :rooms
     :beds(_, _) | :sleeps(_) => :subject
@@ -102,6 +106,8 @@ pub fn Mark.count(self, tokens: [Token]) -> u32? {
 pub fn Mark.is_number(self, tokens: [Token]) -> Bool {
   @sense is :phrase(:number(_)) or (@plays(:filler) and tokens[@first].kind is :number)
 }
+
+pub fn Mark.is_left_out(self) -> Bool { @sense is :in_rates(terms) and terms.is_left_out }
 
 pub fn Mark.is_adverb(self, tokens: [Token], list: PhraseList) -> Bool {
   @sense is :unknown

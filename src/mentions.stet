@@ -16,13 +16,28 @@ pub data Mention {
 
 pub fn Mention.has(self, class: Class) -> Bool { has_class(@qualifiers, class) }
 
+pub fn Mention.is_left_out(self) -> Bool { @qualifiers.any(mark => mark.is_left_out()) }
+
 // Adds the heading's qualifiers where the mention has none of its own. They take the subject's
 // position, since they're outside the sentence.
 pub fn Mention.under(self, heading: [Mark]) -> Mention {
   keeps_own_terms =
     @has(:cost) or @has(:negation) or (has_class(heading, :cost) and not is_chargeable(self))
   usable = heading.filter(mark => mark.class() is not :cost | :negation or not keeps_own_terms)
-  @in_scene(usable.map(mark => Mark { ..@subject, sense: mark.sense }))
+  var qualified = @in_scene(usable.map(mark => Mark { ..@subject, sense: mark.sense }))
+  if heading.first_where(mark => mark.is_left_out()) is some(mark) and not @has(:negation) {
+    qualified.leave_out(Mark { ..@subject, sense: mark.sense })
+  }
+
+  qualified
+}
+
+// Whatever is left out of rates isn't free, unless it's said to be, as in "the sauna, which is free
+// in winter". It keeps its amount.
+pub fn Mention.leave_out(edit self, cost: Mark) {
+  if @qualifiers.any(mark => mark.plays(:free) and mark.first > @subject.first) { return }
+  @qualifiers.retain(mark => mark.class() is not :cost or mark.sense is :price(_))
+  @qualifiers.push(cost)
 }
 
 fn has_class(marks: [Mark], class: Class) -> Bool { marks.any(mark => mark.class() == class) }
@@ -210,7 +225,8 @@ fn share_forward(edit parts: List<Part>, first: Int) {
     end += 1
   }
 
-  if closer is :comma and not has_colon { return }
+  // What rates leave out has a list of its own, which doesn't run into "and pets are welcome".
+  if (closer is :comma or shared.any(mark => mark.is_left_out())) and not has_colon { return }
   for edit part in parts[first + 1..end] {
     edit mention = part.mentions.get(0) else continue
     if has_class(shared, :cost) {
@@ -260,12 +276,19 @@ fn complete_cost(edit parts: List<Part>, at: Int) {
   earlier = parts.get(at - 1)?.mentions.last() else return
   is_cut_short = match parts[at].marks[..] {
     [.., verb, last] if last.class() is :negation => verb.class() is :verb
-    [.., last] => is_be(last) and earlier.has(:negation)
+    [.., last] => is_be(last) and (earlier.has(:negation) or earlier.is_left_out())
     [] => false
   }
 
   if not is_cut_short { return }
-  costs = earlier.qualifiers.filter(mark => mark.class() is :cost)
+  costs = earlier.qualifiers
+    .filter(mark => mark.class() is :cost)
+    .map(mark => if mark.is_left_out() {
+      Mark { ..mark, sense: :phrase(:role(:free)) }
+    } else {
+      mark
+    })
+
   for edit mention in parts[at].mentions { mention.qualifiers.extend(costs) }
 }
 
@@ -417,7 +440,7 @@ fn Part.is_about_last(self, at: Int) -> Bool {
     :rooms => @marks[at].is_exception()
       or (@has_plain_scope() and @marks[..at].any(mark => mark.class() is :preposition | :negation))
     // It is in "breakfast, which rates include", but not in "a gym, and rates include all taxes".
-    :cost if @marks[at].sense is :in_rates =>
+    :cost if @marks[at].sense is :in_rates(_) =>
       not @marks[at..].any(mark => mark.class() is :unknown | :verb)
     // The unknown word in "for a modest fee" is harmless, unlike the one in "with free towels".
     :cost => not @has_own_subject() and not is_about_unknown(@marks, at)

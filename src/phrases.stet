@@ -73,6 +73,7 @@ pub table Cue | head: Str {
   hotel       | "cue hotel"
   adverb      | "cue adverb"
   rate        | "cue rate"
+  including   | "cue including"
 }
 
 type Phrase { keys: List<Text>, needs_capital: Bool, meaning: Meaning, line: Int }

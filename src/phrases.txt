@@ -206,7 +206,9 @@ cue in: in
 
 # A later clause with one of these as its subject is read as a sentence of its own.
 cue hotel: we, we're, we've, we'll, the hotel, our hotel
-# What these include is free.
+# What these include is free, and what they don't include isn't.
 cue rate: rate, rates, price, prices, stay, stays
 # These may come between either subject and its verb, as may a filler or a word that ends in -ly.
 cue adverb: even, itself, often
+# After a word for not, this is a word for include.
+cue including: including

@@ -1,7 +1,7 @@
 // Finds where rates are the subject of "include", and puts a cost after that verb, which covers the
 // words from "rates" on. It comes before rooms are grouped, so "rates for the Twin" keeps its room.
 
-import ./marks { Mark }
+import ./marks { Mark, RateTerms }
 import ./phrases { PhraseList }
 import ./words { Token }
 
@@ -18,6 +18,8 @@ type Reading {
   is_describing: Bool = false,
   // We're in a clause about something else, as in "rates include the spa, which includes a pool".
   is_aside: Bool = false,
+  // While we're in a list of what rates include, the token where their words start.
+  list_start: Size? = none,
 }
 
 // Whether the last sentence was about a rate or about rates, for "they" or "it" to mean.
@@ -36,12 +38,11 @@ pub fn mark(
 
   var start = 0, at = 0
   while at <= reading.marks.size {
+    reading.settle_including(at)
     if at == reading.marks.size or reading.ends_stretch(at) {
       reading.pass(start, at)
-      if not reading.is_aside and reading.subject is some(subject) {
-        at += reading.add_cost(subject, at)
-      }
-
+      reading.follow_list(start, at)
+      at += reading.add_cost(start, at)
       start = at + 1
     }
 
@@ -74,6 +75,14 @@ fn Reading.is_pronoun(self, at: Int) -> Bool {
     or (mark.plays(:article) and @marks.get(at + 1)?.class() is some(:verb | :negation))
 }
 
+fn Reading.settle_including(edit self, at: Int) {
+  if @marks.get(at - 1)?.class() == :negation
+      and edit @marks.get(at) is some(mark)
+      and @list.has_cue(:including, @tokens[mark.first..mark.end]) {
+    mark.sense = :phrase(:role(:include))
+  }
+}
+
 fn Reading.ends_stretch(self, at: Int) -> Bool {
   mark = @marks[at]
   mark.class() is :joiner
@@ -97,7 +106,7 @@ fn Reading.pass(edit self, start: Int, end: Int) {
   leads_to_verb = closer is some(mark) and is_verb(mark)
   follows_verb = opener is some(mark) and (is_verb(mark) or @is_whole_phrase(mark))
   may_be_subject = not follows_verb or closer?.plays(:include) == true
-  if opener?.sense == :semicolon { @subject = none }
+  if opener?.sense == :semicolon and not @is_pronoun(start) { @subject = none }
   if not follows_verb and opener?.plays(:and_word) != true { @is_aside = false }
 
   if closer is some(mark) and @is_whole_phrase(mark) {
@@ -110,7 +119,7 @@ fn Reading.pass(edit self, start: Int, end: Int) {
   } else if start < end and not @describes_rates(start, end) {
     @is_describing = false
     if may_be_subject and not @is_aside and @has_other_subject(start, end, leads_to_verb) {
-      @subject = none
+      if opener is some(mark) and @key(mark) == "(" { @is_aside = true } else { @subject = none }
     }
   }
 
@@ -126,10 +135,11 @@ fn Reading.start_with(edit self, at: Int) {
 // Finds the word for rates that a stretch is about. There's none in "highlights of your stay",
 // "during your stay amenities", "first-rate service" or "stay in style".
 fn Reading.head_in(self, start: Int, end: Int) -> Int? {
-  at = start + try @marks[start..end].find_where(mark => @is_rate(mark))
+  at = start + try @marks[start..end].find_where(
+    mark => @is_rate(mark) and not @tokens[mark.first].is_joined
+  )
   before = @marks[start..at]
   after = @marks[at + 1..end]
-  if @tokens[@marks[at].first].is_joined { return none }
   if @marks[at].plays(:filler)
       and not before.any(mark => mark.class() is :article)
       and not after.all(mark => mark.class() is :filler | :negation | :verb) {
@@ -143,13 +153,16 @@ fn Reading.head_in(self, start: Int, end: Int) -> Int? {
     return none
   }
 
+  // A denial is better taken for one of rates, as in "bookings at this rate do not include".
+  is_denial = after.last()?.class() == :negation
   others = (copy before[..before.find_last_where(is_preposition) else 0])
-    + after[..after.find_where(is_preposition) else after.size]
-  has_other = others.any(
-    mark => mark.is_room_noun()
+    + after[..after.find_where(mark => mark.class() is :preposition | :negation) else after.size]
+  has_other = others.any(mark => {
+    mark.is_room_noun()
       or mark.class() is :subject
-      or (mark.sense is :unknown and @is_plural(mark))
-  )
+      or (mark.sense is :unknown and @is_plural(mark) and not is_denial)
+  })
+
   if has_other { none } else { at }
 }
 
@@ -191,27 +204,128 @@ fn Reading.has_other_subject(self, start: Int, end: Int, leads_to_verb: Bool) ->
   })
 }
 
-// Adds a cost for the verb at `at`, if it's "include". Returns how many marks that added.
-fn Reading.add_cost(edit self, subject: Subject, at: Int) -> Int {
-  verb = copy @marks.get(at) else return 0
-  cost = Mark { sense: :in_rates, first: @marks[subject.at].first, end: verb.end }
-  if not verb.plays(:include) and not @is_whole_phrase(verb) { return 0 }
-
-  // "The cost of your stay" isn't a charge for what it includes.
-  if edit @marks[..subject.at].last_where(mark => mark.class() is not :article | :preposition)
-        is some(word)
-      and word.plays(:charged) {
-    word.sense = :phrase(:role(:filler))
+// Reads the "not" of "rates include WiFi but not breakfast", or of "WiFi is included in the rate
+// but not breakfast".
+fn Reading.follow_list(edit self, start: Int, end: Int) {
+  if @marks.get(start - 1)?.sense == :semicolon
+      or (not @is_aside and @marks.get(end) is some(mark) and is_verb(mark) and @key(mark) != ":") {
+    @list_start = none
   }
 
+  if @marks[start..end].find_where(mark => mark.plays(:free)) is some(free)
+      and @rate_after_in(start + free) is some(rate) {
+    @list_start = @marks[rate].first
+  } else if @list_start is some(first) and start < end and @leaves_out(start, end) {
+    @marks[start] = Mark {
+      ..@marks[start],
+      sense: :in_rates(RateTerms { is_left_out: true }),
+      first,
+    }
+  }
+}
+
+// "But not in summer" is about the item before, and "no pets" or "but no resort fee" says that
+// there's none.
+fn Reading.leaves_out(self, start: Int, end: Int) -> Bool {
+  [first, ..] = @marks[start..end] else return false
+  item = @marks[start + 1..end]
+  if first.class() is not :negation
+      or @marks[start - 1].class() is not :joiner
+      or item.first_where(mark => mark.class() is not :filler)?.class() == :preposition {
+    return false
+  }
+
+  if not item.any(mark => mark.class() is :subject)
+      and item.any(mark => mark.class() is :season | :condition or mark.is_room_noun()) {
+    return false
+  }
+
+  if @key(first) != "no" { return @key(first) is "not" | "neither" | "never" }
+  @key(@marks[start - 1]) == "but"
+    and item.last()?.plays(:filler) != true
+    and not item.any(mark => mark.sense is :phrase(:fee(_) | :role(:charged)))
+}
+
+// Finds the last word of "in our rates", before the next verb.
+fn Reading.rate_after_in(self, from: Int) -> Int? {
+  var is_after_in = false
+  for at in from + 1..@marks.size {
+    mark = @marks[at]
+    if is_after_in and @is_rate(mark) { return at }
+    if is_verb(mark) or mark.sense is :semicolon { break }
+    is_after_in = @list.has_cue(:inside, @tokens[mark.first..mark.end])
+      or (is_after_in and mark.class() is not :joiner | :preposition)
+  }
+
+  none
+}
+
+// Adds a cost for the verb that ends a stretch, if it says what rates include. Returns how many
+// marks that added.
+fn Reading.add_cost(edit self, start: Int, end: Int) -> Int {
+  verb = copy @marks.get(end) else return 0
+  if not verb.plays(:include) and not @is_whole_phrase(verb) { return 0 }
+
+  denials = @denials(start, end)
+  subject = if @is_aside { none } else { @subject?.at }
+  is_left_out = not denials.is_empty() or (start > 0 and @key(@marks[start - 1]) == "nor")
+
+  // Rates come last in "we don't include breakfast in our rates".
+  if subject is none and (denials.is_empty() or @rate_after_in(end) is none) { return 0 }
+
+  var first = if subject is some(at) { @marks[at].first } else { verb.first }
+  for at in denials {
+    first = min(first, @marks[at].first)
+    @marks[at].sense = :phrase(:role(:filler))
+  }
+
+  // The "without" in "rates without dinner" doesn't put what they include in doubt.
+  for at in start..end {
+    if @marks[at].class() is :negation and @marks[at + 1].sense is :unknown {
+      @marks[at].sense = :phrase(:role(:filler))
+    }
+  }
+
+  if subject is some(at) { @settle_subject(at) }
+  @list_start = first
+  cost = Mark { sense: :in_rates(RateTerms { is_left_out }), first, end: verb.end }
   if @is_whole_phrase(verb) {
-    @marks[at] = cost
+    @marks[end] = cost
     return 0
   }
 
-  if @marks[subject.at..at].any(mark => mark.class() is :negation) { return 0 }
-  if @is_rate(@marks[subject.at]) { @marks[subject.at].sense = :unknown }
-  @marks[at].sense = :phrase(:role(:verb))
-  @marks.insert(at + 1, cost)
+  @marks[end].sense = :phrase(:role(:verb))
+  @marks.insert(end + 1, cost)
   1
+}
+
+// Finds what denies the verb at `end`, as in "no rates include", "do not include", "do not,
+// however, include" and "include neither". The "no" in "rates with no breakfast include" doesn't.
+fn Reading.denials(self, start: Int, end: Int) -> List<Int> {
+  var found = List<Int>(), at = end - 1
+  if @marks.get(end + 1)?.class() == :negation { found.push(end + 1) }
+
+  if start == end and @marks.get(at)?.sense == :comma {
+    at = (@marks[..at].find_last_where(mark => mark.sense is :comma) else 0) - 1
+  }
+
+  while @marks.get(at) is some(mark) and not @ends_stretch(at) {
+    if mark.class() is :negation { found.push(at) }
+    is_noun =
+      mark.class() is :subject or (mark.sense is :unknown and not mark.is_adverb(@tokens, @list))
+    if is_noun and @subject is some(subject) and at > subject.at { at = subject.at }
+    at -= 1
+  }
+
+  found
+}
+
+// Later passes take it for any other noun, and "the cost of your stay" isn't a charge for
+// breakfast.
+fn Reading.settle_subject(edit self, at: Int) {
+  if @is_rate(@marks[at]) and @marks[at].class() is not :cost { @marks[at].sense = :unknown }
+  if edit @marks[..at].last_where(mark => mark.class() is not :article | :preposition) is some(word)
+      and word.plays(:charged) {
+    word.sense = :phrase(:role(:filler))
+  }
 }

@@ -217,7 +217,7 @@ fn assertion_of(mention: Mention, is_negated: Bool) -> (Assertion, Bool) {
 }
 
 fn cost_of(mention: Mention, topic: Str, is_negated: Bool) -> (Assertion, Bool)? {
-  is_included = mention.qualifiers.any(mark => mark.plays(:free) or mark.sense is :in_rates)
+  is_included = mention.qualifiers.any(mark => mark.plays(:free) or mark.sense is :in_rates(_))
 
   // The "not" in "a tax of $2 is not included" isn't about the amount.
   for mark in mention.qualifiers {
@@ -227,7 +227,7 @@ fn cost_of(mention: Mention, topic: Str, is_negated: Bool) -> (Assertion, Bool)?
   }
 
   // "The resort fee is included" means that nothing more is billed, as "free" does.
-  if is_included { return (:free(topic), is_negated) }
+  if is_included { return (:free(topic), is_negated or mention.is_left_out()) }
   if says(mention, :charged) { (charge(topic, is_negated), false) } else { none }
 }
 

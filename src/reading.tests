@@ -862,6 +862,10 @@ test "what rates don't include isn't free, and is never said to be absent" {
       "# include WiFi, which is fast, but do not include @.",
       "# do not include WiFi, nor do they include @.",
       "# are low. They do not include @.",
+      "# are low; they do not include @.",
+      "# (tips are extra) do not include @.",
+      "# without dinner do not include @.",
+      "Bookings at long-stay rates do not include @.",
       "# are low, not including @.",
       "# do not include: towels, @",
       "# do not include:\n- WiFi\n- @",
@@ -896,6 +900,10 @@ test "a denial of what rates include reaches no further" {
     == "no charge for wifi; no charge for resort fee"
   expect understood("Rates include WiFi but no breakfast")
     == "no charge for wifi; breakfast not free"
+  expect understood("Rates include WiFi (but not parking) and breakfast")
+    == "no charge for wifi; parking not free; no charge for breakfast"
+  expect understood("Rates include WiFi and the sauna, but not in June")
+    .ends_with("sauna not free, in Jun")
   expect understood("Rates are low, but rooms do not include a TV") == "no tv"
   expect quoted("Sorry, the price doesn't include WiFi or the sauna")
     == "price doesn't include WiFi|price doesn't include WiFi or the sauna"
