@@ -524,3 +524,40 @@ test "what rates don't include isn't free" with scenarios {
     expect run_command("h") == CommandResult { exit_code: 1, stdout }
   })
 }
+
+test "a fee that rates or rooms don't include costs the amount that's given" with scenarios {
+  with_inn("", () => {
+    description = """
+      Rates do not include a resort fee of $35 per night.
+      Rates do not include a resort fee of $20 per night.
+      Rooms do not include a resort fee of $20 per night.
+      """
+    write_file("h/description.txt", description)
+    h_records = `
+      {
+        "name": "Inn",
+        "currency": "USD",
+        "fees": [{"name": "resort fee", "amount": 35, "per": "night", "mandatory": true}]
+      }
+      `
+    write_file("h/records.json", h_records)
+
+    stdout = """
+      h/description.txt:2:1: contradicted (money), Inn
+        Sentence:  Rates do not include a resort fee of $20 per night.
+        Words:     Rates do not include a resort fee of $20 per night
+        Read as:   resort fee at 20.00 USD per night
+        Record:    fees[0] resort fee: 35.00 USD per night, mandatory
+
+      h/description.txt:3:1: contradicted (money), Inn
+        Sentence:  Rooms do not include a resort fee of $20 per night.
+        Words:     Rooms do not include a resort fee of $20 per night
+        Read as:   resort fee at 20.00 USD per night
+        Record:    fees[0] resort fee: 35.00 USD per night, mandatory
+
+      3 claims in 1 listing: 2 contradicted, 0 unconfirmed, 1 confirmed.
+
+      """
+    expect run_command("h") == CommandResult { exit_code: 1, stdout }
+  })
+}
