@@ -292,3 +292,92 @@ test "what rates include is true only if their rooms aren't billed for it" {
     }
   }
 }
+
+// The verdicts on claims about one thing, at a hotel that charges $35 a night for it.
+fn verdicts_on(topic: Str, description: Str, list: PhraseList) -> List<Verdict> {
+  var hotel = records.read(`
+    {
+      "name": "Inn",
+      "fees": [
+        {"name": "resort fee", "amount": 35, "per": "night"},
+        {"name": "parking", "amount": 35, "per": "night"},
+        {"name": "sauna", "amount": 35, "per": "night"}
+      ],
+      "rooms": [{"name": "Family Suite"}, {"name": "Twin"}]
+    }
+    `)
+
+  _ = topics.assign(edit hotel, list)
+  check(Listing { file: "inn.txt", description, hotel }, list)
+    .filter(finding => finding.read_as.contains(topic))
+    .map(finding => finding.verdict)
+}
+
+const ways_to_leave_out: List<Text> = [
+  "Rates do not include @.",
+  "Rates from $99 don't include taxes or @.",
+  "Room rates do not include breakfast, WiFi and @.",
+  "Prices for the Twin do not include a $5 cleaning fee or @.",
+  "Rates include WiFi but not @.",
+  "Rooms do not include @.",
+  "Rooms from $99 do not include breakfast or @.",
+  "The Twin includes WiFi, but not @.",
+  "Rates do not include:\n- WiFi\n- @",
+  "Not included in the rate: @.",
+]
+
+test "what isn't included is confirmed at its recorded amount, and contradicted at any other" {
+  list = phrases.parse(phrases.built_in)
+  topic = each("resort fee", "parking", "sauna")
+  for opening in ways_to_leave_out {
+    for item in [
+      "a # of %",
+      "a % #",
+      "the # (%)",
+      "the # (currently %)",
+      "the #, which is % at the desk",
+      "the #, a charge of %",
+      "the # at %, payable on arrival",
+      "the #, and it costs %",
+      "the #; it is %",
+      "the #. It is %",
+    ] {
+      for (amount, verdict) in [(20, Verdict.contradicted), (35, Verdict.confirmed)] {
+        text = opening.replace("@", item).replace("#", topic).replace("%", "${amount} per night")
+        expect "{text} {verdicts_on(topic, text, list)}" == "{text} {[verdict]}"
+      }
+    }
+  }
+}
+
+test "a fee that isn't included is never confirmed beside too low an amount" {
+  list = phrases.parse(phrases.built_in)
+  var texts: List<Text> = [
+    "The resort fee is not included in rates and costs $20 per night.",
+    "The resort fee isn't included in the price ($20 per night).",
+    "The resort fee, which rates don't include, is $20 per night.",
+    "There's a resort fee, which is not included in your stay, of $20.",
+    "Rates are $99, not including a resort fee of $20.",
+  ]
+
+  for opening in ways_to_leave_out {
+    for item in [
+      "a $20 facility resort fee",
+      "a resort fee totalling $20",
+      "a resort fee of about $20",
+      "a resort fee of 20 a night",
+      "a resort fee for the pool of $20",
+      "the resort fee, which amounts to $20",
+      "the resort fee, payable on arrival, of $20",
+      "the resort fee, and the amount is $20",
+      "the resort fee, but we collect $20 at the desk",
+      "the resort fee (for WiFi and the gym) of $20",
+    ] {
+      texts.push(opening.replace("@", item))
+    }
+  }
+
+  expect texts.filter(text => {
+    verdicts_on("resort fee", text, list)[..] is not [:contradicted | :unconfirmed]
+  }) == []
+}

@@ -908,3 +908,26 @@ test "a denial of what rates include reaches no further" {
   expect quoted("Sorry, the price doesn't include WiFi or the sauna")
     == "price doesn't include WiFi|price doesn't include WiFi or the sauna"
 }
+
+test "what isn't included doesn't take another thing's amount" {
+  for text in [
+    "Rates from $99 do not include parking",
+    "Rates do not include parking and start at $99",
+    "Rooms do not include parking and are $99",
+    "Rates do not include parking or a $5 levy",
+    "Rates do not include parking, and dinner costs $30",
+  ] {
+    expect (text, understood(text)) == (text, "parking not free")
+  }
+
+  subject = each("Rates", "Rooms")
+  expect understood("{subject} do not include WiFi, parking or a resort fee of $20")
+    == "wifi not free; parking not free; resort fee at 20.00 USD"
+  expect understood("{subject} do not include a $20 resort fee or parking")
+    == "resort fee at 20.00 USD; parking not free"
+  expect understood("Rooms do not include a TV, from $99") == "no tv"
+  expect understood("Rates do not include parking, which is $20 in summer and $10 in winter")
+    .ends_with("parking at 20.00 USD, in Jun-Aug; parking at 10.00 USD, in Dec-Feb")
+  expect understood("Parking is not included in the rate, but WiFi is")
+    == "parking not free; no charge for wifi"
+}
