@@ -12,6 +12,7 @@
 6. Money problems come first, and no problem is lost in the sorting.
 7. The hotel's name never changes a verdict, so long as it isn't also used for something else.
 8. Saying that a rate doesn't include something is never read as saying that the hotel lacks it.
+9. A sentence that says that rates don't include a fee, and gives its amount, is never confirmed when the records charge more for the same period.
 
 ## Other rules
 Reading:
@@ -30,6 +31,7 @@ Reading:
 - A service or a fee that rooms "include" is free in those rooms, unless the sentence gives it a cost. One that they "do not include" isn't free. Any other amenity, or one that something else includes ("amenities include parking"), is only said to be there.
 - What a rate, a price or a stay "includes" is free, in the rooms that it's for, and is quoted from the word for rates. Along a list, that runs only to services and fees.
 - What they "do not include", or what follows "but not", isn't free, whatever kind of amenity it is.
+- Where rates or rooms don't include something and the sentence gives its amount, the claim is that it costs that amount. If it's unclear whose the amount is, the claim is unconfirmed.
 - "Closes" or "closed" with a time of day claims only that the thing is there, as "open until 10 pm" does. With no time, it's a denial.
 - A number and a unit of distance mean nearby, before "from" or after "within". "A 25 m pool" is on site.
 - The hotel's whole name, spelled and capitalized as in its records, claims and qualifies nothing. A leading "The" may be left off, and "'s" added. A recorded room whose name contains it is still that room.

@@ -370,6 +370,8 @@ test "a fee that isn't included is never confirmed beside too low an amount" {
       "the resort fee, which amounts to $20",
       "the resort fee, payable on arrival, of $20",
       "the resort fee, and the amount is $20",
+      "extras like the resort fee, currently $20",
+      "the resort fee, and the hotel adds $20",
       "the resort fee, but we collect $20 at the desk",
       "the resort fee (for WiFi and the gym) of $20",
     ] {

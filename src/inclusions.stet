@@ -29,6 +29,12 @@ pub fn Inclusions.qualify(self, take mention: Mention) -> Mention {
   Mention { ..mention, qualifiers: mention.qualifiers + added }
 }
 
+// Returns the "include" of rooms that don't include this.
+pub fn Inclusions.denied_verb(self, mention: Mention) -> Mark? {
+  terms = try @terms_by_subject.get(mention.subject.first)
+  if terms.any(mark => mark.class() is :negation) { terms.last() } else { none }
+}
+
 // Anything can be left out of rates, but only a service or a fee is made free by their list.
 fn Inclusions.qualify_by_rates(self, take mention: Mention, terms: [Mark]) -> Mention {
   if terms.first_where(mark => mark.is_left_out()) is some(cost) { mention.leave_out(cost) }
@@ -67,7 +73,7 @@ pub fn find(marks: [Mark], tokens: [Token], is_under_rooms: Bool) -> Inclusions 
       if mark.plays(:include) and is_of_rooms {
         found.add_list(terms_of_rooms(lead, mark), marks[at..], tokens)
       }
-    } else if mark.sense is :in_rates(_) {
+    } else if mark.sense is :in_rates(terms) and not terms.is_passive {
       found.add_list(scopes_of_rates(marks[..at], mark, lead) + [mark], marks[at..], tokens)
     }
   }

@@ -37,7 +37,10 @@ pub data Group {
 
 // What "rates include" says, with any words in between. It takes in the "not" of what's left out,
 // so that this can't be read as saying that something isn't there.
-pub data RateTerms { is_left_out: Bool }
+pub data RateTerms {
+  is_left_out: Bool,
+  is_passive: Bool = false,  // "is not included in the rate", which no list follows
+}
 
 // `is_most` is for "up to". It stands alone if nothing before it could be what holds the guests.
 pub data Occupancy { guests: u32, is_most: Bool, stands_alone: Bool }

@@ -215,6 +215,7 @@ fn Reading.follow_list(edit self, start: Int, end: Int) {
   if @marks[start..end].find_where(mark => mark.plays(:free)) is some(free)
       and @rate_after_in(start + free) is some(rate) {
     @list_start = @marks[rate].first
+    @settle_passive(start + free, rate)
   } else if @list_start is some(first) and start < end and @leaves_out(start, end) {
     @marks[start] = Mark {
       ..@marks[start],
@@ -222,6 +223,17 @@ fn Reading.follow_list(edit self, start: Int, end: Int) {
       first,
     }
   }
+}
+
+// Reads "not included in the rate" as leaving something out, so that its amount is looked for.
+fn Reading.settle_passive(edit self, free: Int, rate: Int) {
+  denial = @marks[..free].find_last_where(mark => not mark.plays(:filler)) else return
+  if @marks[denial].class() is not :negation { return }
+
+  @marks[denial].sense = :phrase(:role(:filler))
+  @marks[rate].sense = :phrase(:role(:filler))
+  @marks[free].sense = :in_rates(RateTerms { is_left_out: true, is_passive: true })
+  @marks[free].first = @marks[denial].first
 }
 
 // "But not in summer" is about the item before, and "no pets" or "but no resort fee" says that
@@ -246,14 +258,15 @@ fn Reading.leaves_out(self, start: Int, end: Int) -> Bool {
     and not item.any(mark => mark.sense is :phrase(:fee(_) | :role(:charged)))
 }
 
-// Finds the last word of "in our rates", before the next verb.
+// Finds the last word of "in our rates" or "with your stay", before the next verb.
 fn Reading.rate_after_in(self, from: Int) -> Int? {
   var is_after_in = false
   for at in from + 1..@marks.size {
     mark = @marks[at]
     if is_after_in and @is_rate(mark) { return at }
     if is_verb(mark) or mark.sense is :semicolon { break }
-    is_after_in = @list.has_cue(:inside, @tokens[mark.first..mark.end])
+    is_after_in = (at == from + 1 and mark.plays(:with_word))
+      or @list.has_cue(:inside, @tokens[mark.first..mark.end])
       or (is_after_in and mark.class() is not :joiner | :preposition)
   }
 

@@ -1,13 +1,14 @@
 // Reads a description into promises.
 
+import ./amounts
 import ./capacities
 import ./clauses
 import ./distances
 import ./headings { Heading }
 import ./hotel_names
 import ./hours
-import ./inclusions
-import ./marks { Group, Mark }
+import ./inclusions { Inclusions }
+import ./marks { Group, Mark, RateTerms }
 import ./mentions { Mention }
 import ./phrases { PhraseList, Role }
 import ./prices
@@ -18,7 +19,7 @@ import ./room_groups
 import ./room_names { RoomNames }
 import ./seasons
 import ./unknown_rooms
-import ./words { Sentence }
+import ./words { Sentence, Token }
 
 // Byte offsets in the description.
 pub data Span { start: Size, end: Size }
@@ -48,10 +49,15 @@ pub fn read(description: Str, hotel: Hotel, list: PhraseList) -> List<Statement>
 
       heading.pass(clause.sentence, found)
       included = inclusions.find(found, clause.sentence.tokens, heading.has_rooms())
-      for plain in take mentions.find(found) {
-        mention = included.qualify(plain)
+      plain = mentions.find(found)
+      for at in 0..plain.size {
+        var mention = in_context(included.qualify(plain[at]), heading, earlier) else continue
+        if not is_in_contrast(plain, at) {
+          reader.settle_amount(edit mention, included, found, clause.sentence.tokens)
+        }
+
         statements.push(Statement {
-          promise: promise_of(in_context(mention, heading, earlier) else continue, hotel),
+          promise: promise_of(mention, hotel),
           sentence: Span { start: sentence.start(), end: sentence.end() },
           words: span_of(mention, clause.sentence),
         })
@@ -123,6 +129,53 @@ fn in_context(mention: Mention, heading: Heading, latest: Group?) -> Mention? {
   } else {
     qualified
   }
+}
+
+// Each side of "$20 in summer and $10 in winter" has its own amount already.
+fn is_in_contrast(found: [Mention], at: Int) -> Bool {
+  [at - 1, at + 1].any(other => found.get(other)?.subject == found[at].subject)
+}
+
+// Gives what isn't included its own amount, in place of any that it took from along its list.
+fn Reader.settle_amount(
+  self,
+  edit mention: Mention,
+  included: Inclusions,
+  found: [Mark],
+  tokens: [Token],
+) {
+  cost = (copy mention.qualifiers.first_where(mark => mark.is_left_out()))
+    else included.denied_verb(mention)
+    else denial_before_fee(mention, found)
+    else return
+  amount = amounts.find(mention, cost, found, tokens, @list)
+
+  // "Rooms do not include a TV" says that there's none.
+  if amount is not :given(_) and not mention.has(:cost) and not mentions.is_chargeable(mention) {
+    return
+  }
+
+  // A price beside rooms was in doubt, as it might have been theirs.
+  if mention.qualifiers.any(mark => mark.sense is :price(_)) { mention.is_unclear = false }
+  mention.qualifiers.retain(mark => mark.sense is not :price(_))
+  match amount {
+    :given(price) => {
+      mention.leave_out(Mark { ..cost, sense: :in_rates(RateTerms { is_left_out: true }) })
+      mention.qualifiers.push(price)
+      mention.is_unclear = false
+    }
+    :unclear => mention.is_unclear = true
+    :missing => {}
+  }
+}
+
+// Finds the denial of "rates don't include extras like the resort fee", whose list misses the fee.
+fn denial_before_fee(mention: Mention, found: [Mark]) -> Mark? {
+  if mention.subject.sense is not :phrase(:fee(_)) or mention.has(:cost) or mention.has(:negation) {
+    return none
+  }
+
+  copy found.last_where(mark => mark.is_left_out() and mark.first < mention.subject.first)
 }
 
 fn span_of(mention: Mention, sentence: Sentence) -> Span {

@@ -1,0 +1,132 @@
+// Finds the amount of something that rates or rooms don't include. Without it, the claim would be
+// only that it isn't free, which any charge at all confirms.
+
+import ./marks { Mark }
+import ./mentions { Mention }
+import ./phrases { PhraseList }
+import ./words { Token }
+
+// It's unclear if there's an amount that may be the thing's, and may not.
+pub type Amount = given(Mark) | unclear | missing
+
+type Search {
+  tokens: [Token],
+  list: read PhraseList,
+  is_fee: Bool,
+  is_chargeable: Bool,
+  // The thing comes before "rates", as in "parking is not included in rates and costs $20".
+  is_passive: Bool,
+  is_plural: Bool,
+}
+
+// `cost` is the mark that leaves it out. The amount is in its own part of the sentence, or in a
+// later one that names nothing else.
+pub fn find(
+  mention: Mention,
+  cost: Mark,
+  marks: [Mark],
+  tokens: [Token],
+  list: PhraseList,
+) -> Amount {
+  at = marks.find_where(mark => mark == mention.subject) else panic("a subject is one of the marks")
+  search = Search {
+    tokens,
+    list,
+    is_fee: mention.subject.sense is :phrase(:fee(_)) or marks.get(at + 1)?.plays(:charged) == true,
+    is_chargeable: mentions.is_chargeable(mention),
+    is_passive: cost.first > mention.subject.first,
+    is_plural: tokens[mention.subject.end - 1].key.ends_with("s"),
+  }
+
+  opener = marks[..at].find_last_where(
+    mark => mark.class() is :joiner or mark.plays(:include) or mark.sense is :in_rates(_)
+  )
+  var end = part_end(marks, at)
+  own = marks[(opener else 0)..end]
+  if own.find_where(is_price) is some(price) {
+    // It's the rate's own in "rates that don't include breakfast are $99".
+    is_of_rate =
+      cost.first < mention.subject.first and price > 0 and own[price - 1].plays(:plural_be)
+    if not is_of_rate { return :given(own[price]) }
+  }
+
+  // No currency that the list knows is in "a resort fee of 20 francs".
+  var is_unclear = search.is_fee and own.any(mark => mark.is_number(tokens))
+  while marks.get(end) is some(joiner) {
+    part = marks[end + 1..part_end(marks, end + 1)]
+    if part.any(mark => mark.class() is :subject) {
+      // The amount may be past an aside, as in "a resort fee (for WiFi and the gym) of $20".
+      is_aside = joiner.plays(:which) or tokens[joiner.first].key == "("
+      return if is_unclear or (is_aside and marks[end..].any(is_price)) {
+        :unclear
+      } else {
+        :missing
+      }
+    }
+
+    match search.amount_in(joiner, part) {
+      :given(price) => return :given(price)
+      :unclear => is_unclear = true
+      :missing => {}
+    }
+
+    end += 1 + part.size
+  }
+
+  if is_unclear { :unclear } else { :missing }
+}
+
+fn is_price(mark: Mark) -> Bool { mark.sense is :price(_) }
+
+fn part_end(marks: [Mark], from: Int) -> Int {
+  from + (marks[from..].find_where(mark => mark.class() is :joiner) else (marks.size - from))
+}
+
+fn Search.amount_in(self, joiner: Mark, part: [Mark]) -> Amount {
+  is_link = joiner.plays(:and_word) or joiner.plays(:or_word)
+  is_new_clause = is_link
+    or joiner.sense is :semicolon
+    or (joiner.plays(:but_word) and @tokens[joiner.first].kind is :word)
+  at = part.find_where(is_price) else {
+    has_number = @is_fee and not is_new_clause and part.any(mark => mark.is_number(@tokens))
+    return if has_number { :unclear } else { :missing }
+  }
+
+  if @is_of_rate(joiner, part, at) { return :missing }
+
+  // With no verb, it may be the next item of the list, as in "or a $5 levy".
+  is_item = (is_link or joiner.sense is :comma)
+    and not part.any(mark => mark.class() is :verb or mark.plays(:charged))
+  if not part[..if is_item { part.size } else { at }].any(mark => @is_noun(mark)) {
+    return :given(part[at])
+  }
+
+  // A fee is left in doubt even by "and the amount is $20" or "and we collect $20".
+  is_anothers = if @is_fee {
+    is_link and is_item and part.get(at - 1)?.class() != :unknown
+  } else {
+    is_new_clause
+  }
+
+  if is_anothers { :missing } else { :unclear }
+}
+
+// As in "and are $99", "but they cost $99", "and start at $99" or "a TV, from $99".
+fn Search.is_of_rate(self, joiner: Mark, part: [Mark], price: Int) -> Bool {
+  if @is_passive { return false }
+
+  is_lowest = part[price].sense is :price(said) and said.is_lowest
+  if joiner.sense is :comma { return is_lowest and not @is_chargeable }
+
+  first = part[0]
+  is_they = first.plays(:pronoun) and @tokens[first.first].key.starts_with("they")
+  (joiner.plays(:and_word) or @tokens[joiner.first].key == "but")
+    and ((is_lowest and joiner.plays(:and_word))
+      or first.class() is :verb
+      or first.plays(:charged)
+      or (is_they and not @is_plural))
+}
+
+fn Search.is_noun(self, mark: Mark) -> Bool {
+  mark.class() is :unknown | :rooms and not mark.is_adverb(@tokens, @list)
+}
