@@ -561,3 +561,39 @@ test "a fee that rates or rooms don't include costs the amount that's given" wit
     expect run_command("h") == CommandResult { exit_code: 1, stdout }
   })
 }
+
+test "what only some rates include is unconfirmed" with scenarios {
+  with_inn("", () => {
+    description = """
+      Some rates include breakfast.
+      Breakfast is included in selected rates.
+      """
+    write_file("h/description.txt", description)
+    h_records = `
+      {
+        "name": "Inn",
+        "currency": "USD",
+        "fees": [{"name": "breakfast", "amount": 15}]
+      }
+      `
+    write_file("h/records.json", h_records)
+
+    stdout = """
+      h/description.txt:1:1: unconfirmed (money), Inn
+        Sentence:  Some rates include breakfast.
+        Words:     Some rates include breakfast
+        Read as:   no charge for breakfast, with a condition or unclear wording
+        Record:    none settles this
+
+      h/description.txt:2:1: unconfirmed (money), Inn
+        Sentence:  Breakfast is included in selected rates.
+        Words:     Breakfast is included in selected rates
+        Read as:   no charge for breakfast, with a condition or unclear wording
+        Record:    none settles this
+
+      2 claims in 1 listing: 0 contradicted, 2 unconfirmed, 0 confirmed.
+
+      """
+    expect run_command("h") == CommandResult { exit_code: 0, stdout }
+  })
+}
