@@ -933,3 +933,47 @@ test "what isn't included doesn't take another thing's amount" {
   expect understood("Parking is not included in the rate, but WiFi is")
     == "parking not free; no charge for wifi"
 }
+
+test "a claim about some rates has a condition, and quotes the word for some" {
+  list = phrases.parse(phrases.built_in)
+  word = each("some", "selected", "certain", "many", "most", "few", "almost all")
+  for rates in ["rates", "prices", "stays", "of our flexible rates", "room rates"] {
+    for text in [
+      "@ include breakfast",
+      "Only @ also include WiFi, a TV and free parking",
+      "@ do not include the sauna or a resort fee of $20",
+      "@ include WiFi but not breakfast",
+      "@ are flexible and include breakfast",
+      "There is breakfast, which @ include",
+      "Breakfast is included in @",
+      "WiFi and parking are free with @",
+      "Breakfast is not included in @",
+      "In @, breakfast is included",
+    ] {
+      description = text.replace("@", "{word} {rates}")
+      found = readings(description, list)
+      misread = found.filter(
+        it => not it.contains(unclear) or it.contains(", in ") or not it.contains(word)
+      )
+      expect not found.is_empty() and "{description} {misread}" == "{description} []"
+    }
+  }
+}
+
+test "some rates reach as far as what they include" {
+  expect understood(
+    each("Some rates include:\n- breakfast", "Some rates are flexible. They include breakfast.")
+  ) == "no charge for breakfast, {unclear}"
+  expect understood(each("Not all rates include parking", "Parking is not included in all rates"))
+    == "parking not free, {unclear}"
+  expect understood("Some rates include taxes, but parking is free") == "no charge for parking"
+  expect understood(
+    each(
+      "All rates include parking",
+      "Our most popular rate includes parking",
+      "Parking is included in all rates",
+    )
+  ) == "no charge for parking"
+  expect understood("Rates for some rooms include parking")
+    == "no charge for parking, in some rooms"
+}
