@@ -32,6 +32,7 @@ Reading:
 - What a rate, a price or a stay "includes" is free, in the rooms that it's for, and is quoted from the word for rates. Along a list, that runs only to services and fees.
 - What they "do not include", or what follows "but not", isn't free, whatever kind of amenity it is.
 - Where rates or rooms don't include something and the sentence gives its amount, the claim is that it costs that amount. If it's unclear whose the amount is, the claim is unconfirmed.
+- The records don't list rates, so what "some rates" or "not all rates" include, or what's included "in some rates", is unconfirmed, as with a condition.
 - "Closes" or "closed" with a time of day claims only that the thing is there, as "open until 10 pm" does. With no time, it's a denial.
 - A number and a unit of distance mean nearby, before "from" or after "within". "A 25 m pool" is on site.
 - The hotel's whole name, spelled and capitalized as in its records, claims and qualifies nothing. A leading "The" may be left off, and "'s" added. A recorded room whose name contains it is still that room.

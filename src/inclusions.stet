@@ -37,7 +37,7 @@ pub fn Inclusions.denied_verb(self, mention: Mention) -> Mark? {
 
 // Anything can be left out of rates, but only a service or a fee is made free by their list.
 fn Inclusions.qualify_by_rates(self, take mention: Mention, terms: [Mark]) -> Mention {
-  if terms.first_where(mark => mark.is_left_out()) is some(cost) { mention.leave_out(cost) }
+  if terms.first_where(mentions.covers_any_item) is some(cost) { mention.take_terms(cost) }
   takes_cost = mentions.is_chargeable(mention)
     or mention.qualifiers.any(mark => mark.class() is :negation and @exceptions.has(mark.first))
   mention.in_scene(terms.filter(mark => mark.class() is not :cost or takes_cost))

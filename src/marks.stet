@@ -39,6 +39,7 @@ pub data Group {
 // so that this can't be read as saying that something isn't there.
 pub data RateTerms {
   is_left_out: Bool,
+  is_some: Bool = false,     // it's said of only some rates
   is_passive: Bool = false,  // "is not included in the rate", which no list follows
 }
 
@@ -111,6 +112,8 @@ pub fn Mark.is_number(self, tokens: [Token]) -> Bool {
 }
 
 pub fn Mark.is_left_out(self) -> Bool { @sense is :in_rates(terms) and terms.is_left_out }
+
+pub fn Mark.is_of_some_rates(self) -> Bool { @sense is :in_rates(terms) and terms.is_some }
 
 pub fn Mark.is_adverb(self, tokens: [Token], list: PhraseList) -> Bool {
   @sense is :unknown

@@ -25,16 +25,19 @@ pub fn Mention.under(self, heading: [Mark]) -> Mention {
     @has(:cost) or @has(:negation) or (has_class(heading, :cost) and not is_chargeable(self))
   usable = heading.filter(mark => mark.class() is not :cost | :negation or not keeps_own_terms)
   var qualified = @in_scene(usable.map(mark => Mark { ..@subject, sense: mark.sense }))
-  if heading.first_where(mark => mark.is_left_out()) is some(mark) and not @has(:negation) {
-    qualified.leave_out(Mark { ..@subject, sense: mark.sense })
+  if heading.first_where(covers_any_item) is some(mark) and not @has(:negation) {
+    qualified.take_terms(Mark { ..@subject, sense: mark.sense })
   }
 
   qualified
 }
 
-// Whatever is left out of rates isn't free, unless it's said to be, as in "the sauna, which is free
-// in winter". It keeps its amount.
-pub fn Mention.leave_out(edit self, cost: Mark) {
+// What rates leave out, or only some include, may be any amenity and not just a service.
+pub fn covers_any_item(mark: Mark) -> Bool { mark.is_left_out() or mark.is_of_some_rates() }
+
+// Puts the terms of rates in place of any cost but an amount, unless it's said to be free, as in
+// "the sauna, which is free in winter".
+pub fn Mention.take_terms(edit self, cost: Mark) {
   if @qualifiers.any(mark => mark.plays(:free) and mark.first > @subject.first) { return }
   @qualifiers.retain(mark => mark.class() is not :cost or mark.sense is :price(_))
   @qualifiers.push(cost)
@@ -226,7 +229,7 @@ fn share_forward(edit parts: List<Part>, first: Int) {
   }
 
   // What rates leave out has a list of its own, which doesn't run into "and pets are welcome".
-  if (closer is :comma or shared.any(mark => mark.is_left_out())) and not has_colon { return }
+  if (closer is :comma or shared.any(covers_any_item)) and not has_colon { return }
   for edit part in parts[first + 1..end] {
     edit mention = part.mentions.get(0) else continue
     if has_class(shared, :cost) {

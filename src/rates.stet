@@ -3,10 +3,12 @@
 
 import ./marks { Mark, RateTerms }
 import ./phrases { PhraseList }
+import ./some_rates
 import ./words { Token }
 
-// The word for rates that a verb with no subject of its own would have. `at` is a mark's position.
-data Subject { at: Int, is_plural: Bool }
+// The rates that a verb with no subject of its own would have. `at` is the position of their mark,
+// and `first` is the token where their words start.
+pub data Subject { at: Int, first: Size, is_plural: Bool, is_some: Bool }
 
 // A sentence is read in stretches, each of which ends at a verb or a joiner.
 type Reading {
@@ -18,22 +20,21 @@ type Reading {
   is_describing: Bool = false,
   // We're in a clause about something else, as in "rates include the spa, which includes a pool".
   is_aside: Bool = false,
-  // While we're in a list of what rates include, the token where their words start.
-  list_start: Size? = none,
+  // While we're in a list of what rates include, the rates that it's about.
+  listed: Subject? = none,
 }
 
-// Whether the last sentence was about a rate or about rates, for "they" or "it" to mean.
-pub type Topic = one_rate | rates | other
-
+// `latest` is the subject of the sentence before, for "they" or "it" to mean, and is kept up to
+// date.
 pub fn mark(
   take marks: List<Mark>,
   tokens: [Token],
   list: PhraseList,
-  edit topic: Topic,
+  edit latest: Subject?,
 ) -> List<Mark> {
   var reading = Reading { marks, tokens, list }
-  if topic is not :other and reading.is_pronoun(0) {
-    reading.subject = Subject { at: 0, is_plural: topic is :rates }
+  if latest is some(subject) and reading.is_pronoun(0) {
+    reading.subject = Subject { ..subject, at: 0, first: 0 }
   }
 
   var start = 0, at = 0
@@ -49,11 +50,8 @@ pub fn mark(
     at += 1
   }
 
-  topic = match reading.subject {
-    some(subject) => if subject.is_plural { :rates } else { :one_rate }
-    none => :other
-  }
-
+  latest = reading.subject
+  some_rates.join(edit reading.marks, tokens, list)
   take reading.marks
 }
 
@@ -93,9 +91,11 @@ fn Reading.ends_stretch(self, at: Int) -> Bool {
 
 fn is_verb(mark: Mark) -> Bool { mark.class() is :verb and not mark.plays(:helper) }
 
-// "Stays" is a verb in "the pool stays open", but not if it comes first or has a verb of its own.
+// "Stays" is a verb in "the pool stays open", but not if it comes first, follows "some" or has a
+// verb of its own.
 fn Reading.is_noun_for_stays(self, at: Int) -> Bool {
   @marks[..at].all(mark => mark.class() is :article | :filler and not mark.plays(:pronoun))
+    or some_rates.find_word(@marks[..at], @tokens) is not none
     or @marks[at + 1..].first_where(mark => mark.class() is :verb | :joiner)?.class() == :verb
 }
 
@@ -104,7 +104,7 @@ fn Reading.pass(edit self, start: Int, end: Int) {
   opener: Mark? = copy @marks.get(start - 1)
   closer: Mark? = copy @marks.get(end)
   leads_to_verb = closer is some(mark) and is_verb(mark)
-  follows_verb = opener is some(mark) and (is_verb(mark) or @is_whole_phrase(mark))
+  follows_verb = opener is some(mark) and (is_verb(mark) or mark.sense is :in_rates(_))
   may_be_subject = not follows_verb or closer?.plays(:include) == true
   if opener?.sense == :semicolon and not @is_pronoun(start) { @subject = none }
   if not follows_verb and opener?.plays(:and_word) != true { @is_aside = false }
@@ -113,6 +113,8 @@ fn Reading.pass(edit self, start: Int, end: Int) {
     @start_with(end)
   } else if may_be_subject and @head_in(start, end) is some(head) {
     @start_with(head)
+  } else if @subject is not none and closer?.plays(:include) == true and @is_bare_some(start, end) {
+    @subject = Subject { at: start, first: @marks[start].first, is_plural: true, is_some: true }
   } else if opener?.plays(:which) == true {
     noun = @marks[..start].find_last_where(mark => mark.class() is not :joiner) else return
     if @is_rate(@marks[noun]) { @start_with(noun) } else { @is_aside = true }
@@ -126,8 +128,24 @@ fn Reading.pass(edit self, start: Int, end: Int) {
   if leads_to_verb { @is_describing = false }
 }
 
+// As in "rates vary, and some do not include".
+fn Reading.is_bare_some(self, start: Int, end: Int) -> Bool {
+  @marks[start].plays(:some_of)
+    and @marks[start + 1..end].all(mark => mark.class() is :filler | :negation | :verb)
+}
+
+fn Reading.subject_at(self, at: Int) -> Subject {
+  word = some_rates.find_word(@marks[..at], @tokens)
+  Subject {
+    at,
+    first: @marks[word else at].first,
+    is_plural: @key(@marks[at]).ends_with("s"),
+    is_some: word is not none,
+  }
+}
+
 fn Reading.start_with(edit self, at: Int) {
-  @subject = Subject { at, is_plural: @key(@marks[at]).ends_with("s") }
+  @subject = @subject_at(at)
   @is_describing = @marks.get(at + 1)?.class() is some(:preposition | :joiner)
   @is_aside = false
 }
@@ -209,19 +227,16 @@ fn Reading.has_other_subject(self, start: Int, end: Int, leads_to_verb: Bool) ->
 fn Reading.follow_list(edit self, start: Int, end: Int) {
   if @marks.get(start - 1)?.sense == :semicolon
       or (not @is_aside and @marks.get(end) is some(mark) and is_verb(mark) and @key(mark) != ":") {
-    @list_start = none
+    @listed = none
   }
 
   if @marks[start..end].find_where(mark => mark.plays(:free)) is some(free)
       and @rate_after_in(start + free) is some(rate) {
-    @list_start = @marks[rate].first
+    @listed = @subject_at(rate)
     @settle_passive(start + free, rate)
-  } else if @list_start is some(first) and start < end and @leaves_out(start, end) {
-    @marks[start] = Mark {
-      ..@marks[start],
-      sense: :in_rates(RateTerms { is_left_out: true }),
-      first,
-    }
+  } else if @listed is some(rates) and start < end and @leaves_out(start, end) {
+    @marks[start].sense = :in_rates(RateTerms { is_left_out: true, is_some: rates.is_some })
+    @marks[start].first = rates.first
   }
 }
 
@@ -280,13 +295,13 @@ fn Reading.add_cost(edit self, start: Int, end: Int) -> Int {
   if not verb.plays(:include) and not @is_whole_phrase(verb) { return 0 }
 
   denials = @denials(start, end)
-  subject = if @is_aside { none } else { @subject?.at }
+  subject = if @is_aside { none } else { @subject }
   is_left_out = not denials.is_empty() or (start > 0 and @key(@marks[start - 1]) == "nor")
 
   // Rates come last in "we don't include breakfast in our rates".
   if subject is none and (denials.is_empty() or @rate_after_in(end) is none) { return 0 }
 
-  var first = if subject is some(at) { @marks[at].first } else { verb.first }
+  var first = subject?.first else verb.first
   for at in denials {
     first = min(first, @marks[at].first)
     @marks[at].sense = :phrase(:role(:filler))
@@ -299,9 +314,10 @@ fn Reading.add_cost(edit self, start: Int, end: Int) -> Int {
     }
   }
 
-  if subject is some(at) { @settle_subject(at) }
-  @list_start = first
-  cost = Mark { sense: :in_rates(RateTerms { is_left_out }), first, end: verb.end }
+  if subject is some(rates) { @settle_subject(rates) }
+  @listed = subject
+  terms = RateTerms { is_left_out, is_some: subject?.is_some == true }
+  cost = Mark { sense: :in_rates(terms), first, end: verb.end }
   if @is_whole_phrase(verb) {
     @marks[end] = cost
     return 0
@@ -323,20 +339,26 @@ fn Reading.denials(self, start: Int, end: Int) -> List<Int> {
   }
 
   while @marks.get(at) is some(mark) and not @ends_stretch(at) {
-    if mark.class() is :negation { found.push(at) }
-    is_noun =
-      mark.class() is :subject or (mark.sense is :unknown and not mark.is_adverb(@tokens, @list))
-    if is_noun and @subject is some(subject) and at > subject.at { at = subject.at }
+    describes = @tokens[mark.end - 1].key is "no" | "without" and at > (@subject?.at else at)
+    if mark.class() is :negation and not describes { found.push(at) }
     at -= 1
   }
 
   found
 }
 
-// Later passes take it for any other noun, and "the cost of your stay" isn't a charge for
-// breakfast.
-fn Reading.settle_subject(edit self, at: Int) {
-  if @is_rate(@marks[at]) and @marks[at].class() is not :cost { @marks[at].sense = :unknown }
+// Later passes take the word for rates for any other noun. The "some" in "some room rates" isn't
+// about rooms, and "the cost of your stay" isn't a charge for breakfast.
+fn Reading.settle_subject(edit self, subject: Subject) {
+  at = subject.at
+  if (@is_rate(@marks[at]) or subject.is_some) and @marks[at].class() is not :cost {
+    @marks[at].sense = :unknown
+  }
+
+  if some_rates.find_word(@marks[..at], @tokens) is some(word) {
+    @marks[word].sense = :phrase(:role(:article))
+  }
+
   if edit @marks[..at].last_where(mark => mark.class() is not :article | :preposition) is some(word)
       and word.plays(:charged) {
     word.sense = :phrase(:role(:filler))

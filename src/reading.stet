@@ -31,12 +31,12 @@ type Reader { hotel: read Hotel, list: read PhraseList, names: RoomNames }
 pub fn read(description: Str, hotel: Hotel, list: PhraseList) -> List<Statement> {
   reader = Reader { hotel, list, names: RoomNames(hotel, list) }
   var statements = List<Statement>(), heading = Heading(), latest: Group? = none
-  var topic: rates.Topic = :other
+  var latest_rates: rates.Subject? = none
   sentences = words.sentences(description, hotel_names.tokens(description, hotel, list))
   for sentence in reader.join_follow_ups(sentences) {
     if sentence.starts_paragraph {
       heading.start_paragraph()
-      topic = :other
+      latest_rates = none
       if heading.qualifiers.is_empty() { latest = none }
     }
 
@@ -44,7 +44,7 @@ pub fn read(description: Str, hotel: Hotel, list: PhraseList) -> List<Statement>
     earlier = copy latest
     for clause in clauses.split(sentence, list, reader.names.phrases) {
       var spoken_of = if clause.refers_back { latest } else { earlier }
-      found = reader.marks_of(clause.sentence, edit spoken_of, edit topic)
+      found = reader.marks_of(clause.sentence, edit spoken_of, edit latest_rates)
       if spoken_of != earlier { latest = spoken_of }
 
       heading.pass(clause.sentence, found)
@@ -74,7 +74,7 @@ fn Reader.marks_of(
   self,
   sentence: Sentence,
   edit latest: Group?,
-  edit topic: rates.Topic,
+  edit latest_rates: rates.Subject?,
 ) -> List<Mark> {
   tokens = sentence.tokens
   var found = marks.find(tokens, @list, @names.phrases)
@@ -83,7 +83,7 @@ fn Reader.marks_of(
   found = distances.join(found, tokens)
   found = seasons.join(found, tokens, @hotel)
   found = capacities.join(found, tokens)
-  found = rates.mark(found, tokens, @list, edit topic)
+  found = rates.mark(found, tokens, @list, edit latest_rates)
   unknown_rooms.mark_nouns(edit found, tokens, @list)
   room_groups.join(found, tokens, @list, @names, edit latest)
 }
@@ -109,8 +109,8 @@ fn Reader.is_follow_up(self, sentence: Sentence) -> Bool {
     return false
   }
 
-  var latest: Group? = none, topic: rates.Topic = :other
-  found = @marks_of(sentence, edit latest, edit topic)
+  var latest: Group? = none, latest_rates: rates.Subject? = none
+  found = @marks_of(sentence, edit latest, edit latest_rates)
   found.any(mark => mark.class() is :cost | :season | :location)
     and not found.any(mark => mark.class() is :subject)
 }
@@ -160,7 +160,8 @@ fn Reader.settle_amount(
   mention.qualifiers.retain(mark => mark.sense is not :price(_))
   match amount {
     :given(price) => {
-      mention.leave_out(Mark { ..cost, sense: :in_rates(RateTerms { is_left_out: true }) })
+      terms = RateTerms { is_left_out: true, is_some: cost.is_of_some_rates() }
+      mention.take_terms(Mark { ..cost, sense: :in_rates(terms) })
       mention.qualifiers.push(price)
       mention.is_unclear = false
     }
@@ -212,6 +213,7 @@ fn promise_of(mention: Mention, hotel: Hotel) -> Promise {
     rooms: rooms_of(mention, hotel, is_optional),
     season: seasons.season_of(mention.qualifiers),
     has_condition: mention.is_unclear
+      or mention.qualifiers.any(mark => mark.is_of_some_rates())
       or has_vague_exception(mention)
       or (is_hedged and not is_plain_offer),
   }

@@ -855,6 +855,7 @@ test "what rates don't include isn't free, and is never said to be absent" {
       "# never include WiFi, towels and @.",
       "# include neither WiFi nor @.",
       "# do not, however, include @.",
+      "# do not yet include @.",
       "# are per night and do not include @.",
       "# include WiFi but not @.",
       "# include taxes, not towels or @.",
@@ -962,7 +963,11 @@ test "a claim about some rates has a condition, and quotes the word for some" {
 
 test "some rates reach as far as what they include" {
   expect understood(
-    each("Some rates include:\n- breakfast", "Some rates are flexible. They include breakfast.")
+    each(
+      "Some rates include:\n- breakfast",
+      "Some rates are flexible. They include breakfast.",
+      "Rates vary, and some include breakfast",
+    )
   ) == "no charge for breakfast, {unclear}"
   expect understood(each("Not all rates include parking", "Parking is not included in all rates"))
     == "parking not free, {unclear}"
