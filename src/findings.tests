@@ -54,6 +54,7 @@ const pieces: List<Text> = [
   "all year", "to", "between", "only", "otherwise", "weekends", "sleeps", "up to", "guests",
   "king bed", "beds", "café", "include", "do", "units", "chalets", "closes", "pm", "22:00", "noon",
   "m", "within", "of", ")", "we", "the hotel", "offers", "rates", "stay", "stays", "they",
+  "included", "including",
 ]
 
 type Piece = Int where 0 <= it < pieces.size
@@ -83,6 +84,12 @@ test "any jumble of phrases is read, and quoted exactly" (
 
 test "a room that starts in the middle of a hyphenated word" {
   expect_exact_quotes("TV no-4-rooms")
+}
+
+test "a denial that comes before its rates" {
+  expect_exact_quotes(
+    each("TV included but not parking in some rates", "TV free with not TV in rates")
+  )
 }
 
 // Each has something that the reader could trip on, and none can be made out of `pieces`.

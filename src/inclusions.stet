@@ -164,7 +164,12 @@ fn Inclusions.add_list(edit self, take terms: List<Mark>, rest: [Mark], tokens: 
     }
 
     opener = end
-    if rest.get(end) is some(next) and tokens[next.first].key == ")" { return }
+
+    // This is the end of "(but not parking)".
+    if rest[0].is_left_out() and rest.get(end) is some(next) and tokens[next.first].key == ")" {
+      return
+    }
+
     if rest.get(end) is some(next) and tokens[next.first].key == "(" {
       opener += rest[end..].find_where(mark => tokens[mark.first].key == ")") else return
     }

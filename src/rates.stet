@@ -231,12 +231,13 @@ fn Reading.follow_list(edit self, start: Int, end: Int) {
   }
 
   if @marks[start..end].find_where(mark => mark.plays(:free)) is some(free)
-      and @rate_after_in(start + free) is some(rate) {
+      and @rate_after_in(start + free) is some(rate)
+      and (rate <= end or @marks[start + free + 1].plays(:with_word)) {
     @listed = @subject_at(rate)
     @settle_passive(start + free, rate)
   } else if @listed is some(rates) and start < end and @leaves_out(start, end) {
     @marks[start].sense = :in_rates(RateTerms { is_left_out: true, is_some: rates.is_some })
-    @marks[start].first = rates.first
+    @marks[start].first = min(@marks[start].first, rates.first)
   }
 }
 
