@@ -13,11 +13,14 @@ pub data Clause {
 
 type Cutter { tokens: [Token], list: read PhraseList }
 
-pub fn split(sentence: Sentence, list: PhraseList, room_names: PhraseList) -> List<Clause> {
+pub fn split(take sentence: Sentence, list: PhraseList, room_names: PhraseList) -> List<Clause> {
+  if not list.has_any_cue([:hotel], sentence.tokens[1..])
+      and sentence.tokens[1..].all(token => token.kind is not :hotel_name) {
+    return [Clause { sentence }]
+  }
+
   tokens = sentence.tokens
   cutter = Cutter { tokens, list }
-  if every at in 1..tokens.size { cutter.hotel_end(at) is none } { return [Clause { sentence }] }
-
   var rest = marks.find(tokens, list, room_names), pieces = List<List<Mark>>(), at = 0
   var asides = List<List<Mark>>()
   while at < rest.size {

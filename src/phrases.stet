@@ -177,6 +177,13 @@ pub fn PhraseList.has_cue(self, cue: Cue, tokens: [Token]) -> Bool {
   @cue_size(cue, tokens) is not none
 }
 
+// Says whether one of these cues is anywhere in the tokens.
+pub fn PhraseList.has_any_cue(self, cues: [Cue], tokens: [Token]) -> Bool {
+  any at in 0..tokens.size {
+    longest_in(@cues, tokens[at..])?.meaning is some(:cue(cue)) and cues.has(cue)
+  }
+}
+
 fn longest_in(index: Index, tokens: [Token]) -> Match? {
   first = try tokens.first()
   var best: Match? = none

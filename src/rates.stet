@@ -32,6 +32,8 @@ pub fn mark(
   list: PhraseList,
   edit latest: Subject?,
 ) -> List<Mark> {
+  if latest is none and not list.has_any_cue([:rate, :including], tokens) { return marks }
+
   var reading = Reading { marks, tokens, list }
   if latest is some(subject) and reading.is_pronoun(0) {
     reading.subject = Subject { ..subject, at: 0, first: 0 }

@@ -33,7 +33,7 @@ pub fn read(description: Str, hotel: Hotel, list: PhraseList) -> List<Statement>
   var statements = List<Statement>(), heading = Heading(), latest: Group? = none
   var latest_rates: rates.Subject? = none
   sentences = words.sentences(description, hotel_names.tokens(description, hotel, list))
-  for sentence in reader.join_follow_ups(sentences) {
+  for sentence in take reader.join_follow_ups(sentences) {
     if sentence.starts_paragraph {
       heading.start_paragraph()
       latest_rates = none
@@ -42,6 +42,7 @@ pub fn read(description: Str, hotel: Hotel, list: PhraseList) -> List<Statement>
 
     if sentence.last_key() == "?" { continue }
     earlier = copy latest
+    whole = Span { start: sentence.start(), end: sentence.end() }
     for clause in clauses.split(sentence, list, reader.names.phrases) {
       var spoken_of = if clause.refers_back { latest } else { earlier }
       found = reader.marks_of(clause.sentence, edit spoken_of, edit latest_rates)
@@ -58,7 +59,7 @@ pub fn read(description: Str, hotel: Hotel, list: PhraseList) -> List<Statement>
 
         statements.push(Statement {
           promise: promise_of(mention, hotel),
-          sentence: Span { start: sentence.start(), end: sentence.end() },
+          sentence: whole,
           words: span_of(mention, clause.sentence),
         })
       }
