@@ -115,16 +115,17 @@ fn Search.amount_in(self, joiner: Mark, part: [Mark]) -> Amount {
 fn Search.is_of_rate(self, joiner: Mark, part: [Mark], price: Int) -> Bool {
   if @is_passive { return false }
 
+  first = part[0]
+  if first.plays(:pronoun) and @tokens[first.first].key.starts_with("they") and not @is_plural {
+    return true
+  }
+
   is_lowest = part[price].sense is :price(said) and said.is_lowest
   if joiner.sense is :comma { return is_lowest and not @is_chargeable }
 
-  first = part[0]
-  is_they = first.plays(:pronoun) and @tokens[first.first].key.starts_with("they")
-  (joiner.plays(:and_word) or @tokens[joiner.first].key == "but")
-    and ((is_lowest and joiner.plays(:and_word))
-      or first.class() is :verb
-      or first.plays(:charged)
-      or (is_they and not @is_plural))
+  has_no_subject = first.class() is :verb or first.plays(:charged)
+  (joiner.plays(:and_word) and (is_lowest or has_no_subject))
+    or (@tokens[joiner.first].key == "but" and has_no_subject)
 }
 
 fn Search.is_noun(self, mark: Mark) -> Bool {

@@ -916,6 +916,7 @@ test "what isn't included doesn't take another thing's amount" {
     "Rates do not include parking and start at $99",
     "Rooms do not include parking and are $99",
     "Rates do not include parking, but they are only $99",
+    "Rates do not include parking. They are $99.",
     "Rates that do not include parking are $99",
     "Rates do not include parking or a $5 levy",
     "Rates do not include parking, and dinner costs $30",
