@@ -41,14 +41,16 @@ It says which words are amenities, and which are qualifiers such as *no*, *some*
     echo 'amenity pool: lido' >> phrases.txt
     out/listing-check --phrases phrases.txt examples/harbour-view
 
-A list that you saved earlier still works, but it needs the built-in list's `include`, `helper`, `closed`, `am or pm`, `time of day`, `distance unit` and `within` lines, with those words taken off their old lines, to get the rules below.
+The `cue` lines at its end have the words that one rule looks out for, such as *rates* and *we*. A cue keeps whatever other meaning the list gives it.
+
+A list that you saved earlier still works, but it needs the built-in list's `cue` lines to get the rules below on rates, on clauses about the hotel and on "in some chalets". An older one also needs the `include`, `helper`, `closed`, `am or pm`, `time of day`, `distance unit` and `within` lines, with those words taken off their old lines.
 
 ## Simple rules, and their limits
 | Wording | Read as | Limits |
 |-|-|-|
 | The hotel's name | Nothing, so "free parking at Summer Lodge" is about the whole year. A recorded room whose name contains it is still that room. | It has to be the whole name, spelled and capitalized as in the records, though a leading "The" may be left off. A short form, or a heading in capitals, is read as ordinary words. If the name ends in a stop ("Smith & Co."), a capital after it starts a new sentence. |
-| "Rooms include breakfast" | Free in those rooms, and "do not include" as not free. A cost that the sentence gives comes first. | It's only for a `service` or a `fee` in the phrase list, and only where rooms do the including, so not "amenities include" or "rooms come with". A service's word counts even in "rooms include spa products". The list ends at the next verb. |
-| "Rates also include breakfast", "rates for the Twin include it" | Free, in the rooms or the season that the rates are for. It's the same for a price or a stay. | The word for rates has to be the subject, so not "highlights of your stay include". "They" or "it" can stand for it in the next clause or sentence. After the first item of a list, only a `service` or a `fee` is free. The list ends at the next verb. |
+| "Rooms include breakfast" | Free in those rooms, and "do not include" as not free. A cost that the sentence gives comes first. | It's only for a `service` or a `fee` in the phrase list, and only where rooms or rates do the including, so not "amenities include" or "rooms come with". A service's word counts even in "rooms include spa products". The list ends at the next verb. |
+| "Rates also include breakfast", "rates for the Twin include breakfast" | Free, in the rooms or the season that the rates are for. It's the same for a price or a stay. | The word for rates has to be the subject, so not "highlights of your stay include". "They" or "it" can stand for it in the next clause or sentence. After the first item of a list, only a `service` or a `fee` is free. The list ends at the next verb. |
 | "Rates do not include the sauna", "rates include WiFi but not breakfast" | Not free, and never as absent. | The same limits apply. It takes the word "include" or "not including", so "rates exclude breakfast" only says that there's breakfast. An amenity's word counts even in "spa treatments". "No" ends the list, as in "rates include WiFi, no pets", unless it comes after "but". |
 | "Rates do not include a resort fee of $20", or rooms | It costs that amount. | The amount has to be in the same sentence, or in one such as "It's $20." It has to come before the next thing that the phrase list knows. One that may be something else's, as in "which covers a $10 credit", or that has no known currency, leaves a fee unconfirmed. |
 | "Some rates include breakfast", "included in some rates" | Unconfirmed, as "included for members" is. So is "not all rates". | It takes a word for some, so "flexible rates include" and "our most popular rate includes" are about all rates. |
@@ -66,6 +68,6 @@ Proved, for a claim as it was read:
 - Sorting loses no finding, and puts those that are money problems before all others.
 
 Only tested:
-- Reading the English: finding claims and their qualifiers, and choosing the words to quote. It goes by phrases and rules of thumb, so it can miss or misread a claim. "Read as" shows what it understood. That includes the simple rules above, that the hotel's name changes no verdict, and that "some" is read as some.
+- Reading the English: finding claims and their qualifiers, and choosing the words to quote. It goes by phrases and rules of thumb, so it can miss or misread a claim. "Read as" shows what it understood. That includes the simple rules above, that the hotel's name changes no verdict, that "some" is read as some, and that what rates leave out is never read as absent, or confirmed at too low an amount.
 - Matching the records' names to phrases, the rest of what a record means for one room and month, which records are cited, and which claims count as money.
 - Reading the files and printing the report.
