@@ -56,7 +56,10 @@ pub fn find(
     part = marks[end + 1..part_end(marks, end + 1)]
     if part.any(mark => mark.class() is :subject) {
       // The amount may be past an aside, as in "a resort fee (for WiFi and the gym) of $20".
-      is_aside = joiner.plays(:which) or tokens[joiner.first].key == "("
+      is_aside = joiner.plays(:which)
+        or tokens[joiner.first].key == "("
+        or (search.is_fee and own.count(mark => mark.class() is :subject) > 1)
+        or (search.is_fee and joiner.sense is :comma and part[0].class() is :unknown | :preposition)
       return if is_unclear or (is_aside and marks[end..].any(is_price)) {
         :unclear
       } else {

@@ -381,6 +381,8 @@ test "a fee that isn't included is never confirmed beside too low an amount" {
       "the resort fee, and the hotel adds $20",
       "the resort fee, but we collect $20 at the desk",
       "the resort fee (for WiFi and the gym) of $20",
+      "the resort fee for WiFi and the gym, which is $20",
+      "the resort fee, covering WiFi and the gym, of $20",
     ] {
       texts.push(opening.replace("@", item))
     }
