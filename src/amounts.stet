@@ -16,11 +16,11 @@ type Search {
   is_chargeable: Bool,
   // The thing comes before "rates", as in "parking is not included in rates and costs $20".
   is_passive: Bool,
+  is_after_rates: Bool,  // under a heading, it's neither before nor after
   is_plural: Bool,
 }
 
-// `cost` is the mark that leaves it out. The amount is in its own part of the sentence, or in a
-// later one that names nothing else.
+// `cost` is the mark that leaves it out.
 pub fn find(
   mention: Mention,
   cost: Mark,
@@ -35,9 +35,21 @@ pub fn find(
     is_fee: mention.subject.sense is :phrase(:fee(_)) or marks.get(at + 1)?.plays(:charged) == true,
     is_chargeable: mentions.is_chargeable(mention),
     is_passive: cost.first > mention.subject.first,
+    is_after_rates: cost.first < mention.subject.first,
     is_plural: tokens[mention.subject.end - 1].key.ends_with("s"),
   }
 
+  amount = search.amount_of(at, marks)
+  if amount is not :given(_) and search.shared_amount(at, marks) is some(price) {
+    return :given(price)
+  }
+
+  amount
+}
+
+// The amount of the item at `at` is in its own part of the sentence, or in a later one that names
+// nothing else.
+fn Search.amount_of(self, at: Int, marks: [Mark]) -> Amount {
   opener = marks[..at].find_last_where(
     mark => mark.class() is :joiner or mark.plays(:include) or mark.sense is :in_rates(_)
   )
@@ -45,21 +57,20 @@ pub fn find(
   own = marks[(opener else 0)..end]
   if own.find_where(is_price) is some(price) {
     // It's the rate's own in "rates that don't include breakfast are $99".
-    is_of_rate =
-      cost.first < mention.subject.first and price > 0 and own[price - 1].plays(:plural_be)
+    is_of_rate = @is_after_rates and price > 0 and own[price - 1].plays(:plural_be)
     if not is_of_rate { return :given(own[price]) }
   }
 
   // No currency that the list knows is in "a resort fee of 20 francs".
-  var is_unclear = search.is_fee and own.any(mark => mark.is_number(tokens))
+  var is_unclear = @is_fee and own.any(mark => mark.is_number(@tokens))
   while marks.get(end) is some(joiner) {
     part = marks[end + 1..part_end(marks, end + 1)]
     if part.any(mark => mark.class() is :subject) {
       // The amount may be past an aside, as in "a resort fee (for WiFi and the gym) of $20".
       is_aside = joiner.plays(:which)
-        or tokens[joiner.first].key == "("
-        or (search.is_fee and own.count(mark => mark.class() is :subject) > 1)
-        or (search.is_fee and joiner.sense is :comma and part[0].class() is :unknown | :preposition)
+        or @tokens[joiner.first].key == "("
+        or (@is_fee and own.count(mark => mark.class() is :subject) > 1)
+        or (@is_fee and joiner.sense is :comma and part[0].class() is :unknown | :preposition)
       return if is_unclear or (is_aside and marks[end..].any(is_price)) {
         :unclear
       } else {
@@ -67,7 +78,7 @@ pub fn find(
       }
     }
 
-    match search.amount_in(joiner, part) {
+    match @amount_in(joiner, part) {
       :given(price) => return :given(price)
       :unclear => is_unclear = true
       :missing => {}
@@ -79,7 +90,45 @@ pub fn find(
   if is_unclear { :unclear } else { :missing }
 }
 
+// Finds the amount that the item at `at` shares with the end of its list, as in "the resort fee or
+// parking, at $20 each". In "the resort fee or bikes, at $20 each", it may be for each bike.
+fn Search.shared_amount(self, at: Int, marks: [Mark]) -> Mark? {
+  price = at + try marks[at..].find_where(is_price)
+  last = at + try marks[at..price].find_last_where(mark => mark.class() is :subject)
+  is_list = marks[at..last].all(mark => {
+    mark.class() is not :verb | :joiner
+      or mark.sense is :comma | :phrase(:role(:and_word | :or_word))
+  })
+
+  // There's a new clause in "the resort fee, and WiFi and parking are $20 each".
+  has_verb = marks[last..min(part_end(marks, last), price)].any(mark => mark.class() is :verb)
+  if not is_list
+      or (has_verb and not @is_passive)
+      or @tokens[marks[last].end - 1].key.ends_with("s")
+      or not is_said_of_each(marks, price, @tokens, @list)
+      or @amount_of(last, marks) != :given(marks[price]) {
+    return none
+  }
+
+  marks[price]
+}
+
+// It is in "at $20 each" and "which each cost $20", but not in "$20 each way".
+fn is_said_of_each(marks: [Mark], price: Int, tokens: [Token], list: PhraseList) -> Bool {
+  part = marks[part_start(marks, price)..part_end(marks, price)]
+  any at, mark in part {
+    list.has_cue(:each, tokens[mark.first..mark.end]) and match part.get(at + 1) {
+      some(next) => next.class() is :verb | :cost or next.sense is :phrase(:period(_))
+      none => true
+    }
+  }
+}
+
 fn is_price(mark: Mark) -> Bool { mark.sense is :price(_) }
+
+fn part_start(marks: [Mark], at: Int) -> Int {
+  1 + (marks[..at].find_last_where(mark => mark.class() is :joiner) else -1)
+}
 
 fn part_end(marks: [Mark], from: Int) -> Int {
   from + (marks[from..].find_where(mark => mark.class() is :joiner) else (marks.size - from))
@@ -132,5 +181,7 @@ fn Search.is_of_rate(self, joiner: Mark, part: [Mark], price: Int) -> Bool {
 }
 
 fn Search.is_noun(self, mark: Mark) -> Bool {
-  mark.class() is :unknown | :rooms and not mark.is_adverb(@tokens, @list)
+  mark.class() is :unknown | :rooms
+    and not mark.is_adverb(@tokens, @list)
+    and not @list.has_cue(:each, @tokens[mark.first..mark.end])
 }

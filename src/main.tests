@@ -562,6 +562,35 @@ test "a fee that rates or rooms don't include costs the amount that's given" wit
   })
 }
 
+test "a fee isn't confirmed at too low an amount that it shares with parking" with scenarios {
+  with_inn("", () => {
+    write_file("h/description.txt", "Rates do not include the resort fee or parking, at $20 each.")
+    h_records = `
+      {
+        "name": "Inn",
+        "currency": "USD",
+        "fees": [
+          {"name": "resort fee", "amount": 35, "per": "night"},
+          {"name": "parking", "amount": 20, "per": "night"}
+        ]
+      }
+      `
+    write_file("h/records.json", h_records)
+
+    stdout = """
+      h/description.txt:1:1: contradicted (money), Inn
+        Sentence:  Rates do not include the resort fee or parking, at $20 each.
+        Words:     Rates do not include the resort fee or parking, at $20
+        Read as:   resort fee at 20.00 USD
+        Record:    fees[0] resort fee: 35.00 USD per night
+
+      2 claims in 1 listing: 1 contradicted, 0 unconfirmed, 1 confirmed.
+
+      """
+    expect run_command("h") == CommandResult { exit_code: 1, stdout }
+  })
+}
+
 test "what only some rates include is unconfirmed" with scenarios {
   with_inn("", () => {
     description = """

@@ -74,6 +74,7 @@ pub table Cue | head: Str {
   adverb      | "cue adverb"
   rate        | "cue rate"
   including   | "cue including"
+  each        | "cue each"
 }
 
 type Phrase { keys: List<Text>, needs_capital: Bool, meaning: Meaning, line: Int }

@@ -212,3 +212,5 @@ cue rate: rate, rates, price, prices, stay, stays
 cue adverb: even, itself, often
 # After a word for not, this is a word for include.
 cue including: including
+# With one of these, the amount that ends a list of what rates don't include is that of every item.
+cue each: each, apiece

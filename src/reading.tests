@@ -936,6 +936,39 @@ test "what isn't included doesn't take another thing's amount" {
     == "parking not free; no charge for wifi"
 }
 
+test "an amount that's said of each is that of every item that isn't included" {
+  for text in [
+    "Rates do not include the resort fee or parking, at $20 each",
+    "Rates do not include the resort fee or parking at $20 apiece",
+    "Rates do not include the resort fee and parking ($20 each)",
+    "Rates do not include the resort fee and parking, which are $20 each",
+    "Rates do not include the resort fee and parking, which each cost $20",
+    "Rates do not include the resort fee or parking, and we charge $20 for each",
+    "Rates do not include:\n- the resort fee and parking, $20 each",
+    "Rooms do not include the resort fee or parking, at $20 each",
+    "The resort fee and parking are not included in rates and cost $20 each",
+  ] {
+    expect (text, understood(text)) == (text, "resort fee at 20.00 USD; parking at 20.00 USD")
+  }
+
+  expect understood("Rates do not include a $5 city tax, WiFi, towels or the sauna, at $20 each")
+    == "city tax at 5.00 USD; wifi at 20.00 USD; sauna at 20.00 USD"
+  expect quoted("Rates do not include WiFi or parking, at $20 each")
+    .starts_with("Rates do not include WiFi or parking, at $20|")
+}
+
+test "each doesn't share an amount when it may count something else" {
+  for text in [
+    "Rates do not include WiFi or the shuttle, at $20 each way",
+    "Rates do not include WiFi or bikes, at $20 each",
+    "Rates do not include WiFi, and breakfast and parking are $20 each",
+    "Rates do not include WiFi, but we have parking, at $20 each",
+    "Rates do not include WiFi or parking and are $99 each",
+  ] {
+    expect (text, understood(text).starts_with("wifi not free")) == (text, true)
+  }
+}
+
 test "a claim about some rates has a condition, and quotes the word for some" {
   list = phrases.parse(phrases.built_in)
   word = each("some", "selected", "certain", "many", "most", "few", "almost all")
