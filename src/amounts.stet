@@ -28,11 +28,11 @@ pub fn find(
   tokens: [Token],
   list: PhraseList,
 ) -> Amount {
-  at = marks.find_where(mark => mark == mention.subject) else panic("a subject is one of the marks")
+  at = position_of(mention, marks)
   search = Search {
     tokens,
     list,
-    is_fee: mention.subject.sense is :phrase(:fee(_)) or marks.get(at + 1)?.plays(:charged) == true,
+    is_fee: is_fee(marks, at),
     is_chargeable: mentions.is_chargeable(mention),
     is_passive: cost.first > mention.subject.first,
     is_after_rates: cost.first < mention.subject.first,
@@ -45,6 +45,15 @@ pub fn find(
   }
 
   amount
+}
+
+pub fn position_of(mention: Mention, marks: [Mark]) -> Int {
+  marks.find_where(mark => mark == mention.subject) else panic("a subject is one of the marks")
+}
+
+// As "the resort fee" and "a parking fee" are.
+pub fn is_fee(marks: [Mark], at: Int) -> Bool {
+  marks[at].sense is :phrase(:fee(_)) or marks.get(at + 1)?.plays(:charged) == true
 }
 
 // The amount of the item at `at` is in its own part of the sentence, or in a later one that names
@@ -105,7 +114,7 @@ fn Search.shared_amount(self, at: Int, marks: [Mark]) -> Mark? {
   if not is_list
       or (has_verb and not @is_passive)
       or @tokens[marks[last].end - 1].key.ends_with("s")
-      or not is_said_of_each(marks, price, @tokens, @list)
+      or not is_spread_by(marks, price, word => @list.has_cue(:each, @tokens[word.first..word.end]))
       or @amount_of(last, marks) != :given(marks[price]) {
     return none
   }
@@ -114,19 +123,19 @@ fn Search.shared_amount(self, at: Int, marks: [Mark]) -> Mark? {
 }
 
 // It is in "at $20 each" and "which each cost $20", but not in "$20 each way".
-fn is_said_of_each(marks: [Mark], price: Int, tokens: [Token], list: PhraseList) -> Bool {
+pub fn is_spread_by(marks: [Mark], price: Int, is_word: fn(Mark) -> Bool) -> Bool {
   part = marks[part_start(marks, price)..part_end(marks, price)]
   any at, mark in part {
-    list.has_cue(:each, tokens[mark.first..mark.end]) and match part.get(at + 1) {
+    is_word(mark) and match part.get(at + 1) {
       some(next) => next.class() is :verb | :cost or next.sense is :phrase(:period(_))
       none => true
     }
   }
 }
 
-fn is_price(mark: Mark) -> Bool { mark.sense is :price(_) }
+pub fn is_price(mark: Mark) -> Bool { mark.sense is :price(_) }
 
-fn part_start(marks: [Mark], at: Int) -> Int {
+pub fn part_start(marks: [Mark], at: Int) -> Int {
   1 + (marks[..at].find_last_where(mark => mark.class() is :joiner) else -1)
 }
 

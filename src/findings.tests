@@ -392,3 +392,103 @@ test "a fee that isn't included is never confirmed beside too low an amount" {
     verdicts_on("resort fee", text, list)[..] is not [:contradicted | :unconfirmed]
   }) == []
 }
+
+const lists_with_the_fee: List<Text> = [
+  "the resort fee",
+  "the resort fee or parking",
+  "parking or the resort fee",
+  "towels, the resort fee and bikes",
+  "resort fees and city tax",
+  "a resort fee (for the pool) or tips",
+]
+
+// Each may mean that the resort fee is $20.
+const ways_to_give_an_amount: List<Text> = [
+  "#, at $20 each",
+  "# ($20 apiece)",
+  "#, both $20",
+  "#, which are all $20",
+  "#, each costing $20 a night",
+  "# of $20",
+  "#: $20",
+  "#, a $20 supplement",
+  "#, for which we charge $20",
+  "#, and the hotel bills $20 for them, as for WiFi",
+  "#; each is $20",
+  "#; the price is $20",
+  "#; we have a pool; the fee is $20",
+  "#, which include WiFi and cost $20",
+  "#, payable at the desk, at a rate of $20",
+  "# (was $35, now $20)",
+  "#, $35 and $20 respectively",
+  "#, never more than $20",
+  "#, at twenty dollars each",
+  "#, at 20 francs each",
+  "#, at 20 a night",
+  "$20 per night for #",
+]
+
+test "a fee is never confirmed at too low an amount, wherever the sentence puts it" {
+  list = phrases.parse(phrases.built_in)
+  more_ways: List<Text> = [
+    "We do not include @ in our rates.",
+    "Rates are $99, not including @.",
+    "Please note that @ is not included.",
+    "Rates do not cover @.",
+    "Rates exclude @.",
+  ]
+
+  opening = each(ways_to_leave_out + more_ways)
+  for items in lists_with_the_fee {
+    texts = ways_to_give_an_amount.map(way => opening.replace("@", way.replace("#", items)))
+    expect texts.filter(text => {
+      found = verdicts_on("resort fee", text, list)
+      found.is_empty() or found.has(:confirmed)
+    }) == []
+  }
+}
+
+test "an amount that may be a charge's own keeps it from being confirmed" {
+  list = phrases.parse(phrases.built_in)
+  for (topic, text) in [
+    ("resort fee", "At $20 per night, the resort fee is not included in rates."),
+    ("resort fee", "The resort fee and parking, at $20 each, are not included in rates."),
+    ("resort fee", "Rates do not include a $20 cleaning and resort fee."),
+    ("resort fee", "Rates do not include the resort fee or parking. They are $20 each."),
+    ("resort fee", "Rates do not include the resort fee or parking; the former is $20."),
+    ("resort fee", "Rates do not include the resort fee and it covers WiFi and costs $20."),
+    ("resort fee", "Rates do not include a resort fee of $35 a night or $100 a week."),
+    ("resort fee", "Not included in the rate, at $20 each:\n- parking\n- resort fee"),
+    ("parking", "Rates do not include parking or the resort fee, both $20."),
+    ("parking", "At $20 per night, parking is not included in rates."),
+  ] {
+    expect "{text} {verdicts_on(topic, text, list)}" == "{text} {[Verdict.unconfirmed]}"
+  }
+
+  // It can still fail by its own amount.
+  expect verdicts_on("resort fee", "Rates don't include a resort fee of $30 or tips ($5).", list)
+    == [:contradicted]
+}
+
+test "an amount that's plainly something else's leaves a fee confirmed" {
+  list = phrases.parse(phrases.built_in)
+  for text in [
+    "Rates from $9 do not include the resort fee.",
+    "Rooms, from $9, do not include the resort fee.",
+    "Rates do not include the resort fee and start at $9.",
+    "Rates do not include the resort fee, but they are only $9.",
+    "Rates that do not include the resort fee are $9.",
+    "A resort fee applies, and rooms are $9.",
+    "Rates do not include the resort fee or a $5 levy.",
+    "Rates do not include a $5 cleaning fee or the resort fee.",
+    "Rates do not include parking ($20) or the resort fee.",
+    "Rates do not include the resort fee, and parking is $20.",
+    "Rates do not include the resort fee ($35) or parking ($20).",
+    "Rates do not include a resort fee of $35, which includes a $10 dining credit.",
+    "Rates do not include a resort fee of $35 a night ($39 with tax).",
+    "Rates do not include the resort fee. Dinner is $20.",
+    "Extras, at $20 each:\n- towels\nRates do not include the resort fee.",
+  ] {
+    expect "{text} {verdicts_on("resort fee", text, list)}" == "{text} {[Verdict.confirmed]}"
+  }
+}

@@ -79,10 +79,16 @@ fn in_place(hotel: Hotel, promise: Promise, place: Place) -> Outcome {
   claim if hides_a_charge_in(hotel, promise, place) { result.verdict is :contradicted }
 
   if promise.has_condition { return verdicts.unconfirmed() }
-  match place {
+  outcome = match place {
     :room(at) => in_room(hotel, promise, at)
     :any_room => in_room(hotel, promise, none)
     :unlisted(_) => verdicts.unconfirmed()
+  }
+
+  if promise.has_loose_amount and outcome.verdict is :confirmed {
+    verdicts.unconfirmed()
+  } else {
+    outcome
   }
 }
 

@@ -13,6 +13,9 @@ pub data Promise {
   season: Season = whole_year(),
   // It's limited by something that no record shows, as in "on weekends", or its wording is unclear.
   has_condition: Bool = false,
+  // Its sentence has another amount that may be this thing's, so it can fail but can't be
+  // confirmed.
+  has_loose_amount: Bool = false,
 }
 
 // A topic is the phrase list's name for an amenity, a fee or a kind of bed.

@@ -8,6 +8,7 @@ import ./headings { Heading }
 import ./hotel_names
 import ./hours
 import ./inclusions { Inclusions }
+import ./loose_amounts { Ledger }
 import ./marks { Group, Mark, RateTerms }
 import ./mentions { Mention }
 import ./phrases { PhraseList, Role }
@@ -31,7 +32,7 @@ type Reader { hotel: read Hotel, list: read PhraseList, names: RoomNames }
 pub fn read(description: Str, hotel: Hotel, list: PhraseList) -> List<Statement> {
   reader = Reader { hotel, list, names: RoomNames(hotel, list) }
   var statements = List<Statement>(), heading = Heading(), latest: Group? = none
-  var latest_rates: rates.Subject? = none
+  var latest_rates: rates.Subject? = none, ledger = Ledger()
   sentences = words.sentences(description, hotel_names.tokens(description, hotel, list))
   for sentence in take reader.join_follow_ups(sentences) {
     if sentence.starts_paragraph {
@@ -41,6 +42,7 @@ pub fn read(description: Str, hotel: Hotel, list: PhraseList) -> List<Statement>
     }
 
     if sentence.last_key() == "?" { continue }
+    ledger.start_sentence(sentence)
     earlier = copy latest
     whole = Span { start: sentence.start(), end: sentence.end() }
     for clause in clauses.split(sentence, list, reader.names.phrases) {
@@ -51,21 +53,29 @@ pub fn read(description: Str, hotel: Hotel, list: PhraseList) -> List<Statement>
       heading.pass(clause.sentence, found)
       included = inclusions.find(found, clause.sentence.tokens, heading.has_rooms())
       plain = mentions.find(found)
+      var priced = List<Mention>()
       for at in 0..plain.size {
         var mention = in_context(included.qualify(plain[at]), heading, earlier) else continue
         if not is_in_contrast(plain, at) {
           reader.settle_amount(edit mention, included, found, clause.sentence.tokens)
         }
 
+        promise = promise_of(mention, hotel)
+        ledger.add_charge(statements.size, promise, mention, found, clause.sentence.tokens)
         statements.push(Statement {
-          promise: promise_of(mention, hotel),
+          promise,
           sentence: whole,
           words: span_of(mention, clause.sentence),
         })
+
+        if loose_amounts.tested_price(promise) is not none { priced.push(mention) }
       }
 
+      ledger.add_amounts(clause.sentence, found, priced, list)
       heading.add_list_terms(included.terms_of_list)
     }
+
+    for at in ledger.in_doubt() { statements[at].promise.has_loose_amount = true }
   }
 
   statements

@@ -969,6 +969,11 @@ test "each doesn't share an amount when it may count something else" {
   }
 }
 
+test "the reading says when an amount may be a fee's own" {
+  expect understood("Rates do not include the resort fee or parking, which are $20")
+    == "resort fee not free, beside an amount that may be its own; parking at 20.00 USD"
+}
+
 test "a claim about some rates has a condition, and quotes the word for some" {
   list = phrases.parse(phrases.built_in)
   word = each("some", "selected", "certain", "many", "most", "few", "almost all")

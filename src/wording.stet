@@ -10,6 +10,7 @@ pub fn promise_text(promise: Promise, hotel: Hotel) -> Text {
   if rooms_text(promise.rooms, hotel) is some(rooms) { pieces.push(rooms) }
   if season_text(promise.season) is some(season) { pieces.push(season) }
   if promise.has_condition { pieces.push("with a condition or unclear wording") }
+  if promise.has_loose_amount { pieces.push("beside an amount that may be its own") }
   pieces.join(", ")
 }
 

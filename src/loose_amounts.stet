@@ -1,0 +1,238 @@
+// Keeps a charge from being confirmed while its sentence has an amount that may be its own, and
+// that it isn't tested against. Finding a thing's amount takes wording that the reader knows. This
+// works the other way round: every amount counts, unless it's plainly something else's.
+
+import ./amounts
+import ./marks { Mark, Sense }
+import ./mentions { Mention }
+import ./phrases { PhraseList }
+import ./promises { Price, Promise }
+import ./words { Sentence, Token }
+
+// Positions are byte offsets, since each clause of a sentence has its own tokens.
+type Owner =
+  | elsewhere                          // "rates from $99", or "and parking is $20"
+  | next_noun                          // "a $5 levy"
+  | item(subject: Sense, start: Size)  // "or parking, at $20"
+  | unknown_noun                       // "dinner costs $30", but also "the former is $20"
+  | nobody
+
+// It has no price if it can't be read, as in "twenty dollars". It's spread by "each" or "both".
+type Amount { price: Price?, start: Size, owner: Owner, is_spread: Bool }
+
+// A fee, or anything else that's left out. `statement` is its position among the description's.
+type Charge {
+  statement: Size,
+  subject: Sense,
+  start: Size,
+  price: Price?,
+  is_fee: Bool,
+  has_article: Bool,
+}
+
+pub type Ledger {
+  amounts: List<Amount> = [],
+  charges: List<Charge> = [],
+  // How many of the amounts are from "Not included, at $20 each:", and so last as long as its list.
+  heading_size: Size = 0,
+}
+
+pub fn Ledger.new() -> Ledger { Ledger {} }
+
+pub fn Ledger.start_sentence(edit self, sentence: Sentence) {
+  if not sentence.is_list_item() { @heading_size = 0 }
+  @amounts.truncate(@heading_size)
+  @charges.clear()
+}
+
+pub fn Ledger.add_charge(
+  edit self,
+  statement: Size,
+  promise: Promise,
+  mention: Mention,
+  marks: [Mark],
+  tokens: [Token],
+) {
+  is_charge = promise.assertion is :charged(_) | :costs(_, _)
+    or (promise.assertion is :free(_) and promise.is_negated)
+  if not is_charge or promise.has_condition { return }
+
+  at = amounts.position_of(mention, marks)
+  is_fee = amounts.is_fee(marks, at)
+  if not is_fee and not mention.is_left_out() { return }
+
+  @charges.push(Charge {
+    statement,
+    subject: mention.subject.sense,
+    start: tokens[mention.subject.first].start,
+    price: tested_price(promise),
+    is_fee,
+    has_article: marks.get(at - 1)?.plays(:article) == true,
+  })
+}
+
+// A denied price tests nothing, since any other confirms it. "Rates don't cover a resort fee of
+// $20" is read as one.
+pub fn tested_price(promise: Promise) -> Price? {
+  if promise.is_negated or promise.has_condition { return none }
+  if promise.assertion is :costs(_, price) { price } else { none }
+}
+
+// `found` are those of the clause's mentions that have a tested price.
+pub fn Ledger.add_amounts(
+  edit self,
+  sentence: Sentence,
+  marks: [Mark],
+  found: [Mention],
+  list: PhraseList,
+) {
+  clause = Clause { marks, tokens: sentence.tokens, list }
+  for at, mark in marks {
+    if not clause.is_amount(at) { continue }
+    is_spread = amounts.is_spread_by(marks, at, word => word.plays(:all_of) or clause.is_each(word))
+    @amounts.push(Amount {
+      price: if mark.sense is :price(price) { price } else { none },
+      start: sentence.tokens[mark.first].start,
+      owner: clause.owner_of(at, found, is_spread),
+      is_spread,
+    })
+  }
+
+  if sentence.last_key() == ":" { @heading_size = @amounts.size }
+}
+
+// Returns the positions of this sentence's statements that can't be confirmed.
+pub fn Ledger.in_doubt(self) -> List<Size> {
+  @charges
+    .filter(charge => @amounts.any(amount => may_be_for(amount, charge)))
+    .map(charge => charge.statement)
+}
+
+fn may_be_for(amount: Amount, charge: Charge) -> Bool {
+  if charge.price is some(own) and amount.price is some(other) and is_within(own, other) {
+    return false
+  }
+
+  match amount.owner {
+    :elsewhere => false
+    // As in "a $20 cleaning and resort fee".
+    :next_noun => charge.is_fee
+      and charge.price is none
+      and amount.start < charge.start
+      and not charge.has_article
+    // It's plainly the parking's in "parking ($20) or the resort fee".
+    :item(subject, start) => subject != charge.subject
+      and charge.price is none
+      and (charge.is_fee or amount.is_spread)
+      and not (start < amount.start < charge.start)
+    :unknown_noun => charge.is_fee
+    :nobody => true
+  }
+}
+
+// Records that confirm `own` charge no more than `other`.
+fn is_within(own: Price, other: Price) -> Bool {
+  own.currency == other.currency
+    and own.amount <= other.amount
+    and (own.period is none or other.period is none or own.period == other.period)
+}
+
+type Clause { marks: [Mark], tokens: [Token], list: read PhraseList }
+
+fn Clause.is_each(self, mark: Mark) -> Bool { @list.has_cue(:each, @tokens[mark.first..mark.end]) }
+
+fn Clause.is_plural(self, mark: Mark) -> Bool { @tokens[mark.end - 1].key.ends_with("s") }
+
+// Besides prices, there are "twenty dollars", "20 a night" and "20 francs each".
+fn Clause.is_amount(self, at: Int) -> Bool {
+  mark = @marks[at]
+  match mark.sense {
+    :price(_) => true
+    :phrase(:currency(_)) => @marks.get(at - 1)?.sense == :unknown
+    else => mark.is_number(@tokens)
+      and @marks[at + 1..].first_where(next => next.sense is not :unknown) is some(next)
+      and (next.sense is :phrase(:period(_)) or @is_each(next))
+  }
+}
+
+fn Clause.owner_of(self, at: Int, found: [Mention], is_spread: Bool) -> Owner {
+  start = amounts.part_start(@marks, at)
+  lead = @marks[start..at]
+  if lead.last()?.plays(:article) == true and not is_spread {
+    // "The resort fee, a $20 supplement" is one thing.
+    is_remark = lead.size == 1
+      and @marks.get(start - 1) is some(joiner)
+      and (joiner.sense is :comma or joiner.plays(:but_word))
+    next = @marks.get(at + 1)?.class()
+    if next == :subject or (next == :unknown and not is_remark) { return :next_noun }
+  }
+
+  taker =
+    found.last_where(mention => mention.qualifiers.first_where(amounts.is_price) == @marks[at])
+  if taker is some(mention) {
+    has_own_clause = lead.first_where(mark => mark.class() is not :article | :filler)
+        == mention.subject
+      and lead.any(mark => mark.plays(:singular_be) and @tokens[mark.first].key != ":")
+      and not is_spread
+    if has_own_clause { return :elsewhere }
+    return :item(mention.subject.sense, @tokens[mention.subject.first].start)
+  }
+
+  if is_spread { return :nobody }
+  if @follows_rates(at) or @continues_rates(at) { return :elsewhere }
+  has_noun = lead.any(mark => mark.sense is :unknown and not mark.is_adverb(@tokens, @list))
+  if has_noun { :unknown_noun } else { :nobody }
+}
+
+// As in "rates for the Twin start at $99" or "rooms, from $99, do not include". But it may be the
+// fee's in "a resort fee at a rate of $20" or "a resort fee; the price is $20".
+fn Clause.follows_rates(self, at: Int) -> Bool {
+  last =
+    @marks[..at].find_last_where(mark => mark.class() is :subject or mark.sense is :in_rates(_))
+  from = 1 + (last else -1)
+  head = from
+    + (@marks[from..at].find_where(mark => {
+      mark.class() is :rooms or @list.has_cue(:rate, @tokens[mark.first..mark.end])
+    }) else return false)
+
+  // It's what's left out in "rooms do not include $20 for towels".
+  if @marks[head + 1..at].last_where(mark => mark.class() is not :article | :filler) is some(word)
+      and (word.class() is :negation or word.plays(:include) or word.sense is :unknown) {
+    return false
+  }
+
+  lead = @marks[amounts.part_start(@marks, head)..head]
+  lead.all(mark => mark.class() is not :preposition | :subject | :verb)
+    and (last is none or @is_plural(@marks[head]) or @marks[head].class() is :rooms)
+}
+
+// After their list, rates can go on with "and start at $99", "but they are $99" or, if it began
+// with "rates that", just "are $99".
+fn Clause.continues_rates(self, at: Int) -> Bool {
+  verb = @marks[..at].find_last_where(
+    mark => mark.sense is :in_rates(terms) and not terms.is_passive
+  )
+    else @marks[..at].find_where(mark => mark.plays(:include) and @marks[0].class() is :rooms)
+    else return false
+
+  if @marks[at - 1].plays(:plural_be) and @marks[at - 2].class() is :subject { return true }
+
+  start = amounts.part_start(@marks, at)
+  if start <= verb { return false }
+  items = @marks[verb + 1..start]
+  if items.any(mark => mark.class() is :verb or mark.plays(:pronoun)) { return false }
+
+  first = @marks[start]
+  if first.plays(:pronoun) {
+    subjects = items.filter(mark => mark.class() is :subject)
+    return @tokens[first.first].key.starts_with("they")
+      and subjects is [only]
+      and not @is_plural(only)
+  }
+
+  joiner = @marks[start - 1]
+  (joiner.plays(:and_word) or @tokens[joiner.first].key == "but")
+    and (first.class() is :verb
+      or first.plays(:charged)
+      or (first.sense is :price(price) and price.is_lowest))
+}
