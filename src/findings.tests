@@ -479,6 +479,7 @@ test "an amount that's plainly something else's leaves a fee confirmed" {
     "Rates do not include the resort fee, but they are only $9.",
     "Rates that do not include the resort fee are $9.",
     "A resort fee applies, and rooms are $9.",
+    "A resort fee applies, and rooms start at $9.",
     "Rates do not include the resort fee or a $5 levy.",
     "Rates do not include a $5 cleaning fee or the resort fee.",
     "Rates do not include parking ($20) or the resort fee.",

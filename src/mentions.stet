@@ -446,7 +446,7 @@ fn Part.is_about_last(self, at: Int) -> Bool {
     :cost if @marks[at].sense is :in_rates(_) =>
       not @marks[at..].any(mark => mark.class() is :unknown | :verb)
     // The unknown word in "for a modest fee" is harmless, unlike the one in "with free towels".
-    :cost => not @has_own_subject() and not is_about_unknown(@marks, at)
+    :cost => not @has_own_subject() and not is_about_unknown(@marks, at) and not @gives_room_rate()
     else => false
   }
 }
@@ -463,6 +463,15 @@ fn Part.has_own_subject(self) -> Bool {
     mark => mark.class() is not :article | :filler or mark.sense is :hotel_name
   ) else return false
   first.class() is :unknown or first.sense is :hotel_name
+}
+
+// It does in "and rooms start at $99", but not in "parking: rooms from $10, suites from $5".
+fn Part.gives_room_rate(self) -> Bool {
+  @joiner is not :comma
+    and @marks[..] is [rooms, rate, ..]
+    and rooms.class() is :rooms
+    and rate.sense is :price(price)
+    and price.is_lowest
 }
 
 fn Part.names_another(self) -> Bool { has_class(@marks, :unknown) or @has_own_subject() }

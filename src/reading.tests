@@ -318,6 +318,9 @@ test "how far a group of rooms reaches" {
 }
 
 test "a room's rate isn't an amenity's price" {
+  expect understood(
+    each("We have parking, and rooms start at $99", "Parking, with suites from $99")
+  ) == "has parking"
   expect understood("Suites with TVs, from $200") == "has tv, in some of {suites}"
   expect understood("Rooms from $99 include breakfast") == "no charge for breakfast"
   expect understood("Rooms with breakfast for $99")
