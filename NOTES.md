@@ -1,6 +1,7 @@
 # Notes
 
 ## Open questions
+- **Should "$20 per stay" be contradicted by a fee of $20 per night?** A guest who stays two nights would say so. But no record gives a price per stay, and a missing record never makes a claim false. So for now it's unconfirmed, as "$5 per hour" is.
 - **Should "There is parking, but we charge $5" stay one claim?** A later "we" clause is to be read as a sentence of its own, where this one would claim nothing and the charge would go unchecked. So for now, a clause that names nothing and only adds a cost, an "it" or an "if" stays with the claim before it.
 
 ## Rules that must always hold
@@ -45,7 +46,7 @@ Judging:
 - A record of "parking, nearby" contradicts parking on site, unless another record puts parking on site as well.
 - "Summer only" fails if it doesn't hold all summer, or if it holds all year. "Seasonal" needs one month.
 - Promising fewer beds or guests than a room has is fine.
-- A price holds if a fee has that amount and none for the same period is higher. "From" a price holds if any fee is that low. A price in another currency is unconfirmed.
+- A price holds if a fee has that amount and none for the same period is higher. "From" a price holds if any fee is that low. A price in another currency is unconfirmed, and so is one whose fees are all for other periods. A price or a fee with no period is compared with any.
 - Calling something free, or giving it a price, also promises that it's there.
 - "No hidden fees" is contradicted by any mandatory fee above 0.
 - If two records for the same rooms disagree on whether an amenity is there, the claim is unconfirmed. If two fees do, it isn't free.

@@ -151,7 +151,8 @@ fn all_zero(hotel: Hotel, fees: [Size]) -> Outcome {
 }
 
 // A price holds if a fee has that amount and none for the same period is higher. "From" a price
-// holds if any fee is that low. A price in another currency can't be compared.
+// holds if any fee is that low. A fee in another currency, or for another period, can't be
+// compared.
 pub fn costs(
   hotel: Hotel,
   topic: Str,
@@ -180,7 +181,7 @@ pub fn costs(
   })
 
   if matching.is_empty() {
-    verdicts.decided(false, as_fees(all))
+    verdicts.decided(false, as_fees(comparable))
   } else {
     verdicts.decided(true, as_fees(matching))
   }

@@ -142,11 +142,22 @@ fn dollars(amount: Money, period: Text?, is_lowest: Bool = false) -> Price {
 test "prices" {
   expect price_verdict(each(dollars(20, "night"), dollars(20, none), dollars(3, "hour")))
     == :confirmed
-  expect price_verdict(each(dollars(10, "night"), dollars(21, "night"), dollars(20, "stay")))
+  expect price_verdict(each(dollars(10, "night"), dollars(21, "night"), dollars(20, "hour")))
     == :contradicted
   expect price_verdict(dollars(10, "night", is_lowest: true)) == :confirmed
   expect price_verdict(dollars(9.99, "night", is_lowest: true)) == :contradicted
   expect price_verdict(Price { amount: 1, currency: "EUR" }) == :unconfirmed
+}
+
+test "a fee for one period says nothing of another" {
+  expect price_verdict(dollars(each(1, 20, 99), "stay", is_lowest: each(true, false)))
+    == :unconfirmed
+
+  hotel = inn(
+    `"fees": [{"name": "car", "amount": 20, "per": "night"}, {"name": "car", "amount": 3, "per": "hour"}]`
+  )
+  expect judge(hotel, of_rooms(:every_one, :costs("car", dollars(5, "hour")))).outcome
+    == verdicts.decided(false, [:fee(1)])
 }
 
 test "no hidden fees is about the mandatory ones" {
