@@ -48,6 +48,7 @@ Judging:
 - Promising fewer beds or guests than a room has is fine.
 - A price holds if a fee has that amount and none for the same period is higher. "From" a price holds if any fee is that low. A price in another currency is unconfirmed, and so is one whose fees are all for other periods. A price or a fee with no period is compared with any.
 - Calling something free, or giving it a price, also promises that it's there.
+- A room's own fee replaces the hotel's only in its own months and location.
 - "No hidden fees" is contradicted by any mandatory fee above 0.
 - If two records for the same rooms disagree on whether an amenity is there, the claim is unconfirmed. If two fees do, it isn't free.
 - A record's name may have "fee" after the phrase, in any case, as "Parking Fee" has.

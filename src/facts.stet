@@ -107,38 +107,36 @@ fn denies(one: Amenity, other: Amenity) -> Bool {
 
 fn as_amenities(found: [Size]) -> List<Source> { found.map(at => :amenity(at)) }
 
-// Returns the positions of the fees that a guest in this room would be billed, even those of 0.
-fn billed(hotel: Hotel, room: Size?, month: Month, is_wanted: fn(Fee) -> Bool) -> List<Size> {
-  positions(hotel.fees, fee => {
-    is_wanted(fee)
-      and fee.applies_in(month)
-      and (names(hotel, fee.rooms, room)
-        or (fee.rooms is none and not is_replaced(hotel, fee, room, month)))
-  })
+// Returns the positions of the topic's fees that a guest in this room would be billed, even those
+// of
+// 0.
+fn billed(hotel: Hotel, topic: Str, location: Location, room: Size?, month: Month) -> List<Size> {
+  positions(hotel.fees, fee => fee.topic == topic and is_billed(hotel, fee, location, room, month))
 }
 
-fn is_replaced(hotel: Hotel, general: Fee, room: Size?, month: Month) -> Bool {
-  hotel.fees.any(own => {
-    own.topic == general.topic
-      and names(hotel, own.rooms, room)
-      and own.applies_in(month)
-      and (own.location is none or own.location == general.location)
-  })
-}
-
-fn is_for(fee: Fee, topic: Str, location: Location) -> Bool {
-  fee.topic == topic and (fee.location is none or fee.location == location)
+fn is_billed(hotel: Hotel, fee: Fee, location: Location, room: Size?, month: Month) -> Bool {
+  fee.applies(location, month)
+    and (names(hotel, fee.rooms, room)
+      or (fee.rooms is none and not hotel.fees.any(own => {
+        own.topic == fee.topic and names(hotel, own.rooms, room) and own.applies(location, month)
+      })))
 }
 
 pub fn free(hotel: Hotel, topic: Str, location: Location, room: Size?, month: Month) -> Outcome {
   claim if has_no_fee(hotel, topic) { result.verdict is :unconfirmed }
   claim if bills_for(hotel, topic, location, room, month) { result.verdict is :contradicted }
 
-  all_zero(hotel, billed(hotel, room, month, fee => is_for(fee, topic, location)))
+  all_zero(hotel, billed(hotel, topic, location, room, month))
 }
 
 pub fn no_mandatory_fees(hotel: Hotel, room: Size?, month: Month) -> Outcome {
-  all_zero(hotel, billed(hotel, room, month, fee => fee.mandatory))
+  mandatory = positions(hotel.fees, fee => {
+    fee.mandatory
+      and (is_billed(hotel, fee, :on_site, room, month)
+        or is_billed(hotel, fee, :nearby, room, month))
+  })
+
+  all_zero(hotel, mandatory)
 }
 
 fn all_zero(hotel: Hotel, fees: [Size]) -> Outcome {
@@ -165,7 +163,7 @@ pub fn costs(
 
   if hotel.currency_code is some(code) and code != price.currency { return verdicts.unconfirmed() }
 
-  all = billed(hotel, room, month, fee => is_for(fee, topic, location))
+  all = billed(hotel, topic, location, room, month)
   comparable = all.filter(at => {
     price.period is none or hotel.fees[at].period is none or hotel.fees[at].period == price.period
   })

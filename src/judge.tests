@@ -116,6 +116,19 @@ test "a fee for one location says nothing of the other" {
   expect verdict(fees, Promise { ..free_wifi(), location: :nearby }) == :unconfirmed
 }
 
+test "a room's own fee for one location replaces the hotel's there, and only there" {
+  fees = `
+    "fees": [
+      {"name": "wifi", "amount": 5, "mandatory": true},
+      {"name": "wifi", "amount": 0, "rooms": ["B"], "location": "on_site"}
+    ]
+    `
+  in_some = of_rooms(:at_least_one, :free("wifi"))
+  expect verdict(fees, in_some) == :confirmed
+  expect verdict(fees, Promise { ..in_some, location: :nearby }) == :contradicted
+  expect verdict(fees, of_rooms(:at_least_one, :no_mandatory_fees)) == :contradicted
+}
+
 test "what isn't there is neither free nor for sale" {
   missing = `"amenities": [{"name": "wifi", "available": false}]`
   expect verdict(missing, of_rooms(:every_one, each(:free("wifi"), :charged("wifi"))))

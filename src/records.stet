@@ -93,7 +93,9 @@ fn check_rooms(path: Str, rooms: RoomNames?, known: Set<Text>) {
 
 pub fn Amenity.is_open(self, month: Month) -> Bool { @available and includes(@months, month) }
 
-pub fn Fee.applies_in(self, month: Month) -> Bool { includes(@months, month) }
+pub fn Fee.applies(self, location: Location, month: Month) -> Bool {
+  (@location is none or @location == location) and includes(@months, month)
+}
 
 fn includes(months: Months?, month: Month) -> Bool {
   if months is some(listed) { listed.has(month) } else { true }

@@ -15,7 +15,7 @@ test "records are read with their defaults" {
 
   expect hotel.amenities[0].is_open(6) and not hotel.amenities[0].is_open(5)
   expect hotel.amenities[0].location == :on_site
-  expect hotel.fees[0].amount == 12.50 and hotel.fees[0].applies_in(1)
+  expect hotel.fees[0].amount == 12.50 and hotel.fees[0].applies(:on_site, 1)
   expect hotel.rooms[0].sleeps is none
   expect hotel.rooms[0].beds?.size == 1
 }
