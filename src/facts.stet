@@ -4,6 +4,7 @@
 
 import ./months { Month }
 import ./promises { Price }
+import ./record_rules
 import ./records { Amenity, Fee, Hotel, Location, RoomNames }
 import ./verdicts { Outcome, Source }
 
@@ -54,6 +55,14 @@ fn names(hotel: Hotel, rooms: RoomNames?, room: Size?) -> Bool {
 
 // Returns the positions of the topic's amenity records that speak for this room.
 fn amenities_for(hotel: Hotel, topic: Str, room: Size?) -> List<Size> {
+  claim every at in result {
+    at < hotel.amenities.size and record_rules.speaks_for(hotel, hotel.amenities[at], topic, room)
+  }
+
+  claim every at, amenity in hotel.amenities {
+    if record_rules.speaks_for(hotel, amenity, topic, room) { result.has(at) }
+  }
+
   own = positions(
     hotel.amenities,
     amenity => amenity.topic == topic and names(hotel, amenity.rooms, room),
@@ -63,6 +72,11 @@ fn amenities_for(hotel: Hotel, topic: Str, room: Size?) -> List<Size> {
 }
 
 fn positions<T>(items: [T], is_wanted: fn(T) -> Bool) -> List<Size> {
+  claim every at in result { at < items.size and is_wanted(items[at]) }
+  claim every at, item in items {
+    if is_wanted(item) { result.has(at) }
+  }
+
   var found = List<Size>()
   for at, item in items {
     if is_wanted(item) { found.push(at) }
@@ -75,6 +89,7 @@ fn positions<T>(items: [T], is_wanted: fn(T) -> Bool) -> List<Size> {
 // neighborhood, but a record that puts it nearby, with none on site, says that it isn't here.
 pub fn offered(hotel: Hotel, topic: Str, location: Location, room: Size?, month: Month) -> Outcome {
   claim if has_no_amenity(hotel, topic) { result.verdict is :unconfirmed }
+  claim result.verdict == record_rules.on_amenity(hotel, topic, location, room, month)
 
   all = amenities_for(hotel, topic, room)
   there = all.filter(at => hotel.amenities[at].location == location)
@@ -188,6 +203,8 @@ pub fn costs(
 fn as_fees(found: [Size]) -> List<Source> { found.map(at => :fee(at)) }
 
 pub fn beds(hotel: Hotel, room: Size?, topic: Text?, at_least: Int) -> Outcome {
+  claim result.verdict == record_rules.on_beds(hotel, room, topic, at_least)
+
   at = room else return verdicts.unconfirmed()
   listed = hotel.rooms[at].beds else return verdicts.unconfirmed()
   count = listed.sum(beds => if topic is none or topic == beds.topic { Int(beds.count) } else { 0 })
@@ -195,6 +212,8 @@ pub fn beds(hotel: Hotel, room: Size?, topic: Text?, at_least: Int) -> Outcome {
 }
 
 pub fn sleeps(hotel: Hotel, room: Size?, at_least: Int) -> Outcome {
+  claim result.verdict == record_rules.on_guests(hotel, room, at_least)
+
   at = room else return verdicts.unconfirmed()
   limit = hotel.rooms[at].sleeps else return verdicts.unconfirmed()
   verdicts.decided(limit >= at_least, [:room(at)])
