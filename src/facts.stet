@@ -126,10 +126,24 @@ fn as_amenities(found: [Size]) -> List<Source> { found.map(at => :amenity(at)) }
 // of
 // 0.
 fn billed(hotel: Hotel, topic: Str, location: Location, room: Size?, month: Month) -> List<Size> {
+  claim every at in result {
+    at < hotel.fees.size
+      and hotel.fees[at].topic == topic
+      and record_rules.is_on_bill(hotel, hotel.fees[at], location, room, month)
+  }
+
+  claim every at, fee in hotel.fees {
+    if fee.topic == topic and record_rules.is_on_bill(hotel, fee, location, room, month) {
+      result.has(at)
+    }
+  }
+
   positions(hotel.fees, fee => fee.topic == topic and is_billed(hotel, fee, location, room, month))
 }
 
 fn is_billed(hotel: Hotel, fee: Fee, location: Location, room: Size?, month: Month) -> Bool {
+  claim result == record_rules.is_on_bill(hotel, fee, location, room, month)
+
   fee.applies(location, month)
     and (names(hotel, fee.rooms, room)
       or (fee.rooms is none and not hotel.fees.any(own => {
@@ -140,11 +154,14 @@ fn is_billed(hotel: Hotel, fee: Fee, location: Location, room: Size?, month: Mon
 pub fn free(hotel: Hotel, topic: Str, location: Location, room: Size?, month: Month) -> Outcome {
   claim if has_no_fee(hotel, topic) { result.verdict is :unconfirmed }
   claim if bills_for(hotel, topic, location, room, month) { result.verdict is :contradicted }
+  claim result.verdict == record_rules.on_free(hotel, topic, location, room, month)
 
   all_zero(hotel, billed(hotel, topic, location, room, month))
 }
 
 pub fn no_mandatory_fees(hotel: Hotel, room: Size?, month: Month) -> Outcome {
+  claim result.verdict == record_rules.on_mandatory_fees(hotel, room, month)
+
   mandatory = positions(hotel.fees, fee => {
     fee.mandatory
       and (is_billed(hotel, fee, :on_site, room, month)
@@ -175,6 +192,7 @@ pub fn costs(
   month: Month,
 ) -> Outcome {
   claim if has_no_fee(hotel, topic) { result.verdict is :unconfirmed }
+  claim result.verdict == record_rules.on_price(hotel, topic, price, location, room, month)
 
   if hotel.currency_code is some(code) and code != price.currency { return verdicts.unconfirmed() }
 

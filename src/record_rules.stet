@@ -2,7 +2,8 @@
 // use this, and it calls none of the code that it checks.
 
 import ./months { Month, Months }
-import ./records { Amenity, Hotel, Location, RoomNames }
+import ./promises { Price }
+import ./records { Amenity, Fee, Hotel, Location, RoomNames }
 import ./verdicts { Verdict }
 
 pub spec fn verdict_of(is_true: Bool, is_false: Bool) -> Verdict {
@@ -86,6 +87,91 @@ pub spec fn on_amenity(
     has_amenity(hotel, topic, location, room, month),
     lacks_amenity(hotel, topic, location, room, month),
   )
+}
+
+pub spec fn is_due(fee: Fee, location: Location, month: Month) -> Bool {
+  is_among(fee.months, month) and (fee.location is none or fee.location == location)
+}
+
+// It names this room, or is hotel-wide while the room has no fee of its own there and then.
+pub spec fn is_on_bill(
+  hotel: Hotel,
+  fee: Fee,
+  location: Location,
+  room: Size?,
+  month: Month,
+) -> Bool {
+  is_due(fee, location, month)
+    and (is_named(hotel, fee.rooms, room)
+      or (fee.rooms is none and every own in hotel.fees {
+        not (own.topic == fee.topic
+          and is_named(hotel, own.rooms, room)
+          and is_due(own, location, month))
+      }))
+}
+
+pub spec fn on_free(
+  hotel: Hotel,
+  topic: Str,
+  location: Location,
+  room: Size?,
+  month: Month,
+) -> Verdict {
+  is_recorded = any fee in hotel.fees {
+    fee.topic == topic and is_on_bill(hotel, fee, location, room, month)
+  }
+
+  is_charged = any fee in hotel.fees {
+    fee.topic == topic and is_on_bill(hotel, fee, location, room, month) and fee.amount > 0
+  }
+
+  verdict_of(is_recorded and not is_charged, is_charged)
+}
+
+pub spec fn is_unavoidable(hotel: Hotel, fee: Fee, room: Size?, month: Month) -> Bool {
+  fee.mandatory
+    and (is_on_bill(hotel, fee, :on_site, room, month)
+      or is_on_bill(hotel, fee, :nearby, room, month))
+}
+
+pub spec fn on_mandatory_fees(hotel: Hotel, room: Size?, month: Month) -> Verdict {
+  is_recorded = any fee in hotel.fees { is_unavoidable(hotel, fee, room, month) }
+  is_charged = any fee in hotel.fees { is_unavoidable(hotel, fee, room, month) and fee.amount > 0 }
+  verdict_of(is_recorded and not is_charged, is_charged)
+}
+
+pub spec fn is_comparable(hotel: Hotel, fee: Fee, topic: Str, price: Price) -> Bool {
+  fee.topic == topic
+    and (hotel.currency_code is none or hotel.currency_code == price.currency)
+    and (price.period is none or fee.period is none or fee.period == price.period)
+}
+
+// An exact price has to be that of the highest fee, and "from" a price needs one fee as low.
+pub spec fn on_price(
+  hotel: Hotel,
+  topic: Str,
+  price: Price,
+  location: Location,
+  room: Size?,
+  month: Month,
+) -> Verdict {
+  is_recorded = any fee in hotel.fees {
+    is_comparable(hotel, fee, topic, price) and is_on_bill(hotel, fee, location, room, month)
+  }
+
+  is_met = any fee in hotel.fees {
+    is_comparable(hotel, fee, topic, price)
+      and is_on_bill(hotel, fee, location, room, month)
+      and (fee.amount == price.amount or (price.is_lowest and fee.amount < price.amount))
+  }
+
+  is_exceeded = any fee in hotel.fees {
+    is_comparable(hotel, fee, topic, price)
+      and is_on_bill(hotel, fee, location, room, month)
+      and fee.amount > price.amount
+  }
+
+  verdict_of(is_met and (price.is_lowest or not is_exceeded), is_recorded)
 }
 
 // With no kind, beds of any kind count.
