@@ -2,6 +2,7 @@
 
 import ./facts
 import ./months { Month }
+import ./promise_rules { is_example, is_exception }
 import ./promises { Assertion, Place, Promise }
 import ./records { Hotel }
 import ./verdicts { Outcome }
@@ -42,17 +43,26 @@ spec fn hides_a_charge_in(hotel: Hotel, promise: Promise, place: Place) -> Bool 
 }
 
 pub fn judge(hotel: Hotel, promise: Promise) -> Judgment {
+  claim result.outcome.verdict == promise_rules.verdict_on(hotel, promise)
+
   // A claim about all rooms fails if and only if there's an exception.
   claim if promise.rooms.quantifier is :every_one {
-    (result.outcome.verdict is :contradicted) == any place in promise.rooms.places {
-      in_place(hotel, promise, place).verdict is :contradicted
-    }
+    (result.outcome.verdict is :contradicted)
+      == any place in promise.rooms.places { is_exception(hotel, promise, place) }
   }
 
   // A claim about some rooms holds if and only if there's an example.
   claim if promise.rooms.quantifier is :at_least_one {
     (result.outcome.verdict is :confirmed)
-      == any place in promise.rooms.places { in_place(hotel, promise, place).verdict is :confirmed }
+      == any place in promise.rooms.places { is_example(hotel, promise, place) }
+  }
+
+  // The editor is shown every room that it fails for, and no other.
+  claim if result.outcome.verdict is :contradicted {
+    every place: Place {
+      result.places.has(place)
+        == (promise.rooms.places.has(place) and is_exception(hotel, promise, place))
+    }
   }
 
   claim if is_unrecorded(hotel, promise.assertion) { result.outcome.verdict is :unconfirmed }
@@ -75,6 +85,8 @@ pub fn judge(hotel: Hotel, promise: Promise) -> Judgment {
 }
 
 fn in_place(hotel: Hotel, promise: Promise, place: Place) -> Outcome {
+  claim (result.verdict is :confirmed) == is_example(hotel, promise, place)
+  claim (result.verdict is :contradicted) == is_exception(hotel, promise, place)
   claim if is_unrecorded(hotel, promise.assertion) { result.verdict is :unconfirmed }
   claim if hides_a_charge_in(hotel, promise, place) { result.verdict is :contradicted }
 
@@ -93,19 +105,23 @@ fn in_place(hotel: Hotel, promise: Promise, place: Place) -> Outcome {
 }
 
 fn in_room(hotel: Hotel, promise: Promise, room: Size?) -> Outcome {
+  claim (result.verdict is :confirmed) == promise_rules.holds_for(hotel, promise, room)
+  claim (result.verdict is :contradicted) == promise_rules.fails_for(hotel, promise, room)
   claim if is_unrecorded(hotel, promise.assertion) { result.verdict is :unconfirmed }
   claim if hides_a_charge_in_season(hotel, promise, room) { result.verdict is :contradicted }
 
   season = promise.season
   cases = season.months.list.map(month => in_month(hotel, promise, room, month))
   in_season = verdicts.combine(season.quantifier, cases)
-  if not season.is_exclusive or season.months.is_all_year() { return in_season }
+  if not season.is_exclusive { return in_season }
 
   others = season.months.others().list.map(month => in_month(hotel, promise, room, month))
+  if others.is_empty() { return in_season }
   verdicts.combine(:every_one, [in_season, verdicts.combine(:every_one, others).negated()])
 }
 
 fn in_month(hotel: Hotel, promise: Promise, room: Size?, month: Month) -> Outcome {
+  claim result.verdict == promise_rules.on_month(hotel, promise, room, month)
   claim if is_unrecorded(hotel, promise.assertion) { result.verdict is :unconfirmed }
   claim if hides_a_charge(hotel, promise, room, month) { result.verdict is :contradicted }
 

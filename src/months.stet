@@ -36,7 +36,11 @@ pub fn Months.union(self, other: Months) -> Months {
   months_where(month => @has(month) or other.has(month))
 }
 
-pub fn Months.others(self) -> Months { months_where(month => not @has(month)) }
+pub fn Months.others(self) -> Months {
+  claim every month: Month { result.list.has(month) != @list.has(month) }
+
+  months_where(month => not @has(month))
+}
 
 pub fn Months.without(self, other: Months) -> Months {
   months_where(month => @has(month) and not other.has(month))
