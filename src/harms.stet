@@ -1,0 +1,146 @@
+// Proves that the rules never do what would hurt, such as calling a promise false for want of a
+// record. `judge` is proved to give the verdict of `verdict_on`, so this holds for it too. The
+// terms here are worded apart from the rules on purpose, so that a mistake in a rule isn't in both.
+
+import ./months { Month }
+import ./promise_rules { is_example, is_exception, verdict_on }
+import ./promises { Place, Promise }
+import ./records { Fee, Hotel, RoomNames }
+
+spec fn covers(hotel: Hotel, rooms: RoomNames?, room: Size?) -> Bool {
+  listed = rooms else return true
+  at = room else return false
+  hotel.rooms.get(at) is some(record) and listed.has(record.name)
+}
+
+spec fn may_apply(hotel: Hotel, fee: Fee, room: Size?, month: Month) -> Bool {
+  covers(hotel, fee.rooms, room) and not (fee.months is some(months) and not months.list.has(month))
+}
+
+spec fn differs(one: Text?, other: Text?) -> Bool {
+  one is not none and other is not none and one != other
+}
+
+// No fee is for this room, month, location and period, and no amenity record gives cause for doubt.
+spec fn is_unpriced(
+  hotel: Hotel,
+  promise: Promise,
+  topic: Str,
+  period: Text?,
+  room: Size?,
+  month: Month,
+) -> Bool {
+  (every fee in hotel.fees {
+    fee.topic != topic
+      or not may_apply(hotel, fee, room, month)
+      or (fee.location is some(location) and location != promise.location)
+      or differs(fee.period, period)
+  })
+    and every amenity in hotel.amenities {
+      amenity.topic != topic
+        or not covers(hotel, amenity.rooms, room)
+        or (amenity.available
+          and amenity.location is :on_site
+          and not (amenity.months is some(months) and not months.list.has(month)))
+    }
+}
+
+// This room has no record for this month, whatever the other rooms and months have.
+spec fn lacks_a_record(hotel: Hotel, promise: Promise, room: Size?, month: Month) -> Bool {
+  match promise.assertion {
+    :offered(topic) => every amenity in hotel.amenities {
+      amenity.topic != topic or not covers(hotel, amenity.rooms, room)
+    }
+    :free(topic) | :charged(topic) => is_unpriced(hotel, promise, topic, none, room, month)
+    :costs(topic, price) => is_unpriced(hotel, promise, topic, price.period, room, month)
+    :no_mandatory_fees => every fee in hotel.fees {
+      not (fee.mandatory and may_apply(hotel, fee, room, month))
+    }
+    :beds(_, _) => not (room is some(at) and hotel.rooms.get(at)?.beds is not none)
+    :sleeps(_) => not (room is some(at) and hotel.rooms.get(at)?.sleeps is not none)
+  }
+}
+
+// It has no record for any month that the promise speaks of. "Summer only" speaks of them all.
+spec fn is_blank_room(hotel: Hotel, promise: Promise, room: Size?) -> Bool {
+  every month: Month {
+    if promise.season.is_exclusive or promise.season.months.list.has(month) {
+      lacks_a_record(hotel, promise, room, month)
+    }
+  }
+}
+
+spec fn is_blank(hotel: Hotel, promise: Promise, place: Place) -> Bool {
+  place is :unlisted(_) or is_blank_room(hotel, promise, room_of(place))
+}
+
+// It has no record for one of the months promised.
+spec fn has_a_gap(hotel: Hotel, promise: Promise, place: Place) -> Bool {
+  place is :unlisted(_) or any month in promise.season.months.list {
+    lacks_a_record(hotel, promise, room_of(place), month)
+  }
+}
+
+spec fn room_of(place: Place) -> Size? {
+  if place is :room(at) { at } else { none }
+}
+
+pub proof fn a_missing_record_decides_nothing(
+  hotel: Hotel,
+  promise: Promise,
+  room: Size?,
+  month: Month,
+) {
+  claim if lacks_a_record(hotel, promise, room, month) {
+    promise_rules.on_month(hotel, promise, room, month) is :unconfirmed
+  }
+}
+
+pub proof fn a_blank_room_decides_nothing(hotel: Hotel, promise: Promise, place: Place) {
+  claim if is_blank(hotel, promise, place) {
+    not is_example(hotel, promise, place) and not is_exception(hotel, promise, place)
+  }
+
+  claim if promise.season.quantifier is :every_one and has_a_gap(hotel, promise, place) {
+    not is_example(hotel, promise, place)
+  }
+
+  prove every month: Month {
+    if lacks_a_record(hotel, promise, room_of(place), month) {
+      promise_rules.on_month(hotel, promise, room_of(place), month) is :unconfirmed
+    }
+  } by {
+    a_missing_record_decides_nothing(hotel, promise, room_of(place), month)
+  }
+}
+
+pub proof fn verdicts_rest_on_records(hotel: Hotel, promise: Promise) {
+  // It's unconfirmed unless one of its rooms has a record for one of its months.
+  claim if every place in promise.rooms.places { is_blank(hotel, promise, place) } {
+    verdict_on(hotel, promise) is :unconfirmed
+  }
+
+  // One room or month with no record keeps an "all" from being confirmed.
+  claim if promise.rooms.quantifier is :every_one
+      and promise.season.quantifier is :every_one
+      and any place in promise.rooms.places { has_a_gap(hotel, promise, place) } {
+    verdict_on(hotel, promise) is not :confirmed
+  }
+
+  // One room with no record keeps a "some" from being contradicted.
+  claim if promise.rooms.quantifier is :at_least_one
+      and any place in promise.rooms.places { is_blank(hotel, promise, place) } {
+    verdict_on(hotel, promise) is not :contradicted
+  }
+
+  prove every place in promise.rooms.places {
+    (if is_blank(hotel, promise, place) {
+      not is_example(hotel, promise, place) and not is_exception(hotel, promise, place)
+    })
+      and (if promise.season.quantifier is :every_one and has_a_gap(hotel, promise, place) {
+        not is_example(hotel, promise, place)
+      })
+  } by {
+    a_blank_room_decides_nothing(hotel, promise, place)
+  }
+}
