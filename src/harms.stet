@@ -144,3 +144,96 @@ pub proof fn verdicts_rest_on_records(hotel: Hotel, promise: Promise) {
     a_blank_room_decides_nothing(hotel, promise, place)
   }
 }
+
+// The fee is above what the promise says that a guest will pay.
+spec fn is_a_surprise(hotel: Hotel, promise: Promise, fee: Fee) -> Bool {
+  is_here = fee.location is none or fee.location == promise.location
+  not promise.is_negated and match promise.assertion {
+    :free(topic) => fee.topic == topic and is_here and fee.amount > 0
+    :costs(topic, price) => fee.topic == topic
+      and is_here
+      and fee.amount > price.amount
+      and not price.is_lowest
+      and not differs(fee.period, price.period)
+      and not differs(hotel.currency_code, price.currency)
+    :no_mandatory_fees => fee.mandatory and fee.amount > 0
+    :offered(_) | :charged(_) | :beds(_, _) | :sleeps(_) => false
+  }
+}
+
+// A hotel-wide fee is left out if the room has any of its own for the same thing that month.
+spec fn overcharges(hotel: Hotel, promise: Promise, room: Size?, month: Month) -> Bool {
+  any fee in hotel.fees {
+    is_a_surprise(hotel, promise, fee)
+      and may_apply(hotel, fee, room, month)
+      and (fee.rooms is not none or every own in hotel.fees {
+        own.rooms is none or own.topic != fee.topic or not may_apply(hotel, own, room, month)
+      })
+  }
+}
+
+proof fn an_overcharge_is_a_contradiction(
+  hotel: Hotel,
+  promise: Promise,
+  room: Size?,
+  month: Month,
+) {
+  claim if overcharges(hotel, promise, room, month) {
+    promise_rules.on_month(hotel, promise, room, month) is :contradicted
+  }
+}
+
+spec fn overcharges_once(hotel: Hotel, promise: Promise, place: Place) -> Bool {
+  place is not :unlisted(_) and any month in promise.season.months.list {
+    overcharges(hotel, promise, room_of(place), month)
+  }
+}
+
+spec fn always_overcharges(hotel: Hotel, promise: Promise, place: Place) -> Bool {
+  every month in promise.season.months.list { overcharges(hotel, promise, room_of(place), month) }
+}
+
+proof fn an_overcharged_room_is_no_example(hotel: Hotel, promise: Promise, place: Place) {
+  claim if promise.season.quantifier is :every_one
+      and not promise.has_condition
+      and overcharges_once(hotel, promise, place) {
+    is_exception(hotel, promise, place) and not is_example(hotel, promise, place)
+  }
+
+  claim if always_overcharges(hotel, promise, place) { not is_example(hotel, promise, place) }
+
+  prove every month: Month {
+    if overcharges(hotel, promise, room_of(place), month) {
+      promise_rules.on_month(hotel, promise, room_of(place), month) is :contradicted
+    }
+  } by {
+    an_overcharge_is_a_contradiction(hotel, promise, room_of(place), month)
+  }
+}
+
+pub proof fn no_overcharge_gets_past(hotel: Hotel, promise: Promise) {
+  // One room that pays more for one month is enough, if it's promised of them all.
+  claim if promise.rooms.quantifier is :every_one
+      and promise.season.quantifier is :every_one
+      and not promise.has_condition
+      and any place in promise.rooms.places { overcharges_once(hotel, promise, place) } {
+    verdict_on(hotel, promise) is :contradicted
+  }
+
+  // Even "some rooms" or "seasonal" isn't confirmed unless somebody pays no more than it says.
+  claim if every place in promise.rooms.places { always_overcharges(hotel, promise, place) } {
+    verdict_on(hotel, promise) is not :confirmed
+  }
+
+  claim if promise.has_loose_amount { verdict_on(hotel, promise) is not :confirmed }
+
+  prove every place in promise.rooms.places {
+    (if promise.season.quantifier is :every_one
+        and not promise.has_condition
+        and overcharges_once(hotel, promise, place) {
+      is_exception(hotel, promise, place) and not is_example(hotel, promise, place)
+    }) and (if always_overcharges(hotel, promise, place) { not is_example(hotel, promise, place) })
+  } by {
+    an_overcharged_room_is_no_example(hotel, promise, place)
+  }
+}
