@@ -4,6 +4,7 @@
 import json { Json }
 import ./judge
 import ./phrases { PhraseList }
+import ./promise_rules
 import ./promises
 import ./quotes { Cursor, Quote }
 import ./reading { Span, Statement }
@@ -32,8 +33,38 @@ pub Finding is Json
 
 // Returns a finding for every claim, even a confirmed one, in the description's order.
 pub fn check(listing: Listing, list: PhraseList) -> List<Finding> {
+  claim if reading.read(listing.description, listing.hotel, list) returns statements {
+    has_a_finding_for_each(result, statements, listing)
+  }
+
+  findings_for(reading.read(listing.description, listing.hotel, list), listing)
+}
+
+spec fn has_a_finding_for_each(
+  findings: [Finding],
+  statements: [Statement],
+  listing: Listing,
+) -> Bool {
+  findings.size == statements.size
+    and every at, statement in statements { is_finding_for(findings[at], statement, listing) }
+}
+
+spec fn is_finding_for(finding: Finding, statement: Statement, listing: Listing) -> Bool {
+  opaque
+  finding.verdict == promise_rules.verdict_on(listing.hotel, statement.promise)
+    and finding.records.is_empty() == (finding.verdict is :unconfirmed)
+    and finding.is_about_money
+      == (statement.promise.assertion is not :offered(_) | :beds(_, _) | :sleeps(_))
+    and finding.file == listing.file
+    and quotes_exactly(finding.sentence, listing.description, statement.sentence)
+    and quotes_exactly(finding.words, listing.description, statement.words)
+}
+
+fn findings_for(statements: [Statement], listing: Listing) -> List<Finding> {
+  claim has_a_finding_for_each(result, statements, listing)
+
   var findings = List<Finding>(), cursor = Cursor(listing.description)
-  for statement in reading.read(listing.description, listing.hotel, list) {
+  for statement in statements {
     cursor = cursor.moved_to(statement.sentence.start)
     findings.push(finding_for(statement, cursor, listing))
   }
@@ -50,6 +81,7 @@ spec fn quotes_exactly(quote: Quote, text: [u8], span: Span) -> Bool {
 
 fn finding_for(statement: Statement, cursor: Cursor, listing: Listing) -> Finding {
   proved require cursor.text == listing.description
+  claim is_finding_for(result, statement, listing)
   claim quotes_exactly(result.sentence, listing.description, statement.sentence)
   claim quotes_exactly(result.words, listing.description, statement.words)
 
