@@ -626,3 +626,58 @@ test "what only some rates include is unconfirmed" with scenarios {
     expect run_command("h") == CommandResult { exit_code: 0, stdout }
   })
 }
+
+// Sentences about the inn, in the order that their findings are shown. The last two tie.
+table Sample       | text: Str         | verdict: Str   | is_money: Bool | rank: Int {
+  false_price      | "Free parking."   | "contradicted" | true           | 0
+  unrecorded_price | "Free WiFi."      | "unconfirmed"  | true           | 1
+  false_offer      | "A pool."         | "contradicted" | false          | 2
+  unrecorded_offer | "A sauna."        | "unconfirmed"  | false          | 3
+  true_price       | "Parking is $25." | "confirmed"    | true           | 4
+  true_offer       | "A gym."          | "confirmed"    | false          | 4
+}
+
+test "every problem of every listing is printed once, with money first" (
+  first: List<Sample>,
+  second: List<Sample>,
+  shows_all: Bool,
+) with scenarios {
+  with_inn(first.map(sample => sample.text).join("\n"), () => {
+    write_file("lodge/description.txt", second.map(sample => sample.text).join("\n"))
+    write_file("lodge/records.json", inn_records)
+
+    var expected = List<(Text, Sample)>()
+    for rank in 0..=(if shows_all { 4 } else { 3 }) {
+      for (folder, samples) in [("inn", first[..]), ("lodge", second[..])] {
+        for at, sample in samples {
+          if sample.rank == rank { expected.push(("{folder}/description.txt:{at + 1}", sample)) }
+        }
+      }
+    }
+
+    flags = if shows_all { " --all" } else { "" }
+    run = run_command("inn lodge{flags}")
+    headings = run.stdout.lines().filter(line => line.contains("description.txt"))
+    expect headings.size == expected.size
+    for at, (position, sample) in expected {
+      expect headings[at].starts_with("{position}:")
+      expect headings[at].ends_with(
+        ": {sample.verdict}{if sample.is_money { " (money)" } else { "" }}, Inn"
+      )
+    }
+
+    is_contradicted = expected.any(((_, sample)) => sample.verdict == "contradicted")
+    expect run.exit_code == if is_contradicted { 1 } else { 0 }
+
+    json_run = run_command("inn lodge --json{flags}")
+    lines = json_run.stdout.lines()
+    expect json_run.exit_code == run.exit_code and lines.size == expected.size
+    for at, (position, sample) in expected {
+      (file, line) = position.cut(':')
+      expect lines[at].starts_with("\{\"verdict\":\"{sample.verdict}\"")
+      expect lines[at].contains(
+        "\"file\":\"{file}\",\"sentence\":\{\"text\":\"{sample.text}\",\"line\":{line else ""},"
+      )
+    }
+  })
+}
