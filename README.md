@@ -32,6 +32,7 @@ See [the example](examples/harbour-view/records.json). Only the fields in bold a
 
 - `months` looks like `"jun-aug"` or `"apr, nov-feb"`. An amenity is closed outside its months. A fee says nothing about other months.
 - `rooms` lists room names. A record without it covers every room, apart from those that have their own.
+- A price is compared only with fees for its own period. A `per` that the phrase list lacks, such as `person` or `month`, counts as any period.
 - To record that something is free, give it a fee of 0.
 
 ## The phrase list
@@ -61,14 +62,22 @@ A list that you saved earlier still works, but it needs the built-in list's `cue
 | "300 m from", "within 2 miles" | Nearby, however far. | It needs a number, in digits or from the phrase list, so not "a mile from" or "fifty yards from". A length before "from", as in "25 m from end to end", is taken for a distance. |
 
 ## What's proved, and what's only tested
-Proved, for a claim as it was read:
-- A claim about all rooms is contradicted exactly when one of its rooms is an exception. A claim about some is confirmed exactly when one is an example.
-- A claim that no record is about is unconfirmed, and every other verdict cites at least one record.
-- If something is promised free, with no condition, and a fee record charges for it in one of the rooms and months promised, the claim is contradicted. That leaves out claims about only some rooms or months, and rooms that have no record.
-- A finding's sentence and words are exact pieces of the description, with the right line and column.
+The proofs start from the claims as they were read, and the records with their names matched to phrases. They stop at the sorted findings. They cover runs that finish, and don't rule out a crash.
+
+Proved:
+- Every claim that was read gets exactly one finding. Its sentence and words are exact pieces of the description, with the right line and column. It counts as money exactly when it's about a price, a charge, something free or hidden fees.
+- Its verdict is the one that the judging rules give. [record_rules](src/record_rules.stet) says what the amenity, fee, bed and occupancy records mean for one room and month, and [promise_rules](src/promise_rules.stet) says what makes a room an example or an exception, with "not", seasons and "only". Neither uses the code that it checks.
+- A claim about all rooms is contradicted exactly when one of its rooms is an exception. A claim about some is confirmed exactly when one is an example. A claim with a condition has neither, and one "beside an amount that may be its own" has no examples.
+- A room that has no record for a month, or no fee for a price's period, counts neither way in that month, whatever other rooms, months and periods have. One such gap keeps a claim about all rooms and months from being confirmed. One room with no record for any of the months keeps a claim about some from being contradicted. A price can still be contradicted by an amenity record that says that the thing isn't there.
+- A finding cites at least one record, unless it's unconfirmed.
+- If something is promised free, at an exact price or with no hidden fees, with no condition, and a fee is higher in one of the rooms and months promised, the claim is contradicted. For a price, the fee's currency and period mustn't differ. A claim about only some rooms or months is never confirmed if the fee is higher in all of them. That leaves out "from" prices, rooms that have no record, and a hotel-wide fee where the room has its own.
 - Sorting loses no finding, and puts those that are money problems before all others.
 
 Only tested:
-- Reading the English: finding claims and their qualifiers, and choosing the words to quote. It goes by phrases and rules of thumb, so it can miss or misread a claim. "Read as" shows what it understood. That includes the simple rules above, that the hotel's name changes no verdict, that "some" is read as some, and that what rates leave out is never read as absent, or confirmed at too low an amount.
-- Matching the records' names to phrases, the rest of what a record means for one room and month, which records are cited, and which claims count as money.
-- Reading the files and printing the report.
+- Reading the English: finding claims and their qualifiers, and choosing the words to quote. It goes by phrases and rules of thumb, so it can miss or misread a claim. "Read as" shows what it understood. That includes the simple rules above, that the hotel's name changes no verdict, that "some" is read as some, and that what rates leave out is never read as absent.
+- Finding a fee's amount, or noticing one that may be its own. So "a fee that rates don't include is never confirmed at too low an amount" is proved only from there on. The reading is tested on about 2,000 generated sentences.
+- Matching the records' names, periods and currency to phrases.
+- Which records a finding cites, and which rooms it names. A separate model of the judging checks those, and the verdicts, on drawn hotels.
+- Reading the files, gathering the listings' findings, the rest of their order, printing the report and the exit code.
+
+Checked at run time: the records are refused if an amount is negative, a name is blank, or a room is repeated or unknown. An index or a sum that isn't proved safe is checked as it's used, and stops the program if it's wrong.
