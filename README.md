@@ -68,7 +68,7 @@ Proved:
 - Every claim that was read gets exactly one finding. Its sentence and words are exact pieces of the description, with the right line and column. It counts as money exactly when it's about a price, a charge, something free or hidden fees.
 - Its verdict is the one that the judging rules give. [record_rules](src/record_rules.stet) says what the amenity, fee, bed and occupancy records mean for one room and month, and [promise_rules](src/promise_rules.stet) says what makes a room an example or an exception, with "not", seasons and "only". Neither uses the code that it checks.
 - A claim about all rooms is contradicted exactly when one of its rooms is an exception. A claim about some is confirmed exactly when one is an example. A claim with a condition has neither, and one "beside an amount that may be its own" has no examples.
-- A room that has no record for a month, or no fee for a price's period, counts neither way in that month, whatever other rooms, months and periods have. One such gap keeps a claim about all rooms and months from being confirmed. One room with no record for any of the months keeps a claim about some from being contradicted. A price can still be contradicted by an amenity record that says that the thing isn't there.
+- A room that has no record for a month, or no fee for a price's period, counts neither way in that month, whatever other rooms, months and periods have. One such gap keeps a claim about all rooms and months from being confirmed. One room with no record for any of the months keeps a claim about some from being contradicted. A claim about money can still be settled by an amenity record that says that the thing is absent, closed or only nearby.
 - A finding cites at least one record, unless it's unconfirmed.
 - If something is promised free, at an exact price or with no hidden fees, with no condition, and a fee is higher in one of the rooms and months promised, the claim is contradicted. For a price, the fee's currency and period mustn't differ. A claim about only some rooms or months is never confirmed if the fee is higher in all of them. That leaves out "from" prices, rooms that have no record, and a hotel-wide fee where the room has its own.
 - Sorting loses no finding, and puts those that are money problems before all others.

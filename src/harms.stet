@@ -172,17 +172,6 @@ spec fn overcharges(hotel: Hotel, promise: Promise, room: Size?, month: Month) -
   }
 }
 
-proof fn an_overcharge_is_a_contradiction(
-  hotel: Hotel,
-  promise: Promise,
-  room: Size?,
-  month: Month,
-) {
-  claim if overcharges(hotel, promise, room, month) {
-    promise_rules.on_month(hotel, promise, room, month) is :contradicted
-  }
-}
-
 spec fn overcharges_once(hotel: Hotel, promise: Promise, place: Place) -> Bool {
   place is not :unlisted(_) and any month in promise.season.months.list {
     overcharges(hotel, promise, room_of(place), month)
@@ -201,14 +190,6 @@ proof fn an_overcharged_room_is_no_example(hotel: Hotel, promise: Promise, place
   }
 
   claim if always_overcharges(hotel, promise, place) { not is_example(hotel, promise, place) }
-
-  prove every month: Month {
-    if overcharges(hotel, promise, room_of(place), month) {
-      promise_rules.on_month(hotel, promise, room_of(place), month) is :contradicted
-    }
-  } by {
-    an_overcharge_is_a_contradiction(hotel, promise, room_of(place), month)
-  }
 }
 
 pub proof fn no_overcharge_gets_past(hotel: Hotel, promise: Promise) {
