@@ -681,3 +681,32 @@ test "every problem of every listing is printed once, with money first" (
     }
   })
 }
+
+// Checks a description against records with these fields, and returns each verdict with how it was
+// read, in the report's order.
+fn reported(description: Str, fields: Str) -> Text {
+  write_file("h/description.txt", description)
+  write_file("h/records.json", "\{\"name\": \"Inn\", \"currency\": \"USD\", {fields}}")
+  var report = List<Text>(), verdict = ""
+  for line in run_command("h --all").stdout.lines() {
+    if line.starts_with("h/") { verdict = line.split_in(ascii_set(" ,")).list()[1] }
+    if line.strip_prefix("  Read as:") is some(reading) {
+      report.push("{verdict}: {reading.trim()}")
+    }
+  }
+
+  report.join("; ")
+}
+
+const paid_parking = `"fees": [{"name": "parking", "amount": 25, "per": "night"}]`
+const resort_fee = `"fees": [{"name": "resort fee", "amount": 35, "per": "night"}]`
+
+test "free reaches the last item of a list, whatever follows it" with scenarios {
+  with_inn("", () => {
+    expect reported("Free WiFi and parking for all guests.", paid_parking)
+      == "contradicted: no charge for parking; unconfirmed: no charge for wifi"
+    expect reported("We don't charge a booking fee or a resort fee.", resort_fee)
+      == "contradicted: no charge for resort fee; unconfirmed: no charge for booking fee"
+    expect reported("Free, secure parking.", paid_parking) == "contradicted: no charge for parking"
+  })
+}
