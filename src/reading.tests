@@ -1024,3 +1024,45 @@ test "some rates reach as far as what they include" {
   expect understood("Rates for some rooms include parking")
     == "no charge for parking, in some rooms"
 }
+
+// How each promise is understood, with the description first, so that a failure shows it.
+fn expect_reading(description: Str, expected: Str, list: PhraseList) {
+  found = read(description, inn(), list).map(it => wording.promise_text(it.promise, inn()))
+  expect "{description} = {found.join("; ")}" == "{description} = {expected}"
+}
+
+test "every service of a free list is free, whatever describes the list or follows it" {
+  list = phrases.parse(phrases.built_in)
+  opening = each(
+    "Free @ and parking",
+    "We offer free, fast @ and parking",
+    "Guests enjoy complimentary and unlimited @ and secure parking",
+    "There is free, fast, reliable @ and parking",
+    "No charge for @ or parking",
+    "We don't charge for the @ or the car park",
+  )
+
+  for ending in [
+    "",
+    " for all guests",
+    " at the hotel",
+    " in a locked garage",
+    " in every room",
+    " throughout your stay",
+    " for our guests",
+  ] {
+    text = "{opening.replace("@", "WiFi")}{ending}."
+    expect_reading(text, "no charge for wifi; no charge for parking", list)
+  }
+}
+
+test "a denied charge reaches every fee after an or" {
+  list = phrases.parse(phrases.built_in)
+  for opening in ["No hidden fees", "No booking fee", "We never charge a booking fee"] {
+    for rest in [" or resort fees", " or a resort fee", ", city tax or any resort fee"] {
+      text = "{opening}{rest}."
+      last = read(text, inn(), list).last()?.promise.assertion
+      expect (text, last) == (text, :free("resort fee"))
+    }
+  }
+}
