@@ -4,6 +4,7 @@
 
 import ./marks { Class, Group, Mark, When }
 import ./seasons
+import ./words { Token }
 
 pub data Mention {
   subject: Mark,
@@ -50,8 +51,8 @@ type Joiner = start | comma | and_word | comma_and | or_word | other
 
 type Part { joiner: Joiner, marks: List<Mark> = [], mentions: List<Mention> = [] }
 
-pub fn find(marks: [Mark]) -> List<Mention> {
-  var parts = split(marks)
+pub fn find(marks: [Mark], tokens: [Token]) -> List<Mention> {
+  var parts = split(without_adjective_links(marks))
   for edit part in parts { part.mentions = mentions_in(part.marks) }
   for at in 1..parts.size {
     if parts[at].joiner is not :or_word { continue }
@@ -61,10 +62,47 @@ pub fn find(marks: [Mark]) -> List<Mention> {
   }
 
   for at in 0..parts.size { share_backward(edit parts, at) }
-  for at in 0..parts.size { share_forward(edit parts, at) }
+  for at in 0..parts.size { share_forward(edit parts, at, tokens) }
   for at in 0..parts.size { complete_cost(edit parts, at) }
   gather(parts)
 }
+
+// The comma in "free, secure parking" is between adjectives, and doesn't end a part.
+fn without_adjective_links(marks: [Mark]) -> List<Mark> {
+  var kept = List<Mark>(), at = 0
+  while at < marks.size {
+    size = if marks[at].plays(:free) and starts_noun(marks[..at]) {
+      1 + (adjectives_size(marks[at + 1..]) else 0)
+    } else {
+      1
+    }
+
+    kept.push(marks[at])
+    kept.extend(marks[at + 1..at + size].filter(mark => mark.class() is not :joiner))
+    at += size
+  }
+
+  kept
+}
+
+// It does after "we offer" or "there is", but not after "WiFi is" or "kids stay".
+fn starts_noun(before: [Mark]) -> Bool {
+  last = before.last() else return true
+  if is_be(last) { return before.all(mark => mark.class() is :filler | :verb) }
+  last.class() is :joiner | :article or last.plays(:verb) or last.plays(:include)
+}
+
+// Counts the marks before the subject in ", secure parking" or "and fast, reliable WiFi".
+fn adjectives_size(rest: [Mark]) -> Int? {
+  size = try rest.find_where(mark => {
+    mark.class() is not :unknown | :filler | :location and not is_link(mark)
+  })
+
+  is_run = rest[size].class() is :subject and is_link(rest[0]) and not is_link(rest[size - 1])
+  if is_run { size } else { none }
+}
+
+fn is_link(mark: Mark) -> Bool { mark.sense is :comma or mark.plays(:and_word) }
 
 fn split(marks: [Mark]) -> List<Part> {
   var parts = List<Part>(), part = Part { joiner: :start }
@@ -216,7 +254,7 @@ fn share_backward(edit parts: List<Part>, last: Int) {
 
 // Shares the qualifiers that open a list with its later items: "no pool, gym or spa". Items with
 // only commas between them are separate, unless they come after a colon.
-fn share_forward(edit parts: List<Part>, first: Int) {
+fn share_forward(edit parts: List<Part>, first: Int, tokens: [Token]) {
   shared = parts[first].opening_qualifiers()
   if shared.is_empty() { return }
   has_colon =
@@ -230,11 +268,15 @@ fn share_forward(edit parts: List<Part>, first: Int) {
 
   // What rates leave out has a list of its own, which doesn't run into "and pets are welcome".
   if (closer is :comma or shared.any(covers_any_item)) and not has_colon { return }
+
+  denies_charge = has_class(shared, :negation) and shared.any(mark => mark.plays(:charged))
   for edit part in parts[first + 1..end] {
     edit mention = part.mentions.get(0) else continue
     if has_class(shared, :cost) {
       // "Free WiFi and a shuttle" and "free WiFi and air conditioning" make only the WiFi free.
-      is_shared = has_colon or (is_chargeable(mention) and not has_class(part.marks, :article))
+      is_shared = has_colon
+        or (denies_charge and closer is :or_word)
+        or (is_chargeable(mention) and not stands_apart(part.marks, tokens))
       if is_shared and not mention.has(:cost) {
         mention.qualifiers.extend(shared.filter(mark => not mention.has(mark.class())))
       }
@@ -250,12 +292,25 @@ fn share_forward(edit parts: List<Part>, first: Int) {
   }
 }
 
+// An item does if it has its own article, or may have its own terms, as in "parking at a discount".
+fn stands_apart(item: [Mark], tokens: [Token]) -> Bool {
+  item.first_where(mark => mark.class() is :article | :subject)?.class() == :article
+    or any at in 1..item.size {
+      tokens[item[at - 1].first].key is "at" | "for" and tokens[item[at].first].key is "a" | "an"
+    }
+}
+
 pub fn is_chargeable(mention: Mention) -> Bool {
   mention.subject.sense is :phrase(:amenity(_, true) | :fee(_))
 }
 
 // The qualifiers before the part's last item, even an unknown one, as in "near the station".
 fn Part.opening_qualifiers(self) -> List<Mark> {
+  // The "no" of "no hidden fees" is inside its phrase.
+  if @marks.last() is some(last) and last.plays(:no_mandatory_fees) {
+    return [Mark { ..last, sense: :phrase(:role(:negation)) }]
+  }
+
   opening = if @mentions.last() is some(mention) {
     mention.qualifiers.filter(mark => @marks[0].first <= mark.first < mention.subject.first)
   } else {

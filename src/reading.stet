@@ -52,7 +52,7 @@ pub fn read(description: Str, hotel: Hotel, list: PhraseList) -> List<Statement>
 
       heading.pass(clause.sentence, found)
       included = inclusions.find(found, clause.sentence.tokens, heading.has_rooms())
-      plain = mentions.find(found)
+      plain = mentions.find(found, clause.sentence.tokens)
       var priced = List<Mention>()
       for at in 0..plain.size {
         var mention = in_context(included.qualify(plain[at]), heading, earlier) else continue

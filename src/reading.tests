@@ -1066,3 +1066,17 @@ test "a denied charge reaches every fee after an or" {
     }
   }
 }
+
+test "free doesn't reach what has terms of its own, or another clause" {
+  expect understood(
+    each(
+      "Free WiFi and parking at a discount",
+      "WiFi is free, secure parking is available",
+      "WiFi: free, secure parking",
+      "WiFi (free), secure parking",
+    )
+  ) == "no charge for wifi; has parking"
+  expect understood("Kids stay free and secure parking is available") == "has parking"
+  expect understood("No hidden fees, and a resort fee of $35")
+    == "no mandatory fees; resort fee at 35.00 USD"
+}
