@@ -710,3 +710,12 @@ test "free reaches the last item of a list, whatever follows it" with scenarios 
     expect reported("Free, secure parking.", paid_parking) == "contradicted: no charge for parking"
   })
 }
+
+test "a range of dates takes in the months between its ends" with scenarios {
+  with_inn("", () => {
+    fees = `"fees": [{"name": "parking", "amount": 0, "months": "sep-may"},`
+      + `{"name": "parking", "amount": 25, "months": "jun-aug"}]`
+    expect reported("Free parking from 1st May to 30th September.", fees)
+      == "contradicted: no charge for parking, in May-Sep"
+  })
+}
