@@ -1080,3 +1080,41 @@ test "free doesn't reach what has terms of its own, or another clause" {
   expect understood("No hidden fees, and a resort fee of $35")
     == "no mandatory fees; resort fee at 35.00 USD"
 }
+
+test "a range has the same months however its ends are written" {
+  list = phrases.parse(phrases.built_in)
+  start = each(
+    "April",
+    "Apr.",
+    "1 April",
+    "1st April",
+    "April 2nd",
+    "the 3rd of April",
+    "April 4, 2027",
+    "the beginning of April",
+    "mid-April",
+  )
+
+  for end in [
+    "October",
+    "Oct.",
+    "31st October",
+    "October 22nd",
+    "the 5th of October",
+    "October 6, 2027",
+    "the end of October",
+    "the first week of October",
+    "late October",
+  ] {
+    for range in [
+      "from @ to #",
+      "from @ until #",
+      "from @ through to #",
+      "between @ and #",
+      "@ - #",
+    ] {
+      text = "Parking is free {range.replace("@", start).replace("#", end)}. We have a gym."
+      expect_reading(text, "no charge for parking, in Apr-Oct; has gym", list)
+    }
+  }
+}
