@@ -39,7 +39,7 @@ Reading:
 - A number and a unit of distance mean nearby, before "from" or after "within". "A 25 m pool" is on site.
 - The hotel's whole name, spelled and capitalized as in its records, claims and qualifies nothing. A leading "The" may be left off, and "'s" added. A recorded room whose name contains it is still that room.
 - Part of the hotel's name is just words, so at the Ritz Hotel, "rooms at the Ritz" are rooms that have no record.
-- Dates count as whole months.
+- Dates count as whole months, and a range has all the months from its first date to its last.
 
 Judging:
 - The room records are all of the hotel's rooms, so "some rooms have a bath" is contradicted once every listed room is recorded as having none.

@@ -1118,3 +1118,8 @@ test "a range has the same months however its ends are written" {
     }
   }
 }
+
+test "a long dash makes a range of months, and other words between two months don't" {
+  expect understood("A pool, open May—September") == "has pool, in May-Sep"
+  expect understood("The pool is open in May to members and in July").contains("in May, Jul")
+}

@@ -10,8 +10,7 @@ import ./words { Token }
 pub fn join(marks: [Mark], tokens: [Token], hotel: Hotel) -> List<Mark> {
   var joined = List<Mark>(), at = 0
   while at < marks.size {
-    is_between = joined.last()?.plays(:between) == true
-    (first_months, first_end) = range_at(marks, at, tokens, hotel, is_between) else {
+    (first_months, first_end) = range_at(marks, at, tokens, hotel) else {
       joined.push(marks[at])
       at += 1
       continue
@@ -19,8 +18,7 @@ pub fn join(marks: [Mark], tokens: [Token], hotel: Hotel) -> List<Mark> {
 
     // This takes in the rest of a list, as in "May, June and September".
     var months = first_months, end = first_end
-    while range_at(marks, after_list_joiner(marks, end), tokens, hotel, false)
-          is some((more, more_end))
+    while range_at(marks, after_list_joiner(marks, end), tokens, hotel) is some((more, more_end))
         and after_list_joiner(marks, end) > end {
       months = months.union(more)
       end = more_end
@@ -49,20 +47,18 @@ pub fn join(marks: [Mark], tokens: [Token], hotel: Hotel) -> List<Mark> {
 }
 
 // Reads a month or a season, or a range from one to another. Returns it and where it ends.
-fn range_at(
-  marks: [Mark],
-  at: Int,
-  tokens: [Token],
-  hotel: Hotel,
-  is_between: Bool,
-) -> (Months, Int)? {
+fn range_at(marks: [Mark], at: Int, tokens: [Token], hotel: Hotel) -> (Months, Int)? {
   opening = try months_of(try marks.get(at), hotel)
-  link = after_fillers(marks, at + 1)
+  link = after_day(marks, at + 1, tokens)
   mark = marks.get(link) else return (opening, at + 1)
 
+  is_between = marks[..at].last_where(word => not is_lead_in(word, tokens))?.plays(:between) == true
   var last = link
   if mark.plays(:through) or (is_between and mark.plays(:and_word)) {
-    last = after_fillers(marks, link + 1)
+    size = marks[link + 1..].find_where(next => not is_lead_in(next, tokens))
+    last = link + 1 + (size else return (opening, at + 1))
+  } else if tokens[mark.first].key == "—" and marks[at].sense is :phrase(:month(_)) {
+    last = after_day(marks, link + 1, tokens)
   } else if not tokens[marks[at + 1].first].is_joined {
     return (opening, at + 1)
   }
@@ -82,9 +78,20 @@ fn months_of(mark: Mark, hotel: Hotel) -> Months? {
   }
 }
 
-// Skips the days in "June 15 to late August", since records go by whole months.
-fn after_fillers(marks: [Mark], from: Int) -> Int {
-  from + (marks[from..].find_where(mark => not mark.plays(:filler)) else (marks.size - from))
+// Skips the rest of "June 15, 2027", since records go by whole months.
+fn after_day(marks: [Mark], from: Int, tokens: [Token]) -> Int {
+  size = marks[from..].find_where(mark => {
+    is_before_year = mark.sense is :comma and tokens.get(mark.end)?.kind == :number
+    not mark.plays(:filler) and not is_before_year
+  })
+
+  from + (size else (marks.size - from))
+}
+
+// It may come before a month, as the words of "late" or "the first week of" do.
+fn is_lead_in(mark: Mark, tokens: [Token]) -> Bool {
+  mark.sense is :unknown | :phrase(:role(:filler | :article | :through))
+    or tokens[mark.first].key == "of"
 }
 
 fn after_list_joiner(marks: [Mark], from: Int) -> Int {

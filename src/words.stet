@@ -52,6 +52,7 @@ pub fn tokens(text: Str) -> List<Token> {
       at += next.utf8_size()
     }
 
+    if kind is :number { at += ordinal_suffix_size(text, at) }
     key = unicode.nfc(unicode.lower(text[start..at])).replace("’", "'")
     found.push(Token {
       kind,
@@ -89,8 +90,19 @@ fn continues(kind: Kind, text: Str, at: Int, next: Char) -> Bool {
   }
 }
 
+// The "st" of "1st" belongs to its number.
+fn ordinal_suffix_size(text: Str, at: Int) -> Int {
+  is_suffix = text[at..].first_bytes(2).lower_ascii() is "st" | "nd" | "rd" | "th"
+  if is_suffix and kind_at(text, at + 2) is not :word { 2 } else { 0 }
+}
+
 const abbreviations: List<Text> = [
   "approx", "ave", "dr", "excl", "incl", "max", "mr", "mrs", "mt", "st", "sq",
+]
+
+// These end a sentence only before a capital.
+const short_months: List<Text> = [
+  "jan", "feb", "mar", "apr", "jun", "jul", "aug", "sep", "sept", "oct", "nov", "dec",
 ]
 
 const bullets: List<Text> = ["-", "*", "•", "·", "#", "–", "✓"]
@@ -146,7 +158,8 @@ fn ends_sentence(so_far: [Token], next: Token) -> Bool {
 
   // As in "500 ft. from the beach".
   is_unit = before.key.size == 2 and next.key is "from" | "of" and not next.is_capitalized
-  not is_initial and not is_unit and not abbreviations.has(before.key)
+  is_month = short_months.has(before.key) and not next.is_capitalized
+  not is_initial and not is_unit and not is_month and not abbreviations.has(before.key)
 }
 
 // Says whether a line break ends a heading or an item of a list, and isn't just wrapping.
