@@ -719,3 +719,10 @@ test "a range of dates takes in the months between its ends" with scenarios {
       == "contradicted: no charge for parking, in May-Sep"
   })
 }
+
+test "a fee keeps the amount on the next line of its sentence" with scenarios {
+  with_inn("", () => {
+    expect reported("Rates do not include a resort fee of\n$20 per night.", resort_fee)
+      == "contradicted: resort fee at 20.00 USD per night"
+  })
+}
