@@ -1123,3 +1123,23 @@ test "a long dash makes a range of months, and other words between two months do
   expect understood("A pool, open May—September") == "has pool, in May-Sep"
   expect understood("The pool is open in May to members and in July").contains("in May, Jul")
 }
+
+test "a sentence is read the same when it's wrapped after a word that can't end it" {
+  list = phrases.parse(phrases.built_in)
+  text = each(
+    "Rates do not include_a_resort fee of_$20 per night.",
+    "Parking costs_$20 a night, or_$5 an hour.",
+    "Parking is free from_May to_September.",
+    "The_Attic has_2 queen beds and_a_TV.",
+    "We do not have_WiFi in_the_Attic.",
+    "We have_no_WiFi. Enjoy_our_free_TV. There is_parking.",
+    "The_beach is_300 m from_the_Inn.",
+  )
+
+  pieces = text.split('_').list()
+  expected = understood(pieces.join(" "))
+  expect_reading(pieces.join("\n"), expected, list)
+  for at in 1..pieces.size {
+    expect_reading("{pieces[..at].join(" ")}\r\n{pieces[at..].join(" ")}", expected, list)
+  }
+}
