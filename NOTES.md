@@ -27,6 +27,7 @@ Reading:
 - So are the claims of a clause whose subject is a word for some with a noun that the phrase list lacks ("some chalets have"), and a claim with such words after "in" ("a balcony in some chalets", "free parking in most cases"), even if a room's name has that word. A noun that it knows as something else ("many guests") names no rooms.
 - A later clause whose subject is "we", "the hotel", "our hotel" or the hotel's name is read and quoted as a sentence of its own, with no rooms or season from the clauses before it. The clauses after it belong to that sentence. An opening such as "In our suites," or "If you book direct," isn't a clause before it.
 - A heading, such as "Family Suite" or "Nearby:", covers the one paragraph below it.
+- A short line is a sentence of its own unless a lower-case word comes next, or it stops at a word such as "of", "and" or "is" and the rest ends in a stop.
 - A sentence such as "It's free." is read and quoted with the one before.
 - "Free" runs along a list ("free WiFi and parking") only to what the phrase list calls a service or a fee, and not to one with its own article ("and a shuttle") or terms ("at a discount"). A denied charge reaches everything after an "or".
 - A service or a fee that rooms "include" is free in those rooms, unless the sentence gives it a cost. One that they "do not include" isn't free. Any other amenity, or one that something other than rooms or rates includes ("amenities include parking"), is only said to be there.

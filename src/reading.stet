@@ -21,6 +21,7 @@ import ./room_names { RoomNames }
 import ./seasons
 import ./unknown_rooms
 import ./words { Sentence, Token }
+import ./wrapping
 
 // Byte offsets in the description.
 pub data Span { start: Size, end: Size }
@@ -33,8 +34,8 @@ pub fn read(description: Str, hotel: Hotel, list: PhraseList) -> List<Statement>
   reader = Reader { hotel, list, names: RoomNames(hotel, list) }
   var statements = List<Statement>(), heading = Heading(), latest: Group? = none
   var latest_rates: rates.Subject? = none, ledger = Ledger()
-  sentences = words.sentences(description, hotel_names.tokens(description, hotel, list))
-  for sentence in take reader.join_follow_ups(sentences) {
+  lines = words.sentences(description, hotel_names.tokens(description, hotel, list))
+  for sentence in take reader.join_follow_ups(wrapping.rejoin(lines, list)) {
     if sentence.starts_paragraph {
       heading.start_paragraph()
       latest_rates = none

@@ -1143,3 +1143,9 @@ test "a sentence is read the same when it's wrapped after a word that can't end 
     expect_reading("{pieces[..at].join(" ")}\r\n{pieces[at..].join(" ")}", expected, list)
   }
 }
+
+test "a heading or an item isn't taken for the start of the next line's sentence" {
+  expect understood("Pets: no\nFree parking.") == "no pets; no charge for parking"
+  expect understood("WiFi is free\nParking is available.") == "no charge for wifi; has parking"
+  expect understood("Not included\nWiFi.") == "wifi not free"
+}
