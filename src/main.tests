@@ -726,3 +726,10 @@ test "a fee keeps the amount on the next line of its sentence" with scenarios {
       == "contradicted: resort fee at 20.00 USD per night"
   })
 }
+
+test "a fee isn't confirmed at too low an amount in the next sentence" with scenarios {
+  with_inn("", () => {
+    expect reported("Rates do not include the resort fee. The fee is $20 per night.", resort_fee)
+      == "unconfirmed: resort fee not free, beside an amount that may be its own"
+  })
+}
