@@ -493,3 +493,27 @@ test "an amount that's plainly something else's leaves a fee confirmed" {
     expect "{text} {verdicts_on("resort fee", text, list)}" == "{text} {[Verdict.confirmed]}"
   }
 }
+
+test "a fee is never confirmed at too low an amount that comes by itself just after it" {
+  list = phrases.parse(phrases.built_in)
+  opening = each(
+    "Rates do not include the resort fee. ",
+    "Rooms do not include parking or the resort fee.\n",
+    "A resort fee applies. ",
+    "Resort fee:\n",
+    "Resort fee (not included in rates)\n",
+    "Rates do not include the resort fee, currently\n",
+  )
+
+  for rest in [
+    "$20 per night",
+    "($20).",
+    "Each is $20.",
+    "This is $20 a night.",
+    "The fee is $20, payable on arrival.",
+    "We charge $20 per room per night.",
+  ] {
+    text = opening + rest
+    expect (text, verdicts_on("resort fee", text, list).has(:confirmed)) == (text, false)
+  }
+}
