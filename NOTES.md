@@ -34,7 +34,7 @@ Reading:
 - What a rate, a price or a stay "includes" is free, in the rooms that it's for, and is quoted from the word for rates. Along a list, that runs only to services and fees.
 - What a rate, a price or a stay "does not include", or what follows its "but not", isn't free, whatever kind of amenity it is.
 - Where rates or rooms don't include something and the sentence gives its amount, the claim is that it costs that amount. One that ends their list with "each" is every item's. If it's unclear whose the amount is, the claim is unconfirmed.
-- A fee, or anything that rates don't include, can be contradicted but not confirmed while its sentence has an amount that it isn't tested against, unless that's plainly something else's or is no lower than its own. So can a fee whose price is denied. An amount in a heading counts for the list below it.
+- A fee, or anything that rates don't include, can be contradicted but not confirmed while its sentence has an amount that it isn't tested against, unless that's plainly something else's or is no lower than its own. So can a fee whose price is denied. An amount in a heading counts for the list below it, and one that stands by itself in the next sentence counts for a fee that has none.
 - The records don't list rates, so what "some rates" or "not all rates" include, or what's included "in some rates", is unconfirmed, as with a condition.
 - "Closes" or "closed" with a time of day claims only that the thing is there, as "open until 10 pm" does. With no time, it's a denial.
 - A number and a unit of distance mean nearby, before "from" or after "within". "A 25 m pool" is on site.

@@ -488,6 +488,9 @@ test "an amount that's plainly something else's leaves a fee confirmed" {
     "Rates do not include a resort fee of $35, which includes a $10 dining credit.",
     "Rates do not include a resort fee of $35 a night ($39 with tax).",
     "Rates do not include the resort fee. Dinner is $20.",
+    "Rates do not include the resort fee. Rooms start at $9.",
+    "Rates do not include the resort fee. Parking is $20.",
+    "Rates do not include the resort fee.\n\nFrom $9 a night.",
     "Extras, at $20 each:\n- towels\nRates do not include the resort fee.",
   ] {
     expect "{text} {verdicts_on("resort fee", text, list)}" == "{text} {[Verdict.confirmed]}"

@@ -33,6 +33,8 @@ type Charge {
 pub type Ledger {
   amounts: List<Amount> = [],
   charges: List<Charge> = [],
+  // The last sentence's charges that have no amount, for as long as this one names nothing.
+  waiting: List<Charge> = [],
   // How many of the amounts are from "Not included, at $20 each:", and so last as long as its list.
   heading_size: Size = 0,
 }
@@ -42,6 +44,7 @@ pub fn Ledger.new() -> Ledger { Ledger {} }
 pub fn Ledger.start_sentence(edit self, sentence: Sentence) {
   if not sentence.is_list_item() { @heading_size = 0 }
   @amounts.truncate(@heading_size)
+  @waiting = @charges.filter(charge => charge.price is none and not sentence.starts_paragraph)
   @charges.clear()
 }
 
@@ -86,6 +89,8 @@ pub fn Ledger.add_amounts(
   found: [Mention],
   list: PhraseList,
 ) {
+  if marks.any(mark => mark.class() is :subject) { @waiting.clear() }
+
   clause = Clause { marks, tokens: sentence.tokens, list }
   for at, mark in marks {
     if not clause.is_amount(at) { continue }
@@ -101,11 +106,11 @@ pub fn Ledger.add_amounts(
   if sentence.last_key() == ":" { @heading_size = @amounts.size }
 }
 
-// Returns the positions of this sentence's statements that can't be confirmed.
+// Returns the positions of the statements that this sentence keeps from being confirmed.
 pub fn Ledger.in_doubt(self) -> List<Size> {
-  @charges
-    .filter(charge => @amounts.any(amount => may_be_for(amount, charge)))
-    .map(charge => charge.statement)
+  own = @charges.filter(charge => @amounts.any(amount => may_be_for(amount, charge)))
+  has_bare_amount = @amounts.any(amount => amount.owner is :nobody)
+  (if has_bare_amount { @waiting + own } else { own }).map(charge => charge.statement)
 }
 
 fn may_be_for(amount: Amount, charge: Charge) -> Bool {
