@@ -733,3 +733,12 @@ test "a fee isn't confirmed at too low an amount in the next sentence" with scen
       == "unconfirmed: resort fee not free, beside an amount that may be its own"
   })
 }
+
+test "a price is compared only with fees for its own period" with scenarios {
+  with_inn("", () => {
+    expect reported("Parking is $25 per month.", paid_parking)
+      == "unconfirmed: parking at 25.00 USD per month"
+    expect reported("Parking is $5 per hour.", paid_parking.replace("night", "car per night"))
+      == "unconfirmed: parking at 5.00 USD per hour"
+  })
+}
