@@ -520,3 +520,35 @@ test "a fee is never confirmed at too low an amount that comes by itself just af
     expect (text, verdicts_on("resort fee", text, list).has(:confirmed)) == (text, false)
   }
 }
+
+// Each period, with the ways that a description says it and the ways that a record does.
+const periods: List<(List<Text>, List<Text>)> = [
+  (["per night", "a day", "per 24 hours"], ["night", "per night", "Nightly", "room per night"]),
+  (["per hour", "/hr"], ["hour", "hourly", "car/hour"]),
+  (["per week", "weekly"], ["week", "per person, per week"]),
+  (["per month", "a month", "monthly"], ["month", "Per Month"]),
+  (["per year", "annually"], ["year"]),
+  (["per stay", "for the whole stay"], ["stay", "pet per stay"]),
+]
+
+test "a fee settles a price exactly when they're for the same period, however that's written" {
+  list = phrases.parse(phrases.built_in)
+  recorded = each(0..periods.size)
+  for per in periods[recorded].1 {
+    var hotel = Hotel { name: "Inn", fees: [records.Fee { name: "parking", amount: 25, per }] }
+    _ = topics.assign(edit hotel, list)
+    for at, (spellings, _) in periods {
+      for said in spellings {
+        description = "Parking is $25 {said}. Parking is $5 {said}."
+        found = check(Listing { file: "inn.txt", description, hotel }, list)
+        expected: List<Verdict> = if at == recorded {
+          [:confirmed, :contradicted]
+        } else {
+          [:unconfirmed, :unconfirmed]
+        }
+
+        expect (said, per, found.map(finding => finding.verdict)) == (said, per, expected)
+      }
+    }
+  }
+}
