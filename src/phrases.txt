@@ -101,10 +101,12 @@ up to: up to, at most, maximum, max, maximum of, under, less than, about, around
 currency USD: $, us$, usd, dollar, dollars
 currency EUR: €, eur, euro, euros
 currency GBP: £, gbp, pounds
-per night: per night, a night, nightly, /night, per day, a day, daily, /day
-per stay: per stay, /stay
-per hour: per hour, an hour, hourly, /hour
+per night: per night, a night, nightly, /night, per day, a day, daily, /day, per 24 hours
+per stay: per stay, /stay, for the whole stay, for the entire stay
+per hour: per hour, an hour, hourly, /hour, per hr, /hr
 per week: per week, a week, weekly, /week
+per month: per month, a month, monthly, /month
+per year: per year, a year, yearly, annually, /year
 
 # A hotel's records can give its own months for a season.
 season spring = mar-may: spring, springtime

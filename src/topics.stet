@@ -4,6 +4,7 @@
 import ./months { Months }
 import ./phrases { PhraseList }
 import ./records { Hotel }
+import ./words
 
 // Fills in the hotel's topics, and returns the names that the list doesn't know.
 pub fn assign(edit hotel: Hotel, list: PhraseList) -> List<Text> {
@@ -12,9 +13,7 @@ pub fn assign(edit hotel: Hotel, list: PhraseList) -> List<Text> {
 
   for edit fee in hotel.fees {
     fee.topic = topic_of(fee.name, list, edit unknown)
-    if fee.per is some(per) and list.meaning_of("per {per}") is some(:period(period)) {
-      fee.period = period
-    }
+    if fee.per is some(per) { fee.period = period_of(per, list) }
   }
 
   for edit room in hotel.rooms {
@@ -50,6 +49,16 @@ fn topic_of(name: Str, list: PhraseList, edit unknown: Set<Text>) -> Text {
   if meaning is some(:amenity(topic, _) | :fee(topic)) { return topic }
   if not list.has_topic(name.lower_ascii()) { unknown.add(name) }
   name.lower_ascii()
+}
+
+// Finds the night in "night", "nightly" or "person per night".
+fn period_of(per: Str, list: PhraseList) -> Text? {
+  tokens = words.tokens("per {per}")
+  for at in 0..tokens.size {
+    if list.longest(tokens[at..])?.meaning is some(:period(period)) { return period }
+  }
+
+  none
 }
 
 fn bed_topic_of(kind: Str, list: PhraseList, edit unknown: Set<Text>) -> Text {
