@@ -742,3 +742,10 @@ test "a price is compared only with fees for its own period" with scenarios {
       == "unconfirmed: parking at 5.00 USD per hour"
   })
 }
+
+test "a fee's name may end in any word for a charge" with scenarios {
+  with_inn("", () => {
+    fees = `"fees": [{"name": "parking", "amount": 0}, {"name": "Parking fees", "amount": 25}]`
+    expect reported("Free parking.", fees) == "contradicted: no charge for parking"
+  })
+}
