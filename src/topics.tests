@@ -58,3 +58,14 @@ test "no capital in a record changes what it's about" (capitals: [Bool; 16]) {
     expect hotel.seasons.keys() == ["summer"] and hotel.rooms[0].beds?.get(0)?.topic == "single"
   }
 }
+
+test "a record is about its phrase, whatever word for a charge follows it" {
+  list = phrases.parse(phrases.built_in)
+  (phrase, topic) = each(("Parking", "parking"), ("wi-fi", "wifi"), ("Tourist tax", "city tax"))
+  for ending in [" fee", " fees", " charge", " Charges", " surcharge", " cost", "-fee", "  fee "] {
+    name = phrase + ending
+    var hotel = Hotel { name: "Inn", fees: [records.Fee { name, amount: 1 }] }
+    unknown = assign(edit hotel, list)
+    expect (name, hotel.fees[0].topic, unknown) == (name, topic, [])
+  }
+}
