@@ -52,7 +52,7 @@ Judging:
 - A room's own fee replaces the hotel's only in its own months and location.
 - "No hidden fees" is contradicted by any mandatory fee above 0.
 - If two records for the same rooms disagree on whether an amenity is there, the claim is unconfirmed. If two fees do, it isn't free.
-- A record's name may have "fee" after the phrase, in any case, as "Parking Fee" has.
+- A record's name may have a word for a charge after the phrase, in any case, as "Parking Fee" and "parking charges" have.
 - Topics don't imply each other, so a record of an indoor pool doesn't confirm "a pool".
 
 Reporting:

@@ -44,11 +44,18 @@ pub fn assign(edit hotel: Hotel, list: PhraseList) -> List<Text> {
 }
 
 fn topic_of(name: Str, list: PhraseList, edit unknown: Set<Text>) -> Text {
-  without_fee = name[..name.lower_ascii().trim_suffix(" fee").size]
-  meaning = list.meaning_of(name) else list.meaning_of(without_fee)
+  meaning = list.meaning_of(name) else list.meaning_of(without_charge(name, list))
   if meaning is some(:amenity(topic, _) | :fee(topic)) { return topic }
   if not list.has_topic(name.lower_ascii()) { unknown.add(name) }
   name.lower_ascii()
+}
+
+// Takes the last word off "parking fee" or "parking charges".
+fn without_charge(name: Str, list: PhraseList) -> Text {
+  tokens = words.tokens(name)
+  last = tokens.last() else return name
+  is_charge = last.key == "fee" or list.meaning_of(last.key) == :role(:charged)
+  if is_charge and tokens.get(tokens.size - 2) is some(before) { name[..before.end] } else { name }
 }
 
 // Finds the night in "night", "nightly" or "person per night".
