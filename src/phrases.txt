@@ -106,7 +106,7 @@ per stay: per stay, /stay, for the whole stay, for the entire stay
 per hour: per hour, an hour, hourly, /hour, per hr, /hr
 per week: per week, a week, weekly, /week
 per month: per month, a month, monthly, /month
-per year: per year, a year, yearly, annually, /year
+per year: per year, yearly, annually, /year
 
 # A hotel's records can give its own months for a season.
 season spring = mar-may: spring, springtime

@@ -1149,3 +1149,7 @@ test "a heading or an item isn't taken for the start of the next line's sentence
   expect understood("WiFi is free\nParking is available.") == "no charge for wifi; has parking"
   expect understood("Not included\nWiFi.") == "wifi not free"
 }
+
+test "a year-round amenity has its own article" {
+  expect understood("Free WiFi and a year-round spa") == "no charge for wifi; has spa"
+}
