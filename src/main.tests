@@ -749,3 +749,24 @@ test "a fee's name may end in any word for a charge" with scenarios {
     expect reported("Free parking.", fees) == "contradicted: no charge for parking"
   })
 }
+
+const seasonal_parking = `
+  "fees": [
+    {"name": "parking", "amount": 20, "months": "sep-may"},
+    {"name": "parking", "amount": 50, "months": "jun-aug"}
+  ]
+  `
+
+test "from a price holds if it's that low in any month" with scenarios {
+  with_inn("", () => {
+    expect reported("Parking from $20.", seasonal_parking) == "confirmed: parking from 20.00 USD"
+  })
+}
+
+test "a range of prices fails if a fee is above it" with scenarios {
+  with_inn("", () => {
+    fees = `"fees": [{"name": "parking", "amount": 20}, {"name": "parking", "amount": 50}]`
+    expect reported("Rates do not include parking ($20 to $30).", fees)
+      == "contradicted: parking from 20.00 to 30.00 USD"
+  })
+}
