@@ -1,3 +1,4 @@
+import ./months
 import ./topics
 
 fn findings_of(description: Str) -> List<Finding> {
@@ -550,5 +551,47 @@ test "a fee settles a price exactly when they're for the same period, however th
         expect (said, per, found.map(finding => finding.verdict)) == (said, per, expected)
       }
     }
+  }
+}
+
+type Dollars = Int where 1 <= it <= 4
+
+test "from is about the lowest fee of any room and month, and a range's top about the highest" (
+  amounts: [Dollars; 4],
+  low: Dollars,
+  width: Dollars,
+) {
+  list = phrases.parse(phrases.built_in)
+  var hotel = Hotel {
+    name: "Inn",
+    rooms: [records.Room { name: "Twin" }, records.Room { name: "Attic" }],
+  }
+
+  for at, amount in amounts {
+    hotel.fees.push(records.Fee {
+      name: "parking",
+      amount: records.Money.units(amount * 100),
+      rooms: [hotel.rooms[at % 2].name],
+      months: if at < 2 { months.span(6, 8) } else { months.span(9, 5) },
+    })
+  }
+
+  _ = topics.assign(edit hotel, list)
+  high = low + width - 1
+  is_reached = amounts.any(amount => amount <= low)
+  is_in_range = is_reached and amounts.all(amount => amount <= high)
+  for (price, holds) in [
+    ("from ${low}", is_reached),
+    ("from ${low} in summer", amounts[..2].any(amount => amount <= low)),
+    ("from ${low} in the Attic", amounts[1] <= low or amounts[3] <= low),
+    ("${low} to ${high}", is_in_range),
+    ("from ${low} to {high} a night", is_in_range),
+    ("${low}-{high}", is_in_range),
+    ("{low}–{high} dollars", is_in_range),
+    ("between ${low} and ${high}", is_in_range),
+  ] {
+    found = check(Listing { file: "inn.txt", description: "Parking is {price}.", hotel }, list)
+    expected: List<Verdict> = [if holds { :confirmed } else { :contradicted }]
+    expect (price, found.map(finding => finding.verdict)) == (price, expected)
   }
 }
