@@ -47,7 +47,7 @@ Judging:
 - A record of "parking, nearby" contradicts parking on site, unless another record puts parking on site as well.
 - "Summer only" fails if it doesn't hold all summer, or if it holds all year. "Seasonal" needs one month.
 - Promising fewer beds or guests than a room has is fine.
-- A price holds if a fee has that amount and none for the same period is higher. "From" a price holds if any fee is that low. A price in another currency is unconfirmed, and so is one whose fees are all for other periods. A price or a fee with no period, or one that the phrase list lacks, is compared with any.
+- A price holds if a fee has that amount and none for the same period is higher. "From" a price holds if any fee is that low, in any of the rooms and months that it covers. A range, such as "$20 to $30", also fails on any fee above its top. A price in another currency is unconfirmed, and so is one whose fees are all for other periods. A price or a fee with no period, or one that the phrase list lacks, is compared with any.
 - Calling something free, or giving it a price, also promises that it's there.
 - A room's own fee replaces the hotel's only in its own months and location.
 - "No hidden fees" is contradicted by any mandatory fee above 0.

@@ -180,9 +180,43 @@ fn all_zero(hotel: Hotel, fees: [Size]) -> Outcome {
   }
 }
 
-// A price holds if a fee has that amount and none for the same period is higher. "From" a price
-// holds if any fee is that low. A fee in another currency, or for another period, can't be
-// compared.
+// A fee in another currency, or for another period, can't be compared with the price.
+fn comparable(
+  hotel: Hotel,
+  topic: Str,
+  price: Price,
+  location: Location,
+  room: Size?,
+  month: Month,
+) -> List<Size> {
+  if hotel.currency_code is some(code) and code != price.currency { return [] }
+  billed(hotel, topic, location, room, month).filter(at => {
+    price.period is none or hotel.fees[at].period is none or hotel.fees[at].period == price.period
+  })
+}
+
+fn is_too_high(fee: Fee, price: Price) -> Bool {
+  if not price.is_lowest { return fee.amount > price.amount }
+  price.highest is some(highest) and fee.amount > highest
+}
+
+// Says whether a fee is above an exact price, or above the top of a range.
+pub fn exceeds(
+  hotel: Hotel,
+  topic: Str,
+  price: Price,
+  location: Location,
+  room: Size?,
+  month: Month,
+) -> Bool {
+  claim result == record_rules.is_exceeded(hotel, topic, price, location, room, month)
+
+  fees = comparable(hotel, topic, price, location, room, month)
+  fees.any(at => is_too_high(hotel.fees[at], price))
+}
+
+// A price holds if a fee has that amount and none is too high. "From" a price takes any fee that's
+// as low.
 pub fn costs(
   hotel: Hotel,
   topic: Str,
@@ -194,25 +228,17 @@ pub fn costs(
   claim if has_no_fee(hotel, topic) { result.verdict is :unconfirmed }
   claim result.verdict == record_rules.on_price(hotel, topic, price, location, room, month)
 
-  if hotel.currency_code is some(code) and code != price.currency { return verdicts.unconfirmed() }
+  fees = comparable(hotel, topic, price, location, room, month)
+  higher = fees.filter(at => is_too_high(hotel.fees[at], price))
+  if not higher.is_empty() { return verdicts.decided(false, as_fees(higher)) }
 
-  all = billed(hotel, topic, location, room, month)
-  comparable = all.filter(at => {
-    price.period is none or hotel.fees[at].period is none or hotel.fees[at].period == price.period
-  })
-
-  higher = comparable.filter(at => hotel.fees[at].amount > price.amount)
-  if not price.is_lowest and not higher.is_empty() {
-    return verdicts.decided(false, as_fees(higher))
-  }
-
-  matching = comparable.filter(at => {
+  matching = fees.filter(at => {
     amount = hotel.fees[at].amount
     if price.is_lowest { amount <= price.amount } else { amount == price.amount }
   })
 
   if matching.is_empty() {
-    verdicts.decided(false, as_fees(comparable))
+    verdicts.decided(false, as_fees(fees))
   } else {
     verdicts.decided(true, as_fees(matching))
   }

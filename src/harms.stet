@@ -152,8 +152,8 @@ spec fn is_a_surprise(hotel: Hotel, promise: Promise, fee: Fee) -> Bool {
     :free(topic) => fee.topic == topic and is_here and fee.amount > 0
     :costs(topic, price) => fee.topic == topic
       and is_here
-      and fee.amount > price.amount
-      and not price.is_lowest
+      and (if price.is_lowest { price.highest } else { price.amount }) is some(most)
+      and fee.amount > most
       and not differs(fee.period, price.period)
       and not differs(hotel.currency_code, price.currency)
     :no_mandatory_fees => fee.mandatory and fee.amount > 0

@@ -3,9 +3,9 @@
 import ./facts
 import ./months { Month }
 import ./promise_rules { is_example, is_exception }
-import ./promises { Assertion, Place, Promise }
+import ./promises { Assertion, Place, Price, Promise }
 import ./records { Hotel }
-import ./verdicts { Outcome }
+import ./verdicts { Outcome, Verdict }
 
 // `places` are those that have the promise's own verdict, such as the exceptions to an "all".
 pub data Judgment { outcome: Outcome, places: List<Place> }
@@ -73,7 +73,8 @@ pub fn judge(hotel: Hotel, promise: Promise) -> Judgment {
     result.outcome.verdict is :contradicted
   }
 
-  cases = promise.rooms.places.map(place => in_place(hotel, promise, place))
+  lowest = lowest_price(hotel, promise)
+  cases = promise.rooms.places.map(place => in_place(hotel, promise, lowest, place))
   outcome = verdicts.combine(promise.rooms.quantifier, cases)
 
   var places = List<Place>()
@@ -84,7 +85,38 @@ pub fn judge(hotel: Hotel, promise: Promise) -> Judgment {
   Judgment { outcome, places }
 }
 
-fn in_place(hotel: Hotel, promise: Promise, place: Place) -> Outcome {
+spec fn is_lowest_price(hotel: Hotel, promise: Promise, lowest: Verdict) -> Bool {
+  if promise.assertion is :costs(_, price) and price.is_lowest {
+    lowest == promise_rules.on_lowest(hotel, promise)
+  } else {
+    true
+  }
+}
+
+// Says whether any of the rooms and months of "from $20" has a fee that low.
+fn lowest_price(hotel: Hotel, promise: Promise) -> Verdict {
+  claim is_lowest_price(hotel, promise, result)
+
+  if promise.assertion is not :costs(_, Price { is_lowest: true, .. }) { return :unconfirmed }
+  cases = promise.rooms.places.map(place => {
+    months = promise.season.months.list.map(month => low_end(hotel, promise, place, month))
+    verdicts.combine(:at_least_one, months)
+  })
+
+  verdicts.combine(:at_least_one, cases).verdict
+}
+
+fn low_end(hotel: Hotel, promise: Promise, place: Place, month: Month) -> Outcome {
+  claim result.verdict == promise_rules.on_low_end(hotel, promise, place, month)
+
+  :costs(topic, price) = promise.assertion else return verdicts.unconfirmed()
+  if place is :unlisted(_) { return verdicts.unconfirmed() }
+  room: Size? = if place is :room(at) { at } else { none }
+  facts.costs(hotel, topic, Price { ..price, highest: none }, promise.location, room, month)
+}
+
+fn in_place(hotel: Hotel, promise: Promise, lowest: Verdict, place: Place) -> Outcome {
+  proved require is_lowest_price(hotel, promise, lowest)
   claim (result.verdict is :confirmed) == is_example(hotel, promise, place)
   claim (result.verdict is :contradicted) == is_exception(hotel, promise, place)
   claim if is_unrecorded(hotel, promise.assertion) { result.verdict is :unconfirmed }
@@ -92,8 +124,8 @@ fn in_place(hotel: Hotel, promise: Promise, place: Place) -> Outcome {
 
   if promise.has_condition { return verdicts.unconfirmed() }
   outcome = match place {
-    :room(at) => in_room(hotel, promise, at)
-    :any_room => in_room(hotel, promise, none)
+    :room(at) => in_room(hotel, promise, lowest, at)
+    :any_room => in_room(hotel, promise, lowest, none)
     :unlisted(_) => verdicts.unconfirmed()
   }
 
@@ -104,23 +136,25 @@ fn in_place(hotel: Hotel, promise: Promise, place: Place) -> Outcome {
   }
 }
 
-fn in_room(hotel: Hotel, promise: Promise, room: Size?) -> Outcome {
+fn in_room(hotel: Hotel, promise: Promise, lowest: Verdict, room: Size?) -> Outcome {
+  proved require is_lowest_price(hotel, promise, lowest)
   claim (result.verdict is :confirmed) == promise_rules.holds_for(hotel, promise, room)
   claim (result.verdict is :contradicted) == promise_rules.fails_for(hotel, promise, room)
   claim if is_unrecorded(hotel, promise.assertion) { result.verdict is :unconfirmed }
   claim if hides_a_charge_in_season(hotel, promise, room) { result.verdict is :contradicted }
 
   season = promise.season
-  cases = season.months.list.map(month => in_month(hotel, promise, room, month))
+  cases = season.months.list.map(month => in_month(hotel, promise, lowest, room, month))
   in_season = verdicts.combine(season.quantifier, cases)
   if not season.is_exclusive { return in_season }
 
-  others = season.months.others().list.map(month => in_month(hotel, promise, room, month))
+  others = season.months.others().list.map(month => in_month(hotel, promise, lowest, room, month))
   if others.is_empty() { return in_season }
   verdicts.combine(:every_one, [in_season, verdicts.combine(:every_one, others).negated()])
 }
 
-fn in_month(hotel: Hotel, promise: Promise, room: Size?, month: Month) -> Outcome {
+fn in_month(hotel: Hotel, promise: Promise, lowest: Verdict, room: Size?, month: Month) -> Outcome {
+  proved require is_lowest_price(hotel, promise, lowest)
   claim result.verdict == promise_rules.on_month(hotel, promise, room, month)
   claim if is_unrecorded(hotel, promise.assertion) { result.verdict is :unconfirmed }
   claim if hides_a_charge(hotel, promise, room, month) { result.verdict is :contradicted }
@@ -136,10 +170,22 @@ fn in_month(hotel: Hotel, promise: Promise, room: Size?, month: Month) -> Outcom
       facts.free(hotel, topic, location, room, month).negated(),
       facts.offered(hotel, topic, location, room, month),
     )
-    :costs(topic, price) => unless_missing(
-      facts.costs(hotel, topic, price, location, room, month),
-      facts.offered(hotel, topic, location, room, month),
-    )
+    :costs(topic, price) => {
+      here = facts.costs(hotel, topic, price, location, room, month)
+
+      // A higher fee is no exception to "from $20" while another room or month may be that low.
+      is_above_low_end = price.is_lowest
+        and here.verdict is :contradicted
+        and promise.season.months.has(month)
+        and not facts.exceeds(hotel, topic, price, location, room, month)
+      priced = match lowest {
+        :confirmed if is_above_low_end => here.negated()
+        :unconfirmed if is_above_low_end => verdicts.unconfirmed()
+        else => here
+      }
+
+      unless_missing(priced, facts.offered(hotel, topic, location, room, month))
+    }
     :no_mandatory_fees => facts.no_mandatory_fees(hotel, room, month)
     :beds(topic, at_least) => facts.beds(hotel, room, topic, at_least)
     :sleeps(at_least) => facts.sleeps(hotel, room, at_least)

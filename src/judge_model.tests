@@ -150,34 +150,59 @@ fn model_free(hotel: Hotel, bill: [Size]) -> Answer? {
   by_fees(false, bill.filter(at => hotel.fees[at].amount != 0)) else by_fees(true, bill)
 }
 
-fn model_costs(hotel: Hotel, price: Price, cell: Cell) -> Answer? {
-  if (hotel.currency_code else price.currency) != price.currency { return none }
-  bill = model_bill(hotel, "x", cell).filter(at => {
+fn model_priced_bill(hotel: Hotel, price: Price, cell: Cell) -> List<Size> {
+  if (hotel.currency_code else price.currency) != price.currency { return [] }
+  model_bill(hotel, "x", cell).filter(at => {
     (hotel.fees[at].period else price.period) == (price.period else hotel.fees[at].period)
   })
+}
 
+fn cell_of(hotel: Hotel, promise: Promise, place: Place, month: Int) -> Cell {
+  at = if place is :room(room) { room } else { hotel.rooms.size }
+  Cell { room: copy hotel.rooms.get(at), at, month, location: promise.location }
+}
+
+// The cheapest fee of each room and month that's promised, or none where there's no fee.
+fn model_cheapest(hotel: Hotel, promise: Promise) -> List<Money?> {
+  :costs(_, price) = promise.assertion else return []
+  promise.rooms.places.flat_map(place => promise.season.months.list.map(month => {
+    if place is :unlisted(_) { return none }
+    bill = model_priced_bill(hotel, price, cell_of(hotel, promise, place, month))
+    bill.map(at => hotel.fees[at].amount).min()
+  }))
+}
+
+// `cheapest` is empty out of season, where a month speaks only for itself.
+fn model_costs(hotel: Hotel, price: Price, cell: Cell, cheapest: [Money?]) -> Answer? {
+  bill = model_priced_bill(hotel, price, cell)
   amounts = bill.map(at => hotel.fees[at].amount)
-  holds = if price.is_lowest {
-    (try amounts.min()) <= price.amount
-  } else {
-    (try amounts.max()) == price.amount
+  dearest = try amounts.max()
+  if not price.is_lowest {
+    if dearest == price.amount { return by_fees(true, bill) }
+    return by_fees(false, bill.filter(at => hotel.fees[at].amount != price.amount))
   }
 
-  if holds {
-    return by_fees(true, bill.filter(at => hotel.fees[at].amount <= price.amount))
+  if price.highest is some(top) and dearest > top {
+    return by_fees(false, bill.filter(at => hotel.fees[at].amount > top))
   }
 
-  by_fees(false, bill.filter(at => hotel.fees[at].amount != price.amount))
+  low = bill.filter(at => hotel.fees[at].amount <= price.amount)
+  if not low.is_empty() { return by_fees(true, low) }
+  if cheapest.any(fee => fee is some(amount) and amount <= price.amount) {
+    return by_fees(true, bill)
+  }
+
+  if cheapest.any(fee => fee is none) { none } else { by_fees(false, bill) }
 }
 
 fn opposite(answer: Answer?) -> Answer? { answer.map(it => Answer { ..it, holds: not it.holds }) }
 
-fn model_answer(hotel: Hotel, assertion: Assertion, cell: Cell) -> Answer? {
+fn model_answer(hotel: Hotel, assertion: Assertion, cell: Cell, cheapest: [Money?]) -> Answer? {
   priced = match assertion {
     :offered(_) => return model_offered(hotel, cell)
     :free(_) => model_free(hotel, model_bill(hotel, "x", cell))
     :charged(_) => opposite(model_free(hotel, model_bill(hotel, "x", cell)))
-    :costs(_, price) => model_costs(hotel, price, cell)
+    :costs(_, price) => model_costs(hotel, price, cell, cheapest)
     :no_mandatory_fees => {
       bill = Location.all.flat_map(location => {
         model_bill(hotel, "x", Cell { ..cell, location })
@@ -210,11 +235,12 @@ fn model_answer(hotel: Hotel, assertion: Assertion, cell: Cell) -> Answer? {
 
 // The answers for each month of the year, from January.
 fn model_year(hotel: Hotel, promise: Promise, place: Place) -> List<Answer?> {
+  cheapest = model_cheapest(hotel, promise)
   List.filled_by(12, index => {
     if promise.has_condition or place is :unlisted(_) { return none }
-    at = if place is :room(room) { room } else { hotel.rooms.size }
-    cell = Cell { room: copy hotel.rooms.get(at), at, month: index + 1, location: promise.location }
-    answer = model_answer(hotel, promise.assertion, cell)
+    cell = cell_of(hotel, promise, place, index + 1)
+    others = if is_in(promise.season.months, index + 1) { cheapest[..] } else { cheapest[..0] }
+    answer = model_answer(hotel, promise.assertion, cell, others)
     if promise.is_negated { opposite(answer) } else { answer }
   })
 }
@@ -328,6 +354,7 @@ test "every kind of promise is judged as the model judges it" (
     :charged("x"),
     :costs("x", price),
     :costs("x", Price { ..price, is_lowest: true }),
+    :costs("x", Price { ..price, is_lowest: true, highest: Money.units(max(sum, 1)) }),
     :costs("x", Price { ..price, currency: "EUR" }),
     :no_mandatory_fees,
     :beds(bed.map(it => "{it.name}"), count),

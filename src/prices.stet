@@ -8,47 +8,69 @@ import ./words { Token }
 pub fn join(marks: [Mark], tokens: [Token]) -> List<Mark> {
   var joined = List<Mark>(), at = 0
   while at < marks.size {
-    price = amount_at(marks, at, tokens) else {
-      joined.push(marks[at])
-      at += 1
-      continue
-    }
+    is_between = joined.last()?.plays(:between) == true
+    (said, said_end) = range_at(marks, at, tokens, is_between)
+      else amount_at(marks, at, tokens).map(price => (price, at + 2)) else {
+        joined.push(marks[at])
+        at += 1
+        continue
+      }
 
-    var first = marks[at].first, end = at + 2, is_lowest = false, period: Text? = none
+    var price = said, first = marks[at].first, end = said_end
     if joined.last() is some(before) and before.plays(:from) {
       first = before.first
-      is_lowest = true
+      price.is_lowest = true
       _ = joined.pop()
     } else if edit joined.last() is some(before) and before.plays(:up_to) {
       before.sense = :phrase(:role(:condition))  // "About $20" isn't an exact price.
     }
 
-    // Of "$20 to $30", only the low end is a promise.
-    if marks.get(end)?.plays(:through) == true and amount_at(marks, end + 1, tokens) is not none {
-      is_lowest = true
-      end += 3
-    } else if marks.get(end) is some(high)
-        and tokens[high.first].is_joined
-        and tokens[high.first].kind is :number {
-      is_lowest = true
-      end += 1
-    }
-
     if period_after(marks, end) is some((name, period_end)) {
-      period = name
+      price.period = name
       end = period_end
     }
 
-    joined.push(Mark {
-      sense: :price(Price { ..price, period, is_lowest }),
-      first,
-      end: marks[end - 1].end,
-    })
-
+    joined.push(Mark { sense: :price(price), first, end: marks[end - 1].end })
     at = end
   }
 
   joined
+}
+
+// One end of a range, which may leave its currency to the other.
+type Figure { amount: Money, currency: Text?, end: Int }
+
+fn figure_at(marks: [Mark], at: Int, tokens: [Token]) -> Figure? {
+  if amount_at(marks, at, tokens) is some(price) {
+    return Figure { amount: price.amount, currency: price.currency, end: at + 2 }
+  }
+
+  Figure { amount: try amount_of(try marks.get(at), tokens), currency: none, end: at + 1 }
+}
+
+// Reads "$20 to $30", "20-30 euros" or the end of "between $20 and $30", and says where it ends.
+fn range_at(marks: [Mark], at: Int, tokens: [Token], is_between: Bool) -> (Price, Int)? {
+  low = try figure_at(marks, at, tokens)
+  link = try marks.get(low.end)
+  has_link = link.plays(:through) or (is_between and link.plays(:and_word))
+  if not has_link and not tokens[link.first].is_joined { return none }
+
+  high = try figure_at(marks, if has_link { low.end + 1 } else { low.end }, tokens)
+  currency = try (low.currency else high.currency)
+  is_rising = low.amount <= high.amount and (high.currency else currency) == currency
+
+  // A bare number may count something else, as in "$5 until 10 pm" or "Room 12 - $30".
+  if low.currency is none or high.currency is none {
+    is_loose =
+      tokens[link.first].kind is :symbol and tokens[link.first].start > tokens[link.first - 1].end
+    is_count = high.currency is none
+      and marks.get(high.end) is some(next)
+      and (next.class() is :unknown or next.plays(:guests) or tokens[next.first].key == ":")
+    if is_loose or is_count or not is_rising { return none }
+  }
+
+  highest: Money? = if is_rising { high.amount } else { none }
+  (Price { amount: low.amount, currency, is_lowest: true, highest }, high.end)
 }
 
 // Reads two marks, which are a currency and a number in either order.

@@ -2,13 +2,38 @@
 // claims use this, and it calls none of the code that it checks.
 
 import ./months { Month }
-import ./promises { Place, Promise }
+import ./promises { Place, Price, Promise }
 import ./record_rules as rules
 import ./records { Hotel }
 import ./verdicts { Verdict }
 
 pub spec fn opposite(verdict: Verdict) -> Verdict {
   rules.verdict_of(verdict is :contradicted, verdict is :confirmed)
+}
+
+// Whether this place has a fee as low as the promise's "from", in this month.
+pub spec fn on_low_end(hotel: Hotel, promise: Promise, place: Place, month: Month) -> Verdict {
+  :costs(topic, price) = promise.assertion else return :unconfirmed
+  from = Price { ..price, highest: none }
+  match place {
+    :room(at) => rules.on_price(hotel, topic, from, promise.location, at, month)
+    :any_room => rules.on_price(hotel, topic, from, promise.location, none, month)
+    :unlisted(_) => :unconfirmed
+  }
+}
+
+// "From $20" needs a fee that low in only one of its rooms and months.
+pub spec fn on_lowest(hotel: Hotel, promise: Promise) -> Verdict {
+  places = promise.rooms.places
+  season = promise.season.months.list
+  rules.verdict_of(
+    any place in places {
+      any month in season { on_low_end(hotel, promise, place, month) is :confirmed }
+    },
+    not places.is_empty() and not season.is_empty() and every place in places {
+      every month in season { on_low_end(hotel, promise, place, month) is :contradicted }
+    },
+  )
 }
 
 // This leaves out any "not". Calling something free, or giving it a price, also says that it's
@@ -21,7 +46,14 @@ pub spec fn on_assertion(hotel: Hotel, promise: Promise, room: Size?, month: Mon
       if rules.lacks_amenity(hotel, topic, location, room, month) => :contradicted
     :free(topic) => rules.on_free(hotel, topic, location, room, month)
     :charged(topic) => opposite(rules.on_free(hotel, topic, location, room, month))
-    :costs(topic, price) => rules.on_price(hotel, topic, price, location, room, month)
+    :costs(topic, price) => {
+      verdict = rules.on_price(hotel, topic, price, location, room, month)
+      is_above_low_end = price.is_lowest
+        and promise.season.months.list.has(month)
+        and verdict is :contradicted
+        and not rules.is_exceeded(hotel, topic, price, location, room, month)
+      if is_above_low_end { on_lowest(hotel, promise) } else { verdict }
+    }
     :no_mandatory_fees => rules.on_mandatory_fees(hotel, room, month)
     :beds(kind, at_least) => rules.on_beds(hotel, room, kind, at_least)
     :sleeps(at_least) => rules.on_guests(hotel, room, at_least)

@@ -28,8 +28,13 @@ pub type Assertion =
   | beds(topic: Text?, at_least: Int)  // with no topic, beds of any kind
   | sleeps(at_least: Int)
 
-// `is_lowest` is for "from $20".
-pub data Price { amount: Money, currency: Text, period: Text? = none, is_lowest: Bool = false }
+pub data Price {
+  amount: Money,
+  currency: Text,
+  period: Text? = none,
+  is_lowest: Bool = false,  // "from $20"
+  highest: Money? = none,   // the top of "$20 to $30"
+}
 
 pub table is_about_money(assertion: Assertion) -> Bool {
   :free(_) or :charged(_) or :costs(_, _) or :no_mandatory_fees => true

@@ -156,8 +156,11 @@ test "prices and fees" {
     expect understood(text) == "parking at 12.50 USD per night"
   }
 
-  expect understood(each("Parking from €5", "Parking is €5-9", "Parking is 5€ to 9€"))
-    == "parking from 5.00 EUR"
+  expect understood("Parking from €5") == "parking from 5.00 EUR"
+  expect understood(each("Parking is €5-9", "Parking is 5€ to 9€"))
+    == "parking from 5.00 to 9.00 EUR"
+  expect understood(each("Parking is €5 until 10 pm", "Parking 2 - €5", "Parking €5 - 24/7"))
+    == "parking at 5.00 EUR"
   expect understood("Parking is about $5") == "parking at 5.00 USD, {unclear}"
   expect understood("WiFi is free, parking is $5") == "no charge for wifi; parking at 5.00 USD"
   expect understood("Breakfast included, from $99") == "no charge for breakfast"

@@ -146,6 +146,26 @@ pub spec fn is_comparable(hotel: Hotel, fee: Fee, topic: Str, price: Price) -> B
     and (price.period is none or fee.period is none or fee.period == price.period)
 }
 
+// A fee is above an exact price, or above the top of a range.
+pub spec fn is_exceeded(
+  hotel: Hotel,
+  topic: Str,
+  price: Price,
+  location: Location,
+  room: Size?,
+  month: Month,
+) -> Bool {
+  any fee in hotel.fees {
+    is_comparable(hotel, fee, topic, price)
+      and is_on_bill(hotel, fee, location, room, month)
+      and if price.is_lowest {
+        price.highest is some(top) and fee.amount > top
+      } else {
+        fee.amount > price.amount
+      }
+  }
+}
+
 // An exact price has to be that of the highest fee, and "from" a price needs one fee as low.
 pub spec fn on_price(
   hotel: Hotel,
@@ -165,13 +185,7 @@ pub spec fn on_price(
       and (fee.amount == price.amount or (price.is_lowest and fee.amount < price.amount))
   }
 
-  is_exceeded = any fee in hotel.fees {
-    is_comparable(hotel, fee, topic, price)
-      and is_on_bill(hotel, fee, location, room, month)
-      and fee.amount > price.amount
-  }
-
-  verdict_of(is_met and (price.is_lowest or not is_exceeded), is_recorded)
+  verdict_of(is_met and not is_exceeded(hotel, topic, price, location, room, month), is_recorded)
 }
 
 // With no kind, beds of any kind count.

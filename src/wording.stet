@@ -23,7 +23,8 @@ fn assertion_text(promise: Promise) -> Text {
     :costs(topic, price) => {
       at = if price.is_lowest { "from" } else { "at" }
       per = if price.period is some(period) { " per {period}" } else { "" }
-      "{topic} {not_if_negated}{at} {price.amount} {price.currency}{per}"
+      top = if price.highest is some(highest) { " to {highest}" } else { "" }
+      "{topic} {not_if_negated}{at} {price.amount}{top} {price.currency}{per}"
     }
     :no_mandatory_fees => "no mandatory fees"
     :beds(topic, count) => {
