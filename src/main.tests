@@ -770,3 +770,16 @@ test "a range of prices fails if a fee is above it" with scenarios {
       == "contradicted: parking from 20.00 to 30.00 USD"
   })
 }
+
+const one_balcony = `
+  "amenities": [{"name": "TV"}, {"name": "balcony", "available": false},
+    {"name": "balcony", "rooms": ["Family Suite"]}],
+  "rooms": [{"name": "Family Suite"}, {"name": "Twin"}]
+  `
+
+test "a balcony in some rooms only needs one" with scenarios {
+  with_inn("", () => {
+    description = each("Balcony (some rooms only).", "Half of the rooms have a balcony.")
+    expect reported(description, one_balcony) == "confirmed: has balcony, in some rooms"
+  })
+}
