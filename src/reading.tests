@@ -1156,3 +1156,37 @@ test "a heading or an item isn't taken for the start of the next line's sentence
 test "a year-round amenity has its own article" {
   expect understood("Free WiFi and a year-round spa") == "no charge for wifi; has spa"
 }
+
+test "some is read as some wherever it stands, and with or without its noun" {
+  list = phrases.parse(phrases.built_in)
+  word = each(
+    "some",
+    "most",
+    "a few",
+    "half of the",
+    "a couple of",
+    "a number of",
+    "a handful of our",
+    "the majority of",
+  )
+
+  for text in [
+    "@ rooms have a balcony.",
+    "A balcony in @ rooms.",
+    "Balcony (@ rooms).",
+    "Balcony (@ rooms only).",
+    "Balcony, @ rooms only.",
+  ] {
+    expect_reading(text.replace("@", word), "has balcony, in some rooms", list)
+  }
+
+  for rest in [
+    ", some a balcony",
+    " and most also a balcony",
+    "; others have a balcony",
+    ". Others have a balcony",
+    " and a balcony (selected rooms only)",
+  ] {
+    expect_reading("Rooms have a TV{rest}.", "has tv; has balcony, in some rooms", list)
+  }
+}
