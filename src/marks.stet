@@ -32,6 +32,7 @@ pub data Group {
   quantifier: Quantifier?,  // none if the words don't say
   is_exception: Bool = false,
   opens_clause: Bool = false,
+  is_named: Bool = false,  // it's "suites" or "the Attic", and not just "rooms"
   is_guess: Bool = false,  // the phrase list lacks its noun, so it may not be rooms at all
 }
 

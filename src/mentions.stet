@@ -64,7 +64,7 @@ pub fn find(marks: [Mark], tokens: [Token]) -> List<Mention> {
   for at in 0..parts.size { share_backward(edit parts, at) }
   for at in 0..parts.size { share_forward(edit parts, at, tokens) }
   for at in 0..parts.size { complete_cost(edit parts, at) }
-  gather(parts)
+  gather(parts, tokens)
 }
 
 // The comma in "free, secure parking" is between adjectives, and doesn't end a part.
@@ -351,12 +351,19 @@ fn complete_cost(edit parts: List<Part>, at: Int) {
 }
 
 // A part that mentions nothing sets the scene for what follows, or adds to what came before.
-fn gather(parts: [Part]) -> List<Mention> {
+fn gather(parts: [Part], tokens: [Token]) -> List<Mention> {
   var found = List<Mention>(), scene = List<Mark>(), clause_start = 0, is_past_verb = false
   for part in parts {
     if part.joiner is :start {
       scene.clear()
       clause_start = found.size
+    }
+
+    if found.size > clause_start and part.noted_rooms(tokens) is some(rooms) {
+      edit last = found[found.size - 1]
+      last.qualifiers.retain(mark => mark.class() is not :rooms or mark.is_exception())
+      last.qualifiers.push(rooms)
+      continue
     }
 
     // The condition in "children stay free and breakfast is included" is only on the first half.
@@ -396,6 +403,16 @@ fn gather(parts: [Part]) -> List<Mention> {
   }
 
   found
+}
+
+// Finds the rooms of "a balcony (some rooms)" or "a balcony, suites only". The "(bedroom only)"
+// after a TV doesn't say which rooms have one.
+fn Part.noted_rooms(self, tokens: [Token]) -> Mark? {
+  [rooms] = @marks.filter(mark => mark.class() is not :article | :filler) else return none
+  :rooms(group) = rooms.sense else return none
+  is_note = tokens.get(@marks[0].first - 1)?.key == "(" or @marks.any(mark => mark.plays(:only))
+  says_which = group.is_named or group.quantifier == :at_least_one
+  if is_note and says_which and not group.is_exception { rooms } else { none }
 }
 
 fn Part.is_statement(self) -> Bool {

@@ -143,6 +143,7 @@ room kind cabin: cabin, cabins
 room kind penthouse: penthouse, penthouses
 all: all, every, each, both
 some: some, select, selected, certain, several, many, most, few, almost all, nearly all, almost every
+some: others, half of, a couple of, a number of, a limited number of, a handful of, majority of
 except: except, except for, apart from, other than, excluding
 pronoun: it, they, them, it's, they're
 

@@ -1190,3 +1190,10 @@ test "some is read as some wherever it stands, and with or without its noun" {
     expect_reading("Rooms have a TV{rest}.", "has tv; has balcony, in some rooms", list)
   }
 }
+
+test "rooms in a note belong to the item before it, and to nothing else" {
+  expect understood("A TV (suites only), and parking is free")
+    == "has tv, in {suites}; no charge for parking"
+  expect understood("The Attic has a TV (bedroom only)") == "has tv, in The Attic"
+  expect quoted("We offer a TV (some rooms)") == "TV (some rooms"
+}

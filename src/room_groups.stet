@@ -100,7 +100,12 @@ fn Joining.add_named(edit self, rest: [Mark]) -> Int? {
     quantifier = :at_least_one
   }
 
-  @add_group(Group { places, quantifier, is_guess }, first, end, rest.get(size))
+  @add_group(
+    Group { places, quantifier, is_named: not wanted.is_empty(), is_guess },
+    first,
+    end,
+    rest.get(size),
+  )
   size
 }
 
@@ -222,7 +227,15 @@ fn Joining.add_reference(edit self, rest: [Mark]) -> Int? {
     and (them.plays(:pronoun) or them.plays(:which))
   size = if has_of_them { 3 } else { 1 }
   next = try rest[size..].first_where(mark => not mark.plays(:filler))
-  if next.class() is not :verb | :negation
+
+  // The verb is left out of "rooms have a TV, and some a balcony".
+  is_cut_short = word.plays(:some_of)
+    and next.plays(:article)
+    and @tokens[next.first].key is "a" | "an"
+    and @latest is not none
+    and @joined.last()?.class() == :joiner
+  if not is_cut_short
+      and next.class() is not :verb | :negation
       and next.sense is not :sleeps(_)
       and not next.plays(:with_word) {
     return none
