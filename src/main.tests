@@ -783,3 +783,10 @@ test "a balcony in some rooms only needs one" with scenarios {
     expect reported(description, one_balcony) == "confirmed: has balcony, in some rooms"
   })
 }
+
+test "an or between other things doesn't make all rooms into some" with scenarios {
+  with_inn("", () => {
+    expect reported("All rooms have a balcony overlooking the garden or the sea.", one_balcony)
+      == "contradicted: has balcony"
+  })
+}
