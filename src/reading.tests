@@ -1197,3 +1197,30 @@ test "rooms in a note belong to the item before it, and to nothing else" {
   expect understood("The Attic has a TV (bedroom only)") == "has tv, in The Attic"
   expect quoted("We offer a TV (some rooms)") == "TV (some rooms"
 }
+
+test "only what an or is between is an alternative" {
+  list = phrases.parse(phrases.built_in)
+  (item, reading) = each(("a balcony", "has balcony"), ("a king bed", "has 1 king bed"))
+  for text in [
+    "All rooms have @ overlooking the garden or the sea.",
+    "All rooms have @ for work or play.",
+    "There is @ in every room for reading or resting.",
+    "Every room has tea or coffee beside @.",
+    "Enjoy a coffee or tea on @ in every room.",
+  ] {
+    expect_reading(text.replace("@", item), reading, list)
+  }
+
+  for text in [
+    "All rooms have @ or a patio.",
+    "All rooms have a patio or @.",
+    "All rooms have a hammock or a huge wooden @.",
+    "All rooms have @ upstairs or a patio.",
+  ] {
+    expect_reading(
+      text.replace("@", item).replace("wooden a", "wooden"),
+      "{reading}, in some rooms",
+      list,
+    )
+  }
+}
