@@ -134,7 +134,16 @@ pub fn Mark.opens_clause(self) -> Bool { @sense is :rooms(group) and group.opens
 pub fn find(tokens: [Token], list: PhraseList, room_names: PhraseList) -> List<Mark> {
   var marks = List<Mark>(), at = 0
   while at < tokens.size {
-    phrase = list.longest(tokens[at..])
+    var phrase = list.longest(tokens[at..])
+
+    // The list ignores "room for", but not in "a TV in every room for the evenings".
+    if phrase?.meaning == :role(:ignore)
+        and marks.last()?.plays(:all_of) == true
+        and list.longest(tokens[at..=at]) is some(word)
+        and word.meaning == :role(:room) {
+      phrase = word
+    }
+
     name = room_names.longest(tokens[at..])
     longer = if (name?.size else 0) >= (phrase?.size else 0) { name } else { phrase }
     mark = if longer is some(found)

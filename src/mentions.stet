@@ -56,6 +56,7 @@ pub fn find(marks: [Mark], tokens: [Token]) -> List<Mention> {
   for edit part in parts { part.mentions = mentions_in(part.marks) }
   for at in 1..parts.size {
     if parts[at].joiner is not :or_word { continue }
+    if not is_choice(parts[at - 1].marks, parts[at].marks, tokens) { continue }
     for edit part in parts[at - 1..=at] {
       for edit mention in part.mentions { mention.is_alternative = true }
     }
@@ -71,7 +72,7 @@ pub fn find(marks: [Mark], tokens: [Token]) -> List<Mention> {
 fn without_adjective_links(marks: [Mark]) -> List<Mark> {
   var kept = List<Mark>(), at = 0
   while at < marks.size {
-    size = if marks[at].plays(:free) and starts_noun(marks[..at]) {
+    size = if marks[at].plays(:free) and comes_before_noun(marks[..at]) {
       1 + (adjectives_size(marks[at + 1..]) else 0)
     } else {
       1
@@ -86,7 +87,7 @@ fn without_adjective_links(marks: [Mark]) -> List<Mark> {
 }
 
 // It does after "we offer" or "there is", but not after "WiFi is" or "kids stay".
-fn starts_noun(before: [Mark]) -> Bool {
+fn comes_before_noun(before: [Mark]) -> Bool {
   last = before.last() else return true
   if is_be(last) { return before.all(mark => mark.class() is :filler | :verb) }
   last.class() is :joiner | :article or last.plays(:verb) or last.plays(:include)
@@ -132,6 +133,31 @@ fn joiner_of(mark: Mark) -> Joiner {
     else => :other
   }
 }
+
+// Says whether the "or" between these parts is between what they mention. It isn't in "a balcony
+// facing the garden or the sea", or in "tea or coffee on the balcony".
+fn is_choice(left: [Mark], right: [Mark], tokens: [Token]) -> Bool {
+  last = left.find_last_where(mark => mark.class() is :subject)
+  first = right.find_where(mark => mark.class() is :subject)
+  if last is some(at) and first is none {
+    link = at + (left[at..].find_last_where(leads_to_noun) else return true)
+
+    // The second "a" matches the first in "a balcony at the front or a garden".
+    return not has_class(left[link..], :unknown)
+      or (right.first() is some(next) and is_a(next, tokens) and not is_a(left[link], tokens))
+  }
+
+  if first is some(at) and last is none {
+    link = right[..at].find_last_where(leads_to_noun) else return true
+    return not has_class(right[..link], :unknown)
+  }
+
+  true
+}
+
+fn leads_to_noun(mark: Mark) -> Bool { mark.class() is :article | :preposition }
+
+fn is_a(mark: Mark, tokens: [Token]) -> Bool { tokens[mark.first].key is "a" | "an" }
 
 fn mentions_in(marks: [Mark]) -> List<Mention> {
   var mentions = marks.filter(mark => mark.class() is :subject).map(subject => Mention { subject })
@@ -296,7 +322,7 @@ fn share_forward(edit parts: List<Part>, first: Int, tokens: [Token]) {
 fn stands_apart(item: [Mark], tokens: [Token]) -> Bool {
   item.first_where(mark => mark.class() is :article | :subject)?.class() == :article
     or any at in 1..item.size {
-      tokens[item[at - 1].first].key is "at" | "for" and tokens[item[at].first].key is "a" | "an"
+      tokens[item[at - 1].first].key is "at" | "for" and is_a(item[at], tokens)
     }
 }
 

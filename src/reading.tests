@@ -1216,6 +1216,7 @@ test "only what an or is between is an alternative" {
     "All rooms have a patio or @.",
     "All rooms have a hammock or a huge wooden @.",
     "All rooms have @ upstairs or a patio.",
+    "All rooms have @ at the front or a patio.",
   ] {
     expect_reading(
       text.replace("@", item).replace("wooden a", "wooden"),
