@@ -790,3 +790,12 @@ test "an or between other things doesn't make all rooms into some" with scenario
       == "contradicted: has balcony"
   })
 }
+
+test "a count of beds or guests isn't lost on the way" with scenarios {
+  with_inn("", () => {
+    rooms = `"rooms": [{"name": "Twin", "sleeps": 2, "beds": [{"kind": "single", "count": 2}]}]`
+    expect reported("The Twin has three large single beds.", rooms)
+      == "contradicted: has 3 single beds"
+    expect reported("The Twin sleeps 2 adults, 2 children.", rooms) == "contradicted: sleeps 4"
+  })
+}
