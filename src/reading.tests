@@ -1225,3 +1225,22 @@ test "only what an or is between is an alternative" {
     )
   }
 }
+
+test "no adjective or link changes a count of beds or guests" {
+  list = phrases.parse(phrases.built_in)
+  count = each("three", "3")
+  for adjectives in ["large", "extra-long", "big comfortable", "big, comfy", "luxury Italian"] {
+    for beds in ["queen beds", "beds"] {
+      text = "The Attic has {count} {adjectives} {beds}."
+      expect_reading(text, "has 3 {beds}, in The Attic", list)
+    }
+  }
+
+  for link in [" and", ",", ", plus", " +", " with"] {
+    expect_reading(
+      "The Attic sleeps 2 adults{link} {count} children.",
+      "sleeps 5, in The Attic",
+      list,
+    )
+  }
+}
