@@ -23,14 +23,38 @@ fn beds_at(rest: [Mark], tokens: [Token]) -> (marks.Sense, Int)? {
   if rest[0].sense is :phrase(:bed(topic)) { return (:beds(topic, 1), 1) }
 
   count = try rest[0].count(tokens)
-  at = 1 + try rest[1..].find_where(
+  var at = 1 + try rest[1..].find_where(
     mark => not is_padding(mark, tokens) and tokens[mark.first].key != "x"
   )
+
+  if count <= most_beds and not tokens[rest[1].first].is_joined {
+    at += adjectives_size(rest[at..], tokens) else 0
+  }
+
   match rest[at].sense {
     :phrase(:bed(topic)) => (:beds(topic, count), at + 1)
     :phrase(:role(:any_bed)) => (:beds(none, count), at + 1)
     else => none
   }
+}
+
+// Before an unknown word, a higher number is likely a measure, as in "180 centimetre king beds".
+const most_beds = 12
+
+// Counts the marks of the "big, comfy" before plural beds. In "2 desks, king beds" or "6 ft king
+// beds", the number is about something else.
+fn adjectives_size(rest: [Mark], tokens: [Token]) -> Int? {
+  size = try rest.find_where(mark => {
+    key = tokens[mark.first].key
+    is_adjective = mark.sense is :unknown and key.size > 2 and not key.ends_with("s")
+    not is_adjective and not is_padding(mark, tokens) and mark.sense is not :comma
+  })
+
+  is_run = size > 0
+    and rest[0].sense is not :comma
+    and rest[size - 1].sense is not :comma
+    and tokens[rest[size].end - 1].key.ends_with("s")
+  if is_run { size } else { none }
 }
 
 fn is_padding(mark: Mark, tokens: [Token]) -> Bool {
@@ -63,14 +87,11 @@ fn occupancy_at(rest: [Mark], tokens: [Token], before: [Mark]) -> (marks.Sense, 
   }
 
   has_noun = rest.get(at) is some(noun) and is_people(noun)
+  is_adults = has_noun and tokens[rest[at].first].key.starts_with("adult")
   if has_noun { at += 1 }
-  while has_noun
-      and rest[at..] is [link, number, noun, ..]
-      and link.plays(:and_word)
-      and is_people(noun)
-      and number.count(tokens) is some(more) {
+  while has_noun and more_guests(rest[at..], tokens, is_adults) is some((more, size)) {
     guests = try guests.checked_add(more)
-    at += 3
+    at += size
   }
 
   has_verb_inside = rest[..at].any(mark => mark.plays(:sleeps))
@@ -94,6 +115,21 @@ fn occupancy_at(rest: [Mark], tokens: [Token], before: [Mark]) -> (marks.Sense, 
     }),
     at,
   )
+}
+
+// Reads the end of "2 adults and 2 children". With no "and", it takes children after adults,
+// since those in "4 guests, 2 children at most" are among the four.
+fn more_guests(rest: [Mark], tokens: [Token], is_after_adults: Bool) -> (u32, Int)? {
+  links =
+    try rest.find_where(mark => mark.sense is not :comma | :phrase(:role(:and_word | :with_word)))
+  [number, noun, ..] = rest[links..] else return none
+  is_added = if rest[..links].any(mark => mark.plays(:and_word)) {
+    is_people(noun)
+  } else {
+    is_after_adults and links > 0 and noun.plays(:children)
+  }
+
+  if is_added { (try number.count(tokens), links + 2) } else { none }
 }
 
 fn is_people(mark: Mark) -> Bool { mark.plays(:guests) or mark.plays(:children) }

@@ -1244,3 +1244,12 @@ test "no adjective or link changes a count of beds or guests" {
     )
   }
 }
+
+test "a number that measures or counts something else isn't a count of beds" {
+  for words in ["6 ft", "180 centimetre", "5-star", "2 desks,", "2 large windows,", "1 shower,"] {
+    expect (words, understood("The Attic has {words} king beds"))
+      == (words, "has 1 king bed, in The Attic")
+  }
+
+  expect understood("The Attic sleeps 4 guests, 2 children").starts_with("sleeps 4,")
+}
