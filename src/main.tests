@@ -799,3 +799,15 @@ test "a count of beds or guests isn't lost on the way" with scenarios {
     expect reported("The Twin sleeps 2 adults, 2 children.", rooms) == "contradicted: sleeps 4"
   })
 }
+
+test "a list of room numbers isn't all rooms" with scenarios {
+  with_inn("", () => {
+    fields = `
+      "amenities": [{"name": "balcony", "available": false},
+        {"name": "balcony", "rooms": ["101", "102"]}],
+      "rooms": [{"name": "101"}, {"name": "102"}, {"name": "103"}]
+      `
+    expect reported("Rooms 101 and 102 have a balcony.", fields)
+      == "confirmed: has balcony, in 101 / 102"
+  })
+}
