@@ -1253,3 +1253,26 @@ test "a number that measures or counts something else isn't a count of beds" {
 
   expect understood("The Attic sleeps 4 guests, 2 children").starts_with("sleeps 4,")
 }
+
+type RoomNumber = Int where 1 <= it <= 6
+
+test "numbered rooms are exactly the ones that are named" (first: RoomNumber, other: RoomNumber) {
+  prefix = each("", "Room ")
+  hotel = Hotel { name: "Inn", rooms: List.filled_by(7, at => Room { name: "{prefix}{at + 1}" }) }
+  (low, high) = (min(first, other), max(first, other) + 1)
+  ends: List<Place> = [:room(low - 1), :room(high - 1)]
+  between: List<Place> = List.filled_by(high - low + 1, at => :room(low - 1 + at))
+  list = phrases.parse(phrases.built_in)
+  for (numbers, places) in [
+    ("{low} and {high}", ends),
+    ("{low}, {high}", ends),
+    ("{low}, {high}, and 9", ends + [:unlisted("room 9")]),
+    ("{low} to {high}", between),
+    ("{low}-{high}", between),
+  ] {
+    for text in ["Rooms {numbers} have a TV.", "There is a TV in rooms {numbers}."] {
+      found = read(text, hotel, list).map(statement => statement.promise.rooms)
+      expect (text, found) == (text, [Rooms { quantifier: :every_one, places }])
+    }
+  }
+}
