@@ -24,6 +24,7 @@ Reading:
 - A price or a denial with a condition that no record shows ("for members", "on Mondays") is unconfirmed, and so is a claim beside a "not" that may be about something else.
 - These need only one room: "rooms with a view", "pet-friendly rooms", each side of an "or", a bed or a number of guests with no room named, and, unless it says all, "up to 6 guests" and "a crib on request".
 - Rooms in brackets or with "only" after an item, as in "balcony (suites only)", are that item's. They don't say that other rooms lack it.
+- "Rooms 101 and 102" or "suites 1-4" are the recorded rooms with those numbers in their names.
 - An unknown word before "rooms" is taken as part of a name. A claim about rooms that aren't in the records, such as "garden rooms" or "rooms on the top floor", is unconfirmed.
 - So are the claims of a clause whose subject is a word for some with a noun that the phrase list lacks ("some chalets have"), and a claim with such words after "in" ("a balcony in some chalets", "free parking in most cases"), even if a room's name has that word. A noun that it knows as something else ("many guests") names no rooms.
 - A later clause whose subject is "we", "the hotel", "our hotel" or the hotel's name is read and quoted as a sentence of its own, with no rooms or season from the clauses before it. The clauses after it belong to that sentence. An opening such as "In our suites," or "If you book direct," isn't a clause before it.

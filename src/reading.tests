@@ -1276,3 +1276,8 @@ test "numbered rooms are exactly the ones that are named" (first: RoomNumber, ot
     }
   }
 }
+
+test "numbers after rooms may measure them" {
+  expect not understood(each("Rooms 25-30 sqm have a TV", "Rooms 2 to 3 km from town have a TV"))
+    .contains("room 2")
+}

@@ -52,6 +52,7 @@ fn Joining.add_named(edit self, rest: [Mark]) -> Int? {
   var size = rest.find_where(mark => not mark.is_room_noun()) else rest.size
   if size == 0 { return none }
   is_plural = @tokens[rest[size - 1].end - 1].key.ends_with("s")
+  if is_plural and @add_numbered(rest[..size], rest[size..]) is some(more) { return size + more }
   if not is_plural
       and rest.get(size) is some(next)
       and next.plays(:filler)
@@ -107,6 +108,48 @@ fn Joining.add_named(edit self, rest: [Mark]) -> Int? {
     rest.get(size),
   )
   size
+}
+
+// Adds the group of "rooms 101 and 102" or "suites 1-4", and returns how many of the marks after
+// its noun it used.
+fn Joining.add_numbered(edit self, noun: [Mark], after: [Mark]) -> Int? {
+  (spans, size) = try room_numbers(after, @tokens)
+  wanted = room_names.telling_words(@tokens[noun[0].first..noun[noun.size - 1].end], @list)
+  var places = List<Place>()
+  for (low, high) in spans {
+    found = @names.numbered(wanted, low, high)
+    places = union(places, if found.is_empty() { [:unlisted("room {low}")] } else { found })
+  }
+
+  group = Group { places, quantifier: none, is_named: true }
+  @add_group(group, noun[0].first, after[size - 1].end, after.get(size))
+  size
+}
+
+// Reads two or more numbers, as the ends of their ranges, and counts their marks. They count
+// something else in "rooms 2-4 guests" or "rooms 25 to 30 m".
+fn room_numbers(rest: [Mark], tokens: [Token]) -> (List<(u32, u32)>, Int)? {
+  first = try (try rest.first()).count(tokens)
+  var spans: List<(u32, u32)> = [(first, first)], size = 1
+  while rest[size..].find_where(mark => not is_list_link(mark) and not mark.plays(:through))
+        is some(links)
+      and rest[size + links].count(tokens) is some(number) {
+    if links == 0 or rest[size].plays(:through) {
+      spans[spans.size - 1].1 = number
+    } else {
+      spans.push((number, number))
+    }
+
+    size += links + 1
+  }
+
+  is_count =
+    rest.get(size) is some(next) and (next.class() is :unknown | :location or next.plays(:guests))
+  if size == 1 or is_count { none } else { (spans, size) }
+}
+
+fn is_list_link(mark: Mark) -> Bool {
+  mark.sense is :comma or mark.plays(:and_word) or mark.plays(:or_word)
 }
 
 // Counts the marks of the "on the top floor" in "rooms on the top floor have a view". No record
@@ -304,9 +347,7 @@ pub fn union(one: [Place], other: [Place]) -> List<Place> {
 // If the marks so far end with an item and then a comma, "and" or "or", returns where the item is.
 fn Joining.list_item_before(self) -> Size? {
   joiner = try @joined.find_last_where(mark => mark.class() is not :article | :filler)
-  item = try @joined[..=joiner].find_last_where(
-    mark => not (mark.sense is :comma or mark.plays(:and_word) or mark.plays(:or_word))
-  )
+  item = try @joined[..=joiner].find_last_where(mark => not is_list_link(mark))
   if item < joiner { item } else { none }
 }
 

@@ -63,4 +63,15 @@ pub fn RoomNames.select(self, wanted: [Text], is_plural: Bool) -> List<Place> {
   if is_plural or exact.is_empty() { matching } else { exact }
 }
 
+// Returns the rooms whose names have all of these words, and a number from `low` to `high`.
+pub fn RoomNames.numbered(self, wanted: [Text], low: u32, high: u32) -> List<Place> {
+  var found = List<Place>()
+  for at, name in @words_of_rooms {
+    has_number = name.any(word => word.to_int() is some(number) and low <= number <= high)
+    if has_number and has_all(name, wanted) { found.push(:room(at)) }
+  }
+
+  found
+}
+
 fn has_all(name: [Text], wanted: [Text]) -> Bool { wanted.all(word => name.has(word)) }
