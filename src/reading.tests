@@ -1281,3 +1281,26 @@ test "numbers after rooms may measure them" {
   expect not understood(each("Rooms 25-30 sqm have a TV", "Rooms 2 to 3 km from town have a TV"))
     .contains("room 2")
 }
+
+test "every contraction of not is read as not is" {
+  list = phrases.parse(phrases.built_in)
+  for verb in ["do", "does", "did", "is", "are", "was", "were", "has", "have", "would", "could"] {
+    for text in ["You @ pay for parking.", "The hotel @ a gym.", "Pets @ allowed."] {
+      plain = read(text.replace("@", "{verb} not"), inn(), list).map(it => it.promise)
+      short = read(text.replace("@", "{verb}n't"), inn(), list).map(it => it.promise)
+      expect (verb, text, short) == (verb, text, plain)
+    }
+  }
+}
+
+test "what rates cover is read as what they include" {
+  list = phrases.parse(phrases.built_in)
+  for text in [
+    "Rates @ WiFi and parking.",
+    "Rates do not @ the gym.",
+    "The price doesn't @ breakfast or a resort fee of $20.",
+    "Some rates @ breakfast.",
+  ] {
+    expect_reading(text.replace("@", "cover"), understood(text.replace("@", "include")), list)
+  }
+}
