@@ -52,7 +52,7 @@ A list that you saved earlier still works, but it needs the built-in list's `cue
 | The hotel's name | Nothing, so "free parking at Summer Lodge" is about the whole year. A recorded room whose name contains it is still that room. | It has to be the whole name, spelled and capitalized as in the records, though a leading "The" may be left off. A short form, or a heading in capitals, is read as ordinary words. If the name ends in a stop ("Smith & Co."), a capital after it starts a new sentence. |
 | "Rooms include breakfast" | Free in those rooms, and "do not include" as not free. A cost that the sentence gives comes first. | It's only for a `service` or a `fee` in the phrase list, and only where rooms or rates do the including, so not "amenities include" or "rooms come with". A service's word counts even in "rooms include spa products". The list ends at the next verb. |
 | "Rates also include breakfast", "rates for the Twin include breakfast" | Free, in the rooms or the season that the rates are for. It's the same for a price or a stay. | The word for rates has to be the subject, so not "highlights of your stay include". "They" or "it" can stand for it in the next clause or sentence. After the first item of a list, only a `service` or a `fee` is free. The list ends at the next verb. |
-| "Rates do not include the sauna", "rates include WiFi but not breakfast" | Not free, and never as absent. | The same limits apply. It takes the word "include" or "not including", so "rates exclude breakfast" only says that there's breakfast. An amenity's word counts even in "spa treatments". "No" ends the list, as in "rates include WiFi, no pets", unless it comes after "but". |
+| "Rates do not include the sauna", "rates include WiFi but not breakfast" | Not free, and never as absent. | The same limits apply. It takes "include", "cover" or "not including", so "rates exclude breakfast" only says that there's breakfast. An amenity's word counts even in "spa treatments". "No" ends the list, as in "rates include WiFi, no pets", unless it comes after "but". |
 | "Rates do not include a resort fee of $20", or rooms | It costs that amount. | The amount has to be in the same sentence, or in one such as "It's $20." It has to come before the next item that the phrase list knows, or end the list with "each", as in "the resort fee or parking, at $20 each". After a plural, as in "or bikes, at $20 each", it isn't shared. One that may be something else's, as in "which covers a $10 credit", or that has no known currency, leaves a fee unconfirmed. |
 | "The resort fee or parking, which are $20", "a resort fee (was $35, now $20)" | The fee is "beside an amount that may be its own", so it can be contradicted but not confirmed. | It's for any fee, and anything else that rates don't include. Every amount in the sentence counts, unless it's no lower than the fee's own or is plainly something else's, as in "rates from $99", "a $5 levy" or "and parking is $20". So a true sentence may be left unconfirmed. The next sentence or line counts too, if the fee has no amount and that names nothing else, as in "The fee is $20." Any later one isn't seen, and nor is "The amount is $20." |
 | "Some rates include breakfast", "included in some rates" | Unconfirmed, as "included for members" is. So is "not all rates". | It takes a word for some, so "flexible rates include" and "our most popular rate includes" are about all rates. |

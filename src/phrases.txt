@@ -73,6 +73,7 @@ guests: guest, guests, people, person, persons, adult, adults
 # ---- Qualifiers
 
 not: no, not, never, none, neither, without, cannot, can't, don't, doesn't, isn't, aren't, won't
+not: didn't, wasn't, weren't, hasn't, haven't, wouldn't, couldn't, shouldn't, mustn't, zero
 not: no longer, unable, lack, lacks, unavailable, prohibited, forbidden, banned
 nearby: nearby, near, close to, close by, next to, next door, off-site, offsite, opposite, away
 nearby: walk, walk to, walk from, drive, drive to, drive from, stroll, stroll to, stroll from
@@ -91,9 +92,10 @@ am or pm: am, a.m, pm, p.m, o'clock
 time of day: noon, midday, midnight
 
 free: free, complimentary, included, free of charge, on the house, waived
+free: costs nothing, cost nothing, pay nothing
 free: rate includes, rates include, price includes, prices include, stay includes
 # A service or a fee that rooms include is free in those rooms.
-include: include, includes
+include: include, includes, cover, covers
 charged: paid, pay, fee, fees, charge, charges, charged, chargeable, surcharge, cost
 charged: costs extra, cost extra, is extra, fees may apply, charges may apply, subject to charges
 from: from, starting at, starting from, starts at, start at, starts from, start from, as little as
@@ -178,7 +180,7 @@ which: which, that
 is: is, was, costs, remains, stays, :
 are: are, were, remain
 verb: has, have, having, offer, offers, offering, feature, features, featuring
-verb: provide, provides, boast, boasts, enjoy, enjoys, come with, comes with, get, gets, find
+verb: provide, provides, boast, boasts, enjoy, enjoys, come with, comes with, get, gets, got, find
 verb: allow, accept, serve, serves, there's, you'll, we've, book, choose
 helper: do, does, be, will, can
 preposition: in, at, on, for, of, by, into, during, throughout, inside, over, across
