@@ -7,7 +7,7 @@ import ./words { Token }
 pub fn join(marks: [Mark], tokens: [Token]) -> List<Mark> {
   var joined = List<Mark>(), at = 0
   while at < marks.size {
-    (sense, size) = beds_at(marks[at..], tokens)
+    (sense, size) = beds_at(marks[at..], tokens, joined)
       else occupancy_at(marks[at..], tokens, joined)
       else (marks[at].sense, 1)
     joined.push(Mark { sense, first: marks[at].first, end: marks[at + size - 1].end })
@@ -19,7 +19,7 @@ pub fn join(marks: [Mark], tokens: [Token]) -> List<Mark> {
 
 // Returns the beds that `rest` starts with, and how many marks they take. A bed with neither a kind
 // nor a count is no claim.
-fn beds_at(rest: [Mark], tokens: [Token]) -> (marks.Sense, Int)? {
+fn beds_at(rest: [Mark], tokens: [Token], before: [Mark]) -> (marks.Sense, Int)? {
   if rest[0].sense is :phrase(:bed(topic)) { return (:beds(topic, 1), 1) }
 
   count = try rest[0].count(tokens)
@@ -27,7 +27,8 @@ fn beds_at(rest: [Mark], tokens: [Token]) -> (marks.Sense, Int)? {
     mark => not is_padding(mark, tokens) and tokens[mark.first].key != "x"
   )
 
-  if count <= most_beds and not tokens[rest[1].first].is_joined {
+  is_room_number = before.last()?.is_room_noun() == true
+  if count <= most_beds and not is_room_number and not tokens[rest[1].first].is_joined {
     at += adjectives_size(rest[at..], tokens) else 0
   }
 

@@ -296,19 +296,24 @@ fn share_forward(edit parts: List<Part>, first: Int, tokens: [Token]) {
   if (closer is :comma or shared.any(covers_any_item)) and not has_colon { return }
 
   denies_charge = has_class(shared, :negation) and shared.any(mark => mark.plays(:charged))
-  for edit part in parts[first + 1..end] {
+  denies_fees = parts[first].mentions.last()?.subject.plays(:no_mandatory_fees) == true
+  for at in first + 1..end {
+    has_cost_after = parts.get(at + 1)?.is_cost_in_brackets(tokens) == true
+    edit part = parts[at]
     edit mention = part.mentions.get(0) else continue
     if has_class(shared, :cost) {
       // "Free WiFi and a shuttle" and "free WiFi and air conditioning" make only the WiFi free.
-      is_shared = has_colon
-        or (denies_charge and closer is :or_word)
-        or (is_chargeable(mention) and not stands_apart(part.marks, tokens))
-      if is_shared and not mention.has(:cost) {
+      is_listed = (denies_charge and closer is :or_word) or not stands_apart(part.marks, tokens)
+      is_shared = has_colon or (is_chargeable(mention) and is_listed)
+      if is_shared and not mention.has(:cost) and not has_cost_after {
         mention.qualifiers.extend(shared.filter(mark => not mention.has(mark.class())))
       }
 
       continue
     }
+
+    is_fee = mention.subject.sense is :phrase(:fee(_)) or mention.has(:cost)
+    if denies_fees and not is_fee { continue }
 
     for mark in shared {
       // "No pool and a gym" does have a gym.
@@ -316,6 +321,14 @@ fn share_forward(edit parts: List<Part>, first: Int, tokens: [Token]) {
       if is_shared and not mention.has(mark.class()) { mention.qualifiers.push(mark) }
     }
   }
+}
+
+// As "($25)" and "(charges apply)" are.
+fn Part.is_cost_in_brackets(self, tokens: [Token]) -> Bool {
+  first = @marks.first() else return false
+  tokens.get(first.first - 1)?.key == "("
+    and (first.sense is :price(_) or first.plays(:charged))
+    and @mentions.is_empty()
 }
 
 // An item does if it has its own article, or may have its own terms, as in "parking at a discount".
@@ -437,8 +450,9 @@ fn Part.noted_rooms(self, tokens: [Token]) -> Mark? {
   [rooms] = @marks.filter(mark => mark.class() is not :article | :filler) else return none
   :rooms(group) = rooms.sense else return none
   is_note = tokens.get(@marks[0].first - 1)?.key == "(" or @marks.any(mark => mark.plays(:only))
+  is_whole = tokens.get(@marks[@marks.size - 1].end)?.kind != :word  // not "(some with a bath)"
   says_which = group.is_named or group.quantifier == :at_least_one
-  if is_note and says_which and not group.is_exception { rooms } else { none }
+  if is_note and is_whole and says_which and not group.is_exception { rooms } else { none }
 }
 
 fn Part.is_statement(self) -> Bool {

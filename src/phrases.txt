@@ -195,14 +195,15 @@ filler: per car, per vehicle, per pet, mid, early, late, minute, minutes, short,
 filler: spacious, comfortable, stylish, elegant, modern, bright, cozy, cosy, beautiful, lovely
 filler: charming, airy, quiet, newly, renovated, refurbished, beautifully, individually, tastefully
 filler: decorated, furnished, appointed, well-appointed, designed, luxurious, not only, ideal, perfect, suitable
-filler: don't miss, not to be missed, feel free, no matter, look no further
+filler: don't miss, not to be missed, feel free, no matter, look no further, among others
 
 ignore: pool table, pool view, pool views, beach view, beach views, coffee bar, snack bar, sound bar
 ignore: free of, free time, free weights, bed and breakfast, bed & breakfast, ski lift
 ignore: ski lifts, hot spring, spring water, bath towels, bath products, sun beds, summer house
 ignore: room for, room to, plenty of room, living room, dining room, steam room, meeting room
 ignore: meeting rooms, conference room, conference rooms, game room, changing rooms, yoga studio
-ignore: shower unit, storage unit, storage units
+ignore: shower unit, storage unit, storage units, zero waste, zero emission, zero emissions
+ignore: zero carbon, zero entry, zero gravity
 
 # ---- Cues, which one rule looks out for. Anywhere else, they mean what they do above.
 

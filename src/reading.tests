@@ -1304,3 +1304,28 @@ test "what rates cover is read as what they include" {
     expect_reading(text.replace("@", "cover"), understood(text.replace("@", "include")), list)
   }
 }
+
+test "what lists and notes share stops at other things" {
+  list = phrases.parse(phrases.built_in)
+  for (text, expected) in [
+    ("Rooms have a TV (some with balcony)", "has tv; has balcony, in some rooms"),
+    ("Free WiFi and parking in the garage ($25)", "no charge for wifi; parking at 25.00 USD"),
+    ("Free WiFi and parking (charges apply)", "no charge for wifi; a charge for parking"),
+    ("Free WiFi and parking (worth $25)", "no charge for wifi; no charge for parking"),
+    ("No hidden fees or parking charges", "no mandatory fees; no charge for parking"),
+    ("No hidden fees, just a gym or a garden", "no mandatory fees; has gym, in some rooms"),
+    ("No charge for WiFi, in bed or the gym", "no charge for wifi; has gym, in some rooms"),
+  ] {
+    expect_reading(text, expected, list)
+  }
+}
+
+test "numbers and their words keep their other meanings" {
+  expect understood(each("A zero emission shuttle", "Among others we have a shuttle"))
+    == "has airport shuttle"
+  expect understood("Room 4 boasting queen beds").starts_with("has 1 queen bed")
+
+  rooms: List<Room> = [Room { name: "2nd Floor Double" }, Room { name: "3rd Floor Double" }]
+  expect understood("Our 2nd floor rooms have a TV", Hotel { name: "Inn", rooms })
+    == "has tv, in 2nd Floor Double"
+}

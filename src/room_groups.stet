@@ -169,6 +169,7 @@ fn Joining.restriction_size(self, after: [Mark]) -> Int {
 // all rooms. But in "our sunny Garden Room", the capital shows where the name starts.
 fn Joining.is_part_of_name(self, mark: Mark, name_start: Size) -> Bool {
   token = @tokens[mark.first]
+  if token.is_ordinal() { return true }
   if token.kind is not :word or token.key.ends_with("'s") { return false }
   if @tokens[name_start].is_capitalized
       and not token.is_capitalized

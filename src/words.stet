@@ -13,6 +13,8 @@ pub data Token {
   is_joined: Bool,  // a hyphen ties it to the token before, as in "smoke-free"
 }
 
+pub fn Token.is_ordinal(self) -> Bool { @kind is :number and not @key[@key.size - 1].is_digit() }
+
 pub type Tokens = List<Token> where it.size > 0
 pub data Sentence { tokens: Tokens, starts_paragraph: Bool }
 
