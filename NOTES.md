@@ -3,6 +3,11 @@
 ## Open questions
 - **Should "$20 per stay" be contradicted by a fee of $20 per night?** A guest who stays two nights would say so. But no record gives a price per stay, and a missing record never makes a claim false. So for now it's unconfirmed, as "$5 per hour" is.
 - **Should "There is parking, but we charge $5" stay one claim?** A later "we" clause is to be read as a sentence of its own, where this one would claim nothing and the charge would go unchecked. So for now, a clause that names nothing and only adds a cost, an "it" or an "if" stays with the claim before it.
+- **Should "All rooms have a king bed or a queen bed" fail on a room that has neither?** Rule 1 suggests so. For now each side of an "or" needs only one room, so it's confirmed.
+- **Should "Only the Twin has a TV" fail if other rooms have one?** "Summer only" does fail if it holds all year. For now "only" says nothing of other rooms.
+- **What does "until March" or "from June" cover, with no other end?** For now it's that one month, so "the pool is closed until June" is contradicted by a pool that opens in June.
+- **Is "We can accommodate 40 guests" about one room?** For now it is, so it's contradicted unless a room sleeps 40.
+- **Should "Is parking free? It is nearby." claim that parking is free?** For now the answer is read with its question, which is right for "Is parking free? It is in summer."
 
 ## Rules that must always hold
 1. A claim about all rooms fails on one exception.
@@ -17,7 +22,7 @@
 
 ## Other rules
 Reading:
-- A question makes no claim.
+- A question makes no claim, unless an answer such as "It's $20." follows it.
 - A claim with no season promises the whole year, so "an outdoor pool" is contradicted by a pool that opens from June to August.
 - A claim that names no rooms covers them all, so "free WiFi" is contradicted by one room that pays for it.
 - A claim with no location is about the hotel itself. What's on site also counts as nearby.

@@ -44,7 +44,7 @@ It says which words are amenities, and which are qualifiers such as *no*, *some*
 
 The `cue` lines at its end have the words that one rule looks out for, such as *rates* and *we*. A cue keeps whatever other meaning the list gives it.
 
-A list that you saved earlier still works, but it needs the built-in list's `cue` lines to get the rules below on rates, on "each", on clauses about the hotel and on "in some chalets". An older one also needs the `include`, `helper`, `closed`, `am or pm`, `time of day`, `distance unit` and `within` lines, with those words taken off their old lines.
+A list that you saved earlier still works, but it needs the built-in list's `cue` lines to get the rules below on rates, on "each", on clauses about the hotel and on "in some chalets". An older one also needs the `include`, `helper`, `closed`, `am or pm`, `time of day`, `distance unit` and `within` lines, with those words taken off their old lines. It doesn't get words that were added later, such as `per month`, *cover* and *haven't*.
 
 ## Simple rules, and their limits
 | Wording | Read as | Limits |
@@ -70,7 +70,7 @@ Proved:
 - A claim about all rooms is contradicted exactly when one of its rooms is an exception. A claim about some is confirmed exactly when one is an example. A claim with a condition has neither, and one "beside an amount that may be its own" has no examples.
 - A room that has no record for a month, or no fee for a price's period, counts neither way in that month, whatever other rooms, months and periods have. One such gap keeps a claim about all rooms and months from being confirmed. One room with no record for any of the months keeps a claim about some from being contradicted. A claim about money can still be settled by an amenity record that says that the thing is absent, closed or only nearby.
 - A finding cites at least one record, unless it's unconfirmed.
-- If something is promised free, at an exact price or with no hidden fees, with no condition, and a fee is higher in one of the rooms and months promised, the claim is contradicted. For a price, the fee's currency and period mustn't differ. A claim about only some rooms or months is never confirmed if the fee is higher in all of them. That leaves out "from" prices, rooms that have no record, and a hotel-wide fee where the room has its own.
+- If something is promised free, at an exact price, within a range of prices or with no hidden fees, with no condition, and a fee is higher in one of the rooms and months promised, the claim is contradicted. The fee's location mustn't differ, and for a price, nor may its currency or period. A claim about only some rooms or months is never confirmed if the fee is higher in all of them. That leaves out a "from" price with no top, rooms that have no record, and a hotel-wide fee where the room has its own.
 - Sorting loses no finding, and puts those that are money problems before all others.
 
 Only tested:
