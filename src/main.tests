@@ -821,3 +821,59 @@ test "everyday denials aren't read as their opposites" with scenarios {
       == "contradicted: no gym"
   })
 }
+
+test "what a room's price is said to be including is promised free" with scenarios {
+  with_inn("", () => {
+    write_file(
+      "h/description.txt",
+      """
+        Rooms from $99 including breakfast.
+        Rates start at $99, inclusive of WiFi and breakfast.
+        The Family Suite is $199 per night, including parking.
+        We have many amenities, including parking.
+
+        """,
+    )
+    write_file(
+      "h/records.json",
+      `
+        {
+          "name": "Inn",
+          "currency": "USD",
+          "amenities": [{"name": "parking"}, {"name": "breakfast"}],
+          "fees": [
+            {"name": "parking", "amount": 25, "per": "night"},
+            {"name": "breakfast", "amount": 15},
+            {"name": "wifi", "amount": 0}
+          ],
+          "rooms": [{"name": "Deluxe"}, {"name": "Family Suite"}]
+        }
+        `,
+    )
+
+    stdout = """
+      h/description.txt:1:1: contradicted (money), Inn
+        Sentence:  Rooms from $99 including breakfast.
+        Words:     Rooms from $99 including breakfast
+        Read as:   no charge for breakfast
+        Record:    fees[1] breakfast: 15.00 USD
+
+      h/description.txt:2:1: contradicted (money), Inn
+        Sentence:  Rates start at $99, inclusive of WiFi and breakfast.
+        Words:     Rates start at $99, inclusive of WiFi and breakfast
+        Read as:   no charge for breakfast
+        Record:    fees[1] breakfast: 15.00 USD
+
+      h/description.txt:3:5: contradicted (money), Inn
+        Sentence:  The Family Suite is $199 per night, including parking.
+        Words:     Family Suite is $199 per night, including parking
+        Read as:   no charge for parking, in Family Suite
+        Fails for: Family Suite
+        Record:    fees[0] parking: 25.00 USD per night
+
+      5 claims in 1 listing: 3 contradicted, 0 unconfirmed, 2 confirmed.
+
+      """
+    expect run_command("h") == CommandResult { exit_code: 1, stdout }
+  })
+}
