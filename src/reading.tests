@@ -1329,3 +1329,29 @@ test "numbers and their words keep their other meanings" {
   expect understood("Our 2nd floor rooms have a TV", Hotel { name: "Inn", rooms })
     == "has tv, in 2nd Floor Double"
 }
+
+test "including after a price of rooms or rates is read and quoted as include is" {
+  list = phrases.parse(phrases.built_in)
+  subject = each(
+    "Rooms",
+    "Some suites",
+    "The Attic",
+    "All rooms except the Attic",
+    "Rooms with a view",
+    "Rates",
+    "Some room rates",
+    "Prices for suites and the Attic",
+  )
+
+  for items in ["breakfast", "taxes, a TV and parking", "WiFi but not parking", ":\n- WiFi"] {
+    expected = readings("{subject} also include {items}", list)
+    for price in ["from $99", "are $99 per night", "cost 99 euros for two", "are priced at $99"] {
+      for word in [" including", ", inclusive of", " (including", " - including"] {
+        text = "{subject} {price}{word} {items}"
+        found = readings(text, list).map(it => it.replace("{price}{word}", "also include"))
+        expect not expected.is_empty()
+        expect (text, found) == (text, expected)
+      }
+    }
+  }
+}
