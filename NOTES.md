@@ -40,6 +40,7 @@ Reading:
 - A service or a fee that rooms "include" is free in those rooms, unless the sentence gives it a cost. One that they "do not include" isn't free. Any other amenity, or one that something other than rooms or rates includes ("amenities include parking"), is only said to be there.
 - What a rate, a price or a stay "includes" is free, in the rooms that it's for, and is quoted from the word for rates. Along a list, that runs only to services and fees.
 - What a rate, a price or a stay "does not include", or what follows its "but not", isn't free, whatever kind of amenity it is.
+- After a price of rooms or rates, "including" and "inclusive of" are read and quoted as "include" is. A price with no noun is that of the heading's rooms.
 - Where rates or rooms don't include something and the sentence gives its amount, the claim is that it costs that amount. One that ends their list with "each" is every item's. If it's unclear whose the amount is, the claim is unconfirmed.
 - A fee, or anything that rates don't include, can be contradicted but not confirmed while its sentence has an amount that it isn't tested against, unless that's plainly something else's or is no lower than its own. So can a fee whose price is denied. An amount in a heading counts for the list below it, and one that stands by itself in the next sentence counts for a fee that has none.
 - The records don't list rates, so what "some rates" or "not all rates" include, or what's included "in some rates", is unconfirmed, as with a condition.

@@ -60,6 +60,7 @@ A list that you saved earlier still works, but it needs the built-in list's `cue
 | "…, and we offer free parking" | A sentence of its own, which takes no rooms from the clauses before it. So is a later clause about "the hotel", "our hotel" or the hotel's name. | The hotel itself has to be the subject, so not "the hotel's car park is free" or "there is free parking". A heading still covers it. It stays with the claim before if it names nothing and only adds a cost, an "it" or an "if", as "but we charge $5" does. |
 | "Closes at 10 pm" | It's there. The hours aren't checked. | The time has to be like 10 pm, 10:30 p.m., 22:00, noon or midnight, and in the same clause. "Closes at 10" is still a denial, and "closed until noon" isn't one. |
 | "300 m from", "within 2 miles" | Nearby, however far. | It needs a number, in digits or from the phrase list, so not "a mile from" or "fifty yards from". A length before "from", as in "25 m from end to end", is taken for a distance. |
+| "Rooms from $99 including breakfast", or "inclusive of" | As "rooms include breakfast", and likewise for rates. | The word for rooms or rates has to come before the price, or be a room's heading, so not "doubles from $99", "it is $99" or "$99 for the Twin". It takes a price, so "rates are inclusive of breakfast" only says that it's there. So does a price that may be something else's, as in "rooms have parking for $25, including valet". |
 
 ## What's proved, and what's only tested
 The proofs start from the claims as they were read, and the records with their names matched to phrases. They stop at the sorted findings. They cover runs that finish, and don't rule out a crash.

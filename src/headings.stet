@@ -91,5 +91,5 @@ fn heads_with_rooms(sentence: Sentence, marks: [Mark], has_subject: Bool) -> Boo
 
   is_title(sentence)
     and (sentence.starts_paragraph or not has_subject)
-    and not marks.any(mark => mark.class() is :verb)
+    and not marks.any(mark => mark.class() is :verb and mark.sense is not :including(_))
 }

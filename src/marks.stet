@@ -18,6 +18,7 @@ pub type Sense =
   | beds(topic: Text?, count: u32)
   | sleeps(Occupancy)
   | in_rates(RateTerms)
+  | including(noun: Size?)  // after a price, with the token of any rooms or rates that it's for
   | hotel_name
   | unknown_rooms
   | comma
@@ -68,6 +69,7 @@ pub fn Mark.class(self) -> Class {
   match @sense {
     :phrase(:amenity(_, _) | :without(_) | :fee(_)) => :subject
     :price(_) | :in_rates(_) => :cost
+    :including(_) => :verb
     :when(_) => :season
     :rooms(_) => :rooms
     :beds(_, _) | :sleeps(_) => :subject
@@ -95,10 +97,17 @@ table class_of(role: Role) -> Class {
   :am_or_pm or :time_of_day or :unit                => :unknown
 }
 
-pub fn Mark.plays(self, role: Role) -> Bool { @sense == :phrase(:role(role)) }
+pub fn Mark.plays(self, role: Role) -> Bool {
+  @sense == :phrase(:role(role)) or (role is :include and @sense is :including(_))
+}
+
+// Something that can have a price of its own.
+pub fn Mark.is_item(self) -> Bool { @sense is :phrase(:amenity(_, _) | :fee(_)) }
 
 // Any verb but "is" and "are".
-pub fn Mark.is_action(self) -> Bool { @sense is :phrase(:role(:verb | :helper | :include)) }
+pub fn Mark.is_action(self) -> Bool {
+  @sense is :phrase(:role(:verb | :helper | :include)) | :including(_)
+}
 
 // The whole number that a mark is, in digits or as a word.
 pub fn Mark.count(self, tokens: [Token]) -> u32? {

@@ -78,6 +78,7 @@ fn Reading.is_pronoun(self, at: Int) -> Bool {
 fn Reading.settle_including(edit self, at: Int) {
   if @marks.get(at - 1)?.class() == :negation
       and edit @marks.get(at) is some(mark)
+      and not mark.plays(:include)
       and @list.has_cue(:including, @tokens[mark.first..mark.end]) {
     mark.sense = :phrase(:role(:include))
   }
@@ -113,6 +114,9 @@ fn Reading.pass(edit self, start: Int, end: Int) {
 
   if closer is some(mark) and @is_whole_phrase(mark) {
     @start_with(end)
+  } else if closer?.sense is some(:including(noun)) {
+    head = @marks.find_where(mark => mark.first == noun and @is_rate(mark))
+    if head is some(at) { @start_with(at) } else { @subject = none }
   } else if may_be_subject and @head_in(start, end) is some(head) {
     @start_with(head)
   } else if @subject is not none and closer?.plays(:include) == true and @is_bare_some(start, end) {

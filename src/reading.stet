@@ -18,6 +18,7 @@ import ./rates
 import ./records { Hotel }
 import ./room_groups
 import ./room_names { RoomNames }
+import ./room_prices
 import ./seasons
 import ./unknown_rooms
 import ./words { Sentence, Token }
@@ -95,9 +96,12 @@ fn Reader.marks_of(
   found = distances.join(found, tokens)
   found = seasons.join(found, tokens, @hotel)
   found = capacities.join(found, tokens)
+  found = room_prices.mark_including(found, tokens, @list)
   found = rates.mark(found, tokens, @list, edit latest_rates)
   unknown_rooms.mark_nouns(edit found, tokens, @list)
-  room_groups.join(found, tokens, @list, @names, edit latest)
+  found = room_groups.join(found, tokens, @list, @names, edit latest)
+  room_prices.repeat_rooms(edit found)
+  found
 }
 
 // "We have a pool. It's open in summer." is read, and quoted, as one sentence.

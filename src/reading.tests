@@ -1355,3 +1355,47 @@ test "including after a price of rooms or rates is read and quoted as include is
     }
   }
 }
+
+test "including finds the rooms that a price is for, wherever they stand" {
+  list = phrases.parse(phrases.built_in)
+  for text in [
+    "Book the Attic for $99, including taxes and parking.",
+    "Sleep well, in the Attic for $99 including parking.",
+    "The Attic has a desk and costs $99, including parking.",
+    "The Attic ($99, including parking)",
+    "The Attic is $99 per person, per night, including parking.",
+    "The Attic\nFrom $99 including parking.",
+  ] {
+    expect_reading(text, "no charge for parking, in The Attic", list)
+  }
+
+  expect understood("The Attic from $99 including parking\nA TV")
+    == "no charge for parking, in The Attic; has tv, in The Attic"
+  expect understood(
+    each("Rooms from $99, not including parking", "Rates are $99, not inclusive of parking")
+  ) == "parking not free"
+}
+
+test "including only starts a list after anything else" {
+  list = phrases.parse(phrases.built_in)
+  for opening in [
+    "We have many amenities",
+    "Rooms have many extras",
+    "Rooms from $99 have many extras",
+    "Rooms from $99, and many extras",
+    "The spa is $30",
+    "Spa rates start at $30",
+    "Rates for the spa start at $30",
+    "Dinner in your room is $30",
+    "Rooms offer dinner for $30",
+    "Rooms have WiFi, which is fast and costs $30",
+    "Rooms are big, and dinner is $30",
+    "The resort fee is $30 per room",
+  ] {
+    last = read("{opening}, including parking.", inn(), list).last()?.promise.assertion
+    expect (opening, last) == (opening, :offered("parking"))
+  }
+
+  expect understood("Rooms from $99, including some suites with a TV")
+    == "has tv, in some of {suites}"
+}
