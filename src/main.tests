@@ -877,3 +877,57 @@ test "what a room's price is said to be including is promised free" with scenari
     expect run_command("h") == CommandResult { exit_code: 1, stdout }
   })
 }
+
+test "a nightly fee contradicts a price per stay that has no fee of its own" with scenarios {
+  with_inn("", () => {
+    write_file(
+      "h/description.txt",
+      """
+        Parking is $25 per stay.
+        Rates do not include the resort fee of $60 per stay.
+        Parking is $3 per hour.
+        Pets are $50 per stay.
+
+        """,
+    )
+    write_file(
+      "h/records.json",
+      `
+        {
+          "name": "Inn",
+          "currency": "USD",
+          "fees": [
+            {"name": "parking", "amount": 25, "per": "night"},
+            {"name": "resort fee", "amount": 35, "per": "night", "mandatory": true},
+            {"name": "pets", "amount": 50, "per": "stay"},
+            {"name": "pets", "amount": 10, "per": "night"}
+          ]
+        }
+        `,
+    )
+
+    stdout = """
+      h/description.txt:1:1: contradicted (money), Inn
+        Sentence:  Parking is $25 per stay.
+        Words:     Parking is $25 per stay
+        Read as:   parking at 25.00 USD per stay
+        Record:    fees[0] parking: 25.00 USD per night
+
+      h/description.txt:2:1: contradicted (money), Inn
+        Sentence:  Rates do not include the resort fee of $60 per stay.
+        Words:     Rates do not include the resort fee of $60 per stay
+        Read as:   resort fee at 60.00 USD per stay
+        Record:    fees[1] resort fee: 35.00 USD per night, mandatory
+
+      h/description.txt:3:1: unconfirmed (money), Inn
+        Sentence:  Parking is $3 per hour.
+        Words:     Parking is $3 per hour
+        Read as:   parking at 3.00 USD per hour
+        Record:    none settles this
+
+      4 claims in 1 listing: 2 contradicted, 1 unconfirmed, 1 confirmed.
+
+      """
+    expect run_command("h") == CommandResult { exit_code: 1, stdout }
+  })
+}
