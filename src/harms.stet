@@ -162,13 +162,16 @@ spec fn is_a_surprise(hotel: Hotel, promise: Promise, fee: Fee) -> Bool {
 }
 
 // A hotel-wide fee is left out if the room has any of its own for the same thing that month.
+spec fn surely_applies(hotel: Hotel, fee: Fee, room: Size?, month: Month) -> Bool {
+  may_apply(hotel, fee, room, month)
+    and (fee.rooms is not none or every own in hotel.fees {
+      own.rooms is none or own.topic != fee.topic or not may_apply(hotel, own, room, month)
+    })
+}
+
 spec fn overcharges(hotel: Hotel, promise: Promise, room: Size?, month: Month) -> Bool {
-  any fee in hotel.fees {
-    is_a_surprise(hotel, promise, fee)
-      and may_apply(hotel, fee, room, month)
-      and (fee.rooms is not none or every own in hotel.fees {
-        own.rooms is none or own.topic != fee.topic or not may_apply(hotel, own, room, month)
-      })
+  pays_by_the_night(hotel, promise, room, month) or any fee in hotel.fees {
+    is_a_surprise(hotel, promise, fee) and surely_applies(hotel, fee, room, month)
   }
 }
 
@@ -216,5 +219,43 @@ pub proof fn no_overcharge_gets_past(hotel: Hotel, promise: Promise) {
     }) and (if always_overcharges(hotel, promise, place) { not is_example(hotel, promise, place) })
   } by {
     an_overcharged_room_is_no_example(hotel, promise, place)
+  }
+}
+
+// A guest in this room pays for each night, and no fee is for the whole stay, or might be.
+spec fn pays_by_the_night(hotel: Hotel, promise: Promise, room: Size?, month: Month) -> Bool {
+  :costs(topic, price) = promise.assertion else return false
+  not differs(hotel.currency_code, price.currency)
+    and has_no_fee_per_stay(hotel, promise, room, month)
+    and any fee in hotel.fees {
+      fee.topic == topic
+        and fee.period == "night"
+        and fee.amount > 0
+        and (fee.location is none or fee.location == promise.location)
+        and surely_applies(hotel, fee, room, month)
+    }
+}
+
+// It promises an exact price per stay, and all of this room's fees for it are for other periods.
+spec fn has_no_fee_per_stay(hotel: Hotel, promise: Promise, room: Size?, month: Month) -> Bool {
+  promise.assertion is :costs(topic, price)
+    and not promise.is_negated
+    and price.period == "stay"
+    and not price.is_lowest
+    and every fee in hotel.fees {
+      fee.topic != topic or not may_apply(hotel, fee, room, month) or differs(fee.period, "stay")
+    }
+}
+
+spec fn never_has_a_fee_per_stay(hotel: Hotel, promise: Promise, place: Place) -> Bool {
+  every month in promise.season.months.list {
+    has_no_fee_per_stay(hotel, promise, room_of(place), month)
+  }
+}
+
+// No nightly fee confirms a price per stay, whatever its amount.
+pub proof fn only_a_fee_per_stay_confirms_one(hotel: Hotel, promise: Promise) {
+  claim if every place in promise.rooms.places { never_has_a_fee_per_stay(hotel, promise, place) } {
+    verdict_on(hotel, promise) is not :confirmed
   }
 }

@@ -12,7 +12,7 @@ type Which = hotel_wide | only_a | only_b | a_and_b
 type Span = unsaid | first_half | second_half | new_year
 type Sum = Int where 0 <= it <= 2
 type Count = u32 where it <= 3
-type Period = night | hour
+type Period = night | hour | stay
 type Bed = king | sofa
 
 // Promises are about "x". One record in four is about "y".
@@ -175,6 +175,11 @@ fn model_cheapest(hotel: Hotel, promise: Promise) -> List<Money?> {
 // `cheapest` is empty out of season, where a month speaks only for itself.
 fn model_costs(hotel: Hotel, price: Price, cell: Cell, cheapest: [Money?]) -> Answer? {
   bill = model_priced_bill(hotel, price, cell)
+  if bill.is_empty() and price.period == "stay" and not price.is_lowest {
+    nightly = model_priced_bill(hotel, Price { ..price, period: "night" }, cell)
+    return by_fees(false, nightly.filter(at => hotel.fees[at].amount != 0))
+  }
+
   amounts = bill.map(at => hotel.fees[at].amount)
   dearest = try amounts.max()
   if not price.is_lowest {
@@ -353,6 +358,7 @@ test "every kind of promise is judged as the model judges it" (
     :free("x"),
     :charged("x"),
     :costs("x", price),
+    :costs("x", Price { ..price, period: "stay" }),
     :costs("x", Price { ..price, is_lowest: true }),
     :costs("x", Price { ..price, is_lowest: true, highest: Money.units(max(sum, 1)) }),
     :costs("x", Price { ..price, currency: "EUR" }),
