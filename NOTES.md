@@ -1,7 +1,6 @@
 # Notes
 
 ## Open questions
-- **Should "$20 per stay" be contradicted by a fee of $20 per night?** A guest who stays two nights would say so. But no record gives a price per stay, and a missing record never makes a claim false. So for now it's unconfirmed, as "$5 per hour" is.
 - **Should "There is parking, but we charge $5" stay one claim?** A later "we" clause is to be read as a sentence of its own, where this one would claim nothing and the charge would go unchecked. So for now, a clause that names nothing and only adds a cost, an "it" or an "if" stays with the claim before it.
 - **Should "All rooms have a king bed or a queen bed" fail on a room that has neither?** Rule 1 suggests so. For now each side of an "or" needs only one room, so it's confirmed.
 - **Should "Only the Twin has a TV" fail if other rooms have one?** "Summer only" does fail if it holds all year. For now "only" says nothing of other rooms.
@@ -19,6 +18,7 @@
 7. The hotel's name never changes a verdict, so long as it isn't also used for something else.
 8. Saying that a rate doesn't include something is never read as saying that the hotel lacks it.
 9. A sentence that says that rates don't include a fee, and gives its amount, is never confirmed when the records charge more for the same period.
+10. An exact price per stay is never confirmed by a nightly fee.
 
 ## Other rules
 Reading:
@@ -56,6 +56,7 @@ Judging:
 - "Summer only" fails if it doesn't hold all summer, or if it holds all year. "Seasonal" needs one month.
 - Promising fewer beds or guests than a room has is fine.
 - A price holds if a fee has that amount and none for the same period is higher. "From" a price holds if any fee is that low, in any of the rooms and months that it covers. A range, such as "$20 to $30", also fails on any fee above its top. A price in another currency is unconfirmed, and so is one whose fees are all for other periods. A price or a fee with no period, or one that the phrase list lacks, is compared with any.
+- The one exception is an exact price per stay with no fee to be compared with. A nightly fee above 0 contradicts it, in the same currency, room, month and location.
 - Calling something free, or giving it a price, also promises that it's there.
 - A room's own fee replaces the hotel's only in its own months and location.
 - "No hidden fees" is contradicted by any mandatory fee above 0.

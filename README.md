@@ -32,7 +32,7 @@ See [the example](examples/harbour-view/records.json). Only the fields in bold a
 
 - `months` looks like `"jun-aug"` or `"apr, nov-feb"`. An amenity is closed outside its months. A fee says nothing about other months.
 - `rooms` lists room names. A record without it covers every room, apart from those that have their own.
-- A price is compared only with fees for its own period. `night`, `nightly` and `person per night` are all per night. A `per` with no period that the phrase list knows, such as `person`, counts as any period.
+- A price is compared only with fees for its own period. If an exact price per stay has none, a nightly fee above 0 contradicts it. That goes by the phrase list's `per stay` and `per night` lines, so keep those names. `night`, `nightly` and `person per night` are all per night. A `per` with no period that the phrase list knows, such as `person`, counts as any period.
 - To record that something is free, give it a fee of 0.
 
 ## The phrase list

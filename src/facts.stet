@@ -229,6 +229,12 @@ pub fn costs(
   claim result.verdict == record_rules.on_price(hotel, topic, price, location, room, month)
 
   fees = comparable(hotel, topic, price, location, room, month)
+  if fees.is_empty() and price.period == "stay" and not price.is_lowest {
+    // Whatever a night costs, a long enough stay costs more than the price.
+    nightly = comparable(hotel, topic, Price { ..price, period: "night" }, location, room, month)
+    return verdicts.decided(false, as_fees(nightly.filter(at => hotel.fees[at].amount > 0)))
+  }
+
   higher = fees.filter(at => is_too_high(hotel.fees[at], price))
   if not higher.is_empty() { return verdicts.decided(false, as_fees(higher)) }
 

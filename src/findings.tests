@@ -532,7 +532,7 @@ const periods: List<(List<Text>, List<Text>)> = [
   (["per stay", "for the whole stay"], ["stay", "pet per stay"]),
 ]
 
-test "a fee settles a price exactly when they're for the same period, however that's written" {
+test "a fee settles a price for its own period, or a nightly one per stay, however that's written" {
   list = phrases.parse(phrases.built_in)
   recorded = each(0..periods.size)
   for per in periods[recorded].1 {
@@ -544,6 +544,8 @@ test "a fee settles a price exactly when they're for the same period, however th
         found = check(Listing { file: "inn.txt", description, hotel }, list)
         expected: List<Verdict> = if at == recorded {
           [:confirmed, :contradicted]
+        } else if spellings.has("per stay") and periods[recorded].1.has("night") {
+          [:contradicted, :contradicted]
         } else {
           [:unconfirmed, :unconfirmed]
         }

@@ -4,7 +4,7 @@
 
 import ./months { Month }
 import ./promise_rules { is_example, is_exception, verdict_on }
-import ./promises { Place, Promise }
+import ./promises { Place, Price, Promise }
 import ./records { Fee, Hotel, RoomNames }
 
 spec fn covers(hotel: Hotel, rooms: RoomNames?, room: Size?) -> Bool {
@@ -21,12 +21,18 @@ spec fn differs(one: Text?, other: Text?) -> Bool {
   one is not none and other is not none and one != other
 }
 
+// A charge for each night does bear on the exact price of a stay.
+spec fn is_for_another_period(fee: Fee, price: Price) -> Bool {
+  differs(fee.period, price.period)
+    and (fee.period != "night" or fee.amount == 0 or price.period != "stay" or price.is_lowest)
+}
+
 // No fee is for this room, month, location and period, and no amenity record gives cause for doubt.
 spec fn is_unpriced(
   hotel: Hotel,
   promise: Promise,
   topic: Str,
-  period: Text?,
+  price: Price?,
   room: Size?,
   month: Month,
 ) -> Bool {
@@ -34,7 +40,7 @@ spec fn is_unpriced(
     fee.topic != topic
       or not may_apply(hotel, fee, room, month)
       or (fee.location is some(location) and location != promise.location)
-      or differs(fee.period, period)
+      or (price is some(said) and is_for_another_period(fee, said))
   })
     and every amenity in hotel.amenities {
       amenity.topic != topic
@@ -52,7 +58,7 @@ spec fn lacks_a_record(hotel: Hotel, promise: Promise, room: Size?, month: Month
       amenity.topic != topic or not covers(hotel, amenity.rooms, room)
     }
     :free(topic) | :charged(topic) => is_unpriced(hotel, promise, topic, none, room, month)
-    :costs(topic, price) => is_unpriced(hotel, promise, topic, price.period, room, month)
+    :costs(topic, price) => is_unpriced(hotel, promise, topic, price, room, month)
     :no_mandatory_fees => every fee in hotel.fees {
       not (fee.mandatory and may_apply(hotel, fee, room, month))
     }

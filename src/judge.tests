@@ -163,7 +163,7 @@ test "prices" {
 }
 
 test "a fee for one period says nothing of another" {
-  expect price_verdict(dollars(each(1, 20, 99), "stay", is_lowest: each(true, false)))
+  expect price_verdict(dollars(each(1, 20, 99), "week", is_lowest: each(true, false)))
     == :unconfirmed
 
   hotel = inn(
@@ -171,6 +171,16 @@ test "a fee for one period says nothing of another" {
   )
   expect judge(hotel, of_rooms(:every_one, :costs("car", dollars(5, "hour")))).outcome
     == verdicts.decided(false, [:fee(1)])
+}
+
+test "only a charge for each night contradicts an exact price per stay" {
+  expect price_verdict(dollars(each(1, 20, 99), "stay")) == :contradicted
+  expect price_verdict(dollars(each(1, 20, 99), "stay", is_lowest: true)) == :unconfirmed
+  expect price_verdict(Price { amount: 20, currency: "EUR", period: "stay" }) == :unconfirmed
+  expect verdict(
+    `"fees": [{"name": "car", "amount": 0, "per": "night"}, {"name": "car", "amount": 3, "per": "hour"}]`,
+    of_rooms(:every_one, :costs("car", dollars(each(0, 3), "stay"))),
+  ) == :unconfirmed
 }
 
 test "no hidden fees is about the mandatory ones" {

@@ -166,7 +166,8 @@ pub spec fn is_exceeded(
   }
 }
 
-// An exact price has to be that of the highest fee, and "from" a price needs one fee as low.
+// An exact price has to be that of the highest fee, and "from" a price needs one fee as low. With
+// no fee to compare, an exact price per stay still fails on a charge for each night.
 pub spec fn on_price(
   hotel: Hotel,
   topic: Str,
@@ -185,7 +186,18 @@ pub spec fn on_price(
       and (fee.amount == price.amount or (price.is_lowest and fee.amount < price.amount))
   }
 
-  verdict_of(is_met and not is_exceeded(hotel, topic, price, location, room, month), is_recorded)
+  is_nightly = price.period == "stay" and not price.is_lowest and any fee in hotel.fees {
+    fee.topic == topic
+      and (hotel.currency_code is none or hotel.currency_code == price.currency)
+      and fee.period == "night"
+      and is_on_bill(hotel, fee, location, room, month)
+      and fee.amount > 0
+  }
+
+  verdict_of(
+    is_met and not is_exceeded(hotel, topic, price, location, room, month),
+    is_recorded or is_nightly,
+  )
 }
 
 // With no kind, beds of any kind count.
