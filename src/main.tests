@@ -931,3 +931,61 @@ test "a nightly fee contradicts a price per stay that has no fee of its own" wit
     expect run_command("h") == CommandResult { exit_code: 1, stdout }
   })
 }
+
+test "a cost in a table is its item's" with scenarios {
+  with_inn("", () => {
+    write_file(
+      "h/description.txt",
+      """
+        Parking | Free
+        Breakfast | $10
+        WiFi | Free
+
+        Parking:
+        Free
+
+        """,
+    )
+    write_file(
+      "h/records.json",
+      `
+        {
+          "name": "Inn",
+          "currency": "USD",
+          "amenities": [{"name": "parking"}, {"name": "breakfast"}],
+          "fees": [
+            {"name": "parking", "amount": 25, "per": "night"},
+            {"name": "breakfast", "amount": 15},
+            {"name": "wifi", "amount": 0}
+          ]
+        }
+        `,
+    )
+
+    stdout = """
+      h/description.txt:1:1: contradicted (money), Inn
+        Sentence:  Parking | Free
+        Words:     Parking | Free
+        Read as:   no charge for parking
+        Record:    fees[0] parking: 25.00 USD per night
+
+      h/description.txt:2:1: contradicted (money), Inn
+        Sentence:  Breakfast | $10
+        Words:     Breakfast | $10
+        Read as:   breakfast at 10.00 USD
+        Record:    fees[1] breakfast: 15.00 USD
+
+      h/description.txt:5:1: contradicted (money), Inn
+        Sentence:  Parking:
+                   Free
+        Words:     Parking:
+                   Free
+        Read as:   no charge for parking
+        Record:    fees[0] parking: 25.00 USD per night
+
+      4 claims in 1 listing: 3 contradicted, 0 unconfirmed, 1 confirmed.
+
+      """
+    expect run_command("h") == CommandResult { exit_code: 1, stdout }
+  })
+}
