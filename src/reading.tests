@@ -1399,3 +1399,24 @@ test "including only starts a list after anything else" {
   expect understood("Rooms from $99, including some suites with a TV")
     == "has tv, in some of {suites}"
 }
+
+test "a cost alone in the next cell or line is read and quoted as it is after a colon" {
+  list = phrases.parse(phrases.built_in)
+  item = each("Parking", "Secure car park", "Sauna", "Resort fee", "WiFi in suites")
+  for cost in ["Free", "Included", "$20", "20 euros per car", "From $5 a night", "$5 to $9."] {
+    expected = readings("{item}: {cost}\nBreakfast", list)
+    for (opening, link, closing) in [
+      ("", " | ", ""),
+      ("", "|", ""),
+      ("| ", " | ", " |"),
+      ("Garden | ", " | ", " | Garden"),
+      ("", ":\n", ""),
+      ("- ", ":\r\n  ", ""),
+      ("**", ":**\n", ""),
+      ("", ":\n• ", ""),
+    ] {
+      text = "{opening}{item}{link}{cost}{closing}\nBreakfast"
+      expect (text, readings(text, list).map(it => it.replace(link, ": "))) == (text, expected)
+    }
+  }
+}
