@@ -36,6 +36,7 @@ Reading:
 - A heading, such as "Family Suite" or "Nearby:", covers the one paragraph below it.
 - A short line is a sentence of its own unless a lower-case word comes next, or it stops at a word such as "of", "and" or "is" and the rest ends in a stop.
 - A sentence such as "It's free." is read and quoted with the one before.
+- A word for free or a price, alone after a bar or alone on the line under an item and its colon, is that item's, unless the item has one already. Both are quoted.
 - "Free" runs along a list ("free WiFi and parking") only to what the phrase list calls a service or a fee, and not to one with its own article ("and a shuttle") or terms ("at a discount"). A denied charge reaches past an "or" even so, and "no hidden fees" reaches the fees after one.
 - A service or a fee that rooms "include" is free in those rooms, unless the sentence gives it a cost. One that they "do not include" isn't free. Any other amenity, or one that something other than rooms or rates includes ("amenities include parking"), is only said to be there.
 - What a rate, a price or a stay "includes" is free, in the rooms that it's for, and is quoted from the word for rates. Along a list, that runs only to services and fees.

@@ -61,6 +61,7 @@ A list that you saved earlier still works, but it needs the built-in list's `cue
 | "Closes at 10 pm" | It's there. The hours aren't checked. | The time has to be like 10 pm, 10:30 p.m., 22:00, noon or midnight, and in the same clause. "Closes at 10" is still a denial, and "closed until noon" isn't one. |
 | "300 m from", "within 2 miles" | Nearby, however far. | It needs a number, in digits or from the phrase list, so not "a mile from" or "fifty yards from". A length before "from", as in "25 m from end to end", is taken for a distance. |
 | "Rooms from $99 including breakfast", or "inclusive of" | As "rooms include breakfast", and likewise for rates. | The word for rooms or rates has to come before the price, or be a room's heading, so not "doubles from $99", "it is $99" or "$99 for the Twin". It takes a price, so "rates are inclusive of breakfast" only says that it's there. So does a price that may be something else's, as in "rooms have parking for $25, including valet". |
+| "Parking \| Free", or "Parking:" with "Free" on the next line | As "Parking: Free", and likewise for a price. | The cost has to be alone, in the very next cell or line, so not "Parking \| On site \| Free", "Free for members" or "No charge". An item that has a cost keeps it ("Free WiFi \| $99"), and one that describes a room takes none ("Room with a balcony \| $99"). A cost runs on into a next line that starts in lower case, unless that has a bar or a colon. |
 
 ## What's proved, and what's only tested
 The proofs start from the claims as they were read, and the records with their names matched to phrases. They stop at the sorted findings. They cover runs that finish, and don't rule out a crash.

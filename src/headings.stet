@@ -89,7 +89,11 @@ fn heads_with_rooms(sentence: Sentence, marks: [Mark], has_subject: Bool) -> Boo
     return false
   }
 
-  is_title(sentence)
-    and (sentence.starts_paragraph or not has_subject)
-    and not marks.any(mark => mark.class() is :verb and mark.sense is not :including(_))
+  has_verb = marks.any(mark => {
+    mark.class() is :verb
+      and mark.sense is not :including(_)
+      and sentence.tokens[mark.first].key != "|"
+  })
+
+  is_title(sentence) and (sentence.starts_paragraph or not has_subject) and not has_verb
 }

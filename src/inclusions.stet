@@ -139,7 +139,7 @@ fn Inclusions.add_list(edit self, take terms: List<Mark>, rest: [Mark], tokens: 
     size = rest[opener + 1..].find_where(mark => mark.class() is :joiner)
     end = if size is some(count) { opener + 1 + count } else { rest.size }
     item = rest[opener + 1..end]
-    if opener > 0 and item.any(mark => mark.class() is :verb and tokens[mark.first].key != ":") {
+    if opener > 0 and item.any(mark => mark.class() is :verb and not mark.is_colon(tokens)) {
       return
     }
 

@@ -177,7 +177,7 @@ fn Clause.owner_of(self, at: Int, found: [Mention], is_spread: Bool) -> Owner {
   if taker is some(mention) {
     has_own_clause = lead.first_where(mark => mark.class() is not :article | :filler)
         == mention.subject
-      and lead.any(mark => mark.plays(:singular_be) and @tokens[mark.first].key != ":")
+      and lead.any(mark => mark.plays(:singular_be) and not mark.is_colon(@tokens))
       and not is_spread
     if has_own_clause { return :elsewhere }
     return :item(mention.subject.sense, @tokens[mention.subject.first].start)

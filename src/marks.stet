@@ -104,6 +104,9 @@ pub fn Mark.plays(self, role: Role) -> Bool {
 // Something that can have a price of its own.
 pub fn Mark.is_item(self) -> Bool { @sense is :phrase(:amenity(_, _) | :fee(_)) }
 
+// A colon, or a table's bar, may stand for "is" without making a clause.
+pub fn Mark.is_colon(self, tokens: [Token]) -> Bool { tokens[@first].key is ":" | "|" }
+
 // Any verb but "is" and "are".
 pub fn Mark.is_action(self) -> Bool {
   @sense is :phrase(:role(:verb | :helper | :include)) | :including(_)

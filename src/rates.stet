@@ -232,7 +232,10 @@ fn Reading.has_other_subject(self, start: Int, end: Int, leads_to_verb: Bool) ->
 // but not breakfast".
 fn Reading.follow_list(edit self, start: Int, end: Int) {
   if @marks.get(start - 1)?.sense == :semicolon
-      or (not @is_aside and @marks.get(end) is some(mark) and is_verb(mark) and @key(mark) != ":") {
+      or (not @is_aside
+        and @marks.get(end) is some(mark)
+        and is_verb(mark)
+        and not mark.is_colon(@tokens)) {
     @listed = none
   }
 

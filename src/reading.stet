@@ -20,6 +20,7 @@ import ./room_groups
 import ./room_names { RoomNames }
 import ./room_prices
 import ./seasons
+import ./tables
 import ./unknown_rooms
 import ./words { Sentence, Token }
 import ./wrapping
@@ -36,7 +37,8 @@ pub fn read(description: Str, hotel: Hotel, list: PhraseList) -> List<Statement>
   var statements = List<Statement>(), heading = Heading(), latest: Group? = none
   var latest_rates: rates.Subject? = none, ledger = Ledger()
   lines = words.sentences(description, hotel_names.tokens(description, hotel, list))
-  for sentence in take reader.join_follow_ups(wrapping.rejoin(lines, list)) {
+  rows = tables.join_lines(tables.split_rows(lines, description, list), list, reader.names.phrases)
+  for sentence in take reader.join_follow_ups(wrapping.rejoin(rows, list)) {
     if sentence.starts_paragraph {
       heading.start_paragraph()
       latest_rates = none
@@ -93,6 +95,7 @@ fn Reader.marks_of(
   var found = marks.find(tokens, @list, @names.phrases)
   hours.settle(edit found, tokens)
   found = prices.join(found, tokens)
+  tables.join_cells(edit found, tokens)
   found = distances.join(found, tokens)
   found = seasons.join(found, tokens, @hotel)
   found = capacities.join(found, tokens)

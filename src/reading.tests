@@ -1420,3 +1420,28 @@ test "a cost alone in the next cell or line is read and quoted as it is after a 
     }
   }
 }
+
+test "a table gives an item no cost that isn't alone, or may be something else's" {
+  list = phrases.parse(phrases.built_in)
+  for (text, expected) in [
+    ("Parking | Free WiFi", "has parking; no charge for wifi"),
+    ("Parking:\nFree WiFi", "has parking; no charge for wifi"),
+    ("Parking | Towels | Free", "has parking"),
+    ("Parking; free", "has parking"),
+    ("Parking\nFree", "has parking"),
+    ("Parking:\n\nFree", "has parking"),
+    ("Parking:\nFree?", "has parking"),
+    ("Free parking | $99", "no charge for parking"),
+    ("Spa Suite:\n$99\nTV", "has tv, in Spa Suite"),
+    ("Room with a TV | $99", "has tv, in some rooms"),
+    ("The Attic | WiFi | Free\nTV", "no charge for wifi, in The Attic; has tv, in The Attic"),
+  ] {
+    expect_reading(text, expected, list)
+  }
+}
+
+test "a row may start in lower case" {
+  expect understood(each("parking | free\nwifi | $5", "parking:\nFree\nwifi:\n$5"))
+    == "no charge for parking; wifi at 5.00 USD"
+  expect understood("Gym | Free\nparking") == "has gym; no charge for parking"
+}

@@ -122,7 +122,7 @@ fn is_plural(mark: Mark, tokens: [Token]) -> Bool {
 }
 
 fn is_verb(mark: Mark, tokens: [Token]) -> Bool {
-  (mark.class() is :verb and tokens[mark.first].key != ":") or mark.sense is :sleeps(_)
+  (mark.class() is :verb and not mark.is_colon(tokens)) or mark.sense is :sleeps(_)
 }
 
 fn is_link(mark: Mark) -> Bool {

@@ -1,0 +1,95 @@
+// Reads a cost that stands alone after an item, in the next cell of a row or on the next line, as
+// it's read in "Parking: Free".
+
+import ./marks { Mark }
+import ./phrases { PhraseList }
+import ./prices
+import ./words { Sentence, Token }
+
+// A line that starts in lower case usually goes on from the one before. This parts them again if
+// one ends in a lone cost, and the next has a bar or a colon of its own.
+pub fn split_rows(take sentences: List<Sentence>, text: Str, list: PhraseList) -> List<Sentence> {
+  var rows = List<Sentence>()
+  for sentence in take sentences {
+    tokens = sentence.tokens
+    var row = 0, cell = 0, starts_paragraph = sentence.starts_paragraph
+    for at in 1..tokens.size {
+      if tokens[at - 1].key == "|" { cell = at }
+      if not text[tokens[at - 1].end..tokens[at].start].has('\n') { continue }
+
+      line = text[tokens[at].start..].cut('\n').0
+      last = tokens[cell..at]
+      if (line.has('|') or line.has(':')) and is_lone_cost(marks_of(last, list, phrases.empty())) {
+        rows.push(Sentence { tokens: copy tokens[row..at], starts_paragraph })
+        row = at
+        starts_paragraph = false
+      }
+
+      cell = at
+    }
+
+    rows.push(
+      if row == 0 { sentence } else { Sentence { tokens: copy tokens[row..], starts_paragraph } }
+    )
+  }
+
+  rows
+}
+
+// Puts "Free" back with the "Parking:" above it.
+pub fn join_lines(
+  take sentences: List<Sentence>,
+  list: PhraseList,
+  room_names: PhraseList,
+) -> List<Sentence> {
+  var joined = List<Sentence>()
+  for sentence in take sentences {
+    below = sentence.tokens[if sentence.is_list_item() { 1 } else { 0 }..]
+    if not sentence.starts_paragraph
+        and sentence.last_key() != "?"
+        and edit joined.last() is some(above)
+        and above.tokens.last_where(token => token.key != "*")?.key == ":"
+        and awaits_cost(marks_of(above.tokens, list, room_names))
+        and is_lone_cost(marks_of(below, list, room_names)) {
+      above.tokens.extend(below)
+    } else {
+      joined.push(sentence)
+    }
+  }
+
+  joined
+}
+
+// Makes a colon of the bar in "Parking | Free". Any other bar separates, as a semicolon does.
+pub fn join_cells(edit marks: List<Mark>, tokens: [Token]) {
+  var start = 0
+  for at in 0..marks.size {
+    if marks[at].sense is not :semicolon { continue }
+    rest = marks[at + 1..]
+    if tokens[marks[at].first].key == "|"
+        and awaits_cost(marks[start..at])
+        and is_lone_cost(rest[..rest.find_where(mark => mark.sense is :semicolon) else rest.size]) {
+      marks[at].sense = :phrase(:role(:singular_be))
+    }
+
+    start = at + 1
+  }
+}
+
+fn marks_of(tokens: [Token], list: PhraseList, room_names: PhraseList) -> List<Mark> {
+  prices.join(marks.find(tokens, list, room_names), tokens)
+}
+
+fn is_cost(mark: Mark) -> Bool { mark.plays(:free) or mark.sense is :price(_) }
+
+fn is_lone_cost(cell: [Mark]) -> Bool {
+  cell.filter(mark => mark.class() is not :filler) is [only] and is_cost(only)
+}
+
+// The cell has an item with no cost yet. A price after "Free WiFi", "Beach Villa" or "Room with a
+// balcony" is likely a room's.
+fn awaits_cost(cell: [Mark]) -> Bool {
+  item = cell.find_last_where(mark => mark.is_item()) else return false
+  not cell.any(is_cost)
+    and not any at, mark in cell { mark.is_room_noun() and (at < item - 1 or at == item + 1) }
+}
