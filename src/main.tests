@@ -989,3 +989,59 @@ test "a cost in a table is its item's" with scenarios {
     expect run_command("h") == CommandResult { exit_code: 1, stdout }
   })
 }
+
+test "a price for a longer period isn't compared with a nightly fee" with scenarios {
+  with_inn("", () => {
+    write_file(
+      "h/description.txt",
+      """
+        Parking is $25 for 3 nights.
+        Parking is $75 for 3 nights.
+        Weekly parking is $25.
+        Daily parking is $25.
+
+        """,
+    )
+    write_file(
+      "h/records.json",
+      `
+        {
+          "name": "Inn",
+          "currency": "USD",
+          "fees": [{"name": "parking", "amount": 25, "per": "night"}]
+        }
+        `,
+    )
+
+    stdout = """
+      h/description.txt:1:1: unconfirmed (money), Inn
+        Sentence:  Parking is $25 for 3 nights.
+        Words:     Parking is $25 for 3 nights
+        Read as:   parking at 25.00 USD, with a condition or unclear wording
+        Record:    none settles this
+
+      h/description.txt:2:1: unconfirmed (money), Inn
+        Sentence:  Parking is $75 for 3 nights.
+        Words:     Parking is $75 for 3 nights
+        Read as:   parking at 75.00 USD, with a condition or unclear wording
+        Record:    none settles this
+
+      h/description.txt:3:1: unconfirmed (money), Inn
+        Sentence:  Weekly parking is $25.
+        Words:     Weekly parking is $25
+        Read as:   parking at 25.00 USD per week
+        Record:    none settles this
+
+      4 claims in 1 listing: 0 contradicted, 3 unconfirmed, 1 confirmed.
+
+      """
+    expect run_command("h") == CommandResult { exit_code: 0, stdout }
+  })
+}
+
+test "a nightly fee doesn't confirm a price whose per stay stands apart" with scenarios {
+  with_inn("", () => {
+    expect reported("Parking per stay is $25.", paid_parking)
+      == "contradicted: parking at 25.00 USD per stay"
+  })
+}
