@@ -1445,3 +1445,61 @@ test "a row may start in lower case" {
     == "no charge for parking; wifi at 5.00 USD"
   expect understood("Gym | Free\nparking") == "has gym; no charge for parking"
 }
+
+test "a price for several nights is read and quoted as one for members is" {
+  list = phrases.parse(phrases.built_in)
+  length = each(
+    "2 nights",
+    "three days",
+    "14 nights",
+    "up to 3 nights",
+    "1-3 days",
+    "the first 2 nights",
+    "a week",
+    "two weeks",
+  )
+
+  for text in [
+    "Parking is $25 for @.",
+    "Parking costs from 25 euros per car for @.",
+    "Parking for @ is $25.",
+    "Parking ($25 for @)",
+    "Parking is $25 (for @).",
+    "WiFi and parking are $25 for @.",
+    "WiFi is $5, and parking is $25 for @.",
+    "Rates do not include a resort fee of $25 for @.",
+  ] {
+    expected = readings(text.replace("@", "members"), list).map(it => it.replace("members", length))
+    expect (text, readings(text.replace("@", length), list)) == (text, expected)
+  }
+}
+
+test "a period is its price's, before the item as it is after the price" {
+  list = phrases.parse(phrases.built_in)
+  period = each("hourly", "daily", "nightly", "weekly", "monthly", "yearly", "per stay")
+  for text in [
+    "@ parking is $25 #.",
+    "Our @ covered parking starts at $25 #.",
+    "@ parking ($25 #)",
+    "@ parking | $25 #",
+    "WiFi is $5, and @ parking is available for $25 #.",
+    "Rates do not include a @ resort fee of $25 #.",
+  ] {
+    expected = understood(text.replace("@ ", "").replace("#", period))
+    expect_reading(text.replace("@", period).replace(" #", ""), expected, list)
+  }
+}
+
+test "per stay is its price's wherever it stands beside it" {
+  list = phrases.parse(phrases.built_in)
+  for text in [
+    "Parking per stay is $25.",
+    "Parking (per stay): $25",
+    "Per stay, parking is $25.",
+    "Parking is $25 (per stay).",
+    "Parking is $25 per van, per stay.",
+    "Daily parking is $25 per van per stay.",
+  ] {
+    expect_reading(text, "parking at 25.00 USD per stay", list)
+  }
+}
