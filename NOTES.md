@@ -44,6 +44,7 @@ Reading:
 - After a price of rooms or rates, "including" and "inclusive of" are read and quoted as "include" is. A price with no noun is that of the heading's rooms.
 - Where rates or rooms don't include something and the sentence gives its amount, the claim is that it costs that amount. One that ends their list with "each" is every item's. If it's unclear whose the amount is, the claim is unconfirmed.
 - A fee, or anything that rates don't include, can be contradicted but not confirmed while its sentence has an amount that it isn't tested against, unless that's plainly something else's or is no lower than its own. So can a fee whose price is denied. An amount in a heading counts for the list below it, and one that stands by itself in the next sentence counts for a fee that has none.
+- A price with no period of its own is unconfirmed, as with a condition, if it's for two or more nights or days, or for a week or more. Otherwise it takes a "per stay" beside it, or else a period just before its item, which is then quoted.
 - The records don't list rates, so what "some rates" or "not all rates" include, or what's included "in some rates", is unconfirmed, as with a condition.
 - "Closes" or "closed" with a time of day claims only that the thing is there, as "open until 10 pm" does. With no time, it's a denial.
 - A number and a unit of distance mean nearby, before "from" or after "within". "A 25 m pool" is on site.

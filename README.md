@@ -62,6 +62,8 @@ A list that you saved earlier still works, but it needs the built-in list's `cue
 | "300 m from", "within 2 miles" | Nearby, however far. | It needs a number, in digits or from the phrase list, so not "a mile from" or "fifty yards from". A length before "from", as in "25 m from end to end", is taken for a distance. |
 | "Rooms from $99 including breakfast", or "inclusive of" | As "rooms include breakfast", and likewise for rates. | The word for rooms or rates has to come before the price, or be a room's heading, so not "doubles from $99", "it is $99" or "$99 for the Twin". It takes a price, so "rates are inclusive of breakfast" only says that it's there. So does a price that may be something else's, as in "rooms have parking for $25, including valet". |
 | "Parking \| Free", or "Parking:" with "Free" on the next line | As "Parking: Free", and likewise for a price. | The cost has to be alone, in the very next cell or line, so not "Parking \| On site \| Free", "Free for members" or "No charge". An item that has a cost keeps it ("Free WiFi \| $99"), and one that describes a room takes none ("Room with a balcony \| $99"). A cost runs on into a next line that starts in lower case, unless that has a bar or a colon. |
+| "Parking is $25 for 3 nights", or "for a week" | Unconfirmed, as "$25 for members" is. Nothing is multiplied. | The price must have no period of its own. The nights come just before the item, or after "for", "per", "every", a slash or a bracket. Their number is in digits or from the phrase list, so not "for twenty nights". "Free for 3 nights" is still just free. |
+| "Weekly parking is $25", "parking per stay is $25" | $25 per week, or per stay. | Only adjectives may come between the period and the item, so not "the weekly rate for parking". "Per stay" may be anywhere in the price's clause, or in a remark next to it. It has to be in the phrase list, so "$25 for your visit" has no period. |
 
 ## What's proved, and what's only tested
 The proofs start from the claims as they were read, and the records with their names matched to phrases. They stop at the sorted findings. They cover runs that finish, and don't rule out a crash.

@@ -139,7 +139,7 @@ pub fn part_start(marks: [Mark], at: Int) -> Int {
   1 + (marks[..at].find_last_where(mark => mark.class() is :joiner) else -1)
 }
 
-fn part_end(marks: [Mark], from: Int) -> Int {
+pub fn part_end(marks: [Mark], from: Int) -> Int {
   from + (marks[from..].find_where(mark => mark.class() is :joiner) else (marks.size - from))
 }
 

@@ -104,6 +104,8 @@ pub fn Mark.plays(self, role: Role) -> Bool {
 // Something that can have a price of its own.
 pub fn Mark.is_item(self) -> Bool { @sense is :phrase(:amenity(_, _) | :fee(_)) }
 
+pub fn Mark.is_free_or_price(self) -> Bool { @plays(:free) or @sense is :price(_) }
+
 // A colon, or a table's bar, may stand for "is" without making a clause.
 pub fn Mark.is_colon(self, tokens: [Token]) -> Bool { tokens[@first].key is ":" | "|" }
 

@@ -75,6 +75,9 @@ pub table Cue | head: Str {
   rate        | "cue rate"
   including   | "cue including"
   each        | "cue each"
+  lasting     | "cue for"
+  nights      | "cue nights"
+  weeks       | "cue weeks"
 }
 
 type Phrase { keys: List<Text>, needs_capital: Bool, meaning: Meaning, line: Int }

@@ -105,6 +105,7 @@ currency EUR: €, eur, euro, euros
 currency GBP: £, gbp, pounds
 per night: per night, a night, nightly, /night, per day, a day, daily, /day, per 24 hours
 per stay: per stay, /stay, for the whole stay, for the entire stay
+per stay: for the stay, for your whole stay, for your entire stay
 per hour: per hour, an hour, hourly, /hour, per hr, /hr
 per week: per week, a week, weekly, /week
 per month: per month, a month, monthly, /month
@@ -220,3 +221,7 @@ cue adverb: even, itself, often
 cue including: including, inclusive of
 # With one of these, the amount that ends a list of what rates don't include is that of every item.
 cue each: each, apiece
+# A price is unconfirmed if it's for two or more of these nights, or for any of these weeks.
+cue for: for, per, every, /, (
+cue nights: night, nights, day, days
+cue weeks: week, a week, weeks, fortnight, month, a month

@@ -11,6 +11,7 @@ import ./inclusions { Inclusions }
 import ./loose_amounts { Ledger }
 import ./marks { Group, Mark, RateTerms }
 import ./mentions { Mention }
+import ./periods
 import ./phrases { PhraseList, Role }
 import ./prices
 import ./promises { Assertion, Place, Promise, Rooms }
@@ -64,12 +65,13 @@ pub fn read(description: Str, hotel: Hotel, list: PhraseList) -> List<Statement>
           reader.settle_amount(edit mention, included, found, clause.sentence.tokens)
         }
 
-        promise = promise_of(mention, hotel)
+        timed = periods.qualify(mention, found, clause.sentence.tokens, list)
+        promise = promise_of(timed, hotel)
         ledger.add_charge(statements.size, promise, mention, found, clause.sentence.tokens)
         statements.push(Statement {
           promise,
           sentence: whole,
-          words: span_of(mention, clause.sentence),
+          words: span_of(timed, clause.sentence),
         })
 
         if loose_amounts.tested_price(promise) is not none { priced.push(mention) }
@@ -95,7 +97,7 @@ fn Reader.marks_of(
   var found = marks.find(tokens, @list, @names.phrases)
   hours.settle(edit found, tokens)
   found = prices.join(found, tokens)
-  tables.join_cells(edit found, tokens)
+  tables.join_cells(edit found, tokens, @list)
   found = distances.join(found, tokens)
   found = seasons.join(found, tokens, @hotel)
   found = capacities.join(found, tokens)

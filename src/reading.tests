@@ -1497,9 +1497,44 @@ test "per stay is its price's wherever it stands beside it" {
     "Parking (per stay): $25",
     "Per stay, parking is $25.",
     "Parking is $25 (per stay).",
+    "Parking is $25 plus tax for your entire stay.",
     "Parking is $25 per van, per stay.",
     "Daily parking is $25 per van per stay.",
   ] {
     expect_reading(text, "parking at 25.00 USD per stay", list)
   }
+}
+
+test "nights are a condition only on a price that has no period" {
+  list = phrases.parse(phrases.built_in)
+  for text in [
+    "For 3 nights, parking is $25",
+    "Parking for 3 nights ($25)",
+    "Parking (3 nights): $25",
+    "Parking is $25/3 days",
+    "3-day parking is $25",
+    "Parking is $25 plus tax for stays of two or more nights",
+    "Parking is $25 for a 3-night stay",
+    "Daily parking is $25 for 3 nights",
+    "Parking | $25 for 3 nights",
+  ] {
+    expect_reading(text, "parking at 25.00 USD, {unclear}", list)
+  }
+
+  for (text, expected) in [
+    ("Parking is $25 a night for 3 nights", "parking at 25.00 USD per night"),
+    ("Parking is $25 for one night", "parking at 25.00 USD"),
+    ("Parking is $25, open for 7 days a week", "parking at 25.00 USD"),
+    ("Book for 3 nights, and parking is $25", "parking at 25.00 USD"),
+    ("Parking is free for 3 nights", "no charge for parking"),
+  ] {
+    expect_reading(text, expected, list)
+  }
+}
+
+test "a period before an item is quoted only if its price takes it" {
+  expect quoted("Our weekly parking is $25") == "weekly parking is $25"
+  expect quoted("Weekly parking is $25 a night") == "parking is $25 a night"
+  expect quoted("Daily breakfast is free") == "breakfast is free"
+  expect understood("A day spa is $25") == "spa at 25.00 USD"
 }

@@ -2,6 +2,7 @@
 // it's read in "Parking: Free".
 
 import ./marks { Mark }
+import ./periods
 import ./phrases { PhraseList }
 import ./prices
 import ./words { Sentence, Token }
@@ -19,7 +20,8 @@ pub fn split_rows(take sentences: List<Sentence>, text: Str, list: PhraseList) -
 
       line = text[tokens[at].start..].cut('\n').0
       last = tokens[cell..at]
-      if (line.has('|') or line.has(':')) and is_lone_cost(marks_of(last, list, phrases.empty())) {
+      if (line.has('|') or line.has(':'))
+          and is_lone_cost(marks_of(last, list, phrases.empty()), last, list) {
         rows.push(Sentence { tokens: copy tokens[row..at], starts_paragraph })
         row = at
         starts_paragraph = false
@@ -50,7 +52,7 @@ pub fn join_lines(
         and edit joined.last() is some(above)
         and above.tokens.last_where(token => token.key != "*")?.key == ":"
         and awaits_cost(marks_of(above.tokens, list, room_names))
-        and is_lone_cost(marks_of(below, list, room_names)) {
+        and is_lone_cost(marks_of(below, list, room_names), below, list) {
       above.tokens.extend(below)
     } else {
       joined.push(sentence)
@@ -61,14 +63,15 @@ pub fn join_lines(
 }
 
 // Makes a colon of the bar in "Parking | Free". Any other bar separates, as a semicolon does.
-pub fn join_cells(edit marks: List<Mark>, tokens: [Token]) {
+pub fn join_cells(edit marks: List<Mark>, tokens: [Token], list: PhraseList) {
   var start = 0
   for at in 0..marks.size {
     if marks[at].sense is not :semicolon { continue }
     rest = marks[at + 1..]
+    cell = rest[..rest.find_where(mark => mark.sense is :semicolon) else rest.size]
     if tokens[marks[at].first].key == "|"
         and awaits_cost(marks[start..at])
-        and is_lone_cost(rest[..rest.find_where(mark => mark.sense is :semicolon) else rest.size]) {
+        and is_lone_cost(cell, tokens, list) {
       marks[at].sense = :phrase(:role(:singular_be))
     }
 
@@ -80,16 +83,19 @@ fn marks_of(tokens: [Token], list: PhraseList, room_names: PhraseList) -> List<M
   prices.join(marks.find(tokens, list, room_names), tokens)
 }
 
-fn is_cost(mark: Mark) -> Bool { mark.plays(:free) or mark.sense is :price(_) }
-
-fn is_lone_cost(cell: [Mark]) -> Bool {
-  cell.filter(mark => mark.class() is not :filler) is [only] and is_cost(only)
+// The nights of "$75 for 3 nights" are part of its price.
+fn is_lone_cost(cell: [Mark], tokens: [Token], list: PhraseList) -> Bool {
+  said = cell.filter(mark => mark.class() is not :filler)
+  if said is [only] { return only.is_free_or_price() }
+  said.first()?.sense is some(:price(_))
+    and said[1..].all(mark => mark.class() is :preposition | :article | :unknown)
+    and periods.find_nights(cell, tokens, list) is not none
 }
 
 // The cell has an item with no cost yet. A price after "Free WiFi", "Beach Villa" or "Room with a
 // balcony" is likely a room's.
 fn awaits_cost(cell: [Mark]) -> Bool {
   item = cell.find_last_where(mark => mark.is_item()) else return false
-  not cell.any(is_cost)
+  not cell.any(mark => mark.is_free_or_price())
     and not any at, mark in cell { mark.is_room_noun() and (at < item - 1 or at == item + 1) }
 }
