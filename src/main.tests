@@ -1045,3 +1045,75 @@ test "a nightly fee doesn't confirm a price whose per stay stands apart" with sc
       == "contradicted: parking at 25.00 USD per stay"
   })
 }
+
+test "other dollars aren't US dollars" with scenarios {
+  with_inn("", () => {
+    write_file(
+      "a/description.txt",
+      """
+        Parking is CA$25.
+        Parking is $25 AUD.
+
+        """,
+    )
+    write_file(
+      "a/records.json",
+      `
+        {
+          "name": "Inn",
+          "currency": "USD",
+          "fees": [{"name": "parking", "amount": 25, "per": "night"}]
+        }
+        `,
+    )
+    write_file(
+      "b/description.txt",
+      """
+        Parking is $20.
+        Parking is 25 CAD.
+        Parking is US$25.
+
+        """,
+    )
+    write_file(
+      "b/records.json",
+      `
+        {
+          "name": "Inn",
+          "currency": "CAD",
+          "fees": [{"name": "parking", "amount": 25, "per": "night"}]
+        }
+        `,
+    )
+
+    stdout = """
+      b/description.txt:1:1: contradicted (money), Inn
+        Sentence:  Parking is $20.
+        Words:     Parking is $20
+        Read as:   parking at 20.00 CAD
+        Record:    fees[0] parking: 25.00 CAD per night
+
+      a/description.txt:1:1: unconfirmed (money), Inn
+        Sentence:  Parking is CA$25.
+        Words:     Parking is CA$25
+        Read as:   parking at 25.00 CAD
+        Record:    none settles this
+
+      a/description.txt:2:1: unconfirmed (money), Inn
+        Sentence:  Parking is $25 AUD.
+        Words:     Parking is $25 AUD
+        Read as:   parking at 25.00 AUD
+        Record:    none settles this
+
+      b/description.txt:3:1: unconfirmed (money), Inn
+        Sentence:  Parking is US$25.
+        Words:     Parking is US$25
+        Read as:   parking at 25.00 USD
+        Record:    none settles this
+
+      5 claims in 2 listings: 1 contradicted, 3 unconfirmed, 1 confirmed.
+
+      """
+    expect run_command("a b") == CommandResult { exit_code: 1, stdout }
+  })
+}
