@@ -597,3 +597,37 @@ test "from is about the lowest fee of any room and month, and a range's top abou
     expect (price, found.map(finding => finding.verdict)) == (price, expected)
   }
 }
+
+// Each currency, with the ways to write an amount @ in it.
+const currencies: List<(Text, List<Text>)> = [
+  ("USD", ["US$@", "US $@", "$@ USD", "USD $@", "@ USD"]),
+  ("CAD", ["CA$@", "C$@", "$@ CAD", "@$ CAD", "CAD $@", "CAD @"]),
+  ("AUD", ["AU$@", "A$@", "$@ aud", "$@ (AUD)", "AUD$@"]),
+  ("NZD", ["NZ$@", "NZ $@", "$@NZD", "@ NZ$"]),
+  ("EUR", ["€@", "@ euros"]),
+]
+
+test "a fee settles a price exactly when they're in the same currency, however that's written" {
+  list = phrases.parse(phrases.built_in)
+  (recorded, _) = each(currencies)
+  fee = records.Fee { name: "parking", amount: 25, per: "night" }
+  var hotel = Hotel { name: "Inn", currency: recorded, fees: [fee] }
+  _ = topics.assign(edit hotel, list)
+
+  bare: (Text, List<Text>) = (if recorded == "EUR" { "USD" } else { recorded }, ["$@", "a $@"])
+  for (code, spellings) in currencies + [bare] {
+    for said in spellings {
+      (right, wrong) = (said.replace("@", "25"), said.replace("@", "5"))
+      description = "Parking is {right} a night. Parking is {wrong} a night."
+      found = check(Listing { file: "inn.txt", description, hotel }, list)
+      expected: List<Verdict> = if code == recorded {
+        [:confirmed, :contradicted]
+      } else {
+        [:unconfirmed, :unconfirmed]
+      }
+
+      expect (said, found.map(finding => finding.verdict)) == (said, expected)
+      expect found[0].read_as == "parking at 25.00 {code} per night"
+    }
+  }
+}
