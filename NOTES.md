@@ -1,6 +1,7 @@
 # Notes
 
 ## Open questions
+- **Is "25 dollars" in Canadian dollars at a Canadian hotel?** Only a bare "$" was said to follow the records. So for now the word means USD, and the price is unconfirmed there.
 - **Should "There is parking, but we charge $5" stay one claim?** A later "we" clause is to be read as a sentence of its own, where this one would claim nothing and the charge would go unchecked. So for now, a clause that names nothing and only adds a cost, an "it" or an "if" stays with the claim before it.
 - **Should "All rooms have a king bed or a queen bed" fail on a room that has neither?** Rule 1 suggests so. For now each side of an "or" needs only one room, so it's confirmed.
 - **Should "Only the Twin has a TV" fail if other rooms have one?** "Summer only" does fail if it holds all year. For now "only" says nothing of other rooms.
@@ -45,6 +46,7 @@ Reading:
 - Where rates or rooms don't include something and the sentence gives its amount, the claim is that it costs that amount. One that ends their list with "each" is every item's. If it's unclear whose the amount is, the claim is unconfirmed.
 - A fee, or anything that rates don't include, can be contradicted but not confirmed while its sentence has an amount that it isn't tested against, unless that's plainly something else's or is no lower than its own. So can a fee whose price is denied. An amount in a heading counts for the list below it, and one that stands by itself in the next sentence counts for a fee that has none.
 - A price with no period of its own is unconfirmed, as with a condition, if it's for two or more nights or days, or for a week or more. Otherwise it takes a "per stay" beside it, or else a period just before its item, which is then quoted.
+- A bare "$" is in the currency whose code follows the amount. With no code, it's in the records' currency if that's a kind of dollar, and otherwise in USD.
 - The records don't list rates, so what "some rates" or "not all rates" include, or what's included "in some rates", is unconfirmed, as with a condition.
 - "Closes" or "closed" with a time of day claims only that the thing is there, as "open until 10 pm" does. With no time, it's a denial.
 - A number and a unit of distance mean nearby, before "from" or after "within". "A 25 m pool" is on site.

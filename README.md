@@ -64,6 +64,7 @@ A list that you saved earlier still works, but it needs the built-in list's `cue
 | "Parking \| Free", or "Parking:" with "Free" on the next line | As "Parking: Free", and likewise for a price. | The cost has to be alone, in the very next cell or line, so not "Parking \| On site \| Free", "Free for members" or "No charge". An item that has a cost keeps it ("Free WiFi \| $99"), and one that describes a room takes none ("Room with a balcony \| $99"). A cost runs on into a next line that starts in lower case, unless that has a bar or a colon. |
 | "Parking is $25 for 3 nights", or "for a week" | Unconfirmed, as "$25 for members" is. Nothing is multiplied. | The price must have no period of its own. The nights come just before the item, or after "for", "per", "every", a slash or a bracket. Their number is in digits or from the phrase list, so not "for twenty nights". "Free for 3 nights" is still just free. |
 | "Weekly parking is $25", "parking per stay is $25" | $25 per week, or per stay. | Only adjectives may come between the period and the item, so not "the weekly rate for parking". "Per stay" may be anywhere in the price's clause, or in a remark next to it. It has to be in the phrase list, so "$25 for your visit" has no period. |
+| "CA$25", "$25 AUD", "$25" | Canadian, Australian or New Zealand dollars. A bare "$" is the records' own, if they're in dollars, and otherwise USD. | "A$" and "C$" can have no space, since "a $25 fee" is bare. The word "dollars" is always USD, and "25 Canadian dollars" isn't read as a price. A code that the phrase list lacks, as in "$25 SGD", isn't seen until you add `currency SGD: s$, sgd`. |
 
 ## What's proved, and what's only tested
 The proofs start from the claims as they were read, and the records with their names matched to phrases. They stop at the sorted findings. They cover runs that finish, and don't rule out a crash.

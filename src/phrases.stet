@@ -84,12 +84,12 @@ type Phrase { keys: List<Text>, needs_capital: Bool, meaning: Meaning, line: Int
 
 type Index = Map<Text, List<Phrase>>  // by a phrase's first key
 
-pub type PhraseList { by_first_key: Index, cues: Index, topics: Set<Text> }
+pub type PhraseList { by_first_key: Index, cues: Index, topics: Set<Text>, dollars: Set<Text> }
 pub data Match { meaning: Meaning, size: Size }
 pub data BadLine { line: Int, message: Text }
 
 pub fn empty() -> PhraseList {
-  PhraseList { by_first_key: Map(), cues: Map(), topics: Set() }
+  PhraseList { by_first_key: Map(), cues: Map(), topics: Set(), dollars: Set() }
 }
 
 pub fn parse(text: Str) -> PhraseList {
@@ -109,6 +109,7 @@ pub fn parse(text: Str) -> PhraseList {
     for written in phrases.split(',') {
       quoted = written.trim().strip_prefix("\"")?.strip_suffix("\"")
       keys = words.tokens(quoted else written).map(token => token.key)
+      if meaning is :currency(code) and keys.has("$") { list.dollars.add(code) }
       if not keys.is_empty() {
         list.add(Phrase { keys, needs_capital: quoted is not none, meaning, line })
       }
@@ -194,6 +195,7 @@ fn longest_in(index: Index, tokens: [Token]) -> Match? {
   for phrase in try index.get(first.key) {
     size = phrase.keys.size
     if size > tokens.size or (phrase.needs_capital and not first.is_capitalized) { continue }
+    if phrase.meaning is :currency(_) and is_letter_apart(tokens[..size]) { continue }
     if every at in 0..size {
       tokens[at].key == phrase.keys[at] and tokens[at].kind is not :hotel_name
     } {
@@ -209,6 +211,11 @@ fn longest_in(index: Index, tokens: [Token]) -> Match? {
   best
 }
 
+// "A$20" is in Australian dollars, and "a $20 fee" isn't.
+fn is_letter_apart(tokens: [Token]) -> Bool {
+  tokens is [letter, sign] and letter.key.size == 1 and letter.end < sign.start
+}
+
 // The meaning of a whole name, such as a record's.
 pub fn PhraseList.meaning_of(self, name: Str) -> Meaning? {
   tokens = words.tokens(name)
@@ -217,3 +224,5 @@ pub fn PhraseList.meaning_of(self, name: Str) -> Meaning? {
 }
 
 pub fn PhraseList.has_topic(self, name: Str) -> Bool { @topics.has(name) }
+
+pub fn PhraseList.is_dollar(self, code: Str) -> Bool { @dollars.has(code) }

@@ -5,12 +5,13 @@ import ./promises { Price }
 import ./records { Money }
 import ./words { Token }
 
-pub fn join(marks: [Mark], tokens: [Token]) -> List<Mark> {
+// `dollar` is what a bare "$" means, if the records are in some kind of dollars.
+pub fn join(marks: [Mark], tokens: [Token], dollar: Text? = none) -> List<Mark> {
   var joined = List<Mark>(), at = 0
   while at < marks.size {
     is_between = joined.last()?.plays(:between) == true
-    (said, said_end) = range_at(marks, at, tokens, is_between)
-      else amount_at(marks, at, tokens).map(price => (price, at + 2)) else {
+    (said, said_end) = range_at(marks, at, tokens, dollar, is_between)
+      else exact_at(marks, at, tokens, dollar) else {
         joined.push(marks[at])
         at += 1
         continue
@@ -37,27 +38,62 @@ pub fn join(marks: [Mark], tokens: [Token]) -> List<Mark> {
   joined
 }
 
-// One end of a range, which may leave its currency to the other.
-type Figure { amount: Money, currency: Text?, end: Int }
+// An amount. At one end of a range, it may leave its currency to the other, by having none or just
+// a bare "$".
+type Figure { amount: Money, currency: Text?, is_bare: Bool = false, end: Int }
 
-fn figure_at(marks: [Mark], at: Int, tokens: [Token]) -> Figure? {
-  if amount_at(marks, at, tokens) is some(price) {
-    return Figure { amount: price.amount, currency: price.currency, end: at + 2 }
+fn figure_at(marks: [Mark], at: Int, tokens: [Token], dollar: Text?) -> Figure? {
+  said = amount_at(marks, at, tokens) else return Figure {
+    amount: try amount_of(try marks.get(at), tokens),
+    currency: none,
+    end: at + 1,
   }
 
-  Figure { amount: try amount_of(try marks.get(at), tokens), currency: none, end: at + 1 }
+  figure = Figure { amount: said.amount, currency: said.currency, end: at + 2 }
+  if marks[at..figure.end].all(mark => tokens[mark.first].key != "$") { return figure }
+  match code_at(marks, figure.end, tokens) {
+    some((code, end)) => Figure { ..figure, currency: code, end }
+    none => Figure { ..figure, currency: dollar else said.currency, is_bare: true }
+  }
+}
+
+// Reads "AUD" or "(AUD)", but not "dollars", and says where it ends.
+fn code_at(marks: [Mark], from: Int, tokens: [Token]) -> (Text, Int)? {
+  has_brackets = marks[from..] is [open, _, close, ..]
+    and tokens[open.first].key == "("
+    and tokens[close.first].key == ")"
+  word = try marks.get(if has_brackets { from + 1 } else { from })
+  :phrase(:currency(code)) = word.sense else return none
+  if not tokens[word.first].key.equals_no_case_ascii(code) { return none }
+  (code, from + if has_brackets { 3 } else { 1 })
+}
+
+fn exact_at(marks: [Mark], at: Int, tokens: [Token], dollar: Text?) -> (Price, Int)? {
+  figure = try figure_at(marks, at, tokens, dollar)
+  (Price { amount: figure.amount, currency: try figure.currency }, figure.end)
 }
 
 // Reads "$20 to $30", "20-30 euros" or the end of "between $20 and $30", and says where it ends.
-fn range_at(marks: [Mark], at: Int, tokens: [Token], is_between: Bool) -> (Price, Int)? {
-  low = try figure_at(marks, at, tokens)
+fn range_at(
+  marks: [Mark],
+  at: Int,
+  tokens: [Token],
+  dollar: Text?,
+  is_between: Bool,
+) -> (Price, Int)? {
+  low = try figure_at(marks, at, tokens, dollar)
   link = try marks.get(low.end)
   has_link = link.plays(:through) or (is_between and link.plays(:and_word))
   if not has_link and not tokens[link.first].is_joined { return none }
 
-  high = try figure_at(marks, if has_link { low.end + 1 } else { low.end }, tokens)
-  currency = try (low.currency else high.currency)
-  is_rising = low.amount <= high.amount and (high.currency else currency) == currency
+  high = try figure_at(marks, if has_link { low.end + 1 } else { low.end }, tokens, dollar)
+  takes_code = low.is_bare and code_at(marks, high.end - 1, tokens) is not none
+  currency = try (if takes_code { high.currency } else { low.currency else high.currency })
+
+  // The sign that's left bare in "CA$20 to $30" is the same dollar.
+  is_same_currency = (high.currency else currency) == currency
+    or (high.is_bare and tokens[marks[at].first..link.first].any(token => token.key == "$"))
+  is_rising = low.amount <= high.amount and is_same_currency
 
   // A bare number may count something else, as in "$5 until 10 pm" or "Room 12 - $30".
   if low.currency is none or high.currency is none {

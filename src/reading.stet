@@ -96,7 +96,7 @@ fn Reader.marks_of(
   tokens = sentence.tokens
   var found = marks.find(tokens, @list, @names.phrases)
   hours.settle(edit found, tokens)
-  found = prices.join(found, tokens)
+  found = prices.join(found, tokens, @dollar())
   tables.join_cells(edit found, tokens, @list)
   found = distances.join(found, tokens)
   found = seasons.join(found, tokens, @hotel)
@@ -107,6 +107,12 @@ fn Reader.marks_of(
   found = room_groups.join(found, tokens, @list, @names, edit latest)
   room_prices.repeat_rooms(edit found)
   found
+}
+
+// The records' currency, if it's a kind of dollar.
+fn Reader.dollar(self) -> Text? {
+  code = try @hotel.currency_code
+  if @list.is_dollar(code) { code } else { none }
 }
 
 // "We have a pool. It's open in summer." is read, and quoted, as one sentence.

@@ -1538,3 +1538,17 @@ test "a period before an item is quoted only if its price takes it" {
   expect quoted("Daily breakfast is free") == "breakfast is free"
   expect understood("A day spa is $25") == "spa at 25.00 USD"
 }
+
+test "either end of a range may say which dollars it's in" {
+  for range in ["C$20 to $30", "C$20-30", "$20 to $30 CAD", "$20-30 CAD", "$20 CAD to $30 CAD"] {
+    expect (range, understood("Parking is {range}")) == (range, "parking from 20.00 to 30.00 CAD")
+  }
+}
+
+test "only a bare dollar sign gives way" {
+  hotel = Hotel { ..inn(), currency_code: "NZD" }
+  expect understood(each("Parking is US$5 AUD", "Parking is 5 dollars"), hotel)
+    == "parking at 5.00 USD"
+  expect understood(each("Parking is $5 dollars", "A $5 parking fee", "Parking lot C $5"), hotel)
+    == "parking at 5.00 NZD"
+}
