@@ -1117,3 +1117,65 @@ test "other dollars aren't US dollars" with scenarios {
     expect run_command("a b") == CommandResult { exit_code: 1, stdout }
   })
 }
+
+test "rooms with one thing or another make one claim" with scenarios {
+  with_inn("", () => {
+    write_file(
+      "h/description.txt",
+      """
+        All rooms have a king bed or a queen bed.
+        All rooms have a king or queen bed.
+        The Deluxe has a king bed or two queen beds.
+        All rooms have a balcony or a terrace.
+        Some rooms have a bunk bed or a single bed.
+
+        """,
+    )
+    write_file(
+      "h/records.json",
+      `
+        {
+          "name": "Inn",
+          "currency": "USD",
+          "amenities": [
+            {"name": "balcony", "available": false},
+            {"name": "balcony", "rooms": ["Deluxe"]},
+            {"name": "terrace", "rooms": ["Family Suite"]}
+          ],
+          "rooms": [
+            {"name": "Deluxe", "sleeps": 2, "beds": [{"kind": "king"}]},
+            {"name": "Family Suite", "sleeps": 4, "beds": [{"kind": "queen", "count": 2}]},
+            {"name": "Attic", "sleeps": 1, "beds": [{"kind": "single"}]}
+          ]
+        }
+        `,
+    )
+
+    stdout = """
+      h/description.txt:1:1: contradicted, Inn
+        Sentence:  All rooms have a king bed or a queen bed.
+        Words:     All rooms have a king bed or a queen bed
+        Read as:   has 1 king bed or 1 queen bed
+        Fails for: Attic
+        Record:    rooms[2] Attic: sleeps 1, 1 × single
+
+      h/description.txt:2:1: contradicted, Inn
+        Sentence:  All rooms have a king or queen bed.
+        Words:     All rooms have a king or queen bed
+        Read as:   has 1 king bed or 1 queen bed
+        Fails for: Attic
+        Record:    rooms[2] Attic: sleeps 1, 1 × single
+
+      h/description.txt:4:1: unconfirmed, Inn
+        Sentence:  All rooms have a balcony or a terrace.
+        Words:     All rooms have a balcony or a terrace
+        Read as:   has balcony or terrace
+        Open for:  Attic
+        Record:    none settles this
+
+      5 claims in 1 listing: 2 contradicted, 1 unconfirmed, 2 confirmed.
+
+      """
+    expect run_command("h") == CommandResult { exit_code: 1, stdout }
+  })
+}
