@@ -3,7 +3,7 @@
 // any room.
 
 import ./months { Month }
-import ./promises { Price }
+import ./promises { Feature, Price }
 import ./record_rules
 import ./records { Amenity, Fee, Hotel, Location, RoomNames }
 import ./verdicts { Outcome, Source }
@@ -267,4 +267,29 @@ pub fn sleeps(hotel: Hotel, room: Size?, at_least: Int) -> Outcome {
   at = room else return verdicts.unconfirmed()
   limit = hotel.rooms[at].sleeps else return verdicts.unconfirmed()
   verdicts.decided(limit >= at_least, [:room(at)])
+}
+
+pub fn either(
+  hotel: Hotel,
+  features: [Feature],
+  location: Location,
+  room: Size?,
+  month: Month,
+) -> Outcome {
+  claim result.verdict == record_rules.on_either(hotel, features, location, room, month)
+
+  verdicts.combine(
+    :at_least_one,
+    features.map(feature => has(hotel, feature, location, room, month)),
+  )
+}
+
+fn has(hotel: Hotel, feature: Feature, location: Location, room: Size?, month: Month) -> Outcome {
+  claim result.verdict == record_rules.on_feature(hotel, feature, location, room, month)
+
+  match feature {
+    :amenity(topic) => offered(hotel, topic, location, room, month)
+    :beds(topic, at_least) => beds(hotel, room, topic, at_least)
+    :unknown => verdicts.unconfirmed()
+  }
 }

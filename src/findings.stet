@@ -54,7 +54,7 @@ spec fn is_finding_for(finding: Finding, statement: Statement, listing: Listing)
   finding.verdict == promise_rules.verdict_on(listing.hotel, statement.promise)
     and finding.records.is_empty() == (finding.verdict is :unconfirmed)
     and finding.is_about_money
-      == (statement.promise.assertion is not :offered(_) | :beds(_, _) | :sleeps(_))
+      == (statement.promise.assertion is not :offered(_) | :beds(_, _) | :sleeps(_) | :either(_))
     and finding.file == listing.file
     and quotes_exactly(finding.sentence, listing.description, statement.sentence)
     and quotes_exactly(finding.words, listing.description, statement.words)

@@ -4,7 +4,7 @@
 
 import ./months { Month }
 import ./promise_rules { is_example, is_exception, verdict_on }
-import ./promises { Place, Price, Promise }
+import ./promises { Feature, Place, Price, Promise }
 import ./records { Fee, Hotel, RoomNames }
 
 spec fn covers(hotel: Hotel, rooms: RoomNames?, room: Size?) -> Bool {
@@ -51,6 +51,16 @@ spec fn is_unpriced(
     }
 }
 
+spec fn is_unrecorded(hotel: Hotel, feature: Feature, room: Size?) -> Bool {
+  match feature {
+    :amenity(topic) => every amenity in hotel.amenities {
+      amenity.topic != topic or not covers(hotel, amenity.rooms, room)
+    }
+    :beds(_, _) => not (room is some(at) and hotel.rooms.get(at)?.beds is not none)
+    :unknown => true
+  }
+}
+
 // This room has no record for this month, whatever the other rooms and months have.
 spec fn lacks_a_record(hotel: Hotel, promise: Promise, room: Size?, month: Month) -> Bool {
   match promise.assertion {
@@ -64,6 +74,7 @@ spec fn lacks_a_record(hotel: Hotel, promise: Promise, room: Size?, month: Month
     }
     :beds(_, _) => not (room is some(at) and hotel.rooms.get(at)?.beds is not none)
     :sleeps(_) => not (room is some(at) and hotel.rooms.get(at)?.sleeps is not none)
+    :either(features) => every feature in features { is_unrecorded(hotel, feature, room) }
   }
 }
 
@@ -163,7 +174,7 @@ spec fn is_a_surprise(hotel: Hotel, promise: Promise, fee: Fee) -> Bool {
       and not differs(fee.period, price.period)
       and not differs(hotel.currency_code, price.currency)
     :no_mandatory_fees => fee.mandatory and fee.amount > 0
-    :offered(_) | :charged(_) | :beds(_, _) | :sleeps(_) => false
+    :offered(_) | :charged(_) | :beds(_, _) | :sleeps(_) | :either(_) => false
   }
 }
 
@@ -263,5 +274,57 @@ spec fn never_has_a_fee_per_stay(hotel: Hotel, promise: Promise, place: Place) -
 pub proof fn only_a_fee_per_stay_confirms_one(hotel: Hotel, promise: Promise) {
   claim if every place in promise.rooms.places { never_has_a_fee_per_stay(hotel, promise, place) } {
     verdict_on(hotel, promise) is not :confirmed
+  }
+}
+
+// This room has a record of it, and none that gives it to the room.
+spec fn surely_lacks(hotel: Hotel, feature: Feature, room: Size?) -> Bool {
+  not is_unrecorded(hotel, feature, room) and match feature {
+    :amenity(topic) => every amenity in hotel.amenities {
+      if amenity.topic == topic and covers(hotel, amenity.rooms, room) {
+        not amenity.available and amenity.location is :on_site
+      }
+    }
+    :beds(kind, wanted) => room is some(at)
+      and hotel.rooms.get(at)?.beds is some(listed)
+      and listed.sum(beds => if kind is none or kind == beds.topic { Int(beds.count) } else { 0 })
+        < wanted
+    :unknown => false
+  }
+}
+
+// What a plain promise of one thing or another offers, which has no "not", "only" or "nearby".
+spec fn is_choice_of(promise: Promise, features: [Feature]) -> Bool {
+  promise.assertion is :either(offered)
+    and offered == features
+    and not features.is_empty()
+    and not promise.is_negated
+    and not promise.season.is_exclusive
+    and promise.location is :on_site
+}
+
+pub proof fn a_choice_fails_only_where_it_is_ruled_out(
+  hotel: Hotel,
+  promise: Promise,
+  features: [Feature],
+) {
+  require is_choice_of(promise, features)
+
+  // One room that has none of them is enough, if it's promised of them all.
+  claim if promise.rooms.quantifier is :every_one
+      and not promise.has_condition
+      and not promise.season.months.list.is_empty()
+      and any place in promise.rooms.places {
+        place is not :unlisted(_)
+          and every feature in features { surely_lacks(hotel, feature, room_of(place)) }
+      } {
+    verdict_on(hotel, promise) is :contradicted
+  }
+
+  // A room with no record of one of them is never an exception, whatever it lacks of the others.
+  claim every place: Place {
+    if any feature in features { is_unrecorded(hotel, feature, room_of(place)) } {
+      not is_exception(hotel, promise, place)
+    }
   }
 }

@@ -19,6 +19,13 @@ spec fn is_unrecorded(hotel: Hotel, assertion: Assertion) -> Bool {
     :no_mandatory_fees => every fee in hotel.fees { not fee.mandatory }
     :beds(_, _) => every room in hotel.rooms { room.beds is none }
     :sleeps(_) => every room in hotel.rooms { room.sleeps is none }
+    :either(features) => every feature in features {
+      match feature {
+        :amenity(topic) => facts.has_no_amenity(hotel, topic)
+        :beds(_, _) => every room in hotel.rooms { room.beds is none }
+        :unknown => true
+      }
+    }
   }
 }
 
@@ -189,6 +196,7 @@ fn in_month(hotel: Hotel, promise: Promise, lowest: Verdict, room: Size?, month:
     :no_mandatory_fees => facts.no_mandatory_fees(hotel, room, month)
     :beds(topic, at_least) => facts.beds(hotel, room, topic, at_least)
     :sleeps(at_least) => facts.sleeps(hotel, room, at_least)
+    :either(features) => facts.either(hotel, features, location, room, month)
   }
 
   if promise.is_negated { outcome.negated() } else { outcome }

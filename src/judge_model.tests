@@ -103,10 +103,10 @@ fn nearest(found: [(Size, RoomNames?)], room: Room?) -> List<Size> {
   )
 }
 
-fn model_offered(hotel: Hotel, cell: Cell) -> Answer? {
+fn model_offered(hotel: Hotel, cell: Cell, topic: Str = "x") -> Answer? {
   var found = List<(Size, RoomNames?)>()
   for at, amenity in hotel.amenities {
-    if amenity.topic == "x" { found.push((at, amenity.rooms)) }
+    if amenity.topic == topic { found.push((at, amenity.rooms)) }
   }
 
   var open = List<(Size, Location)>(), against = List<Source>(), elsewhere = List<Source>()
@@ -223,6 +223,18 @@ fn model_answer(hotel: Hotel, assertion: Assertion, cell: Cell, cheapest: [Money
       }
 
       return Answer { holds: count >= wanted, sources: [:room(cell.at)] }
+    }
+    :either(features) => {
+      answers = features.map(feature => match feature {
+        :amenity(topic) => model_offered(hotel, cell, topic)
+        :beds(kind, wanted) => model_answer(hotel, :beds(kind, wanted), cell, cheapest)
+        :unknown => none
+      })
+
+      holds = answers.any(answer => answer?.holds == true)
+      if not holds and answers.has(none) { return none }
+      deciding = answers.filter_map(answer => answer).filter(answer => answer.holds == holds)
+      return Answer { holds, sources: deciding.flat_map(answer => answer.sources) }
     }
     :sleeps(guests) => {
       return Answer { holds: (try (try cell.room).sleeps) >= guests, sources: [:room(cell.at)] }
@@ -365,6 +377,9 @@ test "every kind of promise is judged as the model judges it" (
     :no_mandatory_fees,
     :beds(bed.map(it => "{it.name}"), count),
     :sleeps(count),
+    :either([:amenity("x"), :amenity("y")]),
+    :either([:beds("king", count), :amenity("x"), :beds("sofa", 2)]),
+    :either([:unknown, :amenity("x")]),
   ]
 
   hotel = hotel_of(world)

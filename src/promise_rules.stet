@@ -57,6 +57,7 @@ pub spec fn on_assertion(hotel: Hotel, promise: Promise, room: Size?, month: Mon
     :no_mandatory_fees => rules.on_mandatory_fees(hotel, room, month)
     :beds(kind, at_least) => rules.on_beds(hotel, room, kind, at_least)
     :sleeps(at_least) => rules.on_guests(hotel, room, at_least)
+    :either(features) => rules.on_either(hotel, features, location, room, month)
   }
 }
 

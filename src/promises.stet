@@ -27,6 +27,10 @@ pub type Assertion =
   | no_mandatory_fees
   | beds(topic: Text?, at_least: Int)  // with no topic, beds of any kind
   | sleeps(at_least: Int)
+  | either(List<Feature>)
+
+// One of the things that a room may have. It's unknown if the phrase list lacks it.
+pub type Feature = amenity(topic: Text) | beds(topic: Text?, at_least: Int) | unknown
 
 pub data Price {
   amount: Money,
@@ -38,7 +42,7 @@ pub data Price {
 
 pub table is_about_money(assertion: Assertion) -> Bool {
   :free(_) or :charged(_) or :costs(_, _) or :no_mandatory_fees => true
-  :offered(_) or :beds(_, _) or :sleeps(_)                      => false
+  :offered(_) or :beds(_, _) or :sleeps(_) or :either(_)        => false
 }
 
 pub data Rooms { quantifier: Quantifier, places: List<Place> }

@@ -2,7 +2,7 @@
 // use this, and it calls none of the code that it checks.
 
 import ./months { Month, Months }
-import ./promises { Price }
+import ./promises { Feature, Price }
 import ./records { Amenity, Fee, Hotel, Location, RoomNames }
 import ./verdicts { Verdict }
 
@@ -212,4 +212,36 @@ pub spec fn on_guests(hotel: Hotel, room: Size?, at_least: Int) -> Verdict {
   at = room else return :unconfirmed
   limit = hotel.rooms.get(at)?.sleeps else return :unconfirmed
   if limit >= at_least { :confirmed } else { :contradicted }
+}
+
+pub spec fn on_feature(
+  hotel: Hotel,
+  feature: Feature,
+  location: Location,
+  room: Size?,
+  month: Month,
+) -> Verdict {
+  match feature {
+    :amenity(topic) => on_amenity(hotel, topic, location, room, month)
+    :beds(kind, at_least) => on_beds(hotel, room, kind, at_least)
+    :unknown => :unconfirmed
+  }
+}
+
+// Any one of them will do, so it fails only if they're all ruled out.
+pub spec fn on_either(
+  hotel: Hotel,
+  features: [Feature],
+  location: Location,
+  room: Size?,
+  month: Month,
+) -> Verdict {
+  verdict_of(
+    any feature in features {
+      on_feature(hotel, feature, location, room, month) is :confirmed
+    },
+    not features.is_empty() and every feature in features {
+      on_feature(hotel, feature, location, room, month) is :contradicted
+    },
+  )
 }

@@ -1,6 +1,6 @@
 // Puts promises and records into words, so that an editor can compare them.
 
-import ./promises { Place, Promise, Rooms, Season }
+import ./promises { Feature, Place, Promise, Rooms, Season }
 import ./records { Amenity, Fee, Hotel, Location, Room, RoomNames }
 import ./verdicts { Source }
 
@@ -28,11 +28,27 @@ fn assertion_text(promise: Promise) -> Text {
     }
     :no_mandatory_fees => "no mandatory fees"
     :beds(topic, count) => {
-      bed = if topic is some(kind) { "{kind} bed" } else { "bed" }
-      beds = count.with_noun(bed, "{bed}s")
+      beds = beds_text(topic, count)
       if promise.is_negated { "doesn't have {beds}" } else { "has {beds}" }
     }
     :sleeps(count) => if promise.is_negated { "doesn't sleep {count}" } else { "sleeps {count}" }
+    :either(features) => {
+      choice = features.filter_map(feature_text).join(" or ")
+      if promise.is_negated { "doesn't have {choice}" } else { "has {choice}" }
+    }
+  }
+}
+
+fn beds_text(topic: Text?, count: Int) -> Text {
+  bed = if topic is some(kind) { "{kind} bed" } else { "bed" }
+  count.with_noun(bed, "{bed}s")
+}
+
+fn feature_text(feature: Feature) -> Text? {
+  match feature {
+    :amenity(topic) => topic
+    :beds(topic, count) => beds_text(topic, count)
+    :unknown => none
   }
 }
 
