@@ -3,7 +3,7 @@
 ## Open questions
 - **Is "25 dollars" in Canadian dollars at a Canadian hotel?** Only a bare "$" was said to follow the records. So for now the word means USD, and the price is unconfirmed there.
 - **Should "There is parking, but we charge $5" stay one claim?** A later "we" clause is to be read as a sentence of its own, where this one would claim nothing and the charge would go unchecked. So for now, a clause that names nothing and only adds a cost, an "it" or an "if" stays with the claim before it.
-- **Should "All rooms have a king bed or a queen bed" fail on a room that has neither?** Rule 1 suggests so. For now each side of an "or" needs only one room, so it's confirmed.
+- **Should "All rooms have a balcony or a patio" need more than one balcony?** The phrase list lacks patios, so no record can show one or rule it out. For now it's still confirmed by one room with a balcony. With none, it's unconfirmed, by rule 11.
 - **Should "Only the Twin has a TV" fail if other rooms have one?** "Summer only" does fail if it holds all year. For now "only" says nothing of other rooms.
 - **What does "until March" or "from June" cover, with no other end?** For now it's that one month, so "the pool is closed until June" is contradicted by a pool that opens in June.
 - **Is "We can accommodate 40 guests" about one room?** For now it is, so it's contradicted unless a room sleeps 40.
@@ -20,6 +20,7 @@
 8. Saying that a rate doesn't include something is never read as saying that the hotel lacks it.
 9. A sentence that says that rates don't include a fee, and gives its amount, is never confirmed when the records charge more for the same period.
 10. An exact price per stay is never confirmed by a nightly fee.
+11. A claim that all rooms have one thing or another fails on one room that has neither, and never for want of a record.
 
 ## Other rules
 Reading:
@@ -28,7 +29,8 @@ Reading:
 - A claim that names no rooms covers them all, so "free WiFi" is contradicted by one room that pays for it.
 - A claim with no location is about the hotel itself. What's on site also counts as nearby.
 - A price or a denial with a condition that no record shows ("for members", "on Mondays") is unconfirmed, and so is a claim beside a "not" that may be about something else.
-- These need only one room: "rooms with a view", "pet-friendly rooms", each side of an "or", a bed or a number of guests with no room named, and, unless it says all, "up to 6 guests" and "a crib on request".
+- Beds or amenities that all, some or named rooms have, joined by "or", make one claim, quoted through the last. A season, location or condition on just one of them covers them all. Denials and claims about money stay apart.
+- These need only one room: "rooms with a view", "pet-friendly rooms", each side of any other "or", a bed or a number of guests with no room named, and, unless it says all, "up to 6 guests" and "a crib on request".
 - Rooms in brackets or with "only" after an item, as in "balcony (suites only)", are that item's. They don't say that other rooms lack it.
 - "Rooms 101 and 102" or "suites 1-4" are the recorded rooms with those numbers in their names.
 - An unknown word before "rooms" is taken as part of a name. A claim about rooms that aren't in the records, such as "garden rooms" or "rooms on the top floor", is unconfirmed.
@@ -58,6 +60,7 @@ Judging:
 - The room records are all of the hotel's rooms, so "some rooms have a bath" is contradicted once every listed room is recorded as having none.
 - A record of "parking, nearby" contradicts parking on site, unless another record puts parking on site as well.
 - "Summer only" fails if it doesn't hold all summer, or if it holds all year. "Seasonal" needs one month.
+- A room with any of the things joined by "or" is an example, even if it's a different one in each month. It's an exception only if its records rule out every one, and those records are shown.
 - Promising fewer beds or guests than a room has is fine.
 - A price holds if a fee has that amount and none for the same period is higher. "From" a price holds if any fee is that low, in any of the rooms and months that it covers. A range, such as "$20 to $30", also fails on any fee above its top. A price in another currency is unconfirmed, and so is one whose fees are all for other periods. A price or a fee with no period, or one that the phrase list lacks, is compared with any.
 - The one exception is an exact price per stay with no fee to be compared with. A nightly fee above 0 contradicts it, in the same currency, room, month and location.

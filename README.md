@@ -65,6 +65,7 @@ A list that you saved earlier still works, but it needs the built-in list's `cue
 | "Parking is $25 for 3 nights", or "for a week" | Unconfirmed, as "$25 for members" is. Nothing is multiplied. | The price must have no period of its own. The nights come just before the item, or after "for", "per", "every", a slash or a bracket. Their number is in digits or from the phrase list, so not "for twenty nights". "Free for 3 nights" is still just free. |
 | "Weekly parking is $25", "parking per stay is $25" | $25 per week, or per stay. | Only adjectives may come between the period and the item, so not "the weekly rate for parking". "Per stay" may be anywhere in the price's clause, or in a remark next to it. It has to be in the phrase list, so "$25 for your visit" has no period. |
 | "CA$25", "$25 AUD", "$25" | Canadian, Australian or New Zealand dollars. A bare "$" is the records' own, if they're in dollars, and otherwise USD. | "A$" and "C$" can have no space, since "a $25 fee" is bare. The word "dollars" is always USD, and "25 Canadian dollars" isn't read as a price. A code that the phrase list lacks, as in "$25 SGD", isn't seen until you add `currency SGD: s$, sgd`. |
+| "All rooms have a balcony or a terrace", "a king, queen or two twin beds" | One claim, which any of them meets. | It needs rooms, in the sentence or its heading, and the sides mustn't give different rooms or seasons. Commas before the "or" count, so the TV is one of the choices in "a TV, a bath or a sauna". They don't in a bare list or one that goes on with "and", and only beds join a choice of beds. "And" and "with" aren't grouped, so "a king bed and a sofa bed, or two queen beds" promises the king bed. A number counts only its own beds, so "two twin or double beds" needs one double. If the phrase list lacks a side ("or a patio"), the claim needs only one room, and can't be contradicted. Any unknown word counts, even in "a large or small balcony". |
 
 ## What's proved, and what's only tested
 The proofs start from the claims as they were read, and the records with their names matched to phrases. They stop at the sorted findings. They cover runs that finish, and don't rule out a crash.
@@ -73,9 +74,11 @@ Proved:
 - Every claim that was read gets exactly one finding. Its sentence and words are exact pieces of the description, with the right line and column. It counts as money exactly when it's about a price, a charge, something free or hidden fees.
 - Its verdict is the one that the judging rules give. [record_rules](src/record_rules.stet) says what the amenity, fee, bed and occupancy records mean for one room and month, and [promise_rules](src/promise_rules.stet) says what makes a room an example or an exception, with "not", seasons and "only". Neither uses the code that it checks.
 - A claim about all rooms is contradicted exactly when one of its rooms is an exception. A claim about some is confirmed exactly when one is an example. A claim with a condition has neither, and one "beside an amount that may be its own" has no examples.
-- A room that has no record for a month, or no fee for a price's period, counts neither way in that month, whatever other rooms, months and periods have. One such gap keeps a claim about all rooms and months from being confirmed. One room with no record for any of the months keeps a claim about some from being contradicted. A claim about money can still be settled by an amenity record that says that the thing is absent, closed or only nearby.
+- A room that has no record for a month, or no fee for a price's period, counts neither way in that month, whatever other rooms, months and periods have. (A nightly charge does count for an exact price per stay, and for one thing or another, a record of any of them does.) One such gap keeps a claim about all rooms and months from being confirmed. One room with no record for any of the months keeps a claim about some from being contradicted. A claim about money can still be settled by an amenity record that says that the thing is absent, closed or only nearby.
+- A claim that all rooms have one thing or another on site, with no condition, is contradicted by one room whose records say that it lacks them all. A room with no record of one of them is never an exception. Both leave out a season with "only".
 - A finding cites at least one record, unless it's unconfirmed.
 - If something is promised free, at an exact price, within a range of prices or with no hidden fees, with no condition, and a fee is higher in one of the rooms and months promised, the claim is contradicted. The fee's location mustn't differ, and for a price, nor may its currency or period. A claim about only some rooms or months is never confirmed if the fee is higher in all of them. That leaves out a "from" price with no top, rooms that have no record, and a hotel-wide fee where the room has its own.
+- An exact price per stay is never confirmed if all of the fees in its rooms and months are for other periods. Where a room has only those in a month, a nightly one above 0 counts as a higher fee in the rule above.
 - Sorting loses no finding, and puts those that are money problems before all others.
 
 Only tested:

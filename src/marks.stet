@@ -2,7 +2,7 @@
 
 import ./months { Months }
 import ./phrases { Meaning, PhraseList, Role }
-import ./promises { Place, Price }
+import ./promises { Feature, Place, Price }
 import ./verdicts { Quantifier }
 import ./words { Token }
 
@@ -17,6 +17,7 @@ pub type Sense =
   | rooms(Group)
   | beds(topic: Text?, count: u32)
   | sleeps(Occupancy)
+  | either(List<Feature>)
   | in_rates(RateTerms)
   | including(noun: Size?)  // after a price, with the token of any rooms or rates that it's for
   | hotel_name
@@ -72,7 +73,7 @@ pub fn Mark.class(self) -> Class {
     :including(_) => :verb
     :when(_) => :season
     :rooms(_) => :rooms
-    :beds(_, _) | :sleeps(_) => :subject
+    :beds(_, _) | :sleeps(_) | :either(_) => :subject
     :phrase(:role(role)) => class_of(role)
     :phrase(:bed(_) | :room_kind(_) | :room_name | :cue(_)) | :unknown_rooms | :unknown => :unknown
     :phrase(:season(_, _) | :month(_) | :number(_) | :currency(_) | :period(_)) => :filler

@@ -47,9 +47,13 @@ pub fn Mention.take_terms(edit self, cost: Mark) {
 fn has_class(marks: [Mark], class: Class) -> Bool { marks.any(mark => mark.class() == class) }
 
 // How a part is joined to the one before it.
-type Joiner = start | comma | and_word | comma_and | or_word | other
+pub type Joiner = start | comma | and_word | comma_and | or_word | other
 
-type Part { joiner: Joiner, marks: List<Mark> = [], mentions: List<Mention> = [] }
+pub type Part {
+  pub readonly joiner: Joiner,
+  pub readonly marks: List<Mark> = [],
+  mentions: List<Mention> = [],
+}
 
 pub fn find(marks: [Mark], tokens: [Token]) -> List<Mention> {
   var parts = split(without_adjective_links(marks))
@@ -105,7 +109,7 @@ fn adjectives_size(rest: [Mark]) -> Int? {
 
 fn is_link(mark: Mark) -> Bool { mark.sense is :comma or mark.plays(:and_word) }
 
-fn split(marks: [Mark]) -> List<Part> {
+pub fn split(marks: [Mark]) -> List<Part> {
   var parts = List<Part>(), part = Part { joiner: :start }
   for mark in marks {
     if mark.class() is not :joiner {
@@ -136,7 +140,7 @@ fn joiner_of(mark: Mark) -> Joiner {
 
 // Says whether the "or" between these parts is between what they mention. It isn't in "a balcony
 // facing the garden or the sea", or in "tea or coffee on the balcony".
-fn is_choice(left: [Mark], right: [Mark], tokens: [Token]) -> Bool {
+pub fn is_choice(left: [Mark], right: [Mark], tokens: [Token]) -> Bool {
   last = left.find_last_where(mark => mark.class() is :subject)
   first = right.find_where(mark => mark.class() is :subject)
   if last is some(at) and first is none {
@@ -157,7 +161,7 @@ fn is_choice(left: [Mark], right: [Mark], tokens: [Token]) -> Bool {
 
 fn leads_to_noun(mark: Mark) -> Bool { mark.class() is :article | :preposition }
 
-fn is_a(mark: Mark, tokens: [Token]) -> Bool { tokens[mark.first].key is "a" | "an" }
+pub fn is_a(mark: Mark, tokens: [Token]) -> Bool { tokens[mark.first].key is "a" | "an" }
 
 fn mentions_in(marks: [Mark]) -> List<Mention> {
   var mentions = marks.filter(mark => mark.class() is :subject).map(subject => Mention { subject })

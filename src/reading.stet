@@ -2,6 +2,7 @@
 
 import ./amounts
 import ./capacities
+import ./choices
 import ./clauses
 import ./distances
 import ./headings { Heading }
@@ -58,13 +59,17 @@ pub fn read(description: Str, hotel: Hotel, list: PhraseList) -> List<Statement>
       heading.pass(clause.sentence, found)
       included = inclusions.find(found, clause.sentence.tokens, heading.has_rooms())
       plain = mentions.find(found, clause.sentence.tokens)
-      var priced = List<Mention>()
+      var settled = List<Mention>(), priced = List<Mention>()
       for at in 0..plain.size {
         var mention = in_context(included.qualify(plain[at]), heading, earlier) else continue
         if not is_in_contrast(plain, at) {
           reader.settle_amount(edit mention, included, found, clause.sentence.tokens)
         }
 
+        settled.push(mention)
+      }
+
+      for mention in choices.join(settled, found, clause.sentence.tokens, list) {
         timed = periods.qualify(mention, found, clause.sentence.tokens, list)
         promise = promise_of(timed, hotel)
         ledger.add_charge(statements.size, promise, mention, found, clause.sentence.tokens)
@@ -294,6 +299,7 @@ fn assertion_of(mention: Mention, is_negated: Bool) -> (Assertion, Bool) {
     :phrase(:without(topic)) => (:offered(topic), not is_negated)
     :beds(topic, count) => (:beds(topic, count), is_negated)
     :sleeps(occupancy) => (:sleeps(occupancy.guests), is_negated)
+    :either(features) => (:either(features), is_negated)
     else => panic("only these marks are subjects")
   }
 }

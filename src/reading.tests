@@ -253,8 +253,7 @@ test "all, some and no rooms" {
   }
 
   expect understood("Pet-friendly rooms") == "has pets, in some rooms"
-  expect understood("Every room has a bath or a TV")
-    == "has bathtub, in some rooms; has tv, in some rooms"
+  expect understood("Every room has a bath or a TV") == "has bathtub or tv"
   expect quoted("Yes, all our rooms have a TV too.") == "all our rooms have a TV"
 }
 
@@ -338,7 +337,7 @@ test "beds" {
   expect understood("Suites have 3 comfortable beds") == "has 3 beds, in {suites}"
   expect understood("Sink into a king bed") == "has 1 king bed, in some rooms"
   expect understood("All rooms have a king bed or two twin beds")
-    == "has 1 king bed, in some rooms; has 2 single beds, in some rooms"
+    == "has 1 king bed or 2 single beds"
   expect understood("No rooms have bunk beds") == "doesn't have 1 bunk bed"
   expect understood("Stay in bed") == ""
 }
@@ -1551,4 +1550,48 @@ test "only a bare dollar sign gives way" {
     == "parking at 5.00 USD"
   expect understood(each("Parking is $5 dollars", "A $5 parking fee", "Parking lot C $5"), hotel)
     == "parking at 5.00 NZD"
+}
+
+test "what rooms have one of is one claim" {
+  list = phrases.parse(phrases.built_in)
+  beds = "has 1 king bed or 1 queen bed"
+  for (text, expected) in [
+    ("Rooms have either a king- or queen-size bed", beds),
+    ("Rooms have a king bed (180 cm) and/or a queen bed", beds),
+    ("Rooms have a big, deep bath or a snug, private sauna", "has bathtub or sauna"),
+    ("A king-size or a large queen bed in every room", beds),
+    ("Rooms have a king, queen or two twin beds", "{beds} or 2 single beds"),
+    ("Rooms have two twin or one double bed", "has 2 single beds or 1 double bed"),
+    ("The Attic\nKing or queen bed", "{beds}, in The Attic"),
+    ("Rooms have a TV, a king or queen bed", "has tv; {beds}"),
+    ("Rooms have a king or queen bed and a bath or sauna", "{beds}; has bathtub or sauna"),
+    ("A bath or a sauna or a TV in every room", "has bathtub or sauna or tv"),
+    ("Rooms have a bath, a sauna, or a TV", "has bathtub or sauna or tv"),
+    ("Rooms have a TV, a bath or sauna, and WiFi", "has tv; has bathtub or sauna; has wifi"),
+    ("Rooms\nTV, bath or sauna", "has tv; has bathtub or sauna"),
+    ("Rooms have a bath or sauna facing the lake or the hills", "has bathtub or sauna"),
+    ("Suites with a bath or sauna", "has bathtub or sauna, in some of {suites}"),
+    ("Rooms have a bath or sauna, except the Attic", "has bathtub or sauna, in {all_but_attic}"),
+    ("Rooms have a bath or a sauna (winter only)", "has bathtub or sauna, in Dec-Feb"),
+  ] {
+    expect_reading(text, expected, list)
+  }
+}
+
+test "an or joins no denials, no claims about money and nothing without the same rooms" {
+  list = phrases.parse(phrases.built_in)
+  for (text, expected) in [
+    ("Rooms have no bath or sauna", "no bathtub; no sauna"),
+    ("No rooms have a king or queen bed", "doesn't have 1 queen bed"),
+    ("Rooms include WiFi or parking", "no charge for wifi; no charge for parking"),
+    ("Rooms have a TV or free WiFi", "has tv, in some rooms; no charge for wifi"),
+    ("Use the gym or the sauna", "has gym, in some rooms; has sauna, in some rooms"),
+    (
+      "A TV in suites or a bath in the Attic",
+      "has tv, in some of {suites}; has bathtub, in The Attic",
+    ),
+    ("Rooms have a TV or", "has tv, in some rooms"),
+  ] {
+    expect_reading(text, expected, list)
+  }
 }
