@@ -1179,3 +1179,26 @@ test "rooms with one thing or another make one claim" with scenarios {
     expect run_command("h") == CommandResult { exit_code: 1, stdout }
   })
 }
+
+test "minutes to a place put it nearby" with scenarios {
+  with_inn("", () => {
+    fields = `"amenities": [{"name": "beach", "location": "nearby"}]`
+    expect reported("5 minutes to the beach.", fields) == "confirmed: has beach, nearby"
+  })
+}
+
+test "gluten free isn't a word on the price" with scenarios {
+  with_inn("", () => {
+    fields = `"amenities": [{"name": "breakfast"}], "fees": [{"name": "breakfast", "amount": 15}]`
+    expect reported("Gluten free breakfast.", fields) == "confirmed: has breakfast"
+  })
+}
+
+test "fall and the warmer months aren't all year" with scenarios {
+  with_inn("", () => {
+    fields = `"amenities": [{"name": "pool", "months": "jun-nov"}]`
+    expect reported("The pool is open in fall.", fields) == "confirmed: has pool, in Sep-Nov"
+    expect reported("The pool is open in the warmer months.", fields)
+      == "confirmed: has pool, in some months"
+  })
+}
