@@ -1595,3 +1595,54 @@ test "an or joins no denials, no claims about money and nothing without the same
     expect_reading(text, expected, list)
   }
 }
+
+test "minutes to a place are read as minutes from it" {
+  list = phrases.parse(phrases.built_in)
+  words =
+    each("minutes to", "minute to", "mins to", "min to", "minute from", "mins from", "min from")
+  for text in [
+    "5 @ the beach.",
+    "A gym, and only ten @ the beach and a spa.",
+    "Our pool is 2-3 @ the beach.",
+    "Beach (5 @ the hotel)",
+  ] {
+    expect_reading(text.replace("@", words), understood(text.replace("@", "minutes from")), list)
+  }
+}
+
+test "what something is free of is read the same without its hyphen" {
+  list = phrases.parse(phrases.built_in)
+  word = each("Gluten", "dairy", "nut", "sugar", "alcohol", "hassle")
+  for text in [
+    "@ breakfast and parking.",
+    "Breakfast is @.",
+    "Free @ breakfast.",
+    "A @ breakfast is $5.",
+    "Rates include a @ breakfast.",
+    "Breakfast | @",
+    "@ rooms have a TV.",
+  ] {
+    expected = understood(text.replace("@", "{word}-free"))
+    expect_reading(text.replace("@", "{word} free"), expected, list)
+  }
+}
+
+test "other words for a season are read as the usual ones" {
+  list = phrases.parse(phrases.built_in)
+  for text in [
+    "The pool is open in @.",
+    "In @ we offer a gym and a pool.",
+    "Parking is free only in late @.",
+    "The pool is closed during @ and winter.",
+    "The pool is open from spring to @.",
+    "The pool is open in spring, summer and @.",
+    "Pool (@ only)",
+    "Pool (@-winter)",
+  ] {
+    expect_reading(text.replace("@", "fall"), understood(text.replace("@", "autumn")), list)
+  }
+
+  for words in ["in the warmer months", "during warm months", "in the colder months"] {
+    expect_reading("The pool is open {words}.", "has pool, in some months", list)
+  }
+}
