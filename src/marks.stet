@@ -1,7 +1,7 @@
 // Marks each run of a sentence's tokens with what it means.
 
 import ./months { Months }
-import ./phrases { Meaning, PhraseList, Role }
+import ./phrases { Match, Meaning, PhraseList, Role }
 import ./promises { Feature, Place, Price }
 import ./verdicts { Quantifier }
 import ./words { Token }
@@ -157,6 +157,13 @@ pub fn find(tokens: [Token], list: PhraseList, room_names: PhraseList) -> List<M
         and list.longest(tokens[at..=at]) is some(word)
         and word.meaning == :role(:room) {
       phrase = word
+    }
+
+    // As in "gluten free".
+    if phrase is some(Match { meaning: :role(:free), size: 1 })
+        and at > 0
+        and list.has_cue(:free_of, tokens[at - 1..=at]) {
+      phrase = none
     }
 
     name = room_names.longest(tokens[at..])

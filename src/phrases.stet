@@ -78,6 +78,8 @@ pub table Cue | head: Str {
   lasting     | "cue for"
   nights      | "cue nights"
   weeks       | "cue weeks"
+  free_of     | "cue free of"
+  also_a_verb | "cue also a verb"
 }
 
 type Phrase { keys: List<Text>, needs_capital: Bool, meaning: Meaning, line: Int }

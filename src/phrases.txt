@@ -79,6 +79,7 @@ nearby: nearby, near, close to, close by, next to, next door, off-site, offsite,
 nearby: walk, walk to, walk from, drive, drive to, drive from, stroll, stroll to, stroll from
 nearby: steps from, minutes from, miles from, km from, meters from, metres from, not far, not far from
 nearby: walking distance, walking distance of, across the street, across the road, around the corner
+nearby: minute from, mins from, min from, minutes to, minute to, mins to, min to
 on site: on-site, onsite, on the premises
 
 # A number and a unit mean nearby, before a word for from or after a word for within.
@@ -118,7 +119,7 @@ per year: per year, yearly, annually, /year
 # A hotel's records can give its own months for a season.
 season spring = mar-may: spring, springtime
 season summer = jun-aug: summer, summertime, summer months, summer season
-season autumn = sep-nov: autumn, the fall
+season autumn = sep-nov: autumn, the fall, fall
 season winter = dec-feb: winter, wintertime, winter months, winter season
 season all year = jan-dec: all year, year-round, all year round, throughout the year
 month jan: january, "Jan"
@@ -134,6 +135,7 @@ month oct: october, oct
 month nov: november, nov
 month dec: december, dec
 seasonal: seasonal, seasonally, in season
+seasonal: warmer months, warm months, colder months, cold months, cooler months
 only: only
 otherwise: otherwise, rest of the year, at other times
 between: between
@@ -208,7 +210,7 @@ ignore: ski lifts, hot spring, spring water, bath towels, bath products, sun bed
 ignore: room for, room to, plenty of room, living room, dining room, steam room, meeting room
 ignore: meeting rooms, conference room, conference rooms, game room, changing rooms, yoga studio
 ignore: shower unit, storage unit, storage units, zero waste, zero emission, zero emissions
-ignore: zero carbon, zero entry, zero gravity
+ignore: zero carbon, zero entry, zero gravity, fall in love
 
 # ---- Cues, which one rule looks out for. Anywhere else, they mean what they do above.
 
@@ -229,3 +231,8 @@ cue each: each, apiece
 cue for: for, per, every, /, (
 cue nights: night, nights, day, days
 cue weeks: week, a week, weeks, fortnight, month, a month
+# The "free" of these isn't about a price, just as it isn't after a hyphen.
+cue free of: gluten free, wheat free, dairy free, lactose free, nut free, egg free, soy free
+cue free of: sugar free, fat free, meat free, alcohol free, allergen free, hassle free, stress free
+# This is a season only where it's used as one, as in "in fall" or "spring and fall".
+cue also a verb: fall

@@ -100,6 +100,7 @@ fn Reader.marks_of(
 ) -> List<Mark> {
   tokens = sentence.tokens
   var found = marks.find(tokens, @list, @names.phrases)
+  seasons.settle_verbs(edit found, tokens, @list)
   hours.settle(edit found, tokens)
   found = prices.join(found, tokens, @dollar())
   tables.join_cells(edit found, tokens, @list)

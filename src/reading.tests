@@ -1646,3 +1646,14 @@ test "other words for a season are read as the usual ones" {
     expect_reading("The pool is open {words}.", "has pool, in some months", list)
   }
 }
+
+test "fall is no season as a verb" {
+  for text in [
+    "Fall asleep by the pool.",
+    "You are sure to fall for our pool.",
+    "Come in and fall in love with the pool.",
+    "Leaves fall on the pool.",
+  ] {
+    expect (text, understood(text)) == (text, "has pool")
+  }
+}

@@ -2,10 +2,38 @@
 
 import ./marks { Mark, When }
 import ./months as calendar { Months }
-import ./phrases { Role }
+import ./phrases { PhraseList, Role }
 import ./promises { Season }
 import ./records { Hotel }
 import ./words { Token }
+
+// Makes an unknown word of the "fall" in "fall asleep" or "prices fall".
+pub fn settle_verbs(edit marks: List<Mark>, tokens: [Token], list: PhraseList) {
+  for at in 0..marks.size {
+    if marks[at].sense is :phrase(:season(_, _))
+        and list.has_cue(:also_a_verb, tokens[marks[at].first..marks[at].end])
+        and not is_used_as_season(marks[..at], marks[at + 1..], tokens, list) {
+      marks[at].sense = :unknown
+    }
+  }
+}
+
+fn is_used_as_season(before: [Mark], after: [Mark], tokens: [Token], list: PhraseList) -> Bool {
+  lead = before.last_where(mark => not mark.plays(:filler))
+  if lead is some(word) and list.has_cue(:inside, tokens[word.first..word.end]) { return true }
+  if after.first()?.class() == :unknown { return false }
+
+  (lead is some(word) and word.class() is :preposition and tokens[word.first].key != "to")
+    or after.first()?.plays(:only) == true
+    or before.last_where(mark => not is_link(mark))?.sense
+      is some(:phrase(:season(_, _) | :month(_)))
+    or after.first_where(mark => not is_link(mark))?.sense
+      is some(:phrase(:season(_, _) | :month(_)))
+}
+
+fn is_link(mark: Mark) -> Bool {
+  mark.sense is :comma | :phrase(:role(:and_word | :or_word | :through | :filler))
+}
 
 pub fn join(marks: [Mark], tokens: [Token], hotel: Hotel) -> List<Mark> {
   var joined = List<Mark>(), at = 0
