@@ -1202,3 +1202,11 @@ test "fall and the warmer months aren't all year" with scenarios {
       == "confirmed: has pool, in some months"
   })
 }
+
+test "closed until June doesn't mean closed in June" with scenarios {
+  with_inn("", () => {
+    fields = `"amenities": [{"name": "pool", "months": "jun-nov"}]`
+    expect reported("The pool is closed until June.", fields)
+      == "unconfirmed: no pool, with a condition or unclear wording"
+  })
+}
