@@ -1657,3 +1657,29 @@ test "fall is no season as a verb" {
     expect (text, understood(text)) == (text, "has pool")
   }
 }
+
+test "a denial with an end and no start is read and quoted as one on Mondays is" {
+  list = phrases.parse(phrases.built_in)
+  end = each(
+    "until June",
+    "till mid-May",
+    "until the end of March",
+    "until 1st April",
+    "until next summer",
+    "from now until June",
+  )
+
+  for text in [
+    "The pool is closed @.",
+    "The pool is closed for repairs @.",
+    "The pool does not open @.",
+    "The pool and gym are unavailable @.",
+    "Suites have no TV @.",
+    "Parking is not free @.",
+    "Parking is free, but not @.",
+  ] {
+    expected =
+      readings(text.replace("@", "on Mondays"), list).map(it => it.replace("on Mondays", end))
+    expect (text, readings(text.replace("@", end), list)) == (text, expected)
+  }
+}
