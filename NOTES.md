@@ -5,7 +5,6 @@
 - **Should "There is parking, but we charge $5" stay one claim?** A later "we" clause is to be read as a sentence of its own, where this one would claim nothing and the charge would go unchecked. So for now, a clause that names nothing and only adds a cost, an "it" or an "if" stays with the claim before it.
 - **Should "All rooms have a balcony or a patio" need more than one balcony?** The phrase list lacks patios, so no record can show one or rule it out. For now it's still confirmed by one room with a balcony. With none, it's unconfirmed, by rule 11.
 - **Should "Only the Twin has a TV" fail if other rooms have one?** "Summer only" does fail if it holds all year. For now "only" says nothing of other rooms.
-- **What does "until March" or "from June" cover, with no other end?** For now it's that one month, so "the pool is closed until June" is contradicted by a pool that opens in June.
 - **Is "We can accommodate 40 guests" about one room?** For now it is, so it's contradicted unless a room sleeps 40.
 - **Should "Is parking free? It is nearby." claim that parking is free?** For now the answer is read with its question, which is right for "Is parking free? It is in summer."
 
@@ -55,6 +54,7 @@ Reading:
 - The hotel's whole name, spelled and capitalized as in its records, claims and qualifies nothing. A leading "The" may be left off, and "'s" added. A recorded room whose name contains it is still that room.
 - Part of the hotel's name is just words, so at the Ritz Hotel, "rooms at the Ritz" are rooms that have no record.
 - Dates count as whole months, and a range has all the months from its first date to its last.
+- A denial "until" a month or season, with no start, is unconfirmed, as with a condition. What it follows, as in "a pool (closed until June)", is seasonal. Any other range with one end, such as "free until June" or "closed from June", is that one month.
 
 Judging:
 - The room records are all of the hotel's rooms, so "some rooms have a bath" is contradicted once every listed room is recorded as having none.

@@ -26,8 +26,13 @@ pub type Sense =
   | semicolon
   | unknown
 
-// `is_exclusive` is for "only", and `is_exception` for "except".
-pub data When { months: Months, is_exclusive: Bool = false, is_exception: Bool = false }
+// `is_exclusive` is for "only", `is_exception` for "except", and `has_no_start` for "until".
+pub data When {
+  months: Months,
+  is_exclusive: Bool = false,
+  is_exception: Bool = false,
+  has_no_start: Bool = false,
+}
 
 pub data Group {
   places: List<Place>,
@@ -142,6 +147,10 @@ pub fn Mark.is_room_noun(self) -> Bool {
 
 pub fn Mark.is_exception(self) -> Bool {
   @sense is :when(When { is_exception: true, .. }) | :rooms(Group { is_exception: true, .. })
+}
+
+pub fn Mark.has_no_start(self) -> Bool {
+  @sense is :when(when) and when.has_no_start and not when.is_exception
 }
 
 pub fn Mark.opens_clause(self) -> Bool { @sense is :rooms(group) and group.opens_clause }

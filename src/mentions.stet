@@ -516,10 +516,16 @@ fn add_afterthought(edit found: List<Mention>, part: Part) {
     mark => mark.class() is :location | :rooms | :season or (mark.class() is :cost and is_denial)
   )
   contrast = Mention { subject: last.subject, qualifiers: added }.in_scene(kept)
-  if not has_class(added, :condition) {
+  has_no_start = is_denial
+    and not added.any(mark => mark.plays(:charged))
+    and added.any(mark => mark.has_no_start())
+  if not has_class(added, :condition) and not has_no_start {
     last.qualifiers.extend(added.filter_map(as_exception))
   } else if last.has(:cost) {
     last.is_unclear = true
+  } else if has_no_start {
+    // "A pool (closed until June)" is there for only part of the year.
+    last.qualifiers.push(Mark { ..last.subject, sense: :phrase(:role(:seasonal)) })
   }
 
   found.push(contrast)

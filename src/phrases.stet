@@ -79,6 +79,7 @@ pub table Cue | head: Str {
   nights      | "cue nights"
   weeks       | "cue weeks"
   free_of     | "cue free of"
+  until       | "cue until"
   also_a_verb | "cue also a verb"
 }
 

@@ -236,3 +236,5 @@ cue free of: gluten free, wheat free, dairy free, lactose free, nut free, egg fr
 cue free of: sugar free, fat free, meat free, alcohol free, allergen free, hassle free, stress free
 # This is a season only where it's used as one, as in "in fall" or "spring and fall".
 cue also a verb: fall
+# A denial is unconfirmed if one of these gives its end, and nothing gives its start.
+cue until: until, till

@@ -105,7 +105,7 @@ fn Reader.marks_of(
   found = prices.join(found, tokens, @dollar())
   tables.join_cells(edit found, tokens, @list)
   found = distances.join(found, tokens)
-  found = seasons.join(found, tokens, @hotel)
+  found = seasons.join(found, tokens, @hotel, @list)
   found = capacities.join(found, tokens)
   found = room_prices.mark_including(found, tokens, @list)
   found = rates.mark(found, tokens, @list, edit latest_rates)
@@ -228,6 +228,9 @@ fn promise_of(mention: Mention, hotel: Hotel) -> Promise {
   negations = mention.qualifiers.count(mark => mark.plays(:negation))
   (assertion, is_negated) = assertion_of(mention, negations % 2 == 1)
 
+  // "Closed until June" doesn't say which months it's closed in.
+  has_no_start = is_negated and mention.qualifiers.any(mark => mark.has_no_start())
+
   // "A crib on request" is still false if there's no crib at all, so it can be tested.
   is_hedged = mention.has(:condition)
   is_plain_offer = not promises.is_about_money(assertion) and not is_negated
@@ -244,8 +247,13 @@ fn promise_of(mention: Mention, hotel: Hotel) -> Promise {
       :on_site
     },
     rooms: rooms_of(mention, hotel, is_optional),
-    season: seasons.season_of(mention.qualifiers),
+    season: if has_no_start {
+      promises.whole_year()
+    } else {
+      seasons.season_of(mention.qualifiers)
+    },
     has_condition: mention.is_unclear
+      or has_no_start
       or mention.qualifiers.any(mark => mark.is_of_some_rates())
       or has_vague_exception(mention)
       or (is_hedged and not is_plain_offer),

@@ -1683,3 +1683,12 @@ test "a denial with an end and no start is read and quoted as one on Mondays is"
     expect (text, readings(text.replace("@", end), list)) == (text, expected)
   }
 }
+
+test "until puts only a denial with no start in doubt" {
+  expect understood("The pool is closed from October until May") == "no pool, in Oct-May"
+  expect understood("The pool is closed through the winter") == "no pool, in Dec-Feb"
+  expect understood(each("Parking is free until June", "No parking fees until June"))
+    == "no charge for parking, in Jun"
+  expect understood(each("A pool (closed until June)", "We have a pool. It's closed until June."))
+    == "has pool, in some months; no pool, {unclear}"
+}

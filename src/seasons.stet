@@ -35,7 +35,7 @@ fn is_link(mark: Mark) -> Bool {
   mark.sense is :comma | :phrase(:role(:and_word | :or_word | :through | :filler))
 }
 
-pub fn join(marks: [Mark], tokens: [Token], hotel: Hotel) -> List<Mark> {
+pub fn join(marks: [Mark], tokens: [Token], hotel: Hotel, list: PhraseList) -> List<Mark> {
   var joined = List<Mark>(), at = 0
   while at < marks.size {
     (first_months, first_end) = range_at(marks, at, tokens, hotel) else {
@@ -60,6 +60,7 @@ pub fn join(marks: [Mark], tokens: [Token], hotel: Hotel) -> List<Mark> {
       months,
       is_exclusive: has_only_after or only is not none,
       is_exception: except is not none,
+      has_no_start: ends_in_until(joined, tokens, list),
     }
 
     joined.push(Mark {
@@ -120,6 +121,12 @@ fn after_day(marks: [Mark], from: Int, tokens: [Token]) -> Int {
 fn is_lead_in(mark: Mark, tokens: [Token]) -> Bool {
   mark.sense is :unknown | :phrase(:role(:filler | :article | :through))
     or tokens[mark.first].key == "of"
+}
+
+// This looks past the rest of "until the end of".
+fn ends_in_until(before: [Mark], tokens: [Token], list: PhraseList) -> Bool {
+  before.last_where(mark => mark.plays(:through) or not is_lead_in(mark, tokens)) is some(word)
+    and list.has_cue(:until, tokens[word.first..word.end])
 }
 
 fn after_list_joiner(marks: [Mark], from: Int) -> Int {
