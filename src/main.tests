@@ -1210,3 +1210,63 @@ test "closed until June doesn't mean closed in June" with scenarios {
       == "unconfirmed: no pool, with a condition or unclear wording"
   })
 }
+
+test "true sentences on distances, diets, seasons and the hotel's size pass" with scenarios {
+  with_inn("", () => {
+    write_file(
+      "h/description.txt",
+      """
+        5 minutes to the beach.
+        Gluten free breakfast is available.
+        The pool is open in fall.
+        The pool is open in the warmer months.
+        The pool is closed until June.
+        We can accommodate 40 guests.
+        We can accommodate 5 guests in the Family Suite.
+
+        """,
+    )
+    write_file(
+      "h/records.json",
+      `
+        {
+          "name": "Inn",
+          "currency": "USD",
+          "amenities": [
+            {"name": "beach", "location": "nearby"},
+            {"name": "breakfast"},
+            {"name": "pool", "months": "jun-nov"}
+          ],
+          "fees": [
+            {"name": "parking", "amount": 25, "per": "night"},
+            {"name": "breakfast", "amount": 15}
+          ],
+          "rooms": [
+            {"name": "Deluxe", "sleeps": 2, "beds": [{"kind": "king"}]},
+            {"name": "Family Suite", "sleeps": 4, "beds": [{"kind": "queen", "count": 2}]},
+            {"name": "Attic", "sleeps": 1, "beds": [{"kind": "single"}]}
+          ]
+        }
+        `,
+    )
+
+    stdout = """
+      h/description.txt:7:8: contradicted, Inn
+        Sentence:  We can accommodate 5 guests in the Family Suite.
+        Words:     accommodate 5 guests in the Family Suite
+        Read as:   sleeps 5, in Family Suite
+        Fails for: Family Suite
+        Record:    rooms[1] Family Suite: sleeps 4, 2 × queen
+
+      h/description.txt:5:5: unconfirmed, Inn
+        Sentence:  The pool is closed until June.
+        Words:     pool is closed until June
+        Read as:   no pool, with a condition or unclear wording
+        Record:    none settles this
+
+      6 claims in 1 listing: 1 contradicted, 1 unconfirmed, 4 confirmed.
+
+      """
+    expect run_command("h") == CommandResult { exit_code: 1, stdout }
+  })
+}
