@@ -1692,3 +1692,24 @@ test "until puts only a denial with no start in doubt" {
   expect understood(each("A pool (closed until June)", "We have a pool. It's closed until June."))
     == "has pool, in some months; no pool, {unclear}"
 }
+
+test "the hotel's number of guests is a claim only where rooms are mentioned" {
+  list = phrases.parse(phrases.built_in)
+  subject = each("We", "The hotel", "Our hotel", "This small hotel", "The property", "In June we")
+  for rest in [
+    "can accommodate 40 guests",
+    "sleeps up to 40",
+    "can welcome 40 people",
+    "can comfortably accommodate 30 adults and 10 children",
+    "has a garden and sleeps 40",
+  ] {
+    said = "{subject} {rest}"
+    for opening in ["", "The Attic is snug. ", "The Attic is snug.\n\nGroups:\n"] {
+      expect_reading("{opening}{said}.", "", list)
+    }
+  }
+
+  for text in ["{subject} can sleep 5 in the Attic.", "The Attic\n{subject} can sleep 5."] {
+    expect (text, understood(text).starts_with("sleeps 5, in The Attic")) == (text, true)
+  }
+}
