@@ -2,11 +2,7 @@
 
 ## Open questions
 - **Is "25 dollars" in Canadian dollars at a Canadian hotel?** Only a bare "$" was said to follow the records. So for now the word means USD, and the price is unconfirmed there.
-- **Should "There is parking, but we charge $5" stay one claim?** A later "we" clause is to be read as a sentence of its own, where this one would claim nothing and the charge would go unchecked. So for now, a clause that names nothing and only adds a cost, an "it" or an "if" stays with the claim before it.
 - **Should "All rooms have a balcony or a patio" need more than one balcony?** The phrase list lacks patios, so no record can show one or rule it out. For now it's still confirmed by one room with a balcony. With none, it's unconfirmed, by rule 11.
-- **Should "Only the Twin has a TV" fail if other rooms have one?** "Summer only" does fail if it holds all year. For now "only" says nothing of other rooms.
-- **Is "We can accommodate 40 guests" about one room?** For now it is, so it's contradicted unless a room sleeps 40.
-- **Should "Is parking free? It is nearby." claim that parking is free?** For now the answer is read with its question, which is right for "Is parking free? It is in summer."
 
 ## Rules that must always hold
 1. A claim about all rooms fails on one exception.
@@ -30,11 +26,13 @@ Reading:
 - A price or a denial with a condition that no record shows ("for members", "on Mondays") is unconfirmed, and so is a claim beside a "not" that may be about something else.
 - Beds or amenities that all, some or named rooms have, joined by "or", make one claim, quoted through the last. A season, location or condition on just one of them covers them all. Denials and claims about money stay apart.
 - These need only one room: "rooms with a view", "pet-friendly rooms", each side of any other "or", a bed or a number of guests with no room named, and, unless it says all, "up to 6 guests" and "a crib on request".
-- Rooms in brackets or with "only" after an item, as in "balcony (suites only)", are that item's. They don't say that other rooms lack it.
+- Rooms in brackets or with "only" after an item, as in "balcony (suites only)", are that item's. They don't say that other rooms lack it, and nor does "only the Twin has a TV".
 - "Rooms 101 and 102" or "suites 1-4" are the recorded rooms with those numbers in their names.
 - An unknown word before "rooms" is taken as part of a name. A claim about rooms that aren't in the records, such as "garden rooms" or "rooms on the top floor", is unconfirmed.
 - So are the claims of a clause whose subject is a word for some with a noun that the phrase list lacks ("some chalets have"), and a claim with such words after "in" ("a balcony in some chalets", "free parking in most cases"), even if a room's name has that word. A noun that it knows as something else ("many guests") names no rooms.
 - A later clause whose subject is "we", "the hotel", "our hotel" or the hotel's name is read and quoted as a sentence of its own, with no rooms or season from the clauses before it. The clauses after it belong to that sentence. An opening such as "In our suites," or "If you book direct," isn't a clause before it.
+- A later clause about the hotel that names nothing, and only adds a cost, an "it" or an "if" ("but we charge $5"), stays with the claim before it.
+- A number of guests claims nothing if its subject is the hotel and no rooms are mentioned, in its sentence or heading.
 - A heading, such as "Family Suite" or "Nearby:", covers the one paragraph below it.
 - A short line is a sentence of its own unless a lower-case word comes next, or it stops at a word such as "of", "and" or "is" and the rest ends in a stop.
 - A sentence such as "It's free." is read and quoted with the one before.

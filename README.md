@@ -70,6 +70,7 @@ A list that you saved earlier still works, but it needs the built-in list's `cue
 | "Gluten free breakfast" | Only that it's there, as with a hyphen. | The pair has to be on a `cue free of` line, so "peanut free" is still free of charge. |
 | "In fall", "in the warmer months" | Autumn, and seasonal, which needs any one month. | "Fall" needs "the" or a preposition before it, "only" after it or another season beside it, so not "every fall". |
 | "The pool is closed until June" | Unconfirmed, as "closed on Mondays" is. | It takes a denial, and "until" or "till". "Closed through June", "open until June" and "no parking fees until June" are about June alone. |
+| "We can accommodate 40 guests" | Nothing, unless its sentence or heading mentions rooms. | The subject has to be "we", a hotel, a property or the hotel's name. Any rooms count, so "we have 20 rooms and can accommodate 40 guests" is still about one room. A later clause with its own "we" is a sentence of its own. |
 
 ## What's proved, and what's only tested
 The proofs start from the claims as they were read, and the records with their names matched to phrases. They stop at the sorted findings. They cover runs that finish, and don't rule out a crash.

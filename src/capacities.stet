@@ -2,13 +2,14 @@
 // one.
 
 import ./marks { Mark, Occupancy }
+import ./phrases { PhraseList }
 import ./words { Token }
 
-pub fn join(marks: [Mark], tokens: [Token]) -> List<Mark> {
+pub fn join(marks: [Mark], tokens: [Token], list: PhraseList) -> List<Mark> {
   var joined = List<Mark>(), at = 0
   while at < marks.size {
     (sense, size) = beds_at(marks[at..], tokens, joined)
-      else occupancy_at(marks[at..], tokens, joined)
+      else occupancy_at(marks[at..], tokens, joined, list)
       else (marks[at].sense, 1)
     joined.push(Mark { sense, first: marks[at].first, end: marks[at + size - 1].end })
     at += size
@@ -63,7 +64,12 @@ fn is_padding(mark: Mark, tokens: [Token]) -> Bool {
 }
 
 // Reads "sleeps 4", "up to 4 guests" or "accommodates 2 adults and 2 children".
-fn occupancy_at(rest: [Mark], tokens: [Token], before: [Mark]) -> (marks.Sense, Int)? {
+fn occupancy_at(
+  rest: [Mark],
+  tokens: [Token],
+  before: [Mark],
+  list: PhraseList,
+) -> (marks.Sense, Int)? {
   has_verb = rest[0].plays(:sleeps)
   if not has_verb and not rest[0].plays(:up_to) and rest[0].count(tokens) is none { return none }
 
@@ -113,9 +119,21 @@ fn occupancy_at(rest: [Mark], tokens: [Token], before: [Mark]) -> (marks.Sense, 
       guests,
       is_most: is_most or is_range,
       stands_alone: other is none or (other == :joiner and has_verb),
+      is_of_hotel: has_hotel_as_subject(before, tokens, list),
     }),
     at,
   )
+}
+
+// It does in "we can" and "the hotel has a garden and", but not in "at our hotel you can".
+fn has_hotel_as_subject(before: [Mark], tokens: [Token], list: PhraseList) -> Bool {
+  clause = before[before.find_last_where(mark => mark.sense is :semicolon) else 0..]
+  any at, mark in clause {
+    (mark.sense is :hotel_name
+        or list.has_any_cue([:hotel, :building], tokens[mark.first..mark.end]))
+      and clause[..at].last_where(word => word.class() is not :article | :filler)?.class()
+        is not some(:preposition | :verb | :location)
+  }
 }
 
 // Reads the end of "2 adults and 2 children". With no "and", it takes children after adults,

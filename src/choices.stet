@@ -146,7 +146,7 @@ fn Joining.short_beds(self, part: [Mark]) -> Mark? {
     kind = @tokens[part[start].first..part[last].end].map(token => token.key).join(" ")
     some(:bed(topic)) = @list.meaning_of("{kind} bed") else continue
     bed = Mark { sense: :phrase(:bed(topic)), first: part[start].first, end: part[last].end }
-    return copy capacities.join((copy part[..start]) + [bed], @tokens).last()
+    return copy capacities.join((copy part[..start]) + [bed], @tokens, @list).last()
   }
 
   none

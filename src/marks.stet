@@ -52,7 +52,7 @@ pub data RateTerms {
 }
 
 // `is_most` is for "up to". It stands alone if nothing before it could be what holds the guests.
-pub data Occupancy { guests: u32, is_most: Bool, stands_alone: Bool }
+pub data Occupancy { guests: u32, is_most: Bool, stands_alone: Bool, is_of_hotel: Bool }
 
 // The part that a mark plays in its sentence.
 pub table Class | is_qualifier: Bool {

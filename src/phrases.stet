@@ -71,6 +71,7 @@ pub table Role      | head: Str {
 pub table Cue | head: Str {
   inside      | "cue in"
   hotel       | "cue hotel"
+  building    | "cue building"
   adverb      | "cue adverb"
   rate        | "cue rate"
   including   | "cue including"

@@ -219,6 +219,8 @@ cue in: in
 
 # A later clause with one of these as its subject is read as a sentence of its own.
 cue hotel: we, we're, we've, we'll, the hotel, our hotel
+# A number of guests isn't about one room if its subject is one of those, or one of these.
+cue building: hotel, hotel's, property
 # What these include is free, and what they don't include isn't.
 cue rate: rate, rates, price, prices, stay, stays
 # These may come between either subject and its verb, as may a filler or a word that ends in -ly.

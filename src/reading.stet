@@ -61,7 +61,7 @@ pub fn read(description: Str, hotel: Hotel, list: PhraseList) -> List<Statement>
       plain = mentions.find(found, clause.sentence.tokens)
       var settled = List<Mention>(), priced = List<Mention>()
       for at in 0..plain.size {
-        var mention = in_context(included.qualify(plain[at]), heading, earlier) else continue
+        var mention = in_context(included.qualify(plain[at]), found, heading, earlier) else continue
         if not is_in_contrast(plain, at) {
           reader.settle_amount(edit mention, included, found, clause.sentence.tokens)
         }
@@ -106,7 +106,7 @@ fn Reader.marks_of(
   tables.join_cells(edit found, tokens, @list)
   found = distances.join(found, tokens)
   found = seasons.join(found, tokens, @hotel, @list)
-  found = capacities.join(found, tokens)
+  found = capacities.join(found, tokens, @list)
   found = room_prices.mark_including(found, tokens, @list)
   found = rates.mark(found, tokens, @list, edit latest_rates)
   unknown_rooms.mark_nouns(edit found, tokens, @list)
@@ -150,10 +150,11 @@ fn Reader.is_follow_up(self, sentence: Sentence) -> Bool {
 
 // Adds what the earlier sentences say. Beds and guests belong to a room, so with none named, they
 // belong to the one last spoken of. Returns none if it isn't a claim after all.
-fn in_context(mention: Mention, heading: Heading, latest: Group?) -> Mention? {
+fn in_context(mention: Mention, found: [Mark], heading: Heading, latest: Group?) -> Mention? {
   sense = mention.subject.sense
-  if sense is :sleeps(occupancy) and not occupancy.stands_alone and not mention.has(:rooms) {
-    return none
+  if sense is :sleeps(occupancy) and not mention.has(:rooms) {
+    mentions_rooms = heading.has_rooms() or found.any(mark => mark.class() is :rooms)
+    if not occupancy.stands_alone or (occupancy.is_of_hotel and not mentions_rooms) { return none }
   }
 
   qualified = mention.under(heading.qualifiers)
