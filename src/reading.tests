@@ -1713,3 +1713,8 @@ test "the hotel's number of guests is a claim only where rooms are mentioned" {
     expect (text, understood(text).starts_with("sleeps 5, in The Attic")) == (text, true)
   }
 }
+
+test "a room's price after a choice of beds changes nothing" {
+  expect understood("The Attic has a king or queen bed and is $99 for 3 nights")
+    == "has 1 king bed or 1 queen bed, in The Attic"
+}
