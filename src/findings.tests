@@ -55,7 +55,8 @@ const pieces: List<Text> = [
   "all year", "to", "between", "only", "otherwise", "weekends", "sleeps", "up to", "guests",
   "king bed", "beds", "café", "include", "do", "units", "chalets", "closes", "pm", "22:00", "noon",
   "m", "within", "of", ")", "we", "the hotel", "offers", "rates", "stay", "stays", "they",
-  "included", "including",
+  "included", "including", "inclusive of", "|", "for", "nights", "weekly", "per stay", "A$", "AUD",
+  "king", "fall", "until", "gluten",
 ]
 
 type Piece = Int where 0 <= it < pieces.size
@@ -81,6 +82,46 @@ test "any jumble of phrases is read, and quoted exactly" (
   text = chosen.map(((a, b, c)) => "{pieces[a]} {pieces[b]} {pieces[c]}").join(" ")
   expect_exact_quotes(text)
   expect_exact_quotes("{noise} TV {text.replace(" ", "-")}{noise}")
+}
+
+test "every kind of subject is quoted exactly, beside any two qualifiers" {
+  list = phrases.parse(phrases.built_in)
+  subject = each(
+    "weekly parking",
+    "a resort fee",
+    "no hidden fees",
+    "smoke-free",
+    "up to 4 guests",
+    "a king or queen bed",
+    "a TV, a bath or a patio",
+  )
+
+  endings: List<Text> = [
+    "",
+    ", from $9",
+    " | $9 AUD",
+    ":\nFree",
+    " for 3 nights",
+    " (per stay)",
+    ", including WiFi",
+    " (closed until fall)",
+    " or a crib",
+    ", except in suites",
+  ]
+
+  for first in endings {
+    for second in endings {
+      description = "Rooms have {subject}{first}{second}."
+      for finding in check(
+        Listing { file: "inn.txt", description, hotel: Hotel { name: "Inn" } },
+        list,
+      ) {
+        expect is_found_at_its_position(finding.sentence, description)
+        expect is_found_at_its_position(finding.words, description)
+        expect finding.sentence.text.contains(finding.words.text)
+      }
+    }
+  }
 }
 
 test "a room that starts in the middle of a hyphenated word" {
