@@ -12,7 +12,7 @@ pub fn qualify(take mention: Mention, marks: [Mark], tokens: [Token], list: Phra
   at = mention.qualifiers.find_where(amounts.is_price) else return mention
   said = copy mention.qualifiers[at]
   :price(price) = said.sense else panic("it was found as a price")
-  if price.period is not none { return mention }
+  if price.period is not none or not mention.subject.is_item() { return mention }
 
   item = amounts.position_of(mention, marks)
   amount = marks.find_where(mark => mark == said) else panic("a price is one of the marks")
