@@ -12,6 +12,11 @@ import ./words { Sentence, Token }
 pub fn split_rows(take sentences: List<Sentence>, text: Str, list: PhraseList) -> List<Sentence> {
   var rows = List<Sentence>()
   for sentence in take sentences {
+    if sentence.tokens.all(token => token.key is not "|" | ":") {
+      rows.push(sentence)
+      continue
+    }
+
     tokens = sentence.tokens
     var row = 0, cell = 0, starts_paragraph = sentence.starts_paragraph
     for at in 1..tokens.size {
@@ -30,9 +35,7 @@ pub fn split_rows(take sentences: List<Sentence>, text: Str, list: PhraseList) -
       cell = at
     }
 
-    rows.push(
-      if row == 0 { sentence } else { Sentence { tokens: copy tokens[row..], starts_paragraph } }
-    )
+    rows.push(Sentence { tokens: copy tokens[row..], starts_paragraph })
   }
 
   rows
