@@ -2,6 +2,7 @@
 
 ## Open questions
 - **Is "25 dollars" in Canadian dollars at a Canadian hotel?** Only a bare "$" was said to follow the records. So for now the word means USD, and the price is unconfirmed there.
+- **Does "Our suites are big, and we can accommodate 40 guests" mention rooms "in its sentence"?** A later "we" clause is read as a sentence of its own, so for now it doesn't, and the number claims nothing.
 - **Should "All rooms have a balcony or a patio" need more than one balcony?** The phrase list lacks patios, so no record can show one or rule it out. For now it's still confirmed by one room with a balcony. With none, it's unconfirmed, by rule 11.
 
 ## Rules that must always hold
@@ -61,7 +62,7 @@ Judging:
 - A room with any of the things joined by "or" is an example, even if it's a different one in each month. It's an exception only if its records rule out every one, and those records are shown.
 - Promising fewer beds or guests than a room has is fine.
 - A price holds if a fee has that amount and none for the same period is higher. "From" a price holds if any fee is that low, in any of the rooms and months that it covers. A range, such as "$20 to $30", also fails on any fee above its top. A price in another currency is unconfirmed, and so is one whose fees are all for other periods. A price or a fee with no period, or one that the phrase list lacks, is compared with any.
-- The one exception is an exact price per stay with no fee to be compared with. A nightly fee above 0 contradicts it, in the same currency, room, month and location.
+- The one exception is an exact price per stay with no fee to be compared with. A nightly fee above 0 contradicts it, in the same currency, room, month and location. So it confirms a denial, such as "parking is not $25 per stay".
 - Calling something free, or giving it a price, also promises that it's there.
 - A room's own fee replaces the hotel's only in its own months and location.
 - "No hidden fees" is contradicted by any mandatory fee above 0.

@@ -44,7 +44,7 @@ It says which words are amenities, and which are qualifiers such as *no*, *some*
 
 The `cue` lines at its end have the words that one rule looks out for, such as *rates* and *we*. A cue keeps whatever other meaning the list gives it.
 
-A list that you saved earlier still works, but it needs the built-in list's `cue` lines to get the rules below on rates, on "each", on clauses about the hotel and on "in some chalets". An older one also needs the `include`, `helper`, `closed`, `am or pm`, `time of day`, `distance unit` and `within` lines, with those words taken off their old lines. It doesn't get words that were added later, such as `per month`, *cover* and *haven't*.
+A list that you saved earlier still works, but it needs the built-in list's `cue` lines to get the rules below on rates, on "each", on clauses about the hotel, on "in some chalets", on "for 3 nights", on "gluten free" and on "closed until". An older one also needs the `include`, `helper`, `closed`, `am or pm`, `time of day`, `distance unit` and `within` lines, with those words taken off their old lines. It doesn't get words that were added later, such as `per month`, `currency CAD`, *inclusive of*, *fall*, *cover* and *haven't*.
 
 ## Simple rules, and their limits
 | Wording | Read as | Limits |
@@ -89,6 +89,7 @@ Proved:
 Only tested:
 - Reading the English: finding claims and their qualifiers, and choosing the words to quote. It goes by phrases and rules of thumb, so it can miss or misread a claim. "Read as" shows what it understood. That includes the simple rules above, that the hotel's name changes no verdict, that "some" is read as some, and that what rates leave out is never read as absent.
 - Finding a fee's amount, or noticing one that may be its own. So "a fee that rates don't include is never confirmed at too low an amount" is proved only from there on. The reading is tested on about 2,000 generated sentences.
+- Finding a price's period and currency, and the things that an "or" joins. So the rules on a price per stay and on one thing or another are proved only from there on.
 - Matching the records' names, periods and currency to phrases.
 - Which records a finding cites, and which rooms it names. A separate model of the judging checks those, and the verdicts, on drawn hotels.
 - Reading the files, gathering the listings' findings, the rest of their order, printing the report and the exit code.

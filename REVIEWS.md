@@ -23,21 +23,16 @@ Worst first. Each has a failing test, a test of its whole kind and a fix in the 
 | "Balcony (some rooms only)", "Half of the rooms…", "Rooms 101 and 102…" | those rooms have one | contradicted | confirmed |
 | "Rates do not cover breakfast", "We haven't got a sauna" | both true | contradicted | confirmed |
 
-### For the owner to decide
-The questions on the rules are at the top of NOTES.md. These wordings were tried and are still misread. Each needs a new reading rule or phrase, so say which matter.
+### Left as they are
+These wordings were tried and are still misread. The owner has chosen to leave them, and had the others mended.
 
 They can hide a charge:
-- "Rooms from $99 including breakfast" and "rates exclude WiFi" only say that the thing is there.
-- "Parking:" with "Free" or "$20" on the line below, and "Parking | Free", only say that there's parking.
-- "$25 for 3 nights" and "weekly parking is $25" are confirmed by a fee of $25 per night.
-- "CA$25" and "$25 AUD" are taken for US dollars.
+- "Rates exclude WiFi" only says that the thing is there.
 - "Rates do not include the resort fee. The amount is $20." is confirmed at any amount.
 
 They can call a true sentence false:
 - "A balcony for some chalets" is read as all rooms.
-- "Beach: 200 m" and "5 minutes to the beach" are read as on site.
-- "Gluten free breakfast", with no hyphen, is read as free.
-- "Open in fall" and "in the warmer months" are read as all year.
+- "Beach: 200 m" is read as on site.
 
 Others:
 - A room that's named "Sea View" hides the claim in "Sea view from every room".
