@@ -2,10 +2,10 @@
 
 import ./facts
 import ./months { Month }
-import ./promise_rules { is_example, is_exception }
+import ./promise_rules { is_example, is_exception, on_month }
 import ./promises { Assertion, Place, Price, Promise }
 import ./records { Hotel }
-import ./verdicts { Outcome, Verdict }
+import ./verdicts { Outcome, Quantifier, Verdict }
 
 // `places` are those that have the promise's own verdict, such as the exceptions to an "all".
 pub data Judgment { outcome: Outcome, places: List<Place> }
@@ -151,18 +151,52 @@ fn in_room(hotel: Hotel, promise: Promise, lowest: Verdict, room: Size?) -> Outc
   claim if hides_a_charge_in_season(hotel, promise, room) { result.verdict is :contradicted }
 
   season = promise.season
-  cases = season.months.list.map(month => in_month(hotel, promise, lowest, room, month))
-  in_season = verdicts.combine(season.quantifier, cases)
+  in_season = in_months(hotel, promise, lowest, room, season.quantifier, season.months.list)
   if not season.is_exclusive { return in_season }
 
-  others = season.months.others().list.map(month => in_month(hotel, promise, lowest, room, month))
-  if others.is_empty() { return in_season }
-  verdicts.combine(:every_one, [in_season, verdicts.combine(:every_one, others).negated()])
+  others = season.months.others()
+  if others.list.is_empty() { return in_season }
+  out_of_season = in_months(hotel, promise, lowest, room, :every_one, others.list)
+  verdicts.combine(:every_one, [in_season, out_of_season.negated()])
+}
+
+fn in_months(
+  hotel: Hotel,
+  promise: Promise,
+  lowest: Verdict,
+  room: Size?,
+  quantifier: Quantifier,
+  months: [Month],
+) -> Outcome {
+  proved require is_lowest_price(hotel, promise, lowest)
+  claim (result.verdict is :confirmed)
+    == if quantifier is :every_one {
+      not months.is_empty()
+        and every month in months { on_month(hotel, promise, room, month) is :confirmed }
+    } else {
+      any month in months { on_month(hotel, promise, room, month) is :confirmed }
+    }
+
+  claim (result.verdict is :contradicted)
+    == if quantifier is :every_one {
+      any month in months { on_month(hotel, promise, room, month) is :contradicted }
+    } else {
+      not months.is_empty()
+        and every month in months { on_month(hotel, promise, room, month) is :contradicted }
+    }
+
+  claim if is_unrecorded(hotel, promise.assertion) { result.verdict is :unconfirmed }
+  claim if quantifier is :every_one
+      and any month in months { hides_a_charge(hotel, promise, room, month) } {
+    result.verdict is :contradicted
+  }
+
+  verdicts.combine(quantifier, months.map(month => in_month(hotel, promise, lowest, room, month)))
 }
 
 fn in_month(hotel: Hotel, promise: Promise, lowest: Verdict, room: Size?, month: Month) -> Outcome {
   proved require is_lowest_price(hotel, promise, lowest)
-  claim result.verdict == promise_rules.on_month(hotel, promise, room, month)
+  claim result.verdict == on_month(hotel, promise, room, month)
   claim if is_unrecorded(hotel, promise.assertion) { result.verdict is :unconfirmed }
   claim if hides_a_charge(hotel, promise, room, month) { result.verdict is :contradicted }
 
