@@ -225,7 +225,7 @@ cue building: hotel, hotel's, property
 cue rate: rate, rates, price, prices, stay, stays
 # These may come between either subject and its verb, as may a filler or a word that ends in -ly.
 cue adverb: even, itself, often
-# After a price of rooms or rates, these are words for include. So is "including" after a word for not.
+# After a price of rooms or rates, these are words for include. So is "including" after "not".
 cue including: including, inclusive of
 # With one of these, the amount that ends a list of what rates don't include is that of every item.
 cue each: each, apiece
