@@ -1,9 +1,8 @@
 # Notes
 
 ## Open questions
-- **Is "25 dollars" in Canadian dollars at a Canadian hotel?** Only a bare "$" was said to follow the records. So for now the word means USD, and the price is unconfirmed there.
-- **Does "Our suites are big, and we can accommodate 40 guests" mention rooms "in its sentence"?** A later "we" clause is read as a sentence of its own, so for now it doesn't, and the number claims nothing.
-- **Should "All rooms have a balcony or a patio" need more than one balcony?** The phrase list lacks patios, so no record can show one or rule it out. For now it's still confirmed by one room with a balcony. With none, it's unconfirmed, by rule 11.
+- **Should `--reopen` clear a lapsed acceptance?** It was said to be for an accepted finding, and a lapsed one counts as never accepted. So for now it's refused, and the `Lapsed:` row stays until the finding is accepted again or its entry is taken out of `accepted.json`.
+- **Should an acceptance ever be dropped once its sentence is gone?** For now it's kept, so that putting the sentence back restores it, and the file only grows.
 
 ## Rules that must always hold
 1. A claim about all rooms fails on one exception.
@@ -17,6 +16,10 @@
 9. A sentence that says that rates don't include a fee, and gives its amount, is never confirmed when the records charge more for the same period.
 10. An exact price per stay is never confirmed by a nightly fee.
 11. A claim that all rooms have one thing or another fails on one room that has neither, and never for want of a record.
+12. An acceptance hides only what I accepted, and never a charge that has changed since.
+13. Accepting never changes a verdict, and `--all` still shows every finding, money problems first.
+14. A refused, failed or interrupted command never loses an earlier acceptance.
+15. Checking never writes anything.
 
 ## Other rules
 Reading:
@@ -26,6 +29,7 @@ Reading:
 - A claim with no location is about the hotel itself. What's on site also counts as nearby.
 - A price or a denial with a condition that no record shows ("for members", "on Mondays") is unconfirmed, and so is a claim beside a "not" that may be about something else.
 - Beds or amenities that all, some or named rooms have, joined by "or", make one claim, quoted through the last. A season, location or condition on just one of them covers them all. Denials and claims about money stay apart.
+- A side of that "or" that the phrase list lacks is read as "something else", which no record shows or rules out. So "all rooms have a balcony or a patio" is confirmed if every room has a balcony, and is otherwise unconfirmed.
 - These need only one room: "rooms with a view", "pet-friendly rooms", each side of any other "or", a bed or a number of guests with no room named, and, unless it says all, "up to 6 guests" and "a crib on request".
 - Rooms in brackets or with "only" after an item, as in "balcony (suites only)", are that item's. They don't say that other rooms lack it, and nor does "only the Twin has a TV".
 - "Rooms 101 and 102" or "suites 1-4" are the recorded rooms with those numbers in their names.
@@ -46,7 +50,7 @@ Reading:
 - Where rates or rooms don't include something and the sentence gives its amount, the claim is that it costs that amount. One that ends their list with "each" is every item's. If it's unclear whose the amount is, the claim is unconfirmed.
 - A fee, or anything that rates don't include, can be contradicted but not confirmed while its sentence has an amount that it isn't tested against, unless that's plainly something else's or is no lower than its own. So can a fee whose price is denied. An amount in a heading counts for the list below it, and one that stands by itself in the next sentence counts for a fee that has none.
 - A price with no period of its own is unconfirmed, as with a condition, if it's for two or more nights or days, or for a week or more. Otherwise it takes a "per stay" beside it, or else a period just before its item, which is then quoted.
-- A bare "$" is in the currency whose code follows the amount. With no code, it's in the records' currency if that's a kind of dollar, and otherwise in USD.
+- A bare "$", or the word "dollars", is in the currency whose code follows the amount. With no code, it's in the records' currency if that's a kind of dollar, and otherwise in USD.
 - The records don't list rates, so what "some rates" or "not all rates" include, or what's included "in some rates", is unconfirmed, as with a condition.
 - "Closes" or "closed" with a time of day claims only that the thing is there, as "open until 10 pm" does. With no time, it's a denial.
 - A number and a unit of distance mean nearby, before "from" or after "within". "A 25 m pool" is on site.
@@ -75,3 +79,13 @@ Reporting:
 - A folder that can't be read is reported, and the others are still checked.
 - A misspelled field, a repeated room or an unknown room in the records is refused. A name that the phrase list doesn't know gets a note on standard error.
 - The text report replaces control characters, and the JSON keeps them. A byte-order mark isn't counted as a column.
+
+Accepting:
+- An acceptance belongs to a folder, a sentence, its quoted words and their reading. Spacing counts only where it parts two words or numbers, and then any amount or kind is the same.
+- It lapses while the verdict, the rooms named or the wording of the cited records differs from when it was accepted. For money, so does the currency or any fee for the same thing, which for "no hidden fees" is any mandatory fee. A confirmed finding is never accepted or lapsed.
+- The order of the records doesn't count, and nor does the order of the rooms or beds in one, or of the rooms in a reading. A list of every room is the same as naming none.
+- A position is that of the quoted words. Findings that share a position and a reading are accepted together. `--reopen` chooses only among the accepted ones.
+- Accepting again replaces the reason and what the acceptance rests on. `--accept unconfirmed` takes lapsed findings too, and never money. With nothing to accept, it prints and writes nothing, and exits with 0.
+- `--all` and `--print-phrases` are refused beside `--accept` or `--reopen`. So is `--reason` without `--accept`, and `--read-as` without a position.
+- `accepted.json` can't be used if it's empty, or has an unknown field, a blank reason or two entries for one finding.
+- Commands that change the same folder take turns.
