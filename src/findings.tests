@@ -655,7 +655,8 @@ test "a fee settles a price exactly when they're in the same currency, however t
   var hotel = Hotel { name: "Inn", currency: recorded, fees: [fee] }
   _ = topics.assign(edit hotel, list)
 
-  bare: (Text, List<Text>) = (if recorded == "EUR" { "USD" } else { recorded }, ["$@", "a $@"])
+  dollar = if recorded == "EUR" { "USD" } else { recorded }
+  bare: (Text, List<Text>) = (dollar, ["$@", "a $@", "@ dollars"])
   for (code, spellings) in currencies + [bare] {
     for said in spellings {
       (right, wrong) = (said.replace("@", "25"), said.replace("@", "5"))

@@ -101,7 +101,7 @@ charged: paid, pay, fee, fees, charge, charges, charged, chargeable, surcharge, 
 charged: costs extra, cost extra, is extra, fees may apply, charges may apply, subject to charges
 from: from, starting at, starting from, starts at, start at, starts from, start from, as little as
 up to: up to, at most, maximum, max, maximum of, under, less than, about, around
-# A bare $ means the records' currency, if one of that currency's phrases has a $ in it.
+# A bare $ or "dollars" means the records' currency, if one of that currency's phrases has a $ in it.
 currency USD: $, us$, usd, usd$, dollar, dollars
 currency CAD: ca$, c$, cad, cad$
 currency AUD: au$, a$, aud, aud$

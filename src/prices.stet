@@ -5,7 +5,7 @@ import ./promises { Price }
 import ./records { Money }
 import ./words { Token }
 
-// `dollar` is what a bare "$" means, if the records are in some kind of dollars.
+// `dollar` is what a bare "$" or "dollars" means, if the records are in some kind of dollars.
 pub fn join(marks: [Mark], tokens: [Token], dollar: Text? = none) -> List<Mark> {
   var joined = List<Mark>(), at = 0
   while at < marks.size {
@@ -39,7 +39,7 @@ pub fn join(marks: [Mark], tokens: [Token], dollar: Text? = none) -> List<Mark> 
 }
 
 // An amount. At one end of a range, it may leave its currency to the other, by having none or just
-// a bare "$".
+// a bare "$" or "dollars".
 type Figure { amount: Money, currency: Text?, is_bare: Bool = false, end: Int }
 
 fn figure_at(marks: [Mark], at: Int, tokens: [Token], dollar: Text?) -> Figure? {
@@ -50,12 +50,16 @@ fn figure_at(marks: [Mark], at: Int, tokens: [Token], dollar: Text?) -> Figure? 
   }
 
   figure = Figure { amount: said.amount, currency: said.currency, end: at + 2 }
-  if marks[at..figure.end].all(mark => tokens[mark.first].key != "$") { return figure }
+  is_bare =
+    marks[at..figure.end].any(mark => tokens[mark.first..mark.end] is [word] and is_dollar(word))
+  if not is_bare { return figure }
   match code_at(marks, figure.end, tokens) {
     some((code, end)) => Figure { ..figure, currency: code, end }
     none => Figure { ..figure, currency: dollar else said.currency, is_bare: true }
   }
 }
+
+fn is_dollar(token: Token) -> Bool { token.key is "$" | "dollar" | "dollars" }
 
 // Reads "AUD" or "(AUD)", but not "dollars", and says where it ends.
 fn code_at(marks: [Mark], from: Int, tokens: [Token]) -> (Text, Int)? {
@@ -92,7 +96,7 @@ fn range_at(
 
   // The sign that's left bare in "CA$20 to $30" is the same dollar.
   is_same_currency = (high.currency else currency) == currency
-    or (high.is_bare and tokens[marks[at].first..link.first].any(token => token.key == "$"))
+    or (high.is_bare and tokens[marks[at].first..link.first].any(is_dollar))
   is_rising = low.amount <= high.amount and is_same_currency
 
   // A bare number may count something else, as in "$5 until 10 pm" or "Room 12 - $30".

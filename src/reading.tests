@@ -1544,10 +1544,36 @@ test "either end of a range may say which dollars it's in" {
   }
 }
 
-test "only a bare dollar sign gives way" {
+test "the word dollars is read as a bare dollar sign is" {
+  list = phrases.parse(phrases.built_in)
+  hotel = Hotel { ..inn(), currency_code: each("USD", "CAD", "EUR") }
+  for (word, sign) in [
+    ("1 dollar", "$1"),
+    ("25 Dollars a night", "$25 a night"),
+    ("25 dollars AUD", "$25 AUD"),
+    ("20 to 30 dollars", "20 to $30"),
+    ("20 dollars to 30 dollars NZD", "$20 to $30 NZD"),
+    ("20 dollars NZD to 30 dollars", "$20 NZD to $30"),
+    ("US$20 to 30 dollars", "US$20 to $30"),
+  ] {
+    [said, expected] = [word, sign].map(price => read("Parking is {price}", hotel, list)[0].promise)
+      else panic("two readings")
+    expect (word, said) == (word, expected)
+  }
+}
+
+test "a listed phrase that starts with dollars keeps its currency" {
+  list = phrases.parse(phrases.built_in + "currency CAD: dollars canadiens\n")
+  hotel = Hotel { ..inn(), currency_code: "USD" }
+  [statement] = read("Parking is 5 dollars canadiens", hotel, list) else panic("one claim")
+  expect wording.promise_text(statement.promise, hotel) == "parking at 5.00 CAD"
+}
+
+test "only a bare dollar sign, or the word, gives way" {
   hotel = Hotel { ..inn(), currency_code: "NZD" }
-  expect understood(each("Parking is US$5 AUD", "Parking is 5 dollars"), hotel)
+  expect understood(each("Parking is US$5 AUD", "Parking is USD 5 dollars"), hotel)
     == "parking at 5.00 USD"
+  expect understood("Parking is 5 dollars", hotel) == "parking at 5.00 NZD"
   expect understood(each("Parking is $5 dollars", "A $5 parking fee", "Parking lot C $5"), hotel)
     == "parking at 5.00 NZD"
 }
