@@ -65,7 +65,7 @@ A list that you saved earlier still works, but it needs the built-in list's `cue
 | "Parking is $25 for 3 nights", or "for a week" | Unconfirmed, as "$25 for members" is. Nothing is multiplied. | The price must have no period of its own. The nights come just before the item, or after "for", "per", "every", a slash or a bracket. Their number is in digits or from the phrase list, so not "for twenty nights". "Free for 3 nights" is still just free. |
 | "Weekly parking is $25", "parking per stay is $25" | $25 per week, or per stay. | Only adjectives may come between the period and the item, so not "the weekly rate for parking". "Per stay" may be anywhere in the price's clause, or in a remark next to it. It has to be in the phrase list, so "$25 for your visit" has no period. |
 | "CA$25", "$25 AUD", "$25" | Canadian, Australian or New Zealand dollars. A bare "$", or the word "dollars", is the records' own, if they're in dollars, and otherwise USD. | "A$" and "C$" can have no space, since "a $25 fee" is bare. "25 Canadian dollars" and "25 US dollars" aren't read as prices. A code that the phrase list lacks, as in "$25 SGD", isn't seen until you add `currency SGD: s$, sgd`. |
-| "All rooms have a balcony or a terrace", "a king, queen or two twin beds" | One claim, which any of them meets. | It needs rooms, in the sentence or its heading, and the sides mustn't give different rooms or seasons. Commas before the "or" count, so the TV is one of the choices in "a TV, a bath or a sauna". They don't in a bare list or one that goes on with "and", and only beds join a choice of beds. "And" and "with" aren't grouped, so "a king bed and a sofa bed, or two queen beds" promises the king bed. A number counts only its own beds, so "two twin or double beds" needs one double. If the phrase list lacks a side ("or a patio"), the claim needs only one room, and can't be contradicted. Any unknown word counts, even in "a large or small balcony". |
+| "All rooms have a balcony or a terrace", "a king, queen or two twin beds" | One claim, which any of them meets. | It needs rooms, in the sentence or its heading, and the sides mustn't give different rooms or seasons. Commas before the "or" count, so the TV is one of the choices in "a TV, a bath or a sauna". They don't in a bare list or one that goes on with "and", and only beds join a choice of beds. "And" and "with" aren't grouped, so "a king bed and a sofa bed, or two queen beds" promises the king bed. A number counts only its own beds, so "two twin or double beds" needs one double. If the phrase list lacks a side ("or a patio"), it's read as "something else", so the claim is confirmed only by the known sides, and no room that lacks them contradicts it. Any unknown word counts, even in "a large or small balcony". |
 | "5 minutes to the beach" | Nearby, as "5 minutes from" is. | The words count wherever they stand, even in "take 5 minutes to enjoy the sauna". |
 | "Gluten free breakfast" | Only that it's there, as with a hyphen. | The pair has to be on a `cue free of` line, so "peanut free" is still free of charge. |
 | "In fall", "in the warmer months" | Autumn, and seasonal, which needs any one month. | "Fall" needs "the" or a preposition before it, "only" after it or another season beside it, so not "every fall". |

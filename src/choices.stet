@@ -179,7 +179,6 @@ fn Joining.merge(edit self, sides: [Mark]) {
       end: known[known.size - 1].end,
     },
     qualifiers: joined.flat_map(mention => mention.qualifiers),
-    is_alternative: known.size < sides.size,
   }
 
   // The balcony of "a balcony or a terrace (summer only)" may be there all year.

@@ -733,5 +733,7 @@ test "one thing or another fails just where the records rule them all out" (room
   // The phrase list lacks patios, so no record rules one out.
   description = "All rooms have a balcony or a patio. The Attic has a patio, terrace or balcony."
   found = check(Listing { file: "inn.txt", description, hotel }, list)
-  expect found.size == 2 and found.all(finding => finding.verdict is not :contradicted)
+  is_shown = [rooms.all(it => it.balcony == true), [rooms[1].terrace, rooms[1].balcony].has(true)]
+  expect found.map(it => it.verdict)
+    == is_shown.map(it => if it { Verdict.confirmed } else { Verdict.unconfirmed })
 }

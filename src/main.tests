@@ -1270,3 +1270,42 @@ test "true sentences on distances, diets, seasons and the hotel's size pass" wit
     expect run_command("h") == CommandResult { exit_code: 1, stdout }
   })
 }
+
+test "dollars follow the records, and a balcony or a patio needs every room" with scenarios {
+  with_inn("", () => {
+    description = "Parking is 10 dollars per night. All rooms have a balcony or a patio.\n"
+    write_file("h/description.txt", description)
+    h_records = `
+      {
+        "name": "Hotel Mar",
+        "currency": "CAD",
+        "amenities": [
+          {"name": "balcony", "rooms": ["Suite"]},
+          {"name": "balcony", "available": false, "rooms": ["Twin"]}
+        ],
+        "fees": [{"name": "parking", "amount": 25, "per": "night"}],
+        "rooms": [{"name": "Twin"}, {"name": "Suite"}]
+      }
+      `
+    write_file("h/records.json", h_records)
+
+    stdout = """
+      h/description.txt:1:1: contradicted (money), Hotel Mar
+        Sentence:  Parking is 10 dollars per night.
+        Words:     Parking is 10 dollars per night
+        Read as:   parking at 10.00 CAD per night
+        Record:    fees[0] parking: 25.00 CAD per night
+
+      h/description.txt:1:34: unconfirmed, Hotel Mar
+        Sentence:  All rooms have a balcony or a patio.
+        Words:     All rooms have a balcony
+        Read as:   has balcony or something else
+        Open for:  Twin
+        Record:    none settles this
+
+      2 claims in 1 listing: 1 contradicted, 1 unconfirmed, 0 confirmed.
+
+      """
+    expect run_command("h") == CommandResult { exit_code: 1, stdout }
+  })
+}

@@ -1219,7 +1219,7 @@ test "only what an or is between is an alternative" {
   ] {
     expect_reading(
       text.replace("@", item).replace("wooden a", "wooden"),
-      "{reading}, in some rooms",
+      "{reading} or something else",
       list,
     )
   }
@@ -1598,6 +1598,8 @@ test "what rooms have one of is one claim" {
     ("Rooms have a bath or sauna facing the lake or the hills", "has bathtub or sauna"),
     ("Suites with a bath or sauna", "has bathtub or sauna, in some of {suites}"),
     ("Rooms have a bath or sauna, except the Attic", "has bathtub or sauna, in {all_but_attic}"),
+    ("Rooms have a patio, a bath or a hammock", "has bathtub or something else"),
+    ("Some rooms have a bath or a patio", "has bathtub or something else, in some rooms"),
     ("Rooms have a bath or a sauna (winter only)", "has bathtub or sauna, in Dec-Feb"),
   ] {
     expect_reading(text, expected, list)

@@ -33,7 +33,8 @@ fn assertion_text(promise: Promise) -> Text {
     }
     :sleeps(count) => if promise.is_negated { "doesn't sleep {count}" } else { "sleeps {count}" }
     :either(features) => {
-      choice = features.filter_map(feature_text).join(" or ")
+      var choice = features.filter_map(feature_text).join(" or ")
+      if features.has(:unknown) { choice += " or something else" }
       if promise.is_negated { "doesn't have {choice}" } else { "has {choice}" }
     }
   }
