@@ -2,10 +2,10 @@
 // them.
 
 import json { Json }
-import ./judge
+import ./judge { Judgment }
 import ./phrases { PhraseList }
 import ./promise_rules
-import ./promises
+import ./promises { Promise }
 import ./quotes { Cursor, Quote }
 import ./reading { Span, Statement }
 import ./records { Hotel }
@@ -25,11 +25,14 @@ pub data Finding {
   // The rooms that have this verdict. It's empty if that's all of the hotel's.
   rooms: List<Text>,
   records: List<CitedRecord>,
+  // What the fields above put into words.
+  promise: Promise,
+  judgment: Judgment,
 }
 
 pub data CitedRecord { path: Text, says: Text }
 
-pub Finding is Json
+pub CitedRecord is Json
 
 // Returns a finding for every claim, even a confirmed one, in the description's order.
 pub fn check(listing: Listing, list: PhraseList) -> List<Finding> {
@@ -105,6 +108,8 @@ fn finding_for(statement: Statement, cursor: Cursor, listing: Listing) -> Findin
     records: judgment.outcome.evidence.map(source => {
       CitedRecord { path: wording.source_path(source), says: wording.record_text(source, hotel) }
     }),
+    promise: statement.promise,
+    judgment,
   }
 }
 

@@ -47,4 +47,16 @@ pub fn summary(findings: [Finding], listings: Int) -> Text {
   "{findings.size.with_noun("claim", "claims")} in {listings.with_noun("listing", "listings")}: {counts.join(", ")}.\n"
 }
 
-pub fn finding_json(finding: Finding) -> Text { json.encode(finding) + "\n" }
+pub fn finding_json(finding: Finding) -> Text {
+  line = json.object()
+    .put("verdict", finding.verdict.name)
+    .put("is_about_money", finding.is_about_money)
+    .put("hotel", finding.hotel)
+    .put("file", finding.file)
+    .put("sentence", finding.sentence)
+    .put("words", finding.words)
+    .put("read_as", finding.read_as)
+    .put("rooms", finding.rooms)
+    .put("records", finding.records)
+  line.finish() + "\n"
+}

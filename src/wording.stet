@@ -103,7 +103,7 @@ pub fn record_text(source: Source, hotel: Hotel) -> Text {
   }
 }
 
-fn amenity_text(amenity: Amenity) -> Text {
+pub fn amenity_text(amenity: Amenity) -> Text {
   var text = "{amenity.name}: "
   text += if amenity.available { "available" } else { "not available" }
   if amenity.location is :nearby { text += " nearby" }
@@ -111,7 +111,7 @@ fn amenity_text(amenity: Amenity) -> Text {
   text + names_text(amenity.rooms)
 }
 
-fn fee_text(fee: Fee, currency: Text?) -> Text {
+pub fn fee_text(fee: Fee, currency: Text?) -> Text {
   var text = "{fee.name}: {fee.amount}"
   if currency is some(name) { text += " {name}" }
   if fee.per is some(per) { text += " per {per}" }
@@ -121,7 +121,7 @@ fn fee_text(fee: Fee, currency: Text?) -> Text {
   text + names_text(fee.rooms)
 }
 
-fn room_text(room: Room) -> Text {
+pub fn room_text(room: Room) -> Text {
   var pieces = List<Text>()
   if room.sleeps is some(limit) { pieces.push("sleeps {limit}") }
   if room.beds is some(listed) {
