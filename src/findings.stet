@@ -28,11 +28,20 @@ pub data Finding {
   // What the fields above put into words.
   promise: Promise,
   judgment: Judgment,
+  standing: Standing = :open,
 }
+
+// What an editor has made of a finding. A lapsed one was accepted before something changed.
+pub type Standing = open | accepted(reason: Text) | lapsed(reason: Text)
 
 pub data CitedRecord { path: Text, says: Text }
 
 pub CitedRecord is Json
+
+// The verdict that it's reported and counted by, which is none once it's accepted.
+pub fn Finding.counted_verdict(self) -> Verdict? {
+  if @standing is :accepted(_) { none } else { @verdict }
+}
 
 // Returns a finding for every claim, even a confirmed one, in the description's order.
 pub fn check(listing: Listing, list: PhraseList) -> List<Finding> {

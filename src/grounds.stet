@@ -37,6 +37,8 @@ pub fn Identity.key(self) -> Identity {
   Identity { sentence: squeezed(@sentence), words: squeezed(@words), read_as: @read_as }
 }
 
+pub fn key_of(finding: Finding, hotel: Hotel) -> Identity { identity_of(finding, hotel).key() }
+
 // Keeps a space only where two words or numbers would otherwise run together.
 fn squeezed(text: Str) -> Text {
   var kept = "", is_after_word = false, is_after_space = false

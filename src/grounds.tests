@@ -31,10 +31,10 @@ fn terms_in(description: Str, take hotel: Hotel) -> List<(Identity, Grounds)> {
   list = phrases.parse(phrases.built_in)
   _ = topics.assign(edit hotel, list)
   found = findings.check(Listing { file: "inn.txt", description, hotel }, list)
-  found.map(finding => (identity_of(finding, hotel).key(), grounds_of(finding, hotel)))
+  found.map(finding => (key_of(finding, hotel), grounds_of(finding, hotel)))
 }
 
-fn key_of(description: Str) -> Identity { terms_in(description, records.read(inn_records))[0].0 }
+fn first_key(description: Str) -> Identity { terms_in(description, records.read(inn_records))[0].0 }
 
 test "position, spacing and line breaks don't make a new finding" {
   moved = each(
@@ -43,7 +43,7 @@ test "position, spacing and line breaks don't make a new finding" {
     "Our  well-kept\tcafé\u{a0}has no sauna , sadly .",
     "Our well-\nkept café has no sauna,sadly.",
   )
-  expect key_of(moved) == key_of("Our well-kept café has no sauna, sadly.")
+  expect first_key(moved) == first_key("Our well-kept café has no sauna, sadly.")
 }
 
 test "any other edit to the sentence or its reading does" {
@@ -55,7 +55,7 @@ test "any other edit to the sentence or its reading does" {
     "Our café has a sauna, now here.",
     "Nearby:\nOur café has a sauna now here.",
   )
-  expect key_of(edited) != key_of("Our café has a sauna now here.")
+  expect first_key(edited) != first_key("Our café has a sauna now here.")
 }
 
 test "no order of the records, or of the rooms and beds in one, changes anything" (seed: u64) {

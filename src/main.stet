@@ -3,6 +3,7 @@
 import cli
 import io
 import system
+import ./acceptances { Acceptances }
 import ./findings { Finding, Listing }
 import ./phrases { PhraseList }
 import ./records
@@ -16,7 +17,7 @@ data Options {
   folders: List<cli.File>,
   phrases: cli.File?,   // use this phrase list in place of the built-in one
   print_phrases: Bool,  // print the built-in phrase list, to start your own from
-  all: Bool,            // show the confirmed claims too
+  all: Bool,            // show the confirmed and accepted claims too
   json: Bool,           // print each finding as one line of JSON
 } where print_phrases == folders.is_empty(), "give either a hotel's folder or --print-phrases"
 
@@ -38,12 +39,14 @@ fn load_phrases(file: cli.File?) -> PhraseList {
   }
 }
 
+// How a file in a hotel's folder is named to the user.
+fn name_in(folder: cli.File, file: Str) -> Text { "{folder.text().trim_end_chars("/")}/{file}" }
+
 fn load_listing(folder: cli.File, list: PhraseList) -> Listing {
-  name = folder.text().trim_end_chars("/")
-  file = "{name}/description.txt"
+  file = name_in(folder, "description.txt")
   description = read_file("{folder.path()}/description.txt", file)
 
-  records_file = "{name}/records.json"
+  records_file = name_in(folder, "records.json")
   source = read_file("{folder.path()}/records.json", records_file)
   var hotel = records.read(source) catch e {
     fail BadInput { message: "{records_file}: {e.message}" }
@@ -56,12 +59,22 @@ fn load_listing(folder: cli.File, list: PhraseList) -> Listing {
   Listing { file, description, hotel }
 }
 
+fn load_acceptances(folder: cli.File) -> Acceptances {
+  name = name_in(folder, "accepted.json")
+  source = io.read("{folder.path()}/accepted.json") catch e {
+    if e.reason is :missing { return acceptances.empty() }
+    fail BadInput { message: "{name}: {e.reason}" }
+  }
+
+  acceptances.read(source) catch e { fail BadInput { message: "{name}: {e.message}" } }
+}
+
 fn complain(message: Str) { Log.line("listing-check: {system.unquoted_line(message)}") }
 
 fn print(found: [Finding], listings: Int, options: Options) {
   io.with_stdout(add => {
     for finding in found {
-      if finding.verdict is :confirmed and not options.all { continue }
+      if finding.counted_verdict() is none | some(:confirmed) and not options.all { continue }
       add(if options.json { report.finding_json(finding) } else { report.finding_text(finding) })
     }
 
@@ -76,21 +89,30 @@ fn check_listings(options: Options) -> u8 {
     return 2
   }
 
-  var found = List<Finding>(), checked = 0
+  var found = List<Finding>(), checked = 0, has_failed = false
   for folder in options.folders {
     listing = load_listing(folder, list) catch e {
       complain(e.message)
+      has_failed = true
       continue
     }
 
-    found.append(findings.check(listing, list))
+    accepted = load_acceptances(folder) catch e {
+      complain(e.message)
+      has_failed = true
+      acceptances.empty()
+    }
+
+    var own = findings.check(listing, list)
+    accepted.mark(edit own, listing.hotel)
+    found.append(own)
     checked += 1
   }
 
   findings.put_money_first(edit found)
   print(found, checked, options)
-  if checked < options.folders.size { return 2 }
-  if found.any(finding => finding.verdict is :contradicted) { 1 } else { 0 }
+  if has_failed { return 2 }
+  if found.any(finding => finding.counted_verdict() == :contradicted) { 1 } else { 0 }
 }
 
 fn print_phrases() -> u8 {

@@ -18,6 +18,12 @@ pub fn finding_text(finding: Finding) -> Text {
 
   for record in finding.records { text += row("Record", "{record.path} {record.says}") }
   if finding.records.is_empty() { text += row("Record", "none settles this") }
+  match finding.standing {
+    :open => {}
+    :accepted(reason) => text += row("Accepted", reason)
+    :lapsed(reason) => text += row("Lapsed", reason)
+  }
+
   text + "\n"
 }
 
@@ -41,9 +47,13 @@ fn shown(text: Str) -> Text {
 }
 
 pub fn summary(findings: [Finding], listings: Int) -> Text {
-  counts = Verdict.all.map(
-    verdict => "{findings.count(finding => finding.verdict == verdict).with_commas()} {verdict.name}"
-  )
+  var counts = Verdict.all.map(verdict => {
+    count = findings.count(finding => finding.counted_verdict() == verdict)
+    "{count.with_commas()} {verdict.name}"
+  })
+
+  accepted = findings.count(finding => finding.standing is :accepted(_))
+  if accepted > 0 { counts.push("{accepted.with_commas()} accepted") }
   "{findings.size.with_noun("claim", "claims")} in {listings.with_noun("listing", "listings")}: {counts.join(", ")}.\n"
 }
 
@@ -58,5 +68,11 @@ pub fn finding_json(finding: Finding) -> Text {
     .put("read_as", finding.read_as)
     .put("rooms", finding.rooms)
     .put("records", finding.records)
-  line.finish() + "\n"
+  whole = match finding.standing {
+    :open => line
+    :accepted(reason) => line.put("accepted", reason)
+    :lapsed(reason) => line.put("lapsed", reason)
+  }
+
+  whole.finish() + "\n"
 }
