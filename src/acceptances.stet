@@ -40,6 +40,19 @@ pub fn read(source: [u8]) -> Acceptances {
   Acceptances { by_key }
 }
 
+pub fn Acceptances.file_text(self) -> Text {
+  json.pretty(json.encode(Saved { acceptances: @by_key.values() })) + "\n"
+}
+
+// This replaces any earlier acceptance of the finding.
+pub fn Acceptances.add(edit self, finding: Finding, reason: Reason, hotel: Hotel) {
+  @by_key[grounds.key_of(finding, hotel)] = Acceptance {
+    finding: grounds.identity_of(finding, hotel),
+    reason,
+    grounds: grounds.grounds_of(finding, hotel),
+  }
+}
+
 // Says of each finding whether it's accepted or has lapsed.
 pub fn Acceptances.mark(self, edit found: List<Finding>, hotel: Hotel) {
   for edit finding in found { finding.standing = @standing_of(finding, hotel) }

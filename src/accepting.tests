@@ -121,3 +121,109 @@ test "a listing is checked with nothing accepted if its file can't be used" with
     expect run.stderr.starts_with("listing-check: h/accepted.json: ")
   })
 }
+
+test "accepting prints the finding, and saves it for a person to read" with scenarios {
+  with_hotel(mar_description, () => {
+    expect run_command("--accept 1:14 --reason First h").exit_code == 0
+    expect run_command("--accept 1:14 --reason 'In season' h")
+      == CommandResult { stdout: "{pool_finding}  Accepted:  In season\n\n" }
+    expect read_file("h/accepted.json") == pool_accepted + "\n"
+  })
+}
+
+const adults = "breakfast at 15.00 USD, with a condition or unclear wording"
+
+test "findings that share a position are picked by their reading" with scenarios {
+  with_hotel(mar_description, () => {
+    stderr = """
+      listing-check: h/description.txt:2:1: pick one of these with --read-as:
+      listing-check:   {adults}
+      listing-check:   {adults.replace("15", "8")}
+
+      """
+    expect run_command("--accept 2:1 --reason Menu h") == CommandResult { exit_code: 2, stderr }
+    expect read_file("h/accepted.json") is none
+
+    stdout = `{"verdict":"unconfirmed","is_about_money":true,"hotel":"Hotel Mar",`
+      + `"file":"h/description.txt","sentence":{"text":`
+      + `"Breakfast is $15 for adults and $8 for children.","line":2,"column":1},`
+      + `"words":{"text":"Breakfast is $15","line":2,"column":1},`
+      + `"read_as":"breakfast at 15.00 USD, with a condition or unclear wording",`
+      + `"rooms":[],"records":[],"accepted":"Checked the menu"}`
+      + "\n"
+    expect run_command("--json --accept 2:1 --read-as '{adults}' --reason 'Checked the menu' h")
+      == CommandResult { stdout }
+    expect run_command("h").stdout.ends_with(" 2 unconfirmed, 0 confirmed, 1 accepted.\n")
+  })
+}
+
+// The position at the head of each finding that a command prints.
+fn positions(arguments: Str) -> Text {
+  headings = run_command(arguments).stdout.lines().filter(line => line.contains("description.txt"))
+  headings.map(line => line.cut_text(": ").0.replace("/description.txt", "")).join(" ")
+}
+
+test "a repeat is accepted too, unless it's read another way" with scenarios {
+  with_hotel("A pool.\n\nA\npool.\n\nNearby:\nA pool.\n\nA pool!", () => {
+    expect positions("--accept 4:1 --reason Yes h") == "h:1:3 h:4:1"
+    expect positions("h") == "h:9:3 h:7:3"
+  })
+}
+
+test "findings with the same position and reading are accepted together" with scenarios {
+  with_hotel("No pool or swimming pool.", () => {
+    expect positions("--accept 1:1 --reason Yes h") == "h:1:1 h:1:1"
+  })
+}
+
+test "accepting uses the phrase list that it's given" with scenarios {
+  with_hotel("A dip.", () => {
+    write_file("mine", run_command("--print-phrases").stdout + "amenity pool: dip\n")
+    expect positions("--phrases mine --accept 1:3 --reason Yes h") == "h:1:3"
+    expect run_command("--phrases mine h").exit_code == 0
+  })
+}
+
+fn expect_refusal(arguments: Str) {
+  before = read_file("h/accepted.json")
+  run = run_command(arguments)
+  expect (arguments, run.exit_code, run.stdout) == (arguments, 2, "")
+  expect not run.stderr.is_empty() and read_file("h/accepted.json") == before
+}
+
+test "a refused command prints nothing and changes nothing" with scenarios {
+  with_hotel(mar_description + "Breakfast is $15.", () => {
+    if each(true, false) { write_file("h/accepted.json", pool_accepted) }
+    for arguments in [
+      "--accept 1:14 h",
+      "--accept 1:14 --reason '' h",
+      "--accept 1:14 --reason ' \t\u{a0}' h",
+      "--accept 1:1 --reason Yes h",
+      "--accept 3:1 --reason Yes h",
+      "--accept 14 --reason Yes h",
+      "--accept 1:14:1 --reason Yes h",
+      "--accept 1:99999999999999999999 --reason Yes h",
+      "--accept 2:1 --reason Yes h",
+      "--accept 2:1 --read-as breakfast --reason Yes h",
+      "--accept 1:14 --read-as 'has sauna' --reason Yes h",
+      "--accept 1:14 --reason Yes h h",
+      "--accept 1:14 --reason Yes",
+      "--accept 1:14 --reason Yes gone",
+      "--accept 1:14 --accept 1:30 --reason Yes h",
+      "--accept 1:14 --reason Yes --all h",
+      "--accept 1:14 --reason Yes --print-phrases",
+      "--reason Yes h",
+      "--reason Yes --print-phrases",
+      "--read-as 'has pool' h",
+    ] {
+      expect_refusal(arguments)
+    }
+  })
+}
+
+test "a file that can't be used is left alone" with scenarios {
+  with_hotel(mar_description, () => {
+    write_file("h/accepted.json", each(unusable_files()))
+    expect_refusal("--accept 1:14 --reason Yes h")
+  })
+}

@@ -1,13 +1,15 @@
 // listing-check [--phrases FILE] [--all] [--json] FOLDER...
+// listing-check --accept LINE:COLUMN [--read-as TEXT] --reason TEXT FOLDER
 
 import cli
 import io
 import system
-import ./acceptances { Acceptances }
+import ./acceptances { Acceptances, Reason }
 import ./findings { Finding, Listing }
 import ./phrases { PhraseList }
 import ./records
 import ./report
+import ./requests { Choice, Position, Request }
 import ./topics
 
 // Compares hotels' descriptions with their records. Each FOLDER is one hotel, and holds
@@ -15,15 +17,46 @@ import ./topics
 // can't be used.
 data Options {
   folders: List<cli.File>,
-  phrases: cli.File?,   // use this phrase list in place of the built-in one
-  print_phrases: Bool,  // print the built-in phrase list, to start your own from
-  all: Bool,            // show the confirmed and accepted claims too
-  json: Bool,           // print each finding as one line of JSON
+  phrases: cli.File?,      // use this phrase list in place of the built-in one
+  print_phrases: Bool,     // print the built-in phrase list, to start your own from
+  all: Bool,               // show the confirmed and accepted claims too
+  json: Bool,              // print each finding as one line of JSON
+  accept: List<Position>,  // accept the finding there, until something changes
+  reason: Reason?,         // why it's accepted
+  read_as: Text?,          // pick the finding with this reading, if several share a position
 } where print_phrases == folders.is_empty(), "give either a hotel's folder or --print-phrases"
 
-Options is cli.Cli { folders as "FOLDER", phrases as "--phrases FILE" }
+Options is cli.Cli {
+  folders as "FOLDER"
+  phrases as "--phrases FILE"
+  accept as "--accept LINE:COLUMN"
+  reason as "--reason TEXT"
+  read_as as "--read-as TEXT"
+}
 
-data BadInput { message: Text }
+// Returns none if the options only ask for a check or for the phrase list.
+fn Options.request(self) -> Request? {
+  // It's a list so that a second one is noticed, and doesn't silently replace the first.
+  if @accept.size > 1 { fail misuse("give --accept only once") }
+  position = @accept.first() else {
+    if @reason is not none { fail misuse("--reason goes with --accept") }
+    if @read_as is not none { fail misuse("--read-as goes with a position") }
+    return none
+  }
+
+  if @all or @print_phrases {
+    fail misuse("--accept doesn't go with --all or --print-phrases")
+  }
+
+  if @folders.size > 1 { fail misuse("a position goes with one folder") }
+  reason = @reason else fail misuse("--accept needs a --reason")
+  :accept(Choice { position, read_as: @read_as }, reason)
+}
+
+fn misuse(message: LogLine) -> cli.Error { cli.invalid("listing-check", message) }
+
+// `details` are shown below the message, one on each line.
+data BadInput { message: Text, details: List<Text> = [] }
 
 fn read_file(path: Path, name: Str) -> Text {
   text = io.read_text(path) catch e { fail BadInput { message: "{name}: {e.reason}" } }
@@ -69,13 +102,23 @@ fn load_acceptances(folder: cli.File) -> Acceptances {
   acceptances.read(source) catch e { fail BadInput { message: "{name}: {e.message}" } }
 }
 
+fn save_acceptances(folder: cli.File, accepted: Acceptances) {
+  io.save("{folder.path()}/accepted.json", accepted.file_text()) catch e {
+    fail BadInput { message: "{name_in(folder, "accepted.json")}: {e.reason}" }
+  }
+}
+
 fn complain(message: Str) { Log.line("listing-check: {system.unquoted_line(message)}") }
+
+fn formatted(finding: Finding, options: Options) -> Text {
+  if options.json { report.finding_json(finding) } else { report.finding_text(finding) }
+}
 
 fn print(found: [Finding], listings: Int, options: Options) {
   io.with_stdout(add => {
     for finding in found {
       if finding.counted_verdict() is none | some(:confirmed) and not options.all { continue }
-      add(if options.json { report.finding_json(finding) } else { report.finding_text(finding) })
+      add(formatted(finding, options))
     }
 
     if not options.json { add(report.summary(found, listings)) }
@@ -83,12 +126,7 @@ fn print(found: [Finding], listings: Int, options: Options) {
 }
 
 // A listing that can't be read doesn't keep the others from being checked.
-fn check_listings(options: Options) -> u8 {
-  list = load_phrases(options.phrases) catch e {
-    complain(e.message)
-    return 2
-  }
-
+fn check_listings(options: Options, list: PhraseList) -> u8 {
   var found = List<Finding>(), checked = 0, has_failed = false
   for folder in options.folders {
     listing = load_listing(folder, list) catch e {
@@ -115,14 +153,65 @@ fn check_listings(options: Options) -> u8 {
   if found.any(finding => finding.counted_verdict() == :contradicted) { 1 } else { 0 }
 }
 
-fn print_phrases() -> u8 {
-  io.write_stdout(phrases.built_in)
-  0
+// Returns the findings that it changed, once they're saved.
+fn change_listing(request: Request, folder: cli.File, list: PhraseList) -> List<Finding> {
+  listing = load_listing(folder, list)
+  found = findings.check(listing, list)
+
+  // Without this, a run could save over what another has just accepted.
+  _lock = io.lock("{folder.path()}/") catch e {
+    fail BadInput { message: "{name_in(folder, "accepted.json")}: {e.reason}" }
+  }
+
+  var accepted = load_acceptances(folder)
+  changed = requests.carry_out(request, edit accepted, found, listing.hotel) catch e {
+    fail BadInput { message: "{listing.file}:{e.message}", details: e.readings }
+  }
+
+  save_acceptances(folder, accepted)
+  changed
+}
+
+fn change_listings(request: Request, options: Options, list: PhraseList) -> u8 {
+  var changed = List<Finding>(), has_failed = false
+  for folder in options.folders {
+    own = change_listing(request, folder, list) catch e {
+      complain(e.message)
+      for detail in e.details { complain("  {detail}") }
+      has_failed = true
+      continue
+    }
+
+    changed.append(own)
+  }
+
+  findings.put_money_first(edit changed)
+  io.with_stdout(add => {
+    for finding in changed { add(formatted(finding, options)) }
+  })
+
+  if has_failed { 2 } else { 0 }
+}
+
+fn run(options: Options, request: Request?) -> u8 {
+  if options.print_phrases {
+    io.write_stdout(phrases.built_in)
+    return 0
+  }
+
+  list = load_phrases(options.phrases) catch e {
+    complain(e.message)
+    return 2
+  }
+
+  match request {
+    some(change) => change_listings(change, options, list)
+    none => check_listings(options, list)
+  }
 }
 
 fn main() -> u8 {
   options = cli.read<Options>("listing-check") catch e { return cli.report(e) }
-  (if options.print_phrases { print_phrases() } else { check_listings(options) }) catch e {
-    io.report(2, "listing-check: the output is incomplete: {e}")
-  }
+  request = options.request() catch e { return cli.report(e) }
+  run(options, request) catch e { io.report(2, "listing-check: the output is incomplete: {e}") }
 }

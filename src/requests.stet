@@ -1,0 +1,72 @@
+// Carries out an editor's request to accept findings.
+
+import ./acceptances { Acceptances, Reason }
+import ./findings { Finding }
+import ./grounds
+import ./records { Hotel }
+
+// Where a finding's quoted words start.
+pub data Position { line: Int, column: Int }
+
+pub Position is FromText {
+  misfit = "must be LINE:COLUMN"
+
+  fn read(text: Str) -> Position? {
+    (line, some(column)) = text.cut(':') else return none
+    Position { line: try line.parse_digits(10), column: try column.parse_digits(10) }
+  }
+}
+
+pub Position is Shown {
+  fn text(self) -> Text { "{@line}:{@column}" }
+}
+
+pub data Choice { position: Position, read_as: Text? = none }
+
+pub type Request = accept(Choice, Reason)
+
+// `readings` are those that the editor could pick from.
+pub data Refusal { message: Text, readings: List<Text> = [] }
+
+// Returns the findings that it changed, as they now stand, in the description's order.
+pub fn carry_out(
+  request: Request,
+  edit accepted: Acceptances,
+  take found: List<Finding>,
+  hotel: Hotel,
+) -> List<Finding> {
+  found.retain(finding => finding.verdict is not :confirmed)
+  :accept(choice, reason) = request
+  chosen = pick(choice, found, "contradicted or unconfirmed")
+  for finding in chosen { accepted.add(finding, reason, hotel) }
+
+  // A repeat of the sentence changes with it.
+  keys = Set.of(chosen.map(finding => grounds.key_of(finding, hotel)))
+  found.retain(finding => keys.has(grounds.key_of(finding, hotel)))
+  accepted.mark(edit found, hotel)
+  found
+}
+
+// Findings that share a reading as well as a position can't be told apart, so they go together.
+fn pick(choice: Choice, candidates: [Finding], kind: Str) -> List<Finding> {
+  position = choice.position
+  there = candidates.filter(finding => {
+    finding.words.line == position.line and finding.words.column == position.column
+  })
+
+  if there.is_empty() {
+    fail Refusal { message: "{position}: no {kind} finding is there" }
+  }
+
+  readings = Set.of(there.map(finding => finding.read_as)).keys()
+  wanted = choice.read_as else {
+    if readings.size == 1 { return there }
+    fail Refusal { message: "{position}: pick one of these with --read-as:", readings }
+  }
+
+  if not readings.has(wanted) {
+    fail Refusal { message: "{position}: no {kind} finding is read that way, only as:", readings }
+  }
+
+  there.filter(finding => finding.read_as == wanted)
+}
