@@ -53,6 +53,11 @@ pub fn Acceptances.add(edit self, finding: Finding, reason: Reason, hotel: Hotel
   }
 }
 
+pub fn Acceptances.remove(edit self, finding: Finding, hotel: Hotel) {
+  key = grounds.key_of(finding, hotel)
+  @by_key.retain((other, _) => other != key)
+}
+
 // Says of each finding whether it's accepted or has lapsed.
 pub fn Acceptances.mark(self, edit found: List<Finding>, hotel: Hotel) {
   for edit finding in found { finding.standing = @standing_of(finding, hotel) }

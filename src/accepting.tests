@@ -163,10 +163,12 @@ fn positions(arguments: Str) -> Text {
   headings.map(line => line.cut_text(": ").0.replace("/description.txt", "")).join(" ")
 }
 
-test "a repeat is accepted too, unless it's read another way" with scenarios {
+test "a repeat is accepted and reopened too, unless it's read another way" with scenarios {
   with_hotel("A pool.\n\nA\npool.\n\nNearby:\nA pool.\n\nA pool!", () => {
     expect positions("--accept 4:1 --reason Yes h") == "h:1:3 h:4:1"
     expect positions("h") == "h:9:3 h:7:3"
+    expect positions("--reopen 1:3 h") == "h:1:3 h:4:1"
+    expect positions("h") == "h:1:3 h:4:1 h:9:3 h:7:3"
   })
 }
 
@@ -212,6 +214,13 @@ test "a refused command prints nothing and changes nothing" with scenarios {
       "--accept 1:14 --accept 1:30 --reason Yes h",
       "--accept 1:14 --reason Yes --all h",
       "--accept 1:14 --reason Yes --print-phrases",
+      "--accept 1:30 --reason Yes --reopen 1:14 h",
+      "--reopen 1:30 h",
+      "--reopen 1:14 --read-as 'has sauna' h",
+      "--reopen 1:14 --reason Yes h",
+      "--reopen 1:14 --all h",
+      "--reopen 1:14 h h",
+      "--reopen 1:14 --print-phrases",
       "--reason Yes h",
       "--reason Yes --print-phrases",
       "--read-as 'has pool' h",
@@ -225,5 +234,34 @@ test "a file that can't be used is left alone" with scenarios {
   with_hotel(mar_description, () => {
     write_file("h/accepted.json", each(unusable_files()))
     expect_refusal("--accept 1:14 --reason Yes h")
+    expect_refusal("--reopen 1:14 h")
+  })
+}
+
+test "reopening chooses among the accepted findings" with scenarios {
+  with_hotel(mar_description, () => {
+    children = adults.replace("15", "8")
+    for reading in [adults, children] {
+      expect positions("--accept 2:1 --read-as '{reading}' --reason Menu h") == "h:2:1"
+    }
+
+    expect_refusal("--reopen 2:1 h")
+    expect run_command("--reopen 2:1 --read-as '{children}' --json h").stdout
+      .ends_with("\"{children}\",\"rooms\":[],\"records\":[]}\n")
+    expect run_command("--reopen 2:1 h").stdout
+      .ends_with("{adults}\n  Record:    none settles this\n\n")
+    expect_refusal("--reopen 2:1 h")
+  })
+}
+
+test "a lapsed finding can be accepted afresh, but not reopened" with scenarios {
+  with_hotel("Relax by the pool.", () => {
+    write_file("h/accepted.json", pool_accepted)
+    write_file("h/records.json", mar_records.replace("oct", "sep"))
+    expect_refusal("--reopen 1:14 h")
+    expect run_command("--accept 1:14 --reason Shorter h").stdout
+      .ends_with("Accepted:  Shorter\n\n")
+    write_file("h/records.json", mar_records)
+    expect run_command("h").stdout == "{pool_finding}  Lapsed:    Shorter\n\n{one_contradicted}"
   })
 }

@@ -1,5 +1,6 @@
 // listing-check [--phrases FILE] [--all] [--json] FOLDER...
 // listing-check --accept LINE:COLUMN [--read-as TEXT] --reason TEXT FOLDER
+// listing-check --reopen LINE:COLUMN [--read-as TEXT] FOLDER
 
 import cli
 import io
@@ -23,6 +24,7 @@ data Options {
   json: Bool,              // print each finding as one line of JSON
   accept: List<Position>,  // accept the finding there, until something changes
   reason: Reason?,         // why it's accepted
+  reopen: List<Position>,  // stop accepting the finding there
   read_as: Text?,          // pick the finding with this reading, if several share a position
 } where print_phrases == folders.is_empty(), "give either a hotel's folder or --print-phrases"
 
@@ -31,26 +33,33 @@ Options is cli.Cli {
   phrases as "--phrases FILE"
   accept as "--accept LINE:COLUMN"
   reason as "--reason TEXT"
+  reopen as "--reopen LINE:COLUMN"
   read_as as "--read-as TEXT"
 }
 
 // Returns none if the options only ask for a check or for the phrase list.
 fn Options.request(self) -> Request? {
-  // It's a list so that a second one is noticed, and doesn't silently replace the first.
-  if @accept.size > 1 { fail misuse("give --accept only once") }
-  position = @accept.first() else {
-    if @reason is not none { fail misuse("--reason goes with --accept") }
-    if @read_as is not none { fail misuse("--read-as goes with a position") }
-    return none
+  // They're lists so that a second one is noticed, and doesn't silently replace the first.
+  changes = @accept.size + @reopen.size
+  if changes > 1 { fail misuse("give only one --accept or --reopen") }
+  if changes == 1 and (@all or @print_phrases) {
+    fail misuse("--accept and --reopen don't go with --all or --print-phrases")
   }
 
-  if @all or @print_phrases {
-    fail misuse("--accept doesn't go with --all or --print-phrases")
+  if @accept.first() is some(position) {
+    reason = @reason else fail misuse("--accept needs a --reason")
+    return :accept(@choice_at(position), reason)
   }
 
+  if @reason is not none { fail misuse("--reason goes with --accept") }
+  if @reopen.first() is some(position) { return :reopen(@choice_at(position)) }
+  if @read_as is not none { fail misuse("--read-as goes with a position") }
+  none
+}
+
+fn Options.choice_at(self, position: Position) -> Choice {
   if @folders.size > 1 { fail misuse("a position goes with one folder") }
-  reason = @reason else fail misuse("--accept needs a --reason")
-  :accept(Choice { position, read_as: @read_as }, reason)
+  Choice { position, read_as: @read_as }
 }
 
 fn misuse(message: LogLine) -> cli.Error { cli.invalid("listing-check", message) }

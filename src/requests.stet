@@ -1,4 +1,4 @@
-// Carries out an editor's request to accept findings.
+// Carries out an editor's request to accept or reopen findings.
 
 import ./acceptances { Acceptances, Reason }
 import ./findings { Finding }
@@ -23,7 +23,7 @@ pub Position is Shown {
 
 pub data Choice { position: Position, read_as: Text? = none }
 
-pub type Request = accept(Choice, Reason)
+pub type Request = accept(Choice, Reason) | reopen(Choice)
 
 // `readings` are those that the editor could pick from.
 pub data Refusal { message: Text, readings: List<Text> = [] }
@@ -36,15 +36,28 @@ pub fn carry_out(
   hotel: Hotel,
 ) -> List<Finding> {
   found.retain(finding => finding.verdict is not :confirmed)
-  :accept(choice, reason) = request
-  chosen = pick(choice, found, "contradicted or unconfirmed")
-  for finding in chosen { accepted.add(finding, reason, hotel) }
+  accepted.mark(edit found, hotel)
+  chosen = choose(request, found)
+  for finding in chosen {
+    match request {
+      :accept(_, reason) => accepted.add(finding, reason, hotel)
+      :reopen(_) => accepted.remove(finding, hotel)
+    }
+  }
 
   // A repeat of the sentence changes with it.
   keys = Set.of(chosen.map(finding => grounds.key_of(finding, hotel)))
   found.retain(finding => keys.has(grounds.key_of(finding, hotel)))
   accepted.mark(edit found, hotel)
   found
+}
+
+fn choose(request: Request, problems: [Finding]) -> List<Finding> {
+  match request {
+    :accept(choice, _) => pick(choice, problems, "contradicted or unconfirmed")
+    :reopen(choice) =>
+      pick(choice, problems.filter(finding => finding.standing is :accepted(_)), "accepted")
+  }
 }
 
 // Findings that share a reading as well as a position can't be told apart, so they go together.
