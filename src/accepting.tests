@@ -215,6 +215,12 @@ test "a refused command prints nothing and changes nothing" with scenarios {
       "--accept 1:14 --reason Yes --all h",
       "--accept 1:14 --reason Yes --print-phrases",
       "--accept 1:30 --reason Yes --reopen 1:14 h",
+      "--accept unconfirmed h",
+      "--accept unconfirmed --reason ' ' h",
+      "--accept unconfirmed --read-as 'has sauna' --reason Yes h",
+      "--accept unconfirmed --reason Yes --all h",
+      "--accept contradicted --reason Yes h",
+      "--reopen unconfirmed h",
       "--reopen 1:30 h",
       "--reopen 1:14 --read-as 'has sauna' h",
       "--reopen 1:14 --reason Yes h",
@@ -235,6 +241,7 @@ test "a file that can't be used is left alone" with scenarios {
     write_file("h/accepted.json", each(unusable_files()))
     expect_refusal("--accept 1:14 --reason Yes h")
     expect_refusal("--reopen 1:14 h")
+    expect_refusal("--accept unconfirmed --reason Yes h")
   })
 }
 
@@ -263,5 +270,99 @@ test "a lapsed finding can be accepted afresh, but not reopened" with scenarios 
       .ends_with("Accepted:  Shorter\n\n")
     write_file("h/records.json", mar_records)
     expect run_command("h").stdout == "{pool_finding}  Lapsed:    Shorter\n\n{one_contradicted}"
+  })
+}
+
+test "accepting what's unconfirmed leaves out money and keeps earlier reasons" with scenarios {
+  with_hotel("A gym. Free WiFi. A pool. A sauna. A bar. A gym.", () => {
+    expect positions("--accept 1:29 --reason Mine h") == "h:1:29"
+    expect positions("--accept unconfirmed --reason Visit h") == "h:1:3 h:1:38 h:1:45"
+    expect positions("h") == "h:1:8 h:1:21"
+    expect run_command("--all h").stdout.contains("Accepted:  Mine")
+    expect run_command("--accept unconfirmed --reason Again h") == CommandResult {}
+  })
+}
+
+test "accepting what's unconfirmed takes lapsed findings too" with scenarios {
+  with_hotel("Relax by the pool.", () => {
+    expect run_command("--accept unconfirmed --reason Visit h") == CommandResult {}
+    expect read_file("h/accepted.json") is none
+
+    write_file("h/accepted.json", pool_accepted)
+    write_file("h/records.json", `{"name": "Hotel Mar"}`)
+    expect positions("--accept unconfirmed --reason Visit h") == "h:1:14"
+    expect positions("h") == ""
+  })
+}
+
+test "one bad folder doesn't keep the others from being accepted" with scenarios {
+  with_hotel("A gym.", () => {
+    for folder in ["bad", "last"] {
+      write_file("{folder}/description.txt", "A bar.")
+      write_file("{folder}/records.json", mar_records)
+    }
+
+    write_file("bad/accepted.json", "not json")
+    run = run_command("--accept unconfirmed --reason Visit --json h gone bad h last")
+    expect run.exit_code == 2 and run.stdout.lines().size == 2
+    expect run.stderr.contains("gone/description.txt") and run.stderr.contains("bad/accepted.json")
+    expect positions("h bad last") == "bad:1:3"
+    expect read_file("bad/accepted.json") == "not json"
+  })
+}
+
+test "acceptances outlast a new paragraph, but not a new fee" with scenarios {
+  with_hotel(mar_description, () => {
+    season = "The season is given on the page"
+    expect run_command("--accept 1:14 --reason '{season}' h")
+      == CommandResult { stdout: "{pool_finding}  Accepted:  {season}\n\n" }
+    expect positions("--accept 2:1 --read-as '{adults}' --reason 'Checked the menu' h") == "h:2:1"
+    sauna = """
+      h/description.txt:1:30: unconfirmed, Hotel Mar
+        Sentence:  We have a sauna.
+        Words:     sauna
+        Read as:   has sauna
+        Record:    none settles this
+        Accepted:  Seen on a visit
+
+
+      """
+    expect run_command("--accept unconfirmed --reason 'Seen on a visit' h")
+      == CommandResult { stdout: sauna }
+
+    rewrapped = mar_description.replace("by the pool.", "by\nthe pool. ")
+    write_file("h/description.txt", "Visit the gym.\n\n{rewrapped}")
+    with_gym = mar_records.replace(`{"name": "pool"`, `{"name": "gym"}, {"name": "pool"`)
+    write_file("h/records.json", with_gym.replace("15", "18"))
+    stdout = """
+      h/description.txt:5:1: unconfirmed (money), Hotel Mar
+        Sentence:  Breakfast is $15 for adults and $8 for children.
+        Words:     Breakfast is $15
+        Read as:   breakfast at 15.00 USD, with a condition or unclear wording
+        Record:    none settles this
+        Lapsed:    Checked the menu
+
+      h/description.txt:5:1: unconfirmed (money), Hotel Mar
+        Sentence:  Breakfast is $15 for adults and $8 for children.
+        Words:     Breakfast is $15 for adults and $8 for children
+        Read as:   breakfast at 8.00 USD, with a condition or unclear wording
+        Record:    none settles this
+
+      5 claims in 1 listing: 0 contradicted, 2 unconfirmed, 1 confirmed, 2 accepted.
+
+      """
+    expect run_command("h") == CommandResult { stdout }
+
+    reopened = """
+      h/description.txt:4:5: contradicted, Hotel Mar
+        Sentence:  Relax by
+                   the pool.
+        Words:     pool
+        Read as:   has pool
+        Record:    amenities[1] pool: available, May-Oct only
+
+
+      """
+    expect run_command("--reopen 4:5 h") == CommandResult { stdout: reopened }
   })
 }

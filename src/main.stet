@@ -1,5 +1,6 @@
 // listing-check [--phrases FILE] [--all] [--json] FOLDER...
 // listing-check --accept LINE:COLUMN [--read-as TEXT] --reason TEXT FOLDER
+// listing-check --accept unconfirmed --reason TEXT FOLDER...
 // listing-check --reopen LINE:COLUMN [--read-as TEXT] FOLDER
 
 import cli
@@ -10,7 +11,7 @@ import ./findings { Finding, Listing }
 import ./phrases { PhraseList }
 import ./records
 import ./report
-import ./requests { Choice, Position, Request }
+import ./requests { Choice, Position, Request, Target }
 import ./topics
 
 // Compares hotels' descriptions with their records. Each FOLDER is one hotel, and holds
@@ -22,7 +23,7 @@ data Options {
   print_phrases: Bool,     // print the built-in phrase list, to start your own from
   all: Bool,               // show the confirmed and accepted claims too
   json: Bool,              // print each finding as one line of JSON
-  accept: List<Position>,  // accept the finding there, until something changes
+  accept: List<Target>,    // accept the one at LINE:COLUMN, or every "unconfirmed" but money
   reason: Reason?,         // why it's accepted
   reopen: List<Position>,  // stop accepting the finding there
   read_as: Text?,          // pick the finding with this reading, if several share a position
@@ -31,7 +32,7 @@ data Options {
 Options is cli.Cli {
   folders as "FOLDER"
   phrases as "--phrases FILE"
-  accept as "--accept LINE:COLUMN"
+  accept as "--accept FINDING"
   reason as "--reason TEXT"
   reopen as "--reopen LINE:COLUMN"
   read_as as "--read-as TEXT"
@@ -46,20 +47,20 @@ fn Options.request(self) -> Request? {
     fail misuse("--accept and --reopen don't go with --all or --print-phrases")
   }
 
-  if @accept.first() is some(position) {
+  has_position = @accept is [:at(_)] or not @reopen.is_empty()
+  if has_position and @folders.size > 1 { fail misuse("a position goes with one folder") }
+  if not has_position and @read_as is not none { fail misuse("--read-as goes with a position") }
+
+  if @accept.first() is some(target) {
     reason = @reason else fail misuse("--accept needs a --reason")
-    return :accept(@choice_at(position), reason)
+    return match target {
+      :at(position) => :accept(Choice { position, read_as: @read_as }, reason)
+      :unconfirmed => :accept_unconfirmed(reason)
+    }
   }
 
   if @reason is not none { fail misuse("--reason goes with --accept") }
-  if @reopen.first() is some(position) { return :reopen(@choice_at(position)) }
-  if @read_as is not none { fail misuse("--read-as goes with a position") }
-  none
-}
-
-fn Options.choice_at(self, position: Position) -> Choice {
-  if @folders.size > 1 { fail misuse("a position goes with one folder") }
-  Choice { position, read_as: @read_as }
+  :reopen(Choice { position: try @reopen.first(), read_as: @read_as })
 }
 
 fn misuse(message: LogLine) -> cli.Error { cli.invalid("listing-check", message) }
@@ -177,7 +178,7 @@ fn change_listing(request: Request, folder: cli.File, list: PhraseList) -> List<
     fail BadInput { message: "{listing.file}:{e.message}", details: e.readings }
   }
 
-  save_acceptances(folder, accepted)
+  if not changed.is_empty() { save_acceptances(folder, accepted) }
   changed
 }
 

@@ -21,9 +21,26 @@ pub Position is Shown {
   fn text(self) -> Text { "{@line}:{@column}" }
 }
 
+// What follows --accept.
+pub type Target = at(Position) | unconfirmed
+
+pub Target is FromText {
+  misfit = "must be LINE:COLUMN or unconfirmed"
+
+  fn read(text: Str) -> Target? {
+    if text == "unconfirmed" { :unconfirmed } else { :at(try Position.read(text)) }
+  }
+}
+
+pub Target is Shown {
+  fn text(self) -> Text {
+    if self is :at(position) { "{position}" } else { "unconfirmed" }
+  }
+}
+
 pub data Choice { position: Position, read_as: Text? = none }
 
-pub type Request = accept(Choice, Reason) | reopen(Choice)
+pub type Request = accept(Choice, Reason) | accept_unconfirmed(Reason) | reopen(Choice)
 
 // `readings` are those that the editor could pick from.
 pub data Refusal { message: Text, readings: List<Text> = [] }
@@ -40,7 +57,7 @@ pub fn carry_out(
   chosen = choose(request, found)
   for finding in chosen {
     match request {
-      :accept(_, reason) => accepted.add(finding, reason, hotel)
+      :accept(_, reason) | :accept_unconfirmed(reason) => accepted.add(finding, reason, hotel)
       :reopen(_) => accepted.remove(finding, hotel)
     }
   }
@@ -55,6 +72,9 @@ pub fn carry_out(
 fn choose(request: Request, problems: [Finding]) -> List<Finding> {
   match request {
     :accept(choice, _) => pick(choice, problems, "contradicted or unconfirmed")
+    :accept_unconfirmed(_) => problems.filter(finding => {
+      finding.counted_verdict() == :unconfirmed and not finding.is_about_money
+    })
     :reopen(choice) =>
       pick(choice, problems.filter(finding => finding.standing is :accepted(_)), "accepted")
   }
