@@ -1,6 +1,9 @@
 // Runs the program on hotels that have acceptances.
 
-import server/scenarios { CommandResult, read_file, run_command, write_file }
+import server/scenarios {
+  CommandResult, check_all_or_nothing, check_concurrent, main_host, read_file, run_command,
+  write_file,
+}
 import ./main
 
 const mar_description = """
@@ -364,5 +367,170 @@ test "acceptances outlast a new paragraph, but not a new fee" with scenarios {
 
       """
     expect run_command("--reopen 4:5 h") == CommandResult { stdout: reopened }
+  })
+}
+
+table Change | arguments: Str {
+  accept     | "--accept 1:30 --reason Seen h"
+  replace    | "--accept 1:14 --reason Again h"
+  accept_all | "--accept unconfirmed --reason All h"
+  reopen     | "--reopen 1:14 h"
+}
+
+// The pool and the adults' breakfast are accepted already.
+fn with_acceptances(scene: fn()) {
+  with_hotel(mar_description, () => {
+    expect positions("--accept 1:14 --reason First h") == "h:1:14"
+    expect positions("--accept 2:1 --read-as '{adults}' --reason Menu h") == "h:2:1"
+    scene()
+  })
+}
+
+test "a failed write prints nothing and leaves the file as it was" with scenarios {
+  with_acceptances(() => {
+    main_host().edit_disk(disk => { disk.free_bytes = 0 })
+    arguments = each(Change.all).arguments
+    expect_refusal(arguments)
+    expect run_command(arguments).stderr.starts_with("listing-check: h/accepted.json: ")
+  })
+}
+
+test "after a kill, a power cut or a disk error, the file is old or new" with scenarios {
+  set_time_limit(120s)
+  with_acceptances(() => check_all_or_nothing(each(Change.all).arguments))
+}
+
+test "two commands at once act as if one ran after the other" with scenarios {
+  set_time_limit(120s)
+  second = each(Change.all.map(change => "{change.arguments}") + ["--all h"])
+  with_acceptances(() => check_concurrent(each(Change.all).arguments, second))
+}
+
+// What a drawn hotel's files say. Each number picks one of a few values.
+data World {
+  pool: Pick,
+  has_no_sauna: Bool,
+  parking: Pick,
+  breakfast: Pick,
+  is_in_euros: Bool,
+  is_rearranged: Bool,
+}
+
+type Pick = Int where 0 <= it <= 2
+
+table Sentence | text: Str                       | is_money: Bool {
+  parking      | "Free parking."                 | true
+  breakfast    | "Breakfast is £15 for members." | true
+  pool         | "Pool."                         | false
+  sauna        | "Sauna."                        | false
+}
+
+fn World.line(self, sentence: Sentence) -> Int {
+  if @is_rearranged { 9 - 2 * Int(sentence) } else { 1 + 2 * Int(sentence) }
+}
+
+fn World.write(self) {
+  var lines = List.filled(9, "")
+  for sentence in Sentence.all { lines[@line(sentence) - 1] = sentence.text }
+  write_file("h/description.txt", lines.join("\n"))
+
+  var amenities: List<Text> = [`{"name": "pool", "months": "jan-@"}`]
+  amenities[0] = amenities[0].replace("@", ["dec", "may", "jun"][@pool])
+  if @has_no_sauna { amenities.push(`{"name": "sauna", "available": false}`) }
+  var fees: List<Text> = [
+    `{"name": "parking", "amount": @}`.replace("@", "{@parking}"),
+    `{"name": "breakfast", "amount": @}`.replace("@", "{@breakfast}"),
+  ]
+  if @is_rearranged {
+    amenities.reverse()
+    fees.reverse()
+  }
+
+  currency = if @is_in_euros { "EUR" } else { "USD" }
+  lists = "\"amenities\": [{amenities.join(",")}], \"fees\": [{fees.join(",")}]"
+  write_file("h/records.json", "\{\"name\": \"Inn\", \"currency\": \"{currency}\", {lists}}")
+}
+
+// The sentence's verdict, and all else that its acceptance depends on.
+fn World.facts(self, sentence: Sentence) -> (Text, Int, Bool) {
+  match sentence {
+    :parking => (if @parking == 0 { "confirmed" } else { "contradicted" }, @parking, @is_in_euros)
+    :breakfast => ("unconfirmed", @breakfast, @is_in_euros)
+    :pool => (if @pool == 0 { "confirmed" } else { "contradicted" }, @pool, false)
+    :sauna => (if @has_no_sauna { "contradicted" } else { "unconfirmed" }, 0, false)
+  }
+}
+
+type Step = accept(Sentence) | reopen(Sentence) | accept_unconfirmed | edit_files(World)
+
+// Remembers the reason and the whole world of each acceptance.
+data Model { world: World, accepted: Map<Sentence, (Text, World)> = Map() }
+
+// How the sentence's line of JSON ends.
+fn Model.ending(self, sentence: Sentence) -> Text {
+  now = @world.facts(sentence)
+  (reason, then) = @accepted.get(sentence) else return "]}"
+  if now.0 == "confirmed" { return "]}" }
+  "],\"{if then.facts(sentence) == now { "accepted" } else { "lapsed" }}\":\"{reason}\"}"
+}
+
+fn Model.is_accepted(self, sentence: Sentence) -> Bool { @ending(sentence).contains("accepted") }
+
+fn Model.take_step(edit self, step: Step, reason: Str) {
+  match step {
+    :accept(sentence) => {
+      can = @world.facts(sentence).0 != "confirmed"
+      run = run_command("--accept {@world.line(sentence)}:1 --reason {reason} h")
+      expect run.exit_code == if can { 0 } else { 2 }
+      if can { @accepted[sentence] = (reason, @world) }
+    }
+    :reopen(sentence) => {
+      can = @is_accepted(sentence)
+      expect run_command("--reopen {@world.line(sentence)}:1 h").exit_code
+        == if can { 0 } else { 2 }
+      if can { _ = @accepted.swap_remove(sentence) }
+    }
+    :accept_unconfirmed => {
+      expect run_command("--accept unconfirmed --reason {reason} h").exit_code == 0
+      for sentence in Sentence.all {
+        is_open = @world.facts(sentence).0 == "unconfirmed" and not @is_accepted(sentence)
+        if is_open and not sentence.is_money { @accepted[sentence] = (reason, @world) }
+      }
+    }
+    :edit_files(world) => {
+      @world = world
+      world.write()
+    }
+  }
+}
+
+fn Model.expect_report(self) {
+  run = run_command("--all --json h")
+  lines = run.stdout.lines()
+  expect lines.size == Sentence.all.size
+  money_problems = Sentence.all.count(it => it.is_money and @world.facts(it).0 != "confirmed")
+  for sentence in Sentence.all {
+    at = lines.find_where(line => line.contains(sentence.text)) else panic("a finding is lost")
+    verdict = @world.facts(sentence).0
+    expect lines[at].starts_with("\{\"verdict\":\"{verdict}\"")
+    expect lines[at].ends_with(@ending(sentence))
+    expect (at < money_problems) == (sentence.is_money and verdict != "confirmed")
+  }
+
+  shown = lines.filter(line => not line.contains(`"confirmed"`) and not line.contains(`"accepted"`))
+  expect run_command("--json h").stdout.lines() == shown
+  expect run.exit_code == if shown.any(line => line.contains(`"contradicted"`)) { 1 } else { 0 }
+}
+
+test "any run of commands and edits matches a plain model" (world: World, steps: [Step; 12])
+    with scenarios {
+  set_time_limit(120s)
+  with_hotel("", () => {
+    var model = Model { world }
+    world.write()
+    for at, step in steps {
+      model.take_step(step, "Step{at}")
+      model.expect_report()
+    }
   })
 }

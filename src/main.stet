@@ -102,20 +102,17 @@ fn load_listing(folder: cli.File, list: PhraseList) -> Listing {
   Listing { file, description, hotel }
 }
 
-fn load_acceptances(folder: cli.File) -> Acceptances {
-  name = name_in(folder, "accepted.json")
-  source = io.read("{folder.path()}/accepted.json") catch e {
-    if e.reason is :missing { return acceptances.empty() }
-    fail BadInput { message: "{name}: {e.reason}" }
-  }
-
-  acceptances.read(source) catch e { fail BadInput { message: "{name}: {e.message}" } }
+fn bad_acceptances(folder: cli.File, why: Str) -> BadInput {
+  BadInput { message: "{name_in(folder, "accepted.json")}: {why}" }
 }
 
-fn save_acceptances(folder: cli.File, accepted: Acceptances) {
-  io.save("{folder.path()}/accepted.json", accepted.file_text()) catch e {
-    fail BadInput { message: "{name_in(folder, "accepted.json")}: {e.reason}" }
+fn load_acceptances(folder: cli.File) -> Acceptances {
+  source = io.read("{folder.path()}/accepted.json") catch e {
+    if e.reason is :missing { return acceptances.empty() }
+    fail bad_acceptances(folder, "{e.reason}")
   }
+
+  acceptances.read(source) catch e { fail bad_acceptances(folder, e.message) }
 }
 
 fn complain(message: Str) { Log.line("listing-check: {system.unquoted_line(message)}") }
@@ -169,16 +166,22 @@ fn change_listing(request: Request, folder: cli.File, list: PhraseList) -> List<
   found = findings.check(listing, list)
 
   // Without this, a run could save over what another has just accepted.
-  _lock = io.lock("{folder.path()}/") catch e {
-    fail BadInput { message: "{name_in(folder, "accepted.json")}: {e.reason}" }
-  }
-
+  _lock = io.lock("{folder.path()}/") catch e { fail bad_acceptances(folder, "{e.reason}") }
   var accepted = load_acceptances(folder)
   changed = requests.carry_out(request, edit accepted, found, listing.hotel) catch e {
     fail BadInput { message: "{listing.file}:{e.message}", details: e.readings }
   }
 
-  if not changed.is_empty() { save_acceptances(folder, accepted) }
+  file: Path = "{folder.path()}/accepted.json"
+  (if changed.is_empty() {
+    // An interrupted run may have done the work, without making it safe from a power cut.
+    io.sync_parent(file)
+  } else {
+    io.save(file, accepted.file_text())
+  }) catch e {
+    fail bad_acceptances(folder, "{e.reason}")
+  }
+
   changed
 }
 
