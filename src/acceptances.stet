@@ -46,6 +46,13 @@ pub fn Acceptances.file_text(self) -> Text {
 
 // This replaces any earlier acceptance of the finding.
 pub fn Acceptances.add(edit self, finding: Finding, reason: Reason, hotel: Hotel) {
+  claim @by_key.get(grounds.key_of(finding, hotel)) is some(added)
+    and added.reason == reason
+    and added.grounds == grounds.grounds_of(finding, hotel)
+  claim every key: Identity {
+    key == grounds.key_of(finding, hotel) or @by_key.get(key) == (old @by_key).get(key)
+  }
+
   @by_key[grounds.key_of(finding, hotel)] = Acceptance {
     finding: grounds.identity_of(finding, hotel),
     reason,
@@ -54,16 +61,40 @@ pub fn Acceptances.add(edit self, finding: Finding, reason: Reason, hotel: Hotel
 }
 
 pub fn Acceptances.remove(edit self, finding: Finding, hotel: Hotel) {
-  key = grounds.key_of(finding, hotel)
-  @by_key.retain((other, _) => other != key)
+  claim not @by_key.has(grounds.key_of(finding, hotel))
+  claim every key: Identity {
+    key == grounds.key_of(finding, hotel) or @by_key.get(key) == (old @by_key).get(key)
+  }
+
+  removed = grounds.key_of(finding, hotel)
+  @by_key.retain((key, _) => key != removed)
 }
 
 // Says of each finding whether it's accepted or has lapsed.
 pub fn Acceptances.mark(self, edit found: List<Finding>, hotel: Hotel) {
+  claim found.size == (old found).size
+  claim every at, finding in (old found) {
+    found[at] == Finding { ..finding, standing: @standing_of(finding, hotel) }
+  }
+
   for edit finding in found { finding.standing = @standing_of(finding, hotel) }
 }
 
 fn Acceptances.standing_of(self, finding: Finding, hotel: Hotel) -> Standing {
+  claim (result is :open)
+    == (finding.verdict is :confirmed or not @by_key.has(grounds.key_of(finding, hotel)))
+  claim if result is :accepted(reason) | :lapsed(reason) {
+    @by_key.get(grounds.key_of(finding, hotel)) is some(saved)
+      and saved.reason == reason
+      and (result is :accepted(_)) == (saved.grounds == grounds.grounds_of(finding, hotel))
+  }
+
+  // A money problem is hidden only while the currency and its fees are those that were accepted.
+  claim if result is :accepted(_) and finding.is_about_money {
+    @by_key.get(grounds.key_of(finding, hotel))?.grounds.charges is some(charges)
+      and grounds.are_charges_for(charges, finding.promise.assertion, hotel)
+  }
+
   if finding.verdict is :confirmed or @by_key.is_empty() { return :open }
   acceptance = @by_key.get(grounds.key_of(finding, hotel)) else return :open
   if acceptance.grounds == grounds.grounds_of(finding, hotel) {

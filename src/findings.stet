@@ -67,6 +67,7 @@ spec fn is_finding_for(finding: Finding, statement: Statement, listing: Listing)
     and finding.records.is_empty() == (finding.verdict is :unconfirmed)
     and finding.is_about_money
       == (statement.promise.assertion is not :offered(_) | :beds(_, _) | :sleeps(_) | :either(_))
+    and finding.promise == statement.promise
     and finding.file == listing.file
     and quotes_exactly(finding.sentence, listing.description, statement.sentence)
     and quotes_exactly(finding.words, listing.description, statement.words)

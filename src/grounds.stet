@@ -57,6 +57,11 @@ fn squeezed(text: Str) -> Text {
 }
 
 pub fn grounds_of(finding: Finding, hotel: Hotel) -> Grounds {
+  claim result.verdict == finding.verdict
+  claim if finding.is_about_money {
+    result.charges is some(charges) and are_charges_for(charges, finding.promise.assertion, hotel)
+  }
+
   places = finding.judgment.places
   Grounds {
     verdict: finding.verdict,
@@ -70,7 +75,26 @@ pub fn grounds_of(finding: Finding, hotel: Hotel) -> Grounds {
   }
 }
 
+spec fn bears_on(fee: Fee, assertion: Assertion) -> Bool {
+  (assertion is :no_mandatory_fees and fee.mandatory)
+    or (assertion is :free(topic) | :charged(topic) | :costs(topic, _) and fee.topic == topic)
+}
+
+// They have the hotel's currency, every fee for the same thing and no other.
+pub spec fn are_charges_for(charges: Charges, assertion: Assertion, hotel: Hotel) -> Bool {
+  charges.currency == hotel.currency
+    and charges.fees.size == hotel.fees.count(fee => bears_on(fee, assertion))
+    and (every fee in hotel.fees {
+      if bears_on(fee, assertion) { charges.fees.has(fee_text(fee, hotel)) }
+    })
+    and every text in charges.fees {
+      any fee in hotel.fees { bears_on(fee, assertion) and text == fee_text(fee, hotel) }
+    }
+}
+
 fn charges_for(assertion: Assertion, hotel: Hotel) -> Charges {
+  claim are_charges_for(result, assertion, hotel)
+
   fees = hotel.fees.filter(fee => match assertion {
     :free(topic) | :charged(topic) | :costs(topic, _) => fee.topic == topic
     :no_mandatory_fees => fee.mandatory

@@ -134,6 +134,8 @@ fn print(found: [Finding], listings: Int, options: Options) {
 
 // A listing that can't be read doesn't keep the others from being checked.
 fn check_listings(options: Options, list: PhraseList) -> u8 {
+  claim never uses files except [files.read]
+
   var found = List<Finding>(), checked = 0, has_failed = false
   for folder in options.folders {
     listing = load_listing(folder, list) catch e {
@@ -162,6 +164,13 @@ fn check_listings(options: Options, list: PhraseList) -> u8 {
 
 // Returns the findings that it changed, once they're saved.
 fn change_listing(request: Request, folder: cli.File, list: PhraseList) -> List<Finding> {
+  // Nothing is saved over a file that can't be used, or after a refusal.
+  claim before io.save(_, _) {
+    io.lock returned _ and load_acceptances returned _ and requests.carry_out returned _
+  }
+
+  claim never uses files except [files.read, io.lock, io.save, io.sync_parent]
+
   listing = load_listing(folder, list)
   found = findings.check(listing, list)
 

@@ -2,7 +2,7 @@
 
 import ./acceptances { Acceptances, Reason }
 import ./findings { Finding }
-import ./grounds
+import ./grounds { Identity }
 import ./records { Hotel }
 
 // Where a finding's quoted words start.
@@ -45,6 +45,21 @@ pub type Request = accept(Choice, Reason) | accept_unconfirmed(Reason) | reopen(
 // `readings` are those that the editor could pick from.
 pub data Refusal { message: Text, readings: List<Text> = [] }
 
+spec fn is_at(finding: Finding, choice: Choice) -> Bool {
+  finding.words.line == choice.position.line
+    and finding.words.column == choice.position.column
+    and (choice.read_as is none or choice.read_as == finding.read_as)
+}
+
+// Money is only ever accepted by position.
+spec fn may_change(request: Request, finding: Finding) -> Bool {
+  match request {
+    :accept(choice, _) | :reopen(choice) =>
+      is_at(finding, choice) and finding.verdict is not :confirmed
+    :accept_unconfirmed(_) => finding.verdict is :unconfirmed and not finding.is_about_money
+  }
+}
+
 // Returns the findings that it changed, as they now stand, in the description's order.
 pub fn carry_out(
   request: Request,
@@ -52,6 +67,19 @@ pub fn carry_out(
   take found: List<Finding>,
   hotel: Hotel,
 ) -> List<Finding> {
+  claim if fails { accepted == old accepted }
+  claim if request is not :reopen(_) {
+    every key: Identity {
+      if (old accepted).by_key.has(key) { accepted.by_key.has(key) }
+    }
+  }
+
+  claim every key: Identity {
+    accepted.by_key.get(key) == (old accepted).by_key.get(key) or any finding in (old found) {
+      may_change(request, finding) and key == grounds.key_of(finding, hotel)
+    }
+  }
+
   found.retain(finding => finding.verdict is not :confirmed)
   accepted.mark(edit found, hotel)
   chosen = choose(request, found)
@@ -70,6 +98,11 @@ pub fn carry_out(
 }
 
 fn choose(request: Request, problems: [Finding]) -> List<Finding> {
+  proved require every finding in problems { finding.verdict is not :confirmed }
+  claim if succeeds {
+    every finding in result { problems.has(finding) and may_change(request, finding) }
+  }
+
   match request {
     :accept(choice, _) => pick(choice, problems, "contradicted or unconfirmed")
     :accept_unconfirmed(_) => problems.filter(finding => {
@@ -82,6 +115,10 @@ fn choose(request: Request, problems: [Finding]) -> List<Finding> {
 
 // Findings that share a reading as well as a position can't be told apart, so they go together.
 fn pick(choice: Choice, candidates: [Finding], kind: Str) -> List<Finding> {
+  claim if succeeds {
+    every finding in result { candidates.has(finding) and is_at(finding, choice) }
+  }
+
   position = choice.position
   there = candidates.filter(finding => {
     finding.words.line == position.line and finding.words.column == position.column
