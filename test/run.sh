@@ -20,6 +20,16 @@ diff examples/harbour-view.expected out
 expect_exit 1 --phrases phrases.txt examples/harbour-view
 diff examples/harbour-view.expected out
 
+# Two editors accept at once, and both acceptances outlast a new name for the folder.
+cp -r examples/harbour-view copy
+"$PROGRAM" --accept unconfirmed --reason Seen copy > first &
+expect_exit 0 --accept 1:65 --reason 'Free in winter' copy
+wait $!
+mv copy renamed
+expect_exit 1 renamed
+grep -qF '12 claims in 1 listing: 3 contradicted, 0 unconfirmed, 7 confirmed, 2 accepted.' out
+[ "$(ls -A renamed | wc -l)" -eq 3 ]
+
 # With no records, all twelve claims are unconfirmed and none is false.
 echo '{"name": "Harbour View"}' > examples/harbour-view/records.json
 expect_exit 0 examples/harbour-view

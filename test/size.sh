@@ -1,5 +1,6 @@
 #!/bin/sh
-# Checks a chain of 2,000 hotels, and then one description of 10,000 paragraphs.
+# Checks a chain of 2,000 hotels, and then one description of 10,000 paragraphs, and then accepts
+# findings in a longer one.
 set -e
 
 example="$(dirname "$0")/../examples/harbour-view"
@@ -13,3 +14,12 @@ awk '{ text = text $0 "\n" } END { for (n = 0; n < 3334; n++) print text }' "$ex
 "$PROGRAM" hotel > out || [ $? = 1 ]
 tail -n 1 out | grep -qxF '40,008 claims in 1 listing: 13,336 contradicted, 3,334 unconfirmed, 23,338 confirmed.'
 grep -qF 'hotel/description.txt:29998:65: contradicted (money)' out
+
+# Accepts 20,000 different findings at once, and then checks against them.
+awk 'BEGIN { for (n = 0; n < 20000; n++) print "Try sauna number " n ". Free parking.\n" }' > hotel/description.txt
+"$PROGRAM" --accept unconfirmed --reason Seen hotel > out
+[ "$(grep -c '^  Accepted:  Seen$' out)" = 20000 ]
+"$PROGRAM" --accept 1:21 --reason Winter hotel > out
+"$PROGRAM" --reopen 1:5 hotel > out
+"$PROGRAM" hotel > out
+tail -n 1 out | grep -qxF '40,000 claims in 1 listing: 0 contradicted, 1 unconfirmed, 0 confirmed, 39,999 accepted.'
