@@ -224,6 +224,7 @@ test "a refused command prints nothing and changes nothing" with scenarios {
       "--accept unconfirmed --reason Yes --all h",
       "--accept contradicted --reason Yes h",
       "--reopen unconfirmed h",
+      "--reopen 1:30 --reopen 1:14 h",
       "--reopen 1:30 h",
       "--reopen 1:14 --read-as 'has sauna' h",
       "--reopen 1:14 --reason Yes h",

@@ -19,14 +19,14 @@ import ./topics
 // can't be used.
 data Options {
   folders: List<cli.File>,
-  phrases: cli.File?,      // use this phrase list in place of the built-in one
-  print_phrases: Bool,     // print the built-in phrase list, to start your own from
-  all: Bool,               // show the confirmed and accepted claims too
-  json: Bool,              // print each finding as one line of JSON
-  accept: List<Target>,    // accept the one at LINE:COLUMN, or every "unconfirmed" but money
-  reason: Reason?,         // why it's accepted
-  reopen: List<Position>,  // stop accepting the finding there
-  read_as: Text?,          // pick the finding with this reading, if several share a position
+  phrases: cli.File?,   // use this phrase list in place of the built-in one
+  print_phrases: Bool,  // print the built-in phrase list, to start your own from
+  all: Bool,            // show the confirmed and accepted claims too
+  json: Bool,           // print each finding as one line of JSON
+  accept: Target?,      // accept the one at LINE:COLUMN, or every "unconfirmed" but money
+  reason: Reason?,      // why it's accepted
+  reopen: Position?,    // stop accepting the finding there
+  read_as: Text?,       // pick the finding with this reading, if several share a position
 } where print_phrases == folders.is_empty(), "give either a hotel's folder or --print-phrases"
 
 Options is cli.Cli {
@@ -40,27 +40,22 @@ Options is cli.Cli {
 
 // Returns none if the options only ask for a check or for the phrase list.
 fn Options.request(self) -> Request? {
-  // They're lists so that a second one is noticed, and doesn't silently replace the first.
-  changes = @accept.size + @reopen.size
-  if changes > 1 { fail misuse("give only one --accept or --reopen") }
-  if changes == 1 and (@all or @print_phrases) {
+  has_position = @accept is some(:at(_)) or @reopen is not none
+  if has_position and @folders.size > 1 { fail misuse("a position goes with one folder") }
+  if @read_as is not none and not has_position { fail misuse("--read-as goes with a position") }
+  if @reason is not none and @accept is none { fail misuse("--reason goes with --accept") }
+  if @accept is none and @reopen is none { return none }
+  if @all or @print_phrases {
     fail misuse("--accept and --reopen don't go with --all or --print-phrases")
   }
 
-  has_position = @accept is [:at(_)] or not @reopen.is_empty()
-  if has_position and @folders.size > 1 { fail misuse("a position goes with one folder") }
-  if not has_position and @read_as is not none { fail misuse("--read-as goes with a position") }
-
-  if @accept.first() is some(target) {
-    reason = @reason else fail misuse("--accept needs a --reason")
-    return match target {
-      :at(position) => :accept(Choice { position, read_as: @read_as }, reason)
-      :unconfirmed => :accept_unconfirmed(reason)
-    }
+  target = @accept else return :reopen(Choice { position: try @reopen, read_as: @read_as })
+  if @reopen is not none { fail misuse("give either --accept or --reopen") }
+  reason = @reason else fail misuse("--accept needs a --reason")
+  match target {
+    :at(position) => :accept(Choice { position, read_as: @read_as }, reason)
+    :unconfirmed => :accept_unconfirmed(reason)
   }
-
-  if @reason is not none { fail misuse("--reason goes with --accept") }
-  :reopen(Choice { position: try @reopen.first(), read_as: @read_as })
 }
 
 fn misuse(message: LogLine) -> cli.Error { cli.invalid("listing-check", message) }
@@ -235,5 +230,10 @@ fn run(options: Options, request: Request?) -> u8 {
 fn main() -> u8 {
   options = cli.read<Options>("listing-check") catch e { return cli.report(e) }
   request = options.request() catch e { return cli.report(e) }
+  if request is not none {
+    // A check lets a later option replace an earlier one, but here that would drop a request.
+    _ = cli.read<Options>("listing-check", reject_repeats: true) catch e { return cli.report(e) }
+  }
+
   run(options, request) catch e { io.report(2, "listing-check: the output is incomplete: {e}") }
 }
