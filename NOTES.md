@@ -86,6 +86,6 @@ Accepting:
 - The order of the records doesn't count, and nor does the order of the rooms or beds in one, or of the rooms in a reading. A list of every room is the same as naming none.
 - A position is that of the quoted words. Findings that share a position and a reading are accepted together. `--reopen` chooses only among the accepted ones.
 - Accepting again replaces the reason and what the acceptance rests on. `--accept unconfirmed` takes lapsed findings too, and never money. With nothing to accept, it prints and writes nothing, and exits with 0.
-- `--all` and `--print-phrases` are refused beside `--accept` or `--reopen`. So is `--reason` without `--accept`, and `--read-as` without a position.
+- `--all` and `--print-phrases` are refused beside `--accept` or `--reopen`. So are `--reason` without `--accept`, `--read-as` without a position, and an option that's given twice in such a command.
 - `accepted.json` can't be used if it's empty, or has an unknown field, a blank reason or two entries for one finding.
 - Commands that change the same folder take turns.

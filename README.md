@@ -18,7 +18,22 @@ examples/harbour-view/description.txt:1:65: contradicted (money), Harbour View
 
 Give it one folder for each hotel, holding `description.txt` (UTF-8) and `records.json`. A claim is *contradicted* if a record says otherwise, and *unconfirmed* if no record settles it. The position is the line and column of the words, counting characters from 1.
 
-`--all` shows the confirmed claims too, and `--json` prints each finding as a line of JSON. It exits with 1 if a claim is contradicted, with 2 if an input can't be used, and otherwise with 0.
+`--all` shows the confirmed and accepted claims too, and `--json` prints each finding as a line of JSON. It exits with 1 if a claim is contradicted and not accepted, with 2 if an input can't be used, and otherwise with 0.
+
+## Accepting a finding
+    out/listing-check --accept 1:65 --reason 'Free outside summer' my-hotel
+    out/listing-check --accept unconfirmed --reason 'Seen on a visit' my-hotel other-hotel
+    out/listing-check --reopen 1:65 my-hotel
+
+An accepted finding is left out of the report, and is counted only as accepted. `--all` shows it with its reason, in a last row, `Accepted:`, or the JSON field `"accepted"`. If several findings share a position, pick one with `--read-as` and its exact reading. `--accept unconfirmed` leaves out money, which is only accepted by position.
+
+These commands print the findings that they changed, and take `--json` and `--phrases`. They exit with 0, or with 2 if they're refused, an input can't be used or the write fails.
+
+An acceptance is for a sentence, its quoted words and their reading, wherever they stand and however they're spaced. It covers repeats of the sentence. Any other edit makes a new finding. So does a line break that changes where a sentence ends, such as one after a short line and before a capital.
+
+It lapses while the verdict, the rooms named or the cited records differ from when it was accepted. One about money also lapses with the currency or any fee for the same thing, which for "no hidden fees" is any mandatory fee. The finding is then reported again, with the old reason as `Lapsed:` or `"lapsed"`.
+
+Acceptances are kept in `accepted.json` in the hotel's folder, which you can read. If that file can't be used, a check names it, reports the listing with nothing accepted and exits with 2, and the other commands leave it alone.
 
 ## The records
 See [the example](examples/harbour-view/records.json). Only the fields in bold are required.
@@ -73,7 +88,7 @@ A list that you saved earlier still works, but it needs the built-in list's `cue
 | "We can accommodate 40 guests" | Nothing, unless its sentence or heading mentions rooms. | The subject has to be "we", a hotel, a property or the hotel's name. Any rooms count, so "we have 20 rooms and can accommodate 40 guests" is still about one room. A later clause with its own "we" is a sentence of its own. |
 
 ## What's proved, and what's only tested
-The proofs start from the claims as they were read, and the records with their names matched to phrases. They stop at the sorted findings. They cover runs that finish, and don't rule out a crash.
+The proofs start from the claims as they were read, and the records with their names matched to phrases. They stop at the sorted findings, and at the acceptances as they're held in memory. They cover runs that finish, and don't rule out a crash.
 
 Proved:
 - Every claim that was read gets exactly one finding. Its sentence and words are exact pieces of the description, with the right line and column. It counts as money exactly when it's about a price, a charge, something free or hidden fees.
@@ -85,6 +100,10 @@ Proved:
 - If something is promised free, at an exact price, within a range of prices or with no hidden fees, with no condition, and a fee is higher in one of the rooms and months promised, the claim is contradicted. The fee's location mustn't differ, and for a price, nor may its currency or period. A claim about only some rooms or months is never confirmed if the fee is higher in all of them. That leaves out a "from" price with no top, rooms that have no record, and a hotel-wide fee where the room has its own.
 - An exact price per stay is never confirmed if all of the fees in its rooms and months are for other periods. Where a room has only those in a month, a nightly one above 0 counts as a higher fee in the rule above.
 - Sorting loses no finding, and puts those that are money problems before all others.
+- Acceptances change nothing about a finding but whether it's accepted or lapsed, and lose none. A confirmed one is never either. Any other is accepted exactly when it has an acceptance whose grounds are the same as now, and has lapsed if they differ. Those include the verdict.
+- A money problem is accepted only while its acceptance has today's currency, and lists just today's fees for the same thing, as the report words them.
+- A command changes only the acceptances of problems that it names: those at its position, with any reading that it gives, or else the unconfirmed ones that aren't about money. Accepting removes none, and a refusal changes none.
+- A check writes no file. Accepting or reopening saves only after it has locked the folder and read the earlier acceptances, and never after a refusal.
 
 Only tested:
 - Reading the English: finding claims and their qualifiers, and choosing the words to quote. It goes by phrases and rules of thumb, so it can miss or misread a claim. "Read as" shows what it understood. That includes the simple rules above, that the hotel's name changes no verdict, that "some" is read as some, and that what rates leave out is never read as absent.
@@ -92,6 +111,8 @@ Only tested:
 - Finding a price's period and currency, and the things that an "or" joins. So the rules on a price per stay and on one thing or another are proved only from there on.
 - Matching the records' names, periods and currency to phrases.
 - Which records a finding cites, and which rooms it names. A separate model of the judging checks those, and the verdicts, on drawn hotels.
+- Telling when two findings are the same, the rooms and cited records in their grounds, that order doesn't count, and that a changed fee is worded differently. So "an acceptance never hides a changed charge" is proved only from there on. A plain model checks whole runs of commands and edits.
+- That a command does change what it names, which commands are refused, and that `accepted.json` reads back. Kills, power cuts, disk errors and two commands at once are simulated.
 - Reading the files, gathering the listings' findings, the rest of their order, printing the report and the exit code.
 
 Checked at run time: the records are refused if an amount is negative, a name is blank, or a room is repeated or unknown. An index or a sum that isn't proved safe is checked as it's used, and stops the program if it's wrong.
