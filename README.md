@@ -100,7 +100,7 @@ Proved:
 - If something is promised free, at an exact price, within a range of prices or with no hidden fees, with no condition, and a fee is higher in one of the rooms and months promised, the claim is contradicted. The fee's location mustn't differ, and for a price, nor may its currency or period. A claim about only some rooms or months is never confirmed if the fee is higher in all of them. That leaves out a "from" price with no top, rooms that have no record, and a hotel-wide fee where the room has its own.
 - An exact price per stay is never confirmed if all of the fees in its rooms and months are for other periods. Where a room has only those in a month, a nightly one above 0 counts as a higher fee in the rule above.
 - Sorting loses no finding, and puts those that are money problems before all others.
-- Acceptances change nothing about a finding but whether it's accepted or lapsed, and lose none. A confirmed one is never either. Any other is accepted exactly when it has an acceptance whose grounds are the same as now, and has lapsed if they differ. Those include the verdict.
+- Acceptances change nothing about a finding but whether it's accepted or lapsed, and lose no finding. A confirmed one is never either. Any other is accepted exactly when it has an acceptance whose grounds are the same as now, and has lapsed if they differ. Those include the verdict.
 - A money problem is accepted only while its acceptance has today's currency, and lists just today's fees for the same thing, as the report words them.
 - A command changes only the acceptances of problems that it names: those at its position, with any reading that it gives, or else the unconfirmed ones that aren't about money. Accepting removes none, and a refusal changes none.
 - A check writes no file. Accepting or reopening saves only after it has locked the folder and read the earlier acceptances, and never after a refusal.
