@@ -1,8 +1,7 @@
 # Notes
 
 ## Open questions
-- **Should `--reopen` clear a lapsed acceptance?** It was said to be for an accepted finding, and a lapsed one counts as never accepted. So for now it's refused, and the `Lapsed:` row stays until the finding is accepted again or its entry is taken out of `accepted.json`.
-- **Should an acceptance ever be dropped once its sentence is gone?** For now it's kept, so that putting the sentence back restores it, and the file only grows.
+- **Should an acceptance outlast a change to its sentence's markup?** It's for the sentence as it's quoted, and a quotation has its markup. So for now, making a word bold, or putting `&nbsp;` or `<br>` for a space, makes a new finding, though a guest reads the same words. An acceptance from before markup was read still holds only if its quotations and reading are unchanged, which they aren't if its sentence took in a `<p>`.
 
 ## Rules that must always hold
 1. A claim about all rooms fails on one exception.
@@ -20,8 +19,15 @@
 13. Accepting never changes a verdict, and `--all` still shows every finding, money problems first.
 14. A refused, failed or interrupted command never loses an earlier acceptance.
 15. Checking never writes anything.
+16. A description with markup gets the same verdicts and readings as the text that a guest sees would get.
+17. A description with no markup is read just as it's written.
 
 ## Other rules
+Markup:
+- Quotations and positions are those of the file. A quotation runs from its first character that a guest sees to its last, with whole entities and any tags between them.
+- The space after a tag's name, and those after a `br`, are plain spaces in the file, so not a tab, `&nbsp;` or another tag. A line ends at LF, CR LF or the end of the file.
+- An entity needs its semicolon, and its name is in lower case. Its number is a Unicode code point, in decimal or after `x` or `X`. A surrogate, or one above 10FFFF, isn't a character.
+
 Reading:
 - A question makes no claim, unless an answer such as "It's $20." follows it.
 - A claim with no season promises the whole year, so "an outdoor pool" is contradicted by a pool that opens from June to August.
@@ -81,10 +87,11 @@ Reporting:
 - The text report replaces control characters, and the JSON keeps them. A byte-order mark isn't counted as a column.
 
 Accepting:
-- An acceptance belongs to a folder, a sentence, its quoted words and their reading. Spacing counts only where it parts two words or numbers, and then any amount or kind is the same.
+- An acceptance belongs to a folder, a sentence, its quoted words and their reading. Spacing counts only where it parts two words or numbers, and then any amount or kind is the same. Markup counts as it's written.
+- An acceptance is kept once its sentence is gone, so putting the sentence back restores it.
 - It lapses while the verdict, the rooms named or the wording of the cited records differs from when it was accepted. For money, so does the currency or any fee for the same thing, which for "no hidden fees" is any mandatory fee. A confirmed finding is never accepted or lapsed.
 - The order of the records doesn't count, and nor does the order of the rooms or beds in one, or of the rooms in a reading. A list of every room is the same as naming none.
-- A position is that of the quoted words. Findings that share a position and a reading are accepted together. `--reopen` chooses only among the accepted ones.
+- A position is that of the quoted words. Findings that share a position and a reading are accepted together. `--reopen` chooses among the accepted and lapsed ones, and clears either.
 - Accepting again replaces the reason and what the acceptance rests on. `--accept unconfirmed` takes lapsed findings too, and never money. With nothing to accept, it prints and writes nothing, and exits with 0.
 - `--all` and `--print-phrases` are refused beside `--accept` or `--reopen`. So are `--reason` without `--accept`, `--read-as` without a position, and an option that's given twice in such a command.
 - `accepted.json` can't be used if it's empty, or has an unknown field, a blank reason or two entries for one finding.
