@@ -31,7 +31,7 @@ These commands print the findings that they changed, and take `--json` and `--ph
 
 An acceptance is for a sentence, its quoted words and their reading, wherever they stand and however they're spaced. It covers repeats of the sentence. Any other edit makes a new finding. So does a line break that changes where a sentence ends, such as one after a short line and before a capital.
 
-It lapses while the verdict, the rooms named or the cited records differ from when it was accepted. One about money also lapses with the currency or any fee for the same thing, which for "no hidden fees" is any mandatory fee. The finding is then reported again, with the old reason as `Lapsed:` or `"lapsed"`.
+It lapses while the verdict, the rooms named or the cited records differ from when it was accepted. One about money also lapses with the currency or any fee for the same thing, which for "no hidden fees" is any mandatory fee. The finding is then reported again, with the old reason as `Lapsed:` or `"lapsed"`. `--reopen` clears an acceptance, even one that has lapsed.
 
 Acceptances are kept in `accepted.json` in the hotel's folder, which you can read. If that file can't be used, a check names it, reports the listing with nothing accepted and exits with 2, and the other commands leave it alone.
 

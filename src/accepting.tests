@@ -265,15 +265,63 @@ test "reopening chooses among the accepted findings" with scenarios {
   })
 }
 
-test "a lapsed finding can be accepted afresh, but not reopened" with scenarios {
+test "a lapsed finding can be accepted afresh" with scenarios {
   with_hotel("Relax by the pool.", () => {
     write_file("h/accepted.json", pool_accepted)
     write_file("h/records.json", mar_records.replace("oct", "sep"))
-    expect_refusal("--reopen 1:14 h")
     expect run_command("--accept 1:14 --reason Shorter h").stdout
       .ends_with("Accepted:  Shorter\n\n")
     write_file("h/records.json", mar_records)
     expect run_command("h").stdout == "{pool_finding}  Lapsed:    Shorter\n\n{one_contradicted}"
+  })
+}
+
+test "reopening clears a lapsed acceptance for good" with scenarios {
+  with_hotel("Enjoy free parking.\n", () => {
+    inn_records = `
+      {
+        "name": "Alder Inn",
+        "currency": "USD",
+        "fees": [{"name": "parking", "amount": 25, "per": "night"}]
+      }
+      `
+    write_file("h/records.json", inn_records)
+    expect positions("--accept 1:7 --reason 'Free for direct bookings' h") == "h:1:7"
+    write_file("h/records.json", inn_records.replace("25", "30"))
+
+    finding = """
+      h/description.txt:1:7: contradicted (money), Alder Inn
+        Sentence:  Enjoy free parking.
+        Words:     free parking
+        Read as:   no charge for parking
+        Record:    fees[0] parking: 30.00 USD per night
+
+
+      """
+    expect run_command("--reopen 1:7 h") == CommandResult { stdout: finding }
+    expect run_command("h") == CommandResult { exit_code: 1, stdout: finding + one_contradicted }
+    expect run_command("--reopen 1:7 h") == CommandResult {
+      exit_code: 2,
+      stderr: "listing-check: h/description.txt:1:7: no accepted or lapsed finding is there\n",
+    }
+
+    write_file("h/records.json", inn_records)
+    expect run_command("h").stdout == finding.replace("30", "25") + one_contradicted
+  })
+}
+
+test "reopening chooses among the accepted and lapsed findings together" with scenarios {
+  with_hotel(mar_description, () => {
+    expect positions("--accept 2:1 --read-as '{adults}' --reason Old h") == "h:2:1"
+    write_file("h/records.json", mar_records.replace("15", "18"))
+    children = adults.replace("15", "8")
+    expect positions("--accept 2:1 --read-as '{children}' --reason New h") == "h:2:1"
+
+    expect_refusal("--reopen 2:1 h")
+    expect run_command("--reopen 2:1 --read-as '{adults}' --json h").stdout
+      .ends_with("\"{adults}\",\"rooms\":[],\"records\":[]}\n")
+    report = run_command("--all h").stdout
+    expect report.contains("Accepted:  New") and not report.contains("Old")
   })
 }
 
@@ -486,7 +534,7 @@ fn Model.take_step(edit self, step: Step, reason: Str) {
       if can { @accepted[sentence] = (reason, @world) }
     }
     :reopen(sentence) => {
-      can = @is_accepted(sentence)
+      can = @accepted.has(sentence) and @world.facts(sentence).0 != "confirmed"
       expect run_command("--reopen {@world.line(sentence)}:1 h").exit_code
         == if can { 0 } else { 2 }
       if can { _ = @accepted.swap_remove(sentence) }

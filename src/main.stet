@@ -25,7 +25,7 @@ data Options {
   json: Bool,           // print each finding as one line of JSON
   accept: Target?,      // accept the one at LINE:COLUMN, or every "unconfirmed" but money
   reason: Reason?,      // why it's accepted
-  reopen: Position?,    // stop accepting the finding there
+  reopen: Position?,    // clear the acceptance there, even if it has lapsed
   read_as: Text?,       // pick the finding with this reading, if several share a position
 } where print_phrases == folders.is_empty(), "give either a hotel's folder or --print-phrases"
 

@@ -109,7 +109,7 @@ fn choose(request: Request, problems: [Finding]) -> List<Finding> {
       finding.counted_verdict() == :unconfirmed and not finding.is_about_money
     })
     :reopen(choice) =>
-      pick(choice, problems.filter(finding => finding.standing is :accepted(_)), "accepted")
+      pick(choice, problems.filter(finding => finding.standing is not :open), "accepted or lapsed")
   }
 }
 
