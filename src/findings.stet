@@ -3,6 +3,7 @@
 
 import json { Json }
 import ./judge { Judgment }
+import ./markup
 import ./phrases { PhraseList }
 import ./promise_rules
 import ./promises { Promise }
@@ -45,11 +46,23 @@ pub fn Finding.counted_verdict(self) -> Verdict? {
 
 // Returns a finding for every claim, even a confirmed one, in the description's order.
 pub fn check(listing: Listing, list: PhraseList) -> List<Finding> {
-  claim if reading.read(listing.description, listing.hotel, list) returns statements {
+  claim if statements_in(listing, list) returns statements {
     has_a_finding_for_each(result, statements, listing)
   }
 
-  findings_for(reading.read(listing.description, listing.hotel, list), listing)
+  findings_for(statements_in(listing, list), listing)
+}
+
+// Reads the text that a guest sees, and places each statement in the description as it's written.
+fn statements_in(listing: Listing, list: PhraseList) -> List<Statement> {
+  view = markup.guest_view(listing.description)
+  var statements = reading.read(view.text, listing.hotel, list)
+  for edit statement in statements {
+    statement.sentence = view.as_written(statement.sentence)
+    statement.words = view.as_written(statement.words)
+  }
+
+  statements
 }
 
 spec fn has_a_finding_for_each(

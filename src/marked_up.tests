@@ -1,0 +1,92 @@
+// Runs the program on descriptions that have HTML in them.
+
+import server/scenarios { CommandResult, run_command, write_file }
+import ./main
+
+// The records have these fields besides a name.
+fn with_hotel(description: Str, fields: Str, scene: fn()) {
+  records = "\{\"name\": \"Alder Inn\", {fields}}"
+  files: [(Str, [u8])] = [("h/description.txt", description), ("h/records.json", records)]
+  scenarios.run(main.main, autostart: false, files: files, scene)
+}
+
+fn all_confirmed(count: Int) -> CommandResult {
+  claims = count.with_noun("claim", "claims")
+  CommandResult {
+    stdout: "{claims} in 1 listing: 0 contradicted, 0 unconfirmed, {count} confirmed.\n",
+  }
+}
+
+const paid_parking = `
+  "currency": "USD",
+  "amenities": [{"name": "pool", "available": false}, {"name": "spa", "available": false}],
+  "fees": [{"name": "parking", "amount": 25, "per": "night"}]
+  `
+
+test "a link's address and title claim nothing" with scenarios {
+  description =
+    `There is <STRONG>no</STRONG> pool. See <a href="/spa" title="Free parking">our map</a>.`
+  with_hotel(description + "\n", paid_parking, () => {
+    expect run_command("h") == all_confirmed(1)
+  })
+}
+
+test "paragraphs and breaks part sentences as they do in plain text" with scenarios {
+  description = """
+    <p class="facts">No pool</p><p>Free WiFi<br />No spa</p>
+    <p>Enjoy free<br>
+    parking.</p>
+
+    """
+  fields = `
+    "currency": "USD",
+    "amenities": [{"name": "pool", "available": false}, {"name": "spa", "available": false}],
+    "fees": [{"name": "wifi", "amount": 0}, {"name": "parking", "amount": 0}]
+    `
+  with_hotel(description, fields, () => { expect run_command("h") == all_confirmed(4) })
+}
+
+test "signs for less and more hide nothing between them" with scenarios {
+  description = """
+    Enjoy free parking.
+
+    Children <5 are welcome. There is <em>no</em> pool. Groups >8 should call.
+
+    """
+  with_hotel(description, paid_parking, () => {
+    stdout = """
+      h/description.txt:1:7: contradicted (money), Alder Inn
+        Sentence:  Enjoy free parking.
+        Words:     free parking
+        Read as:   no charge for parking
+        Record:    fees[0] parking: 25.00 USD per night
+
+      2 claims in 1 listing: 1 contradicted, 0 unconfirmed, 1 confirmed.
+
+      """
+    expect run_command("h") == CommandResult { exit_code: 1, stdout }
+  })
+}
+
+test "a finding is quoted, placed and accepted as it stands in the file" with scenarios {
+  with_hotel("<p>Hello</p>\n<p>Café<br>Enjoy <b>fr<i>ee</i></b> parking.</p>", paid_parking, () => {
+    finding = """
+      h/description.txt:2:21: contradicted (money), Alder Inn
+        Sentence:  Enjoy <b>fr<i>ee</i></b> parking.
+        Words:     fr<i>ee</i></b> parking
+        Read as:   no charge for parking
+        Record:    fees[0] parking: 25.00 USD per night
+
+      """
+    expect run_command("h").stdout.starts_with(finding)
+    expect run_command("--accept 2:21 --reason Direct h")
+      == CommandResult { stdout: "{finding}  Accepted:  Direct\n\n" }
+
+    write_file("h/description.txt", "<p><u>Enjoy <b>fr<i>ee</i></b>\nparking.</u></p>")
+    expect run_command("h").stdout.ends_with(" 1 accepted.\n")
+
+    // Other markup inside the sentence is an edit to it.
+    write_file("h/description.txt", "<p>Enjoy <b>free</b> parking.</p>")
+    expect run_command("h").exit_code == 1
+  })
+}
