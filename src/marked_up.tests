@@ -90,3 +90,54 @@ test "a finding is quoted, placed and accepted as it stands in the file" with sc
     expect run_command("h").exit_code == 1
   })
 }
+
+test "a no-break space doesn't part free from parking" with scenarios {
+  fields = `
+    "currency": "USD",
+    "fees": [
+      {"name": "parking", "amount": 0},
+      {"name": "wifi", "amount": 0},
+      {"name": "breakfast", "amount": 0}
+    ]
+    `
+  with_hotel("Enjoy free&nbsp;parking. Fr<b>ee</b> WiFi &amp; breakfast.\n", fields, () => {
+    expect run_command("h") == all_confirmed(3)
+  })
+}
+
+test "an entity doesn't hide a charge, even after the hotel's name" with scenarios {
+  with_hotel("Alder&nbsp;Inn&rsquo;s guests get free&nbsp;parking.", paid_parking, () => {
+    stdout = """
+      h/description.txt:1:35: contradicted (money), Alder Inn
+        Sentence:  Alder&nbsp;Inn&rsquo;s guests get free&nbsp;parking.
+        Words:     free&nbsp;parking
+        Read as:   no charge for parking
+        Record:    fees[0] parking: 25.00 USD per night
+
+      1 claim in 1 listing: 1 contradicted, 0 unconfirmed, 0 confirmed.
+
+      """
+    expect run_command("h") == CommandResult { exit_code: 1, stdout }
+  })
+}
+
+test "prices and denials may be written with entities" with scenarios {
+  description =
+    "Parking is &euro;25 per night. We don&#39;t have a pool. Breakfast is &#x20AC;15.\n"
+  fields = `
+    "currency": "EUR",
+    "amenities": [{"name": "pool", "available": false}],
+    "fees": [{"name": "parking", "amount": 25, "per": "night"}, {"name": "breakfast", "amount": 15}]
+    `
+  with_hotel(description, fields, () => { expect run_command("h") == all_confirmed(3) })
+}
+
+test "the records and the phrase list have no markup" with scenarios {
+  with_hotel("A &lt;i&gt;dip.", `"amenities": [{"name": "<b>pool"}]`, () => {
+    write_file("mine", "amenity pool: <i>dip, pool")
+    run = run_command("--phrases mine h")
+    expect run.stdout.contains("  Words:     &lt;i&gt;dip\n  Read as:   has pool\n")
+    expect run.stderr
+      == "listing-check: h/records.json: note: \"<b>pool\" isn't in the phrase list\n"
+  })
+}

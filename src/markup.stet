@@ -14,8 +14,8 @@ data Piece { size: Size, reads_as: Text }
 pub fn guest_view(description: Str) -> GuestView {
   var text = "", replacements = List<Replacement>(), done = 0
   for at, byte in description.bytes {
-    if at < done or byte != '<' { continue }
-    piece = leading_tag(description[at..]) else continue
+    if at < done or byte is not '<' | '&' { continue }
+    piece = leading_tag(description[at..]) else leading_entity(description[at..]) else continue
     text.add(description[done..at])
     seen = Span { start: text.size, end: text.size + piece.reads_as.size }
     text.add(piece.reads_as)
@@ -60,4 +60,34 @@ fn leading_tag(text: Str) -> Piece? {
 
 fn is_at_line_end(rest: [u8]) -> Bool {
   rest[rest.skip(0, " ")..] is [] | ['\n', ..] | ['\r', '\n', ..]
+}
+
+const entity_bytes = ascii_set_where(byte => byte.is_letter() or byte.is_digit() or byte == '#')
+
+fn leading_entity(text: Str) -> Piece? {
+  inside = try text.strip_prefix("&")
+  stop = inside.bytes.skip(0, entity_bytes)
+  after = try inside[stop..].strip_prefix(";")
+  char = try (named_char(inside[..stop]) else numbered_char(inside[..stop]))
+  Piece { size: text.size - after.size, reads_as: "{char}" }
+}
+
+table named_char(name: Str) -> Char? {
+  "nbsp"  => ' '
+  "amp"   => '&'
+  "lt"    => '<'
+  "gt"    => '>'
+  "quot"  => '"'
+  "rsquo" => '’'
+  "ndash" => '–'
+  "euro"  => '€'
+  "pound" => '£'
+  else    => none
+}
+
+fn numbered_char(name: Str) -> Char? {
+  digits = try name.strip_prefix("#")
+  is_hex = digits.get(0) is some('x' | 'X')
+  number = try if is_hex { digits[1..].parse_digits(16) } else { digits.parse_digits(10) }
+  Char.of(try u32.of(number))
 }
