@@ -1,3 +1,4 @@
+import random
 import ./months
 import ./topics
 
@@ -82,6 +83,49 @@ test "any jumble of phrases is read, and quoted exactly" (
   text = chosen.map(((a, b, c)) => "{pieces[a]} {pieces[b]} {pieces[c]}").join(" ")
   expect_exact_quotes(text)
   expect_exact_quotes("{noise} TV {text.replace(" ", "-")}{noise}")
+}
+
+// Writes plain text as a web editor might, with entities for some characters and tags among them.
+fn marked_up(text: Str, seed: u64) -> Text {
+  tags: List<Text> = ["<b>", "</EM>", `<a href="/spa" title="No TV. Free parking">`, "<span/>"]
+  var written = "", rng = random.new(seed), rest = text
+  while rest.next_char() is some(char) {
+    while rng.below(6) == 0 { written += tags[rng.below(tags.size)] }
+    if char is not '<' | '&' and rng.below(4) > 0 {
+      written.push_char(char)
+    } else if char == '\n' and rest.starts_with("\n") {
+      rest = rest[1..]
+      written += "</p>"
+    } else if char == '\n' {
+      is_next_line_blank = rest.cut('\n').0.is_blank()
+      written += if is_next_line_blank or rng.below(2) == 0 { "<br>\n" } else { "<br />" }
+    } else if char == ' ' {
+      written += "&nbsp;"
+    } else {
+      written += if rng.below(2) == 0 { "&#{Int(char)};" } else { "&#x{Int(char).hex(4)};" }
+    }
+  }
+
+  written
+}
+
+test "markup changes no finding but for its quotations, which read as they did" (
+  chosen: List<(Piece, Piece, Piece)>,
+  noise: Text,
+  seed: u64,
+) {
+  jumble = chosen.map(((a, b, c)) => "{pieces[a]} {pieces[b]} {pieces[c]}").join(" ")
+  text = "Free TV & Wi-Fi at the Inn\n\n{jumble}{noise}".replace("<", "< ").replace("&", "& ")
+  description = marked_up(text, seed)
+  expect_exact_quotes(description)
+
+  (plain, found) = (findings_of(text), findings_of(description))
+  expect found.size == plain.size
+  for at, expected in plain {
+    expect Finding { ..found[at], sentence: expected.sentence, words: expected.words } == expected
+    expect markup.guest_view(found[at].sentence.text).text == expected.sentence.text
+    expect markup.guest_view(found[at].words.text).text == expected.words.text
+  }
 }
 
 test "every kind of subject is quoted exactly, beside any two qualifiers" {

@@ -94,3 +94,73 @@ fn written(description: Str, words: Str) -> Text {
 expect written("<p>Café <b><i>free</i></b><br>pool", "free") == "free"
 expect written("<p>Fr<b>ee</b><br>pool</p>", "Free\npool") == "Fr<b>ee</b><br>pool"
 expect written("A&nbsp;<b>&euro;5&#48;</b>&nbsp;fee", "€50") == "&euro;5&#48;"
+
+// A slow model, from the ticket's words. It tries each piece of a line as markup, shortest first.
+fn modeled(description: Str) -> Text {
+  var text = ""
+  for line in description.split_inclusive('\n') {
+    var rest: Str = line
+    while not rest.is_empty() {
+      var size = rest.first_chars(1).size, reads_as: Text = rest.first_chars(1)
+      for end in 1..=rest.size {
+        piece = rest.slice(0, end) else continue
+        reads_as = modeled_tag(piece, rest[end..]) else modeled_entity(piece) else continue
+        size = end
+        break
+      }
+
+      text.add(reads_as)
+      rest = rest[size..]
+    }
+  }
+
+  text
+}
+
+fn modeled_tag(piece: Str, rest_of_line: Str) -> Text? {
+  if piece.count("<") != 1 or piece.count(">") != 1 or not piece.ends_with(">") { return none }
+  name = try "a b i u em strong span br p".words().first_where(name => {
+    ["<@ ", "<@/", "<@>", "</@ ", "</@/", "</@>"].any(
+      opening => piece.lower_ascii().starts_with(opening.replace("@", name))
+    )
+  })
+
+  if name == "p" { return "\n\n" }
+  if name == "br" and rest_of_line.replace(" ", "") is not "" | "\n" | "\r\n" { return "\n" }
+
+  ""
+}
+
+fn modeled_entity(piece: Str) -> Text? {
+  names = "&nbsp; &amp; &lt; &gt; &quot; &rsquo; &ndash; &euro; &pound;".words().list()
+  if names.find(piece) is some(at) { return "{" &<>\"’–€£".char_list()[at]}" }
+
+  digits = try (try piece.strip_suffix(";")).strip_prefix("&#")
+  number =
+    try (digits.parse_digits(10) else digits.lower_ascii().strip_prefix("x")?.parse_digits(16))
+  if number is 0xd800..=0xdfff or number > 0x10ffff { none } else { "{Char(u32(number))}" }
+}
+
+// Each makes a tag or an entity, or something like one, if it's joined in this order.
+table Opening | text: Str {
+  tag         | "<"
+  end_tag     | "</"
+  entity      | "&"
+  number      | "&#"
+  bare        | ""
+}
+
+const middles = "a B i u Em strong span br BR p pre nbsp amp lt gt euro 10 60 x3C xD800 é"
+const endings = ">|>|/>| x>|> |>\n|> \r\n|;|;|;| |\t|\n|"
+
+test "any jumble of markup is read as a slow model reads it" (parts: List<(Opening, u8, u8)>) {
+  var description = ""
+  (names, ends) = (middles.words().list(), endings.split('|').list())
+  for (opening, name, end) in parts {
+    description += "{opening.text}{names[name % names.size]}{ends[end % ends.size]}"
+  }
+
+  expect seen(description) == modeled(description)
+}
+
+test "so is any other text" (description: Text) { expect seen(description) == modeled(description) }

@@ -23,3 +23,13 @@ awk 'BEGIN { for (n = 0; n < 20000; n++) print "Try sauna number " n ". Free par
 "$PROGRAM" --reopen 1:5 hotel > out
 "$PROGRAM" hotel > out
 tail -n 1 out | grep -qxF '40,000 claims in 1 listing: 0 contradicted, 1 unconfirmed, 0 confirmed, 39,999 accepted.'
+
+# Reads 40,000 claims on one line of HTML, and then a line of markup that's never closed.
+awk 'BEGIN { for (n = 0; n < 20000; n++) printf "<p>A <b>sauna</b>.<br>Free&nbsp;parking.</p>" }' > hotel/description.txt
+rm hotel/accepted.json
+"$PROGRAM" hotel > out || [ $? = 1 ]
+tail -n 1 out | grep -qxF '40,000 claims in 1 listing: 20,000 contradicted, 20,000 unconfirmed, 0 confirmed.'
+grep -qF 'hotel/description.txt:1:879979: contradicted (money)' out
+
+awk 'BEGIN { for (n = 0; n < 200000; n++) printf "<a &#1 &amp. " }' > hotel/description.txt
+"$PROGRAM" hotel | grep -qxF '0 claims in 1 listing: 0 contradicted, 0 unconfirmed, 0 confirmed.'
