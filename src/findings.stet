@@ -55,6 +55,17 @@ pub fn check(listing: Listing, list: PhraseList) -> List<Finding> {
 
 // Reads the text that a guest sees, and places each statement in the description as it's written.
 fn statements_in(listing: Listing, list: PhraseList) -> List<Statement> {
+  claim if markup.guest_view(listing.description) returns view
+      and reading.read(view.text, listing.hotel, list) returns plain {
+    result.size == plain.size
+      and every at, statement in plain { result[at].promise == statement.promise }
+  }
+
+  claim if markup.has_no_markup(listing.description)
+      and reading.read(listing.description, listing.hotel, list) returns plain {
+    result == plain
+  }
+
   view = markup.guest_view(listing.description)
   var statements = reading.read(view.text, listing.hotel, list)
   for edit statement in statements {
@@ -81,6 +92,7 @@ spec fn is_finding_for(finding: Finding, statement: Statement, listing: Listing)
     and finding.is_about_money
       == (statement.promise.assertion is not :offered(_) | :beds(_, _) | :sleeps(_) | :either(_))
     and finding.promise == statement.promise
+    and finding.read_as == wording.promise_text(statement.promise, listing.hotel)
     and finding.file == listing.file
     and quotes_exactly(finding.sentence, listing.description, statement.sentence)
     and quotes_exactly(finding.words, listing.description, statement.words)

@@ -11,7 +11,16 @@ data Replacement { seen: Span, written_end: Size }
 // A piece of markup, which takes up `size` bytes of the description.
 data Piece { size: Size, reads_as: Text }
 
+// A tag needs both of its brackets, and an entity both of its ends.
+pub spec fn has_no_markup(text: [u8]) -> Bool {
+  not (text.has('<') and text.has('>')) and not (text.has('&') and text.has(';'))
+}
+
 pub fn guest_view(description: Str) -> GuestView {
+  claim if has_no_markup(description) {
+    result.text == description and result.replacements.is_empty()
+  }
+
   var text = "", replacements = List<Replacement>(), done = 0
   for at, byte in description.bytes {
     if at < done or byte is not '<' | '&' { continue }
