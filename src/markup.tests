@@ -151,7 +151,7 @@ table Opening | text: Str {
 }
 
 const middles = "a B i u Em strong span br BR p pre nbsp amp lt gt euro 10 60 x3C xD800 é"
-const endings = ">|>|/>| x>|> |>\n|> \r\n|;|;|;| |\t|\n|"
+const endings = ">|>|/>| x>|> |>\n|> \r\n| \n>| <>|;|;|;| |\t|\n|"
 
 test "any jumble of markup is read as a slow model reads it" (parts: List<(Opening, u8, u8)>) {
   var description = ""
