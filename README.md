@@ -20,6 +20,25 @@ Give it one folder for each hotel, holding `description.txt` (UTF-8) and `record
 
 `--all` shows the confirmed and accepted claims too, and `--json` prints each finding as a line of JSON. It exits with 1 if a claim is contradicted and not accepted, with 2 if an input can't be used, and otherwise with 0.
 
+## HTML in a description
+A description is read as a guest sees it. Findings still quote the file, with any markup inside the quotation, and count lines and columns there. The records and the phrase list have no markup.
+
+| Markup | Reads as |
+|-|-|
+| `a`, `b`, `i`, `u`, `em`, `strong`, `span` | Nothing, so `fr<b>ee</b>` is "free", and a link's address claims nothing. |
+| `br` | A line break, or nothing if only spaces follow it on its line. |
+| `p` | A blank line. |
+| `&nbsp;` | A space. |
+| `&amp;`, `&lt;`, `&gt;`, `&quot;`, `&rsquo;`, `&ndash;`, `&euro;`, `&pound;`, and numbered ones such as `&#39;` and `&#x20AC;` | Their characters. |
+
+A tag starts with `<` or `</` and its name, in any case. A space, `/` or `>` comes next. It runs to the first `>`, which must be on the same line, with no other `<` between. Tags needn't be paired. Each entity is read once, so `&amp;euro;` isn't a euro sign and `&lt;b&gt;` isn't a tag.
+
+Anything else, such as "children <5", is ordinary text. These are the limits:
+- Other tags, such as `<table>`, `<li>` and `<img>`, and comments, are read as words. So is a tag that's wrapped over two lines, or has a tab after its name. They can still hide a charge or invent a claim, as `<img src="/spa.jpg">` does.
+- A `>` inside an attribute ends its tag, and the rest is text. Styles aren't read, so hidden text counts.
+- Other names, such as `&mdash;` and `&NBSP;`, an entity with no semicolon, and a number that isn't a character stay as they are. Numbers are Unicode's, so `&#128;` isn't the euro sign that a browser shows.
+- The file's own line breaks still count. So a `br` with a tab, `&nbsp;` or another tag between it and the end of its line makes a blank line, which ends the sentence.
+
 ## Accepting a finding
     out/listing-check --accept 1:65 --reason 'Free outside summer' my-hotel
     out/listing-check --accept unconfirmed --reason 'Seen on a visit' my-hotel other-hotel
@@ -29,7 +48,7 @@ An accepted finding is left out of the report, and is counted only as accepted. 
 
 These commands print the findings that they changed, and take `--json` and `--phrases`. They exit with 0, or with 2 if they're refused, an input can't be used or the write fails.
 
-An acceptance is for a sentence, its quoted words and their reading, wherever they stand and however they're spaced. It covers repeats of the sentence. Any other edit makes a new finding. So does a line break that changes where a sentence ends, such as one after a short line and before a capital.
+An acceptance is for a sentence, its quoted words and their reading, wherever they stand and however they're spaced. It covers repeats of the sentence. Any other edit makes a new finding, even one to the markup inside the sentence, such as `&nbsp;` for a space. So does a line break that changes where a sentence ends, such as one after a short line and before a capital.
 
 It lapses while the verdict, the rooms named or the cited records differ from when it was accepted. One about money also lapses with the currency or any fee for the same thing, which for "no hidden fees" is any mandatory fee. The finding is then reported again, with the old reason as `Lapsed:` or `"lapsed"`. `--reopen` clears an acceptance, even one that has lapsed.
 
@@ -92,7 +111,8 @@ The proofs start from the claims as they were read, and the records with their n
 
 Proved:
 - Every claim that was read gets exactly one finding. Its sentence and words are exact pieces of the description, with the right line and column. It counts as money exactly when it's about a price, a charge, something free or hidden fees.
-- Its verdict is the one that the judging rules give. [record_rules](src/record_rules.stet) says what the amenity, fee, bed and occupancy records mean for one room and month, and [promise_rules](src/promise_rules.stet) says what makes a room an example or an exception, with "not", seasons and "only". Neither uses the code that it checks.
+- The findings are for just the claims that are read in the text that's left once the markup is replaced, so they have that text's verdicts and readings. A description that lacks `<` or `>`, and also lacks `&` or `;`, is read and quoted just as it's written.
+- Each verdict is the one that the judging rules give. [record_rules](src/record_rules.stet) says what the amenity, fee, bed and occupancy records mean for one room and month, and [promise_rules](src/promise_rules.stet) says what makes a room an example or an exception, with "not", seasons and "only". Neither uses the code that it checks.
 - A claim about all rooms is contradicted exactly when one of its rooms is an exception. A claim about some is confirmed exactly when one is an example. A claim with a condition has neither, and one "beside an amount that may be its own" has no examples.
 - A room that has no record for a month, or no fee for a price's period, counts neither way in that month, whatever other rooms, months and periods have. (A nightly charge does count for an exact price per stay, and for one thing or another, a record of any of them does.) One such gap keeps a claim about all rooms and months from being confirmed. One room with no record for any of the months keeps a claim about some from being contradicted. A claim about money can still be settled by an amenity record that says that the thing is absent, closed or only nearby.
 - A claim that all rooms have one thing or another on site, with no condition, is contradicted by one room whose records say that it lacks them all. A room with no record of one of them is never an exception. Both leave out a season with "only".
@@ -107,6 +127,7 @@ Proved:
 
 Only tested:
 - Reading the English: finding claims and their qualifiers, and choosing the words to quote. It goes by phrases and rules of thumb, so it can miss or misread a claim. "Read as" shows what it understood. That includes the simple rules above, that the hotel's name changes no verdict, that "some" is read as some, and that what rates leave out is never read as absent.
+- Replacing the markup by the rules above, leaving alone what only looks like it, and finding where a guest's words stand in the file. So "markup changes no verdict" is proved only from there on. A slow model checks the replacing, and drawn descriptions are compared with and without markup.
 - Finding a fee's amount, or noticing one that may be its own. So "a fee that rates don't include is never confirmed at too low an amount" is proved only from there on. The reading is tested on about 2,000 generated sentences.
 - Finding a price's period and currency, and the things that an "or" joins. So the rules on a price per stay and on one thing or another are proved only from there on.
 - Matching the records' names, periods and currency to phrases.
