@@ -95,18 +95,19 @@ expect written("<p>Café <b><i>free</i></b><br>pool", "free") == "free"
 expect written("<p>Fr<b>ee</b><br>pool</p>", "Free\npool") == "Fr<b>ee</b><br>pool"
 expect written("A&nbsp;<b>&euro;5&#48;</b>&nbsp;fee", "€50") == "&euro;5&#48;"
 
-// A slow model, from the ticket's words. It tries each piece of a line as markup, shortest first.
+// A slow model, from the ticket's words. At each character, it tries the text up to the next >
+// as a tag, and that up to the next ; as an entity.
 fn modeled(description: Str) -> Text {
   var text = ""
   for line in description.split_inclusive('\n') {
     var rest: Str = line
     while not rest.is_empty() {
       var size = rest.first_chars(1).size, reads_as: Text = rest.first_chars(1)
-      for end in 1..=rest.size {
-        piece = rest.slice(0, end) else continue
-        reads_as = modeled_tag(piece, rest[end..]) else modeled_entity(piece) else continue
-        size = end
-        break
+      if rest.find('>') is some(last)
+          and modeled_tag(rest[..=last], rest[last + 1..]) is some(tag) {
+        (size, reads_as) = (last + 1, tag)
+      } else if rest.find(';') is some(last) and modeled_entity(rest[..=last]) is some(entity) {
+        (size, reads_as) = (last + 1, entity)
       }
 
       text.add(reads_as)
@@ -118,7 +119,7 @@ fn modeled(description: Str) -> Text {
 }
 
 fn modeled_tag(piece: Str, rest_of_line: Str) -> Text? {
-  if piece.count("<") != 1 or piece.count(">") != 1 or not piece.ends_with(">") { return none }
+  if not piece.starts_with("<") or piece[1..].has('<') { return none }
   name = try "a b i u em strong span br p".words().first_where(name => {
     ["<@ ", "<@/", "<@>", "</@ ", "</@/", "</@>"].any(
       opening => piece.lower_ascii().starts_with(opening.replace("@", name))
