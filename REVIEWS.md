@@ -42,3 +42,62 @@ Others:
 
 ### What the claims permit
 The claims start from the promises as read, so every misreading above left them all true. The one fault inside them was "from": the rule, the code and the model all applied it to each room and month alone, and the harm claims left it out. The rule is mended, the harm claims now cover a range's top, and a drawn test checks "from" against the lowest fee.
+
+## Second independent review, 2027-01-07
+Read the claims, the judging, markup and acceptances, and the main reading code, and ran the built program on about 230 hand-written descriptions. Also tried 3,000 drawn descriptions with and without markup, long lines of tags, 30 editors accepting at once, a lapse and a reopening, an `accepted.json` cut short, the same folder twice, and links. Nothing was wrong in replacing markup, quoting or keeping acceptances.
+
+### Bugs found
+Worst first, and not yet fixed. In the inputs, `\n` is a line break.
+
+**1. Saying "free" or "no" twice is read as the opposite.** Each sentence plainly promises no charge, or denies the thing. The first five let a charge pass with nothing shown and exit 0.
+
+| Input | Records | It said | Right answer |
+|-|-|-|-|
+| "Breakfast is included at no extra cost." | breakfast costs $15 | confirmed, as "breakfast not free" | contradicted |
+| "Rates include breakfast at no extra cost.", "Complimentary breakfast at no additional charge." | the same | the same | contradicted |
+| "Free parking and no extra fees.", "Parking is free (no charge)." | parking costs $25 | confirmed, as "parking not free" | contradicted |
+| "Parking is free, so you don't pay.", and even "Parking is free and you don't have to book." | the same | the same | contradicted |
+| "No resort fees, no extra charges." | a resort fee of $35 | confirmed, as "a charge for resort fee" | contradicted |
+| "WiFi is included at no extra cost." | WiFi costs 0 | contradicted, as "wifi not free" | confirmed |
+| "Pets are not allowed and will not be accepted.", "The spa is closed and unavailable." | neither is available | contradicted, as "has pets" and "has spa" | confirmed |
+
+**2. A promise of "free" is lost beside what the thing is worth, or used to cost.** The guest is told that there's nothing to pay, and the very fee that breaks the promise confirms it.
+
+| Input | Records | It said | Right answer |
+|-|-|-|-|
+| "The $35 resort fee is waived for all guests." | a resort fee of $35 | confirmed, as costing $35 | contradicted, as it is with no amount |
+| "Free breakfast worth $15.", "Complimentary breakfast valued at $15 per person." | breakfast costs $15 | confirmed, as costing $15 | contradicted |
+| "Free parking saves you $25 a night.", "Parking was $25 and is now free." | parking costs $25 per night | confirmed, as costing $25 | contradicted |
+| "Free WiFi worth $10." | WiFi costs 0 | contradicted, as costing $10 | confirmed |
+
+**3. A second price for the same amenity is never checked.** The guest is billed more than the sentence says, and nothing is shown.
+
+| Input | Records | It said | Right answer |
+|-|-|-|-|
+| "Parking is $5 per hour or $20 per day.", "Parking: $5 per hour, $20 per day" | $5 per hour, and $25 per night | one claim, confirmed | contradicted, as it is with the prices swapped |
+| "Parking was $25, now $10." | $25 | confirmed, as costing $25 | not confirmed |
+
+**4. A lone "No" or "None" misses its own item, and denies the ones below it.** "Resort fee: None" and "Parking:\nFree" are read properly. README.md's limit on a cost in the next line explains a missed cost, but not a claim of the opposite.
+
+| Input | Records | It said | Right answer |
+|-|-|-|-|
+| "Resort fee:\nNone", "Resort fee \| None" | a resort fee of $35 | confirmed, as "a charge for resort fee" | not confirmed |
+| "Pets:\nNo\nSpa:\nYes", "Pets:\nNot allowed\nWe have a spa." | neither is available | "has pets" contradicted, and "no spa" confirmed | no pets confirmed, and the spa contradicted |
+| "Are pets allowed?\nNo\nIs there a gym?\nYes, we have a gym." | a gym | contradicted, as "no gym" | confirmed |
+
+### For the owner to decide
+These follow from rules or limits that README.md and NOTES.md give, but could hurt a user.
+
+They pass as "it's there", though the records charge for it:
+- The web editor's paragraphs part an item from its cost, and a list from its heading: `<p>Parking:</p><p>Free</p>`, and the breakfast in `<p>Rates include:</p><p>- WiFi</p><p>- Breakfast</p>`. So does `<b>Parking:<br></b>\nFree`.
+- A long line with no stop runs into the next, even at a `br`. `Guests who arrive by car will be glad to hear that parking is free<br>No pets` is read as "has parking" and "pets not free".
+- The parking in "Free WiFi/parking", "Free WiFi, parking, breakfast" and "No-fee parking", or in a list under "What's included:" or "Free amenities:".
+
+Others:
+- `We don&apos;t charge for parking` is confirmed as "a charge for parking". `Parking &mdash; free` and `Free par&shy;king` hide the charge too. None of these entities is in the ticket's list.
+- `<h2>Family Suite</h2>` isn't a heading, so the balcony below it is promised of all rooms.
+- `--reopen` can't clear an acceptance while its finding is confirmed. If a fee goes from $25 to 0 and later back, the old acceptance hides it again.
+- A `records.json` or `accepted.json` that's a link out of its folder is refused, with exit 2 and advice about package.stet that an editor can't follow. A link to the folder works.
+
+### What the claims permit
+They start from the promises as read, so all four bugs leave them true. The claim on saving doesn't say that the acceptances are read after the lock is taken, or that it's still held at the save. The code does both, and a test has two commands at once.
