@@ -107,22 +107,27 @@ A list that you saved earlier still works, but it needs the built-in list's `cue
 | "We can accommodate 40 guests" | Nothing, unless its sentence or heading mentions rooms. | The subject has to be "we", a hotel, a property or the hotel's name. Any rooms count, so "we have 20 rooms and can accommodate 40 guests" is still about one room. A later clause with its own "we" is a sentence of its own. |
 
 ## What's proved, and what's only tested
-The proofs start from the claims as they were read, and the records with their names matched to phrases. They stop at the sorted findings, and at the acceptances as they're held in memory. They cover runs that finish, and don't rule out a crash.
+The proofs start from the claims as they were read, and the records with their names matched to phrases. So a misread sentence can still be confirmed while the records charge for what it calls free, and [REVIEWS.md](REVIEWS.md) lists the known cases. The proofs stop at the sorted findings, and at the acceptances as they're held in memory. They cover runs that finish, and don't rule out a crash.
 
 Proved:
 - Every claim that was read gets exactly one finding. Its sentence and words are exact pieces of the description, with the right line and column. It counts as money exactly when it's about a price, a charge, something free or hidden fees.
-- The findings are for just the claims that are read in the text that's left once the markup is replaced, so they have that text's verdicts and readings. A description that lacks `<` or `>`, and also lacks `&` or `;`, is read and quoted just as it's written.
+- A description gets the same verdicts and readings as the text that's left once its markup is replaced. One that can't hold a tag (which needs both `<` and `>`) or an entity (both `&` and `;`) is read and quoted just as it's written.
 - Each verdict is the one that the judging rules give. [record_rules](src/record_rules.stet) says what the amenity, fee, bed and occupancy records mean for one room and month, and [promise_rules](src/promise_rules.stet) says what makes a room an example or an exception, with "not", seasons and "only". Neither uses the code that it checks.
-- A claim about all rooms is contradicted exactly when one of its rooms is an exception. A claim about some is confirmed exactly when one is an example. A claim with a condition has neither, and one "beside an amount that may be its own" has no examples.
-- A room that has no record for a month, or no fee for a price's period, counts neither way in that month, whatever other rooms, months and periods have. (A nightly charge does count for an exact price per stay, and for one thing or another, a record of any of them does.) One such gap keeps a claim about all rooms and months from being confirmed. One room with no record for any of the months keeps a claim about some from being contradicted. A claim about money can still be settled by an amenity record that says that the thing is absent, closed or only nearby.
+- A claim about all rooms is contradicted exactly when one of its rooms is an exception. A claim about some is confirmed exactly when one is an example. A claim that's read as "with a condition or unclear wording" is always unconfirmed, and one "beside an amount that may be its own" is never confirmed.
+- A missing record decides nothing: a room with no record for a month counts neither way in that month. One such gap keeps a claim about all rooms and months from being confirmed. A claim about some rooms is never contradicted while one of them has no record for any month claimed, which for "summer only" means the whole year.
+  - A fee for another period counts as no record, except that a nightly charge counts against an exact price per stay.
+  - An amenity that's recorded as absent, closed or only nearby can settle a claim about its cost.
+  - For one thing or another, a record of any of them counts.
 - A claim that all rooms have one thing or another on site, with no condition, is contradicted by one room whose records say that it lacks them all. A room with no record of one of them is never an exception. Both leave out a season with "only".
 - A finding cites at least one record, unless it's unconfirmed.
-- If something is promised free, at an exact price, within a range of prices or with no hidden fees, with no condition, and a fee is higher in one of the rooms and months promised, the claim is contradicted. The fee's location mustn't differ, and for a price, nor may its currency or period. A claim about only some rooms or months is never confirmed if the fee is higher in all of them. That leaves out a "from" price with no top, rooms that have no record, and a hotel-wide fee where the room has its own.
+- A promise of something free, an exact price, a range of prices or no hidden fees is contradicted by a higher fee in any room and month promised, unless it has a condition. If it's about only some rooms or months, it's never confirmed while the fee is higher in all of them.
+  - The fee's location mustn't differ, and for a price, nor may its currency or period.
+  - This leaves out a "from" price with no top, rooms that have no record, and a hotel-wide fee where the room has its own.
 - An exact price per stay is never confirmed if all of the fees in its rooms and months are for other periods. Where a room has only those in a month, a nightly one above 0 counts as a higher fee in the rule above.
 - Sorting loses no finding, and puts those that are money problems before all others.
-- Acceptances change nothing about a finding but whether it's accepted or lapsed, and lose no finding. A confirmed one is never either. Any other is accepted exactly when it has an acceptance whose grounds are the same as now, and has lapsed if they differ. Those include the verdict.
+- Acceptances change nothing about a finding but whether it's accepted or lapsed, and lose no finding. A confirmed one is never either. Any other that has an acceptance is accepted while its grounds (what it rested on when it was accepted) are unchanged, and has lapsed otherwise. The grounds include the verdict. A finding with no acceptance is neither.
 - A money problem is accepted only while its acceptance has today's currency, and lists just today's fees for the same thing, as the report words them.
-- A command changes only the acceptances of problems that it names: those at its position, with any reading that it gives, or else the unconfirmed ones that aren't about money. Accepting removes none, and a refusal changes none.
+- A command changes only the acceptances of problems that it names: those at its position, with any reading that it gives, or else the unconfirmed ones that aren't about money. Repeats of a sentence share an acceptance. Accepting removes none, and a refusal changes none.
 - A check writes no file. Accepting or reopening saves only after it has locked the folder and read the earlier acceptances, and never after a refusal.
 
 Only tested:
@@ -133,7 +138,8 @@ Only tested:
 - Matching the records' names, periods and currency to phrases.
 - Which records a finding cites, and which rooms it names. A separate model of the judging checks those, and the verdicts, on drawn hotels.
 - Telling when two findings are the same, the rooms and cited records in their grounds, that order doesn't count, and that a changed fee is worded differently. So "an acceptance never hides a changed charge" is proved only from there on. A plain model checks whole runs of commands and edits.
-- That a command does change what it names, which commands are refused, and that `accepted.json` reads back. Kills, power cuts, disk errors and two commands at once are simulated.
+- That a command does change what it names, which commands are refused, and that `accepted.json` reads back.
+- That no acceptance is lost to a kill, a power cut, a disk error or two commands at once. These are simulated. It isn't proved that the lock is held all the way from reading to saving.
 - Reading the files, gathering the listings' findings, the rest of their order, printing the report and the exit code.
 
 Checked at run time: the records are refused if an amount is negative, a name is blank, or a room is repeated or unknown. An index or a sum that isn't proved safe is checked as it's used, and stops the program if it's wrong.
