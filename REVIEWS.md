@@ -101,3 +101,54 @@ Others:
 
 ### What the claims permit
 They start from the promises as read, so all four bugs leave them true. The claim on saving doesn't say that the acceptances are read after the lock is taken, or that it's still held at the save. The code does both, and a test has two commands at once.
+
+## Third independent review, 2027-01-07
+Looked where the second didn't: which rooms and months a claim covers, counts of beds and guests, odd names and values in the records, edited, empty and piped phrase lists, and long sentences. Ran the built program on about 300 hand-written cases, and on four million jumbles beside odd room names (no crash). Nothing was wrong in refusing bad records, phrase lines or arguments.
+
+### Bugs found
+Worst first, and not yet fixed. Wherever it said "confirmed", nothing is shown and it exits with 0. All five are misreadings, so they leave the claims true. In the inputs, `\n` is a line break.
+
+**1. A claim about every room passes in spite of an exception.** SPEC.md says that one exception fails it. The hotel is Harbour View. In its Attic Double, WiFi costs $10 and there's no balcony. In its Family Suite, WiFi costs 0 and there's a balcony.
+
+| Input | It said | Right answer |
+|-|-|-|
+| "All 40 rooms and 5 suites have free WiFi.", "Every room and every suite has free WiFi." | confirmed, "in Family Suite" | contradicted, as "All rooms and suites…" is |
+| "All rooms, including the Family Suite, have free WiFi." | the same | contradicted |
+| "The hotel's 40 rooms all have free WiFi.", "Harbour View's two rooms each have a balcony." | confirmed, "in some rooms" | contradicted, as "Our 40 rooms all…" is |
+| "Suites have a balcony, and WiFi is free throughout the hotel.", "Suites have a balcony, and all guests get free WiFi." | both claims confirmed, "in Family Suite" | the WiFi contradicted |
+| "The Family Suite has a balcony, and the rest have free WiFi." | the same | the WiFi contradicted |
+
+**2. A room whose name starts with a digit isn't recognized, even when it's written exactly as recorded.** So another room's records decide the claim. The "1 Bedroom Suite" sleeps 2 and pays $10 for WiFi. The "2 Bedroom Suite" sleeps 4 and pays 0. It's the same with "1-Bedroom Apartment", while "One Bedroom Suite" and "Two Bedroom Suite" get the right answers.
+
+| Input | It said | Right answer |
+|-|-|-|
+| "The 1 Bedroom Suite has free WiFi.", "1 Bedroom Suite\nFree WiFi.", "The 1 Bedroom Suite sleeps 4." | confirmed, "in some rooms" | contradicted |
+| "Our 2 Bedroom Suites sleep 4." | contradicted, as all rooms | confirmed |
+
+**3. A claim is tested in the wrong months.** A season that's left out is read as the one promised, and a past date narrows a promise for the whole year to one month. Unless it says otherwise, parking costs 0 from June to August, and $25 in the other months.
+
+| Input | It said | Right answer |
+|-|-|-|
+| "Parking is free outside the summer months.", "Parking is free in every season but summer." | confirmed, "in Jun-Aug" | contradicted, since every month promised is billed |
+| "Free parking outside summer.", where only June to August is billed | contradicted, "in Jun-Aug" | confirmed |
+| "Opened in June 2020, the hotel offers free parking.", "Since June 2020, parking has been free." | confirmed, "in Jun" | contradicted, as "Opened in 2020…" is |
+
+**4. Guests and beds are counted short.** The room holds less than the sentence promises. The Attic Double sleeps 2, in one double bed.
+
+| Input, after "The Attic Double" | It said | Right answer |
+|-|-|-|
+| "sleeps 2 adults and a child.", "sleeps 2 adults and up to 2 children.", "sleeps 2 adults and 2 young children." | confirmed, as "sleeps 2" | contradicted, as "2 adults and 1 child" is |
+| "sleeps 2 or 3." | the same | contradicted |
+| "has one king and one double bed.", "has two (2) double beds." | confirmed, as "has 1 double bed" | contradicted |
+
+**5. A true limit on guests is called false.** "No more than 2 guests in the Attic Double." and "The Attic Double cannot sleep more than 2 guests." are read as "doesn't sleep 2", and contradicted by a record that it sleeps 2. They agree with that record, so they shouldn't be contradicted.
+
+### For the owner to decide
+These follow from rules or limits that README.md and NOTES.md give, or could fairly be meant, but could hurt a user.
+- A season in a place's name counts. "Located on Summer Street, our hotel offers free parking" is confirmed where it's free only in summer.
+- "We have 40 rooms with free WiFi" needs only one such room. Under "Family Suite:", even "Free WiFi throughout the hotel" is about that suite alone.
+- "Parking is a one-time fee of $25" and "$25 each week" are confirmed by $25 per night. A `per` of `room night`, `calendar day` or `nights` gets no note, and confirms "$25 per stay".
+- "Parking is $20 per night" is confirmed beside a further mandatory parking fee of $50 per stay.
+- "Free parking" is confirmed by a "parking" fee of 0 beside one of $25 named "Parking (summer)", with only a note on standard error.
+- With README.md's own `{"summer": "dec-feb"}`, winter is still December to February. So "Pool closed in winter" is contradicted by a pool that opens only in that summer.
+- An empty phrase list, or a description in UTF-16 with no byte-order mark, gives "0 claims" and exit 0.
