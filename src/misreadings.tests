@@ -1,0 +1,47 @@
+// Runs the program on wording that's easy to read as something else, and so to let a charge pass.
+
+import server/scenarios { CommandResult, run_command }
+import ./main
+
+// The records have these fields besides a name and a currency.
+fn expect_check(description: Str, fields: Str, expected: CommandResult) {
+  records = "\{\"name\": \"Alder Inn\", \"currency\": \"USD\", {fields}}"
+  files: [(Str, [u8])] = [("h/description.txt", description), ("h/records.json", records)]
+  scenarios.run(main.main, autostart: false, files: files, () => {
+    expect run_command("h") == expected
+  })
+}
+
+test "what is included at no extra cost is promised free" with scenarios {
+  description = """
+    Breakfast is included at no extra cost.
+    WiFi is included at no extra cost.
+    Free parking and no extra fees.
+    Parking is free and you don't have to book.
+    No resort fees, no extra charges.
+    The spa is closed and unavailable.
+    The gym is never closed.
+    Breakfast is not free of charge.
+
+    """
+  fields = `
+    "amenities": [{"name": "spa", "available": false}, {"name": "gym"}],
+    "fees": [
+      {"name": "breakfast", "amount": 15},
+      {"name": "wifi", "amount": 0},
+      {"name": "parking", "amount": 0},
+      {"name": "resort fee", "amount": 0}
+    ]
+    `
+  stdout = """
+    h/description.txt:1:1: contradicted (money), Alder Inn
+      Sentence:  Breakfast is included at no extra cost.
+      Words:     Breakfast is included at no extra cost
+      Read as:   no charge for breakfast
+      Record:    fees[0] breakfast: 15.00 USD
+
+    8 claims in 1 listing: 1 contradicted, 0 unconfirmed, 7 confirmed.
+
+    """
+  expect_check(description, fields, CommandResult { exit_code: 1, stdout })
+}
