@@ -1746,3 +1746,108 @@ test "a room's price after a choice of beds changes nothing" {
   expect understood("The Attic has a king or queen bed and is $99 for 3 nights")
     == "has 1 king bed or 1 queen bed, in The Attic"
 }
+
+test "saying again that something is free never reverses it" {
+  list = phrases.parse(phrases.built_in)
+  (said, topic) = each(
+    ("Free parking", "parking"),
+    ("Breakfast is included", "breakfast"),
+    ("Breakfast is included in the rate", "breakfast"),
+    ("Rates include breakfast", "breakfast"),
+    ("Rooms include breakfast", "breakfast"),
+    ("The resort fee is waived", "resort fee"),
+    ("No resort fees", "resort fee"),
+    ("Parking fee: none", "parking"),
+    ("We don't charge for WiFi", "wifi"),
+    ("Complimentary breakfast at no additional charge", "breakfast"),
+    ("Rates include WiFi without any further cost", "wifi"),
+  )
+
+  repeats: List<Text> = [
+    "",
+    ", at no extra cost",
+    " and no extra fees",
+    ", no extra charges",
+    " (no charge)",
+    " - no charge",
+    " with no fee",
+    ", so you don't pay",
+    " and is never charged",
+    ", and it's free",
+    ". It is not charged",
+    " and you don't have to book",
+    " and you don't have to book or pay",
+    " with no maximum stay",
+  ]
+
+  for first in repeats {
+    for second in repeats {
+      expect_reading("{said}{first}{second}.", "no charge for {topic}", list)
+    }
+  }
+}
+
+test "saying again that something is absent, or isn't free, never reverses it" {
+  list = phrases.parse(phrases.built_in)
+  (said, reading) = each(
+    ("The spa is closed", "no spa"),
+    ("The closed spa is unavailable", "no spa"),
+    ("No we don't have a spa", "no spa"),
+    ("No pets", "no pets"),
+    ("Pets are not allowed", "no pets"),
+    ("Breakfast is not included", "breakfast not free"),
+  )
+
+  repeats: List<Text> = [
+    "",
+    " and unavailable",
+    " or unavailable",
+    " (prohibited)",
+    " - not available",
+    " and will not be offered",
+    ", so it's not free",
+  ]
+
+  for first in repeats {
+    for second in repeats { expect_reading("{said}{first}{second}.", reading, list) }
+  }
+}
+
+test "saying again what a list, a heading or a price says changes nothing" {
+  list = phrases.parse(phrases.built_in)
+  both = "no charge for wifi; no charge for parking"
+  for (text, expected) in [
+    ("WiFi and parking are included at no extra cost", both),
+    ("Free WiFi and parking, with no extra fees", both),
+    ("Included at no extra cost: WiFi, parking", both),
+    ("Included at no extra cost:\n- WiFi\n- Parking", both),
+    ("The pool and gym are closed and unavailable", "no pool; no gym"),
+    ("No pets: dogs are not allowed", "no pets; no pets"),
+    ("Smoke-free - smoking is prohibited", "no smoking; no smoking"),
+    ("A non-smoking hotel, so it is not allowed", "no smoking"),
+    ("Parking is $25 with no extra fees", "parking at 25.00 USD"),
+    ("Parking is $25, not free", "parking at 25.00 USD"),
+  ] {
+    expect_reading(text, expected, list)
+  }
+}
+
+test "a denial still reverses what it's about" {
+  list = phrases.parse(phrases.built_in)
+  for (text, expected) in [
+    ("The spa is never closed and never unavailable", "has spa"),
+    ("The spa is neither closed nor unavailable", "has spa"),
+    ("No room is without a TV", "has tv"),
+    ("Suites: not smoke-free", "has smoking, in {suites}"),
+    ("Parking is not without charge", "a charge for parking"),
+    ("Parking fee - none", "no charge for parking"),
+    ("Breakfast is not included at no extra cost", "breakfast not free"),
+    ("The resort fee is not, however, included", "resort fee not free"),
+    ("Rooms include WiFi but not the resort fee", "no charge for wifi; resort fee not free"),
+    ("Free parking, which is no longer available", "parking not free"),
+    ("You don't have to pay for parking", "no charge for parking"),
+    ("Parking: you don't have to book or pay", "no charge for parking"),
+  ] {
+    expect_reading(text, expected, list)
+  }
+}
