@@ -112,6 +112,16 @@ pub fn Mark.is_item(self) -> Bool { @sense is :phrase(:amenity(_, _) | :fee(_)) 
 
 pub fn Mark.is_free_or_price(self) -> Bool { @plays(:free) or @sense is :price(_) }
 
+// A word for free, or "rates include".
+pub fn Mark.says_free(self) -> Bool {
+  @plays(:free) or (@sense is :in_rates(terms) and not terms.is_left_out)
+}
+
+// "Not" itself, or a contraction of it.
+pub fn Mark.is_not(self, tokens: [Token]) -> Bool {
+  @plays(:negation) and (tokens[@first].key == "not" or tokens[@first].key.ends_with("n't"))
+}
+
 // A colon, or a table's bar, may stand for "is" without making a clause.
 pub fn Mark.is_colon(self, tokens: [Token]) -> Bool { tokens[@first].key is ":" | "|" }
 

@@ -2,7 +2,9 @@
 // cut into parts at its commas and conjunctions, and a qualifier stays in its own part unless it's
 // shared along a list, as in "no pool or gym".
 
+import ./denials
 import ./marks { Class, Group, Mark, When }
+import ./phrases { PhraseList }
 import ./seasons
 import ./words { Token }
 
@@ -18,6 +20,23 @@ pub data Mention {
 pub fn Mention.has(self, class: Class) -> Bool { has_class(@qualifiers, class) }
 
 pub fn Mention.is_left_out(self) -> Bool { @qualifiers.any(mark => mark.is_left_out()) }
+
+// Two denials cancel, as in "never closed". One that only repeats another isn't among them.
+pub fn Mention.is_denied(self) -> Bool { @qualifiers.count(mark => mark.plays(:negation)) % 2 == 1 }
+
+pub fn Mention.names_charge(self) -> Bool {
+  @subject.sense is :phrase(:fee(_)) or @qualifiers.any(mark => mark.plays(:charged))
+}
+
+// It's called free, or a charge for it is denied.
+pub fn Mention.is_free(self) -> Bool {
+  if @is_left_out() or @qualifiers.any(mark => mark.sense is :price(_)) { return false }
+  if @qualifiers.any(mark => mark.says_free()) {
+    not @is_denied()
+  } else {
+    @names_charge() and @is_denied()
+  }
+}
 
 // Adds the heading's qualifiers where the mention has none of its own. They take the subject's
 // position, since they're outside the sentence.
@@ -55,9 +74,13 @@ pub type Part {
   mentions: List<Mention> = [],
 }
 
-pub fn find(marks: [Mark], tokens: [Token]) -> List<Mention> {
+pub fn find(marks: [Mark], tokens: [Token], list: PhraseList) -> List<Mention> {
   var parts = split(without_adjective_links(marks))
-  for edit part in parts { part.mentions = mentions_in(part.marks) }
+  for edit part in parts {
+    part.mentions = mentions_in(part.marks)
+    for edit mention in part.mentions { denials.settle_repeats(edit mention, tokens, list) }
+  }
+
   for at in 1..parts.size {
     if parts[at].joiner is not :or_word { continue }
     if not is_choice(parts[at - 1].marks, parts[at].marks, tokens) { continue }
@@ -69,7 +92,7 @@ pub fn find(marks: [Mark], tokens: [Token]) -> List<Mention> {
   for at in 0..parts.size { share_backward(edit parts, at) }
   for at in 0..parts.size { share_forward(edit parts, at, tokens) }
   for at in 0..parts.size { complete_cost(edit parts, at) }
-  gather(parts, tokens)
+  gather(parts, tokens, list)
 }
 
 // The comma in "free, secure parking" is between adjectives, and doesn't end a part.
@@ -139,8 +162,10 @@ fn joiner_of(mark: Mark) -> Joiner {
 }
 
 // Says whether the "or" between these parts is between what they mention. It isn't in "a balcony
-// facing the garden or the sea", or in "tea or coffee on the balcony".
+// facing the garden or the sea", "tea or coffee on the balcony" or "never closed or unavailable".
 pub fn is_choice(left: [Mark], right: [Mark], tokens: [Token]) -> Bool {
+  if right is [word] and word.plays(:negation) and has_class(left, :negation) { return false }
+
   last = left.find_last_where(mark => mark.class() is :subject)
   first = right.find_where(mark => mark.class() is :subject)
   if last is some(at) and first is none {
@@ -184,13 +209,25 @@ fn mentions_in(marks: [Mark]) -> List<Mention> {
       }
     } else if passed > 0 and reaches_back(marks, at) {
       // After a verb, it's about the sentence's subject: "breakfast in the restaurant is free".
-      mentions[if follows_verb(marks, at) { 0 } else { passed - 1 }].qualifiers.push(mark)
+      is_of_first = follows_verb(marks, at) and not is_named_again(marks[..at])
+      mentions[if is_of_first { 0 } else { passed - 1 }].qualifiers.push(mark)
     } else if class is :negation {
       for edit mention in mentions { mention.is_unclear = true }
     }
   }
 
   mentions
+}
+
+// What was denied is named again, as a new subject, in "no pets: dogs are".
+fn is_named_again(marks: [Mark]) -> Bool {
+  [first, .., last] = marks.filter(mark => mark.class() is :subject)[..] else return false
+  is_denied = first.sense is :phrase(:without(_))
+    or marks.any(mark => mark.plays(:negation) and mark.first < last.first)
+  is_denied
+    and first.sense is :phrase(:amenity(topic, _) | :without(topic) | :fee(topic))
+    and last.sense is :phrase(:amenity(again, _) | :fee(again))
+    and again == topic
 }
 
 // A scope says when or where a claim applies, and covers everything in its part.
@@ -394,7 +431,7 @@ fn complete_cost(edit parts: List<Part>, at: Int) {
 }
 
 // A part that mentions nothing sets the scene for what follows, or adds to what came before.
-fn gather(parts: [Part], tokens: [Token]) -> List<Mention> {
+fn gather(parts: [Part], tokens: [Token], list: PhraseList) -> List<Mention> {
   var found = List<Mention>(), scene = List<Mark>(), clause_start = 0, is_past_verb = false
   for part in parts {
     if part.joiner is :start {
@@ -437,7 +474,7 @@ fn gather(parts: [Part], tokens: [Token]) -> List<Mention> {
         part.marks.filter(mark => mark.class() is :season | :condition or mark.is_exception())
       )
     } else if not opens_with_rooms {
-      add_afterthought(edit found, part)
+      add_afterthought(edit found, part, tokens, list)
     }
 
     if has_class(scene, :rooms) and not part.marks.any(is_be) and not found.is_empty() {
@@ -492,7 +529,7 @@ pub fn Mention.in_scene(self, scene: [Mark]) -> Mention {
 }
 
 // Takes in the end of "a pool, which is nearby", but not of "a pool, and the station is nearby".
-fn add_afterthought(edit found: List<Mention>, part: Part) {
+fn add_afterthought(edit found: List<Mention>, part: Part, tokens: [Token], list: PhraseList) {
   var added = List<Mark>()
   for at, mark in part.marks {
     if part.is_about_last(at) { added.push(mark) }
@@ -506,7 +543,12 @@ fn add_afterthought(edit found: List<Mention>, part: Part) {
   }
 
   if not is_contrast(added, last) {
-    last.qualifiers.extend(added.filter(mark => not (mark.class() is :cost and last.is_priced())))
+    is_priced = last.is_priced()
+    for saying in denials.sayings(added, tokens, list) {
+      said = denials.without_repeat(last, saying, tokens)
+      last.qualifiers.extend(said.filter(mark => not (mark.class() is :cost and is_priced)))
+    }
+
     return
   }
 
@@ -599,6 +641,6 @@ fn Part.gives_room_rate(self) -> Bool {
 fn Part.names_another(self) -> Bool { has_class(@marks, :unknown) or @has_own_subject() }
 
 // A mere "for a fee" leaves room for an amount.
-fn Mention.is_priced(self) -> Bool {
+pub fn Mention.is_priced(self) -> Bool {
   @qualifiers.any(mark => mark.class() is :cost and not mark.plays(:charged))
 }

@@ -81,6 +81,7 @@ pub table Cue | head: Str {
   weeks       | "cue weeks"
   free_of     | "cue free of"
   until       | "cue until"
+  absent      | "cue absent"
   also_a_verb | "cue also a verb"
 }
 

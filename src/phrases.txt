@@ -240,3 +240,5 @@ cue free of: sugar free, fat free, meat free, alcohol free, allergen free, hassl
 cue also a verb: fall
 # A denial is unconfirmed if one of these gives its end, and nothing gives its start.
 cue until: until, till
+# These deny a thing, but never a later denial, so "the closed spa is unavailable" has no spa.
+cue absent: closed, closes, unavailable, prohibited, forbidden, banned

@@ -4,6 +4,7 @@ import ./amounts
 import ./capacities
 import ./choices
 import ./clauses
+import ./denials
 import ./distances
 import ./headings { Heading }
 import ./hotel_names
@@ -58,7 +59,7 @@ pub fn read(description: Str, hotel: Hotel, list: PhraseList) -> List<Statement>
 
       heading.pass(clause.sentence, found)
       included = inclusions.find(found, clause.sentence.tokens, heading.has_rooms())
-      plain = mentions.find(found, clause.sentence.tokens)
+      plain = mentions.find(found, clause.sentence.tokens, list)
       var settled = List<Mention>(), priced = List<Mention>()
       for at in 0..plain.size {
         var mention = in_context(included.qualify(plain[at]), found, heading, earlier) else continue
@@ -112,6 +113,7 @@ fn Reader.marks_of(
   unknown_rooms.mark_nouns(edit found, tokens, @list)
   found = room_groups.join(found, tokens, @list, @names, edit latest)
   room_prices.repeat_rooms(edit found)
+  denials.settle(edit found, tokens)
   found
 }
 
@@ -226,8 +228,7 @@ fn span_of(mention: Mention, sentence: Sentence) -> Span {
 fn says(mention: Mention, role: Role) -> Bool { mention.qualifiers.any(mark => mark.plays(role)) }
 
 fn promise_of(mention: Mention, hotel: Hotel) -> Promise {
-  negations = mention.qualifiers.count(mark => mark.plays(:negation))
-  (assertion, is_negated) = assertion_of(mention, negations % 2 == 1)
+  (assertion, is_negated) = assertion_of(mention, mention.is_denied())
 
   // "Closed until June" doesn't say which months it's closed in.
   has_no_start = is_negated and mention.qualifiers.any(mark => mark.has_no_start())
