@@ -1851,3 +1851,27 @@ test "a denial still reverses what it's about" {
     expect_reading(text, expected, list)
   }
 }
+
+test "rooms that follow all rooms keep the claims that are their own" {
+  list = phrases.parse(phrases.built_in)
+  for (text, expected) in [
+    ("Of our 40 rooms, 5 suites have a TV", "has tv, in some of {suites}"),
+    ("Of our 40 rooms, some with a desk have a TV", "has tv, in some rooms"),
+    ("Rooms and suites with a TV", "has tv, in some of {suites}"),
+    ("Relax in our rooms, and all suites have a TV", "has tv, in {suites}"),
+    ("WiFi is in all rooms and every suite also has a TV", "has wifi; has tv, in {suites}"),
+    ("All rooms have a bath, and even the suites have a TV", "has bathtub; has tv, in {suites}"),
+    ("Two of the resort's 40 rooms have a TV", "has tv, in some rooms"),
+    ("At the Inn 3 rooms have a TV", "has tv, in some rooms"),
+    ("Our 40 rooms, some with a bath, have a TV", "has bathtub, in some rooms; has tv"),
+    ("Our rooms (some of which have a bath) sleep 2", "has bathtub, in some rooms; sleeps 2"),
+    ("Our rooms, some with a desk, are big. They have a TV.", "has tv"),
+    ("All rooms except suites, some with a desk, have a TV", understood("A TV, except in suites")),
+    ("No rooms, including the Attic, have a TV", "no tv"),
+  ] {
+    expect_reading(text, expected, list)
+  }
+
+  text = each("All 40 rooms and 5 suites have a TV", "All rooms, including the Attic, have a TV")
+  expect quoted(text) == text
+}
