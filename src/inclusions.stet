@@ -105,6 +105,7 @@ fn names_rooms(lead: [Mark], tokens: [Token]) -> Bool? {
     return if has_other { false } else { none }
   }
 
+  if last.sense is :rooms(group) and group.is_example { return nouns[0].class() is :rooms }
   last.class() is :rooms
     and not has_preposition_before(last, lead.filter(mark => mark.first >= nouns[0].end))
 }

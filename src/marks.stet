@@ -39,8 +39,9 @@ pub data Group {
   quantifier: Quantifier?,  // none if the words don't say
   is_exception: Bool = false,
   opens_clause: Bool = false,
-  is_named: Bool = false,  // it's "suites" or "the Attic", and not just "rooms"
-  is_guess: Bool = false,  // the phrase list lacks its noun, so it may not be rooms at all
+  is_named: Bool = false,    // it's "suites" or "the Attic", and not just "rooms"
+  is_guess: Bool = false,    // the phrase list lacks its noun, so it may not be rooms at all
+  is_example: Bool = false,  // it's among the rooms before it, as in "including the Attic"
 }
 
 // What "rates include" says, with any words in between. It takes in the "not" of what's left out,

@@ -493,7 +493,8 @@ fn Part.noted_rooms(self, tokens: [Token]) -> Mark? {
   is_note = tokens.get(@marks[0].first - 1)?.key == "(" or @marks.any(mark => mark.plays(:only))
   is_whole = tokens.get(@marks[@marks.size - 1].end)?.kind != :word  // not "(some with a bath)"
   says_which = group.is_named or group.quantifier == :at_least_one
-  if is_note and is_whole and says_which and not group.is_exception { rooms } else { none }
+  narrows = not group.is_exception and not group.is_example
+  if is_note and is_whole and says_which and narrows { rooms } else { none }
 }
 
 fn Part.is_statement(self) -> Bool {

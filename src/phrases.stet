@@ -82,6 +82,7 @@ pub table Cue | head: Str {
   free_of     | "cue free of"
   until       | "cue until"
   absent      | "cue absent"
+  such_as     | "cue such as"
   also_a_verb | "cue also a verb"
 }
 

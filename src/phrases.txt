@@ -242,3 +242,5 @@ cue also a verb: fall
 cue until: until, till
 # These deny a thing, but never a later denial, so "the closed spa is unavailable" has no spa.
 cue absent: closed, closes, unavailable, prohibited, forbidden, banned
+# Rooms after one of these, or after "including" or an adverb, are examples of the ones before them.
+cue such as: such as, like

@@ -1,6 +1,7 @@
 // Reads a description into promises.
 
 import ./amounts
+import ./asides
 import ./capacities
 import ./choices
 import ./clauses
@@ -112,6 +113,7 @@ fn Reader.marks_of(
   found = rates.mark(found, tokens, @list, edit latest_rates)
   unknown_rooms.mark_nouns(edit found, tokens, @list)
   found = room_groups.join(found, tokens, @list, @names, edit latest)
+  asides.repeat_subjects(edit found, tokens, @list, edit latest)
   room_prices.repeat_rooms(edit found)
   denials.settle(edit found, tokens)
   found

@@ -1,5 +1,6 @@
 // Joins the marks that name some rooms, such as "all of our Deluxe rooms and suites", into one.
 
+import ./amounts
 import ./marks { Group, Mark }
 import ./phrases { PhraseList }
 import ./promises { Place }
@@ -158,6 +159,11 @@ fn Joining.restriction_size(self, after: [Mark]) -> Int {
   verb =
     after.find_where(mark => mark.class() is :verb | :joiner or mark.plays(:except)) else return 0
   if verb == 0 or after[verb].class() is not :verb { return 0 }
+  if not follows_some(@joined)
+      and after.first_where(mark => @tokens[mark.first].kind is not :symbol) is some(word)
+      and @leads_to_example(word) {
+    return 0
+  }
 
   opens = after[0].class() is :preposition | :location
     or (after[0].sense is :unknown and @tokens[after[0].first].key.ends_with("ing"))
@@ -171,6 +177,7 @@ fn Joining.is_part_of_name(self, mark: Mark, name_start: Size) -> Bool {
   token = @tokens[mark.first]
   if token.is_ordinal() { return true }
   if token.kind is not :word or token.key.ends_with("'s") { return false }
+  if @leads_to_example(mark) and @whole_before() is not none { return false }
   if @tokens[name_start].is_capitalized
       and not token.is_capitalized
       and not @tokens[name_start].is_joined {
@@ -204,7 +211,9 @@ fn take_quantifier(edit before: List<Mark>, tokens: [Token]) -> (Quantifier, Siz
     }
 
     if mark.class() is :negation { return (:every_one, mark.first) }
-    if mark.count(tokens) is not none and earlier?.plays(:article) != true { count = mark.first }
+    if mark.count(tokens) is not none and not ends_in_owner(before[..at], tokens) {
+      count = mark.first
+    }
 
     is_between = match mark.class() {
       :article | :filler => true
@@ -215,6 +224,7 @@ fn take_quantifier(edit before: List<Mark>, tokens: [Token]) -> (Quantifier, Siz
         and (word.plays(:filler) or word.sense is :unknown)
         and before.get(at + 1)?.plays(:filler) == true
       :unknown => follows_some(before[..at])
+        or (ends_in_owner(before[..=at], tokens) and before.get(at + 1)?.count(tokens) is not none)
       else => false
     }
 
@@ -222,6 +232,20 @@ fn take_quantifier(edit before: List<Mark>, tokens: [Token]) -> (Quantifier, Siz
   }
 
   (:at_least_one, try count)
+}
+
+// A count after "our" or "the hotel's" is of all the rooms. The hotel's name may end in "'s"
+// anyway, so it goes by its place, and is an owner except in "at the Ritz 3 rooms have".
+fn ends_in_owner(before: [Mark], tokens: [Token]) -> Bool {
+  at = before.find_last_where(mark => tokens[mark.first].key != "'") else return false
+  match before[at].sense {
+    :hotel_name => {
+      word = before[..at].last_where(mark => not mark.plays(:article)) else return true
+      tokens[word.first].key != "at"
+    }
+    :unknown | :phrase(:role(:filler)) => tokens[before[at].first].key.ends_with("'s")
+    else => before[at].plays(:article)
+  }
 }
 
 // An adjective that the list lacks doesn't turn "some sunny Deluxe rooms" into all of them.
@@ -260,7 +284,11 @@ fn Joining.add_reference(edit self, rest: [Mark]) -> Int? {
       and comma.sense is :comma
       and before.sense is :rooms(group)
       and rest.get(1)?.is_action() == true {
-    repeated = Mark { ..word, sense: :rooms(Group { ..group, is_exception: false }) }
+    repeated = Mark {
+      ..word,
+      sense: :rooms(Group { ..group, is_exception: false, is_example: false }),
+    }
+
     @joined.extend([word, repeated])
     return 1
   }
@@ -317,18 +345,20 @@ fn Joining.add_group(edit self, take group: Group, first: Size, end: Size, next:
 
   if @list_item_before() is some(at)
       and @joined[at].sense is :rooms(earlier)
-      and group.quantifier is none
-      and not (next?.class() == :verb and is_after_statement(@joined[..at])) {
-    is_every_room = earlier.places == @names.select([], true)
+      and @extends_list(at, group, start, next) {
+    every_room = @names.select([], true)
+    is_every_room =
+      earlier.places == every_room or (places == every_room and group.quantifier is not none)
     group = Group {
       ..earlier,
-      places: if is_every_room { earlier.places } else { union(earlier.places, places) },
+      places: if is_every_room { every_room } else { union(earlier.places, places) },
     }
 
     start = @joined[at].first
     @joined.truncate(at)
   } else {
     group.places = places
+    group.is_example = @is_example(start, next)
     if @take_except() is some(except) {
       group.is_exception = true
       start = min(start, except)
@@ -337,8 +367,78 @@ fn Joining.add_group(edit self, take group: Group, first: Size, end: Size, next:
 
   // "Has two bedrooms" doesn't change what the paragraph is about.
   is_aside = group.places == @names.select([], true) and is_after_statement(@joined)
-  if not group.is_exception and not is_aside { @latest = group }
+  if not group.is_exception and not group.is_example and not is_aside { @latest = group }
   @joined.push(Mark { sense: :rooms(group), first: start, end })
+}
+
+// Says whether a group that starts at the token `first` makes a list with the one at `at`.
+fn Joining.extends_list(self, at: Int, group: Group, first: Size, next: Mark?) -> Bool {
+  item = @joined[at]
+  is_object = is_after_statement(@joined[..at])
+  if group.quantifier is none { return not (is_object and next?.class() == :verb) }
+
+  // With its own "all" or count, it may well start a clause, as in "of our rooms, 5 suites have".
+  :rooms(earlier) = item.sense else panic("only a group has a list")
+  goes_on = next is some(mark) and is_list_link(mark)
+  if earlier.is_exception or (is_object and next is not none and not goes_on) { return false }
+
+  lead = word_before(@joined[..at], item.first)?.class()
+  links = @joined[at + 1..].filter(is_list_link)
+  if links[0].sense is :comma {
+    opens_part = lead is none | some(:joiner)
+    if not opens_part or (links.size == 1 and not goes_on) { return false }
+  }
+
+  // The second count of "all 5 suites and 40 rooms" says what the first does.
+  are_counted = @joined[at + 1..].any(
+    mark => mark.first == first and mark.count(@tokens) is not none
+  ) and @joined[amounts.part_start(@joined, at)..at].any(mark => mark.count(@tokens) is not none)
+  if earlier.quantifier == :at_least_one {
+    // As in "we have 40 rooms and 5 suites", which a later "all" goes back to.
+    return are_counted and ((is_object and lead != :preposition) or earlier.is_example)
+  }
+
+  // "Rooms and suites with a view" don't speak for every room.
+  if next is some(mark) and (mark.plays(:with_word) or mark.plays(:which)) {
+    return are_counted and earlier.quantifier == :every_one
+  }
+
+  are_counted or group.quantifier == :every_one or earlier.places == @names.select([], true)
+}
+
+// The mark before a group that starts at the token `first`. The "of" in "some of our suites" is
+// part of the group.
+fn word_before(before: [Mark], first: Size) -> Mark? {
+  copy before.last_where(mark => mark.first < first and mark.class() is not :article | :filler)
+}
+
+// Finds the last group of the sentence so far, unless it's only some rooms.
+fn Joining.whole_before(self) -> Int? {
+  at = try @joined.find_last_where(mark => mark.class() is :rooms and not mark.is_exception())
+  if @joined[at].sense is :rooms(Group { quantifier: some(:at_least_one), .. }) { none } else { at }
+}
+
+// It's "including", or either word of "such as".
+fn Joining.leads_to_example(self, word: Mark) -> Bool {
+  @list.has_cue(:including, @tokens[word.first..word.end])
+    or any at in max(word.first - 1, 0)..=word.first {
+      @list.cue_size(:such_as, @tokens[at..]) is some(size) and at + size > word.first
+    }
+}
+
+// Says whether the group that starts at the token `first` is an example of an earlier one, as in
+// "all rooms, even the Attic" or "all rooms (suites too)". It isn't if it has a claim of its own.
+fn Joining.is_example(self, first: Size, next: Mark?) -> Bool {
+  whole = @whole_before() else return false
+  if next is some(mark) and @tokens[mark.first].kind is :word and not is_list_link(mark) {
+    if @tokens[mark.first].key == "too" { return @tokens.get(mark.end)?.kind != :word }
+    if mark.class() is :joiner or @joined.any(word => word.class() is :verb | :subject) {
+      return false
+    }
+  }
+
+  word_before(@joined[whole..], first) is some(word)
+    and (@leads_to_example(word) or word.is_adverb(@tokens, @list))
 }
 
 pub fn union(one: [Place], other: [Place]) -> List<Place> {
@@ -373,13 +473,10 @@ fn is_after_statement(before: [Mark]) -> Bool {
 // A group that opens a clause covers the rest of it, as in "suites have a balcony and a bath". One
 // that ends a claim, as in "balconies in some rooms", or that's just an item of a list, doesn't.
 fn opens_clause(group: Group, first: Size, before: [Mark], after: [Mark]) -> Bool {
-  if group.is_exception or ends_in_denial(before) and after.first()?.class() != :verb {
-    return false
-  }
+  if group.is_exception or group.is_example { return false }
+  if ends_in_denial(before) and after.first()?.class() != :verb { return false }
 
-  // The "of" in "some of our suites" is part of the group.
-  outside = before.last_where(mark => mark.first < first and mark.class() is not :article | :filler)
-  if outside?.class() == :preposition {
+  if word_before(before, first)?.class() == :preposition {
     return before
           .last_where(
             mark => mark.class() is :subject or mark.sense is :semicolon or mark.plays(:but_word)
