@@ -1875,3 +1875,68 @@ test "rooms that follow all rooms keep the claims that are their own" {
   text = each("All 40 rooms and 5 suites have a TV", "All rooms, including the Attic, have a TV")
   expect quoted(text) == text
 }
+
+test "a later clause about all guests or the whole hotel is read and quoted on its own" {
+  list = phrases.parse(phrases.built_in)
+  earlier = each(
+    "Suites have a TV",
+    "Some rooms have a TV, a desk and no bath",
+    "In summer, the Attic includes breakfast",
+  )
+
+  for clause in [
+    "WiFi is free throughout the hotel",
+    "WiFi is fast and free throughout our hotel",
+    "WiFi and parking are free throughout the property",
+    "pets are welcome throughout the Inn",
+    "there is free WiFi throughout the hotel",
+    "you can enjoy free WiFi throughout the hotel",
+    "throughout the hotel, WiFi is free",
+    "all guests get free WiFi and parking",
+    "all guests get a drink and free parking",
+    "all our guests receive free WiFi",
+    "every guest can use the gym",
+  ] {
+    for joiner in [", and", " and", ", but", " while", "; and", " -"] {
+      text = "{earlier}{joiner} {clause}."
+      expect (text, readings(text, list))
+        == (text, readings(earlier, list) + readings(clause, list))
+    }
+  }
+}
+
+test "all guests and the whole hotel cut off nothing but a clause that names no rooms" {
+  list = phrases.parse(phrases.built_in)
+  both = "no charge for wifi; no charge for parking"
+  for (text, expected) in [
+    ("WiFi and parking are free throughout the hotel", both),
+    ("We offer free WiFi and parking throughout the hotel", both),
+    ("We offer free WiFi and parking spaces throughout the hotel", both),
+    ("We offer free WiFi, tea, and parking spaces throughout the hotel", both),
+    ("Rates are low and include WiFi and parking throughout the hotel", both),
+    ("Free WiFi and parking for all guests", both),
+    ("In suites, all guests get a TV", "has tv, in {suites}"),
+    ("Suites are big, and all guests get a TV in them", "has tv, in {suites}"),
+    ("In June days are warm, and all guests in suites get a TV", "has tv, in {suites}, in Jun"),
+    ("There is parking, but all guests pay $5", "parking at 5.00 USD"),
+    ("There is WiFi, and it is free throughout the hotel", "no charge for wifi"),
+    ("Suites are big, and free WiFi reaches throughout the hotel", "no charge for wifi"),
+  ] {
+    expect_reading(text, expected, list)
+  }
+}
+
+test "a later clause about the rest is read as one about the other rooms is" {
+  list = phrases.parse(phrases.built_in)
+  rest = each("rest", "remainder", "rest of them", "rest of the rooms", "others")
+  for text in [
+    "The Attic has a TV, and the @ have free WiFi.",
+    "The Attic has a TV. The @ also include breakfast.",
+    "Suites sleep 4 and the @ sleep 2.",
+    "Suites have a TV, but the @ don't have a bath.",
+  ] {
+    expected =
+      readings(text.replace("@", "other rooms"), list).map(it => it.replace("other rooms", rest))
+    expect readings(text.replace("@", rest), list) == expected
+  }
+}
