@@ -1,5 +1,5 @@
-// Cuts a sentence before each later clause about the hotel, as in "some rooms have a balcony, and
-// we offer free parking", so that it's read as a sentence of its own.
+// Cuts a sentence before each later clause about the hotel or all its guests, as in "some rooms
+// have a balcony, and we offer free parking", so that it's read as a sentence of its own.
 
 import ./marks { Mark }
 import ./phrases { PhraseList }
@@ -14,7 +14,7 @@ pub data Clause {
 type Cutter { tokens: [Token], list: read PhraseList }
 
 pub fn split(take sentence: Sentence, list: PhraseList, room_names: PhraseList) -> List<Clause> {
-  if not list.has_any_cue([:hotel], sentence.tokens[1..])
+  if not list.has_any_cue([:hotel, :everyone, :throughout], sentence.tokens[1..])
       and sentence.tokens[1..].all(token => token.kind is not :hotel_name) {
     return [Clause { sentence }]
   }
@@ -24,7 +24,7 @@ pub fn split(take sentence: Sentence, list: PhraseList, room_names: PhraseList) 
   var rest = marks.find(tokens, list, room_names), pieces = List<List<Mark>>(), at = 0
   var asides = List<List<Mark>>()
   while at < rest.size {
-    cut = cutter.cut_for(rest, at) else {
+    cut = cutter.cut_for(rest, at) else cutter.cut_for_everyone(rest, at) else {
       at += 1
       continue
     }
@@ -104,10 +104,101 @@ fn Cutter.cut_for(self, marks: [Mark], at: Int) -> Int? {
 
   rest = marks[at + (try marks[at..].find_where(mark => mark.end > subject_end))..]
   if (is_noun and not @starts_with_verb(rest)) or @is_afterthought(lead, rest) { return none }
+  @cut_before(marks[..at], joiner)
+}
 
+// Finds the first of the joiners that end with this one, if there's a clause before them.
+fn Cutter.cut_before(self, marks: [Mark], joiner: Int) -> Int? {
   cut = 1
     + try marks[..@opening_joiner(marks[..=joiner])].find_last_where(mark => not @is_break(mark))
-  if @is_clause(marks[..cut], marks[cut..at]) { cut } else { none }
+  if @is_clause(marks[..cut], marks[cut..]) { cut } else { none }
+}
+
+// If the mark at `at` starts "all guests" or "throughout the hotel", in a later clause that has a
+// claim of its own and names no rooms, finds the first of the joiners before that clause.
+fn Cutter.cut_for_everyone(self, marks: [Mark], at: Int) -> Int? {
+  is_everywhere = @is_everywhere(marks[at])
+  if not is_everywhere and not @list.has_cue(:everyone, @tokens[marks[at].first..]) { return none }
+
+  last = try @break_before(marks, at)
+  comes_first =
+    marks[last + 1..at].all(mark => mark.plays(:filler) or mark.is_adverb(@tokens, @list))
+  if not comes_first and not is_everywhere { return none }
+  joiner = if comes_first { last } else { try @clause_joiner(marks[..at]) }
+  if marks[joiner].plays(:which) or marks[joiner].plays(:with_word) { return none }
+
+  // The cost in "but all guests pay $5, and WiFi is free" belongs to the claim before it.
+  item = joiner + try marks[joiner..].find_where(mark => mark.class() is :subject)
+  opening = marks[joiner..try @break_before(marks, item)]
+  if opening.any(mark => mark.class().is_qualifier or mark.sense is :phrase(:currency(_))) {
+    return none
+  }
+
+  from = max(at, item)
+  clause = marks[joiner..from + first_part(marks[from..]).size]
+  if clause.any(mark => mark.is_room_noun() or mark.plays(:pronoun)) { return none }
+  @cut_before(marks[..at], joiner)
+}
+
+// It's the start of "throughout the hotel", or of the same with the hotel's name.
+fn Cutter.is_everywhere(self, mark: Mark) -> Bool {
+  size = @list.cue_size(:throughout, @tokens[mark.first..]) else return false
+  place = @tokens[mark.first + size..].first_items(2)
+  place.any(token => token.kind is :hotel_name) or @list.has_any_cue([:building], place)
+}
+
+fn Cutter.break_before(self, marks: [Mark], at: Int) -> Int? {
+  marks[..at].find_last_where(mark => @is_break(mark))
+}
+
+// Finds the joiner before the clause that these marks end with, if it has a subject of its own.
+fn Cutter.clause_joiner(self, marks: [Mark]) -> Int? {
+  last = try @break_before(marks, marks.size)
+
+  // The verb is unknown in ", and free WiFi reaches", and left out of ", and free WiFi".
+  if @is_strong(marks, last)
+      and marks[last..].find_last_where(mark => mark.class() is :subject) is some(item)
+      and (last + item < marks.size - 1 or marks[last..].any(mark => mark.plays(:free)))
+      and not marks[last..].any(mark => mark.class() is :verb) {
+    return last
+  }
+
+  verb = try marks.find_last_where(mark => mark.class() is :verb)
+  joiner = try @break_before(marks, verb)
+  noun = try marks[joiner + 1..=verb].last_where(mark => @may_be_subject(mark))
+  if not marks[verb].plays(:plural_be) or not marks[joiner].plays(:and_word) { return joiner }
+
+  // Its subject may be a list, as in "and WiFi and parking are".
+  is_singular = noun.class() is :subject | :unknown and not @tokens[noun.end - 1].key.ends_with("s")
+  opener = marks[..joiner].find_last_where(
+    mark => mark.class() is :verb or (@is_break(mark) and mark.sense is not :comma)
+  )
+  if opener is some(start)
+      and @is_break(marks[start])
+      and (is_singular or @is_strong(marks, start)) {
+    return start
+  }
+
+  if is_singular or (opener is none and not @is_strong(marks, joiner)) { none } else { joiner }
+}
+
+// As "WiFi", "guests" and the start of "you'll" may, but not the "also" of "and also include".
+fn Cutter.may_be_subject(self, mark: Mark) -> Bool {
+  (mark.class() is :subject | :unknown and not mark.is_adverb(@tokens, @list))
+    or mark.plays(:guests)
+    or @key(mark).cut('\'').0 is "there" | "you"
+}
+
+// Unlike a comma, or the "and" of a list, this joiner most likely starts a clause.
+fn Cutter.is_strong(self, marks: [Mark], at: Int) -> Bool {
+  if not marks[at].plays(:and_word) {
+    return marks[at].sense is not :comma and not marks[at].plays(:or_word)
+  }
+
+  before = marks.get(at - 1) else return false
+  ends_list = before.sense is :comma
+    and marks[..at - 1].last_where(mark => mark.class() is :verb | :joiner)?.sense == :comma
+  @is_break(before) and not ends_list
 }
 
 fn first_part(marks: [Mark]) -> [Mark] {

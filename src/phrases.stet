@@ -83,6 +83,9 @@ pub table Cue | head: Str {
   until       | "cue until"
   absent      | "cue absent"
   such_as     | "cue such as"
+  everyone    | "cue everyone"
+  throughout  | "cue throughout"
+  rest        | "cue rest"
   also_a_verb | "cue also a verb"
 }
 

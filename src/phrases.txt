@@ -244,3 +244,9 @@ cue until: until, till
 cue absent: closed, closes, unavailable, prohibited, forbidden, banned
 # Rooms after one of these, or after "including" or an adverb, are examples of the ones before them.
 cue such as: such as, like
+# A later clause that names no rooms stands alone if it starts with one of these, or has one of the
+# next before the hotel.
+cue everyone: all guests, all our guests, all of our guests, every guest
+cue throughout: throughout
+# "The rest have" is about rooms that it doesn't name.
+cue rest: rest, remainder, others

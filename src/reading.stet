@@ -112,6 +112,7 @@ fn Reader.marks_of(
   found = room_prices.mark_including(found, tokens, @list)
   found = rates.mark(found, tokens, @list, edit latest_rates)
   unknown_rooms.mark_nouns(edit found, tokens, @list)
+  unknown_rooms.mark_the_rest(edit found, tokens, @list)
   found = room_groups.join(found, tokens, @list, @names, edit latest)
   asides.repeat_subjects(edit found, tokens, @list, edit latest)
   room_prices.repeat_rooms(edit found)

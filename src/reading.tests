@@ -1921,6 +1921,7 @@ test "all guests and the whole hotel cut off nothing but a clause that names no 
     ("There is parking, but all guests pay $5", "parking at 5.00 USD"),
     ("There is WiFi, and it is free throughout the hotel", "no charge for wifi"),
     ("Suites are big, and free WiFi reaches throughout the hotel", "no charge for wifi"),
+    ("Suites have a desk, and free WiFi throughout the hotel", "no charge for wifi"),
   ] {
     expect_reading(text, expected, list)
   }

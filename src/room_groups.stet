@@ -313,6 +313,16 @@ fn Joining.add_reference(edit self, rest: [Mark]) -> Int? {
     return none
   }
 
+  // After "suites have a TV", "the others" aren't suites.
+  if @list.has_cue(:rest, @tokens[word.first..word.end])
+      and @latest is some(latest)
+      and latest.is_named
+      and latest.quantifier != :at_least_one {
+    others = Group { places: [:unlisted(@tokens[word.first].key)], quantifier: none }
+    @add_group(others, word.first, rest[size - 1].end, none)
+    return size
+  }
+
   is_all = word.plays(:all_of) and not ends_in_denial(@joined)
   places = @latest?.places else @names.select([], true)
   @add_group(

@@ -20,6 +20,35 @@ pub fn mark_nouns(edit marks: List<Mark>, tokens: [Token], list: PhraseList) {
   }
 }
 
+// Marks the subject of "the rest have" or "the rest of the rooms have".
+pub fn mark_the_rest(edit marks: List<Mark>, tokens: [Token], list: PhraseList) {
+  for at in reverse 1..marks.size {
+    if marks[at].sense is not :unknown
+        or tokens[marks[at - 1].first].key != "the"
+        or not list.has_cue(:rest, tokens[marks[at].first..]) {
+      continue
+    }
+
+    end = at + 1 + (of_rooms_size(marks[at + 1..], tokens) else 0)
+    next = copy marks[end..].first_where(
+      mark => mark.class() is not :filler | :negation and not mark.plays(:all_of)
+    ) else continue
+
+    // "The rest is up to you" isn't about rooms.
+    if is_verb(next, tokens) and not next.plays(:singular_be) {
+      marks[at] = Mark { sense: :unknown_rooms, first: marks[at].first, end: marks[end - 1].end }
+      marks.remove_range(at + 1, end)
+    }
+  }
+}
+
+// Counts the marks of "of them" or "of our 40 rooms".
+fn of_rooms_size(rest: [Mark], tokens: [Token]) -> Int? {
+  if tokens[(try rest.first()).first].key != "of" { return none }
+  noun = 1 + try rest[1..].find_where(mark => not mark.plays(:article) and not mark.plays(:filler))
+  if rest[noun].is_room_noun() or rest[noun].plays(:pronoun) { noun + 1 } else { none }
+}
+
 // This looks past the rest of "in only a few".
 fn follows_in(before: [Mark], tokens: [Token], list: PhraseList) -> Bool {
   before.last_where(mark => mark.class() is not :filler and tokens[mark.first].key != "a")
