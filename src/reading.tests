@@ -1941,3 +1941,46 @@ test "a later clause about the rest is read as one about the other rooms is" {
     expect readings(text.replace("@", rest), list) == expected
   }
 }
+
+test "a room's name is read and quoted the same with a digit as with a word" {
+  list = phrases.parse(phrases.built_in)
+  kind = each(" Bedroom Suite", "-Bedroom Apartment", "-bedroom Villa", " Person Room", " Bed Loft")
+  in_words = Hotel { name: "Inn", rooms: [Room { name: "One{kind}" }, Room { name: "Two{kind}" }] }
+  in_digits = Hotel { name: "Inn", rooms: [Room { name: "1{kind}" }, Room { name: "2{kind}" }] }
+  for text in [
+    "The One@ has free WiFi.",
+    "One@s have free WiFi.",
+    "Our sunny Two@s sleep 4.",
+    "Some Two@s have a TV.",
+    "All rooms except the One@ have a TV.",
+    "WiFi is $5 in the One@ and the Two@.",
+    "The Two@ is big. It has 3 beds.",
+    "One@\nSleeps 4.\nTwo@\nFree WiFi.",
+    "## One@\n\n- TV",
+    "Two@: sleeps 4",
+  ] {
+    said = text.replace("@", kind)
+    written = with_digits(said)
+    [expected, found] = [(said, in_words), (written, in_digits)].map(((description, hotel)) => {
+      read(description, hotel, list).map(it => {
+        "{wording.promise_text(it.promise, hotel)}: {description[it.words.start..it.words.end]}"
+      })
+    }) else panic("two readings")
+
+    expect not found.is_empty()
+    expect found == expected.map(it => with_digits(it))
+  }
+}
+
+fn with_digits(text: Str) -> Text { text.replace("One", "1").replace("Two", "2") }
+
+test "a number is part of a name only where a recorded name starts that way" {
+  names = ["1 Bedroom Suite", "2 Bedroom Suite", "1-Bedroom Apartment", "2 Queen Beds", "25"]
+  hotel = Hotel { name: "Inn", rooms: names[..].map(name => Room { name }) }
+  both = "1 Bedroom Suite / 2 Bedroom Suite"
+  expect understood("The 1 bedroom suite has 2 queen beds", hotel)
+    == "has 2 queen beds, in 1 Bedroom Suite"
+  expect understood("Our 1 and 2 Bedroom Suites have a TV", hotel) == "has tv, in {both}"
+  expect understood("2 suites have a TV", hotel) == "has tv, in some of {both}"
+  expect understood("Parking is $25", hotel) == "parking at 25.00 USD"
+}
