@@ -181,6 +181,12 @@ pub fn PhraseList.add_room_name(edit self, tokens: [Token]) {
 // Finds the longest phrase that these tokens start with.
 pub fn PhraseList.longest(self, tokens: [Token]) -> Match? { longest_in(@by_first_key, tokens) }
 
+// Says whether a phrase starts with these two tokens, in any case.
+pub fn PhraseList.has_start(self, first: Token, second: Token) -> Bool {
+  similar = @by_first_key.get(first.key) else return false
+  similar.any(phrase => phrase.keys.get(1) == second.key)
+}
+
 // Counts the tokens of this cue, if they start with it.
 pub fn PhraseList.cue_size(self, cue: Cue, tokens: [Token]) -> Size? {
   found = try longest_in(@cues, tokens)
@@ -203,7 +209,7 @@ fn longest_in(index: Index, tokens: [Token]) -> Match? {
   var best: Match? = none
   for phrase in try index.get(first.key) {
     size = phrase.keys.size
-    if size > tokens.size or (phrase.needs_capital and not first.is_capitalized) { continue }
+    if size > tokens.size or (phrase.needs_capital and not has_capital(tokens[..size])) { continue }
     if phrase.meaning is :currency(_) and is_letter_apart(tokens[..size]) { continue }
     if every at in 0..size {
       tokens[at].key == phrase.keys[at] and tokens[at].kind is not :hotel_name
@@ -218,6 +224,12 @@ fn longest_in(index: Index, tokens: [Token]) -> Match? {
   }
 
   best
+}
+
+// A digit has no capital, so in "1 Bedroom Suite" a later word's will do.
+pub fn has_capital(tokens: [Token]) -> Bool {
+  tokens[0].is_capitalized
+    or (tokens[0].kind is :number and tokens.any(token => token.is_capitalized))
 }
 
 // "A$20" is in Australian dollars, and "a $20 fee" isn't.

@@ -61,6 +61,7 @@ fn Joining.add_named(edit self, rest: [Mark]) -> Int? {
     size += 1  // as in "Room 12"
   }
 
+  name_end = rest[size - 1].end
   restriction = @restriction_size(rest[size..])
   size += restriction
 
@@ -69,7 +70,7 @@ fn Joining.add_named(edit self, rest: [Mark]) -> Int? {
 
   // "Deluxe Ritz rooms" are the Deluxe rooms.
   while @joined.find_last_where(mark => mark.sense is not :hotel_name) is some(at)
-      and @is_part_of_name(@joined[at], first) {
+      and @is_part_of_name(@joined[at], @tokens[first..name_end]) {
     first = @joined[at].first
     @joined.truncate(at)
   }
@@ -173,14 +174,15 @@ fn Joining.restriction_size(self, after: [Mark]) -> Int {
 
 // An unknown word is taken as part of the name, so that a room with no record is never mistaken for
 // all rooms. But in "our sunny Garden Room", the capital shows where the name starts.
-fn Joining.is_part_of_name(self, mark: Mark, name_start: Size) -> Bool {
+fn Joining.is_part_of_name(self, mark: Mark, name: [Token]) -> Bool {
   token = @tokens[mark.first]
-  if token.is_ordinal() { return true }
+  if token.kind is :number {
+    return token.is_ordinal() or @names.phrases.has_start(token, name[0])
+  }
+
   if token.kind is not :word or token.key.ends_with("'s") { return false }
   if @leads_to_example(mark) and @whole_before() is not none { return false }
-  if @tokens[name_start].is_capitalized
-      and not token.is_capitalized
-      and not @tokens[name_start].is_joined {
+  if phrases.has_capital(name) and not token.is_capitalized and not name[0].is_joined {
     return false
   }
 
@@ -338,14 +340,9 @@ fn Joining.add_reference(edit self, rest: [Mark]) -> Int? {
 fn Joining.add_group(edit self, take group: Group, first: Size, end: Size, next: Mark?) {
   var start = first, places = group.places
   while @list_item_before() is some(at)
-      and @joined[at].sense is :unknown
-      and @is_in_a_name(@joined[at]) {
-    // This is the first word of "Standard and Deluxe rooms".
+      and @short_name(@joined[at], @tokens[first..end]) is some(wanted) {
     start = @joined[at].first
-    places = union(
-      @names.select(room_names.telling_words(@tokens[start..@joined[at].end], @list), true),
-      places,
-    )
+    places = union(@names.select(wanted, true), places)
     @joined.truncate(at)
     if take_quantifier(edit @joined, @tokens) is some((said, said_at)) {
       group.quantifier = said
@@ -379,6 +376,21 @@ fn Joining.add_group(edit self, take group: Group, first: Size, end: Size, next:
   is_aside = group.places == @names.select([], true) and is_after_statement(@joined)
   if not group.is_exception and not group.is_example and not is_aside { @latest = group }
   @joined.push(Mark { sense: :rooms(group), first: start, end })
+}
+
+// The words that tell which rooms are meant by the start of "Standard and Deluxe rooms" or "1 and 2
+// Bedroom Suites". `last` is the name that ends the list.
+fn Joining.short_name(self, word: Mark, last: [Token]) -> List<Text>? {
+  said = @tokens[word.first..word.end]
+  if word.sense is :unknown and @is_in_a_name(word) { return room_names.telling_words(said, @list) }
+
+  [number, noun, ..] = last else return none
+  if word.count(@tokens) is none
+      or not [said[0], number].all(start => @names.phrases.has_start(start, noun)) {
+    return none
+  }
+
+  room_names.telling_words((copy said) + last[1..], @list)
 }
 
 // Says whether a group that starts at the token `first` makes a list with the one at `at`.
