@@ -837,3 +837,50 @@ test "a promise to every room fails just where one pays, whichever are named" (p
     expect "{description} {found.map(it => it.verdict)}" == "{description} {expected}"
   }
 }
+
+test "each price with its own period is judged by the fee for that period" (
+  said: [Dollars; 3],
+  billed: [Dollars; 3],
+) {
+  list = phrases.parse(phrases.built_in)
+  var hotel = Hotel { name: "Inn" }, prices = List<Text>(), expected = List<Verdict>()
+  for at, per in ["hour", "day", "week"] {
+    hotel.fees.push(records.Fee {
+      name: "parking",
+      amount: records.Money.units(billed[at] * 100),
+      per,
+    })
+
+    prices.push("${said[at]} per {per}")
+    expected.push(verdict_if(said[at] == billed[at]))
+  }
+
+  _ = topics.assign(edit hotel, list)
+  var texts: List<Text> = [
+    "We charge {prices.join(" or ")} for parking.",
+    "Parking | {prices.join(" | ")}",
+    "Parking is {prices[0]} for cars, and costs {prices[1]}. It is {prices[2]}.",
+    "Parking is {prices[0]}, capped at {prices[1]} ({prices[2]}).",
+  ]
+
+  for link in [" or ", ", ", " and ", " / ", "; "] {
+    for text in [
+      "Parking is @.",
+      "Parking: @",
+      "Bikes and parking are @, and rooms are $99 a night.",
+      "A parking fee of @ applies.",
+      "Rates do not include parking (@).",
+      "Rooms do not include parking, which is @.",
+      "Parking was $9 per day, now @.",
+    ] {
+      texts.push(text.replace("@", prices.join(link)))
+    }
+  }
+
+  for description in texts {
+    found = check(Listing { file: "inn.txt", description, hotel }, list)
+      .filter(it => it.read_as.starts_with("parking"))
+    expect "{description} {found.map(it => it.verdict)}" == "{description} {expected}"
+    expect every at, price in prices { found[at].words.text.contains(price) }
+  }
+}
