@@ -543,13 +543,16 @@ test "an amount that may be a charge's own keeps it from being confirmed" {
     ("resort fee", "Rates do not include the resort fee or parking. They are $20 each."),
     ("resort fee", "Rates do not include the resort fee or parking; the former is $20."),
     ("resort fee", "Rates do not include the resort fee and it covers WiFi and costs $20."),
-    ("resort fee", "Rates do not include a resort fee of $35 a night or $100 a week."),
     ("resort fee", "Not included in the rate, at $20 each:\n- parking\n- resort fee"),
     ("parking", "Rates do not include parking or the resort fee, both $20."),
     ("parking", "At $20 per night, parking is not included in rates."),
   ] {
     expect "{text} {verdicts_on(topic, text, list)}" == "{text} {[Verdict.unconfirmed]}"
   }
+
+  // One that has its own period is a claim of its own.
+  both = "Rates do not include a resort fee of $35 a night or $100 a week."
+  expect verdicts_on("resort fee", both, list) == [:confirmed, :unconfirmed]
 
   // It can still fail by its own amount.
   expect verdicts_on("resort fee", "Rates don't include a resort fee of $30 or tips ($5).", list)
@@ -859,6 +862,8 @@ test "each price with its own period is judged by the fee for that period" (
   var texts: List<Text> = [
     "We charge {prices.join(" or ")} for parking.",
     "Parking | {prices.join(" | ")}",
+    "Parking | {prices.join(", ")}",
+    "Parking:\n{prices.join(" or ")}",
     "Parking is {prices[0]} for cars, and costs {prices[1]}. It is {prices[2]}.",
     "Parking is {prices[0]}, capped at {prices[1]} ({prices[2]}).",
   ]

@@ -14,6 +14,7 @@ type Owner =
   | elsewhere                          // "rates from $99", or "and parking is $20"
   | next_noun                          // "a $5 levy"
   | item(subject: Sense, start: Size)  // "or parking, at $20"
+  | second_price(subject: Sense)       // "a $5 city tax or $20 per night for towels"
   | unknown_noun                       // "dinner costs $30", but also "the former is $20"
   | nobody
 
@@ -130,6 +131,7 @@ fn may_be_for(amount: Amount, charge: Charge) -> Bool {
       and charge.price is none
       and (charge.is_fee or amount.is_spread)
       and not (start < amount.start < charge.start)
+    :second_price(subject) => subject != charge.subject and charge.price is none
     :unknown_noun => charge.is_fee
     :nobody => true
   }
@@ -175,6 +177,7 @@ fn Clause.owner_of(self, at: Int, found: [Mention], is_spread: Bool) -> Owner {
   taker =
     found.last_where(mention => mention.qualifiers.first_where(amounts.is_price) == @marks[at])
   if taker is some(mention) {
+    if mention.is_second_price { return :second_price(mention.subject.sense) }
     has_own_clause = lead.first_where(mark => mark.class() is not :article | :filler)
         == mention.subject
       and lead.any(mark => mark.plays(:singular_be) and not mark.is_colon(@tokens))

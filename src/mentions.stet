@@ -15,6 +15,8 @@ pub data Mention {
   is_unclear: Bool = false,
   // It's one side of an "or".
   is_alternative: Bool = false,
+  // It's the second claim of "$5 per hour or $20 per day".
+  is_second_price: Bool = false,
 }
 
 pub fn Mention.has(self, class: Class) -> Bool { has_class(@qualifiers, class) }
@@ -544,6 +546,13 @@ fn add_afterthought(edit found: List<Mention>, part: Part, tokens: [Token], list
   }
 
   if not is_contrast(added, last) {
+    // Only the latest word counts in "rates don't include a resort fee (was $35, now waived)".
+    if part.marks[..] is [verb, cost, ..]
+        and list.has_cue(:was, tokens[verb.first..])
+        and cost.plays(:free) {
+      last.qualifiers.retain(mark => not mark.is_left_out())
+    }
+
     is_priced = last.is_priced()
     for saying in denials.sayings(added, tokens, list) {
       said = denials.without_repeat(last, saying, tokens)

@@ -86,6 +86,8 @@ pub table Cue | head: Str {
   everyone    | "cue everyone"
   throughout  | "cue throughout"
   rest        | "cue rest"
+  was         | "cue was"
+  now         | "cue now"
   also_a_verb | "cue also a verb"
 }
 

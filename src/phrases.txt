@@ -250,3 +250,6 @@ cue everyone: all guests, all our guests, all of our guests, every guest
 cue throughout: throughout
 # "The rest have" is about rooms that it doesn't name.
 cue rest: rest, remainder, others
+# A cost after one of these isn't claimed if a later one comes with one of the next.
+cue was: was, were
+cue now: now

@@ -26,7 +26,7 @@ pub fn join(marks: [Mark], tokens: [Token], dollar: Text? = none) -> List<Mark> 
       before.sense = :phrase(:role(:condition))  // "About $20" isn't an exact price.
     }
 
-    if period_after(marks, end) is some((name, period_end)) {
+    if period_after(marks, end, tokens) is some((name, period_end)) {
       price.period = name
       end = period_end
     }
@@ -150,10 +150,15 @@ fn parse_amount(digits: Str) -> Money? {
 }
 
 // Looks past fillers, as in "$20 per person per night". Returns the period and where it ends.
-fn period_after(marks: [Mark], from: Int) -> (Text, Int)? {
+fn period_after(marks: [Mark], from: Int, tokens: [Token]) -> (Text, Int)? {
   for at in from..marks.size {
     if marks[at].sense is :phrase(:period(name)) { return (name, at + 1) }
     if marks[at].class() is not :filler { break }
+
+    // It's the later price's alone in "$35 now $20 per night", unlike "$20/€18 per night".
+    if tokens[marks[at].first].kind is :word and amount_at(marks, at + 1, tokens) is not none {
+      break
+    }
   }
 
   none

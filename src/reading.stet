@@ -7,6 +7,7 @@ import ./choices
 import ./clauses
 import ./denials
 import ./distances
+import ./former_prices
 import ./headings { Heading }
 import ./hotel_names
 import ./hours
@@ -24,6 +25,7 @@ import ./room_groups
 import ./room_names { RoomNames }
 import ./room_prices
 import ./seasons
+import ./second_prices
 import ./tables
 import ./unknown_rooms
 import ./words { Sentence, Token }
@@ -71,6 +73,7 @@ pub fn read(description: Str, hotel: Hotel, list: PhraseList) -> List<Statement>
         settled.push(mention)
       }
 
+      settled = second_prices.add(settled, found, clause.sentence.tokens, list)
       for mention in choices.join(settled, found, clause.sentence.tokens, list) {
         timed = periods.qualify(mention, found, clause.sentence.tokens, list)
         promise = promise_of(timed, hotel)
@@ -109,6 +112,7 @@ fn Reader.marks_of(
   found = distances.join(found, tokens)
   found = seasons.join(found, tokens, @hotel, @list)
   found = capacities.join(found, tokens, @list)
+  former_prices.remove(edit found, tokens, @list)
   found = room_prices.mark_including(found, tokens, @list)
   found = rates.mark(found, tokens, @list, edit latest_rates)
   unknown_rooms.mark_nouns(edit found, tokens, @list)
@@ -130,7 +134,7 @@ fn Reader.dollar(self) -> Text? {
 fn Reader.join_follow_ups(self, take sentences: List<Sentence>) -> List<Sentence> {
   var joined = List<Sentence>()
   for sentence in take sentences {
-    if @is_follow_up(sentence) and edit joined.last() is some(last) {
+    if edit joined.last() is some(last) and @is_follow_up(sentence, last) {
       last.tokens.extend(sentence.tokens)
     } else {
       joined.push(sentence)
@@ -140,12 +144,12 @@ fn Reader.join_follow_ups(self, take sentences: List<Sentence>) -> List<Sentence
   joined
 }
 
-fn Reader.is_follow_up(self, sentence: Sentence) -> Bool {
-  if sentence.starts_paragraph
-      or sentence.last_key() == "?"
-      or @list.longest(sentence.tokens)?.meaning != :role(:pronoun) {
-    return false
-  }
+fn Reader.is_follow_up(self, sentence: Sentence, before: Sentence) -> Bool {
+  if sentence.starts_paragraph or sentence.last_key() == "?" { return false }
+
+  // As in "Breakfast was $15. Now $10."
+  is_update = @list.has_cue(:now, sentence.tokens) and @list.has_any_cue([:was], before.tokens)
+  if not is_update and @list.longest(sentence.tokens)?.meaning != :role(:pronoun) { return false }
 
   var latest: Group? = none, latest_rates: rates.Subject? = none
   found = @marks_of(sentence, edit latest, edit latest_rates)

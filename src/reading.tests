@@ -2021,6 +2021,12 @@ test "what a thing was, and now is, is read as what it is" {
       }
     }
   }
+
+  expect_reading(
+    "Rates don't include a city tax (was $5, now waived)",
+    "no charge for city tax",
+    list,
+  )
 }
 
 test "a later price that's something else's is no second claim, and replaces nothing" {

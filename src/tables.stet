@@ -5,6 +5,7 @@ import ./marks { Mark }
 import ./periods
 import ./phrases { PhraseList }
 import ./prices
+import ./second_prices
 import ./words { Sentence, Token }
 
 // A line that starts in lower case usually goes on from the one before. This parts them again if
@@ -90,6 +91,7 @@ fn marks_of(tokens: [Token], list: PhraseList, room_names: PhraseList) -> List<M
 fn is_lone_cost(cell: [Mark], tokens: [Token], list: PhraseList) -> Bool {
   said = cell.filter(mark => mark.class() is not :filler)
   if said is [only] { return only.is_free_or_price() }
+  if second_prices.is_list(said) { return true }
   said.first()?.sense is some(:price(_))
     and said[1..].all(mark => mark.class() is :preposition | :article | :unknown)
     and periods.find_nights(cell, tokens, list) is not none

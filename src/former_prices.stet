@@ -1,0 +1,56 @@
+// Reads "breakfast was $15, now $10" as "breakfast was $10", so that only the later cost is
+// claimed, and it takes the earlier one's place in the sentence.
+
+import ./amounts
+import ./marks { Mark }
+import ./phrases { Cue, PhraseList }
+import ./words { Token }
+
+type Search { tokens: [Token], list: read PhraseList }
+
+pub fn remove(edit marks: List<Mark>, tokens: [Token], list: PhraseList) {
+  search = Search { tokens, list }
+  for verb in reverse 0..marks.size {
+    if marks[verb].class() is :verb
+        and search.is_cue(marks[verb], :was)
+        and search.former_end(marks, verb) is some(end) {
+      marks.remove_range(verb + 1, end)
+    }
+  }
+}
+
+fn Search.is_cue(self, mark: Mark, cue: Cue) -> Bool {
+  @list.has_cue(cue, @tokens[mark.first..mark.end])
+}
+
+// If the "was" at `verb` has a cost that a later one replaces, finds where the later words start.
+fn Search.former_end(self, marks: [Mark], verb: Int) -> Int? {
+  former = verb + try marks[verb..amounts.part_end(marks, verb)].find_where(is_cost)
+  now = former + try marks[former..].find_where(mark => @is_cue(mark, :now))
+
+  // The later words are a part of their own, except in "$15 now $10".
+  var start = amounts.part_start(marks, now)
+  end = amounts.part_end(marks, now)
+  if start <= former or (marks[start..now].any(is_cost) and marks[now..end].any(is_cost)) {
+    start = now
+  }
+
+  part = marks[start..end]
+  lead = part[..try part.find_where(is_cost)]
+
+  // The later cost is another thing's in "and parking is now $9" or "and dinner is now $30".
+  item = marks[..verb].last_where(mark => mark.class() is :subject)?.sense
+  subject = lead[..lead.find_where(mark => mark.class() is :verb) else 0]
+  if marks[former..end].any(mark => mark.class() is :subject and mark.sense != item)
+      or subject.any(mark => @is_noun(mark)) {
+    return none
+  }
+
+  start + try part.find_where(mark => mark.class().is_qualifier)
+}
+
+fn is_cost(mark: Mark) -> Bool { mark.class() is :cost }
+
+fn Search.is_noun(self, mark: Mark) -> Bool {
+  mark.class() is :unknown and not mark.is_adverb(@tokens, @list) and not @is_cue(mark, :rate)
+}
