@@ -2049,3 +2049,106 @@ test "a later price that's something else's is no second claim, and replaces not
   expect understood("WiFi was $5 and parking is now $9") == "wifi at 5.00 USD; parking at 9.00 USD"
   expect quoted("Parking $5/hour $20/day") == "Parking $5/hour|Parking $5/hour $20/day"
 }
+
+// The words between the underscores give an amount. They may be quoted only if they're inside what
+// would be quoted without them.
+fn expect_amount_changes_nothing(text: Str, list: PhraseList) {
+  [before, amount, after] = text.split('_').list() else panic("one amount")
+  found = readings("{before}{amount}{after}", list).map(it => it.replace(amount, ""))
+  expect not found.is_empty()
+  expect (text, found) == (text, readings("{before}{after}", list))
+}
+
+test "a promise of no charge is read and quoted as it is without the thing's worth" {
+  list = phrases.parse(phrases.built_in)
+  worth = each(
+    " worth $15",
+    " worth up to $15 a day",
+    " worth over 15 euros",
+    " valued at $15",
+    " saves you $15 a night",
+    " (worth about $15)",
+    " (a $15 value)",
+    " - a saving of $15",
+  )
+
+  for text in [
+    "Free breakfast@.",
+    "Free WiFi and breakfast@.",
+    "Free breakfast@ and parking.",
+    "Suites have complimentary breakfast@.",
+    "Breakfast@ is included.",
+    "Breakfast@ at no extra cost.",
+    "Rates include breakfast@.",
+    "Rooms include WiFi and breakfast@.",
+    "Included:\n- Breakfast@",
+    "No resort fee@.",
+    "A resort fee applies, but breakfast@ is free for members.",
+  ] {
+    expect_amount_changes_nothing(text.replace("@", "_{worth}_"), list)
+  }
+}
+
+test "a promise of no charge is read and quoted as it is without the amount that's waived" {
+  list = phrases.parse(phrases.built_in)
+  for fee in [
+    "The _$35 _resort fee",
+    "The _$35 nightly _parking fee",
+    "The resort fee_ of $35 a night_",
+    "The resort fee_ ($35)_",
+    "The resort fee_, which is $35,_",
+  ] {
+    for rest in [
+      "is waived for all guests",
+      "has been waived",
+      "is currently waived",
+      "is waived for members",
+      "is included in the rate",
+      "is not charged",
+      "waived",
+    ] {
+      expect_amount_changes_nothing("{fee} {rest}.", list)
+    }
+  }
+
+  for text in [
+    "The _$35 _resort fee is waived in winter.",
+    "The _$35 _resort fee and the city tax are waived.",
+    "We waive the _$35 _resort fee.",
+    "The resort fee is_ $35, but it is_ waived for all guests.",
+    "Free _$15 _breakfast.",
+    "Free parking_ - normally $25_.",
+    "Free parking_ instead of $25_.",
+    "Free parking_ usually priced at $25_.",
+  ] {
+    expect_amount_changes_nothing(text, list)
+    expect read(text.replace("_", ""), inn(), list)[0].promise.assertion is :free(_)
+  }
+}
+
+test "an amount that guests are asked for stays a price" {
+  list = phrases.parse(phrases.built_in)
+  for text in [
+    "The $15 breakfast fee is not waived",
+    "The breakfast fee ($15) is never waived",
+    "Breakfast worth $15 is not included",
+    "Rates do not include breakfast worth $15",
+    "Breakfast is well worth the $15, and WiFi is free",
+    "Breakfast can be included for an extra $15",
+    "Breakfast is included at $15",
+    "Breakfast is $15 tax included",
+    "Breakfast $15 service included",
+    "Breakfast is $15, service included",
+    "Breakfast is $15, or free",
+    "Breakfast is $15, free with dinner",
+    "Breakfast $15, free for infants",
+    "Breakfast is $15 with no extra fees",
+    "Breakfast ($15) is free in winter",
+    "Breakfast is free until 8 then $15",
+    "The $15 breakfast comes with free coffee",
+    "Free WiFi and $15 breakfast",
+  ] {
+    is_priced = readings(text, list).any(it => it.starts_with("breakfast at 15.00 USD"))
+    expect (text, is_priced) == (text, true)
+  }
+}
