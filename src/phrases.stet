@@ -88,6 +88,7 @@ pub table Cue | head: Str {
   rest        | "cue rest"
   was         | "cue was"
   now         | "cue now"
+  worth       | "cue worth"
   also_a_verb | "cue also a verb"
 }
 

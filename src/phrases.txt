@@ -92,7 +92,7 @@ closed: closed, closes
 am or pm: am, a.m, pm, p.m, o'clock
 time of day: noon, midday, midnight
 
-free: free, complimentary, included, free of charge, on the house, waived
+free: free, complimentary, included, free of charge, on the house, waived, waive, waives
 free: costs nothing, cost nothing, pay nothing
 free: rate includes, rates include, price includes, prices include, stay includes
 # A service or a fee that rooms include is free in those rooms.
@@ -253,3 +253,5 @@ cue rest: rest, remainder, others
 # A cost after one of these isn't claimed if a later one comes with one of the next.
 cue was: was, were
 cue now: now
+# An amount beside one of these isn't the price of something that's called free.
+cue worth: worth, value, valued, save, saves, saving, savings

@@ -29,6 +29,7 @@ import ./second_prices
 import ./tables
 import ./unknown_rooms
 import ./words { Sentence, Token }
+import ./worths
 import ./wrapping
 
 // Byte offsets in the description.
@@ -57,10 +58,11 @@ pub fn read(description: Str, hotel: Hotel, list: PhraseList) -> List<Statement>
     whole = Span { start: sentence.start(), end: sentence.end() }
     for clause in clauses.split(sentence, list, reader.names.phrases) {
       var spoken_of = if clause.refers_back { latest } else { earlier }
-      found = reader.marks_of(clause.sentence, edit spoken_of, edit latest_rates)
+      var found = reader.marks_of(clause.sentence, edit spoken_of, edit latest_rates)
       if spoken_of != earlier { latest = spoken_of }
 
       heading.pass(clause.sentence, found)
+      found = worths.remove(found, clause.sentence.tokens, list, heading)
       included = inclusions.find(found, clause.sentence.tokens, heading.has_rooms())
       plain = mentions.find(found, clause.sentence.tokens, list)
       var settled = List<Mention>(), priced = List<Mention>()

@@ -2119,6 +2119,7 @@ test "a promise of no charge is read and quoted as it is without the amount that
     "Free _$15 _breakfast.",
     "Free parking_ - normally $25_.",
     "Free parking_ instead of $25_.",
+    "Parking is free_ not $25_.",
     "Free parking_ usually priced at $25_.",
   ] {
     expect_amount_changes_nothing(text, list)
