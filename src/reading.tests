@@ -2153,3 +2153,37 @@ test "an amount that guests are asked for stays a price" {
     expect (text, is_priced) == (text, true)
   }
 }
+
+test "rooms that aren't a verb's subject change no reading" {
+  list = phrases.parse(phrases.built_in)
+  rooms = each("family rooms", "the Spa Suite", "some suites", "garden rooms")
+  for text in [
+    "@, free parking and a gym are available",
+    "A gym, @, free parking and a garden are on offer",
+    "Our @, a pool with a bar, and free WiFi can be yours",
+    "@, a gym and parking are included, and there is a spa",
+  ] {
+    expect_reading(text.replace("@", rooms), understood(text.replace("@, ", "")), list)
+  }
+
+  for text in [
+    "@rates for # include WiFi and parking",
+    "All @prices in # do not include parking",
+    "The @rate for # is $99, including parking",
+    "@rates for # include:\n- parking",
+  ] {
+    said = text.replace("#", rooms)
+    expect_reading(said.replace("@", "room "), understood(said.replace("@", "")), list)
+  }
+}
+
+test "rooms are still the subject past a description of them" {
+  list = phrases.parse(phrases.built_in)
+  for text in [
+    "Suites, with a TV and a desk, are available",
+    "Suites, big and bright, have a TV",
+    "Suites and beach chalets have a TV",
+  ] {
+    expect_reading(text, "has tv, in {suites}", list)
+  }
+}
