@@ -121,6 +121,7 @@ fn Reader.marks_of(
   unknown_rooms.mark_the_rest(edit found, tokens, @list)
   found = room_groups.join(found, tokens, @list, @names, edit latest)
   asides.repeat_subjects(edit found, tokens, @list, edit latest)
+  room_prices.narrow_room_rates(edit found, tokens, @list)
   room_prices.repeat_rooms(edit found)
   denials.settle(edit found, tokens)
   found

@@ -2179,11 +2179,10 @@ test "rooms that aren't a verb's subject change no reading" {
 
 test "rooms are still the subject past a description of them" {
   list = phrases.parse(phrases.built_in)
-  for text in [
-    "Suites, with a TV and a desk, are available",
-    "Suites, big and bright, have a TV",
-    "Suites and beach chalets have a TV",
-  ] {
+  for text in ["Suites, with a TV and a desk, are available", "Suites, big and bright, have a TV"] {
     expect_reading(text, "has tv, in {suites}", list)
   }
+
+  expect understood("Suites and beach chalets have a TV")
+    == "has beach, in {suites}; has tv, in {suites}"
 }

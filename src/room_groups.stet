@@ -510,6 +510,23 @@ fn opens_clause(group: Group, first: Size, before: [Mark], after: [Mark]) -> Boo
 
   if after.first() is some(next) and (next.plays(:with_word) or next.plays(:which)) { return true }
   if before.last_where(mark => mark.class() is :verb | :joiner)?.class() == :verb { return false }
+  if is_list_of_others(after) { return false }
   after.first_where(mark => mark.class() is :subject | :joiner)?.class() == :subject
     or after.any(mark => mark.class() is :verb or mark.sense is :sleeps(_))
+}
+
+// Says whether these marks go on with a list of other things, which shares the verb after it, as in
+// "family rooms, free parking and a gym are available".
+fn is_list_of_others(after: [Mark]) -> Bool {
+  items = after[..after.find_where(mark => mark.class() is :verb) else return false]
+  [link, next, ..] = items else return false
+  last = items.find_last_where(mark => mark.class() is :joiner) else return false
+  is_list_link(link)
+    and (next.class() is not :joiner or is_list_link(next))
+    and (items[last].plays(:and_word) or items[last].plays(:or_word))
+    and last < items.size - 1
+    and any at, mark in items {
+      // It's an adjective in "beach chalets".
+      mark.is_item() and items.get(at + 1)?.class() is not some(:unknown | :rooms)
+    }
 }

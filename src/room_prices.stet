@@ -49,6 +49,27 @@ pub fn repeat_rooms(edit marks: List<Mark>) {
   }
 }
 
+// The "room" of "room rates for the Twin" means the Twin, and not every room.
+pub fn narrow_room_rates(edit marks: List<Mark>, tokens: [Token], list: PhraseList) {
+  for at in 0..marks.size {
+    [noun, rate, link, ..] = marks[at..] else break
+    :rooms(bare) = noun.sense else continue
+    if bare.is_named
+        or link.class() is not :preposition
+        or not list.has_cue(:rate, tokens[rate.first..rate.end]) {
+      continue
+    }
+
+    next = marks[at + 3..].first_where(
+      mark => mark.class() is not :article | :filler | :preposition
+    ) else continue
+    if next.sense is :rooms(group) and not group.is_exception {
+      narrowed = Group { ..group, opens_clause: bare.opens_clause }
+      marks[at].sense = :rooms(narrowed)
+    }
+  }
+}
+
 // As in "including some suites with a balcony". The list starts at the token `start`.
 fn lists_rooms(rest: [Mark], start: Size) -> Bool {
   item = rest.first_where(mark => {
