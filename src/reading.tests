@@ -2186,3 +2186,48 @@ test "rooms are still the subject past a description of them" {
   expect understood("Suites and beach chalets have a TV")
     == "has beach, in {suites}; has tv, in {suites}"
 }
+
+test "an amount that describes another noun changes no reading" {
+  list = phrases.parse(phrases.built_in)
+  for opening in [
+    "Breakfast is included",
+    "WiFi and parking are not included",
+    "The resort fee is not included",
+    "We do not include breakfast",
+  ] {
+    for rate in [
+      "the rate_ of $99_",
+      "our price_ of just $99 a night_",
+      "the room rate_ of about $99_",
+      "rates_ from $99_",
+      "the _$99 _rate",
+      "the _$99 nightly _room rate",
+      "the rate_ of $99_ ($15)",
+      "the rate_ of $99_, and costs $15",
+    ] {
+      expect_amount_changes_nothing("{opening} in {rate}.", list)
+    }
+  }
+
+  for text in [
+    "A resort fee of $35 covers WiFi and a _$10 _dining credit.",
+    "A resort fee of $35 covers WiFi, a _$10 _dining credit and parking.",
+    "A resort fee of $35 a night covers WiFi plus a _$10 daily _credit at the shop.",
+    "We offer parking, WiFi, and a _$10 _voucher.",
+  ] {
+    expect_amount_changes_nothing(text, list)
+  }
+}
+
+test "an amount in brackets, or in a remark, is still the item's" {
+  list = phrases.parse(phrases.built_in)
+  for text in [
+    "Parking is not included in the rate ($15)",
+    "Parking is available at a rate of $15",
+    "Parking, a $15 supplement",
+    "There is parking, and a $15 supplement applies",
+    "There is parking and a $15 garage fee",
+  ] {
+    expect_reading(text, "parking at 15.00 USD", list)
+  }
+}
