@@ -170,6 +170,7 @@ fn Clause.owner_of(self, at: Int, found: [Mention], is_spread: Bool) -> Owner {
     is_remark = lead.size == 1
       and @marks.get(start - 1) is some(joiner)
       and (joiner.sense is :comma or joiner.plays(:but_word))
+      and not @is_among_amenities(start, at)
     next = @marks.get(at + 1)?.class()
     if next == :subject or (next == :unknown and not is_remark) { return :next_noun }
   }
@@ -190,6 +191,14 @@ fn Clause.owner_of(self, at: Int, found: [Mention], is_spread: Bool) -> Owner {
   if @follows_rates(at) or @continues_rates(at) { return :elsewhere }
   has_noun = lead.any(mark => mark.sense is :unknown and not mark.is_adverb(@tokens, @list))
   if has_noun { :unknown_noun } else { :nobody }
+}
+
+// The part from `start` is an item in "covers WiFi, a $10 dining credit and parking".
+fn Clause.is_among_amenities(self, start: Int, at: Int) -> Bool {
+  @marks[..start] is [.., item, comma]
+    and item.sense is :phrase(:amenity(_, _))
+    and comma.sense is :comma
+    and @marks[amounts.part_end(@marks, at)..].first_items(2).any(mark => mark.plays(:and_word))
 }
 
 // As in "rates for the Twin start at $99" or "rooms, from $99, do not include". But it may be the

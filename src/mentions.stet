@@ -397,10 +397,29 @@ fn Part.opening_qualifiers(self) -> List<Mark> {
     mention.qualifiers.filter(mark => @marks[0].first <= mark.first < mention.subject.first)
   } else {
     item = @marks.find_where(mark => mark.class() is :unknown) else return []
+    if @is_priced_item() { return [] }
     copy @marks[..item]
   }
 
   opening.filter(mark => mark.class() is :negation | :location | :cost)
+}
+
+// As "a $10 dining credit" is, but not "a $10 garage fee".
+fn Part.is_priced_item(self) -> Bool {
+  @marks[..] is [article, price, noun, ..]
+    and article.plays(:article)
+    and price.sense is :price(_)
+    and noun.class() is :unknown
+    and not @marks.any(mark => mark.plays(:charged) or mark.plays(:singular_be))
+}
+
+// Says whether the first of these parts is the next item of a list, with an amount of its own. It
+// isn't in "parking, a $20 supplement" or "and a $20 supplement applies".
+fn is_next_item(rest: [Part], tokens: [Token]) -> Bool {
+  rest[0].is_priced_item()
+    and rest.first_where(part => part.joiner is not :comma)?.joiner
+      is some(:and_word | :comma_and | :or_word)
+    and not rest[0].marks.any(mark => tokens[mark.first].key is "applies" | "apply")
 }
 
 fn Part.continues_list(self, items_before: Int) -> Bool {
@@ -435,7 +454,7 @@ fn complete_cost(edit parts: List<Part>, at: Int) {
 // A part that mentions nothing sets the scene for what follows, or adds to what came before.
 fn gather(parts: [Part], tokens: [Token], list: PhraseList) -> List<Mention> {
   var found = List<Mention>(), scene = List<Mark>(), clause_start = 0, is_past_verb = false
-  for part in parts {
+  for at, part in parts {
     if part.joiner is :start {
       scene.clear()
       clause_start = found.size
@@ -475,7 +494,7 @@ fn gather(parts: [Part], tokens: [Token], list: PhraseList) -> List<Mention> {
       scene.extend(
         part.marks.filter(mark => mark.class() is :season | :condition or mark.is_exception())
       )
-    } else if not opens_with_rooms {
+    } else if not opens_with_rooms and not is_next_item(parts[at..], tokens) {
       add_afterthought(edit found, part, tokens, list)
     }
 

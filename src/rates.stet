@@ -35,6 +35,7 @@ pub fn mark(
   if latest is none and not list.has_any_cue([:rate, :including], tokens) { return marks }
 
   var reading = Reading { marks, tokens, list }
+  for at in reverse 0..reading.marks.size { reading.remove_own_price(at) }
   if latest is some(subject) and reading.is_pronoun(0) {
     reading.subject = Subject { ..subject, at: 0, first: 0 }
   }
@@ -296,6 +297,27 @@ fn Reading.rate_after_in(self, from: Int) -> Int? {
   }
 
   none
+}
+
+// If the mark at `word` starts "included in the rate of $99" or "in the $99 room rate", takes out
+// the amount, which is plainly the rate's.
+fn Reading.remove_own_price(edit self, word: Int) {
+  if not @marks[word].plays(:free) and not @marks[word].plays(:include) { return }
+  rate = @rate_after_in(word) else return
+
+  after = @marks[rate + 1..]
+  size = after.find_where(mark => {
+    is_rough = @list.longest(@tokens[mark.first..mark.end])?.meaning == :role(:up_to)
+    @key(mark) != "of" and mark.class() is not :filler and not is_rough
+  }) else after.size
+
+  if after.get(size)?.sense is some(:price(price))
+      and (@key(after[0]) == "of" or (size == 0 and price.is_lowest)) {
+    @marks.remove_range(rate + 1, rate + size + 2)
+  } else if @marks[..rate].find_last_where(mark => not mark.is_room_noun()) is some(at)
+      and @marks[at].sense is :price(_) {
+    _ = @marks.remove(at)
+  }
 }
 
 // Adds a cost for the verb that ends a stretch, if it says what rates include. Returns how many
