@@ -1337,3 +1337,11 @@ test "the amount of a rate or a credit isn't an amenity's price" with scenarios 
       == "unconfirmed: has wifi; confirmed: resort fee at 35.00 USD"
   })
 }
+
+test "a price is checked though members don't pay it" with scenarios {
+  with_inn("", () => {
+    expect reported("Parking is $20 per night, and is free for members.", paid_parking)
+      == "contradicted: parking at 20.00 USD per night; "
+        + "unconfirmed: no charge for parking, with a condition or unclear wording"
+  })
+}
