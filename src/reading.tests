@@ -2231,3 +2231,20 @@ test "an amount in brackets, or in a remark, is still the item's" {
     expect_reading(text, "parking at 15.00 USD", list)
   }
 }
+
+test "sparing some guests leaves the price's claim as it is" {
+  list = phrases.parse(phrases.built_in)
+  price =
+    each("Parking is $25 per night", "The resort fee is $35", "WiFi is $1 an hour or $5 a day")
+  for waiver in [
+    ", and is free for members",
+    " (waived if you book direct)",
+    ", but free on weekends",
+    ", with no charge for children",
+    ". It is free for members",
+  ] {
+    (found, alone) = (readings(price + waiver, list), readings(price, list))
+    expect found.size == alone.size + 1 and found[..alone.size] == alone
+    expect found[alone.size].starts_with("no charge") and found[alone.size].contains(unclear)
+  }
+}
