@@ -593,7 +593,9 @@ fn add_afterthought(edit found: List<Mention>, part: Part, tokens: [Token], list
   if not has_class(added, :condition) and not has_no_start {
     last.qualifiers.extend(added.filter_map(as_exception))
   } else if last.has(:cost) {
-    last.is_unclear = true
+    // Everyone else still pays in "$25, and free for members".
+    is_waived = contrast.is_free() and last.qualifiers.any(mark => mark.sense is :price(_))
+    if not is_waived { last.is_unclear = true }
   } else if has_no_start {
     // "A pool (closed until June)" is there for only part of the year.
     last.qualifiers.push(Mark { ..last.subject, sense: :phrase(:role(:seasonal)) })
