@@ -1345,3 +1345,10 @@ test "a price is checked though members don't pay it" with scenarios {
         + "unconfirmed: no charge for parking, with a condition or unclear wording"
   })
 }
+
+test "a sentence that stops at not is about the price before it" with scenarios {
+  with_inn("", () => {
+    expect reported("WiFi is free. Parking is not.", paid_parking)
+      == "unconfirmed: no charge for wifi; confirmed: parking not free"
+  })
+}
