@@ -2248,3 +2248,36 @@ test "sparing some guests leaves the price's claim as it is" {
     expect found[alone.size].starts_with("no charge") and found[alone.size].contains(unclear)
   }
 }
+
+test "a word for free that's left out is read as if it were there" {
+  list = phrases.parse(phrases.built_in)
+  word = each("free", "included", "complimentary")
+  for (first, second) in [
+    ("Parking is @", "Breakfast is not"),
+    ("Parking is always @ for guests", "The sauna isn't"),
+    ("WiFi and parking are @", "Bikes are not"),
+    ("Parking is not @", "Breakfast is"),
+    ("Parking isn't @", "Breakfast is"),
+  ] {
+    for link in [". ", ". But ", "\n", ", but ", "; "] {
+      text = first.replace("@", word) + link + second
+      expect_reading("{text}.", understood("{text} {word}."), list)
+    }
+  }
+}
+
+test "only the sentence just before supplies a word for free, and it isn't quoted" {
+  expect quoted("Parking is free. Breakfast is not.") == "Parking is free|Breakfast is not"
+  expect understood("Tea is free. WiFi and parking are not, sadly. The spa, however, is not.")
+    == "wifi not free; parking not free; spa not free"
+  for text in [
+    "Free parking is available. The spa is not.",
+    "Parking is free and pets are allowed. The spa is not.",
+    "Parking is free. The gym is open, but the spa is not.",
+    "Parking is free.\n\nThe spa is not.",
+    "Parking is free. The spa is closed.",
+    "Parking is free. The spa is not open.",
+  ] {
+    expect (text, understood(text).ends_with("; no spa")) == (text, true)
+  }
+}
