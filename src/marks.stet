@@ -123,6 +123,10 @@ pub fn Mark.is_not(self, tokens: [Token]) -> Bool {
   @plays(:negation) and (tokens[@first].key == "not" or tokens[@first].key.ends_with("n't"))
 }
 
+pub fn Mark.is_denied_be(self, tokens: [Token]) -> Bool {
+  @plays(:negation) and tokens[@first].key is "isn't" | "aren't"
+}
+
 // A colon, or a table's bar, may stand for "is" without making a clause.
 pub fn Mark.is_colon(self, tokens: [Token]) -> Bool { tokens[@first].key is ":" | "|" }
 

@@ -93,7 +93,7 @@ pub fn find(marks: [Mark], tokens: [Token], list: PhraseList) -> List<Mention> {
 
   for at in 0..parts.size { share_backward(edit parts, at) }
   for at in 0..parts.size { share_forward(edit parts, at, tokens) }
-  for at in 0..parts.size { complete_cost(edit parts, at) }
+  for at in 0..parts.size { complete_cost(edit parts, at, tokens) }
   gather(parts, tokens, list)
 }
 
@@ -431,9 +431,10 @@ fn Part.continues_list(self, items_before: Int) -> Bool {
 
 // The ends of "parking is free, but breakfast is not" and "parking isn't free, but WiFi is" are
 // about the price.
-fn complete_cost(edit parts: List<Part>, at: Int) {
+fn complete_cost(edit parts: List<Part>, at: Int, tokens: [Token]) {
   earlier = parts.get(at - 1)?.mentions.last() else return
   is_cut_short = match parts[at].marks[..] {
+    [.., last] if last.is_denied_be(tokens) => true
     [.., verb, last] if last.class() is :negation => verb.class() is :verb
     [.., last] => is_be(last) and (earlier.has(:negation) or earlier.is_left_out())
     [] => false

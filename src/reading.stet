@@ -26,6 +26,7 @@ import ./room_names { RoomNames }
 import ./room_prices
 import ./seasons
 import ./second_prices
+import ./short_forms { Ending }
 import ./tables
 import ./unknown_rooms
 import ./words { Sentence, Token }
@@ -42,13 +43,14 @@ type Reader { hotel: read Hotel, list: read PhraseList, names: RoomNames }
 pub fn read(description: Str, hotel: Hotel, list: PhraseList) -> List<Statement> {
   reader = Reader { hotel, list, names: RoomNames(hotel, list) }
   var statements = List<Statement>(), heading = Heading(), latest: Group? = none
-  var latest_rates: rates.Subject? = none, ledger = Ledger()
+  var latest_rates: rates.Subject? = none, ledger = Ledger(), ending = Ending.other
   lines = words.sentences(description, hotel_names.tokens(description, hotel, list))
   rows = tables.join_lines(tables.split_rows(lines, description, list), list, reader.names.phrases)
   for sentence in take reader.join_follow_ups(wrapping.rejoin(rows, list)) {
     if sentence.starts_paragraph {
       heading.start_paragraph()
       latest_rates = none
+      ending = :other
       if heading.qualifiers.is_empty() { latest = none }
     }
 
@@ -61,6 +63,7 @@ pub fn read(description: Str, hotel: Hotel, list: PhraseList) -> List<Statement>
       var found = reader.marks_of(clause.sentence, edit spoken_of, edit latest_rates)
       if spoken_of != earlier { latest = spoken_of }
 
+      short_forms.complete(edit found, clause.sentence.tokens, edit ending)
       heading.pass(clause.sentence, found)
       found = worths.remove(found, clause.sentence.tokens, list, heading)
       included = inclusions.find(found, clause.sentence.tokens, heading.has_rooms())
