@@ -2281,3 +2281,17 @@ test "only the sentence just before supplies a word for free, and it isn't quote
     expect (text, understood(text).ends_with("; no spa")) == (text, true)
   }
 }
+
+test "giving a length again in brackets changes no reading" {
+  list = phrases.parse(phrases.built_in)
+  again = each("984 ft", "about 0.2 miles", "984 ft.", "roughly 330 yards", "5 minutes")
+  for text in [
+    "The beach is 300 m@ from the hotel.",
+    "We are 300 m@ from the beach and a spa.",
+    "The pool is within 300 m@ of the beach.",
+    "Parking is within 300 m@.",
+    "We have a 300 m@ pool.",
+  ] {
+    expect_reading(text.replace("@", " ({again})"), understood(text.replace("@", "")), list)
+  }
+}
