@@ -17,7 +17,13 @@ pub fn join(take marks: List<Mark>, tokens: [Token]) -> List<Mark> {
     }
 
     // This skips the stop in "500 ft. from".
-    next = if marks.get(at) is some(stop) and tokens[stop.first].key == "." { at + 1 } else { at }
+    var next = if marks.get(at) is some(stop) and tokens[stop.first].key == "." {
+      at + 1
+    } else {
+      at
+    }
+
+    next += brackets_size(marks[next..], tokens) else 0
     has_from = marks.get(next)?.plays(:from) == true
     start = distance_start(joined, tokens, has_from) else {
       joined.push(Mark { ..mark, sense: :unknown })
@@ -38,6 +44,13 @@ pub fn join(take marks: List<Mark>, tokens: [Token]) -> List<Mark> {
   }
 
   joined
+}
+
+// Counts the marks of the "(984 ft)" in "300 m (984 ft) from".
+fn brackets_size(rest: [Mark], tokens: [Token]) -> Int? {
+  if tokens[(try rest.first()).first].key != "(" { return none }
+  last = 1 + try rest[1..].find_where(mark => mark.class() is not :filler | :unknown)
+  if tokens[rest[last].first].key == ")" { last + 1 } else { none }
 }
 
 // Finds the first mark of a distance whose unit comes after these, if they make one.
