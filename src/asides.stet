@@ -21,16 +21,25 @@ pub fn repeat_subjects(
     first = subject.first_where(is_group) else continue
     size = aside_size(marks[end..], tokens, list) else continue
     aside = copy marks[end..end + size]
-    if not aside.any(is_group) { continue }
+    :rooms(group) = first.sense else panic("it was found as a group")
+    some(:rooms(inner)) = aside.last_where(is_group)?.sense else continue
+    if is_wider(inner, group) { continue }
 
     start = end + size
-    if first.sense is :rooms(group) and not marks[start..].any(is_group) { latest = group }
+    if not marks[start..].any(is_group) { latest = group }
     repeated = subject + aside.filter(mark => mark.class() is :rooms and mark.is_exception())
     for mark in reverse repeated { marks.insert(start, mark) }
   }
 }
 
 fn is_group(mark: Mark) -> Bool { mark.class() is :rooms and not mark.is_exception() }
+
+// The claim is about every room in "the Attic, like all rooms, has".
+fn is_wider(inner: Group, subject: Group) -> Bool {
+  not inner.is_named
+    and inner.quantifier != :at_least_one
+    and not inner.places.all(place => subject.places.has(place))
+}
 
 // If a part is nothing but rooms, as "all of our rooms but the Attic" is, returns them with any
 // denial. "Some rooms" give way to the ones that their aside names.

@@ -86,7 +86,12 @@ fn is_denial_or_cost(mark: Mark) -> Bool { mark.class() is :negation | :cost }
 
 // A denial doesn't reach past a dash or a colon, and nor does the answer in "no we don't".
 fn ends_saying(earlier: Mark, later: Mark, tokens: [Token], list: PhraseList) -> Bool {
-  list.has_cue(:absent, tokens[earlier.first..earlier.end])
+  // As in "no resort fees no extra charges".
+  starts_over = tokens[later.first].key == "no"
+    and tokens[..later.first] is [.., word]
+    and list.longest([word])?.meaning == :role(:charged)
+  starts_over
+    or list.has_cue(:absent, tokens[earlier.first..earlier.end])
     or tokens.get(earlier.end)?.key is some("we" | "there")
     or any at in earlier.end..later.first { is_pause(tokens[at]) }
 }

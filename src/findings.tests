@@ -57,7 +57,8 @@ const pieces: List<Text> = [
   "king bed", "beds", "café", "include", "do", "units", "chalets", "closes", "pm", "22:00", "noon",
   "m", "within", "of", ")", "we", "the hotel", "offers", "rates", "stay", "stays", "they",
   "included", "including", "inclusive of", "|", "for", "nights", "weekly", "per stay", "A$", "AUD",
-  "king", "fall", "until", "gluten",
+  "king", "fall", "until", "gluten", "was", "now", "worth", "waived", "$4", "isn't", "closed",
+  "extra", "throughout", "rest", "such as", "too", "hotel's", "there",
 ]
 
 type Piece = Int where 0 <= it < pieces.size
@@ -827,6 +828,7 @@ test "a promise to every room fails just where one pays, whichever are named" (p
     "All rooms, from the Deluxe Twin to the Family Suite,",
     "All rooms, including suites with a desk,",
     "Our 40 rooms, some with a desk,",
+    "Suites, like all rooms,",
     "The hotel's 40 rooms all",
     "The resort's 40 rooms",
     "Harbour View's three rooms each",
@@ -866,6 +868,7 @@ test "each price with its own period is judged by the fee for that period" (
     "Parking:\n{prices.join(" or ")}",
     "Parking is {prices[0]} for cars, and costs {prices[1]}. It is {prices[2]}.",
     "Parking is {prices[0]}, capped at {prices[1]} ({prices[2]}).",
+    "Parking is {prices.join(" or a flat ")}.",
   ]
 
   for link in [" or ", ", ", " and ", " / ", "; "] {

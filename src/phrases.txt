@@ -247,7 +247,7 @@ cue such as: such as, like
 # A later clause that names no rooms stands alone if it starts with one of these, or has one of the
 # next before the hotel.
 cue everyone: all guests, all our guests, all of our guests, every guest
-cue throughout: throughout
+cue throughout: throughout, throughout the whole, throughout the entire
 # "The rest have" is about rooms that it doesn't name.
 cue rest: rest, remainder, others
 # A cost after one of these isn't claimed if a later one comes with one of the next.

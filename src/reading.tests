@@ -1822,6 +1822,7 @@ test "saying again what a list, a heading or a price says changes nothing" {
     ("Included at no extra cost: WiFi, parking", both),
     ("Included at no extra cost:\n- WiFi\n- Parking", both),
     ("The pool and gym are closed and unavailable", "no pool; no gym"),
+    ("No resort fees no extra charges", "no charge for resort fee"),
     ("No pets: dogs are not allowed", "no pets; no pets"),
     ("Smoke-free - smoking is prohibited", "no smoking; no smoking"),
     ("A non-smoking hotel, so it is not allowed", "no smoking"),
@@ -1889,6 +1890,7 @@ test "a later clause about all guests or the whole hotel is read and quoted on i
     "WiFi is fast and free throughout our hotel",
     "WiFi and parking are free throughout the property",
     "pets are welcome throughout the Inn",
+    "WiFi is free throughout the entire hotel",
     "there is free WiFi throughout the hotel",
     "you can enjoy free WiFi throughout the hotel",
     "throughout the hotel, WiFi is free",

@@ -365,7 +365,7 @@ fn Joining.add_group(edit self, take group: Group, first: Size, end: Size, next:
     @joined.truncate(at)
   } else {
     group.places = places
-    group.is_example = @is_example(start, next)
+    group.is_example = group.is_named and @is_example(start, next)
     if @take_except() is some(except) {
       group.is_exception = true
       start = min(start, except)

@@ -90,7 +90,11 @@ fn has_period(mark: Mark) -> Bool { mark.sense is :price(price) and price.period
 // at $20 a day". Its own words begin at `start`.
 fn Search.is_anothers(self, start: Int, price: Int) -> Bool {
   lead = @marks[start..price]
-  has_noun = lead.any(mark => {
+
+  // It's an adjective in "a flat $20".
+  is_described =
+    lead is [article, _] and mentions.is_a(article, @tokens) and lead[1].sense is :unknown
+  has_noun = not is_described and lead.any(mark => {
     key = @tokens[mark.first].key
     mark.class() is :rooms
       or (mark.class() is :unknown
@@ -100,7 +104,8 @@ fn Search.is_anothers(self, start: Int, price: Int) -> Bool {
   })
 
   has_noun
-    or (lead.last()?.plays(:article) == true and @marks.get(price + 1)?.class() == :unknown)
+    or ((is_described or lead.last()?.plays(:article) == true)
+      and @marks.get(price + 1)?.class() == :unknown)
     or @marks[price..amounts.part_end(@marks, price)].any(mark => mark.class() is :subject)
 }
 
