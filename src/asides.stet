@@ -63,9 +63,11 @@ fn aside_size(rest: [Mark], tokens: [Token], list: PhraseList) -> Int? {
   opener = tokens[(try rest.first()).first].key
   if opener is not "," | "(" | "—" { return none }
 
+  var has_verb = false
   for at in 1..rest.size {
     key = tokens[rest[at].first].key
     if rest[at].sense is :semicolon { break }
+    if rest[at].class() is :verb { has_verb = true }
     if (if opener == "(" { key != ")" } else { key != opener }) { continue }
 
     next = try rest[at + 1..].first_where(
@@ -74,7 +76,7 @@ fn aside_size(rest: [Mark], tokens: [Token], list: PhraseList) -> Int? {
     if next.class() is :verb or next.sense is :sleeps(_) { return at + 1 }
 
     // It's a clause, and no aside, if it has a verb and then goes on with something else.
-    if rest[..at].any(word => word.class() is :verb) { break }
+    if has_verb { break }
   }
 
   none

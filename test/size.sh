@@ -33,3 +33,7 @@ grep -qF 'hotel/description.txt:1:879979: contradicted (money)' out
 
 awk 'BEGIN { for (n = 0; n < 200000; n++) printf "<a &#1 &amp. " }' > hotel/description.txt
 "$PROGRAM" hotel | grep -qxF '0 claims in 1 listing: 0 contradicted, 0 unconfirmed, 0 confirmed.'
+
+# Reads one sentence that lists 6,000 things, any of whose commas might open an aside.
+awk 'BEGIN { for (n = 0; n < 3000; n++) printf "suites, a sauna, " }' > hotel/description.txt
+"$PROGRAM" hotel | tail -n 1 | grep -qxF '3,000 claims in 1 listing: 0 contradicted, 3,000 unconfirmed, 0 confirmed.'
