@@ -1,7 +1,7 @@
 # Notes
 
 ## Open questions
-- **Should an acceptance outlast a change to its sentence's markup?** It's for the sentence as it's quoted, and a quotation has its markup. So for now, making a word bold, or putting `&nbsp;` or `<br>` for a space, makes a new finding, though a guest reads the same words. An acceptance from before markup was read still holds only if its quotations and reading are unchanged, which they aren't if its sentence took in a `<p>`.
+None.
 
 ## Rules that must always hold
 1. A claim about all rooms fails on one exception.
@@ -21,6 +21,9 @@
 15. Checking never writes anything.
 16. A description with markup gets the same verdicts and readings as the text that a guest sees would get.
 17. A description with no markup is read just as it's written.
+18. Saying again that something is free, or absent, never reverses the claim.
+19. A promise of no charge is never confirmed by a charge, whatever the thing is said to be worth.
+20. Naming some rooms as part of "all rooms" never hides an exception.
 
 ## Other rules
 Markup:
@@ -46,8 +49,10 @@ Reading:
 - A number of guests claims nothing if its subject is the hotel and no rooms are mentioned, in its sentence or heading.
 - A heading, such as "Family Suite" or "Nearby:", covers the one paragraph below it.
 - A short line is a sentence of its own unless a lower-case word comes next, or it stops at a word such as "of", "and" or "is" and the rest ends in a stop.
-- A sentence such as "It's free." is read and quoted with the one before.
-- A word for free or a price, alone after a bar or alone on the line under an item and its colon, is that item's, unless the item has one already. Both are quoted.
+- A sentence such as "It's free." is read and quoted with the one before. So is "Now $10." after one with "was".
+- Words that only say a claim again, as in "free parking and no extra fees", are quoted with it.
+- "Breakfast is not." takes its "free" from the sentence before, but is quoted alone.
+- A word for free or a price, alone after a bar or alone on the line under an item and its colon, is that item's, unless the item has one already and this isn't a second price. Both are quoted.
 - "Free" runs along a list ("free WiFi and parking") only to what the phrase list calls a service or a fee, and not to one with its own article ("and a shuttle") or terms ("at a discount"). A denied charge reaches past an "or" even so, and "no hidden fees" reaches the fees after one.
 - A service or a fee that rooms "include" is free in those rooms, unless the sentence gives it a cost. One that they "do not include" isn't free. Any other amenity, or one that something other than rooms or rates includes ("amenities include parking"), is only said to be there.
 - What a rate, a price or a stay "includes" is free, in the rooms that it's for, and is quoted from the word for rates. Along a list, that runs only to services and fees.
@@ -87,7 +92,7 @@ Reporting:
 - The text report replaces control characters, and the JSON keeps them. A byte-order mark isn't counted as a column.
 
 Accepting:
-- An acceptance belongs to a folder, a sentence, its quoted words and their reading. Spacing counts only where it parts two words or numbers, and then any amount or kind is the same. Markup counts as it's written.
+- An acceptance belongs to a folder, a sentence, its quoted words and their reading. Spacing counts only where it parts two words or numbers, and then any amount or kind is the same. Markup counts as it's written, so an acceptance doesn't outlast a change to its sentence's markup.
 - An acceptance is kept once its sentence is gone, so putting the sentence back restores it.
 - It lapses while the verdict, the rooms named or the wording of the cited records differs from when it was accepted. For money, so does the currency or any fee for the same thing, which for "no hidden fees" is any mandatory fee. A confirmed finding is never accepted or lapsed.
 - The order of the records doesn't count, and nor does the order of the rooms or beds in one, or of the rooms in a reading. A list of every room is the same as naming none.

@@ -47,7 +47,7 @@ The claims start from the promises as read, so every misreading above left them 
 Read the claims, the judging, markup and acceptances, and the main reading code, and ran the built program on about 230 hand-written descriptions. Also tried 3,000 drawn descriptions with and without markup, long lines of tags, 30 editors accepting at once, a lapse and a reopening, an `accepted.json` cut short, the same folder twice, and links. Nothing was wrong in replacing markup, quoting or keeping acceptances.
 
 ### Bugs found
-Worst first, and not yet fixed. In the inputs, `\n` is a line break.
+Worst first. The first three have since been fixed, and the fourth is a limit in README.md. In the inputs, `\n` is a line break.
 
 **1. Saying "free" or "no" twice is read as the opposite.** Each sentence plainly promises no charge, or denies the thing. The first five let a charge pass with nothing shown and exit 0.
 
@@ -106,7 +106,7 @@ They start from the promises as read, so all four bugs leave them true. The clai
 Looked where the second didn't: which rooms and months a claim covers, counts of beds and guests, odd names and values in the records, edited, empty and piped phrase lists, and long sentences. Ran the built program on about 300 hand-written cases, and on four million jumbles beside odd room names (no crash). Nothing was wrong in refusing bad records, phrase lines or arguments.
 
 ### Bugs found
-Worst first, and not yet fixed. Wherever it said "confirmed", nothing is shown and it exits with 0. All five are misreadings, so they leave the claims true. In the inputs, `\n` is a line break.
+Worst first. The first two have since been fixed, with "the rest" left unconfirmed, and the others are limits in README.md. Wherever it said "confirmed", nothing is shown and it exits with 0. All five are misreadings, so they leave the claims true. In the inputs, `\n` is a line break.
 
 **1. A claim about every room passes in spite of an exception.** SPEC.md says that one exception fails it. The hotel is Harbour View. In its Attic Double, WiFi costs $10 and there's no balcony. In its Family Suite, WiFi costs 0 and there's a balcony.
 
