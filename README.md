@@ -114,7 +114,7 @@ A list that you saved earlier still works, but it needs the built-in list's `cue
 | "The 1 Bedroom Suite", "our 1 and 2 Bedroom Suites" | The recorded rooms of those names. | The number has to be written as in the records. One that no name starts with is a count, so an unrecorded "3 Bedroom Suite" is any one suite. "1- and 2-Bedroom" is only the last. |
 | "$5 per hour or $20 per day" | A claim for each price that has a period. | Two for the same period are both claimed, even in "$20 a day, or $30 a day for vans". One with no period, after "free" or after another noun isn't. A season or a condition on the later one makes a contrast, so "$5 per hour, up to $20 per day" is unconfirmed. |
 | "Was $15, now $10", "was $10 and is now free" | Only the later cost. | It takes "was" or "were", and then "now", so not "used to be". The later price doesn't take the earlier one's period. A "we" clause that names the thing again is a claim of its own, and leaves the earlier one standing. |
-| "Free breakfast worth $15", "the $35 resort fee is waived" | As it is without the amount. "Not waived" keeps its price. | Unless it's called a worth, a value or a saving, an amount is still a price after "for", "at", "from" or "then", after "include", and along a list, as in "rates include the $35 resort fee" or "free WiFi and $5 parking". "No $35 resort fee" denies only that amount. |
+| "Free breakfast worth $15", "the $35 resort fee is waived" | As it is without the amount. "Not waived" keeps its price. | Unless it's called a worth, a value or a saving, an amount is still a price after "for", "at", "from" or "then", after "include", and along a list, as in "rates include the $35 resort fee" or "free WiFi and $5 parking". "No $35 resort fee" denies only that amount. "Included" means free even in "a $35 resort fee is included in your bill". |
 | "Included in the rate of $99", or "in the $99 rate" | Free, and "not included" as not free. | After "not included", any other amount is the item's, as in "the rate ($15)" or "the rate, which is $99". |
 | "WiFi and a $10 dining credit" | The amount is the credit's. | It takes an article and an unknown noun, in a list with "and" or "or". So it's still a price in "WiFi with a $10 credit", "a $10 garage fee" and "a $10 spa credit". |
 | "$25 per night, and free for members" | The price is checked, and the "free" is unconfirmed. | The price has to come first. Beside another price, as in "$15, or $8 for children", both are unconfirmed. |

@@ -2149,6 +2149,8 @@ test "an amount that guests are asked for stays a price" {
     "Breakfast ($15) is free in winter",
     "Breakfast is free until 8 then $15",
     "The $15 breakfast comes with free coffee",
+    "The $15 breakfast includes free use of the gym",
+    "Breakfast is $15, with free service",
     "Free WiFi and $15 breakfast",
   ] {
     is_priced = readings(text, list).any(it => it.starts_with("breakfast at 15.00 USD"))

@@ -133,13 +133,22 @@ fn Search.is_waived(self, price: Int, item: Int, word: Int, mention: Mention) ->
     return false
   }
 
-  // Nor does it in "breakfast $15, service included".
+  // The word describes something else in "the $35 fee includes free use of bikes".
+  is_predicate = lead.any(mark => {
+    mark.plays(:singular_be) or mark.plays(:plural_be) or @tokens[mark.first].key is "be" | "been"
+  })
+
+  if @marks[word].plays(:free) and not is_predicate and after.first()?.plays(:filler) == true {
+    return false
+  }
+
+  // So it does in "breakfast $15, service included".
   if lead.last_where(mark => not @is_adverb(mark))?.class() is some(:unknown | :filler | :condition)
       and not lead.any(mark => mark.class() is :verb and mark.first > @marks[price].first) {
     return false
   }
 
-  // It does in "the $35 fee is waived", but not in "parking is $25 - free in winter".
+  // The price goes in "the $35 fee is waived", but not in "parking is $25 - free in winter".
   is_stated = any at in item..price {
     @marks[at].class() is :verb and not @marks[at - 1].plays(:which)
   }
