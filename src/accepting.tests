@@ -4,6 +4,7 @@ import server/scenarios {
   CommandResult, check_all_or_nothing, check_concurrent, main_host, read_file, run_command,
   write_file,
 }
+import ./folders
 import ./main
 
 const mar_description = """
@@ -88,6 +89,73 @@ test "an acceptance lapses until everything changes back" with scenarios {
     write_file("h/records.json", mar_records)
     expect run_command("h").stdout.ends_with(" 1 accepted.\n")
     expect read_file("h/accepted.json") == pool_accepted
+  })
+}
+
+test "a saved file hides one finding, and its other has lapsed with the fee" with scenarios {
+  saved = `
+    {
+      "acceptances": [
+        {
+          "finding": {
+            "sentence": "Enjoy free parking.",
+            "words": "free parking",
+            "read_as": "no charge for parking"
+          },
+          "reason": "Being fixed",
+          "grounds": {
+            "verdict": "contradicted",
+            "rooms": [],
+            "records": [
+              "parking: 25.00 USD"
+            ],
+            "charges": {
+              "currency": "USD",
+              "fees": [
+                "parking: 25.00 USD"
+              ]
+            }
+          }
+        },
+        {
+          "finding": {
+            "sentence": "A sauna.",
+            "words": "sauna",
+            "read_as": "has sauna"
+          },
+          "reason": "Seen on a visit",
+          "grounds": {
+            "verdict": "unconfirmed",
+            "rooms": [],
+            "records": [],
+            "charges": null
+          }
+        }
+      ]
+    }
+    `
+  stdout = """
+    h/description.txt:2:7: contradicted (money), Alder Inn
+      Sentence:  Enjoy free parking.
+      Words:     free parking
+      Read as:   no charge for parking
+      Record:    fees[0] parking: 30.00 USD
+      Lapsed:    Being fixed
+
+    h/description.txt:1:3: unconfirmed, Alder Inn
+      Sentence:  A sauna.
+      Words:     sauna
+      Read as:   has sauna
+      Record:    none settles this
+      Accepted:  Seen on a visit
+
+    2 claims in 1 listing: 1 contradicted, 0 unconfirmed, 0 confirmed, 1 accepted.
+
+    """
+  records = folders.records_with(`"fees": [{"name": "parking", "amount": 30}]`, "Alder Inn")
+  folders.with_hotel("A sauna.\nEnjoy free parking.\n", records, () => {
+    write_file("h/accepted.json", saved)
+    expect run_command("--all h") == CommandResult { exit_code: 1, stdout }
   })
 }
 

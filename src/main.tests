@@ -1,4 +1,5 @@
 import server/scenarios { CommandResult, run_command, write_file }
+import ./folders { expect_check, records_with, with_hotel, write_hotel }
 
 const inn_records = `
   {
@@ -1351,4 +1352,186 @@ test "a sentence that stops at not is about the price before it" with scenarios 
     expect reported("WiFi is free. Parking is not.", paid_parking)
       == "unconfirmed: no charge for wifi; confirmed: parking not free"
   })
+}
+
+test "a phrase list of one's own replaces the built-in one" with scenarios {
+  fields = `"amenities": [{"name": "pool"}], "fees": [{"name": "parking", "amount": 25}]`
+  with_hotel("Gratis parking.\nNo lido.\nA sauna.\n", records_with(fields, "Alder Inn"), () => {
+    write_file("p.txt", "amenity pool: lido\nservice parking: parking\nfree: gratis\nnot: no\n")
+    stdout = """
+      h/description.txt:1:1: contradicted (money), Alder Inn
+        Sentence:  Gratis parking.
+        Words:     Gratis parking
+        Read as:   no charge for parking
+        Record:    fees[0] parking: 25.00 USD
+
+      h/description.txt:2:1: contradicted, Alder Inn
+        Sentence:  No lido.
+        Words:     No lido
+        Read as:   no pool
+        Record:    amenities[0] pool: available
+
+      2 claims in 1 listing: 2 contradicted, 0 unconfirmed, 0 confirmed.
+
+      """
+    expect run_command("--phrases p.txt h") == CommandResult { exit_code: 1, stdout }
+  })
+}
+
+test "a phrase list that gives a phrase two meanings is refused" with scenarios {
+  with_hotel("A lido.\n", `{"name": "Alder Inn", "currency": "USD"}`, () => {
+    write_file("p.txt", "amenity pool: lido\namenity beach: lido\n")
+    stderr = "listing-check: p.txt: line 2: \"lido\" has another meaning on line 1\n"
+    expect run_command("--phrases p.txt h") == CommandResult { exit_code: 2, stderr }
+  })
+}
+
+test "a misspelled field is refused, and its exit code outranks a contradiction" with scenarios {
+  with_hotel("Free parking.\n", records_with(paid_parking, "Alder Inn"), () => {
+    misspelled = `"amenities": [{"name": "pool", "monhts": "jun-aug"}]`
+    write_hotel("bad", "A pool.\n", records_with(misspelled, "Alder Inn"))
+    stdout = """
+      h/description.txt:1:1: contradicted (money), Alder Inn
+        Sentence:  Free parking.
+        Words:     Free parking
+        Read as:   no charge for parking
+        Record:    fees[0] parking: 25.00 USD per night
+
+      1 claim in 1 listing: 1 contradicted, 0 unconfirmed, 0 confirmed.
+
+      """
+    run = run_command("bad h")
+    expect (run.exit_code, run.stdout) == (2, stdout)
+    expect run.stderr.starts_with("listing-check: bad/records.json: ")
+  })
+}
+
+test "seasons are judged by the hotel's own months, and a question claims nothing" with scenarios {
+  description = """
+    The pool is open in summer only.
+    The sauna is open in summer only.
+    A seasonal bar.
+    Is there a spa?
+
+    """
+  fields = `
+    "seasons": {"summer": "dec-feb"},
+    "amenities": [
+      {"name": "pool", "months": "dec-feb"},
+      {"name": "sauna"},
+      {"name": "bar", "months": "jul"},
+      {"name": "spa", "available": false}
+    ]
+    `
+  stdout = """
+    h/description.txt:2:5: contradicted, Alder Inn
+      Sentence:  The sauna is open in summer only.
+      Words:     sauna is open in summer only
+      Read as:   has sauna, in Dec-Feb only
+      Record:    amenities[1] sauna: available
+
+    h/description.txt:1:5: confirmed, Alder Inn
+      Sentence:  The pool is open in summer only.
+      Words:     pool is open in summer only
+      Read as:   has pool, in Dec-Feb only
+      Record:    amenities[0] pool: available, Dec-Feb only
+
+    h/description.txt:3:3: confirmed, Alder Inn
+      Sentence:  A seasonal bar.
+      Words:     seasonal bar
+      Read as:   has bar, in some months
+      Record:    amenities[2] bar: available, Jul only
+
+    3 claims in 1 listing: 1 contradicted, 0 unconfirmed, 2 confirmed.
+
+    """
+  with_hotel(description, records_with(fields, "Alder Inn"), () => {
+    expect run_command("--all h") == CommandResult { exit_code: 1, stdout }
+  })
+}
+
+test "a range's top and a mandatory fee are tested, and a loose amount is in doubt" with scenarios {
+  description = """
+    Parking from $20.
+    Parking is $20 to $30.
+    No hidden fees.
+
+    Rates do not include the resort fee. The fee is $20.
+
+    """
+  fields = `
+    "fees": [
+      {"name": "parking", "amount": 20, "months": "sep-may"},
+      {"name": "parking", "amount": 50, "months": "jun-aug"},
+      {"name": "resort fee", "amount": 35, "mandatory": true}
+    ]
+    `
+  stdout = """
+    h/description.txt:2:1: contradicted (money), Alder Inn
+      Sentence:  Parking is $20 to $30.
+      Words:     Parking is $20 to $30
+      Read as:   parking from 20.00 to 30.00 USD
+      Record:    fees[1] parking: 50.00 USD, in Jun-Aug
+
+    h/description.txt:3:1: contradicted (money), Alder Inn
+      Sentence:  No hidden fees.
+      Words:     No hidden fees
+      Read as:   no mandatory fees
+      Record:    fees[2] resort fee: 35.00 USD, mandatory
+
+    h/description.txt:5:1: unconfirmed (money), Alder Inn
+      Sentence:  Rates do not include the resort fee.
+      Words:     Rates do not include the resort fee
+      Read as:   resort fee not free, beside an amount that may be its own
+      Record:    none settles this
+
+    4 claims in 1 listing: 2 contradicted, 1 unconfirmed, 1 confirmed.
+
+    """
+  records = records_with(fields, "Alder Inn")
+  expect_check(description, records, CommandResult { exit_code: 1, stdout })
+}
+
+test "lists of adjectives, room numbers and seasons are each read whole" with scenarios {
+  description = """
+    Free, secure parking.
+    Rooms 101 and 102 have a balcony.
+    Rooms 101, 102 and 103 have a balcony.
+    The pool is open in spring and fall.
+
+    """
+  fields = `
+    "rooms": [{"name": "Room 101"}, {"name": "Room 102"}, {"name": "Room 103"}],
+    "amenities": [
+      {"name": "balcony"},
+      {"name": "balcony", "available": false, "rooms": ["Room 103"]},
+      {"name": "pool", "months": "mar-oct"}
+    ],
+    "fees": [{"name": "parking", "amount": 25}]
+    `
+  stdout = """
+    h/description.txt:1:1: contradicted (money), Alder Inn
+      Sentence:  Free, secure parking.
+      Words:     Free, secure parking
+      Read as:   no charge for parking
+      Record:    fees[0] parking: 25.00 USD
+
+    h/description.txt:3:1: contradicted, Alder Inn
+      Sentence:  Rooms 101, 102 and 103 have a balcony.
+      Words:     Rooms 101, 102 and 103 have a balcony
+      Read as:   has balcony
+      Fails for: Room 103
+      Record:    amenities[1] balcony: not available, for Room 103
+
+    h/description.txt:4:5: contradicted, Alder Inn
+      Sentence:  The pool is open in spring and fall.
+      Words:     pool is open in spring and fall
+      Read as:   has pool, in Mar-May, Sep-Nov
+      Record:    amenities[2] pool: available, Mar-Oct only
+
+    4 claims in 1 listing: 3 contradicted, 0 unconfirmed, 1 confirmed.
+
+    """
+  records = records_with(fields, "Alder Inn")
+  expect_check(description, records, CommandResult { exit_code: 1, stdout })
 }

@@ -1,0 +1,26 @@
+// Helpers for the tests that run the whole program on a hotel's folder.
+
+import server/scenarios { CommandResult, run_command, write_file }
+import ./main
+
+// The text of records.json for a hotel that charges in US dollars, and has these other fields.
+pub fn records_with(fields: Str, name: Str = "Inn") -> Text {
+  "\{\"name\": \"{name}\", \"currency\": \"USD\", {fields}}"
+}
+
+pub fn write_hotel(folder: Str, description: Str, records: Str) {
+  write_file("{folder}/description.txt", description)
+  write_file("{folder}/records.json", records)
+}
+
+// Runs the scene on a simulated machine that has the program, and this hotel in the folder h.
+pub fn with_hotel(description: Str, records: Str, scene: fn()) {
+  scenarios.run(main.main, autostart: false, () => {
+    write_hotel("h", description, records)
+    scene()
+  })
+}
+
+pub fn expect_check(description: Str, records: Str, expected: CommandResult) {
+  with_hotel(description, records, () => { expect run_command("h") == expected })
+}
