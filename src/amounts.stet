@@ -3,6 +3,7 @@
 
 import ./marks { Mark }
 import ./mentions { Mention }
+import ./parts { part_end, part_start }
 import ./phrases { PhraseList }
 import ./words { Token }
 
@@ -28,7 +29,7 @@ pub fn find(
   tokens: [Token],
   list: PhraseList,
 ) -> Amount {
-  at = position_of(mention, marks)
+  at = mention.position_in(marks)
   search = Search {
     tokens,
     list,
@@ -47,10 +48,6 @@ pub fn find(
   amount
 }
 
-pub fn position_of(mention: Mention, marks: [Mark]) -> Int {
-  marks.find_where(mark => mark == mention.subject) else panic("a subject is one of the marks")
-}
-
 // As "the resort fee" and "a parking fee" are.
 pub fn is_fee(marks: [Mark], at: Int) -> Bool {
   marks[at].sense is :phrase(:fee(_)) or marks.get(at + 1)?.plays(:charged) == true
@@ -64,7 +61,7 @@ fn Search.amount_of(self, at: Int, marks: [Mark]) -> Amount {
   )
   var end = part_end(marks, at)
   own = marks[(opener else 0)..end]
-  if own.find_where(is_price) is some(price) {
+  if own.find_where(Mark.is_price) is some(price) {
     // It's the rate's own in "rates that don't include breakfast are $99".
     is_of_rate = @is_after_rates and price > 0 and own[price - 1].plays(:plural_be)
     if not is_of_rate { return :given(own[price]) }
@@ -80,7 +77,7 @@ fn Search.amount_of(self, at: Int, marks: [Mark]) -> Amount {
         or @tokens[joiner.first].key == "("
         or (@is_fee and own.count(mark => mark.class() is :subject) > 1)
         or (@is_fee and joiner.sense is :comma and part[0].class() is :unknown | :preposition)
-      return if is_unclear or (is_aside and marks[end..].any(is_price)) {
+      return if is_unclear or (is_aside and marks[end..].any(Mark.is_price)) {
         :unclear
       } else {
         :missing
@@ -102,7 +99,7 @@ fn Search.amount_of(self, at: Int, marks: [Mark]) -> Amount {
 // Finds the amount that the item at `at` shares with the end of its list, as in "the resort fee or
 // parking, at $20 each". In "the resort fee or bikes, at $20 each", it may be for each bike.
 fn Search.shared_amount(self, at: Int, marks: [Mark]) -> Mark? {
-  price = at + try marks[at..].find_where(is_price)
+  price = at + try marks[at..].find_where(Mark.is_price)
   last = at + try marks[at..price].find_last_where(mark => mark.class() is :subject)
   is_list = marks[at..last].all(mark => {
     mark.class() is not :verb | :joiner
@@ -133,22 +130,12 @@ pub fn is_spread_by(marks: [Mark], price: Int, is_word: fn(Mark) -> Bool) -> Boo
   }
 }
 
-pub fn is_price(mark: Mark) -> Bool { mark.sense is :price(_) }
-
-pub fn part_start(marks: [Mark], at: Int) -> Int {
-  1 + (marks[..at].find_last_where(mark => mark.class() is :joiner) else -1)
-}
-
-pub fn part_end(marks: [Mark], from: Int) -> Int {
-  from + (marks[from..].find_where(mark => mark.class() is :joiner) else (marks.size - from))
-}
-
 fn Search.amount_in(self, joiner: Mark, part: [Mark]) -> Amount {
   is_link = joiner.plays(:and_word) or joiner.plays(:or_word)
   is_new_clause = is_link
     or joiner.sense is :semicolon
     or (joiner.plays(:but_word) and @tokens[joiner.first].kind is :word)
-  at = part.find_where(is_price) else {
+  at = part.find_where(Mark.is_price) else {
     has_number = @is_fee and not is_new_clause and part.any(mark => mark.is_number(@tokens))
     return if has_number { :unclear } else { :missing }
   }

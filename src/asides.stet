@@ -1,8 +1,8 @@
 // Gives a verb back its subject after an aside about other rooms, as in "our rooms, some with a
 // balcony, have a TV". Otherwise the last rooms named would be the only ones checked.
 
-import ./amounts
 import ./marks { Group, Mark }
+import ./parts { part_end }
 import ./phrases { PhraseList }
 import ./words { Token }
 
@@ -15,7 +15,7 @@ pub fn repeat_subjects(
 ) {
   var start = 0
   while start < marks.size {
-    end = amounts.part_end(marks, start)
+    end = part_end(marks, start)
     subject = subject_of(marks[start..end])
     start = end + 1
     first = subject.first_where(is_group) else continue

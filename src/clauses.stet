@@ -2,6 +2,7 @@
 // have a balcony, and we offer free parking", so that it's read as a sentence of its own.
 
 import ./marks { Mark }
+import ./parts { part_end }
 import ./phrases { PhraseList }
 import ./words { Sentence, Token }
 
@@ -135,7 +136,7 @@ fn Cutter.cut_for_everyone(self, marks: [Mark], at: Int) -> Int? {
   }
 
   from = max(at, item)
-  clause = marks[joiner..from + first_part(marks[from..]).size]
+  clause = marks[joiner..part_end(marks, from)]
   if clause.any(mark => mark.is_room_noun() or mark.plays(:pronoun)) { return none }
   @cut_before(marks[..at], joiner)
 }
@@ -201,10 +202,6 @@ fn Cutter.is_strong(self, marks: [Mark], at: Int) -> Bool {
   @is_break(before) and not ends_list
 }
 
-fn first_part(marks: [Mark]) -> [Mark] {
-  marks[..marks.find_where(mark => mark.class() is :joiner) else marks.size]
-}
-
 // As "in summer" and "if you book direct" are.
 fn is_opening(marks: [Mark]) -> Bool {
   marks.first_where(mark => mark.class() is not :filler and mark.sense is not :comma) is some(first)
@@ -232,7 +229,7 @@ fn Cutter.starts_with_verb(self, rest: [Mark]) -> Bool {
     return rest.get(size + 2)?.class() == :verb
   }
 
-  part = first_part(rest).filter(mark => not mark.is_adverb(@tokens, @list))
+  part = rest[..part_end(rest, 0)].filter(mark => not mark.is_adverb(@tokens, @list))
   if part.find_where(mark => mark.class() is :verb) is some(verb) {
     return @key(part[verb]) != ":"
       and part[..verb].all(mark => mark.class() is :filler | :negation | :condition)
@@ -251,7 +248,7 @@ fn Cutter.starts_with_verb(self, rest: [Mark]) -> Bool {
 fn Cutter.is_afterthought(self, lead: [Mark], rest: [Mark]) -> Bool {
   if lead.last()?.class() == :condition { return not rest.any(mark => mark.class() is :subject) }
 
-  part = first_part(rest)
+  part = rest[..part_end(rest, 0)]
   names_something = any at, mark in part {
     mark.class() is :subject or (@key(mark) == "for" and part.get(at + 1)?.sense == :unknown)
   }

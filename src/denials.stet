@@ -1,9 +1,9 @@
 // Tells a denial that reverses a claim, as in "not free" or "never closed", from one that says it
 // again, as in "included at no extra cost" or "closed and unavailable".
 
-import ./amounts
 import ./marks { Mark }
 import ./mentions { Mention }
+import ./parts { part_end, part_start }
 import ./phrases { PhraseList }
 import ./words { Token }
 
@@ -18,7 +18,7 @@ pub fn settle(edit marks: List<Mark>, tokens: [Token]) {
 
     // Beside a word for free, "no extra cost" is just another.
     size = denied_charge_size(marks[at..], tokens) else continue
-    part = marks[amounts.part_start(marks, at)..amounts.part_end(marks, at)]
+    part = marks[part_start(marks, at)..part_end(marks, at)]
     if part.any(mark => mark.says_free() or mark.plays(:include)) {
       marks[at].sense = :phrase(:role(:free))
       marks[at].end = marks[at + size - 1].end

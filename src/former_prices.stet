@@ -1,8 +1,8 @@
 // Reads "breakfast was $15, now $10" as "breakfast was $10", so that only the later cost is
 // claimed, and it takes the earlier one's place in the sentence.
 
-import ./amounts
 import ./marks { Mark }
+import ./parts { part_end, part_start }
 import ./phrases { Cue, PhraseList }
 import ./words { Token }
 
@@ -25,12 +25,12 @@ fn Search.is_cue(self, mark: Mark, cue: Cue) -> Bool {
 
 // If the "was" at `verb` has a cost that a later one replaces, finds where the later words start.
 fn Search.former_end(self, marks: [Mark], verb: Int) -> Int? {
-  former = verb + try marks[verb..amounts.part_end(marks, verb)].find_where(is_cost)
+  former = verb + try marks[verb..part_end(marks, verb)].find_where(is_cost)
   now = former + try marks[former..].find_where(mark => @is_cue(mark, :now))
 
   // The later words are a part of their own, except in "$15 now $10".
-  var start = amounts.part_start(marks, now)
-  end = amounts.part_end(marks, now)
+  var start = part_start(marks, now)
+  end = part_end(marks, now)
   if start <= former or (marks[start..now].any(is_cost) and marks[now..end].any(is_cost)) {
     start = now
   }

@@ -3,6 +3,7 @@
 
 import ./marks { Mark }
 import ./mentions { Mention }
+import ./parts { part_end }
 import ./words { Token }
 
 // Terms are the qualifiers that "include" stands for: free, and any denial. Those of rates also
@@ -137,8 +138,7 @@ fn Inclusions.add_list(edit self, take terms: List<Mark>, rest: [Mark], tokens: 
   // Each item comes after its opener, which is the verb or a joiner.
   var opener = 0
   while opener < rest.size {
-    size = rest[opener + 1..].find_where(mark => mark.class() is :joiner)
-    end = if size is some(count) { opener + 1 + count } else { rest.size }
+    end = part_end(rest, opener + 1)
     item = rest[opener + 1..end]
     if opener > 0 and item.any(mark => mark.class() is :verb and not mark.is_colon(tokens)) {
       return

@@ -5,6 +5,7 @@
 import ./amounts
 import ./marks { Mark, Sense }
 import ./mentions { Mention }
+import ./parts { part_end, part_start }
 import ./phrases { PhraseList }
 import ./promises { Price, Promise }
 import ./words { Sentence, Token }
@@ -61,7 +62,7 @@ pub fn Ledger.add_charge(
     or (promise.assertion is :free(_) and promise.is_negated)
   if not is_charge or promise.has_condition { return }
 
-  at = amounts.position_of(mention, marks)
+  at = mention.position_in(marks)
   is_fee = amounts.is_fee(marks, at)
   if not is_fee and not mention.is_left_out() { return }
 
@@ -163,7 +164,7 @@ fn Clause.is_amount(self, at: Int) -> Bool {
 }
 
 fn Clause.owner_of(self, at: Int, found: [Mention], is_spread: Bool) -> Owner {
-  start = amounts.part_start(@marks, at)
+  start = part_start(@marks, at)
   lead = @marks[start..at]
   if lead.last()?.plays(:article) == true and not is_spread {
     // "The resort fee, a $20 supplement" is one thing.
@@ -175,8 +176,7 @@ fn Clause.owner_of(self, at: Int, found: [Mention], is_spread: Bool) -> Owner {
     if next == :subject or (next == :unknown and not is_remark) { return :next_noun }
   }
 
-  taker =
-    found.last_where(mention => mention.qualifiers.first_where(amounts.is_price) == @marks[at])
+  taker = found.last_where(mention => mention.qualifiers.first_where(Mark.is_price) == @marks[at])
   if taker is some(mention) {
     if mention.is_second_price { return :second_price(mention.subject.sense) }
     has_own_clause = lead.first_where(mark => mark.class() is not :article | :filler)
@@ -198,7 +198,7 @@ fn Clause.is_among_amenities(self, start: Int, at: Int) -> Bool {
   @marks[..start] is [.., item, comma]
     and item.sense is :phrase(:amenity(_, _))
     and comma.sense is :comma
-    and @marks[amounts.part_end(@marks, at)..].first_items(2).any(mark => mark.plays(:and_word))
+    and @marks[part_end(@marks, at)..].first_items(2).any(mark => mark.plays(:and_word))
 }
 
 // As in "rates for the Twin start at $99" or "rooms, from $99, do not include". But it may be the
@@ -218,7 +218,7 @@ fn Clause.follows_rates(self, at: Int) -> Bool {
     return false
   }
 
-  lead = @marks[amounts.part_start(@marks, head)..head]
+  lead = @marks[part_start(@marks, head)..head]
   lead.all(mark => mark.class() is not :preposition | :subject | :verb)
     and (last is none or @is_plural(@marks[head]) or @marks[head].class() is :rooms)
 }
@@ -234,7 +234,7 @@ fn Clause.continues_rates(self, at: Int) -> Bool {
 
   if @marks[at - 1].plays(:plural_be) and @marks[at - 2].class() is :subject { return true }
 
-  start = amounts.part_start(@marks, at)
+  start = part_start(@marks, at)
   if start <= verb { return false }
   items = @marks[verb + 1..start]
   if items.any(mark => mark.class() is :verb or mark.plays(:pronoun)) { return false }

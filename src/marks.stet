@@ -111,7 +111,9 @@ pub fn Mark.plays(self, role: Role) -> Bool {
 // Something that can have a price of its own.
 pub fn Mark.is_item(self) -> Bool { @sense is :phrase(:amenity(_, _) | :fee(_)) }
 
-pub fn Mark.is_free_or_price(self) -> Bool { @plays(:free) or @sense is :price(_) }
+pub fn Mark.is_price(self) -> Bool { @sense is :price(_) }
+
+pub fn Mark.is_free_or_price(self) -> Bool { @plays(:free) or @is_price() }
 
 // A word for free, or "rates include".
 pub fn Mark.says_free(self) -> Bool {

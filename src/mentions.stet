@@ -21,6 +21,11 @@ pub data Mention {
 
 pub fn Mention.has(self, class: Class) -> Bool { has_class(@qualifiers, class) }
 
+// Finds its subject among the marks that it was read from.
+pub fn Mention.position_in(self, marks: [Mark]) -> Int {
+  marks.find_where(mark => mark == @subject) else panic("a subject is one of the marks")
+}
+
 pub fn Mention.is_left_out(self) -> Bool { @qualifiers.any(mark => mark.is_left_out()) }
 
 // Two denials cancel, as in "never closed". One that only repeats another isn't among them.
@@ -32,7 +37,7 @@ pub fn Mention.names_charge(self) -> Bool {
 
 // It's called free, or a charge for it is denied.
 pub fn Mention.is_free(self) -> Bool {
-  if @is_left_out() or @qualifiers.any(mark => mark.sense is :price(_)) { return false }
+  if @is_left_out() or @qualifiers.any(Mark.is_price) { return false }
   if @qualifiers.any(mark => mark.says_free()) {
     not @is_denied()
   } else {
@@ -61,7 +66,7 @@ pub fn covers_any_item(mark: Mark) -> Bool { mark.is_left_out() or mark.is_of_so
 // "the sauna, which is free in winter".
 pub fn Mention.take_terms(edit self, cost: Mark) {
   if @qualifiers.any(mark => mark.plays(:free) and mark.first > @subject.first) { return }
-  @qualifiers.retain(mark => mark.class() is not :cost or mark.sense is :price(_))
+  @qualifiers.retain(mark => mark.class() is not :cost or mark.is_price())
   @qualifiers.push(cost)
 }
 
@@ -248,7 +253,7 @@ pub fn subject_ahead(marks: [Mark], from: Int, has_subject_behind: Bool) -> Int?
     class = marks[at].class()
     if class is :subject { return at }
     if class is :unknown { has_passed_unknown = true }
-    if marks[from].sense is :price(_) and class is :unknown | :verb | :rooms { return none }
+    if marks[from].is_price() and class is :unknown | :verb | :rooms { return none }
     if has_passed_unknown and class is :article | :preposition | :verb { return none }
     if has_subject_behind and class is :preposition { return none }
   }
@@ -269,7 +274,7 @@ fn reaches_back(marks: [Mark], at: Int) -> Bool {
 fn is_about_unknown(marks: [Mark], at: Int) -> Bool {
   match marks[at].class() {
     :negation => is_before_unknown(marks, at)
-    :cost => marks[at].sense is not :price(_)
+    :cost => not marks[at].is_price()
       and marks.get(at + 1)?.class() == :unknown
       and not (at > 0 and is_be(marks[at - 1]))
     else => false
@@ -370,7 +375,7 @@ fn share_forward(edit parts: List<Part>, first: Int, tokens: [Token]) {
 fn Part.is_cost_in_brackets(self, tokens: [Token]) -> Bool {
   first = @marks.first() else return false
   tokens.get(first.first - 1)?.key == "("
-    and (first.sense is :price(_) or first.plays(:charged))
+    and (first.is_price() or first.plays(:charged))
     and @mentions.is_empty()
 }
 
@@ -408,7 +413,7 @@ fn Part.opening_qualifiers(self) -> List<Mark> {
 fn Part.is_priced_item(self) -> Bool {
   @marks[..] is [article, price, noun, ..]
     and article.plays(:article)
-    and price.sense is :price(_)
+    and price.is_price()
     and noun.class() is :unknown
     and not @marks.any(mark => mark.plays(:charged) or mark.plays(:singular_be))
 }
@@ -531,7 +536,7 @@ fn Part.opening_rooms(self) -> List<Mark> {
 
 // In "rooms with breakfast from $120", the price is likely the room's.
 fn Mention.doubt_price_in(edit self, part: Part) {
-  price = part.marks.first_where(mark => mark.sense is :price(_)) else return
+  price = part.marks.first_where(Mark.is_price) else return
   if not @qualifiers.has(price) { return }
   if is_chargeable(self) { @is_unclear = true } else { @qualifiers.retain(mark => mark != price) }
 }
@@ -595,7 +600,7 @@ fn add_afterthought(edit found: List<Mention>, part: Part, tokens: [Token], list
     last.qualifiers.extend(added.filter_map(as_exception))
   } else if last.has(:cost) {
     // Everyone else still pays in "$25, and free for members".
-    is_waived = contrast.is_free() and last.qualifiers.any(mark => mark.sense is :price(_))
+    is_waived = contrast.is_free() and last.qualifiers.any(Mark.is_price)
     if not is_waived { last.is_unclear = true }
   } else if has_no_start {
     // "A pool (closed until June)" is there for only part of the year.

@@ -1,20 +1,20 @@
 // Finds what a price with no period of its own is for. Left with none, it would be compared with a
 // fee for any period.
 
-import ./amounts
 import ./marks { Mark }
 import ./mentions { Mention }
+import ./parts { part_end, part_start }
 import ./phrases { PhraseList }
 import ./promises { Price }
 import ./words { Token }
 
 pub fn qualify(take mention: Mention, marks: [Mark], tokens: [Token], list: PhraseList) -> Mention {
-  at = mention.qualifiers.find_where(amounts.is_price) else return mention
+  at = mention.qualifiers.find_where(Mark.is_price) else return mention
   said = copy mention.qualifiers[at]
   :price(price) = said.sense else panic("it was found as a price")
   if price.period is not none or not mention.subject.is_item() { return mention }
 
-  item = amounts.position_of(mention, marks)
+  item = mention.position_in(marks)
   amount = marks.find_where(mark => mark == said) else panic("a price is one of the marks")
   near = marks_around(marks, item, amount)
   period = (copy near.first_where(is_per_stay)) else period_before(marks[..item], tokens)
@@ -39,15 +39,15 @@ fn is_per_stay(mark: Mark) -> Bool { mark.sense == :phrase(:period("stay")) }
 // The price's part of the sentence, with any mere remarks after it. It reaches back to the item in
 // "parking (3 nights): $75", and to the opening of "for 3 nights, parking is $75".
 fn marks_around(marks: [Mark], item: Int, price: Int) -> [Mark] {
-  var start = amounts.part_start(marks, price), end = amounts.part_end(marks, price)
+  var start = part_start(marks, price), end = part_end(marks, price)
   if item < start and not marks[item..start].any(mark => mark.is_free_or_price()) {
-    start = amounts.part_start(marks, item)
+    start = part_start(marks, item)
   }
 
   if marks.get(start - 1)?.sense == :comma and is_remark(marks[..start]) { start = 0 }
 
   while marks.get(end) is some(link) and is_remark_link(link) {
-    later = amounts.part_end(marks, end + 1)
+    later = part_end(marks, end + 1)
     if not is_remark(marks[end..later]) { break }
     end = later
   }

@@ -315,7 +315,7 @@ fn Reading.remove_own_price(edit self, word: Int) {
       and (@key(after[0]) == "of" or (size == 0 and price.is_lowest)) {
     @marks.remove_range(rate + 1, rate + size + 2)
   } else if @marks[..rate].find_last_where(mark => not mark.is_room_noun()) is some(at)
-      and @marks[at].sense is :price(_) {
+      and @marks[at].is_price() {
     _ = @marks.remove(at)
   }
 }

@@ -205,8 +205,8 @@ fn Reader.settle_amount(
   }
 
   // A price beside rooms was in doubt, as it might have been theirs.
-  if mention.qualifiers.any(mark => mark.sense is :price(_)) { mention.is_unclear = false }
-  mention.qualifiers.retain(mark => mark.sense is not :price(_))
+  if mention.qualifiers.any(Mark.is_price) { mention.is_unclear = false }
+  mention.qualifiers.retain(mark => not mark.is_price())
   match amount {
     :given(price) => {
       terms = RateTerms { is_left_out: true, is_some: cost.is_of_some_rates() }

@@ -1,7 +1,7 @@
 // Joins the marks that name some rooms, such as "all of our Deluxe rooms and suites", into one.
 
-import ./amounts
 import ./marks { Group, Mark }
+import ./parts { part_start }
 import ./phrases { PhraseList }
 import ./promises { Place }
 import ./room_names { RoomNames }
@@ -414,7 +414,7 @@ fn Joining.extends_list(self, at: Int, group: Group, first: Size, next: Mark?) -
   // The second count of "all 5 suites and 40 rooms" says what the first does.
   are_counted = @joined[at + 1..].any(
     mark => mark.first == first and mark.count(@tokens) is not none
-  ) and @joined[amounts.part_start(@joined, at)..at].any(mark => mark.count(@tokens) is not none)
+  ) and @joined[part_start(@joined, at)..at].any(mark => mark.count(@tokens) is not none)
   if earlier.quantifier == :at_least_one {
     // As in "we have 40 rooms and 5 suites", which a later "all" goes back to.
     return are_counted and ((is_object and lead != :preposition) or earlier.is_example)

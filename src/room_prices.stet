@@ -2,15 +2,15 @@
 // keeps the price apart from what it includes. After anything but a price of rooms or rates,
 // "including" only starts a list.
 
-import ./amounts
 import ./marks { Group, Mark }
+import ./parts { part_start }
 import ./phrases { PhraseList }
 import ./words { Token }
 
 type Search { tokens: [Token], list: read PhraseList }
 
 pub fn mark_including(take marks: List<Mark>, tokens: [Token], list: PhraseList) -> List<Mark> {
-  if not marks.any(amounts.is_price) { return marks }
+  if not marks.any(Mark.is_price) { return marks }
 
   search = Search { tokens, list }
   var marked = List<Mark>()
@@ -44,7 +44,7 @@ pub fn repeat_rooms(edit marks: List<Mark>) {
     var repeated =
       marks[first + 1..at].filter(mark => mark.class() is :rooms and mark.is_exception())
     repeated.push(Mark { ..marks[first], sense: :rooms(Group { ..group, opens_clause: true }) })
-    start = amounts.part_start(marks, at)
+    start = part_start(marks, at)
     for mark in repeated { marks.insert(start, mark) }
   }
 }
@@ -81,8 +81,8 @@ fn lists_rooms(rest: [Mark], start: Size) -> Bool {
 
 // What "including" means after these marks, if they end with a price that isn't something else's.
 fn Search.including_after(self, before: [Mark]) -> marks.Sense? {
-  price = try before.find_last_where(mark => amounts.is_price(mark) or mark.class() is :verb)
-  if not amounts.is_price(before[price]) or names_something(before[price..]) { return none }
+  price = try before.find_last_where(mark => mark.is_price() or mark.class() is :verb)
+  if not before[price].is_price() or names_something(before[price..]) { return none }
 
   lead = before[..price]
   noun = @noun_in(lead) else {
@@ -114,7 +114,7 @@ fn Search.noun_in(self, lead: [Mark]) -> Int? {
 // Says whether the price after `lead` is the noun's. It isn't in "parking rates start at", "dinner
 // in your room is", "rooms have parking for" or "rooms are big, and dinner is".
 fn Search.is_priced(self, lead: [Mark], noun: Int) -> Bool {
-  opening = lead[amounts.part_start(lead, noun)..noun]
+  opening = lead[part_start(lead, noun)..noun]
   is_after_other = any at, mark in opening {
     (mark.is_item() and (at < opening.size - 1 or @is_rate(lead[noun])))
       or (mark.class() is :unknown and opening[at..].any(next => next.class() is :preposition))
@@ -129,7 +129,7 @@ fn Search.is_priced(self, lead: [Mark], noun: Int) -> Bool {
   if is_after_other or has_other { return false }
 
   // Whatever comes between, "and costs" goes back to the noun.
-  start = amounts.part_start(rest, rest.size)
+  start = part_start(rest, rest.size)
   resumes = rest.get(start - 1)?.plays(:and_word) == true
     and rest.get(start) is some(verb)
     and (verb.class() is :verb or verb.plays(:charged))

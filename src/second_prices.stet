@@ -1,9 +1,9 @@
 // Makes a claim of each price that has its own period, as in "parking is $5 per hour or $20 per
 // day". A mention has only one price, and these are the others that stand beside it.
 
-import ./amounts
 import ./marks { Mark }
 import ./mentions { Mention }
+import ./parts { part_end, part_start }
 import ./phrases { PhraseList }
 import ./words { Token }
 
@@ -16,11 +16,10 @@ pub fn add(
   tokens: [Token],
   list: PhraseList,
 ) -> List<Mention> {
-  if marks.count(amounts.is_price) < 2 { return found }
+  if marks.count(Mark.is_price) < 2 { return found }
 
   search = Search { marks, tokens, list }
-  taken =
-    Set.of(found.filter_map(mention => mention.qualifiers.first_where(amounts.is_price)?.first))
+  taken = Set.of(found.filter_map(mention => mention.qualifiers.first_where(Mark.is_price)?.first))
   var all = List<Mention>()
   for mention in found {
     prices = search.prices_of(mention, taken) else []
@@ -29,7 +28,7 @@ pub fn add(
       continue
     }
 
-    others = mention.qualifiers.filter(mark => not amounts.is_price(mark))
+    others = mention.qualifiers.filter(mark => not mark.is_price())
     for price in prices {
       is_second_price = not taken.has(price.first)
       all.push(Mention { ..mention, qualifiers: others + [price], is_second_price })
@@ -45,8 +44,8 @@ fn Search.prices_of(self, mention: Mention, taken: Set<Size>) -> List<Mark>? {
     return none
   }
 
-  own = try @marks.find(try mention.qualifiers.first_where(amounts.is_price))
-  item = amounts.position_of(mention, @marks)
+  own = try @marks.find(try mention.qualifiers.first_where(Mark.is_price))
+  item = mention.position_in(@marks)
 
   // They come first in "$5 per hour or $20 per day for parking".
   var prices: List<Mark> = [@marks[own]], first = own
@@ -60,11 +59,11 @@ fn Search.prices_of(self, mention: Mention, taken: Set<Size>) -> List<Mark>? {
   }
 
   var start = max(own, item) + 1
-  while @marks[start..].find_where(amounts.is_price) is some(size) {
+  while @marks[start..].find_where(Mark.is_price) is some(size) {
     at = start + size
     if taken.has(@marks[at].first)
         or not @marks[start..at].all(mark => mark.class() is not :subject | :negation)
-        or @is_anothers(max(start, amounts.part_start(@marks, at)), at)
+        or @is_anothers(max(start, part_start(@marks, at)), at)
         or @may_be_room_rate(item, own, at) {
       break
     }
@@ -106,12 +105,12 @@ fn Search.is_anothers(self, start: Int, price: Int) -> Bool {
   has_noun
     or ((is_described or lead.last()?.plays(:article) == true)
       and @marks.get(price + 1)?.class() == :unknown)
-    or @marks[price..amounts.part_end(@marks, price)].any(mark => mark.class() is :subject)
+    or @marks[price..part_end(@marks, price)].any(mark => mark.class() is :subject)
 }
 
 // As in "breakfast $15, from $99 per night" or "rooms have WiFi for $5 and are $99 a night".
 fn Search.may_be_room_rate(self, item: Int, own: Int, price: Int) -> Bool {
-  start = amounts.part_start(@marks, price)
+  start = part_start(@marks, price)
   if start <= own { return false }
 
   stands_apart = @marks[start - 1].sense is :semicolon

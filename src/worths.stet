@@ -2,11 +2,11 @@
 // or "the $35 resort fee is waived". Left in, it would be confirmed by the charge that breaks the
 // promise. The sentence is read once with no amounts, to see what it calls free.
 
-import ./amounts
 import ./headings { Heading }
 import ./inclusions
 import ./marks { Mark }
 import ./mentions { Mention }
+import ./parts { part_end, part_start }
 import ./phrases { PhraseList }
 import ./words { Token }
 
@@ -21,12 +21,12 @@ pub fn remove(
   list: PhraseList,
   heading: Heading,
 ) -> List<Mark> {
-  if not marks.any(amounts.is_price) or not marks.any(mark => mark.is_item()) { return marks }
+  if not marks.any(Mark.is_price) or not marks.any(mark => mark.is_item()) { return marks }
 
   search = Search { marks, tokens, list }
   var all = List<Amount>()
   for at, mark in marks {
-    if amounts.is_price(mark) { all.push(search.amount_at(at)) }
+    if mark.is_price() { all.push(search.amount_at(at)) }
   }
 
   bare = without(marks, all)
@@ -69,8 +69,8 @@ fn Search.amount_at(self, price: Int) -> Amount {
   }
 
   // Brackets with nothing else in them go too.
-  first = amounts.part_start(@marks, start)
-  last = amounts.part_end(@marks, price)
+  first = part_start(@marks, start)
+  last = part_end(@marks, price)
   is_remark = first > 0 and @marks[first..start].all(mark => mark.plays(:article))
   if is_remark
       and @key(first - 1) == "("
@@ -99,15 +99,13 @@ fn Search.is_worth(self, amount: Amount, free: [Mention]) -> Bool {
     else return false
   word = @marks.find(said) else return false
   if word > max(price, item) { return @is_waived(price, item, word, mention) }
-  said.plays(:free)
-    and amounts.part_start(@marks, price) <= word < price
-    and not @is_asked_for(price)
+  said.plays(:free) and part_start(@marks, price) <= word < price and not @is_asked_for(price)
 }
 
 fn Search.item_of(self, price: Int) -> Int? {
   behind = @marks[..price].find_last_where(mark => mark.class() is :subject)
-  is_in_part = behind is some(at) and at >= amounts.part_start(@marks, price)
-  mentions.subject_ahead(@marks[..amounts.part_end(@marks, price)], price, is_in_part) else behind
+  is_in_part = behind is some(at) and at >= part_start(@marks, price)
+  mentions.subject_ahead(@marks[..part_end(@marks, price)], price, is_in_part) else behind
 }
 
 // It is in "included for $15", "included at $15" or "free for an hour then $5", but not in "usually
@@ -123,9 +121,9 @@ fn Search.is_asked_for(self, price: Int) -> Bool {
 
 // Says whether the later word for free, or the denial of a charge, does away with the price.
 fn Search.is_waived(self, price: Int, item: Int, word: Int, mention: Mention) -> Bool {
-  start = amounts.part_start(@marks, word)
+  start = part_start(@marks, word)
   lead = @marks[start..word]
-  after = @marks[word + 1..amounts.part_end(@marks, word)]
+  after = @marks[word + 1..part_end(@marks, word)]
 
   // It doesn't in "$25 with no extra fees" or "the $35 fee doesn't cover tax".
   adds_nothing = @key(word) is "no" | "without" and lead.last()?.class() != :preposition
