@@ -101,10 +101,7 @@ fn Search.amount_of(self, at: Int, marks: [Mark]) -> Amount {
 fn Search.shared_amount(self, at: Int, marks: [Mark]) -> Mark? {
   price = at + try marks[at..].find_where(Mark.is_price)
   last = at + try marks[at..price].find_last_where(mark => mark.class() is :subject)
-  is_list = marks[at..last].all(mark => {
-    mark.class() is not :verb | :joiner
-      or mark.sense is :comma | :phrase(:role(:and_word | :or_word))
-  })
+  is_list = marks[at..last].all(mark => mark.class() is not :verb | :joiner or mark.is_list_link())
 
   // There's a new clause in "the resort fee, and WiFi and parking are $20 each".
   has_verb = marks[last..min(part_end(marks, last), price)].any(mark => mark.class() is :verb)
@@ -131,8 +128,7 @@ pub fn is_spread_by(marks: [Mark], price: Int, is_word: fn(Mark) -> Bool) -> Boo
 }
 
 fn Search.amount_in(self, joiner: Mark, part: [Mark]) -> Amount {
-  is_link = joiner.plays(:and_word) or joiner.plays(:or_word)
-  is_new_clause = is_link
+  is_new_clause = joiner.is_and_or()
     or joiner.sense is :semicolon
     or (joiner.plays(:but_word) and @tokens[joiner.first].kind is :word)
   at = part.find_where(Mark.is_price) else {
@@ -143,15 +139,15 @@ fn Search.amount_in(self, joiner: Mark, part: [Mark]) -> Amount {
   if @is_of_rate(joiner, part, at) { return :missing }
 
   // With no verb, it may be the next item of the list, as in "or a $5 levy".
-  is_item = (is_link or joiner.sense is :comma)
-    and not part.any(mark => mark.class() is :verb or mark.plays(:charged))
+  is_item =
+    joiner.is_list_link() and not part.any(mark => mark.class() is :verb or mark.plays(:charged))
   if not part[..if is_item { part.size } else { at }].any(mark => @is_noun(mark)) {
     return :given(part[at])
   }
 
   // A fee is left in doubt even by "and the amount is $20" or "and we collect $20".
   is_anothers = if @is_fee {
-    is_link and is_item and part.get(at - 1)?.class() != :unknown
+    joiner.is_and_or() and is_item and part.get(at - 1)?.class() != :unknown
   } else {
     is_new_clause
   }

@@ -61,13 +61,12 @@ pub fn find(marks: [Mark], tokens: [Token], is_under_rooms: Bool) -> Inclusions 
       if mark.sense is :semicolon { is_of_rooms = is_under_rooms }
       if mark.plays(:which) { is_of_rooms = follows_rooms }
       is_describing =
-        (follows_rooms and mark.plays(:with_word)) or (is_describing and is_link(mark))
+        (follows_rooms and mark.plays(:with_word)) or (is_describing and mark.is_and_or())
       start = at + 1
       has_verb = false
     } else if mark.opens_clause() and not has_verb and not has_preposition_before(mark, lead) {
       is_of_rooms = true
-    } else if mark.plays(:include)
-        or (mark.class() is :verb and not mark.plays(:helper) and not has_verb) {
+    } else if mark.plays(:include) or (mark.is_main_verb() and not has_verb) {
       if not is_describing { is_of_rooms = names_rooms(lead, tokens) else is_of_rooms }
       is_describing = false
       has_verb = true
@@ -81,8 +80,6 @@ pub fn find(marks: [Mark], tokens: [Token], is_under_rooms: Bool) -> Inclusions 
 
   found
 }
-
-fn is_link(mark: Mark) -> Bool { mark.plays(:and_word) or mark.plays(:or_word) }
 
 // The "of" in "all of our rooms" is part of the group, and doesn't count.
 fn has_preposition_before(group: Mark, marks: [Mark]) -> Bool {
@@ -180,7 +177,7 @@ fn Inclusions.add_list(edit self, take terms: List<Mark>, rest: [Mark], tokens: 
 // A list goes on after the "with" of "a TV with cable", and after a remark in brackets.
 fn ends_list(joiner: Mark, before: Mark, tokens: [Token]) -> Bool {
   if joiner.plays(:with_word) { return before.sense is :comma }
-  joiner.sense is not :comma and not is_link(joiner) and tokens[joiner.first].key != ")"
+  not joiner.is_list_link() and tokens[joiner.first].key != ")"
 }
 
 // As after the comma in "breakfast, served in the spa" or "breakfast, parking available".

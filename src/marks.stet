@@ -132,10 +132,22 @@ pub fn Mark.is_denied_be(self, tokens: [Token]) -> Bool {
 // A colon, or a table's bar, may stand for "is" without making a clause.
 pub fn Mark.is_colon(self, tokens: [Token]) -> Bool { tokens[@first].key is ":" | "|" }
 
+// A word for "and", or one for "or".
+pub fn Mark.is_and_or(self) -> Bool { @sense is :phrase(:role(:and_word | :or_word)) }
+
+// It can come between the items of a list.
+pub fn Mark.is_list_link(self) -> Bool { @sense is :comma or @is_and_or() }
+
 // Any verb but "is" and "are".
 pub fn Mark.is_action(self) -> Bool {
   @sense is :phrase(:role(:verb | :helper | :include)) | :including(_)
 }
+
+// Any verb but a helper, such as "do" or "will".
+pub fn Mark.is_main_verb(self) -> Bool { @class() is :verb and not @plays(:helper) }
+
+// A word for "is" or "are".
+pub fn Mark.is_be(self) -> Bool { @sense is :phrase(:role(:singular_be | :plural_be)) }
 
 // The whole number that a mark is, in digits or as a word.
 pub fn Mark.count(self, tokens: [Token]) -> u32? {

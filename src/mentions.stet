@@ -123,21 +123,24 @@ fn without_adjective_links(marks: [Mark]) -> List<Mark> {
 // It does after "we offer" or "there is", but not after "WiFi is" or "kids stay".
 fn comes_before_noun(before: [Mark]) -> Bool {
   last = before.last() else return true
-  if is_be(last) { return before.all(mark => mark.class() is :filler | :verb) }
+  if last.is_be() { return before.all(mark => mark.class() is :filler | :verb) }
   last.class() is :joiner | :article or last.plays(:verb) or last.plays(:include)
 }
 
 // Counts the marks before the subject in ", secure parking" or "and fast, reliable WiFi".
 fn adjectives_size(rest: [Mark]) -> Int? {
   size = try rest.find_where(mark => {
-    mark.class() is not :unknown | :filler | :location and not is_link(mark)
+    mark.class() is not :unknown | :filler | :location and not can_link_adjectives(mark)
   })
 
-  is_run = rest[size].class() is :subject and is_link(rest[0]) and not is_link(rest[size - 1])
+  is_run = rest[size].class() is :subject
+    and can_link_adjectives(rest[0])
+    and not can_link_adjectives(rest[size - 1])
   if is_run { size } else { none }
 }
 
-fn is_link(mark: Mark) -> Bool { mark.sense is :comma or mark.plays(:and_word) }
+// An "or" can't, since "free or paid parking" has two sides.
+fn can_link_adjectives(mark: Mark) -> Bool { mark.sense is :comma or mark.plays(:and_word) }
 
 pub fn split(marks: [Mark]) -> List<Part> {
   var parts = List<Part>(), part = Part { joiner: :start }
@@ -276,12 +279,10 @@ fn is_about_unknown(marks: [Mark], at: Int) -> Bool {
     :negation => is_before_unknown(marks, at)
     :cost => not marks[at].is_price()
       and marks.get(at + 1)?.class() == :unknown
-      and not (at > 0 and is_be(marks[at - 1]))
+      and not (at > 0 and marks[at - 1].is_be())
     else => false
   }
 }
-
-fn is_be(mark: Mark) -> Bool { mark.plays(:singular_be) or mark.plays(:plural_be) }
 
 fn is_before_unknown(marks: [Mark], at: Int) -> Bool {
   marks[at + 1..].first_where(mark => mark.class() is not :filler)?.class() == :unknown
@@ -441,7 +442,7 @@ fn complete_cost(edit parts: List<Part>, at: Int, tokens: [Token]) {
   is_cut_short = match parts[at].marks[..] {
     [.., last] if last.is_denied_be(tokens) => true
     [.., verb, last] if last.class() is :negation => verb.class() is :verb
-    [.., last] => is_be(last) and (earlier.has(:negation) or earlier.is_left_out())
+    [.., last] => last.is_be() and (earlier.has(:negation) or earlier.is_left_out())
     [] => false
   }
 
@@ -504,7 +505,7 @@ fn gather(parts: [Part], tokens: [Token], list: PhraseList) -> List<Mention> {
       add_afterthought(edit found, part, tokens, list)
     }
 
-    if has_class(scene, :rooms) and not part.marks.any(is_be) and not found.is_empty() {
+    if has_class(scene, :rooms) and not part.marks.any(Mark.is_be) and not found.is_empty() {
       for edit mention in found[min(start, found.size - 1)..] { mention.doubt_price_in(part) }
     }
   }
@@ -525,7 +526,7 @@ fn Part.noted_rooms(self, tokens: [Token]) -> Mark? {
 }
 
 fn Part.is_statement(self) -> Bool {
-  @marks.find_where(is_be) is some(verb) and has_class(@marks[..verb], :subject)
+  @marks.find_where(Mark.is_be) is some(verb) and has_class(@marks[..verb], :subject)
 }
 
 // The group that opens a clause, with its exceptions.

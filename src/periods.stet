@@ -46,7 +46,7 @@ fn marks_around(marks: [Mark], item: Int, price: Int) -> [Mark] {
 
   if marks.get(start - 1)?.sense == :comma and is_remark(marks[..start]) { start = 0 }
 
-  while marks.get(end) is some(link) and is_remark_link(link) {
+  while marks.get(end) is some(link) and can_open_remark(link) {
     later = part_end(marks, end + 1)
     if not is_remark(marks[end..later]) { break }
     end = later
@@ -56,9 +56,7 @@ fn marks_around(marks: [Mark], item: Int, price: Int) -> [Mark] {
 }
 
 // Brackets are among the words for but.
-fn is_remark_link(mark: Mark) -> Bool {
-  mark.sense is :comma | :phrase(:role(:and_word | :or_word | :but_word))
-}
+fn can_open_remark(mark: Mark) -> Bool { mark.is_list_link() or mark.plays(:but_word) }
 
 // After a preposition, a word such as "stays" isn't a verb.
 fn is_remark(part: [Mark]) -> Bool {

@@ -90,10 +90,8 @@ fn Reading.ends_stretch(self, at: Int) -> Bool {
   mark.class() is :joiner
     or @key(mark) is "-" | "–"
     or @is_whole_phrase(mark)
-    or (is_verb(mark) and not (@is_rate(mark) and @is_noun_for_stays(at)))
+    or (mark.is_main_verb() and not (@is_rate(mark) and @is_noun_for_stays(at)))
 }
-
-fn is_verb(mark: Mark) -> Bool { mark.class() is :verb and not mark.plays(:helper) }
 
 // "Stays" is a verb in "the pool stays open", but not if it comes first, follows "some" or has a
 // verb of its own.
@@ -107,8 +105,8 @@ fn Reading.is_noun_for_stays(self, at: Int) -> Bool {
 fn Reading.pass(edit self, start: Int, end: Int) {
   opener: Mark? = copy @marks.get(start - 1)
   closer: Mark? = copy @marks.get(end)
-  leads_to_verb = closer is some(mark) and is_verb(mark)
-  follows_verb = opener is some(mark) and (is_verb(mark) or mark.sense is :in_rates(_))
+  leads_to_verb = closer is some(mark) and mark.is_main_verb()
+  follows_verb = opener is some(mark) and (mark.is_main_verb() or mark.sense is :in_rates(_))
   may_be_subject = not follows_verb or closer?.plays(:include) == true
   if opener?.sense == :semicolon and not @is_pronoun(start) { @subject = none }
   if not follows_verb and opener?.plays(:and_word) != true { @is_aside = false }
@@ -174,7 +172,7 @@ fn Reading.head_in(self, start: Int, end: Int) -> Int? {
   // With no verb after it, it may be an object, as in "rooms offer comfort and low rates".
   if @marks.get(end)?.class() != :verb
       and (before.any(mark => is_preposition(mark) and @key(mark) != "of")
-        or (after.is_empty() and @marks[..at].any(is_verb))) {
+        or (after.is_empty() and @marks[..at].any(Mark.is_main_verb))) {
     return none
   }
 
@@ -235,7 +233,7 @@ fn Reading.follow_list(edit self, start: Int, end: Int) {
   if @marks.get(start - 1)?.sense == :semicolon
       or (not @is_aside
         and @marks.get(end) is some(mark)
-        and is_verb(mark)
+        and mark.is_main_verb()
         and not mark.is_colon(@tokens)) {
     @listed = none
   }
@@ -290,7 +288,7 @@ fn Reading.rate_after_in(self, from: Int) -> Int? {
   for at in from + 1..@marks.size {
     mark = @marks[at]
     if is_after_in and @is_rate(mark) { return at }
-    if is_verb(mark) or mark.sense is :semicolon { break }
+    if mark.is_main_verb() or mark.sense is :semicolon { break }
     is_after_in = (at == from + 1 and mark.plays(:with_word))
       or @list.has_cue(:inside, @tokens[mark.first..mark.end])
       or (is_after_in and mark.class() is not :joiner | :preposition)

@@ -133,7 +133,7 @@ fn Joining.add_numbered(edit self, noun: [Mark], after: [Mark]) -> Int? {
 fn room_numbers(rest: [Mark], tokens: [Token]) -> (List<(u32, u32)>, Int)? {
   first = try (try rest.first()).count(tokens)
   var spans: List<(u32, u32)> = [(first, first)], size = 1
-  while rest[size..].find_where(mark => not is_list_link(mark) and not mark.plays(:through))
+  while rest[size..].find_where(mark => not mark.is_list_link() and not mark.plays(:through))
         is some(links)
       and rest[size + links].count(tokens) is some(number) {
     if links == 0 or rest[size].plays(:through) {
@@ -148,10 +148,6 @@ fn room_numbers(rest: [Mark], tokens: [Token]) -> (List<(u32, u32)>, Int)? {
   is_count =
     rest.get(size) is some(next) and (next.class() is :unknown | :location or next.plays(:guests))
   if size == 1 or is_count { none } else { (spans, size) }
-}
-
-fn is_list_link(mark: Mark) -> Bool {
-  mark.sense is :comma or mark.plays(:and_word) or mark.plays(:or_word)
 }
 
 // Counts the marks of the "on the top floor" in "rooms on the top floor have a view". No record
@@ -401,11 +397,11 @@ fn Joining.extends_list(self, at: Int, group: Group, first: Size, next: Mark?) -
 
   // With its own "all" or count, it may well start a clause, as in "of our rooms, 5 suites have".
   :rooms(earlier) = item.sense else panic("only a group has a list")
-  goes_on = next is some(mark) and is_list_link(mark)
+  goes_on = next is some(mark) and mark.is_list_link()
   if earlier.is_exception or (is_object and next is not none and not goes_on) { return false }
 
   lead = word_before(@joined[..at], item.first)?.class()
-  links = @joined[at + 1..].filter(is_list_link)
+  links = @joined[at + 1..].filter(Mark.is_list_link)
   if links[0].sense is :comma {
     opens_part = lead is none | some(:joiner)
     if not opens_part or (links.size == 1 and not goes_on) { return false }
@@ -452,7 +448,7 @@ fn Joining.leads_to_example(self, word: Mark) -> Bool {
 // "all rooms, even the Attic" or "all rooms (suites too)". It isn't if it has a claim of its own.
 fn Joining.is_example(self, first: Size, next: Mark?) -> Bool {
   whole = @whole_before() else return false
-  if next is some(mark) and @tokens[mark.first].kind is :word and not is_list_link(mark) {
+  if next is some(mark) and @tokens[mark.first].kind is :word and not mark.is_list_link() {
     if @tokens[mark.first].key == "too" { return @tokens.get(mark.end)?.kind != :word }
     if mark.class() is :joiner or @joined.any(word => word.class() is :verb | :subject) {
       return false
@@ -470,7 +466,7 @@ pub fn union(one: [Place], other: [Place]) -> List<Place> {
 // If the marks so far end with an item and then a comma, "and" or "or", returns where the item is.
 fn Joining.list_item_before(self) -> Size? {
   joiner = try @joined.find_last_where(mark => mark.class() is not :article | :filler)
-  item = try @joined[..=joiner].find_last_where(mark => not is_list_link(mark))
+  item = try @joined[..=joiner].find_last_where(mark => not mark.is_list_link())
   if item < joiner { item } else { none }
 }
 
@@ -521,9 +517,9 @@ fn is_list_of_others(after: [Mark]) -> Bool {
   items = after[..after.find_where(mark => mark.class() is :verb) else return false]
   [link, next, ..] = items else return false
   last = items.find_last_where(mark => mark.class() is :joiner) else return false
-  is_list_link(link)
-    and (next.class() is not :joiner or is_list_link(next))
-    and (items[last].plays(:and_word) or items[last].plays(:or_word))
+  link.is_list_link()
+    and (next.class() is not :joiner or next.is_list_link())
+    and items[last].is_and_or()
     and last < items.size - 1
     and any at, mark in items {
       // It's an adjective in "beach chalets".

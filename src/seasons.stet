@@ -25,14 +25,15 @@ fn is_used_as_season(before: [Mark], after: [Mark], tokens: [Token], list: Phras
 
   (lead is some(word) and word.class() is :preposition and tokens[word.first].key != "to")
     or after.first()?.plays(:only) == true
-    or before.last_where(mark => not is_link(mark))?.sense
+    or before.last_where(mark => not can_link_seasons(mark))?.sense
       is some(:phrase(:season(_, _) | :month(_)))
-    or after.first_where(mark => not is_link(mark))?.sense
+    or after.first_where(mark => not can_link_seasons(mark))?.sense
       is some(:phrase(:season(_, _) | :month(_)))
 }
 
-fn is_link(mark: Mark) -> Bool {
-  mark.sense is :comma | :phrase(:role(:and_word | :or_word | :through | :filler))
+// As the words between the seasons of "spring, summer and fall" or "summer to early fall" can.
+fn can_link_seasons(mark: Mark) -> Bool {
+  mark.is_list_link() or mark.sense is :phrase(:role(:through | :filler))
 }
 
 pub fn join(marks: [Mark], tokens: [Token], hotel: Hotel, list: PhraseList) -> List<Mark> {
@@ -132,7 +133,7 @@ fn ends_in_until(before: [Mark], tokens: [Token], list: PhraseList) -> Bool {
 fn after_list_joiner(marks: [Mark], from: Int) -> Int {
   var at = from
   if marks.get(at)?.sense == :comma { at += 1 }
-  if marks.get(at) is some(mark) and (mark.plays(:and_word) or mark.plays(:or_word)) { at += 1 }
+  if marks.get(at) is some(mark) and mark.is_and_or() { at += 1 }
   at
 }
 

@@ -17,13 +17,14 @@ pub fn complete(edit marks: List<Mark>, tokens: [Token], edit latest: Ending) {
   latest = ending_of(marks, tokens)
 }
 
-fn is_verb(mark: Mark, tokens: [Token]) -> Bool {
+// "Isn't" is marked as a denial, but it's the verb of its sentence too.
+fn is_verb_or_denied_be(mark: Mark, tokens: [Token]) -> Bool {
   mark.class() is :verb or mark.is_denied_be(tokens)
 }
 
 // If a sentence stops at its only verb, as "is", "is not" or "isn't", finds the last of that.
 fn cut_at(marks: [Mark], tokens: [Token]) -> Int? {
-  verb = try marks.find_where(mark => is_verb(mark, tokens))
+  verb = try marks.find_where(mark => is_verb_or_denied_be(mark, tokens))
   if marks[verb].is_action() or marks[verb].is_colon(tokens) { return none }
 
   last = if marks.get(verb + 1)?.is_not(tokens) == true { verb + 1 } else { verb }
@@ -35,7 +36,7 @@ fn cut_at(marks: [Mark], tokens: [Token]) -> Int? {
 }
 
 fn ending_of(marks: [Mark], tokens: [Token]) -> Ending {
-  verb = marks.find_last_where(mark => is_verb(mark, tokens)) else return :other
+  verb = marks.find_last_where(mark => is_verb_or_denied_be(mark, tokens)) else return :other
   rest = marks[verb..]
   if rest[1..].first_where(mark => mark.class() is not :filler | :negation)?.plays(:free) != true
       or rest.any(mark => mark.class() is :subject) {

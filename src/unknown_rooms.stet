@@ -35,7 +35,7 @@ pub fn mark_the_rest(edit marks: List<Mark>, tokens: [Token], list: PhraseList) 
     ) else continue
 
     // "The rest is up to you" isn't about rooms.
-    if is_verb(next, tokens) and not next.plays(:singular_be) {
+    if starts_predicate(next, tokens) and not next.plays(:singular_be) {
       marks[at] = Mark { sense: :unknown_rooms, first: marks[at].first, end: marks[end - 1].end }
       marks.remove_range(at + 1, end)
     }
@@ -65,7 +65,7 @@ fn place_in(rest: [Mark], tokens: [Token]) -> Int? {
 
   // A link ends it, unless a known adjective follows, as in "some large, bright chalets".
   for at in reverse 1..end {
-    if is_link(rest[at]) and rest.get(at + 1)?.plays(:filler) != true { end = at }
+    if rest[at].is_list_link() and rest.get(at + 1)?.plays(:filler) != true { end = at }
   }
 
   if rest.get(end) is some(next) {
@@ -109,7 +109,7 @@ fn subject_in(rest: [Mark], tokens: [Token], is_after_list: Bool) -> Int? {
         and rest[at + 1..].first_where(
           next => not next.plays(:filler) and not next.plays(:negation)
         ) is some(next)
-        and is_verb(next, tokens) {
+        and starts_predicate(next, tokens) {
       return at
     }
   }
@@ -127,7 +127,7 @@ fn noun_phrase_end(rest: [Mark], tokens: [Token]) -> Int {
       :unknown => mark.sense is :unknown and not is_plural(mark, tokens)
       :preposition => at == 1 and tokens[mark.first].key == "of"
       :article => rest[1].class() is :preposition or mark.plays(:some_of)
-      :joiner => at > 1 and is_link(mark)
+      :joiner => at > 1 and mark.is_list_link()
 
       // These are adjectives in "beach chalets" and "guest cottages", but not in "many guests".
       :subject | :filler if mark.class() is :subject or mark.plays(:guests) => not tokens[mark.end
@@ -150,19 +150,16 @@ fn is_plural(mark: Mark, tokens: [Token]) -> Bool {
     and before is not 's' | 'u' | '\''
 }
 
-fn is_verb(mark: Mark, tokens: [Token]) -> Bool {
+// A verb does, and so does "sleeps 4", whose verb is inside its mark. A colon needs no subject.
+fn starts_predicate(mark: Mark, tokens: [Token]) -> Bool {
   (mark.class() is :verb and not mark.is_colon(tokens)) or mark.sense is :sleeps(_)
-}
-
-fn is_link(mark: Mark) -> Bool {
-  mark.sense is :comma or mark.plays(:and_word) or mark.plays(:or_word)
 }
 
 // Says whether the noun before these marks is the subject of a verb in them. It isn't in "most days
 // parking is free", "a few steps away is the beach" or "many shops and the beach are nearby".
 fn leads_to_verb(after: [Mark], tokens: [Token], is_after_list: Bool) -> Bool {
   next = after.first_where(mark => not mark.plays(:filler)) else return false
-  if is_verb(next, tokens) { return true }
+  if starts_predicate(next, tokens) { return true }
   if next.class() is :subject | :article or next.plays(:guests) { return false }
 
   // The list lacks the verb in "some chalets contain a kitchen".
@@ -173,17 +170,15 @@ fn leads_to_verb(after: [Mark], tokens: [Token], is_after_list: Bool) -> Bool {
     return true
   }
 
-  between = after[..after.find_where(mark => is_verb(mark, tokens)) else return false]
+  between = after[..after.find_where(mark => starts_predicate(mark, tokens)) else return false]
   if between.any(mark => mark.sense is :semicolon) { return false }
   last = between[between.size - 1]
   if last.class() is :location { return false }
 
   // This closes an aside, as in "some chalets, such as the Alpine, have".
-  if last.class() is :joiner {
-    return not is_after_list and not last.plays(:and_word) and not last.plays(:or_word)
-  }
+  if last.class() is :joiner { return not is_after_list and not last.is_and_or() }
 
   joiner = between.find_where(mark => mark.class() is :joiner) else return true
   if between[joiner].plays(:with_word) { return not between.any(mark => mark.sense is :comma) }
-  between[joiner..].all(mark => is_link(mark) or mark.class() is :unknown)
+  between[joiner..].all(mark => mark.is_list_link() or mark.class() is :unknown)
 }

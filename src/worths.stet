@@ -132,9 +132,7 @@ fn Search.is_waived(self, price: Int, item: Int, word: Int, mention: Mention) ->
   }
 
   // The word describes something else in "the $35 fee includes free use of bikes".
-  is_predicate = lead.any(mark => {
-    mark.plays(:singular_be) or mark.plays(:plural_be) or @tokens[mark.first].key is "be" | "been"
-  })
+  is_predicate = lead.any(mark => { mark.is_be() or @tokens[mark.first].key is "be" | "been" })
 
   if @marks[word].plays(:free) and not is_predicate and after.first()?.plays(:filler) == true {
     return false
