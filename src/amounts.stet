@@ -37,7 +37,7 @@ pub fn find(
     is_chargeable: mentions.is_chargeable(mention),
     is_passive: cost.first > mention.subject.first,
     is_after_rates: cost.first < mention.subject.first,
-    is_plural: tokens[mention.subject.end - 1].key.ends_with("s"),
+    is_plural: mention.subject.looks_plural(tokens),
   }
 
   amount = search.amount_of(at, marks)
@@ -107,7 +107,7 @@ fn Search.shared_amount(self, at: Int, marks: [Mark]) -> Mark? {
   has_verb = marks[last..min(part_end(marks, last), price)].any(mark => mark.class() is :verb)
   if not is_list
       or (has_verb and not @is_passive)
-      or @tokens[marks[last].end - 1].key.ends_with("s")
+      or marks[last].looks_plural(@tokens)
       or not is_spread_by(marks, price, word => @list.has_cue(:each, @tokens[word.first..word.end]))
       or @amount_of(last, marks) != :given(marks[price]) {
     return none
@@ -141,7 +141,7 @@ fn Search.amount_in(self, joiner: Mark, part: [Mark]) -> Amount {
   // With no verb, it may be the next item of the list, as in "or a $5 levy".
   is_item =
     joiner.is_list_link() and not part.any(mark => mark.class() is :verb or mark.plays(:charged))
-  if not part[..if is_item { part.size } else { at }].any(mark => @is_noun(mark)) {
+  if not part[..if is_item { part.size } else { at }].any(mark => @may_own_amount(mark)) {
     return :given(part[at])
   }
 
@@ -172,7 +172,8 @@ fn Search.is_of_rate(self, joiner: Mark, part: [Mark], price: Int) -> Bool {
     or (@tokens[joiner.first].key == "but" and has_no_subject)
 }
 
-fn Search.is_noun(self, mark: Mark) -> Bool {
+// An amount after such a word may be that word's, as in "and dinner is $30".
+fn Search.may_own_amount(self, mark: Mark) -> Bool {
   mark.class() is :unknown | :rooms
     and not mark.is_adverb(@tokens, @list)
     and not @list.has_cue(:each, @tokens[mark.first..mark.end])

@@ -25,7 +25,7 @@ fn beds_at(rest: [Mark], tokens: [Token], before: [Mark]) -> (marks.Sense, Int)?
 
   count = try rest[0].count(tokens)
   var at = 1 + try rest[1..].find_where(
-    mark => not is_padding(mark, tokens) and tokens[mark.first].key != "x"
+    mark => not is_filler_but_no_count(mark, tokens) and tokens[mark.first].key != "x"
   )
 
   is_room_number = before.last()?.is_room_noun() == true
@@ -49,17 +49,18 @@ fn adjectives_size(rest: [Mark], tokens: [Token]) -> Int? {
   size = try rest.find_where(mark => {
     key = tokens[mark.first].key
     is_adjective = mark.sense is :unknown and key.size > 2 and not key.ends_with("s")
-    not is_adjective and not is_padding(mark, tokens) and mark.sense is not :comma
+    not is_adjective and not is_filler_but_no_count(mark, tokens) and mark.sense is not :comma
   })
 
   is_run = size > 0
     and rest[0].sense is not :comma
     and rest[size - 1].sense is not :comma
-    and tokens[rest[size].end - 1].key.ends_with("s")
+    and rest[size].looks_plural(tokens)
   if is_run { size } else { none }
 }
 
-fn is_padding(mark: Mark, tokens: [Token]) -> Bool {
+// A number in digits is marked as a filler too.
+fn is_filler_but_no_count(mark: Mark, tokens: [Token]) -> Bool {
   mark.plays(:filler) and mark.count(tokens) is none
 }
 
@@ -78,7 +79,7 @@ fn occupancy_at(
       or mark.plays(:up_to)
       or mark.plays(:singular_be)
       or mark.class() is :preposition
-      or is_padding(mark, tokens))
+      or is_filler_but_no_count(mark, tokens))
   })
 
   is_most = rest[..at].any(mark => mark.plays(:up_to))

@@ -71,7 +71,9 @@ fn Joining.last_side(self, first: Int) -> Int {
 }
 
 fn Joining.is_other_side(self, left: [Mark], right: Part) -> Bool {
-  if right.joiner is not :or_word or right.marks.is_empty() or is_clause(right) { return false }
+  if right.joiner is not :or_word or right.marks.is_empty() or has_verb_first(right) {
+    return false
+  }
 
   // The pool is no choice in "a balcony facing the garden or the pool".
   is_object = left is [.., link, noun]
@@ -82,7 +84,7 @@ fn Joining.is_other_side(self, left: [Mark], right: Part) -> Bool {
 
 fn is_subject(mark: Mark) -> Bool { mark.class() is :subject }
 
-fn is_clause(part: Part) -> Bool {
+fn has_verb_first(part: Part) -> Bool {
   part.marks.first_where(mark => mark.class() is :verb | :subject)?.class() == :verb
 }
 
@@ -101,7 +103,7 @@ fn Joining.sides(self, first: Int, last: Int) -> List<Mark> {
 
   var listed = copy sides, at = first
   while @parts[at].joiner is :comma
-      and not is_clause(@parts[at])
+      and not has_verb_first(@parts[at])
       and @parts[at - 1].joiner is not :or_word
       and @side_in(at - 1, listed) is some(side)
       and @can_offer(side)
@@ -112,7 +114,7 @@ fn Joining.sides(self, first: Int, last: Int) -> List<Mark> {
 
   // Nor is it in a bare list, such as "TV, WiFi, bath or sauna".
   is_prose = @parts[at].joiner is :other
-    or @parts[at].marks.any(mark => mark.is_action() or mentions.is_a(mark, @tokens))
+    or @parts[at].marks.any(mark => mark.is_action() or mark.is_a_or_an(@tokens))
   if is_of_beds or is_prose { listed } else { sides }
 }
 

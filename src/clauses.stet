@@ -166,11 +166,11 @@ fn Cutter.clause_joiner(self, marks: [Mark]) -> Int? {
 
   verb = try marks.find_last_where(mark => mark.class() is :verb)
   joiner = try @break_before(marks, verb)
-  noun = try marks[joiner + 1..=verb].last_where(mark => @may_be_subject(mark))
+  noun = try marks[joiner + 1..=verb].last_where(mark => @may_be_subject_noun(mark))
   if not marks[verb].plays(:plural_be) or not marks[joiner].plays(:and_word) { return joiner }
 
   // Its subject may be a list, as in "and WiFi and parking are".
-  is_singular = noun.class() is :subject | :unknown and not @tokens[noun.end - 1].key.ends_with("s")
+  is_singular = noun.class() is :subject | :unknown and not noun.looks_plural(@tokens)
   opener = marks[..joiner].find_last_where(
     mark => mark.class() is :verb or (@is_break(mark) and mark.sense is not :comma)
   )
@@ -184,7 +184,7 @@ fn Cutter.clause_joiner(self, marks: [Mark]) -> Int? {
 }
 
 // As "WiFi", "guests" and the start of "you'll" may, but not the "also" of "and also include".
-fn Cutter.may_be_subject(self, mark: Mark) -> Bool {
+fn Cutter.may_be_subject_noun(self, mark: Mark) -> Bool {
   (mark.class() is :subject | :unknown and not mark.is_adverb(@tokens, @list))
     or mark.plays(:guests)
     or @key(mark).cut('\'').0 is "there" | "you"

@@ -42,7 +42,7 @@ fn Search.former_end(self, marks: [Mark], verb: Int) -> Int? {
   item = marks[..verb].last_where(mark => mark.class() is :subject)?.sense
   subject = lead[..lead.find_where(mark => mark.class() is :verb) else 0]
   if marks[former..end].any(mark => mark.class() is :subject and mark.sense != item)
-      or subject.any(mark => @is_noun(mark)) {
+      or subject.any(mark => @names_another_thing(mark)) {
     return none
   }
 
@@ -51,6 +51,7 @@ fn Search.former_end(self, marks: [Mark], verb: Int) -> Int? {
 
 fn is_cost(mark: Mark) -> Bool { mark.class() is :cost }
 
-fn Search.is_noun(self, mark: Mark) -> Bool {
+// "Dinner" does, but the word for rates in "the price is now $10" is still about the same thing.
+fn Search.names_another_thing(self, mark: Mark) -> Bool {
   mark.class() is :unknown and not mark.is_adverb(@tokens, @list) and not @is_cue(mark, :rate)
 }

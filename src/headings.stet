@@ -77,8 +77,7 @@ fn is_title(sentence: Sentence) -> Bool {
 
 // As in "Family Suite (sleeps 4)", "Family Suite: sleeps 4." or "Our suites come with:".
 fn heads_with_rooms(sentence: Sentence, marks: [Mark], has_subject: Bool) -> Bool {
-  at = marks.find_where(mark => mark.class() is not :article | :filler | :preposition)
-    else return false
+  at = marks.find_where(mark => not mark.is_small_word()) else return false
   if marks[at].class() is not :rooms { return false }
   if sentence.last_key() == ":" or sentence.tokens.get(marks[at].end)?.key == ":" { return true }
 

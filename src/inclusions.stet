@@ -156,7 +156,7 @@ fn Inclusions.add_list(edit self, take terms: List<Mark>, rest: [Mark], tokens: 
     }
 
     is_aside = rest[opener].plays(:with_word)
-      or (rest[opener].sense is :comma and end == rest.size and is_remark(item))
+      or (rest[opener].sense is :comma and end == rest.size and is_remark_on_list(item))
     if not is_aside and mentions.subject_ahead(rest[..end], opener, false) is some(at) {
       @terms_by_subject[rest[at].first] = terms
     }
@@ -181,7 +181,7 @@ fn ends_list(joiner: Mark, before: Mark, tokens: [Token]) -> Bool {
 }
 
 // As after the comma in "breakfast, served in the spa" or "breakfast, parking available".
-fn is_remark(item: [Mark]) -> Bool {
+fn is_remark_on_list(item: [Mark]) -> Bool {
   item.last_where(mark => not mark.plays(:charged))?.class() != :subject
     or item.any(mark => mark.class() is :preposition | :location)
 }

@@ -149,8 +149,6 @@ type Clause { marks: [Mark], tokens: [Token], list: read PhraseList }
 
 fn Clause.is_each(self, mark: Mark) -> Bool { @list.has_cue(:each, @tokens[mark.first..mark.end]) }
 
-fn Clause.is_plural(self, mark: Mark) -> Bool { @tokens[mark.end - 1].key.ends_with("s") }
-
 // Besides prices, there are "twenty dollars", "20 a night" and "20 francs each".
 fn Clause.is_amount(self, at: Int) -> Bool {
   mark = @marks[at]
@@ -220,7 +218,7 @@ fn Clause.follows_rates(self, at: Int) -> Bool {
 
   lead = @marks[part_start(@marks, head)..head]
   lead.all(mark => mark.class() is not :preposition | :subject | :verb)
-    and (last is none or @is_plural(@marks[head]) or @marks[head].class() is :rooms)
+    and (last is none or @marks[head].looks_plural(@tokens) or @marks[head].class() is :rooms)
 }
 
 // After their list, rates can go on with "and start at $99", "but they are $99" or, if it began
@@ -244,7 +242,7 @@ fn Clause.continues_rates(self, at: Int) -> Bool {
     subjects = items.filter(mark => mark.class() is :subject)
     return @tokens[first.first].key.starts_with("they")
       and subjects is [only]
-      and not @is_plural(only)
+      and not only.looks_plural(@tokens)
   }
 
   joiner = @marks[start - 1]

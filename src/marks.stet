@@ -138,6 +138,15 @@ pub fn Mark.is_and_or(self) -> Bool { @sense is :phrase(:role(:and_word | :or_wo
 // It can come between the items of a list.
 pub fn Mark.is_list_link(self) -> Bool { @sense is :comma or @is_and_or() }
 
+// An article, a preposition or a filler, as the words of "in our own" are.
+pub fn Mark.is_small_word(self) -> Bool { @class() is :article | :filler | :preposition }
+
+// Its first word is "a" or "an".
+pub fn Mark.is_a_or_an(self, tokens: [Token]) -> Bool { tokens[@first].key is "a" | "an" }
+
+// Its last word ends in an s.
+pub fn Mark.looks_plural(self, tokens: [Token]) -> Bool { tokens[@end - 1].key.ends_with("s") }
+
 // Any verb but "is" and "are".
 pub fn Mark.is_action(self) -> Bool {
   @sense is :phrase(:role(:verb | :helper | :include)) | :including(_)

@@ -107,7 +107,7 @@ fn without_adjective_links(marks: [Mark]) -> List<Mark> {
   var kept = List<Mark>(), at = 0
   while at < marks.size {
     size = if marks[at].plays(:free) and comes_before_noun(marks[..at]) {
-      1 + (adjectives_size(marks[at + 1..]) else 0)
+      1 + (linked_adjectives_size(marks[at + 1..]) else 0)
     } else {
       1
     }
@@ -128,7 +128,7 @@ fn comes_before_noun(before: [Mark]) -> Bool {
 }
 
 // Counts the marks before the subject in ", secure parking" or "and fast, reliable WiFi".
-fn adjectives_size(rest: [Mark]) -> Int? {
+fn linked_adjectives_size(rest: [Mark]) -> Int? {
   size = try rest.find_where(mark => {
     mark.class() is not :unknown | :filler | :location and not can_link_adjectives(mark)
   })
@@ -183,7 +183,9 @@ pub fn is_choice(left: [Mark], right: [Mark], tokens: [Token]) -> Bool {
 
     // The second "a" matches the first in "a balcony at the front or a garden".
     return not has_class(left[link..], :unknown)
-      or (right.first() is some(next) and is_a(next, tokens) and not is_a(left[link], tokens))
+      or (right.first() is some(next)
+        and next.is_a_or_an(tokens)
+        and not left[link].is_a_or_an(tokens))
   }
 
   if first is some(at) and last is none {
@@ -195,8 +197,6 @@ pub fn is_choice(left: [Mark], right: [Mark], tokens: [Token]) -> Bool {
 }
 
 fn leads_to_noun(mark: Mark) -> Bool { mark.class() is :article | :preposition }
-
-pub fn is_a(mark: Mark, tokens: [Token]) -> Bool { tokens[mark.first].key is "a" | "an" }
 
 fn mentions_in(marks: [Mark]) -> List<Mention> {
   var mentions = marks.filter(mark => mark.class() is :subject).map(subject => Mention { subject })
@@ -384,7 +384,7 @@ fn Part.is_cost_in_brackets(self, tokens: [Token]) -> Bool {
 fn stands_apart(item: [Mark], tokens: [Token]) -> Bool {
   item.first_where(mark => mark.class() is :article | :subject)?.class() == :article
     or any at in 1..item.size {
-      tokens[item[at - 1].first].key is "at" | "for" and is_a(item[at], tokens)
+      tokens[item[at - 1].first].key is "at" | "for" and item[at].is_a_or_an(tokens)
     }
 }
 

@@ -44,11 +44,11 @@ fn marks_around(marks: [Mark], item: Int, price: Int) -> [Mark] {
     start = part_start(marks, item)
   }
 
-  if marks.get(start - 1)?.sense == :comma and is_remark(marks[..start]) { start = 0 }
+  if marks.get(start - 1)?.sense == :comma and is_remark_on_price(marks[..start]) { start = 0 }
 
   while marks.get(end) is some(link) and can_open_remark(link) {
     later = part_end(marks, end + 1)
-    if not is_remark(marks[end..later]) { break }
+    if not is_remark_on_price(marks[end..later]) { break }
     end = later
   }
 
@@ -58,8 +58,8 @@ fn marks_around(marks: [Mark], item: Int, price: Int) -> [Mark] {
 // Brackets are among the words for but.
 fn can_open_remark(mark: Mark) -> Bool { mark.is_list_link() or mark.plays(:but_word) }
 
-// After a preposition, a word such as "stays" isn't a verb.
-fn is_remark(part: [Mark]) -> Bool {
+// It has no subject, cost or verb. After a preposition, a word such as "stays" isn't a verb.
+fn is_remark_on_price(part: [Mark]) -> Bool {
   every at, mark in part {
     mark.class() is not :subject | :cost
       and (mark.class() is not :verb or part.get(at - 1)?.class() == :preposition)
@@ -72,7 +72,7 @@ pub fn find_nights(marks: [Mark], tokens: [Token], list: PhraseList) -> Mark? {
   for at, mark in marks {
     start = length_start(marks[..=at], tokens, list) else continue
     next = marks.get(at + 1)
-    lead = marks[..start].last_where(word => not is_padding(word, tokens, list))
+    lead = marks[..start].last_where(word => not can_lead_up_to_nights(word, tokens, list))
     is_said_of_price = next?.is_item() == true
       or (lead is some(word) and list.has_cue(:lasting, tokens[word.first..word.end]))
     if is_said_of_price and next?.sense is not some(:phrase(:period(_))) {
@@ -95,8 +95,8 @@ fn length_start(marks: [Mark], tokens: [Token], list: PhraseList) -> Int? {
   if (try marks[number].count(tokens)) >= 2 { number } else { none }
 }
 
-// As the words of "the first 2 or" and "stays of up to" are.
-fn is_padding(mark: Mark, tokens: [Token], list: PhraseList) -> Bool {
+// As the words of "the first 2 or" and "stays of up to" can.
+fn can_lead_up_to_nights(mark: Mark, tokens: [Token], list: PhraseList) -> Bool {
   said = tokens[mark.first..mark.end]
   if list.has_any_cue([:lasting, :nights], said) { return false }
   mark.class() is :filler | :article | :unknown
@@ -107,12 +107,12 @@ fn is_padding(mark: Mark, tokens: [Token], list: PhraseList) -> Bool {
 
 // Finds the period of "weekly parking" or "weekly covered parking". "A day spa" has none.
 fn period_before(before: [Mark], tokens: [Token]) -> Mark? {
-  word = try before.last_where(mark => not is_adjective(mark, tokens[mark.first]))
-  is_period = word.sense is :phrase(:period(_)) and tokens[word.first].key is not "a" | "an"
+  word = try before.last_where(mark => not can_describe_item(mark, tokens[mark.first]))
+  is_period = word.sense is :phrase(:period(_)) and not word.is_a_or_an(tokens)
   if is_period { word } else { none }
 }
 
-fn is_adjective(mark: Mark, word: Token) -> Bool {
+fn can_describe_item(mark: Mark, word: Token) -> Bool {
   word.kind is :word
     and (mark.sense is :phrase(:role(:filler | :on_site))
       or (mark.sense is :unknown and not word.key.ends_with("s")))

@@ -65,10 +65,6 @@ fn Reading.is_rate(self, mark: Mark) -> Bool { @list.has_cue(:rate, @tokens[mark
 // The list has "rates include" and a few like it as words for free.
 fn Reading.is_whole_phrase(self, mark: Mark) -> Bool { mark.plays(:free) and @is_rate(mark) }
 
-fn Reading.is_plural(self, mark: Mark) -> Bool {
-  mark.sense is not :hotel_name and @tokens[mark.end - 1].key.ends_with("s")
-}
-
 // As in "they include" or "this does not include".
 fn Reading.is_pronoun(self, at: Int) -> Bool {
   mark = @marks.get(at) else return false
@@ -183,7 +179,7 @@ fn Reading.head_in(self, start: Int, end: Int) -> Int? {
   has_other = others.any(mark => {
     mark.is_room_noun()
       or mark.class() is :subject
-      or (mark.sense is :unknown and @is_plural(mark) and not is_denial)
+      or (mark.sense is :unknown and mark.looks_plural(@tokens) and not is_denial)
   })
 
   if has_other { none } else { at }
@@ -212,7 +208,8 @@ fn Reading.has_other_subject(self, start: Int, end: Int, leads_to_verb: Bool) ->
   stretch = @marks[start..end]
   if not leads_to_verb {
     return stretch[..stretch.find_where(is_preposition) else stretch.size].any(
-      mark => mark.is_room_noun() and (@is_plural(mark) or mark.sense is :phrase(:room_name))
+      mark => mark.is_room_noun()
+        and (mark.looks_plural(@tokens) or mark.sense is :phrase(:room_name))
     )
   }
 

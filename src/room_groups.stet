@@ -52,7 +52,7 @@ fn Joining.add_other(edit self, mark: Mark) -> Int {
 fn Joining.add_named(edit self, rest: [Mark]) -> Int? {
   var size = rest.find_where(mark => not mark.is_room_noun()) else rest.size
   if size == 0 { return none }
-  is_plural = @tokens[rest[size - 1].end - 1].key.ends_with("s")
+  is_plural = rest[size - 1].looks_plural(@tokens)
   if is_plural and @add_numbered(rest[..size], rest[size..]) is some(more) { return size + more }
   if not is_plural
       and rest.get(size) is some(next)
@@ -301,7 +301,7 @@ fn Joining.add_reference(edit self, rest: [Mark]) -> Int? {
   // The verb is left out of "rooms have a TV, and some a balcony".
   is_cut_short = word.plays(:some_of)
     and next.plays(:article)
-    and @tokens[next.first].key is "a" | "an"
+    and next.is_a_or_an(@tokens)
     and @latest is not none
     and @joined.last()?.class() == :joiner
   if not is_cut_short
@@ -473,7 +473,7 @@ fn Joining.list_item_before(self) -> Size? {
 // Uses up the "except" of "except in the Attic", or the "but" of "all rooms but the Attic", and
 // returns its first token.
 fn Joining.take_except(edit self) -> Size? {
-  at = try @joined.find_last_where(mark => mark.class() is not :article | :filler | :preposition)
+  at = try @joined.find_last_where(mark => not mark.is_small_word())
   is_but = @tokens[@joined[at].first].key == "but"
     and @joined.get(at - 1)?.class() == :rooms
     and not is_after_statement(@joined[..at])

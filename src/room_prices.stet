@@ -60,9 +60,7 @@ pub fn narrow_room_rates(edit marks: List<Mark>, tokens: [Token], list: PhraseLi
       continue
     }
 
-    next = marks[at + 3..].first_where(
-      mark => mark.class() is not :article | :filler | :preposition
-    ) else continue
+    next = marks[at + 3..].first_where(mark => not mark.is_small_word()) else continue
     if next.sense is :rooms(group) and not group.is_exception {
       narrowed = Group { ..group, opens_clause: bare.opens_clause }
       marks[at].sense = :rooms(narrowed)
@@ -90,22 +88,22 @@ fn Search.including_after(self, before: [Mark]) -> marks.Sense? {
     return if is_bare { :including(none) } else { none }
   }
 
-  if @is_priced(lead, noun) { :including(lead[noun].first) } else { none }
+  if @owns_price(lead, noun) { :including(lead[noun].first) } else { none }
 }
 
 fn Search.is_rate(self, mark: Mark) -> Bool { @list.has_cue(:rate, @tokens[mark.first..mark.end]) }
 
-fn Search.is_noun(self, mark: Mark) -> Bool { mark.is_room_noun() or @is_rate(mark) }
+fn Search.is_rooms_or_rates(self, mark: Mark) -> Bool { mark.is_room_noun() or @is_rate(mark) }
 
 // Finds the last rooms or rates that are spoken of. It's the rates in both "room rates" and "rates
 // for the Twin and the Attic".
 fn Search.noun_in(self, lead: [Mark]) -> Int? {
-  var noun = try lead.find_last_where(mark => @is_noun(mark))
+  var noun = try lead.find_last_where(mark => @is_rooms_or_rates(mark))
   for at in reverse 0..noun {
     mark = lead[at]
     is_break = mark.class() is :joiner and lead.get(at - 1)?.is_room_noun() != true
     if @is_rate(lead[noun]) or is_break or mark.sense is :comma or mark.is_action() { break }
-    if @is_noun(mark) { noun = at }
+    if @is_rooms_or_rates(mark) { noun = at }
   }
 
   noun
@@ -113,7 +111,7 @@ fn Search.noun_in(self, lead: [Mark]) -> Int? {
 
 // Says whether the price after `lead` is the noun's. It isn't in "parking rates start at", "dinner
 // in your room is", "rooms have parking for" or "rooms are big, and dinner is".
-fn Search.is_priced(self, lead: [Mark], noun: Int) -> Bool {
+fn Search.owns_price(self, lead: [Mark], noun: Int) -> Bool {
   opening = lead[part_start(lead, noun)..noun]
   is_after_other = any at, mark in opening {
     (mark.is_item() and (at < opening.size - 1 or @is_rate(lead[noun])))

@@ -91,8 +91,7 @@ fn Search.is_anothers(self, start: Int, price: Int) -> Bool {
   lead = @marks[start..price]
 
   // It's an adjective in "a flat $20".
-  is_described =
-    lead is [article, _] and mentions.is_a(article, @tokens) and lead[1].sense is :unknown
+  is_described = lead is [article, _] and article.is_a_or_an(@tokens) and lead[1].sense is :unknown
   has_noun = not is_described and lead.any(mark => {
     key = @tokens[mark.first].key
     mark.class() is :rooms

@@ -7,7 +7,7 @@ import ./words { Token }
 // Finds the "some" of "some of our flexible", in the marks before a word for rates. "Not all" means
 // some too, but "our most popular" doesn't.
 pub fn find_word(before: [Mark], tokens: [Token]) -> Int? {
-  at = try before.find_last_where(mark => not is_adjective(mark, tokens))
+  at = try before.find_last_where(mark => not can_describe_rates(mark, tokens))
   if before[at].plays(:all_of) {
     denial = try before[..at].last_where(
       mark => mark.class() is not :filler | :preposition and not mark.plays(:free)
@@ -20,7 +20,7 @@ pub fn find_word(before: [Mark], tokens: [Token]) -> Int? {
   if before[at].plays(:some_of) and not is_superlative { at } else { none }
 }
 
-fn is_adjective(mark: Mark, tokens: [Token]) -> Bool {
+fn can_describe_rates(mark: Mark, tokens: [Token]) -> Bool {
   key = tokens[mark.end - 1].key
   match mark.class() {
     :unknown | :subject => not key.ends_with("s") or key.ends_with("'s")

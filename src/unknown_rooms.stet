@@ -10,7 +10,7 @@ pub fn mark_nouns(edit marks: List<Mark>, tokens: [Token], list: PhraseList) {
     if not marks[at].plays(:some_of) { continue }
     noun = if follows_in(marks[..at], tokens, list) {
       place_in(marks[at..], tokens)
-    } else if may_be_subject(marks[..at], tokens) {
+    } else if is_place_for_subject(marks[..at], tokens) {
       subject_in(marks[at..], tokens, is_after_list(marks[..at]))
     } else {
       none
@@ -69,7 +69,7 @@ fn place_in(rest: [Mark], tokens: [Token]) -> Int? {
   }
 
   if rest.get(end) is some(next) {
-    if is_plural(next, tokens) { return end }
+    if is_unknown_plural(next, tokens) { return end }
     if next.class() is :subject | :season | :condition or next.plays(:guests) { return none }
   }
 
@@ -78,7 +78,7 @@ fn place_in(rest: [Mark], tokens: [Token]) -> Int? {
 }
 
 // It isn't after a verb or a preposition, and "our many amenities" doesn't mean some of them.
-fn may_be_subject(before: [Mark], tokens: [Token]) -> Bool {
+fn is_place_for_subject(before: [Mark], tokens: [Token]) -> Bool {
   if before.last() is some(last)
       and last.class() is :article | :preposition
       and not last.plays(:some_of)
@@ -114,8 +114,8 @@ fn subject_in(rest: [Mark], tokens: [Token], is_after_list: Bool) -> Int? {
     }
   }
 
-  is_subject =
-    is_plural(try rest.get(end), tokens) and leads_to_verb(rest[end + 1..], tokens, is_after_list)
+  is_subject = is_unknown_plural(try rest.get(end), tokens)
+    and leads_to_verb(rest[end + 1..], tokens, is_after_list)
   if is_subject { end } else { none }
 }
 
@@ -124,16 +124,16 @@ fn noun_phrase_end(rest: [Mark], tokens: [Token]) -> Int {
   for at in 1..rest.size {
     mark = rest[at]
     comes_before_noun = match mark.class() {
-      :unknown => mark.sense is :unknown and not is_plural(mark, tokens)
+      :unknown => mark.sense is :unknown and not is_unknown_plural(mark, tokens)
       :preposition => at == 1 and tokens[mark.first].key == "of"
       :article => rest[1].class() is :preposition or mark.plays(:some_of)
       :joiner => at > 1 and mark.is_list_link()
 
       // These are adjectives in "beach chalets" and "guest cottages", but not in "many guests".
-      :subject | :filler if mark.class() is :subject or mark.plays(:guests) => not tokens[mark.end
-          - 1].key.ends_with("s")
-        and rest.get(at + 1) is some(next)
-        and is_plural(next, tokens)
+      :subject | :filler if mark.class() is :subject or mark.plays(:guests) =>
+        not mark.looks_plural(tokens)
+          and rest.get(at + 1) is some(next)
+          and is_unknown_plural(next, tokens)
       :filler => true
       else => false
     }
@@ -144,7 +144,9 @@ fn noun_phrase_end(rest: [Mark], tokens: [Token]) -> Int {
   rest.size
 }
 
-fn is_plural(mark: Mark, tokens: [Token]) -> Bool {
+// This is stricter than `looks_plural`, since it has to pick a noun out from words such as "glass",
+// "famous" and "resort's".
+fn is_unknown_plural(mark: Mark, tokens: [Token]) -> Bool {
   mark.sense is :unknown
     and tokens[mark.first].key.bytes is [.., _, before, 's']
     and before is not 's' | 'u' | '\''

@@ -59,7 +59,7 @@ fn Search.amount_at(self, price: Int) -> Amount {
     start -= 1
   }
 
-  lead = @marks[..start].find_last_where(mark => not is_padding(mark))
+  lead = @marks[..start].find_last_where(mark => not mark.is_small_word())
   if lead is some(at) and @says_worth(at) {
     start = at
   } else if @says_worth(end) {
@@ -75,7 +75,7 @@ fn Search.amount_at(self, price: Int) -> Amount {
   if is_remark
       and @key(first - 1) == "("
       and last < @marks.size
-      and @marks[end..last].all(is_padding) {
+      and @marks[end..last].all(Mark.is_small_word) {
     start = first - 1
     end = last + 1
   } else if is_remark and @says_worth(start) {
@@ -84,8 +84,6 @@ fn Search.amount_at(self, price: Int) -> Amount {
 
   Amount { price, start, end, is_called_worth: true }
 }
-
-fn is_padding(mark: Mark) -> Bool { mark.class() is :filler | :article | :preposition }
 
 // `free` are the things that the sentence calls free, once it has no amounts.
 fn Search.is_worth(self, amount: Amount, free: [Mention]) -> Bool {
