@@ -108,7 +108,7 @@ fn Search.shared_amount(self, at: Int, marks: [Mark]) -> Mark? {
   if not is_list
       or (has_verb and not @is_passive)
       or marks[last].looks_plural(@tokens)
-      or not is_spread_by(marks, price, word => @list.has_cue(:each, @tokens[word.first..word.end]))
+      or not is_spread_by(marks, price, word => word.is_cue(:each, @tokens, @list))
       or @amount_of(last, marks) != :given(marks[price]) {
     return none
   }
@@ -176,5 +176,5 @@ fn Search.is_of_rate(self, joiner: Mark, part: [Mark], price: Int) -> Bool {
 fn Search.may_own_amount(self, mark: Mark) -> Bool {
   mark.class() is :unknown | :rooms
     and not mark.is_adverb(@tokens, @list)
-    and not @list.has_cue(:each, @tokens[mark.first..mark.end])
+    and not mark.is_cue(:each, @tokens, @list)
 }

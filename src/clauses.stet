@@ -119,7 +119,7 @@ fn Cutter.cut_before(self, marks: [Mark], joiner: Int) -> Int? {
 // claim of its own and names no rooms, finds the first of the joiners before that clause.
 fn Cutter.cut_for_everyone(self, marks: [Mark], at: Int) -> Int? {
   is_everywhere = @is_everywhere(marks[at])
-  if not is_everywhere and not @list.has_cue(:everyone, @tokens[marks[at].first..]) { return none }
+  if not is_everywhere and not marks[at].starts_cue(:everyone, @tokens, @list) { return none }
 
   last = try @break_before(marks, at)
   comes_first =

@@ -91,7 +91,7 @@ fn ends_saying(earlier: Mark, later: Mark, tokens: [Token], list: PhraseList) ->
     and tokens[..later.first] is [.., word]
     and list.longest([word])?.meaning == :role(:charged)
   starts_over
-    or list.has_cue(:absent, tokens[earlier.first..earlier.end])
+    or earlier.is_cue(:absent, tokens, list)
     or tokens.get(earlier.end)?.key is some("we" | "there")
     or any at in earlier.end..later.first { is_pause(tokens[at]) }
 }

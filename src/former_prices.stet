@@ -3,7 +3,7 @@
 
 import ./marks { Mark }
 import ./parts { part_end, part_start }
-import ./phrases { Cue, PhraseList }
+import ./phrases { PhraseList }
 import ./words { Token }
 
 type Search { tokens: [Token], list: read PhraseList }
@@ -12,21 +12,17 @@ pub fn remove(edit marks: List<Mark>, tokens: [Token], list: PhraseList) {
   search = Search { tokens, list }
   for verb in reverse 0..marks.size {
     if marks[verb].class() is :verb
-        and search.is_cue(marks[verb], :was)
+        and marks[verb].is_cue(:was, tokens, list)
         and search.former_end(marks, verb) is some(end) {
       marks.remove_range(verb + 1, end)
     }
   }
 }
 
-fn Search.is_cue(self, mark: Mark, cue: Cue) -> Bool {
-  @list.has_cue(cue, @tokens[mark.first..mark.end])
-}
-
 // If the "was" at `verb` has a cost that a later one replaces, finds where the later words start.
 fn Search.former_end(self, marks: [Mark], verb: Int) -> Int? {
   former = verb + try marks[verb..part_end(marks, verb)].find_where(is_cost)
-  now = former + try marks[former..].find_where(mark => @is_cue(mark, :now))
+  now = former + try marks[former..].find_where(mark => mark.is_cue(:now, @tokens, @list))
 
   // The later words are a part of their own, except in "$15 now $10".
   var start = part_start(marks, now)
@@ -53,5 +49,7 @@ fn is_cost(mark: Mark) -> Bool { mark.class() is :cost }
 
 // "Dinner" does, but the word for rates in "the price is now $10" is still about the same thing.
 fn Search.names_another_thing(self, mark: Mark) -> Bool {
-  mark.class() is :unknown and not mark.is_adverb(@tokens, @list) and not @is_cue(mark, :rate)
+  mark.class() is :unknown
+    and not mark.is_adverb(@tokens, @list)
+    and not mark.is_cue(:rate, @tokens, @list)
 }

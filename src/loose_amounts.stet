@@ -147,7 +147,7 @@ fn is_within(own: Price, other: Price) -> Bool {
 
 type Clause { marks: [Mark], tokens: [Token], list: read PhraseList }
 
-fn Clause.is_each(self, mark: Mark) -> Bool { @list.has_cue(:each, @tokens[mark.first..mark.end]) }
+fn Clause.is_each(self, mark: Mark) -> Bool { mark.is_cue(:each, @tokens, @list) }
 
 // Besides prices, there are "twenty dollars", "20 a night" and "20 francs each".
 fn Clause.is_amount(self, at: Int) -> Bool {
@@ -207,7 +207,7 @@ fn Clause.follows_rates(self, at: Int) -> Bool {
   from = 1 + (last else -1)
   head = from
     + (@marks[from..at].find_where(mark => {
-      mark.class() is :rooms or @list.has_cue(:rate, @tokens[mark.first..mark.end])
+      mark.class() is :rooms or mark.is_cue(:rate, @tokens, @list)
     }) else return false)
 
   // It's what's left out in "rooms do not include $20 for towels".

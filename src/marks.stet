@@ -1,7 +1,7 @@
 // Marks each run of a sentence's tokens with what it means.
 
 import ./months { Months }
-import ./phrases { Match, Meaning, PhraseList, Role }
+import ./phrases { Cue, Match, Meaning, PhraseList, Role }
 import ./promises { Feature, Place, Price }
 import ./verdicts { Quantifier }
 import ./words { Token }
@@ -108,6 +108,16 @@ pub fn Mark.plays(self, role: Role) -> Bool {
   @sense == :phrase(:role(role)) or (role is :include and @sense is :including(_))
 }
 
+// Its words start with a cue of this kind, and hold all of that cue.
+pub fn Mark.is_cue(self, cue: Cue, tokens: [Token], list: PhraseList) -> Bool {
+  list.has_cue(cue, tokens[@first..@end])
+}
+
+// A cue of this kind starts where it does, and may run on past it, as "all guests" does past "all".
+pub fn Mark.starts_cue(self, cue: Cue, tokens: [Token], list: PhraseList) -> Bool {
+  list.has_cue(cue, tokens[@first..])
+}
+
 // Something that can have a price of its own.
 pub fn Mark.is_item(self) -> Bool { @sense is :phrase(:amenity(_, _) | :fee(_)) }
 
@@ -175,8 +185,7 @@ pub fn Mark.is_left_out(self) -> Bool { @sense is :in_rates(terms) and terms.is_
 pub fn Mark.is_of_some_rates(self) -> Bool { @sense is :in_rates(terms) and terms.is_some }
 
 pub fn Mark.is_adverb(self, tokens: [Token], list: PhraseList) -> Bool {
-  @sense is :unknown
-    and (tokens[@first].key.ends_with("ly") or list.has_cue(:adverb, tokens[@first..]))
+  @sense is :unknown and (tokens[@first].key.ends_with("ly") or @starts_cue(:adverb, tokens, list))
 }
 
 pub fn Mark.is_room_noun(self) -> Bool {

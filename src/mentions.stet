@@ -574,7 +574,7 @@ fn add_afterthought(edit found: List<Mention>, part: Part, tokens: [Token], list
   if not is_contrast(added, last) {
     // Only the latest word counts in "rates don't include a resort fee (was $35, now waived)".
     if part.marks[..] is [verb, cost, ..]
-        and list.has_cue(:was, tokens[verb.first..])
+        and verb.starts_cue(:was, tokens, list)
         and cost.plays(:free) {
       last.qualifiers.retain(mark => not mark.is_left_out())
     }

@@ -73,8 +73,8 @@ pub fn find_nights(marks: [Mark], tokens: [Token], list: PhraseList) -> Mark? {
     start = length_start(marks[..=at], tokens, list) else continue
     next = marks.get(at + 1)
     lead = marks[..start].last_where(word => not can_lead_up_to_nights(word, tokens, list))
-    is_said_of_price = next?.is_item() == true
-      or (lead is some(word) and list.has_cue(:lasting, tokens[word.first..word.end]))
+    is_said_of_price =
+      next?.is_item() == true or (lead is some(word) and word.is_cue(:lasting, tokens, list))
     if is_said_of_price and next?.sense is not some(:phrase(:period(_))) {
       return Mark { sense: :phrase(:role(:condition)), first: marks[start].first, end: mark.end }
     }

@@ -60,7 +60,7 @@ pub fn mark(
 
 fn Reading.key(self, mark: Mark) -> Str { @tokens[mark.first].key }
 
-fn Reading.is_rate(self, mark: Mark) -> Bool { @list.has_cue(:rate, @tokens[mark.first..]) }
+fn Reading.is_rate(self, mark: Mark) -> Bool { mark.starts_cue(:rate, @tokens, @list) }
 
 // The list has "rates include" and a few like it as words for free.
 fn Reading.is_whole_phrase(self, mark: Mark) -> Bool { mark.plays(:free) and @is_rate(mark) }
@@ -76,7 +76,7 @@ fn Reading.settle_including(edit self, at: Int) {
   if @marks.get(at - 1)?.class() == :negation
       and edit @marks.get(at) is some(mark)
       and not mark.plays(:include)
-      and @list.has_cue(:including, @tokens[mark.first..mark.end]) {
+      and mark.is_cue(:including, @tokens, @list) {
     mark.sense = :phrase(:role(:include))
   }
 }
@@ -287,7 +287,7 @@ fn Reading.rate_after_in(self, from: Int) -> Int? {
     if is_after_in and @is_rate(mark) { return at }
     if mark.is_main_verb() or mark.sense is :semicolon { break }
     is_after_in = (at == from + 1 and mark.plays(:with_word))
-      or @list.has_cue(:inside, @tokens[mark.first..mark.end])
+      or mark.is_cue(:inside, @tokens, @list)
       or (is_after_in and mark.class() is not :joiner | :preposition)
   }
 

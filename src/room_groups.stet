@@ -312,7 +312,7 @@ fn Joining.add_reference(edit self, rest: [Mark]) -> Int? {
   }
 
   // After "suites have a TV", "the others" aren't suites.
-  if @list.has_cue(:rest, @tokens[word.first..word.end])
+  if word.is_cue(:rest, @tokens, @list)
       and @latest is some(latest)
       and latest.is_named
       and latest.quantifier != :at_least_one {
@@ -438,10 +438,9 @@ fn Joining.whole_before(self) -> Int? {
 
 // It's "including", or either word of "such as".
 fn Joining.leads_to_example(self, word: Mark) -> Bool {
-  @list.has_cue(:including, @tokens[word.first..word.end])
-    or any at in max(word.first - 1, 0)..=word.first {
-      @list.cue_size(:such_as, @tokens[at..]) is some(size) and at + size > word.first
-    }
+  word.is_cue(:including, @tokens, @list) or any at in max(word.first - 1, 0)..=word.first {
+    @list.cue_size(:such_as, @tokens[at..]) is some(size) and at + size > word.first
+  }
 }
 
 // Says whether the group that starts at the token `first` is an example of an earlier one, as in

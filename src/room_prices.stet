@@ -54,9 +54,7 @@ pub fn narrow_room_rates(edit marks: List<Mark>, tokens: [Token], list: PhraseLi
   for at in 0..marks.size {
     [noun, rate, link, ..] = marks[at..] else break
     :rooms(bare) = noun.sense else continue
-    if bare.is_named
-        or link.class() is not :preposition
-        or not list.has_cue(:rate, tokens[rate.first..rate.end]) {
+    if bare.is_named or link.class() is not :preposition or not rate.is_cue(:rate, tokens, list) {
       continue
     }
 
@@ -91,9 +89,9 @@ fn Search.including_after(self, before: [Mark]) -> marks.Sense? {
   if @owns_price(lead, noun) { :including(lead[noun].first) } else { none }
 }
 
-fn Search.is_rate(self, mark: Mark) -> Bool { @list.has_cue(:rate, @tokens[mark.first..mark.end]) }
-
-fn Search.is_rooms_or_rates(self, mark: Mark) -> Bool { mark.is_room_noun() or @is_rate(mark) }
+fn Search.is_rooms_or_rates(self, mark: Mark) -> Bool {
+  mark.is_room_noun() or mark.is_cue(:rate, @tokens, @list)
+}
 
 // Finds the last rooms or rates that are spoken of. It's the rates in both "room rates" and "rates
 // for the Twin and the Attic".
@@ -102,7 +100,13 @@ fn Search.noun_in(self, lead: [Mark]) -> Int? {
   for at in reverse 0..noun {
     mark = lead[at]
     is_break = mark.class() is :joiner and lead.get(at - 1)?.is_room_noun() != true
-    if @is_rate(lead[noun]) or is_break or mark.sense is :comma or mark.is_action() { break }
+    if lead[noun].is_cue(:rate, @tokens, @list)
+        or is_break
+        or mark.sense is :comma
+        or mark.is_action() {
+      break
+    }
+
     if @is_rooms_or_rates(mark) { noun = at }
   }
 
@@ -114,7 +118,7 @@ fn Search.noun_in(self, lead: [Mark]) -> Int? {
 fn Search.owns_price(self, lead: [Mark], noun: Int) -> Bool {
   opening = lead[part_start(lead, noun)..noun]
   is_after_other = any at, mark in opening {
-    (mark.is_item() and (at < opening.size - 1 or @is_rate(lead[noun])))
+    (mark.is_item() and (at < opening.size - 1 or lead[noun].is_cue(:rate, @tokens, @list)))
       or (mark.class() is :unknown and opening[at..].any(next => next.class() is :preposition))
   }
 
@@ -122,7 +126,7 @@ fn Search.owns_price(self, lead: [Mark], noun: Int) -> Bool {
   rest = lead[noun + 1..]
   size = rest.find_where(ends_noun) else rest.size
   has_other = rest[..size].find_where(mark => mark.is_item()) is some(item)
-    and (item == 0 or @is_rate(lead[noun]))
+    and (item == 0 or lead[noun].is_cue(:rate, @tokens, @list))
     and not rest[..item].any(mark => mark.plays(:with_word))
   if is_after_other or has_other { return false }
 

@@ -11,7 +11,7 @@ import ./words { Token }
 pub fn settle_verbs(edit marks: List<Mark>, tokens: [Token], list: PhraseList) {
   for at in 0..marks.size {
     if marks[at].sense is :phrase(:season(_, _))
-        and list.has_cue(:also_a_verb, tokens[marks[at].first..marks[at].end])
+        and marks[at].is_cue(:also_a_verb, tokens, list)
         and not is_used_as_season(marks[..at], marks[at + 1..], tokens, list) {
       marks[at].sense = :unknown
     }
@@ -20,7 +20,7 @@ pub fn settle_verbs(edit marks: List<Mark>, tokens: [Token], list: PhraseList) {
 
 fn is_used_as_season(before: [Mark], after: [Mark], tokens: [Token], list: PhraseList) -> Bool {
   lead = before.last_where(mark => not mark.plays(:filler))
-  if lead is some(word) and list.has_cue(:inside, tokens[word.first..word.end]) { return true }
+  if lead is some(word) and word.is_cue(:inside, tokens, list) { return true }
   if after.first()?.class() == :unknown { return false }
 
   (lead is some(word) and word.class() is :preposition and tokens[word.first].key != "to")
@@ -127,7 +127,7 @@ fn is_lead_in(mark: Mark, tokens: [Token]) -> Bool {
 // This looks past the rest of "until the end of".
 fn ends_in_until(before: [Mark], tokens: [Token], list: PhraseList) -> Bool {
   before.last_where(mark => mark.plays(:through) or not is_lead_in(mark, tokens)) is some(word)
-    and list.has_cue(:until, tokens[word.first..word.end])
+    and word.is_cue(:until, tokens, list)
 }
 
 fn after_list_joiner(marks: [Mark], from: Int) -> Int {

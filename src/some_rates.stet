@@ -33,7 +33,7 @@ fn can_describe_rates(mark: Mark, tokens: [Token]) -> Bool {
 pub fn join(edit marks: List<Mark>, tokens: [Token], list: PhraseList) {
   var at = 0
   while at < marks.size {
-    if list.has_cue(:rate, tokens[marks[at].first..marks[at].end])
+    if marks[at].is_cue(:rate, tokens, list)
         and marks[at].class() is not :cost
         and find_word(marks[..at], tokens) is some(start)
         and marks[..start].find_last_where(mark => mark.class() is not :filler | :article)

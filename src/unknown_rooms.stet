@@ -25,7 +25,7 @@ pub fn mark_the_rest(edit marks: List<Mark>, tokens: [Token], list: PhraseList) 
   for at in reverse 1..marks.size {
     if marks[at].sense is not :unknown
         or tokens[marks[at - 1].first].key != "the"
-        or not list.has_cue(:rest, tokens[marks[at].first..]) {
+        or not marks[at].starts_cue(:rest, tokens, list) {
       continue
     }
 
@@ -54,7 +54,7 @@ fn follows_in(before: [Mark], tokens: [Token], list: PhraseList) -> Bool {
   before.last_where(mark => mark.class() is not :filler and tokens[mark.first].key != "a")
       is some(word)
     and word.class() is :preposition
-    and list.has_cue(:inside, tokens[word.first..word.end])
+    and word.is_cue(:inside, tokens, list)
 }
 
 // `rest` starts with the word for some. Returns where its noun is, if the list lacks it. With no

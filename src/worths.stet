@@ -49,7 +49,7 @@ fn without(marks: [Mark], removed: [Amount]) -> List<Mark> {
 fn Search.key(self, at: Int) -> Str { @tokens[@marks[at].first].key }
 
 fn Search.says_worth(self, at: Int) -> Bool {
-  @marks.get(at) is some(mark) and @list.has_cue(:worth, @tokens[mark.first..mark.end])
+  @marks.get(at) is some(mark) and mark.is_cue(:worth, @tokens, @list)
 }
 
 fn Search.amount_at(self, price: Int) -> Amount {
