@@ -8,9 +8,9 @@ import ./phrases { PhraseList }
 import ./words { Token }
 
 // It's unclear if there's an amount that may be the thing's, and may not.
-pub type Amount = given(Mark) | unclear | missing
+pub type OwnAmount = given(Mark) | unclear | missing
 
-type Search {
+type LeftOutItem {
   tokens: [Token],
   list: read PhraseList,
   is_fee: Bool,
@@ -28,9 +28,9 @@ pub fn find(
   marks: [Mark],
   tokens: [Token],
   list: PhraseList,
-) -> Amount {
+) -> OwnAmount {
   at = mention.position_in(marks)
-  search = Search {
+  item = LeftOutItem {
     tokens,
     list,
     is_fee: is_fee(marks, at),
@@ -40,8 +40,8 @@ pub fn find(
     is_plural: mention.subject.looks_plural(tokens),
   }
 
-  amount = search.amount_of(at, marks)
-  if amount is not :given(_) and search.shared_amount(at, marks) is some(price) {
+  amount = item.amount_of(at, marks)
+  if amount is not :given(_) and item.shared_amount(at, marks) is some(price) {
     return :given(price)
   }
 
@@ -55,7 +55,7 @@ pub fn is_fee(marks: [Mark], at: Int) -> Bool {
 
 // The amount of the item at `at` is in its own part of the sentence, or in a later one that names
 // nothing else.
-fn Search.amount_of(self, at: Int, marks: [Mark]) -> Amount {
+fn LeftOutItem.amount_of(self, at: Int, marks: [Mark]) -> OwnAmount {
   opener = marks[..at].find_last_where(
     mark => mark.class() is :joiner or mark.plays(:include) or mark.sense is :in_rates(_)
   )
@@ -98,7 +98,7 @@ fn Search.amount_of(self, at: Int, marks: [Mark]) -> Amount {
 
 // Finds the amount that the item at `at` shares with the end of its list, as in "the resort fee or
 // parking, at $20 each". In "the resort fee or bikes, at $20 each", it may be for each bike.
-fn Search.shared_amount(self, at: Int, marks: [Mark]) -> Mark? {
+fn LeftOutItem.shared_amount(self, at: Int, marks: [Mark]) -> Mark? {
   price = at + try marks[at..].find_where(Mark.is_price)
   last = at + try marks[at..price].find_last_where(mark => mark.class() is :subject)
   is_list = marks[at..last].all(mark => mark.class() is not :verb | :joiner or mark.is_list_link())
@@ -127,7 +127,7 @@ pub fn is_spread_by(marks: [Mark], price: Int, is_word: fn(Mark) -> Bool) -> Boo
   }
 }
 
-fn Search.amount_in(self, joiner: Mark, part: [Mark]) -> Amount {
+fn LeftOutItem.amount_in(self, joiner: Mark, part: [Mark]) -> OwnAmount {
   is_new_clause = joiner.is_and_or()
     or joiner.sense is :semicolon
     or (joiner.plays(:but_word) and @tokens[joiner.first].kind is :word)
@@ -156,7 +156,7 @@ fn Search.amount_in(self, joiner: Mark, part: [Mark]) -> Amount {
 }
 
 // As in "and are $99", "but they cost $99", "and start at $99" or "a TV, from $99".
-fn Search.is_of_rate(self, joiner: Mark, part: [Mark], price: Int) -> Bool {
+fn LeftOutItem.is_of_rate(self, joiner: Mark, part: [Mark], price: Int) -> Bool {
   if @is_passive { return false }
 
   first = part[0]
@@ -173,7 +173,7 @@ fn Search.is_of_rate(self, joiner: Mark, part: [Mark], price: Int) -> Bool {
 }
 
 // An amount after such a word may be that word's, as in "and dinner is $30".
-fn Search.may_own_amount(self, mark: Mark) -> Bool {
+fn LeftOutItem.may_own_amount(self, mark: Mark) -> Bool {
   mark.class() is :unknown | :rooms
     and not mark.is_adverb(@tokens, @list)
     and not mark.is_cue(:each, @tokens, @list)

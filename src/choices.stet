@@ -8,7 +8,12 @@ import ./phrases { PhraseList }
 import ./promises { Feature }
 import ./words { Token }
 
-type Joining { found: List<Mention>, parts: List<Part>, tokens: [Token], list: read PhraseList }
+type ChoiceBuilder {
+  found: List<Mention>,
+  parts: List<Part>,
+  tokens: [Token],
+  list: read PhraseList,
+}
 
 pub fn join(
   take found: List<Mention>,
@@ -19,14 +24,14 @@ pub fn join(
   if not found.any(mention => mention.is_alternative) { return found }
 
   parts = mentions.split(without_inner_joiners(marks, tokens))
-  var joining = Joining { found, parts, tokens, list }, first = 0
-  while first < joining.parts.size {
-    last = joining.last_side(first)
-    if last > first { joining.merge(joining.sides(first, last)) }
+  var builder = ChoiceBuilder { found, parts, tokens, list }, first = 0
+  while first < builder.parts.size {
+    last = builder.last_side(first)
+    if last > first { builder.merge(builder.sides(first, last)) }
     first = last + 1
   }
 
-  take joining.found
+  take builder.found
 }
 
 // A side isn't cut by the comma in "a big, sunny balcony", the brackets in "a king bed (180 cm) or"
@@ -60,7 +65,7 @@ fn may_be_adjective(mark: Mark) -> Bool { mark.sense is :unknown or mark.plays(:
 
 // Finds the last of the parts that "or" joins to this one. In "a balcony or a terrace facing the
 // pool or the beach", that's the terrace's.
-fn Joining.last_side(self, first: Int) -> Int {
+fn ChoiceBuilder.last_side(self, first: Int) -> Int {
   var last = first
   while @parts.get(last + 1) is some(next) and @is_other_side(@parts[last].marks, next) {
     last += 1
@@ -70,7 +75,7 @@ fn Joining.last_side(self, first: Int) -> Int {
   last
 }
 
-fn Joining.is_other_side(self, left: [Mark], right: Part) -> Bool {
+fn ChoiceBuilder.is_other_side(self, left: [Mark], right: Part) -> Bool {
   if right.joiner is not :or_word or right.marks.is_empty() or has_verb_first(right) {
     return false
   }
@@ -91,7 +96,7 @@ fn has_verb_first(part: Part) -> Bool {
 fn is_beds(mark: Mark) -> Bool { mark.sense is :beds(_, _) }
 
 // What these parts offer, in order, with the earlier items of "a balcony, a terrace or a patio".
-fn Joining.sides(self, first: Int, last: Int) -> List<Mark> {
+fn ChoiceBuilder.sides(self, first: Int, last: Int) -> List<Mark> {
   var sides = List<Mark>()
   for at in reverse first..=last {
     if @side_in(at, sides) is some(side) { sides.insert(0, side) }
@@ -118,14 +123,14 @@ fn Joining.sides(self, first: Int, last: Int) -> List<Mark> {
   if is_of_beds or is_prose { listed } else { sides }
 }
 
-fn Joining.list_goes_on(self, last: Int) -> Bool {
+fn ChoiceBuilder.list_goes_on(self, last: Int) -> Bool {
   @parts[last + 1..].first_where(part => part.joiner is not :comma) is some(part)
     and part.joiner is :and_word | :comma_and
     and not part.marks.any(mark => mark.class() is :verb)
 }
 
 // Finds the subject or the unknown word that a part offers. `later` are the sides after it.
-fn Joining.side_in(self, at: Int, later: [Mark]) -> Mark? {
+fn ChoiceBuilder.side_in(self, at: Int, later: [Mark]) -> Mark? {
   part = @parts[at]
   if later.first() is some(next) and is_beds(next) and @short_beds(part.marks) is some(beds) {
     return beds
@@ -142,7 +147,7 @@ fn Joining.side_in(self, at: Int, later: [Mark]) -> Mark? {
 }
 
 // Reads the end of a part as beds whose noun is still to come, as in "one king or two queen beds".
-fn Joining.short_beds(self, part: [Mark]) -> Mark? {
+fn ChoiceBuilder.short_beds(self, part: [Mark]) -> Mark? {
   last = try part.find_last_where(mark => @tokens[mark.first].kind is not :symbol)
   for start in max(last - 1, 0)..=last {
     kind = @tokens[part[start].first..part[last].end].map(token => token.key).join(" ")
@@ -155,7 +160,7 @@ fn Joining.short_beds(self, part: [Mark]) -> Mark? {
 }
 
 // A denial or a claim about money stays by itself.
-fn Joining.can_offer(self, side: Mark) -> Bool {
+fn ChoiceBuilder.can_offer(self, side: Mark) -> Bool {
   mention = @found.first_where(other => other.subject == side)
     else return is_beds(side) or not is_subject(side)
   (is_beds(side) or (side.sense is :phrase(:amenity(_, _)) and not mention.has(:cost)))
@@ -164,7 +169,7 @@ fn Joining.can_offer(self, side: Mark) -> Bool {
 }
 
 // Puts one mention in place of those of the sides, if they're about the same rooms.
-fn Joining.merge(edit self, sides: [Mark]) {
+fn ChoiceBuilder.merge(edit self, sides: [Mark]) {
   joined = sides.filter_map(side => copy @found.first_where(mention => mention.subject == side))
   if sides.size < 2
       or not sides.all(side => @can_offer(side))

@@ -122,9 +122,8 @@ fn denies(one: Amenity, other: Amenity) -> Bool {
 
 fn as_amenities(found: [Size]) -> List<Source> { found.map(at => :amenity(at)) }
 
-// Returns the positions of the topic's fees that a guest in this room would be billed, even those
-// of
-// 0.
+// Returns the positions of the topic's fees that a guest in this room would be billed. That takes
+// in a fee of 0.
 fn billed(hotel: Hotel, topic: Str, location: Location, room: Size?, month: Month) -> List<Size> {
   claim every at in result {
     at < hotel.fees.size

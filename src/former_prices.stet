@@ -6,21 +6,21 @@ import ./parts { part_end, part_start }
 import ./phrases { PhraseList }
 import ./words { Token }
 
-type Search { tokens: [Token], list: read PhraseList }
+type FormerPriceFinder { tokens: [Token], list: read PhraseList }
 
 pub fn remove(edit marks: List<Mark>, tokens: [Token], list: PhraseList) {
-  search = Search { tokens, list }
+  finder = FormerPriceFinder { tokens, list }
   for verb in reverse 0..marks.size {
     if marks[verb].class() is :verb
         and marks[verb].is_cue(:was, tokens, list)
-        and search.former_end(marks, verb) is some(end) {
+        and finder.former_end(marks, verb) is some(end) {
       marks.remove_range(verb + 1, end)
     }
   }
 }
 
 // If the "was" at `verb` has a cost that a later one replaces, finds where the later words start.
-fn Search.former_end(self, marks: [Mark], verb: Int) -> Int? {
+fn FormerPriceFinder.former_end(self, marks: [Mark], verb: Int) -> Int? {
   former = verb + try marks[verb..part_end(marks, verb)].find_where(is_cost)
   now = former + try marks[former..].find_where(mark => mark.is_cue(:now, @tokens, @list))
 
@@ -48,7 +48,7 @@ fn Search.former_end(self, marks: [Mark], verb: Int) -> Int? {
 fn is_cost(mark: Mark) -> Bool { mark.class() is :cost }
 
 // "Dinner" does, but the word for rates in "the price is now $10" is still about the same thing.
-fn Search.names_another_thing(self, mark: Mark) -> Bool {
+fn FormerPriceFinder.names_another_thing(self, mark: Mark) -> Bool {
   mark.class() is :unknown
     and not mark.is_adverb(@tokens, @list)
     and not mark.is_cue(:rate, @tokens, @list)

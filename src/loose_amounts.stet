@@ -20,7 +20,7 @@ type Owner =
   | nobody
 
 // It has no price if it can't be read, as in "twenty dollars". It's spread by "each" or "both".
-type Amount { price: Price?, start: Size, owner: Owner, is_spread: Bool }
+type StatedAmount { price: Price?, start: Size, owner: Owner, is_spread: Bool }
 
 // A fee, or anything else that's left out. `statement` is its position among the description's.
 type Charge {
@@ -33,7 +33,7 @@ type Charge {
 }
 
 pub type Ledger {
-  amounts: List<Amount> = [],
+  amounts: List<StatedAmount> = [],
   charges: List<Charge> = [],
   // The last sentence's charges that have no amount, for as long as this one names nothing.
   waiting: List<Charge> = [],
@@ -93,14 +93,14 @@ pub fn Ledger.add_amounts(
 ) {
   if marks.any(mark => mark.class() is :subject) { @waiting.clear() }
 
-  clause = Clause { marks, tokens: sentence.tokens, list }
+  finder = OwnerFinder { marks, tokens: sentence.tokens, list }
   for at, mark in marks {
-    if not clause.is_amount(at) { continue }
-    is_spread = amounts.is_spread_by(marks, at, word => word.plays(:all_of) or clause.is_each(word))
-    @amounts.push(Amount {
+    if not finder.is_amount(at) { continue }
+    is_spread = amounts.is_spread_by(marks, at, word => word.plays(:all_of) or finder.is_each(word))
+    @amounts.push(StatedAmount {
       price: if mark.sense is :price(price) { price } else { none },
       start: sentence.tokens[mark.first].start,
-      owner: clause.owner_of(at, found, is_spread),
+      owner: finder.owner_of(at, found, is_spread),
       is_spread,
     })
   }
@@ -115,7 +115,7 @@ pub fn Ledger.in_doubt(self) -> List<Size> {
   (if has_bare_amount { @waiting + own } else { own }).map(charge => charge.statement)
 }
 
-fn may_be_for(amount: Amount, charge: Charge) -> Bool {
+fn may_be_for(amount: StatedAmount, charge: Charge) -> Bool {
   if charge.price is some(own) and amount.price is some(other) and is_within(own, other) {
     return false
   }
@@ -145,12 +145,12 @@ fn is_within(own: Price, other: Price) -> Bool {
     and (own.period is none or other.period is none or own.period == other.period)
 }
 
-type Clause { marks: [Mark], tokens: [Token], list: read PhraseList }
+type OwnerFinder { marks: [Mark], tokens: [Token], list: read PhraseList }
 
-fn Clause.is_each(self, mark: Mark) -> Bool { mark.is_cue(:each, @tokens, @list) }
+fn OwnerFinder.is_each(self, mark: Mark) -> Bool { mark.is_cue(:each, @tokens, @list) }
 
 // Besides prices, there are "twenty dollars", "20 a night" and "20 francs each".
-fn Clause.is_amount(self, at: Int) -> Bool {
+fn OwnerFinder.is_amount(self, at: Int) -> Bool {
   mark = @marks[at]
   match mark.sense {
     :price(_) => true
@@ -161,7 +161,7 @@ fn Clause.is_amount(self, at: Int) -> Bool {
   }
 }
 
-fn Clause.owner_of(self, at: Int, found: [Mention], is_spread: Bool) -> Owner {
+fn OwnerFinder.owner_of(self, at: Int, found: [Mention], is_spread: Bool) -> Owner {
   start = part_start(@marks, at)
   lead = @marks[start..at]
   if lead.last()?.plays(:article) == true and not is_spread {
@@ -192,7 +192,7 @@ fn Clause.owner_of(self, at: Int, found: [Mention], is_spread: Bool) -> Owner {
 }
 
 // The part from `start` is an item in "covers WiFi, a $10 dining credit and parking".
-fn Clause.is_among_amenities(self, start: Int, at: Int) -> Bool {
+fn OwnerFinder.is_among_amenities(self, start: Int, at: Int) -> Bool {
   @marks[..start] is [.., item, comma]
     and item.sense is :phrase(:amenity(_, _))
     and comma.sense is :comma
@@ -201,7 +201,7 @@ fn Clause.is_among_amenities(self, start: Int, at: Int) -> Bool {
 
 // As in "rates for the Twin start at $99" or "rooms, from $99, do not include". But it may be the
 // fee's in "a resort fee at a rate of $20" or "a resort fee; the price is $20".
-fn Clause.follows_rates(self, at: Int) -> Bool {
+fn OwnerFinder.follows_rates(self, at: Int) -> Bool {
   last =
     @marks[..at].find_last_where(mark => mark.class() is :subject or mark.sense is :in_rates(_))
   from = 1 + (last else -1)
@@ -223,7 +223,7 @@ fn Clause.follows_rates(self, at: Int) -> Bool {
 
 // After their list, rates can go on with "and start at $99", "but they are $99" or, if it began
 // with "rates that", just "are $99".
-fn Clause.continues_rates(self, at: Int) -> Bool {
+fn OwnerFinder.continues_rates(self, at: Int) -> Bool {
   verb = @marks[..at].find_last_where(
     mark => mark.sense is :in_rates(terms) and not terms.is_passive
   )

@@ -11,7 +11,7 @@ import ./words { Token }
 pub data Subject { at: Int, first: Size, is_plural: Bool, is_some: Bool }
 
 // A sentence is read in stretches, each of which ends at a verb or a joiner.
-type Reading {
+type RateReader {
   marks: List<Mark>,
   tokens: [Token],
   list: read PhraseList,
@@ -34,45 +34,45 @@ pub fn mark(
 ) -> List<Mark> {
   if latest is none and not list.has_any_cue([:rate, :including], tokens) { return marks }
 
-  var reading = Reading { marks, tokens, list }
-  for at in reverse 0..reading.marks.size { reading.remove_own_price(at) }
-  if latest is some(subject) and reading.is_pronoun(0) {
-    reading.subject = Subject { ..subject, at: 0, first: 0 }
+  var reader = RateReader { marks, tokens, list }
+  for at in reverse 0..reader.marks.size { reader.remove_own_price(at) }
+  if latest is some(subject) and reader.is_pronoun(0) {
+    reader.subject = Subject { ..subject, at: 0, first: 0 }
   }
 
   var start = 0, at = 0
-  while at <= reading.marks.size {
-    reading.settle_including(at)
-    if at == reading.marks.size or reading.ends_stretch(at) {
-      reading.pass(start, at)
-      reading.follow_list(start, at)
-      at += reading.add_cost(start, at)
+  while at <= reader.marks.size {
+    reader.settle_including(at)
+    if at == reader.marks.size or reader.ends_stretch(at) {
+      reader.pass(start, at)
+      reader.follow_list(start, at)
+      at += reader.add_cost(start, at)
       start = at + 1
     }
 
     at += 1
   }
 
-  latest = reading.subject
-  some_rates.join(edit reading.marks, tokens, list)
-  take reading.marks
+  latest = reader.subject
+  some_rates.join(edit reader.marks, tokens, list)
+  take reader.marks
 }
 
-fn Reading.key(self, mark: Mark) -> Str { @tokens[mark.first].key }
+fn RateReader.key(self, mark: Mark) -> Str { @tokens[mark.first].key }
 
-fn Reading.is_rate(self, mark: Mark) -> Bool { mark.starts_cue(:rate, @tokens, @list) }
+fn RateReader.is_rate(self, mark: Mark) -> Bool { mark.starts_cue(:rate, @tokens, @list) }
 
 // The list has "rates include" and a few like it as words for free.
-fn Reading.is_whole_phrase(self, mark: Mark) -> Bool { mark.plays(:free) and @is_rate(mark) }
+fn RateReader.is_whole_phrase(self, mark: Mark) -> Bool { mark.plays(:free) and @is_rate(mark) }
 
 // As in "they include" or "this does not include".
-fn Reading.is_pronoun(self, at: Int) -> Bool {
+fn RateReader.is_pronoun(self, at: Int) -> Bool {
   mark = @marks.get(at) else return false
   mark.plays(:pronoun)
     or (mark.plays(:article) and @marks.get(at + 1)?.class() is some(:verb | :negation))
 }
 
-fn Reading.settle_including(edit self, at: Int) {
+fn RateReader.settle_including(edit self, at: Int) {
   if @marks.get(at - 1)?.class() == :negation
       and edit @marks.get(at) is some(mark)
       and not mark.plays(:include)
@@ -81,7 +81,7 @@ fn Reading.settle_including(edit self, at: Int) {
   }
 }
 
-fn Reading.ends_stretch(self, at: Int) -> Bool {
+fn RateReader.ends_stretch(self, at: Int) -> Bool {
   mark = @marks[at]
   mark.class() is :joiner
     or @key(mark) is "-" | "–"
@@ -91,14 +91,14 @@ fn Reading.ends_stretch(self, at: Int) -> Bool {
 
 // "Stays" is a verb in "the pool stays open", but not if it comes first, follows "some" or has a
 // verb of its own.
-fn Reading.is_noun_for_stays(self, at: Int) -> Bool {
+fn RateReader.is_noun_for_stays(self, at: Int) -> Bool {
   @marks[..at].all(mark => mark.class() is :article | :filler and not mark.plays(:pronoun))
     or some_rates.find_word(@marks[..at], @tokens) is not none
     or @marks[at + 1..].first_where(mark => mark.class() is :verb | :joiner)?.class() == :verb
 }
 
 // Takes in what the stretch from `start` up to `end` says about the subject.
-fn Reading.pass(edit self, start: Int, end: Int) {
+fn RateReader.pass(edit self, start: Int, end: Int) {
   opener: Mark? = copy @marks.get(start - 1)
   closer: Mark? = copy @marks.get(end)
   leads_to_verb = closer is some(mark) and mark.is_main_verb()
@@ -130,12 +130,12 @@ fn Reading.pass(edit self, start: Int, end: Int) {
 }
 
 // As in "rates vary, and some do not include".
-fn Reading.is_bare_some(self, start: Int, end: Int) -> Bool {
+fn RateReader.is_bare_some(self, start: Int, end: Int) -> Bool {
   @marks[start].plays(:some_of)
     and @marks[start + 1..end].all(mark => mark.class() is :filler | :negation | :verb)
 }
 
-fn Reading.subject_at(self, at: Int) -> Subject {
+fn RateReader.subject_at(self, at: Int) -> Subject {
   word = some_rates.find_word(@marks[..at], @tokens)
   Subject {
     at,
@@ -145,7 +145,7 @@ fn Reading.subject_at(self, at: Int) -> Subject {
   }
 }
 
-fn Reading.start_with(edit self, at: Int) {
+fn RateReader.start_with(edit self, at: Int) {
   @subject = @subject_at(at)
   @is_describing = @marks.get(at + 1)?.class() is some(:preposition | :joiner)
   @is_aside = false
@@ -153,7 +153,7 @@ fn Reading.start_with(edit self, at: Int) {
 
 // Finds the word for rates that a stretch is about. There's none in "highlights of your stay",
 // "during your stay amenities", "first-rate service" or "stay in style".
-fn Reading.head_in(self, start: Int, end: Int) -> Int? {
+fn RateReader.head_in(self, start: Int, end: Int) -> Int? {
   at = start + try @marks[start..end].find_where(
     mark => @is_rate(mark) and not @tokens[mark.first].is_joined
   )
@@ -189,7 +189,7 @@ fn is_preposition(mark: Mark) -> Bool { mark.class() is :preposition }
 
 // It does in "rates and taxes" and "rates for the Twin, the Attic and suites", but not in "low
 // rates and rooms" or "rates for families, and rooms".
-fn Reading.describes_rates(self, start: Int, end: Int) -> Bool {
+fn RateReader.describes_rates(self, start: Int, end: Int) -> Bool {
   subject = @subject else return false
   if not @is_describing or @marks[start - 1].plays(:but_word) { return false }
   if @marks[..start].last_where(mark => mark.class() is not :joiner) is some(last)
@@ -204,7 +204,7 @@ fn Reading.describes_rates(self, start: Int, end: Int) -> Bool {
 }
 
 // With no verb that the list knows, only rooms are taken for a subject, as in "suites face north".
-fn Reading.has_other_subject(self, start: Int, end: Int, leads_to_verb: Bool) -> Bool {
+fn RateReader.has_other_subject(self, start: Int, end: Int, leads_to_verb: Bool) -> Bool {
   stretch = @marks[start..end]
   if not leads_to_verb {
     return stretch[..stretch.find_where(is_preposition) else stretch.size].any(
@@ -226,7 +226,7 @@ fn Reading.has_other_subject(self, start: Int, end: Int, leads_to_verb: Bool) ->
 
 // Reads the "not" of "rates include WiFi but not breakfast", or of "WiFi is included in the rate
 // but not breakfast".
-fn Reading.follow_list(edit self, start: Int, end: Int) {
+fn RateReader.follow_list(edit self, start: Int, end: Int) {
   if @marks.get(start - 1)?.sense == :semicolon
       or (not @is_aside
         and @marks.get(end) is some(mark)
@@ -247,7 +247,7 @@ fn Reading.follow_list(edit self, start: Int, end: Int) {
 }
 
 // Reads "not included in the rate" as leaving something out, so that its amount is looked for.
-fn Reading.settle_passive(edit self, free: Int, rate: Int) {
+fn RateReader.settle_passive(edit self, free: Int, rate: Int) {
   denial = @marks[..free].find_last_where(mark => not mark.plays(:filler)) else return
   if @marks[denial].class() is not :negation { return }
 
@@ -259,7 +259,7 @@ fn Reading.settle_passive(edit self, free: Int, rate: Int) {
 
 // "But not in summer" is about the item before, and "no pets" or "but no resort fee" says that
 // there's none.
-fn Reading.leaves_out(self, start: Int, end: Int) -> Bool {
+fn RateReader.leaves_out(self, start: Int, end: Int) -> Bool {
   [first, ..] = @marks[start..end] else return false
   item = @marks[start + 1..end]
   if first.class() is not :negation
@@ -280,7 +280,7 @@ fn Reading.leaves_out(self, start: Int, end: Int) -> Bool {
 }
 
 // Finds the last word of "in our rates" or "with your stay", before the next verb.
-fn Reading.rate_after_in(self, from: Int) -> Int? {
+fn RateReader.rate_after_in(self, from: Int) -> Int? {
   var is_after_in = false
   for at in from + 1..@marks.size {
     mark = @marks[at]
@@ -296,7 +296,7 @@ fn Reading.rate_after_in(self, from: Int) -> Int? {
 
 // If the mark at `word` starts "included in the rate of $99" or "in the $99 room rate", takes out
 // the amount, which is plainly the rate's.
-fn Reading.remove_own_price(edit self, word: Int) {
+fn RateReader.remove_own_price(edit self, word: Int) {
   if not @marks[word].plays(:free) and not @marks[word].plays(:include) { return }
   rate = @rate_after_in(word) else return
 
@@ -317,7 +317,7 @@ fn Reading.remove_own_price(edit self, word: Int) {
 
 // Adds a cost for the verb that ends a stretch, if it says what rates include. Returns how many
 // marks that added.
-fn Reading.add_cost(edit self, start: Int, end: Int) -> Int {
+fn RateReader.add_cost(edit self, start: Int, end: Int) -> Int {
   verb = copy @marks.get(end) else return 0
   if not verb.plays(:include) and not @is_whole_phrase(verb) { return 0 }
 
@@ -357,7 +357,7 @@ fn Reading.add_cost(edit self, start: Int, end: Int) -> Int {
 
 // Finds what denies the verb at `end`, as in "no rates include", "do not include", "do not,
 // however, include" and "include neither". The "no" in "rates with no breakfast include" doesn't.
-fn Reading.denials(self, start: Int, end: Int) -> List<Int> {
+fn RateReader.denials(self, start: Int, end: Int) -> List<Int> {
   var found = List<Int>(), at = end - 1
   if @marks.get(end + 1)?.class() == :negation { found.push(end + 1) }
 
@@ -376,7 +376,7 @@ fn Reading.denials(self, start: Int, end: Int) -> List<Int> {
 
 // Later passes take the word for rates for any other noun. The "some" in "some room rates" isn't
 // about rooms, and "the cost of your stay" isn't a charge for breakfast.
-fn Reading.settle_subject(edit self, subject: Subject) {
+fn RateReader.settle_subject(edit self, subject: Subject) {
   at = subject.at
   if (@is_rate(@marks[at]) or subject.is_some) and @marks[at].class() is not :cost {
     @marks[at].sense = :unknown

@@ -22,7 +22,7 @@ import ./promises { Assertion, Place, Promise, Rooms }
 import ./rates
 import ./records { Hotel }
 import ./room_groups
-import ./room_names { RoomNames }
+import ./room_names { RoomIndex }
 import ./room_prices
 import ./seasons
 import ./second_prices
@@ -38,10 +38,10 @@ pub data Span { start: Size, end: Size }
 
 pub data Statement { promise: Promise, sentence: Span, words: Span }
 
-type Reader { hotel: read Hotel, list: read PhraseList, names: RoomNames }
+type Reader { hotel: read Hotel, list: read PhraseList, names: RoomIndex }
 
 pub fn read(description: Str, hotel: Hotel, list: PhraseList) -> List<Statement> {
-  reader = Reader { hotel, list, names: RoomNames(hotel, list) }
+  reader = Reader { hotel, list, names: RoomIndex(hotel, list) }
   var statements = List<Statement>(), heading = Heading(), latest: Group? = none
   var latest_rates: rates.Subject? = none, ledger = Ledger(), ending = Ending.other
   lines = words.sentences(description, hotel_names.tokens(description, hotel, list))

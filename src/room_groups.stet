@@ -4,14 +4,14 @@ import ./marks { Group, Mark }
 import ./parts { part_start }
 import ./phrases { PhraseList }
 import ./promises { Place }
-import ./room_names { RoomNames }
+import ./room_names { RoomIndex }
 import ./verdicts { Quantifier }
 import ./words { Token }
 
-type Joining {
+type GroupBuilder {
   tokens: [Token],
   list: read PhraseList,
-  names: read RoomNames,
+  names: read RoomIndex,
   // What "it" or "this suite" would mean.
   latest: Group?,
   joined: List<Mark> = [],
@@ -22,18 +22,18 @@ pub fn join(
   marks: [Mark],
   tokens: [Token],
   list: PhraseList,
-  names: RoomNames,
+  names: RoomIndex,
   edit latest: Group?,
 ) -> List<Mark> {
-  var joining = Joining { tokens, list, names, latest }, at = 0
+  var builder = GroupBuilder { tokens, list, names, latest }, at = 0
   while at < marks.size {
-    at += joining.add_named(marks[at..])
-      else joining.add_reference(marks[at..])
-      else joining.add_other(marks[at])
+    at += builder.add_named(marks[at..])
+      else builder.add_reference(marks[at..])
+      else builder.add_other(marks[at])
   }
 
-  latest = joining.latest
-  var joined = take joining.joined
+  latest = builder.latest
+  var joined = take builder.joined
   for index in 0..joined.size {
     opens = joined[index].sense is :rooms(group)
       and opens_clause(group, joined[index].first, joined[..index], joined[index + 1..])
@@ -43,13 +43,13 @@ pub fn join(
   joined
 }
 
-fn Joining.add_other(edit self, mark: Mark) -> Int {
+fn GroupBuilder.add_other(edit self, mark: Mark) -> Int {
   @joined.push(mark)
   1
 }
 
 // Adds the group whose noun starts `rest`, if one does, and returns how many marks it used.
-fn Joining.add_named(edit self, rest: [Mark]) -> Int? {
+fn GroupBuilder.add_named(edit self, rest: [Mark]) -> Int? {
   var size = rest.find_where(mark => not mark.is_room_noun()) else rest.size
   if size == 0 { return none }
   is_plural = rest[size - 1].looks_plural(@tokens)
@@ -114,7 +114,7 @@ fn Joining.add_named(edit self, rest: [Mark]) -> Int? {
 
 // Adds the group of "rooms 101 and 102" or "suites 1-4", and returns how many of the marks after
 // its noun it used.
-fn Joining.add_numbered(edit self, noun: [Mark], after: [Mark]) -> Int? {
+fn GroupBuilder.add_numbered(edit self, noun: [Mark], after: [Mark]) -> Int? {
   (spans, size) = try room_numbers(after, @tokens)
   wanted = room_names.telling_words(@tokens[noun[0].first..noun[noun.size - 1].end], @list)
   var places = List<Place>()
@@ -152,7 +152,7 @@ fn room_numbers(rest: [Mark], tokens: [Token]) -> (List<(u32, u32)>, Int)? {
 
 // Counts the marks of the "on the top floor" in "rooms on the top floor have a view". No record
 // says which rooms those are.
-fn Joining.restriction_size(self, after: [Mark]) -> Int {
+fn GroupBuilder.restriction_size(self, after: [Mark]) -> Int {
   verb =
     after.find_where(mark => mark.class() is :verb | :joiner or mark.plays(:except)) else return 0
   if verb == 0 or after[verb].class() is not :verb { return 0 }
@@ -170,7 +170,7 @@ fn Joining.restriction_size(self, after: [Mark]) -> Int {
 
 // An unknown word is taken as part of the name, so that a room with no record is never mistaken for
 // all rooms. But in "our sunny Garden Room", the capital shows where the name starts.
-fn Joining.is_part_of_name(self, mark: Mark, name: [Token]) -> Bool {
+fn GroupBuilder.is_part_of_name(self, mark: Mark, name: [Token]) -> Bool {
   token = @tokens[mark.first]
   if token.kind is :number {
     return token.is_ordinal() or @names.phrases.has_start(token, name[0])
@@ -185,7 +185,7 @@ fn Joining.is_part_of_name(self, mark: Mark, name: [Token]) -> Bool {
   mark.sense is :unknown or (mark.class() is :subject | :filler | :unknown and @is_in_a_name(mark))
 }
 
-fn Joining.is_in_a_name(self, mark: Mark) -> Bool {
+fn GroupBuilder.is_in_a_name(self, mark: Mark) -> Bool {
   @names.any_has(room_names.telling_words(@tokens[mark.first..mark.end], @list))
 }
 
@@ -265,7 +265,7 @@ fn ends_in_denial(before: [Mark]) -> Bool {
 }
 
 // Adds a group for the first word of "some have balconies" or "it has a bath".
-fn Joining.add_reference(edit self, rest: [Mark]) -> Int? {
+fn GroupBuilder.add_reference(edit self, rest: [Mark]) -> Int? {
   word = rest[0]
   if word.plays(:pronoun) {
     if rest.first_where(mark => mark.class() is :subject | :joiner)?.class() != :subject {
@@ -333,7 +333,7 @@ fn Joining.add_reference(edit self, rest: [Mark]) -> Int? {
 }
 
 // Adds the group to the one before it, if they make a list.
-fn Joining.add_group(edit self, take group: Group, first: Size, end: Size, next: Mark?) {
+fn GroupBuilder.add_group(edit self, take group: Group, first: Size, end: Size, next: Mark?) {
   var start = first, places = group.places
   while @list_item_before() is some(at)
       and @short_name(@joined[at], @tokens[first..end]) is some(wanted) {
@@ -376,7 +376,7 @@ fn Joining.add_group(edit self, take group: Group, first: Size, end: Size, next:
 
 // The words that tell which rooms are meant by the start of "Standard and Deluxe rooms" or "1 and 2
 // Bedroom Suites". `last` is the name that ends the list.
-fn Joining.short_name(self, word: Mark, last: [Token]) -> List<Text>? {
+fn GroupBuilder.short_name(self, word: Mark, last: [Token]) -> List<Text>? {
   said = @tokens[word.first..word.end]
   if word.sense is :unknown and @is_in_a_name(word) { return room_names.telling_words(said, @list) }
 
@@ -390,7 +390,7 @@ fn Joining.short_name(self, word: Mark, last: [Token]) -> List<Text>? {
 }
 
 // Says whether a group that starts at the token `first` makes a list with the one at `at`.
-fn Joining.extends_list(self, at: Int, group: Group, first: Size, next: Mark?) -> Bool {
+fn GroupBuilder.extends_list(self, at: Int, group: Group, first: Size, next: Mark?) -> Bool {
   item = @joined[at]
   is_object = is_after_statement(@joined[..at])
   if group.quantifier is none { return not (is_object and next?.class() == :verb) }
@@ -431,13 +431,13 @@ fn word_before(before: [Mark], first: Size) -> Mark? {
 }
 
 // Finds the last group of the sentence so far, unless it's only some rooms.
-fn Joining.whole_before(self) -> Int? {
+fn GroupBuilder.whole_before(self) -> Int? {
   at = try @joined.find_last_where(mark => mark.class() is :rooms and not mark.is_exception())
   if @joined[at].sense is :rooms(Group { quantifier: some(:at_least_one), .. }) { none } else { at }
 }
 
 // It's "including", or either word of "such as".
-fn Joining.leads_to_example(self, word: Mark) -> Bool {
+fn GroupBuilder.leads_to_example(self, word: Mark) -> Bool {
   word.is_cue(:including, @tokens, @list) or any at in max(word.first - 1, 0)..=word.first {
     @list.cue_size(:such_as, @tokens[at..]) is some(size) and at + size > word.first
   }
@@ -445,7 +445,7 @@ fn Joining.leads_to_example(self, word: Mark) -> Bool {
 
 // Says whether the group that starts at the token `first` is an example of an earlier one, as in
 // "all rooms, even the Attic" or "all rooms (suites too)". It isn't if it has a claim of its own.
-fn Joining.is_example(self, first: Size, next: Mark?) -> Bool {
+fn GroupBuilder.is_example(self, first: Size, next: Mark?) -> Bool {
   whole = @whole_before() else return false
   if next is some(mark) and @tokens[mark.first].kind is :word and not mark.is_list_link() {
     if @tokens[mark.first].key == "too" { return @tokens.get(mark.end)?.kind != :word }
@@ -463,7 +463,7 @@ pub fn union(one: [Place], other: [Place]) -> List<Place> {
 }
 
 // If the marks so far end with an item and then a comma, "and" or "or", returns where the item is.
-fn Joining.list_item_before(self) -> Size? {
+fn GroupBuilder.list_item_before(self) -> Size? {
   joiner = try @joined.find_last_where(mark => mark.class() is not :article | :filler)
   item = try @joined[..=joiner].find_last_where(mark => not mark.is_list_link())
   if item < joiner { item } else { none }
@@ -471,7 +471,7 @@ fn Joining.list_item_before(self) -> Size? {
 
 // Uses up the "except" of "except in the Attic", or the "but" of "all rooms but the Attic", and
 // returns its first token.
-fn Joining.take_except(edit self) -> Size? {
+fn GroupBuilder.take_except(edit self) -> Size? {
   at = try @joined.find_last_where(mark => not mark.is_small_word())
   is_but = @tokens[@joined[at].first].key == "but"
     and @joined.get(at - 1)?.class() == :rooms

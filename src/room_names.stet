@@ -6,13 +6,13 @@ import ./promises { Place }
 import ./records { Hotel }
 import ./words { Token }
 
-pub type RoomNames {
+pub type RoomIndex {
   // The rooms' whole names, as phrases.
   pub readonly phrases: PhraseList,
   words_of_rooms: List<List<Text>>,
 }
 
-pub fn RoomNames.new(hotel: Hotel, list: PhraseList) -> RoomNames {
+pub fn RoomIndex.new(hotel: Hotel, list: PhraseList) -> RoomIndex {
   var names = phrases.empty(), words_of_rooms = List<List<Text>>()
   for room in hotel.rooms {
     tokens = words.tokens(room.name)
@@ -20,7 +20,7 @@ pub fn RoomNames.new(hotel: Hotel, list: PhraseList) -> RoomNames {
     words_of_rooms.push(telling_words(tokens, list))
   }
 
-  RoomNames { phrases: names, words_of_rooms }
+  RoomIndex { phrases: names, words_of_rooms }
 }
 
 pub fn without_article(name: [Token], list: PhraseList) -> List<Token> {
@@ -44,13 +44,13 @@ pub fn telling_words(tokens: [Token], list: PhraseList) -> List<Text> {
   found
 }
 
-pub fn RoomNames.any_has(self, wanted: [Text]) -> Bool {
+pub fn RoomIndex.any_has(self, wanted: [Text]) -> Bool {
   not wanted.is_empty() and @words_of_rooms.any(name => has_all(name, wanted))
 }
 
 // Returns the rooms whose names have all of these words. "The Deluxe Room" is just the room of that
 // name, if there is one, while "Deluxe rooms" takes in the Deluxe King too.
-pub fn RoomNames.select(self, wanted: [Text], is_plural: Bool) -> List<Place> {
+pub fn RoomIndex.select(self, wanted: [Text], is_plural: Bool) -> List<Place> {
   if wanted.is_empty() { return promises.every_place(@words_of_rooms.size) }
 
   var matching = List<Place>(), exact = List<Place>()
@@ -64,7 +64,7 @@ pub fn RoomNames.select(self, wanted: [Text], is_plural: Bool) -> List<Place> {
 }
 
 // Returns the rooms whose names have all of these words, and a number from `low` to `high`.
-pub fn RoomNames.numbered(self, wanted: [Text], low: u32, high: u32) -> List<Place> {
+pub fn RoomIndex.numbered(self, wanted: [Text], low: u32, high: u32) -> List<Place> {
   var found = List<Place>()
   for at, name in @words_of_rooms {
     has_number = name.any(word => word.to_int() is some(number) and low <= number <= high)

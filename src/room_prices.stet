@@ -7,19 +7,19 @@ import ./parts { part_start }
 import ./phrases { PhraseList }
 import ./words { Token }
 
-type Search { tokens: [Token], list: read PhraseList }
+type RoomPriceFinder { tokens: [Token], list: read PhraseList }
 
 pub fn mark_including(take marks: List<Mark>, tokens: [Token], list: PhraseList) -> List<Mark> {
   if not marks.any(Mark.is_price) { return marks }
 
-  search = Search { tokens, list }
+  finder = RoomPriceFinder { tokens, list }
   var marked = List<Mark>()
   for at, mark in marks {
     if marked.last() is some(last) and mark.end <= last.end { continue }  // "inclusive of"
 
     if list.cue_size(:including, tokens[mark.first..]) is some(size)
         and not lists_rooms(marks[at..], mark.first + size)
-        and search.including_after(marked) is some(sense) {
+        and finder.including_after(marked) is some(sense) {
       denial = if marked[marked.size - 1].class() is :negation { marked.pop() } else { none }
       marked.push(Mark { ..(denial else mark), sense: :phrase(:role(:and_word)) })
       if denial is some(word) { marked.push(word) }
@@ -76,7 +76,7 @@ fn lists_rooms(rest: [Mark], start: Size) -> Bool {
 }
 
 // What "including" means after these marks, if they end with a price that isn't something else's.
-fn Search.including_after(self, before: [Mark]) -> marks.Sense? {
+fn RoomPriceFinder.including_after(self, before: [Mark]) -> marks.Sense? {
   price = try before.find_last_where(mark => mark.is_price() or mark.class() is :verb)
   if not before[price].is_price() or names_something(before[price..]) { return none }
 
@@ -89,13 +89,13 @@ fn Search.including_after(self, before: [Mark]) -> marks.Sense? {
   if @owns_price(lead, noun) { :including(lead[noun].first) } else { none }
 }
 
-fn Search.is_rooms_or_rates(self, mark: Mark) -> Bool {
+fn RoomPriceFinder.is_rooms_or_rates(self, mark: Mark) -> Bool {
   mark.is_room_noun() or mark.is_cue(:rate, @tokens, @list)
 }
 
 // Finds the last rooms or rates that are spoken of. It's the rates in both "room rates" and "rates
 // for the Twin and the Attic".
-fn Search.noun_in(self, lead: [Mark]) -> Int? {
+fn RoomPriceFinder.noun_in(self, lead: [Mark]) -> Int? {
   var noun = try lead.find_last_where(mark => @is_rooms_or_rates(mark))
   for at in reverse 0..noun {
     mark = lead[at]
@@ -115,7 +115,7 @@ fn Search.noun_in(self, lead: [Mark]) -> Int? {
 
 // Says whether the price after `lead` is the noun's. It isn't in "parking rates start at", "dinner
 // in your room is", "rooms have parking for" or "rooms are big, and dinner is".
-fn Search.owns_price(self, lead: [Mark], noun: Int) -> Bool {
+fn RoomPriceFinder.owns_price(self, lead: [Mark], noun: Int) -> Bool {
   opening = lead[part_start(lead, noun)..noun]
   is_after_other = any at, mark in opening {
     (mark.is_item() and (at < opening.size - 1 or lead[noun].is_cue(:rate, @tokens, @list)))

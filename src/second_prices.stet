@@ -7,7 +7,7 @@ import ./parts { part_end, part_start }
 import ./phrases { PhraseList }
 import ./words { Token }
 
-type Search { marks: [Mark], tokens: [Token], list: read PhraseList }
+type SecondPriceFinder { marks: [Mark], tokens: [Token], list: read PhraseList }
 
 // Returns the mentions, with a copy for each further price, in the sentence's order.
 pub fn add(
@@ -18,11 +18,11 @@ pub fn add(
 ) -> List<Mention> {
   if marks.count(Mark.is_price) < 2 { return found }
 
-  search = Search { marks, tokens, list }
+  finder = SecondPriceFinder { marks, tokens, list }
   taken = Set.of(found.filter_map(mention => mention.qualifiers.first_where(Mark.is_price)?.first))
   var all = List<Mention>()
   for mention in found {
-    prices = search.prices_of(mention, taken) else []
+    prices = finder.prices_of(mention, taken) else []
     if prices.size < 2 {
       all.push(mention)
       continue
@@ -39,7 +39,7 @@ pub fn add(
 }
 
 // `taken` has the first tokens of the prices that are claims already.
-fn Search.prices_of(self, mention: Mention, taken: Set<Size>) -> List<Mark>? {
+fn SecondPriceFinder.prices_of(self, mention: Mention, taken: Set<Size>) -> List<Mark>? {
   if not mention.subject.is_item() or (mention.is_denied() and not mention.is_left_out()) {
     return none
   }
@@ -87,7 +87,7 @@ fn has_period(mark: Mark) -> Bool { mark.sense is :price(price) and price.period
 
 // It is in "dinner is $30 a day", "a $3 per night levy" and "$9 a day for WiFi", but not in "capped
 // at $20 a day". Its own words begin at `start`.
-fn Search.is_anothers(self, start: Int, price: Int) -> Bool {
+fn SecondPriceFinder.is_anothers(self, start: Int, price: Int) -> Bool {
   lead = @marks[start..price]
 
   // It's an adjective in "a flat $20".
@@ -108,7 +108,7 @@ fn Search.is_anothers(self, start: Int, price: Int) -> Bool {
 }
 
 // As in "breakfast $15, from $99 per night" or "rooms have WiFi for $5 and are $99 a night".
-fn Search.may_be_room_rate(self, item: Int, own: Int, price: Int) -> Bool {
+fn SecondPriceFinder.may_be_room_rate(self, item: Int, own: Int, price: Int) -> Bool {
   start = part_start(@marks, price)
   if start <= own { return false }
 

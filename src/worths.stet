@@ -10,10 +10,10 @@ import ./parts { part_end, part_start }
 import ./phrases { PhraseList }
 import ./words { Token }
 
-type Search { marks: [Mark], tokens: [Token], list: read PhraseList }
+type WorthFinder { marks: [Mark], tokens: [Token], list: read PhraseList }
 
 // A price, with the marks from `start` up to `end` that go with it, as in "worth up to $15".
-type Amount { price: Int, start: Int, end: Int, is_called_worth: Bool }
+type PricePhrase { price: Int, start: Int, end: Int, is_called_worth: Bool }
 
 pub fn remove(
   take marks: List<Mark>,
@@ -23,20 +23,20 @@ pub fn remove(
 ) -> List<Mark> {
   if not marks.any(Mark.is_price) or not marks.any(mark => mark.is_item()) { return marks }
 
-  search = Search { marks, tokens, list }
-  var all = List<Amount>()
+  finder = WorthFinder { marks, tokens, list }
+  var all = List<PricePhrase>()
   for at, mark in marks {
-    if mark.is_price() { all.push(search.amount_at(at)) }
+    if mark.is_price() { all.push(finder.amount_at(at)) }
   }
 
   bare = without(marks, all)
   included = inclusions.find(bare, tokens, heading.has_rooms())
   free = mentions.find(bare, tokens, list)
     .filter(mention => included.qualify(mention).under(heading.qualifiers).is_free())
-  without(marks, all.filter(amount => search.is_worth(amount, free)))
+  without(marks, all.filter(amount => finder.is_worth(amount, free)))
 }
 
-fn without(marks: [Mark], removed: [Amount]) -> List<Mark> {
+fn without(marks: [Mark], removed: [PricePhrase]) -> List<Mark> {
   var kept = List<Mark>(), from = 0
   for amount in removed {
     if from < amount.start { kept.extend(marks[from..amount.start]) }
@@ -46,13 +46,13 @@ fn without(marks: [Mark], removed: [Amount]) -> List<Mark> {
   kept + marks[from..]
 }
 
-fn Search.key(self, at: Int) -> Str { @tokens[@marks[at].first].key }
+fn WorthFinder.key(self, at: Int) -> Str { @tokens[@marks[at].first].key }
 
-fn Search.says_worth(self, at: Int) -> Bool {
+fn WorthFinder.says_worth(self, at: Int) -> Bool {
   @marks.get(at) is some(mark) and mark.is_cue(:worth, @tokens, @list)
 }
 
-fn Search.amount_at(self, price: Int) -> Amount {
+fn WorthFinder.amount_at(self, price: Int) -> PricePhrase {
   var start = price, end = price + 1
   if @marks.get(price - 1) is some(word)
       and @list.longest(@tokens[word.first..word.end])?.meaning is some(:role(:up_to | :negation)) {
@@ -65,7 +65,7 @@ fn Search.amount_at(self, price: Int) -> Amount {
   } else if @says_worth(end) {
     end += 1
   } else {
-    return Amount { price, start, end, is_called_worth: false }
+    return PricePhrase { price, start, end, is_called_worth: false }
   }
 
   // Brackets with nothing else in them go too.
@@ -82,11 +82,11 @@ fn Search.amount_at(self, price: Int) -> Amount {
     start += 1  // In ", saving you $25 in summer", the word keeps the season from being the item's.
   }
 
-  Amount { price, start, end, is_called_worth: true }
+  PricePhrase { price, start, end, is_called_worth: true }
 }
 
 // `free` are the things that the sentence calls free, once it has no amounts.
-fn Search.is_worth(self, amount: Amount, free: [Mention]) -> Bool {
+fn WorthFinder.is_worth(self, amount: PricePhrase, free: [Mention]) -> Bool {
   price = amount.price
   item = @item_of(price) else return false
   mention = free.first_where(other => other.subject == @marks[item]) else return false
@@ -100,7 +100,7 @@ fn Search.is_worth(self, amount: Amount, free: [Mention]) -> Bool {
   said.plays(:free) and part_start(@marks, price) <= word < price and not @is_asked_for(price)
 }
 
-fn Search.item_of(self, price: Int) -> Int? {
+fn WorthFinder.item_of(self, price: Int) -> Int? {
   behind = @marks[..price].find_last_where(mark => mark.class() is :subject)
   is_in_part = behind is some(at) and at >= part_start(@marks, price)
   mentions.subject_ahead(@marks[..part_end(@marks, price)], price, is_in_part) else behind
@@ -108,7 +108,7 @@ fn Search.item_of(self, price: Int) -> Int? {
 
 // It is in "included for $15", "included at $15" or "free for an hour then $5", but not in "usually
 // priced at $15".
-fn Search.is_asked_for(self, price: Int) -> Bool {
+fn WorthFinder.is_asked_for(self, price: Int) -> Bool {
   lead = @marks[..price].find_last_where(
     mark => not mark.plays(:filler) and not mark.plays(:article)
   ) else return false
@@ -118,7 +118,7 @@ fn Search.is_asked_for(self, price: Int) -> Bool {
 }
 
 // Says whether the later word for free, or the denial of a charge, does away with the price.
-fn Search.is_waived(self, price: Int, item: Int, word: Int, mention: Mention) -> Bool {
+fn WorthFinder.is_waived(self, price: Int, item: Int, word: Int, mention: Mention) -> Bool {
   start = part_start(@marks, word)
   lead = @marks[start..word]
   after = @marks[word + 1..part_end(@marks, word)]
@@ -162,4 +162,4 @@ fn Search.is_waived(self, price: Int, item: Int, word: Int, mention: Mention) ->
   })
 }
 
-fn Search.is_adverb(self, mark: Mark) -> Bool { mark.is_adverb(@tokens, @list) }
+fn WorthFinder.is_adverb(self, mark: Mark) -> Bool { mark.is_adverb(@tokens, @list) }

@@ -1,6 +1,7 @@
 #!/bin/sh
-# Checks a chain of 2,000 hotels, and then one description of 10,000 paragraphs, and then accepts
-# findings in a longer one.
+# Runs the built program on large inputs: a chain of 2,000 hotels, one description of 10,000
+# paragraphs, 20,000 findings that are accepted at once, 40,000 claims on one line of HTML, a long
+# line of markup that's never closed, and one sentence that lists 6,000 things.
 set -e
 
 example="$(dirname "$0")/../examples/harbour-view"
