@@ -34,7 +34,7 @@ pub fn find(
     tokens,
     list,
     is_fee: is_fee(marks, at),
-    is_chargeable: mentions.is_chargeable(mention),
+    is_chargeable: mention.is_chargeable(),
     is_passive: cost.first > mention.subject.first,
     is_after_rates: cost.first < mention.subject.first,
     is_plural: mention.subject.looks_plural(tokens),

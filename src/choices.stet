@@ -3,7 +3,8 @@
 
 import ./capacities
 import ./marks { Class, Mark, Sense }
-import ./mentions { Mention, Part }
+import ./mentions { Mention }
+import ./parts { Part, is_choice, split }
 import ./phrases { PhraseList }
 import ./promises { Feature }
 import ./words { Token }
@@ -23,7 +24,7 @@ pub fn join(
 ) -> List<Mention> {
   if not found.any(mention => mention.is_alternative) { return found }
 
-  parts = mentions.split(without_inner_joiners(marks, tokens))
+  parts = split(without_inner_joiners(marks, tokens))
   var builder = ChoiceBuilder { found, parts, tokens, list }, first = 0
   while first < builder.parts.size {
     last = builder.last_side(first)
@@ -84,7 +85,7 @@ fn ChoiceBuilder.is_other_side(self, left: [Mark], right: Part) -> Bool {
   is_object = left is [.., link, noun]
     and noun.class() is :unknown
     and [link, right.marks[0]].all(mark => @tokens[mark.first].key == "the")
-  not is_object and mentions.is_choice(left, right.marks, @tokens)
+  not is_object and is_choice(left, right.marks, @tokens)
 }
 
 fn is_subject(mark: Mark) -> Bool { mark.class() is :subject }

@@ -115,13 +115,13 @@ fn is_repeat(mention: Mention, added: [Mark], tokens: [Token]) -> Bool {
 
   // As in "no parking fees, it's free".
   denial = added.first_where(mark => mark.plays(:negation))
-    else return mention.is_free() and first.says_free() and not mention.is_priced()
+    else return mention.is_free() and first.says_free() and not mention.has_stated_cost()
 
   // One "never" covers both sides of "never closed or unavailable".
   link = tokens.get(denial.first - 1)?.key
   if mention.is_denied() or (mention.has(:negation) and link is some("or" | "nor")) { return true }
   if mention.subject.sense is :phrase(:without(_)) { return link != "but" }
-  if not mention.is_priced() { return false }
+  if not mention.has_stated_cost() { return false }
 
   // What's left is a price or a word for free, and a denial of something else, or of a waived fee.
   if added.any(mark => mark.says_free()) { return not mention.is_free() }

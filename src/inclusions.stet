@@ -22,9 +22,7 @@ pub fn Inclusions.qualify(self, take mention: Mention) -> Mention {
   if terms.any(mark => mark.sense is :in_rates(_)) { return @qualify_by_rates(mention, terms) }
 
   is_denied = terms.any(mark => mark.class() is :negation)
-  if not mentions.is_chargeable(mention) or (mention.has(:cost) and not is_denied) {
-    return mention
-  }
+  if not mention.is_chargeable() or (mention.has(:cost) and not is_denied) { return mention }
 
   added = terms.filter(mark => mark.class() is :cost or not mention.has(:negation))
   Mention { ..mention, qualifiers: mention.qualifiers + added }
@@ -38,8 +36,8 @@ pub fn Inclusions.denied_verb(self, mention: Mention) -> Mark? {
 
 // Anything can be left out of rates, but only a service or a fee is made free by their list.
 fn Inclusions.qualify_by_rates(self, take mention: Mention, terms: [Mark]) -> Mention {
-  if terms.first_where(mentions.covers_any_item) is some(cost) { mention.take_terms(cost) }
-  takes_cost = mentions.is_chargeable(mention)
+  if terms.first_where(Mark.covers_any_item) is some(cost) { mention.take_terms(cost) }
+  takes_cost = mention.is_chargeable()
     or mention.qualifiers.any(mark => mark.class() is :negation and @exceptions.has(mark.first))
   mention.in_scene(terms.filter(mark => mark.class() is not :cost or takes_cost))
 }
@@ -122,7 +120,7 @@ fn scopes_of_rates(before: [Mark], cost: Mark, lead: [Mark]) -> List<Mark> {
   size = before[noun..].find_where(mark => mark.class() is :verb or mark.sense is :in_rates(_))
   end = noun + (size else (before.size - noun))
   later = lead.filter(mark => before.get(end) is some(verb) and mark.first > verb.first)
-  ((copy before[start..end]) + later).filter(mentions.is_scope)
+  ((copy before[start..end]) + later).filter(Mark.is_scope)
 }
 
 // Adds the items of the list after the verb that `rest` starts with, up to the next clause.

@@ -184,6 +184,9 @@ pub fn Mark.is_left_out(self) -> Bool { @sense is :in_rates(terms) and terms.is_
 
 pub fn Mark.is_of_some_rates(self) -> Bool { @sense is :in_rates(terms) and terms.is_some }
 
+// What rates leave out, or only some include, may be any amenity and not just a service.
+pub fn Mark.covers_any_item(self) -> Bool { @is_left_out() or @is_of_some_rates() }
+
 pub fn Mark.is_adverb(self, tokens: [Token], list: PhraseList) -> Bool {
   @sense is :unknown and (tokens[@first].key.ends_with("ly") or @starts_cue(:adverb, tokens, list))
 }
@@ -201,6 +204,17 @@ pub fn Mark.has_no_start(self) -> Bool {
 }
 
 pub fn Mark.opens_clause(self) -> Bool { @sense is :rooms(group) and group.opens_clause }
+
+// A scope says when or where a claim applies, and covers everything in its part.
+pub fn Mark.is_scope(self) -> Bool { @class() is :season | :rooms | :condition }
+
+pub fn has_class(marks: [Mark], class: Class) -> Bool { marks.any(mark => mark.class() == class) }
+
+// Unlike `has_class`, this leaves out an exception, which only narrows a scope that's set
+// elsewhere.
+pub fn sets(marks: [Mark], class: Class) -> Bool {
+  marks.any(mark => mark.class() == class and not mark.is_exception())
+}
 
 pub fn find(tokens: [Token], list: PhraseList, room_names: PhraseList) -> List<Mark> {
   var marks = List<Mark>(), at = 0

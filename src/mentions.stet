@@ -3,7 +3,8 @@
 // shared along a list, as in "no pool or gym".
 
 import ./denials
-import ./marks { Class, Group, Mark, When }
+import ./marks { Class, Group, Mark, When, has_class, sets }
+import ./parts { Joiner, Part, is_choice, split, without_adjective_links }
 import ./phrases { PhraseList }
 import ./seasons
 import ./words { Token }
@@ -35,6 +36,17 @@ pub fn Mention.names_charge(self) -> Bool {
   @subject.sense is :phrase(:fee(_)) or @qualifiers.any(mark => mark.plays(:charged))
 }
 
+// It's a service or a fee, so a "free" that's said of a list can be its own.
+pub fn Mention.is_chargeable(self) -> Bool {
+  @subject.sense is :phrase(:amenity(_, true) | :fee(_))
+}
+
+// It has an amount, a word for free or the terms of rates. A mere "for a fee" doesn't count, since
+// it leaves room for an amount.
+pub fn Mention.has_stated_cost(self) -> Bool {
+  @qualifiers.any(mark => mark.class() is :cost and not mark.plays(:charged))
+}
+
 // It's called free, or a charge for it is denied.
 pub fn Mention.is_free(self) -> Bool {
   if @is_left_out() or @qualifiers.any(Mark.is_price) { return false }
@@ -49,18 +61,15 @@ pub fn Mention.is_free(self) -> Bool {
 // position, since they're outside the sentence.
 pub fn Mention.under(self, heading: [Mark]) -> Mention {
   keeps_own_terms =
-    @has(:cost) or @has(:negation) or (has_class(heading, :cost) and not is_chargeable(self))
+    @has(:cost) or @has(:negation) or (has_class(heading, :cost) and not @is_chargeable())
   usable = heading.filter(mark => mark.class() is not :cost | :negation or not keeps_own_terms)
   var qualified = @in_scene(usable.map(mark => Mark { ..@subject, sense: mark.sense }))
-  if heading.first_where(covers_any_item) is some(mark) and not @has(:negation) {
+  if heading.first_where(Mark.covers_any_item) is some(mark) and not @has(:negation) {
     qualified.take_terms(Mark { ..@subject, sense: mark.sense })
   }
 
   qualified
 }
-
-// What rates leave out, or only some include, may be any amenity and not just a service.
-pub fn covers_any_item(mark: Mark) -> Bool { mark.is_left_out() or mark.is_of_some_rates() }
 
 // Puts the terms of rates in place of any cost but an amount, unless it's said to be free, as in
 // "the sauna, which is free in winter".
@@ -70,15 +79,12 @@ pub fn Mention.take_terms(edit self, cost: Mark) {
   @qualifiers.push(cost)
 }
 
-fn has_class(marks: [Mark], class: Class) -> Bool { marks.any(mark => mark.class() == class) }
-
-// How a part is joined to the one before it.
-pub type Joiner = start | comma | and_word | comma_and | or_word | other
-
-pub type Part {
-  pub readonly joiner: Joiner,
-  pub readonly marks: List<Mark> = [],
-  mentions: List<Mention> = [],
+// Adds those of the scene's qualifiers whose class it has none of.
+pub fn Mention.in_scene(self, scene: [Mark]) -> Mention {
+  Mention {
+    ..self,
+    qualifiers: @qualifiers + scene.filter(mark => not sets(@qualifiers, mark.class())),
+  }
 }
 
 pub fn find(marks: [Mark], tokens: [Token], list: PhraseList) -> List<Mention> {
@@ -102,102 +108,6 @@ pub fn find(marks: [Mark], tokens: [Token], list: PhraseList) -> List<Mention> {
   gather(parts, tokens, list)
 }
 
-// The comma in "free, secure parking" is between adjectives, and doesn't end a part.
-fn without_adjective_links(marks: [Mark]) -> List<Mark> {
-  var kept = List<Mark>(), at = 0
-  while at < marks.size {
-    size = if marks[at].plays(:free) and comes_before_noun(marks[..at]) {
-      1 + (linked_adjectives_size(marks[at + 1..]) else 0)
-    } else {
-      1
-    }
-
-    kept.push(marks[at])
-    kept.extend(marks[at + 1..at + size].filter(mark => mark.class() is not :joiner))
-    at += size
-  }
-
-  kept
-}
-
-// It does after "we offer" or "there is", but not after "WiFi is" or "kids stay".
-fn comes_before_noun(before: [Mark]) -> Bool {
-  last = before.last() else return true
-  if last.is_be() { return before.all(mark => mark.class() is :filler | :verb) }
-  last.class() is :joiner | :article or last.plays(:verb) or last.plays(:include)
-}
-
-// Counts the marks before the subject in ", secure parking" or "and fast, reliable WiFi".
-fn linked_adjectives_size(rest: [Mark]) -> Int? {
-  size = try rest.find_where(mark => {
-    mark.class() is not :unknown | :filler | :location and not can_link_adjectives(mark)
-  })
-
-  is_run = rest[size].class() is :subject
-    and can_link_adjectives(rest[0])
-    and not can_link_adjectives(rest[size - 1])
-  if is_run { size } else { none }
-}
-
-// An "or" can't, since "free or paid parking" has two sides.
-fn can_link_adjectives(mark: Mark) -> Bool { mark.sense is :comma or mark.plays(:and_word) }
-
-pub fn split(marks: [Mark]) -> List<Part> {
-  var parts = List<Part>(), part = Part { joiner: :start }
-  for mark in marks {
-    if mark.class() is not :joiner {
-      part.marks.push(mark)
-    } else if not part.marks.is_empty() {
-      parts.push(part)
-      part = Part { joiner: joiner_of(mark) }
-    } else if part.joiner is :comma and mark.plays(:and_word) {
-      part.joiner = :comma_and
-    } else if part.joiner is not :start and mark.sense is not :comma {
-      part.joiner = joiner_of(mark)
-    }
-  }
-
-  parts.push(part)
-  parts
-}
-
-fn joiner_of(mark: Mark) -> Joiner {
-  match mark.sense {
-    :semicolon => :start
-    :comma => :comma
-    :phrase(:role(:and_word)) => :and_word
-    :phrase(:role(:or_word)) => :or_word
-    else => :other
-  }
-}
-
-// Says whether the "or" between these parts is between what they mention. It isn't in "a balcony
-// facing the garden or the sea", "tea or coffee on the balcony" or "never closed or unavailable".
-pub fn is_choice(left: [Mark], right: [Mark], tokens: [Token]) -> Bool {
-  if right is [word] and word.plays(:negation) and has_class(left, :negation) { return false }
-
-  last = left.find_last_where(mark => mark.class() is :subject)
-  first = right.find_where(mark => mark.class() is :subject)
-  if last is some(at) and first is none {
-    link = at + (left[at..].find_last_where(leads_to_noun) else return true)
-
-    // The second "a" matches the first in "a balcony at the front or a garden".
-    return not has_class(left[link..], :unknown)
-      or (right.first() is some(next)
-        and next.is_a_or_an(tokens)
-        and not left[link].is_a_or_an(tokens))
-  }
-
-  if first is some(at) and last is none {
-    link = right[..at].find_last_where(leads_to_noun) else return true
-    return not has_class(right[..link], :unknown)
-  }
-
-  true
-}
-
-fn leads_to_noun(mark: Mark) -> Bool { mark.class() is :article | :preposition }
-
 fn mentions_in(marks: [Mark]) -> List<Mention> {
   var mentions = marks.filter(mark => mark.class() is :subject).map(subject => Mention { subject })
   var passed = 0
@@ -206,7 +116,7 @@ fn mentions_in(marks: [Mark]) -> List<Mention> {
     if class is :subject { passed += 1 }
     if mentions.is_empty() or not class.is_qualifier { continue }
 
-    if is_scope(mark) {
+    if mark.is_scope() {
       // In "suites have a TV in each bedroom", it's the first group that counts.
       if class is :rooms and not mark.is_exception() and sets(marks[..at], :rooms) { continue }
       for edit mention in mentions { mention.qualifiers.push(mark) }
@@ -238,14 +148,6 @@ fn is_named_again(marks: [Mark]) -> Bool {
     and first.sense is :phrase(:amenity(topic, _) | :without(topic) | :fee(topic))
     and last.sense is :phrase(:amenity(again, _) | :fee(again))
     and again == topic
-}
-
-// A scope says when or where a claim applies, and covers everything in its part.
-pub fn is_scope(mark: Mark) -> Bool { mark.class() is :season | :rooms | :condition }
-
-// An exception only narrows a scope that's set elsewhere.
-fn sets(marks: [Mark], class: Class) -> Bool {
-  marks.any(mark => mark.class() == class and not mark.is_exception())
 }
 
 // Finds the subject that the qualifier at `from` leads up to. Unknown words just before a subject
@@ -318,7 +220,7 @@ fn share_backward(edit parts: List<Part>, last: Int) {
     }
 
     for edit mention in part.mentions {
-      if has_verb or not has_class(shared, :cost) or is_chargeable(mention) {
+      if has_verb or not has_class(shared, :cost) or mention.is_chargeable() {
         mention.qualifiers.extend(shared)
       }
     }
@@ -330,30 +232,30 @@ fn share_backward(edit parts: List<Part>, last: Int) {
 // Shares the qualifiers that open a list with its later items: "no pool, gym or spa". Items with
 // only commas between them are separate, unless they come after a colon.
 fn share_forward(edit parts: List<Part>, first: Int, tokens: [Token]) {
-  shared = parts[first].opening_qualifiers()
+  shared = opening_qualifiers(parts[first])
   if shared.is_empty() { return }
   has_colon =
     parts[first].marks.any(mark => mark.plays(:singular_be) and mark.first > shared[0].first)
 
   var end = first + 1, closer: Joiner = :comma
-  while parts.get(end) is some(part) and closer is :comma and part.continues_list(end - first) {
+  while parts.get(end) is some(part) and closer is :comma and continues_list(part, end - first) {
     closer = part.joiner
     end += 1
   }
 
   // What rates leave out has a list of its own, which doesn't run into "and pets are welcome".
-  if (closer is :comma or shared.any(covers_any_item)) and not has_colon { return }
+  if (closer is :comma or shared.any(Mark.covers_any_item)) and not has_colon { return }
 
   denies_charge = has_class(shared, :negation) and shared.any(mark => mark.plays(:charged))
   denies_fees = parts[first].mentions.last()?.subject.plays(:no_mandatory_fees) == true
   for at in first + 1..end {
-    has_cost_after = parts.get(at + 1)?.is_cost_in_brackets(tokens) == true
+    has_cost_after = parts.get(at + 1) is some(next) and is_cost_in_brackets(next, tokens)
     edit part = parts[at]
     edit mention = part.mentions.get(0) else continue
     if has_class(shared, :cost) {
       // "Free WiFi and a shuttle" and "free WiFi and air conditioning" make only the WiFi free.
       is_listed = (denies_charge and closer is :or_word) or not stands_apart(part.marks, tokens)
-      is_shared = has_colon or (is_chargeable(mention) and is_listed)
+      is_shared = has_colon or (mention.is_chargeable() and is_listed)
       if is_shared and not mention.has(:cost) and not has_cost_after {
         mention.qualifiers.extend(shared.filter(mark => not mention.has(mark.class())))
       }
@@ -373,11 +275,11 @@ fn share_forward(edit parts: List<Part>, first: Int, tokens: [Token]) {
 }
 
 // As "($25)" and "(charges apply)" are.
-fn Part.is_cost_in_brackets(self, tokens: [Token]) -> Bool {
-  first = @marks.first() else return false
+fn is_cost_in_brackets(part: Part, tokens: [Token]) -> Bool {
+  first = part.marks.first() else return false
   tokens.get(first.first - 1)?.key == "("
     and (first.is_price() or first.plays(:charged))
-    and @mentions.is_empty()
+    and part.mentions.is_empty()
 }
 
 // An item does if it has its own article, or may have its own terms, as in "parking at a discount".
@@ -388,35 +290,22 @@ fn stands_apart(item: [Mark], tokens: [Token]) -> Bool {
     }
 }
 
-pub fn is_chargeable(mention: Mention) -> Bool {
-  mention.subject.sense is :phrase(:amenity(_, true) | :fee(_))
-}
-
 // The qualifiers before the part's last item, even an unknown one, as in "near the station".
-fn Part.opening_qualifiers(self) -> List<Mark> {
+fn opening_qualifiers(part: Part) -> List<Mark> {
   // The "no" of "no hidden fees" is inside its phrase.
-  if @marks.last() is some(last) and last.plays(:no_mandatory_fees) {
+  if part.marks.last() is some(last) and last.plays(:no_mandatory_fees) {
     return [Mark { ..last, sense: :phrase(:role(:negation)) }]
   }
 
-  opening = if @mentions.last() is some(mention) {
-    mention.qualifiers.filter(mark => @marks[0].first <= mark.first < mention.subject.first)
+  opening = if part.mentions.last() is some(mention) {
+    mention.qualifiers.filter(mark => part.marks[0].first <= mark.first < mention.subject.first)
   } else {
-    item = @marks.find_where(mark => mark.class() is :unknown) else return []
-    if @is_priced_item() { return [] }
-    copy @marks[..item]
+    item = part.marks.find_where(mark => mark.class() is :unknown) else return []
+    if part.is_priced_item() { return [] }
+    copy part.marks[..item]
   }
 
   opening.filter(mark => mark.class() is :negation | :location | :cost)
-}
-
-// As "a $10 dining credit" is, but not "a $10 garage fee".
-fn Part.is_priced_item(self) -> Bool {
-  @marks[..] is [article, price, noun, ..]
-    and article.plays(:article)
-    and price.is_price()
-    and noun.class() is :unknown
-    and not @marks.any(mark => mark.plays(:charged) or mark.plays(:singular_be))
 }
 
 // Says whether the first of these parts is the next item of a list, with an amount of its own. It
@@ -428,11 +317,14 @@ fn is_next_item(rest: [Part], tokens: [Token]) -> Bool {
     and not rest[0].marks.any(mark => tokens[mark.first].key is "applies" | "apply")
 }
 
-fn Part.continues_list(self, items_before: Int) -> Bool {
-  if @joiner is :start | :other or (@joiner is :comma_and and items_before < 2) { return false }
-  if @joiner is :or_word { return not @marks.any(mark => mark.is_action()) }
-  @opening_qualifiers().is_empty()
-    and @marks.all(mark => mark.class() is not :verb or mark.plays(:plural_be))
+fn continues_list(part: Part, items_before: Int) -> Bool {
+  if part.joiner is :start | :other or (part.joiner is :comma_and and items_before < 2) {
+    return false
+  }
+
+  if part.joiner is :or_word { return not part.marks.any(mark => mark.is_action()) }
+  opening_qualifiers(part).is_empty()
+    and part.marks.all(mark => mark.class() is not :verb or mark.plays(:plural_be))
 }
 
 // The ends of "parking is free, but breakfast is not" and "parking isn't free, but WiFi is" are
@@ -467,7 +359,7 @@ fn gather(parts: [Part], tokens: [Token], list: PhraseList) -> List<Mention> {
       clause_start = found.size
     }
 
-    if found.size > clause_start and part.noted_rooms(tokens) is some(rooms) {
+    if found.size > clause_start and noted_rooms(part, tokens) is some(rooms) {
       edit last = found[found.size - 1]
       last.qualifiers.retain(mark => mark.class() is not :rooms or mark.is_exception())
       last.qualifiers.push(rooms)
@@ -482,20 +374,20 @@ fn gather(parts: [Part], tokens: [Token], list: PhraseList) -> List<Mention> {
     }
 
     // "Many visitors are families, and parking is free" says nothing of the visitors' parking.
-    if is_past_verb and part.is_statement() {
+    if is_past_verb and is_statement(part) {
       scene.retain(mark => mark.sense is not :rooms(Group { is_guess: true, .. }))
     }
 
     opens_with_rooms = part.marks.any(mark => mark.opens_clause())
     if opens_with_rooms {
       scene.retain(mark => mark.class() is not :rooms)
-      scene.extend(part.opening_rooms())
+      scene.extend(opening_rooms(part))
     }
 
     is_past_verb = has_class(part.marks, :verb) or (is_past_verb and not opens_with_rooms)
     start = found.size
     if not part.mentions.is_empty() {
-      if found.size == clause_start { scene.extend(part.opening_scopes()) }
+      if found.size == clause_start { scene.extend(opening_scopes(part)) }
       for mention in part.mentions { found.push(mention.in_scene(scene)) }
     } else if found.size == clause_start {
       scene.extend(
@@ -515,53 +407,49 @@ fn gather(parts: [Part], tokens: [Token], list: PhraseList) -> List<Mention> {
 
 // Finds the rooms of "a balcony (some rooms)" or "a balcony, suites only". The "(bedroom only)"
 // after a TV doesn't say which rooms have one.
-fn Part.noted_rooms(self, tokens: [Token]) -> Mark? {
-  [rooms] = @marks.filter(mark => mark.class() is not :article | :filler) else return none
+fn noted_rooms(part: Part, tokens: [Token]) -> Mark? {
+  [rooms] = part.marks.filter(mark => mark.class() is not :article | :filler) else return none
   :rooms(group) = rooms.sense else return none
-  is_note = tokens.get(@marks[0].first - 1)?.key == "(" or @marks.any(mark => mark.plays(:only))
-  is_whole = tokens.get(@marks[@marks.size - 1].end)?.kind != :word  // not "(some with a bath)"
+  is_note =
+    tokens.get(part.marks[0].first - 1)?.key == "(" or part.marks.any(mark => mark.plays(:only))
+
+  // not "(some with a bath)"
+  is_whole = tokens.get(part.marks[part.marks.size - 1].end)?.kind != :word
   says_which = group.is_named or group.quantifier == :at_least_one
   narrows = not group.is_exception and not group.is_example
   if is_note and is_whole and says_which and narrows { rooms } else { none }
 }
 
-fn Part.is_statement(self) -> Bool {
-  @marks.find_where(Mark.is_be) is some(verb) and has_class(@marks[..verb], :subject)
+fn is_statement(part: Part) -> Bool {
+  part.marks.find_where(Mark.is_be) is some(verb) and has_class(part.marks[..verb], :subject)
 }
 
 // The group that opens a clause, with its exceptions.
-fn Part.opening_rooms(self) -> List<Mark> {
-  first = @marks.first_where(mark => mark.opens_clause())?.first
-  @marks.filter(mark => mark.class() is :rooms and (mark.first == first or mark.is_exception()))
+fn opening_rooms(part: Part) -> List<Mark> {
+  first = part.marks.first_where(mark => mark.opens_clause())?.first
+  part.marks.filter(mark => mark.class() is :rooms and (mark.first == first or mark.is_exception()))
 }
 
 // In "rooms with breakfast from $120", the price is likely the room's.
 fn Mention.doubt_price_in(edit self, part: Part) {
   price = part.marks.first_where(Mark.is_price) else return
   if not @qualifiers.has(price) { return }
-  if is_chargeable(self) { @is_unclear = true } else { @qualifiers.retain(mark => mark != price) }
+  if @is_chargeable() { @is_unclear = true } else { @qualifiers.retain(mark => mark != price) }
 }
 
 // Finds the season in "in summer we serve breakfast and dinner".
-fn Part.opening_scopes(self) -> List<Mark> {
-  if @marks[0].class() is not :preposition { return [] }
-  @marks.filter(
-    mark => mark.class() is :season | :condition and mark.first < @mentions[0].subject.first
+fn opening_scopes(part: Part) -> List<Mark> {
+  if part.marks[0].class() is not :preposition { return [] }
+  part.marks.filter(
+    mark => mark.class() is :season | :condition and mark.first < part.mentions[0].subject.first
   )
-}
-
-pub fn Mention.in_scene(self, scene: [Mark]) -> Mention {
-  Mention {
-    ..self,
-    qualifiers: @qualifiers + scene.filter(mark => not sets(@qualifiers, mark.class())),
-  }
 }
 
 // Takes in the end of "a pool, which is nearby", but not of "a pool, and the station is nearby".
 fn add_afterthought(edit found: List<Mention>, part: Part, tokens: [Token], list: PhraseList) {
   var added = List<Mark>()
   for at, mark in part.marks {
-    if part.is_about_last(at) { added.push(mark) }
+    if is_about_last(part, at) { added.push(mark) }
   }
 
   edit last = found[found.size - 1]
@@ -579,10 +467,10 @@ fn add_afterthought(edit found: List<Mention>, part: Part, tokens: [Token], list
       last.qualifiers.retain(mark => not mark.is_left_out())
     }
 
-    is_priced = last.is_priced()
+    has_stated_cost = last.has_stated_cost()
     for saying in denials.sayings(added, tokens, list) {
       said = denials.without_repeat(last, saying, tokens)
-      last.qualifiers.extend(said.filter(mark => not (mark.class() is :cost and is_priced)))
+      last.qualifiers.extend(said.filter(mark => not (mark.class() is :cost and has_stated_cost)))
     }
 
     return
@@ -636,49 +524,48 @@ fn as_exception(mark: Mark) -> Mark? {
   }
 }
 
-fn Part.is_about_last(self, at: Int) -> Bool {
-  match @marks[at].class() {
+fn is_about_last(part: Part, at: Int) -> Bool {
+  match part.marks[at].class() {
     :condition => true
-    :location => not @names_another()
-    :negation => not @names_another() or (has_class(@marks, :season) and @has_plain_scope())
-    :season => @has_plain_scope()
-    :rooms => @marks[at].is_exception()
-      or (@has_plain_scope() and @marks[..at].any(mark => mark.class() is :preposition | :negation))
+    :location => not names_another(part)
+    :negation =>
+      not names_another(part) or (has_class(part.marks, :season) and has_plain_scope(part))
+    :season => has_plain_scope(part)
+    :rooms => part.marks[at].is_exception()
+      or (has_plain_scope(part)
+        and part.marks[..at].any(mark => mark.class() is :preposition | :negation))
     // It is in "breakfast, which rates include", but not in "a gym, and rates include all taxes".
-    :cost if @marks[at].sense is :in_rates(_) =>
-      not @marks[at..].any(mark => mark.class() is :unknown | :verb)
+    :cost if part.marks[at].sense is :in_rates(_) =>
+      not part.marks[at..].any(mark => mark.class() is :unknown | :verb)
     // The unknown word in "for a modest fee" is harmless, unlike the one in "with free towels".
-    :cost => not @has_own_subject() and not is_about_unknown(@marks, at) and not @gives_room_rate()
+    :cost => not has_own_subject(part)
+      and not is_about_unknown(part.marks, at)
+      and not gives_room_rate(part)
     else => false
   }
 }
 
 // "Closed for repairs in May" says when something is there, and "not heated in May" doesn't.
-fn Part.has_plain_scope(self) -> Bool {
-  not @has_own_subject() and every at, mark in @marks {
-    mark.class() is not :negation or not is_about_unknown(@marks, at)
+fn has_plain_scope(part: Part) -> Bool {
+  not has_own_subject(part) and every at, mark in part.marks {
+    mark.class() is not :negation or not is_about_unknown(part.marks, at)
   }
 }
 
-fn Part.has_own_subject(self) -> Bool {
-  first = @marks.first_where(
+fn has_own_subject(part: Part) -> Bool {
+  first = part.marks.first_where(
     mark => mark.class() is not :article | :filler or mark.sense is :hotel_name
   ) else return false
   first.class() is :unknown or first.sense is :hotel_name
 }
 
 // It does in "and rooms start at $99", but not in "parking: rooms from $10, suites from $5".
-fn Part.gives_room_rate(self) -> Bool {
-  @joiner is not :comma
-    and @marks[..] is [rooms, rate, ..]
+fn gives_room_rate(part: Part) -> Bool {
+  part.joiner is not :comma
+    and part.marks[..] is [rooms, rate, ..]
     and rooms.class() is :rooms
     and rate.sense is :price(price)
     and price.is_lowest
 }
 
-fn Part.names_another(self) -> Bool { has_class(@marks, :unknown) or @has_own_subject() }
-
-// A mere "for a fee" leaves room for an amount.
-pub fn Mention.is_priced(self) -> Bool {
-  @qualifiers.any(mark => mark.class() is :cost and not mark.plays(:charged))
-}
+fn names_another(part: Part) -> Bool { has_class(part.marks, :unknown) or has_own_subject(part) }

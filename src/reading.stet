@@ -200,9 +200,7 @@ fn Reader.settle_amount(
   amount = amounts.find(mention, cost, found, tokens, @list)
 
   // "Rooms do not include a TV" says that there's none.
-  if amount is not :given(_) and not mention.has(:cost) and not mentions.is_chargeable(mention) {
-    return
-  }
+  if amount is not :given(_) and not mention.has(:cost) and not mention.is_chargeable() { return }
 
   // A price beside rooms was in doubt, as it might have been theirs.
   if mention.qualifiers.any(Mark.is_price) { mention.is_unclear = false }
