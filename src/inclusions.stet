@@ -1,6 +1,7 @@
 // Finds what a sentence says that rooms or rates include, since a service or a fee that they
 // include is free. It takes one of those to say so: "amenities include parking" is just a list.
 
+import ./attaching
 import ./marks { Mark }
 import ./mentions { Mention }
 import ./parts { part_end }
@@ -155,7 +156,7 @@ fn Inclusions.add_list(edit self, take terms: List<Mark>, rest: [Mark], tokens: 
 
     is_aside = rest[opener].plays(:with_word)
       or (rest[opener].sense is :comma and end == rest.size and is_remark_on_list(item))
-    if not is_aside and mentions.subject_ahead(rest[..end], opener, false) is some(at) {
+    if not is_aside and attaching.subject_ahead(rest[..end], opener, false) is some(at) {
       @terms_by_subject[rest[at].first] = terms
     }
 

@@ -2,11 +2,13 @@
 // cut into parts at its commas and conjunctions, and a qualifier stays in its own part unless it's
 // shared along a list, as in "no pool or gym".
 
+import ./attaching
 import ./denials
 import ./marks { Class, Group, Mark, When, has_class, sets }
 import ./parts { Joiner, Part, is_choice, split, without_adjective_links }
 import ./phrases { PhraseList }
 import ./seasons
+import ./sharing
 import ./words { Token }
 
 pub data Mention {
@@ -90,7 +92,7 @@ pub fn Mention.in_scene(self, scene: [Mark]) -> Mention {
 pub fn find(marks: [Mark], tokens: [Token], list: PhraseList) -> List<Mention> {
   var parts = split(without_adjective_links(marks))
   for edit part in parts {
-    part.mentions = mentions_in(part.marks)
+    part.mentions = attaching.mentions_in(part.marks)
     for edit mention in part.mentions { denials.settle_repeats(edit mention, tokens, list) }
   }
 
@@ -102,210 +104,8 @@ pub fn find(marks: [Mark], tokens: [Token], list: PhraseList) -> List<Mention> {
     }
   }
 
-  for at in 0..parts.size { share_backward(edit parts, at) }
-  for at in 0..parts.size { share_forward(edit parts, at, tokens) }
-  for at in 0..parts.size { complete_cost(edit parts, at, tokens) }
+  sharing.share(edit parts, tokens)
   gather(parts, tokens, list)
-}
-
-fn mentions_in(marks: [Mark]) -> List<Mention> {
-  var mentions = marks.filter(mark => mark.class() is :subject).map(subject => Mention { subject })
-  var passed = 0
-  for at, mark in marks {
-    class = mark.class()
-    if class is :subject { passed += 1 }
-    if mentions.is_empty() or not class.is_qualifier { continue }
-
-    if mark.is_scope() {
-      // In "suites have a TV in each bedroom", it's the first group that counts.
-      if class is :rooms and not mark.is_exception() and sets(marks[..at], :rooms) { continue }
-      for edit mention in mentions { mention.qualifiers.push(mark) }
-    } else if subject_ahead(marks, at, passed > 0) is some(ahead) {
-      mentions[passed].qualifiers.push(mark)
-
-      // "No pool parties" doesn't deny the pool.
-      if class is :negation and is_before_unknown(marks, ahead) {
-        mentions[passed].is_unclear = true
-      }
-    } else if passed > 0 and reaches_back(marks, at) {
-      // After a verb, it's about the sentence's subject: "breakfast in the restaurant is free".
-      is_of_first = follows_verb(marks, at) and not is_named_again(marks[..at])
-      mentions[if is_of_first { 0 } else { passed - 1 }].qualifiers.push(mark)
-    } else if class is :negation {
-      for edit mention in mentions { mention.is_unclear = true }
-    }
-  }
-
-  mentions
-}
-
-// What was denied is named again, as a new subject, in "no pets: dogs are".
-fn is_named_again(marks: [Mark]) -> Bool {
-  [first, .., last] = marks.filter(mark => mark.class() is :subject)[..] else return false
-  is_denied = first.sense is :phrase(:without(_))
-    or marks.any(mark => mark.plays(:negation) and mark.first < last.first)
-  is_denied
-    and first.sense is :phrase(:amenity(topic, _) | :without(topic) | :fee(topic))
-    and last.sense is :phrase(:amenity(again, _) | :fee(again))
-    and again == topic
-}
-
-// Finds the subject that the qualifier at `from` leads up to. Unknown words just before a subject
-// are taken as adjectives, but "free towels at the pool" isn't about the pool.
-pub fn subject_ahead(marks: [Mark], from: Int, has_subject_behind: Bool) -> Int? {
-  var has_passed_unknown = false
-  for at in from + 1..marks.size {
-    class = marks[at].class()
-    if class is :subject { return at }
-    if class is :unknown { has_passed_unknown = true }
-    if marks[from].is_price() and class is :unknown | :verb | :rooms { return none }
-    if has_passed_unknown and class is :article | :preposition | :verb { return none }
-    if has_subject_behind and class is :preposition { return none }
-  }
-
-  none
-}
-
-// It doesn't in "the pool is not heated", "the bar serves free snacks" or "drinks at the bar are
-// free".
-fn reaches_back(marks: [Mark], at: Int) -> Bool {
-  if is_about_unknown(marks, at) { return false }
-  subject = marks.find_where(mark => mark.class() is :subject) else return true
-  preposition =
-    marks[..subject].find_last_where(mark => mark.class() is :preposition) else return true
-  not (has_class(marks[..preposition], :unknown) and follows_verb(marks, at))
-}
-
-fn is_about_unknown(marks: [Mark], at: Int) -> Bool {
-  match marks[at].class() {
-    :negation => is_before_unknown(marks, at)
-    :cost => not marks[at].is_price()
-      and marks.get(at + 1)?.class() == :unknown
-      and not (at > 0 and marks[at - 1].is_be())
-    else => false
-  }
-}
-
-fn is_before_unknown(marks: [Mark], at: Int) -> Bool {
-  marks[at + 1..].first_where(mark => mark.class() is not :filler)?.class() == :unknown
-}
-
-// Says whether there's a verb between the first subject and `at`.
-fn follows_verb(marks: [Mark], at: Int) -> Bool {
-  subject = marks[..at].find_where(mark => mark.class() is :subject) else return false
-  has_class(marks[subject..at], :verb)
-}
-
-// Shares the qualifiers that end a list with its earlier items: "the pool and gym are nearby".
-fn share_backward(edit parts: List<Part>, last: Int) {
-  joiner = parts[last].joiner
-  if joiner is not :and_word | :comma_and | :or_word or parts[last].mentions.is_empty() { return }
-  if joiner is :comma_and and parts[last - 1].joiner is not :comma { return }
-  if joiner is not :or_word and parts[last].marks.any(mark => mark.plays(:singular_be)) { return }
-
-  closing = parts[last].mentions[0]
-  shared = closing.qualifiers.filter(mark => mark.first > closing.subject.first)
-  if shared.is_empty() or shared.size < closing.qualifiers.size { return }
-
-  has_verb = has_class(parts[last].marks, :verb)
-  for at in reverse 0..last {
-    edit part = parts[at]
-    is_clause = has_class(part.marks, :verb)
-    is_plain = part.marks.all(mark => {
-      not mark.class().is_qualifier or (joiner is :or_word and mark.class() is :negation)
-    })
-
-    if not is_plain or (is_clause and (has_verb or follows_verb(part.marks, part.marks.size))) {
-      return
-    }
-
-    for edit mention in part.mentions {
-      if has_verb or not has_class(shared, :cost) or mention.is_chargeable() {
-        mention.qualifiers.extend(shared)
-      }
-    }
-
-    if is_clause or part.joiner is not :comma { return }
-  }
-}
-
-// Shares the qualifiers that open a list with its later items: "no pool, gym or spa". Items with
-// only commas between them are separate, unless they come after a colon.
-fn share_forward(edit parts: List<Part>, first: Int, tokens: [Token]) {
-  shared = opening_qualifiers(parts[first])
-  if shared.is_empty() { return }
-  has_colon =
-    parts[first].marks.any(mark => mark.plays(:singular_be) and mark.first > shared[0].first)
-
-  var end = first + 1, closer: Joiner = :comma
-  while parts.get(end) is some(part) and closer is :comma and continues_list(part, end - first) {
-    closer = part.joiner
-    end += 1
-  }
-
-  // What rates leave out has a list of its own, which doesn't run into "and pets are welcome".
-  if (closer is :comma or shared.any(Mark.covers_any_item)) and not has_colon { return }
-
-  denies_charge = has_class(shared, :negation) and shared.any(mark => mark.plays(:charged))
-  denies_fees = parts[first].mentions.last()?.subject.plays(:no_mandatory_fees) == true
-  for at in first + 1..end {
-    has_cost_after = parts.get(at + 1) is some(next) and is_cost_in_brackets(next, tokens)
-    edit part = parts[at]
-    edit mention = part.mentions.get(0) else continue
-    if has_class(shared, :cost) {
-      // "Free WiFi and a shuttle" and "free WiFi and air conditioning" make only the WiFi free.
-      is_listed = (denies_charge and closer is :or_word) or not stands_apart(part.marks, tokens)
-      is_shared = has_colon or (mention.is_chargeable() and is_listed)
-      if is_shared and not mention.has(:cost) and not has_cost_after {
-        mention.qualifiers.extend(shared.filter(mark => not mention.has(mark.class())))
-      }
-
-      continue
-    }
-
-    is_fee = mention.subject.sense is :phrase(:fee(_)) or mention.has(:cost)
-    if denies_fees and not is_fee { continue }
-
-    for mark in shared {
-      // "No pool and a gym" does have a gym.
-      is_shared = mark.class() is not :negation or closer is :or_word or has_colon
-      if is_shared and not mention.has(mark.class()) { mention.qualifiers.push(mark) }
-    }
-  }
-}
-
-// As "($25)" and "(charges apply)" are.
-fn is_cost_in_brackets(part: Part, tokens: [Token]) -> Bool {
-  first = part.marks.first() else return false
-  tokens.get(first.first - 1)?.key == "("
-    and (first.is_price() or first.plays(:charged))
-    and part.mentions.is_empty()
-}
-
-// An item does if it has its own article, or may have its own terms, as in "parking at a discount".
-fn stands_apart(item: [Mark], tokens: [Token]) -> Bool {
-  item.first_where(mark => mark.class() is :article | :subject)?.class() == :article
-    or any at in 1..item.size {
-      tokens[item[at - 1].first].key is "at" | "for" and item[at].is_a_or_an(tokens)
-    }
-}
-
-// The qualifiers before the part's last item, even an unknown one, as in "near the station".
-fn opening_qualifiers(part: Part) -> List<Mark> {
-  // The "no" of "no hidden fees" is inside its phrase.
-  if part.marks.last() is some(last) and last.plays(:no_mandatory_fees) {
-    return [Mark { ..last, sense: :phrase(:role(:negation)) }]
-  }
-
-  opening = if part.mentions.last() is some(mention) {
-    mention.qualifiers.filter(mark => part.marks[0].first <= mark.first < mention.subject.first)
-  } else {
-    item = part.marks.find_where(mark => mark.class() is :unknown) else return []
-    if part.is_priced_item() { return [] }
-    copy part.marks[..item]
-  }
-
-  opening.filter(mark => mark.class() is :negation | :location | :cost)
 }
 
 // Says whether the first of these parts is the next item of a list, with an amount of its own. It
@@ -315,39 +115,6 @@ fn is_next_item(rest: [Part], tokens: [Token]) -> Bool {
     and rest.first_where(part => part.joiner is not :comma)?.joiner
       is some(:and_word | :comma_and | :or_word)
     and not rest[0].marks.any(mark => tokens[mark.first].key is "applies" | "apply")
-}
-
-fn continues_list(part: Part, items_before: Int) -> Bool {
-  if part.joiner is :start | :other or (part.joiner is :comma_and and items_before < 2) {
-    return false
-  }
-
-  if part.joiner is :or_word { return not part.marks.any(mark => mark.is_action()) }
-  opening_qualifiers(part).is_empty()
-    and part.marks.all(mark => mark.class() is not :verb or mark.plays(:plural_be))
-}
-
-// The ends of "parking is free, but breakfast is not" and "parking isn't free, but WiFi is" are
-// about the price.
-fn complete_cost(edit parts: List<Part>, at: Int, tokens: [Token]) {
-  earlier = parts.get(at - 1)?.mentions.last() else return
-  is_cut_short = match parts[at].marks[..] {
-    [.., last] if last.is_denied_be(tokens) => true
-    [.., verb, last] if last.class() is :negation => verb.class() is :verb
-    [.., last] => last.is_be() and (earlier.has(:negation) or earlier.is_left_out())
-    [] => false
-  }
-
-  if not is_cut_short { return }
-  costs = earlier.qualifiers
-    .filter(mark => mark.class() is :cost)
-    .map(mark => if mark.is_left_out() {
-      Mark { ..mark, sense: :phrase(:role(:free)) }
-    } else {
-      mark
-    })
-
-  for edit mention in parts[at].mentions { mention.qualifiers.extend(costs) }
 }
 
 // A part that mentions nothing sets the scene for what follows, or adds to what came before.
@@ -539,7 +306,7 @@ fn is_about_last(part: Part, at: Int) -> Bool {
       not part.marks[at..].any(mark => mark.class() is :unknown | :verb)
     // The unknown word in "for a modest fee" is harmless, unlike the one in "with free towels".
     :cost => not has_own_subject(part)
-      and not is_about_unknown(part.marks, at)
+      and not attaching.is_about_unknown(part.marks, at)
       and not gives_room_rate(part)
     else => false
   }
@@ -548,7 +315,7 @@ fn is_about_last(part: Part, at: Int) -> Bool {
 // "Closed for repairs in May" says when something is there, and "not heated in May" doesn't.
 fn has_plain_scope(part: Part) -> Bool {
   not has_own_subject(part) and every at, mark in part.marks {
-    mark.class() is not :negation or not is_about_unknown(part.marks, at)
+    mark.class() is not :negation or not attaching.is_about_unknown(part.marks, at)
   }
 }
 

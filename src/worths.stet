@@ -2,6 +2,7 @@
 // or "the $35 resort fee is waived". Left in, it would be confirmed by the charge that breaks the
 // promise. The sentence is read once with no amounts, to see what it calls free.
 
+import ./attaching
 import ./headings { Heading }
 import ./inclusions
 import ./marks { Mark }
@@ -103,7 +104,7 @@ fn WorthFinder.is_worth(self, amount: PricePhrase, free: [Mention]) -> Bool {
 fn WorthFinder.item_of(self, price: Int) -> Int? {
   behind = @marks[..price].find_last_where(mark => mark.class() is :subject)
   is_in_part = behind is some(at) and at >= part_start(@marks, price)
-  mentions.subject_ahead(@marks[..part_end(@marks, price)], price, is_in_part) else behind
+  attaching.subject_ahead(@marks[..part_end(@marks, price)], price, is_in_part) else behind
 }
 
 // It is in "included for $15", "included at $15" or "free for an hour then $5", but not in "usually
