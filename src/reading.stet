@@ -14,6 +14,7 @@ import ./hours
 import ./inclusions { Inclusions }
 import ./loose_amounts { Ledger }
 import ./marks { Group, Mark, RateTerms }
+import ./mention_passes
 import ./mentions { Mention }
 import ./periods
 import ./phrases { PhraseList, Role }
@@ -67,7 +68,7 @@ pub fn read(description: Str, hotel: Hotel, list: PhraseList) -> List<Statement>
       heading.pass(clause.sentence, found)
       found = worths.remove(found, clause.sentence.tokens, list, heading)
       included = inclusions.find(found, clause.sentence.tokens, heading.has_rooms())
-      plain = mentions.find(found, clause.sentence.tokens, list)
+      plain = mention_passes.mentions_of(found, clause.sentence.tokens, list)
       var settled = List<Mention>(), priced = List<Mention>()
       for at in 0..plain.size {
         var mention = in_context(included.qualify(plain[at]), found, heading, earlier) else continue

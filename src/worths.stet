@@ -6,6 +6,7 @@ import ./attaching
 import ./headings { Heading }
 import ./inclusions
 import ./marks { Mark }
+import ./mention_passes
 import ./mentions { Mention }
 import ./parts { part_end, part_start }
 import ./phrases { PhraseList }
@@ -32,7 +33,7 @@ pub fn remove(
 
   bare = without(marks, all)
   included = inclusions.find(bare, tokens, heading.has_rooms())
-  free = mentions.find(bare, tokens, list)
+  free = mention_passes.mentions_of(bare, tokens, list)
     .filter(mention => included.qualify(mention).under(heading.qualifiers).is_free())
   without(marks, all.filter(amount => finder.is_worth(amount, free)))
 }
