@@ -41,7 +41,8 @@ pub fn Mention.has_stated_cost(self) -> Bool {
   @qualifiers.any(mark => mark.class() is :cost and not mark.plays(:charged))
 }
 
-// It's called free, or a charge for it is denied.
+// It's called free or included, as a resort fee may be too, or a charge for it is denied. An amount
+// outranks those.
 pub fn Mention.is_free(self) -> Bool {
   if @is_left_out() or @qualifiers.any(Mark.is_price) { return false }
   if @qualifiers.any(mark => mark.says_free()) {

@@ -1,4 +1,5 @@
 import ./months
+import ./promises { Place, Rooms }
 import ./records { Room }
 import ./wording
 
