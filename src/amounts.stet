@@ -1,14 +1,15 @@
 // Finds the amount of something that rates or rooms don't include. Without it, the claim would be
 // only that it isn't free, which any charge at all confirms.
 
-import ./marks { Mark }
+import ./inclusions { Inclusions }
+import ./marks { Mark, RateTerms }
 import ./mentions { Mention }
 import ./parts { part_end, part_start }
 import ./phrases { PhraseList }
 import ./words { Token }
 
 // It's unclear if there's an amount that may be the thing's, and may not.
-pub type OwnAmount = given(Mark) | unclear | missing
+type OwnAmount = given(Mark) | unclear | missing
 
 type LeftOutItem {
   tokens: [Token],
@@ -21,8 +22,49 @@ type LeftOutItem {
   is_plural: Bool,
 }
 
+// Gives what isn't included its own amount, in place of any that it took from along its list.
+pub fn settle(
+  edit mention: Mention,
+  included: Inclusions,
+  marks: [Mark],
+  tokens: [Token],
+  list: PhraseList,
+) {
+  cost = (copy mention.qualifiers.first_where(mark => mark.is_left_out()))
+    else included.denied_verb(mention)
+    else denial_before_fee(mention, marks)
+    else return
+  amount = find(mention, cost, marks, tokens, list)
+
+  // "Rooms do not include a TV" says that there's none.
+  if amount is not :given(_) and not mention.has(:cost) and not mention.is_chargeable() { return }
+
+  // A price beside rooms was in doubt, as it might have been theirs.
+  if mention.qualifiers.any(Mark.is_price) { mention.is_unclear = false }
+  mention.qualifiers.retain(mark => not mark.is_price())
+  match amount {
+    :given(price) => {
+      terms = RateTerms { is_left_out: true, is_some: cost.is_of_some_rates() }
+      mention.take_terms(Mark { ..cost, sense: :in_rates(terms) })
+      mention.qualifiers.push(price)
+      mention.is_unclear = false
+    }
+    :unclear => mention.is_unclear = true
+    :missing => {}
+  }
+}
+
+// Finds the denial of "rates don't include extras like the resort fee", whose list misses the fee.
+fn denial_before_fee(mention: Mention, marks: [Mark]) -> Mark? {
+  if mention.subject.sense is not :phrase(:fee(_)) or mention.has(:cost) or mention.has(:negation) {
+    return none
+  }
+
+  copy marks.last_where(mark => mark.is_left_out() and mark.first < mention.subject.first)
+}
+
 // `cost` is the mark that leaves it out.
-pub fn find(
+fn find(
   mention: Mention,
   cost: Mark,
   marks: [Mark],
