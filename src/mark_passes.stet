@@ -39,8 +39,8 @@ pub fn Marker.marks_of(
   @settle_costs(edit found, tokens, edit latest_rates)
   @group_rooms(edit found, tokens, edit latest_rooms)
 
-  // This comes after the rates, which take in their own "not", and whose "include" makes a word for
-  // free of "no extra cost".
+  // This comes after the rates, since "no extra cost" is a word for free beside what they include,
+  // but not beside what they leave out.
   denials.settle(edit found, tokens)
   found
 }
