@@ -17,7 +17,7 @@ pub fn mentions_of(marks: [Mark], tokens: [Token], list: PhraseList) -> List<Men
   for edit part in parts {
     part.mentions = attaching.mentions_in(part.marks)
 
-    // This comes before sharing, so that a denial that's said twice is shared only once.
+    // This comes before sharing, while a mention has only its own part's qualifiers.
     for edit mention in part.mentions { denials.settle_repeats(edit mention, tokens, list) }
   }
 

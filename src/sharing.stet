@@ -5,8 +5,9 @@ import ./marks { Mark, has_class }
 import ./parts { Joiner, Part }
 import ./words { Token }
 
-// Sharing backward comes first, since an item that has a cost takes none from the start of its
-// list. A cost is completed last, since the one that it copies may have been shared.
+// Sharing backward comes first, since the parking of "no WiFi or parking fees" would keep its
+// "fees" to itself once it had the "no". A cost is completed last, since it goes by what the item
+// before has been given.
 pub fn share(edit parts: List<Part>, tokens: [Token]) {
   for at in 0..parts.size { share_backward(edit parts, at) }
   for at in 0..parts.size { share_forward(edit parts, at, tokens) }
