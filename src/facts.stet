@@ -8,45 +8,10 @@ import ./record_rules
 import ./records { Amenity, Fee, Hotel, Location, RoomNames }
 import ./verdicts { Outcome, Source }
 
-pub spec fn has_no_amenity(hotel: Hotel, topic: Str) -> Bool {
-  every amenity in hotel.amenities { amenity.topic != topic }
-}
-
-pub spec fn has_no_fee(hotel: Hotel, topic: Str) -> Bool {
+// With no fee, nothing is known of a cost, whatever the amenity records say. harms proves that only
+// where they say nothing against the amenity, so `free` and `costs` claim it here.
+spec fn has_no_fee(hotel: Hotel, topic: Str) -> Bool {
   every fee in hotel.fees { fee.topic != topic }
-}
-
-spec fn is_own(hotel: Hotel, fee: Fee, room: Size?) -> Bool {
-  room is some(at)
-    and at < hotel.rooms.size
-    and fee.rooms is some(listed)
-    and listed.has(hotel.rooms[at].name)
-}
-
-spec fn is_due(fee: Fee, topic: Str, month: Month) -> Bool {
-  fee.topic == topic and match fee.months {
-    some(months) => months.list.has(month)
-    none => true
-  }
-}
-
-// A fee above zero names this room, or is hotel-wide while the room has none of its own.
-pub spec fn bills_for(
-  hotel: Hotel,
-  topic: Str,
-  location: Location,
-  room: Size?,
-  month: Month,
-) -> Bool {
-  any fee in hotel.fees {
-    fee.amount > 0
-      and is_due(fee, topic, month)
-      and (fee.location is none or fee.location == location)
-      and (is_own(hotel, fee, room)
-        or (fee.rooms is none and every other in hotel.fees {
-          not (is_own(hotel, other, room) and is_due(other, topic, month))
-        }))
-  }
 }
 
 fn names(hotel: Hotel, rooms: RoomNames?, room: Size?) -> Bool {
@@ -88,7 +53,6 @@ fn positions<T>(items: [T], is_wanted: fn(T) -> Bool) -> List<Size> {
 // What's on site is near enough to count as nearby. Not having it on site says nothing about the
 // neighborhood, but a record that puts it nearby, with none on site, says that it isn't here.
 pub fn offered(hotel: Hotel, topic: Str, location: Location, room: Size?, month: Month) -> Outcome {
-  claim if has_no_amenity(hotel, topic) { result.verdict is :unconfirmed }
   claim result.verdict == record_rules.on_amenity(hotel, topic, location, room, month)
 
   all = amenities_for(hotel, topic, room)
@@ -152,7 +116,6 @@ fn is_billed(hotel: Hotel, fee: Fee, location: Location, room: Size?, month: Mon
 
 pub fn free(hotel: Hotel, topic: Str, location: Location, room: Size?, month: Month) -> Outcome {
   claim if has_no_fee(hotel, topic) { result.verdict is :unconfirmed }
-  claim if bills_for(hotel, topic, location, room, month) { result.verdict is :contradicted }
   claim result.verdict == record_rules.on_free(hotel, topic, location, room, month)
 
   all_zero(hotel, billed(hotel, topic, location, room, month))

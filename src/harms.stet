@@ -202,6 +202,17 @@ spec fn always_overcharges(hotel: Hotel, promise: Promise, place: Place) -> Bool
   every month in promise.season.months.list { overcharges(hotel, promise, room_of(place), month) }
 }
 
+pub proof fn an_overcharge_fails_its_month(
+  hotel: Hotel,
+  promise: Promise,
+  room: Size?,
+  month: Month,
+) {
+  claim if overcharges(hotel, promise, room, month) {
+    promise_rules.on_month(hotel, promise, room, month) is :contradicted
+  }
+}
+
 proof fn an_overcharged_room_is_no_example(hotel: Hotel, promise: Promise, place: Place) {
   claim if promise.season.quantifier is :every_one
       and not promise.has_condition

@@ -1,53 +1,16 @@
-// Tests a promise against a hotel's records, over all of its rooms and months.
+// Tests a promise against a hotel's records, over all of its rooms and months. The claims here say
+// that it follows promise_rules, and harms proves that those rules never hide a charge or call a
+// promise false for want of a record.
 
 import ./facts
 import ./months { Month }
 import ./promise_rules { is_example, is_exception, on_month }
-import ./promises { Assertion, Place, Price, Promise }
+import ./promises { Place, Price, Promise }
 import ./records { Hotel }
 import ./verdicts { Outcome, Quantifier, Verdict }
 
 // `places` are those that have the promise's own verdict, such as the exceptions to an "all".
 pub data Judgment { outcome: Outcome, places: List<Place> }
-
-// No record at all is about this.
-spec fn is_unrecorded(hotel: Hotel, assertion: Assertion) -> Bool {
-  match assertion {
-    :offered(topic) => facts.has_no_amenity(hotel, topic)
-    :free(topic) | :charged(topic) | :costs(topic, _) =>
-      facts.has_no_amenity(hotel, topic) and facts.has_no_fee(hotel, topic)
-    :no_mandatory_fees => every fee in hotel.fees { not fee.mandatory }
-    :beds(_, _) => every room in hotel.rooms { room.beds is none }
-    :sleeps(_) => every room in hotel.rooms { room.sleeps is none }
-    :either(features) => every feature in features {
-      match feature {
-        :amenity(topic) => facts.has_no_amenity(hotel, topic)
-        :beds(_, _) => every room in hotel.rooms { room.beds is none }
-        :unknown => true
-      }
-    }
-  }
-}
-
-// It promises that something is free, and a guest in this room would be billed for it this month.
-spec fn hides_a_charge(hotel: Hotel, promise: Promise, room: Size?, month: Month) -> Bool {
-  promise.assertion is :free(topic)
-    and not promise.is_negated
-    and facts.bills_for(hotel, topic, promise.location, room, month)
-}
-
-spec fn hides_a_charge_in_season(hotel: Hotel, promise: Promise, room: Size?) -> Bool {
-  promise.season.quantifier is :every_one
-    and any month in promise.season.months.list { hides_a_charge(hotel, promise, room, month) }
-}
-
-spec fn hides_a_charge_in(hotel: Hotel, promise: Promise, place: Place) -> Bool {
-  not promise.has_condition and match place {
-    :room(at) => hides_a_charge_in_season(hotel, promise, at)
-    :any_room => hides_a_charge_in_season(hotel, promise, none)
-    :unlisted(_) => false
-  }
-}
 
 pub fn judge(hotel: Hotel, promise: Promise) -> Judgment {
   claim result.outcome.verdict == promise_rules.verdict_on(hotel, promise)
@@ -70,14 +33,6 @@ pub fn judge(hotel: Hotel, promise: Promise) -> Judgment {
       result.places.has(place)
         == (promise.rooms.places.has(place) and is_exception(hotel, promise, place))
     }
-  }
-
-  claim if is_unrecorded(hotel, promise.assertion) { result.outcome.verdict is :unconfirmed }
-
-  // A guest who was told that it's free never finds it on the bill without a finding.
-  claim if promise.rooms.quantifier is :every_one
-      and any place in promise.rooms.places { hides_a_charge_in(hotel, promise, place) } {
-    result.outcome.verdict is :contradicted
   }
 
   lowest = lowest_price(hotel, promise)
@@ -126,8 +81,6 @@ fn in_place(hotel: Hotel, promise: Promise, lowest: Verdict, place: Place) -> Ou
   proved require is_lowest_price(hotel, promise, lowest)
   claim (result.verdict is :confirmed) == is_example(hotel, promise, place)
   claim (result.verdict is :contradicted) == is_exception(hotel, promise, place)
-  claim if is_unrecorded(hotel, promise.assertion) { result.verdict is :unconfirmed }
-  claim if hides_a_charge_in(hotel, promise, place) { result.verdict is :contradicted }
 
   if promise.has_condition { return verdicts.unconfirmed() }
   outcome = match place {
@@ -147,8 +100,6 @@ fn in_room(hotel: Hotel, promise: Promise, lowest: Verdict, room: Size?) -> Outc
   proved require is_lowest_price(hotel, promise, lowest)
   claim (result.verdict is :confirmed) == promise_rules.holds_for(hotel, promise, room)
   claim (result.verdict is :contradicted) == promise_rules.fails_for(hotel, promise, room)
-  claim if is_unrecorded(hotel, promise.assertion) { result.verdict is :unconfirmed }
-  claim if hides_a_charge_in_season(hotel, promise, room) { result.verdict is :contradicted }
 
   season = promise.season
   in_season = in_months(hotel, promise, lowest, room, season.quantifier, season.months.list)
@@ -185,20 +136,12 @@ fn in_months(
         and every month in months { on_month(hotel, promise, room, month) is :contradicted }
     }
 
-  claim if is_unrecorded(hotel, promise.assertion) { result.verdict is :unconfirmed }
-  claim if quantifier is :every_one
-      and any month in months { hides_a_charge(hotel, promise, room, month) } {
-    result.verdict is :contradicted
-  }
-
   verdicts.combine(quantifier, months.map(month => in_month(hotel, promise, lowest, room, month)))
 }
 
 fn in_month(hotel: Hotel, promise: Promise, lowest: Verdict, room: Size?, month: Month) -> Outcome {
   proved require is_lowest_price(hotel, promise, lowest)
   claim result.verdict == on_month(hotel, promise, room, month)
-  claim if is_unrecorded(hotel, promise.assertion) { result.verdict is :unconfirmed }
-  claim if hides_a_charge(hotel, promise, room, month) { result.verdict is :contradicted }
 
   location = promise.location
   outcome = match promise.assertion {
