@@ -1,31 +1,10 @@
-import ./months
 import ./promises { Place, Rooms }
+import ./reading_helpers {
+  all_but_attic, built_in_list, expect_understood, inn, promises_in, quoted, suites, unclear,
+  understood, understood_and_quoted,
+}
 import ./records { Room }
 import ./wording
-
-fn inn() -> Hotel {
-  names = [
-    "Standard Double", "Deluxe King", "Deluxe Twin", "Family Suite", "Spa Suite", "The Attic",
-  ]
-  Hotel {
-    name: "Inn",
-    seasons: Map.of_pairs([("spring", months.span(4, 5))]),
-    rooms: names[..].map(name => Room { name }),
-  }
-}
-
-// How each promise in a description is understood, with semicolons between them.
-fn understood(description: Str, hotel: Hotel = inn()) -> Text {
-  statements = read(description, hotel, phrases.parse(phrases.built_in))
-  statements.map(statement => wording.promise_text(statement.promise, hotel)).join("; ")
-}
-
-fn quoted(description: Str) -> Text {
-  statements = read(description, inn(), phrases.parse(phrases.built_in))
-  statements.map(statement => description[statement.words.start..statement.words.end]).join("|")
-}
-
-const unclear = "with a condition or unclear wording"
 
 test "amenities" {
   expect understood("We have a swimming pool and Wi-Fi.") == "has pool; has wifi"
@@ -216,9 +195,6 @@ test "contrasts between seasons" {
     == "no pool, in Dec-Feb; has pool, in Jun-Aug"
   expect understood("A pool (closed on Mondays)") == "has pool; no pool, {unclear}"
 }
-
-const suites = "Family Suite / Spa Suite"
-const all_but_attic = "Standard Double / Deluxe King / Deluxe Twin / {suites}"
 
 test "all, some and no rooms" {
   for text in [
@@ -608,7 +584,6 @@ test "some is only about rooms where it's the subject, with an unknown noun" {
 }
 
 test "closing at a time of day claims what being open until then does" {
-  list = phrases.parse(phrases.built_in)
   closing = each(
     "closes at @",
     "closes daily at @",
@@ -629,9 +604,8 @@ test "closing at a time of day claims what being open until then does" {
       "No pool, but the bar #.",
       "The gym # and WiFi is free.",
     ] {
-      closed = read(text.replace("#", closing.replace("@", time)), inn(), list)
-      open = read(text.replace("#", "is open until {time}"), inn(), list)
-      expect closed.map(statement => statement.promise) == open.map(statement => statement.promise)
+      closed = promises_in(text.replace("#", closing.replace("@", time)))
+      expect closed == promises_in(text.replace("#", "is open until {time}"))
     }
   }
 }
@@ -660,7 +634,6 @@ test "closed is a denial, unless it has a time of day of its own" {
 }
 
 test "a number and any unit mean nearby before from or after within, and nowhere else" {
-  list = phrases.parse(phrases.built_in)
   number = each("300 ", "300", "1.5 ", "1,200-", "two ")
   for unit in [
     "m", "km", "mi", "ft", "ft.", "metre", "metres", "meter", "meters", "kilometre", "kilometres",
@@ -676,7 +649,7 @@ test "a number and any unit mean nearby before from or after within, and nowhere
       ("The pool is @ long, from end to end.", "on_site"),
     ] {
       description = text.replace("@", number + unit)
-      locations = read(description, inn(), list).map(statement => statement.promise.location.name)
+      locations = promises_in(description).map(promise => promise.location.name)
       expect "{description} {locations.join(" ")}" == "{description} {expected}"
     }
   }
@@ -737,16 +710,7 @@ test "in some makes no unknown rooms of what the phrase list knows" {
   expect understood("No smoking in most heated pools") == "no smoking; has pool"
 }
 
-// Each promise of a description, with its quoted words.
-fn readings(description: Str, list: PhraseList) -> List<Text> {
-  read(description, inn(), list).map(statement => {
-    words = description[statement.words.start..statement.words.end]
-    "{wording.promise_text(statement.promise, inn())}: {words}"
-  })
-}
-
 test "a later clause about the hotel is read and quoted as a sentence of its own" {
-  list = phrases.parse(phrases.built_in)
   earlier = each(
     "Some rooms have a TV",
     "The Attic has a TV and no bath",
@@ -771,8 +735,8 @@ test "a later clause about the hotel is read and quoted as a sentence of its own
     clause = later.replace("@", subject)
     for joiner in [", and", " and", ", but", " while", "; and", " -"] {
       text = "{earlier}{joiner} {clause}."
-      expect (text, readings(text, list))
-        == (text, readings(earlier, list) + readings(clause, list))
+      expect (text, understood_and_quoted(text))
+        == (text, understood_and_quoted(earlier) + understood_and_quoted(clause))
     }
   }
 }
@@ -790,7 +754,7 @@ test "rooms still reach whatever isn't a later clause about the hotel" {
     "The Attic is snug, and we are proud. It has a TV.",
     "The Attic\nIt's snug, and we offer a TV.",
   ] {
-    expect (text, understood(text)) == (text, "has tv, in The Attic")
+    expect_understood(text, "has tv, in The Attic")
   }
 
   expect understood("The pool and the hotel are closed in June")
@@ -825,7 +789,7 @@ test "a word for rates means nothing where it isn't what includes" {
     "Rates are low. It includes parking.",
     "Parking, and rates also include all taxes",
   ] {
-    expect (text, understood(text)) == (text, "has parking")
+    expect_understood(text, "has parking")
   }
 
   for text in [
@@ -836,14 +800,13 @@ test "a word for rates means nothing where it isn't what includes" {
     "Rooms offer comfort and low rates, and include a TV",
     "Stay in style - rooms include a TV",
   ] {
-    expect (text, understood(text)) == (text, "has tv")
+    expect_understood(text, "has tv")
   }
 
   expect understood("Parking stays free") == "no charge for parking"
 }
 
 test "what rates don't include isn't free, and is never said to be absent" {
-  list = phrases.parse(phrases.built_in)
   (item, topic) = each(
     ("breakfast", "breakfast"),
     ("the sauna", "sauna"),
@@ -880,7 +843,7 @@ test "what rates don't include isn't free, and is never said to be absent" {
       "We do not include @ in our rates.",
     ] {
       description = text.replace("#", subject).replace("@", item)
-      found = read(description, inn(), list).map(it => wording.promise_text(it.promise, inn()))
+      found = promises_in(description).map(promise => wording.promise_text(promise, inn()))
       expect "{description} {found.last() else ""}" == "{description} {topic} not free"
       expect not found.any(it => it.starts_with("no ") and not it.starts_with("no charge"))
     }
@@ -927,7 +890,7 @@ test "what isn't included doesn't take another thing's amount" {
     "Rates do not include parking or a $5 levy",
     "Rates do not include parking, and dinner costs $30",
   ] {
-    expect (text, understood(text)) == (text, "parking not free")
+    expect_understood(text, "parking not free")
   }
 
   subject = each("Rates", "Rooms")
@@ -954,7 +917,7 @@ test "an amount that's said of each is that of every item that isn't included" {
     "Rooms do not include the resort fee or parking, at $20 each",
     "The resort fee and parking are not included in rates and cost $20 each",
   ] {
-    expect (text, understood(text)) == (text, "resort fee at 20.00 USD; parking at 20.00 USD")
+    expect_understood(text, "resort fee at 20.00 USD; parking at 20.00 USD")
   }
 
   expect understood("Rates do not include a $5 city tax, WiFi, towels or the sauna, at $20 each")
@@ -981,7 +944,6 @@ test "the reading says when an amount may be a fee's own" {
 }
 
 test "a claim about some rates has a condition, and quotes the word for some" {
-  list = phrases.parse(phrases.built_in)
   word = each("some", "selected", "certain", "many", "most", "few", "almost all")
   for rates in ["rates", "prices", "stays", "of our flexible rates", "room rates"] {
     for text in [
@@ -997,7 +959,7 @@ test "a claim about some rates has a condition, and quotes the word for some" {
       "In @, breakfast is included",
     ] {
       description = text.replace("@", "{word} {rates}")
-      found = readings(description, list)
+      found = understood_and_quoted(description)
       misread = found.filter(
         it => not it.contains(unclear) or it.contains(", in ") or not it.contains(word)
       )
@@ -1028,14 +990,7 @@ test "some rates reach as far as what they include" {
     == "no charge for parking, in some rooms"
 }
 
-// How each promise is understood, with the description first, so that a failure shows it.
-fn expect_reading(description: Str, expected: Str, list: PhraseList) {
-  found = read(description, inn(), list).map(it => wording.promise_text(it.promise, inn()))
-  expect "{description} = {found.join("; ")}" == "{description} = {expected}"
-}
-
 test "every service of a free list is free, whatever describes the list or follows it" {
-  list = phrases.parse(phrases.built_in)
   opening = each(
     "Free @ and parking",
     "We offer free, fast @ and parking",
@@ -1055,16 +1010,15 @@ test "every service of a free list is free, whatever describes the list or follo
     " for our guests",
   ] {
     text = "{opening.replace("@", "WiFi")}{ending}."
-    expect_reading(text, "no charge for wifi; no charge for parking", list)
+    expect_understood(text, "no charge for wifi; no charge for parking")
   }
 }
 
 test "a denied charge reaches every fee after an or" {
-  list = phrases.parse(phrases.built_in)
   for opening in ["No hidden fees", "No booking fee", "We never charge a booking fee"] {
     for rest in [" or resort fees", " or a resort fee", ", city tax or any resort fee"] {
       text = "{opening}{rest}."
-      last = read(text, inn(), list).last()?.promise.assertion
+      last = promises_in(text).last()?.assertion
       expect (text, last) == (text, :free("resort fee"))
     }
   }
@@ -1085,7 +1039,6 @@ test "free doesn't reach what has terms of its own, or another clause" {
 }
 
 test "a range has the same months however its ends are written" {
-  list = phrases.parse(phrases.built_in)
   start = each(
     "April",
     "Apr.",
@@ -1117,7 +1070,7 @@ test "a range has the same months however its ends are written" {
       "@ - #",
     ] {
       text = "Parking is free {range.replace("@", start).replace("#", end)}. We have a gym."
-      expect_reading(text, "no charge for parking, in Apr-Oct; has gym", list)
+      expect_understood(text, "no charge for parking, in Apr-Oct; has gym")
     }
   }
 }
@@ -1128,7 +1081,6 @@ test "a long dash makes a range of months, and other words between two months do
 }
 
 test "a sentence is read the same when it's wrapped after a word that can't end it" {
-  list = phrases.parse(phrases.built_in)
   text = each(
     "Rates do not include_a_resort fee of_$20 per night.",
     "Parking costs_$20 a night, or_$5 an hour.",
@@ -1141,9 +1093,9 @@ test "a sentence is read the same when it's wrapped after a word that can't end 
 
   pieces = text.split('_').list()
   expected = understood(pieces.join(" "))
-  expect_reading(pieces.join("\n"), expected, list)
+  expect_understood(pieces.join("\n"), expected)
   for at in 1..pieces.size {
-    expect_reading("{pieces[..at].join(" ")}\r\n{pieces[at..].join(" ")}", expected, list)
+    expect_understood("{pieces[..at].join(" ")}\r\n{pieces[at..].join(" ")}", expected)
   }
 }
 
@@ -1158,7 +1110,6 @@ test "a year-round amenity has its own article" {
 }
 
 test "some is read as some wherever it stands, and with or without its noun" {
-  list = phrases.parse(phrases.built_in)
   word = each(
     "some",
     "most",
@@ -1177,7 +1128,7 @@ test "some is read as some wherever it stands, and with or without its noun" {
     "Balcony (@ rooms only).",
     "Balcony, @ rooms only.",
   ] {
-    expect_reading(text.replace("@", word), "has balcony, in some rooms", list)
+    expect_understood(text.replace("@", word), "has balcony, in some rooms")
   }
 
   for rest in [
@@ -1187,7 +1138,7 @@ test "some is read as some wherever it stands, and with or without its noun" {
     ". Others have a balcony",
     " and a balcony (selected rooms only)",
   ] {
-    expect_reading("Rooms have a TV{rest}.", "has tv; has balcony, in some rooms", list)
+    expect_understood("Rooms have a TV{rest}.", "has tv; has balcony, in some rooms")
   }
 }
 
@@ -1199,7 +1150,6 @@ test "rooms in a note belong to the item before it, and to nothing else" {
 }
 
 test "only what an or is between is an alternative" {
-  list = phrases.parse(phrases.built_in)
   (item, reading) = each(("a balcony", "has balcony"), ("a king bed", "has 1 king bed"))
   for text in [
     "All rooms have @ overlooking the garden or the sea.",
@@ -1208,7 +1158,7 @@ test "only what an or is between is an alternative" {
     "Every room has tea or coffee beside @.",
     "Enjoy a coffee or tea on @ in every room.",
   ] {
-    expect_reading(text.replace("@", item), reading, list)
+    expect_understood(text.replace("@", item), reading)
   }
 
   for text in [
@@ -1218,30 +1168,24 @@ test "only what an or is between is an alternative" {
     "All rooms have @ upstairs or a patio.",
     "All rooms have @ at the front or a patio.",
   ] {
-    expect_reading(
+    expect_understood(
       text.replace("@", item).replace("wooden a", "wooden"),
       "{reading} or something else",
-      list,
     )
   }
 }
 
 test "no adjective or link changes a count of beds or guests" {
-  list = phrases.parse(phrases.built_in)
   count = each("three", "3")
   for adjectives in ["large", "extra-long", "big comfortable", "big, comfy", "luxury Italian"] {
     for beds in ["queen beds", "beds"] {
       text = "The Attic has {count} {adjectives} {beds}."
-      expect_reading(text, "has 3 {beds}, in The Attic", list)
+      expect_understood(text, "has 3 {beds}, in The Attic")
     }
   }
 
   for link in [" and", ",", ", plus", " +", " with"] {
-    expect_reading(
-      "The Attic sleeps 2 adults{link} {count} children.",
-      "sleeps 5, in The Attic",
-      list,
-    )
+    expect_understood("The Attic sleeps 2 adults{link} {count} children.", "sleeps 5, in The Attic")
   }
 }
 
@@ -1262,7 +1206,6 @@ test "numbered rooms are exactly the ones that are named" (first: RoomNumber, ot
   (low, high) = (min(first, other), max(first, other) + 1)
   ends: List<Place> = [:room(low - 1), :room(high - 1)]
   between: List<Place> = List.filled_by(high - low + 1, at => :room(low - 1 + at))
-  list = phrases.parse(phrases.built_in)
   for (numbers, places) in [
     ("{low} and {high}", ends),
     ("{low}, {high}", ends),
@@ -1271,7 +1214,7 @@ test "numbered rooms are exactly the ones that are named" (first: RoomNumber, ot
     ("{low}-{high}", between),
   ] {
     for text in ["Rooms {numbers} have a TV.", "There is a TV in rooms {numbers}."] {
-      found = read(text, hotel, list).map(statement => statement.promise.rooms)
+      found = promises_in(text, hotel).map(promise => promise.rooms)
       expect (text, found) == (text, [Rooms { quantifier: :every_one, places }])
     }
   }
@@ -1283,30 +1226,27 @@ test "numbers after rooms may measure them" {
 }
 
 test "every contraction of not is read as not is" {
-  list = phrases.parse(phrases.built_in)
   for verb in ["do", "does", "did", "is", "are", "was", "were", "has", "have", "would", "could"] {
     for text in ["You @ pay for parking.", "The hotel @ a gym.", "Pets @ allowed."] {
-      plain = read(text.replace("@", "{verb} not"), inn(), list).map(it => it.promise)
-      short = read(text.replace("@", "{verb}n't"), inn(), list).map(it => it.promise)
+      plain = promises_in(text.replace("@", "{verb} not"))
+      short = promises_in(text.replace("@", "{verb}n't"))
       expect (verb, text, short) == (verb, text, plain)
     }
   }
 }
 
 test "what rates cover is read as what they include" {
-  list = phrases.parse(phrases.built_in)
   for text in [
     "Rates @ WiFi and parking.",
     "Rates do not @ the gym.",
     "The price doesn't @ breakfast or a resort fee of $20.",
     "Some rates @ breakfast.",
   ] {
-    expect_reading(text.replace("@", "cover"), understood(text.replace("@", "include")), list)
+    expect_understood(text.replace("@", "cover"), understood(text.replace("@", "include")))
   }
 }
 
 test "what lists and notes share stops at other things" {
-  list = phrases.parse(phrases.built_in)
   for (text, expected) in [
     ("Rooms have a TV (some with balcony)", "has tv; has balcony, in some rooms"),
     ("Free WiFi and parking in the garage ($25)", "no charge for wifi; parking at 25.00 USD"),
@@ -1316,7 +1256,7 @@ test "what lists and notes share stops at other things" {
     ("No hidden fees, just a gym or a garden", "no mandatory fees; has gym, in some rooms"),
     ("No charge for WiFi, in bed or the gym", "no charge for wifi; has gym, in some rooms"),
   ] {
-    expect_reading(text, expected, list)
+    expect_understood(text, expected)
   }
 }
 
@@ -1331,7 +1271,6 @@ test "numbers and their words keep their other meanings" {
 }
 
 test "including after a price of rooms or rates is read and quoted as include is" {
-  list = phrases.parse(phrases.built_in)
   subject = each(
     "Rooms",
     "Some suites",
@@ -1344,11 +1283,11 @@ test "including after a price of rooms or rates is read and quoted as include is
   )
 
   for items in ["breakfast", "taxes, a TV and parking", "WiFi but not parking", ":\n- WiFi"] {
-    expected = readings("{subject} also include {items}", list)
+    expected = understood_and_quoted("{subject} also include {items}")
     for price in ["from $99", "are $99 per night", "cost 99 euros for two", "are priced at $99"] {
       for word in [" including", ", inclusive of", " (including", " - including"] {
         text = "{subject} {price}{word} {items}"
-        found = readings(text, list).map(it => it.replace("{price}{word}", "also include"))
+        found = understood_and_quoted(text).map(it => it.replace("{price}{word}", "also include"))
         expect not expected.is_empty()
         expect (text, found) == (text, expected)
       }
@@ -1357,7 +1296,6 @@ test "including after a price of rooms or rates is read and quoted as include is
 }
 
 test "including finds the rooms that a price is for, wherever they stand" {
-  list = phrases.parse(phrases.built_in)
   for text in [
     "Book the Attic for $99, including taxes and parking.",
     "Sleep well, in the Attic for $99 including parking.",
@@ -1366,7 +1304,7 @@ test "including finds the rooms that a price is for, wherever they stand" {
     "The Attic is $99 per person, per night, including parking.",
     "The Attic\nFrom $99 including parking.",
   ] {
-    expect_reading(text, "no charge for parking, in The Attic", list)
+    expect_understood(text, "no charge for parking, in The Attic")
   }
 
   expect understood("The Attic from $99 including parking\nA TV")
@@ -1377,7 +1315,6 @@ test "including finds the rooms that a price is for, wherever they stand" {
 }
 
 test "including only starts a list after anything else" {
-  list = phrases.parse(phrases.built_in)
   for opening in [
     "We have many amenities",
     "Rooms have many extras",
@@ -1392,7 +1329,7 @@ test "including only starts a list after anything else" {
     "Rooms are big, and dinner is $30",
     "The resort fee is $30 per room",
   ] {
-    last = read("{opening}, including parking.", inn(), list).last()?.promise.assertion
+    last = promises_in("{opening}, including parking.").last()?.assertion
     expect (opening, last) == (opening, :offered("parking"))
   }
 
@@ -1401,10 +1338,9 @@ test "including only starts a list after anything else" {
 }
 
 test "a cost alone in the next cell or line is read and quoted as it is after a colon" {
-  list = phrases.parse(phrases.built_in)
   item = each("Parking", "Secure car park", "Sauna", "Resort fee", "WiFi in suites")
   for cost in ["Free", "Included", "$20", "20 euros per car", "From $5 a night", "$5 to $9."] {
-    expected = readings("{item}: {cost}\nBreakfast", list)
+    expected = understood_and_quoted("{item}: {cost}\nBreakfast")
     for (opening, link, closing) in [
       ("", " | ", ""),
       ("", "|", ""),
@@ -1416,13 +1352,13 @@ test "a cost alone in the next cell or line is read and quoted as it is after a 
       ("", ":\n• ", ""),
     ] {
       text = "{opening}{item}{link}{cost}{closing}\nBreakfast"
-      expect (text, readings(text, list).map(it => it.replace(link, ": "))) == (text, expected)
+      expect (text, understood_and_quoted(text).map(it => it.replace(link, ": ")))
+        == (text, expected)
     }
   }
 }
 
 test "a table gives an item no cost that isn't alone, or may be something else's" {
-  list = phrases.parse(phrases.built_in)
   for (text, expected) in [
     ("Parking | Free WiFi", "has parking; no charge for wifi"),
     ("Parking:\nFree WiFi", "has parking; no charge for wifi"),
@@ -1436,7 +1372,7 @@ test "a table gives an item no cost that isn't alone, or may be something else's
     ("Room with a TV | $99", "has tv, in some rooms"),
     ("The Attic | WiFi | Free\nTV", "no charge for wifi, in The Attic; has tv, in The Attic"),
   ] {
-    expect_reading(text, expected, list)
+    expect_understood(text, expected)
   }
 }
 
@@ -1447,7 +1383,6 @@ test "a row may start in lower case" {
 }
 
 test "a price for several nights is read and quoted as one for members is" {
-  list = phrases.parse(phrases.built_in)
   length = each(
     "2 nights",
     "three days",
@@ -1469,13 +1404,13 @@ test "a price for several nights is read and quoted as one for members is" {
     "WiFi is $5, and parking is $25 for @.",
     "Rates do not include a resort fee of $25 for @.",
   ] {
-    expected = readings(text.replace("@", "members"), list).map(it => it.replace("members", length))
-    expect (text, readings(text.replace("@", length), list)) == (text, expected)
+    expected =
+      understood_and_quoted(text.replace("@", "members")).map(it => it.replace("members", length))
+    expect (text, understood_and_quoted(text.replace("@", length))) == (text, expected)
   }
 }
 
 test "a period is its price's, before the item as it is after the price" {
-  list = phrases.parse(phrases.built_in)
   period = each("hourly", "daily", "nightly", "weekly", "monthly", "yearly", "per stay")
   for text in [
     "@ parking is $25 #.",
@@ -1486,12 +1421,11 @@ test "a period is its price's, before the item as it is after the price" {
     "Rates do not include a @ resort fee of $25 #.",
   ] {
     expected = understood(text.replace("@ ", "").replace("#", period))
-    expect_reading(text.replace("@", period).replace(" #", ""), expected, list)
+    expect_understood(text.replace("@", period).replace(" #", ""), expected)
   }
 }
 
 test "per stay is its price's wherever it stands beside it" {
-  list = phrases.parse(phrases.built_in)
   for text in [
     "Parking per stay is $25.",
     "Parking (per stay): $25",
@@ -1501,12 +1435,11 @@ test "per stay is its price's wherever it stands beside it" {
     "Parking is $25 per van, per stay.",
     "Daily parking is $25 per van per stay.",
   ] {
-    expect_reading(text, "parking at 25.00 USD per stay", list)
+    expect_understood(text, "parking at 25.00 USD per stay")
   }
 }
 
 test "nights are a condition only on a price that has no period" {
-  list = phrases.parse(phrases.built_in)
   for text in [
     "For 3 nights, parking is $25",
     "Parking for 3 nights ($25)",
@@ -1518,7 +1451,7 @@ test "nights are a condition only on a price that has no period" {
     "Daily parking is $25 for 3 nights",
     "Parking | $25 for 3 nights",
   ] {
-    expect_reading(text, "parking at 25.00 USD, {unclear}", list)
+    expect_understood(text, "parking at 25.00 USD, {unclear}")
   }
 
   for (text, expected) in [
@@ -1528,7 +1461,7 @@ test "nights are a condition only on a price that has no period" {
     ("Book for 3 nights, and parking is $25", "parking at 25.00 USD"),
     ("Parking is free for 3 nights", "no charge for parking"),
   ] {
-    expect_reading(text, expected, list)
+    expect_understood(text, expected)
   }
 }
 
@@ -1546,7 +1479,6 @@ test "either end of a range may say which dollars it's in" {
 }
 
 test "the word dollars is read as a bare dollar sign is" {
-  list = phrases.parse(phrases.built_in)
   hotel = Hotel { ..inn(), currency_code: each("USD", "CAD", "EUR") }
   for (word, sign) in [
     ("1 dollar", "$1"),
@@ -1557,7 +1489,7 @@ test "the word dollars is read as a bare dollar sign is" {
     ("20 dollars NZD to 30 dollars", "$20 NZD to $30"),
     ("US$20 to 30 dollars", "US$20 to $30"),
   ] {
-    [said, expected] = [word, sign].map(price => read("Parking is {price}", hotel, list)[0].promise)
+    [said, expected] = [word, sign].map(price => promises_in("Parking is {price}", hotel)[0])
       else panic("two readings")
     expect (word, said) == (word, expected)
   }
@@ -1580,7 +1512,6 @@ test "only a bare dollar sign, or the word, gives way" {
 }
 
 test "what rooms have one of is one claim" {
-  list = phrases.parse(phrases.built_in)
   beds = "has 1 king bed or 1 queen bed"
   for (text, expected) in [
     ("Rooms have either a king- or queen-size bed", beds),
@@ -1603,12 +1534,11 @@ test "what rooms have one of is one claim" {
     ("Some rooms have a bath or a patio", "has bathtub or something else, in some rooms"),
     ("Rooms have a bath or a sauna (winter only)", "has bathtub or sauna, in Dec-Feb"),
   ] {
-    expect_reading(text, expected, list)
+    expect_understood(text, expected)
   }
 }
 
 test "an or joins no denials, no claims about money and nothing without the same rooms" {
-  list = phrases.parse(phrases.built_in)
   for (text, expected) in [
     ("Rooms have no bath or sauna", "no bathtub; no sauna"),
     ("No rooms have a king or queen bed", "doesn't have 1 queen bed"),
@@ -1621,12 +1551,11 @@ test "an or joins no denials, no claims about money and nothing without the same
     ),
     ("Rooms have a TV or", "has tv, in some rooms"),
   ] {
-    expect_reading(text, expected, list)
+    expect_understood(text, expected)
   }
 }
 
 test "minutes to a place are read as minutes from it" {
-  list = phrases.parse(phrases.built_in)
   words =
     each("minutes to", "minute to", "mins to", "min to", "minute from", "mins from", "min from")
   for text in [
@@ -1635,12 +1564,11 @@ test "minutes to a place are read as minutes from it" {
     "Our pool is 2-3 @ the beach.",
     "Beach (5 @ the hotel)",
   ] {
-    expect_reading(text.replace("@", words), understood(text.replace("@", "minutes from")), list)
+    expect_understood(text.replace("@", words), understood(text.replace("@", "minutes from")))
   }
 }
 
 test "what something is free of is read the same without its hyphen" {
-  list = phrases.parse(phrases.built_in)
   word = each("Gluten", "dairy", "nut", "sugar", "alcohol", "hassle")
   for text in [
     "@ breakfast and parking.",
@@ -1652,12 +1580,11 @@ test "what something is free of is read the same without its hyphen" {
     "@ rooms have a TV.",
   ] {
     expected = understood(text.replace("@", "{word}-free"))
-    expect_reading(text.replace("@", "{word} free"), expected, list)
+    expect_understood(text.replace("@", "{word} free"), expected)
   }
 }
 
 test "other words for a season are read as the usual ones" {
-  list = phrases.parse(phrases.built_in)
   for text in [
     "The pool is open in @.",
     "In @ we offer a gym and a pool.",
@@ -1668,11 +1595,11 @@ test "other words for a season are read as the usual ones" {
     "Pool (@ only)",
     "Pool (@-winter)",
   ] {
-    expect_reading(text.replace("@", "fall"), understood(text.replace("@", "autumn")), list)
+    expect_understood(text.replace("@", "fall"), understood(text.replace("@", "autumn")))
   }
 
   for words in ["in the warmer months", "during warm months", "in the colder months"] {
-    expect_reading("The pool is open {words}.", "has pool, in some months", list)
+    expect_understood("The pool is open {words}.", "has pool, in some months")
   }
 }
 
@@ -1683,12 +1610,11 @@ test "fall is no season as a verb" {
     "Come in and fall in love with the pool.",
     "Leaves fall on the pool.",
   ] {
-    expect (text, understood(text)) == (text, "has pool")
+    expect_understood(text, "has pool")
   }
 }
 
 test "a denial with an end and no start is read and quoted as one on Mondays is" {
-  list = phrases.parse(phrases.built_in)
   end = each(
     "until June",
     "till mid-May",
@@ -1707,9 +1633,9 @@ test "a denial with an end and no start is read and quoted as one on Mondays is"
     "Parking is not free @.",
     "Parking is free, but not @.",
   ] {
-    expected =
-      readings(text.replace("@", "on Mondays"), list).map(it => it.replace("on Mondays", end))
-    expect (text, readings(text.replace("@", end), list)) == (text, expected)
+    expected = understood_and_quoted(text.replace("@", "on Mondays"))
+      .map(it => it.replace("on Mondays", end))
+    expect (text, understood_and_quoted(text.replace("@", end))) == (text, expected)
   }
 }
 
@@ -1723,7 +1649,6 @@ test "until puts only a denial with no start in doubt" {
 }
 
 test "the hotel's number of guests is a claim only where rooms are mentioned" {
-  list = phrases.parse(phrases.built_in)
   subject = each("We", "The hotel", "Our hotel", "This small hotel", "The property", "In June we")
   for rest in [
     "can accommodate 40 guests",
@@ -1734,7 +1659,7 @@ test "the hotel's number of guests is a claim only where rooms are mentioned" {
   ] {
     said = "{subject} {rest}"
     for opening in ["", "The Attic is snug. ", "The Attic is snug.\n\nGroups:\n"] {
-      expect_reading("{opening}{said}.", "", list)
+      expect_understood("{opening}{said}.", "")
     }
   }
 
@@ -1749,7 +1674,6 @@ test "a room's price after a choice of beds changes nothing" {
 }
 
 test "saying again that something is free never reverses it" {
-  list = phrases.parse(phrases.built_in)
   (said, topic) = each(
     ("Free parking", "parking"),
     ("Breakfast is included", "breakfast"),
@@ -1783,13 +1707,12 @@ test "saying again that something is free never reverses it" {
 
   for first in repeats {
     for second in repeats {
-      expect_reading("{said}{first}{second}.", "no charge for {topic}", list)
+      expect_understood("{said}{first}{second}.", "no charge for {topic}")
     }
   }
 }
 
 test "saying again that something is absent, or isn't free, never reverses it" {
-  list = phrases.parse(phrases.built_in)
   (said, reading) = each(
     ("The spa is closed", "no spa"),
     ("The closed spa is unavailable", "no spa"),
@@ -1810,12 +1733,11 @@ test "saying again that something is absent, or isn't free, never reverses it" {
   ]
 
   for first in repeats {
-    for second in repeats { expect_reading("{said}{first}{second}.", reading, list) }
+    for second in repeats { expect_understood("{said}{first}{second}.", reading) }
   }
 }
 
 test "saying again what a list, a heading or a price says changes nothing" {
-  list = phrases.parse(phrases.built_in)
   both = "no charge for wifi; no charge for parking"
   for (text, expected) in [
     ("WiFi and parking are included at no extra cost", both),
@@ -1830,12 +1752,11 @@ test "saying again what a list, a heading or a price says changes nothing" {
     ("Parking is $25 with no extra fees", "parking at 25.00 USD"),
     ("Parking is $25, not free", "parking at 25.00 USD"),
   ] {
-    expect_reading(text, expected, list)
+    expect_understood(text, expected)
   }
 }
 
 test "a denial still reverses what it's about" {
-  list = phrases.parse(phrases.built_in)
   for (text, expected) in [
     ("The spa is never closed and never unavailable", "has spa"),
     ("The spa is neither closed nor unavailable", "has spa"),
@@ -1850,12 +1771,11 @@ test "a denial still reverses what it's about" {
     ("You don't have to pay for parking", "no charge for parking"),
     ("Parking: you don't have to book or pay", "no charge for parking"),
   ] {
-    expect_reading(text, expected, list)
+    expect_understood(text, expected)
   }
 }
 
 test "rooms that follow all rooms keep the claims that are their own" {
-  list = phrases.parse(phrases.built_in)
   for (text, expected) in [
     ("Of our 40 rooms, 5 suites have a TV", "has tv, in some of {suites}"),
     ("Of our 40 rooms, some with a desk have a TV", "has tv, in some rooms"),
@@ -1871,7 +1791,7 @@ test "rooms that follow all rooms keep the claims that are their own" {
     ("All rooms except suites, some with a desk, have a TV", understood("A TV, except in suites")),
     ("No rooms, including the Attic, have a TV", "no tv"),
   ] {
-    expect_reading(text, expected, list)
+    expect_understood(text, expected)
   }
 
   text = each("All 40 rooms and 5 suites have a TV", "All rooms, including the Attic, have a TV")
@@ -1879,7 +1799,6 @@ test "rooms that follow all rooms keep the claims that are their own" {
 }
 
 test "a later clause about all guests or the whole hotel is read and quoted on its own" {
-  list = phrases.parse(phrases.built_in)
   earlier = each(
     "Suites have a TV",
     "Some rooms have a TV, a desk and no bath",
@@ -1902,14 +1821,13 @@ test "a later clause about all guests or the whole hotel is read and quoted on i
   ] {
     for joiner in [", and", " and", ", but", " while", "; and", " -"] {
       text = "{earlier}{joiner} {clause}."
-      expect (text, readings(text, list))
-        == (text, readings(earlier, list) + readings(clause, list))
+      expect (text, understood_and_quoted(text))
+        == (text, understood_and_quoted(earlier) + understood_and_quoted(clause))
     }
   }
 }
 
 test "all guests and the whole hotel cut off nothing but a clause that names no rooms" {
-  list = phrases.parse(phrases.built_in)
   both = "no charge for wifi; no charge for parking"
   for (text, expected) in [
     ("WiFi and parking are free throughout the hotel", both),
@@ -1926,12 +1844,11 @@ test "all guests and the whole hotel cut off nothing but a clause that names no 
     ("Suites are big, and free WiFi reaches throughout the hotel", "no charge for wifi"),
     ("Suites have a desk, and free WiFi throughout the hotel", "no charge for wifi"),
   ] {
-    expect_reading(text, expected, list)
+    expect_understood(text, expected)
   }
 }
 
 test "a later clause about the rest is read as one about the other rooms is" {
-  list = phrases.parse(phrases.built_in)
   rest = each("rest", "remainder", "rest of them", "rest of the rooms", "others")
   for text in [
     "The Attic has a TV, and the @ have free WiFi.",
@@ -1939,14 +1856,13 @@ test "a later clause about the rest is read as one about the other rooms is" {
     "Suites sleep 4 and the @ sleep 2.",
     "Suites have a TV, but the @ don't have a bath.",
   ] {
-    expected =
-      readings(text.replace("@", "other rooms"), list).map(it => it.replace("other rooms", rest))
-    expect readings(text.replace("@", rest), list) == expected
+    expected = understood_and_quoted(text.replace("@", "other rooms"))
+      .map(it => it.replace("other rooms", rest))
+    expect understood_and_quoted(text.replace("@", rest)) == expected
   }
 }
 
 test "a room's name is read and quoted the same with a digit as with a word" {
-  list = phrases.parse(phrases.built_in)
   kind = each(" Bedroom Suite", "-Bedroom Apartment", "-bedroom Villa", " Person Room", " Bed Loft")
   in_words = Hotel { name: "Inn", rooms: [Room { name: "One{kind}" }, Room { name: "Two{kind}" }] }
   in_digits = Hotel { name: "Inn", rooms: [Room { name: "1{kind}" }, Room { name: "2{kind}" }] }
@@ -1964,12 +1880,8 @@ test "a room's name is read and quoted the same with a digit as with a word" {
   ] {
     said = text.replace("@", kind)
     written = with_digits(said)
-    [expected, found] = [(said, in_words), (written, in_digits)].map(((description, hotel)) => {
-      read(description, hotel, list).map(it => {
-        "{wording.promise_text(it.promise, hotel)}: {description[it.words.start..it.words.end]}"
-      })
-    }) else panic("two readings")
-
+    expected = understood_and_quoted(said, in_words)
+    found = understood_and_quoted(written, in_digits)
     expect not found.is_empty()
     expect found == expected.map(it => with_digits(it))
   }
@@ -1989,7 +1901,6 @@ test "a number is part of a name only where a recorded name starts that way" {
 }
 
 test "what a thing was, and now is, is read as what it is" {
-  list = phrases.parse(phrases.built_in)
   item = each("Breakfast", "The resort fee", "Parking in suites")
   for earlier in [
     "$35",
@@ -2014,26 +1925,17 @@ test "what a thing was, and now is, is read as what it is" {
         ", which was @, is now #",
       ] {
         text = item + way.replace("@", earlier).replace("#", later)
-        expect_reading(
-          text,
-          wording.promise_text(read("{item} is {later}", inn(), list)[0].promise, inn()),
-          list,
-        )
-        words = read(text, inn(), list)[0].words
+        expect_understood(text, wording.promise_text(promises_in("{item} is {later}")[0], inn()))
+        words = read(text, inn(), built_in_list)[0].words
         expect words.start < item.size and text[..words.end].ends_with(later)
       }
     }
   }
 
-  expect_reading(
-    "Rates don't include a city tax (was $5, now waived)",
-    "no charge for city tax",
-    list,
-  )
+  expect_understood("Rates don't include a city tax (was $5, now waived)", "no charge for city tax")
 }
 
 test "a later price that's something else's is no second claim, and replaces nothing" {
-  list = phrases.parse(phrases.built_in)
   for text in [
     "Parking is $5 per hour, and rates are $99 per night",
     "Parking is $5 per hour, rooms from $99 per night",
@@ -2045,7 +1947,7 @@ test "a later price that's something else's is no second claim, and replaces not
     "Parking was $5 per hour, and now rooms are $99",
     "Parking was $5 per hour and dinner was $30, now $20",
   ] {
-    expect_reading(text, "parking at 5.00 USD per hour", list)
+    expect_understood(text, "parking at 5.00 USD per hour")
   }
 
   expect understood("Breakfast $15, from $99 per night") == "breakfast at 15.00 USD"
@@ -2055,15 +1957,14 @@ test "a later price that's something else's is no second claim, and replaces not
 
 // The words between the underscores give an amount. They may be quoted only if they're inside what
 // would be quoted without them.
-fn expect_amount_changes_nothing(text: Str, list: PhraseList) {
+fn expect_amount_changes_nothing(text: Str) {
   [before, amount, after] = text.split('_').list() else panic("one amount")
-  found = readings("{before}{amount}{after}", list).map(it => it.replace(amount, ""))
+  found = understood_and_quoted("{before}{amount}{after}").map(it => it.replace(amount, ""))
   expect not found.is_empty()
-  expect (text, found) == (text, readings("{before}{after}", list))
+  expect (text, found) == (text, understood_and_quoted("{before}{after}"))
 }
 
 test "a promise of no charge is read and quoted as it is without the thing's worth" {
-  list = phrases.parse(phrases.built_in)
   worth = each(
     " worth $15",
     " worth up to $15 a day",
@@ -2088,12 +1989,11 @@ test "a promise of no charge is read and quoted as it is without the thing's wor
     "No resort fee@.",
     "A resort fee applies, but breakfast@ is free for members.",
   ] {
-    expect_amount_changes_nothing(text.replace("@", "_{worth}_"), list)
+    expect_amount_changes_nothing(text.replace("@", "_{worth}_"))
   }
 }
 
 test "a promise of no charge is read and quoted as it is without the amount that's waived" {
-  list = phrases.parse(phrases.built_in)
   for fee in [
     "The _$35 _resort fee",
     "The _$35 nightly _parking fee",
@@ -2110,7 +2010,7 @@ test "a promise of no charge is read and quoted as it is without the amount that
       "is not charged",
       "waived",
     ] {
-      expect_amount_changes_nothing("{fee} {rest}.", list)
+      expect_amount_changes_nothing("{fee} {rest}.")
     }
   }
 
@@ -2125,13 +2025,12 @@ test "a promise of no charge is read and quoted as it is without the amount that
     "Parking is free_ not $25_.",
     "Free parking_ usually priced at $25_.",
   ] {
-    expect_amount_changes_nothing(text, list)
-    expect read(text.replace("_", ""), inn(), list)[0].promise.assertion is :free(_)
+    expect_amount_changes_nothing(text)
+    expect promises_in(text.replace("_", ""))[0].assertion is :free(_)
   }
 }
 
 test "an amount that guests are asked for stays a price" {
-  list = phrases.parse(phrases.built_in)
   for text in [
     "The $15 breakfast fee is not waived",
     "The breakfast fee ($15) is never waived",
@@ -2154,13 +2053,12 @@ test "an amount that guests are asked for stays a price" {
     "Breakfast is $15, with free service",
     "Free WiFi and $15 breakfast",
   ] {
-    is_priced = readings(text, list).any(it => it.starts_with("breakfast at 15.00 USD"))
+    is_priced = understood_and_quoted(text).any(it => it.starts_with("breakfast at 15.00 USD"))
     expect (text, is_priced) == (text, true)
   }
 }
 
 test "rooms that aren't a verb's subject change no reading" {
-  list = phrases.parse(phrases.built_in)
   rooms = each("family rooms", "the Spa Suite", "some suites", "garden rooms")
   for text in [
     "@, free parking and a gym are available",
@@ -2168,7 +2066,7 @@ test "rooms that aren't a verb's subject change no reading" {
     "Our @, a pool with a bar, and free WiFi can be yours",
     "@, a gym and parking are included, and there is a spa",
   ] {
-    expect_reading(text.replace("@", rooms), understood(text.replace("@, ", "")), list)
+    expect_understood(text.replace("@", rooms), understood(text.replace("@, ", "")))
   }
 
   for text in [
@@ -2178,14 +2076,13 @@ test "rooms that aren't a verb's subject change no reading" {
     "@rates for # include:\n- parking",
   ] {
     said = text.replace("#", rooms)
-    expect_reading(said.replace("@", "room "), understood(said.replace("@", "")), list)
+    expect_understood(said.replace("@", "room "), understood(said.replace("@", "")))
   }
 }
 
 test "rooms are still the subject past a description of them" {
-  list = phrases.parse(phrases.built_in)
   for text in ["Suites, with a TV and a desk, are available", "Suites, big and bright, have a TV"] {
-    expect_reading(text, "has tv, in {suites}", list)
+    expect_understood(text, "has tv, in {suites}")
   }
 
   expect understood("Suites and beach chalets have a TV")
@@ -2193,7 +2090,6 @@ test "rooms are still the subject past a description of them" {
 }
 
 test "an amount that describes another noun changes no reading" {
-  list = phrases.parse(phrases.built_in)
   for opening in [
     "Breakfast is included",
     "WiFi and parking are not included",
@@ -2210,7 +2106,7 @@ test "an amount that describes another noun changes no reading" {
       "the rate_ of $99_ ($15)",
       "the rate_ of $99_, and costs $15",
     ] {
-      expect_amount_changes_nothing("{opening} in {rate}.", list)
+      expect_amount_changes_nothing("{opening} in {rate}.")
     }
   }
 
@@ -2220,12 +2116,11 @@ test "an amount that describes another noun changes no reading" {
     "A resort fee of $35 a night covers WiFi plus a _$10 daily _credit at the shop.",
     "We offer parking, WiFi, and a _$10 _voucher.",
   ] {
-    expect_amount_changes_nothing(text, list)
+    expect_amount_changes_nothing(text)
   }
 }
 
 test "an amount in brackets, or in a remark, is still the item's" {
-  list = phrases.parse(phrases.built_in)
   for text in [
     "Parking is not included in the rate ($15)",
     "Parking is available at a rate of $15",
@@ -2233,12 +2128,11 @@ test "an amount in brackets, or in a remark, is still the item's" {
     "There is parking, and a $15 supplement applies",
     "There is parking and a $15 garage fee",
   ] {
-    expect_reading(text, "parking at 15.00 USD", list)
+    expect_understood(text, "parking at 15.00 USD")
   }
 }
 
 test "sparing some guests leaves the price's claim as it is" {
-  list = phrases.parse(phrases.built_in)
   price =
     each("Parking is $25 per night", "The resort fee is $35", "WiFi is $1 an hour or $5 a day")
   for waiver in [
@@ -2248,14 +2142,13 @@ test "sparing some guests leaves the price's claim as it is" {
     ", with no charge for children",
     ". It is free for members",
   ] {
-    (found, alone) = (readings(price + waiver, list), readings(price, list))
+    (found, alone) = (understood_and_quoted(price + waiver), understood_and_quoted(price))
     expect found.size == alone.size + 1 and found[..alone.size] == alone
     expect found[alone.size].starts_with("no charge") and found[alone.size].contains(unclear)
   }
 }
 
 test "a word for free that's left out is read as if it were there" {
-  list = phrases.parse(phrases.built_in)
   word = each("free", "included", "complimentary")
   for (first, second) in [
     ("Parking is @", "Breakfast is not"),
@@ -2266,7 +2159,7 @@ test "a word for free that's left out is read as if it were there" {
   ] {
     for link in [". ", ". But ", "\n", ", but ", "; "] {
       text = first.replace("@", word) + link + second
-      expect_reading("{text}.", understood("{text} {word}."), list)
+      expect_understood("{text}.", understood("{text} {word}."))
     }
   }
 }
@@ -2288,7 +2181,6 @@ test "only the sentence just before supplies a word for free, and it isn't quote
 }
 
 test "giving a length again in brackets changes no reading" {
-  list = phrases.parse(phrases.built_in)
   again = each("984 ft", "about 0.2 miles", "984 ft.", "roughly 330 yards", "5 minutes")
   for text in [
     "The beach is 300 m@ from the hotel.",
@@ -2297,6 +2189,6 @@ test "giving a length again in brackets changes no reading" {
     "Parking is within 300 m@.",
     "We have a 300 m@ pool.",
   ] {
-    expect_reading(text.replace("@", " ({again})"), understood(text.replace("@", "")), list)
+    expect_understood(text.replace("@", " ({again})"), understood(text.replace("@", "")))
   }
 }
