@@ -4,8 +4,7 @@ import server/scenarios {
   CommandResult, check_all_or_nothing, check_concurrent, main_host, read_file, run_command,
   write_file,
 }
-import ./folders
-import ./main
+import ./folder_helpers { records_with, with_hotel, write_hotel }
 
 const mar_description = """
   Relax by the pool. We have a sauna.
@@ -21,11 +20,6 @@ const mar_records = `
     "fees": [{"name": "breakfast", "amount": 15}]
   }
   `
-
-fn with_hotel(description: Str, scene: fn()) {
-  files: [(Str, [u8])] = [("h/description.txt", description), ("h/records.json", mar_records)]
-  scenarios.run(main.main, autostart: false, files: files, scene)
-}
 
 const pool_accepted = `
   {
@@ -61,7 +55,7 @@ const pool_finding = """
 const one_contradicted = "1 claim in 1 listing: 1 contradicted, 0 unconfirmed, 0 confirmed.\n"
 
 test "an accepted finding is only counted, unless all are asked for" with scenarios {
-  with_hotel("Relax by the pool.", () => {
+  with_hotel("Relax by the pool.", mar_records, () => {
     write_file("h/accepted.json", pool_accepted)
     totals = "1 claim in 1 listing: 0 contradicted, 0 unconfirmed, 0 confirmed, 1 accepted.\n"
     expect run_command("h") == CommandResult { stdout: totals }
@@ -73,7 +67,7 @@ test "an accepted finding is only counted, unless all are asked for" with scenar
 }
 
 test "an acceptance lapses until everything changes back" with scenarios {
-  with_hotel("Relax by the pool.", () => {
+  with_hotel("Relax by the pool.", mar_records, () => {
     write_file("h/accepted.json", pool_accepted)
     write_file("h/records.json", mar_records.replace("oct", "sep"))
     stdout = "{pool_finding.replace("Oct", "Sep")}  Lapsed:    In season\n\n{one_contradicted}"
@@ -152,17 +146,16 @@ test "a saved file hides one finding, and its other has lapsed with the fee" wit
     2 claims in 1 listing: 1 contradicted, 0 unconfirmed, 0 confirmed, 1 accepted.
 
     """
-  records = folders.records_with(`"fees": [{"name": "parking", "amount": 30}]`, "Alder Inn")
-  folders.with_hotel("A sauna.\nEnjoy free parking.\n", records, () => {
+  records = records_with(`"fees": [{"name": "parking", "amount": 30}]`, "Alder Inn")
+  with_hotel("A sauna.\nEnjoy free parking.\n", records, () => {
     write_file("h/accepted.json", saved)
     expect run_command("--all h") == CommandResult { exit_code: 1, stdout }
   })
 }
 
 test "an acceptance is for its own folder" with scenarios {
-  with_hotel("Relax by the pool.", () => {
-    write_file("other/description.txt", "Relax by the pool.")
-    write_file("other/records.json", mar_records)
+  with_hotel("Relax by the pool.", mar_records, () => {
+    write_hotel("other", "Relax by the pool.", mar_records)
     write_file("other/accepted.json", pool_accepted)
     totals = "2 claims in 2 listings: 1 contradicted, 0 unconfirmed, 0 confirmed, 1 accepted.\n"
     expect run_command("other h")
@@ -184,7 +177,7 @@ fn unusable_files() -> List<Text> {
 }
 
 test "a listing is checked with nothing accepted if its file can't be used" with scenarios {
-  with_hotel("Relax by the pool.", () => {
+  with_hotel("Relax by the pool.", mar_records, () => {
     contents = each(unusable_files())
     write_file(each("h/accepted.json", "h/accepted.json/inside"), contents)
     run = run_command("h")
@@ -194,7 +187,7 @@ test "a listing is checked with nothing accepted if its file can't be used" with
 }
 
 test "accepting prints the finding, and saves it for a person to read" with scenarios {
-  with_hotel(mar_description, () => {
+  with_hotel(mar_description, mar_records, () => {
     expect run_command("--accept 1:14 --reason First h").exit_code == 0
     expect run_command("--accept 1:14 --reason 'In season' h")
       == CommandResult { stdout: "{pool_finding}  Accepted:  In season\n\n" }
@@ -205,7 +198,7 @@ test "accepting prints the finding, and saves it for a person to read" with scen
 const adults = "breakfast at 15.00 USD, with a condition or unclear wording"
 
 test "findings that share a position are picked by their reading" with scenarios {
-  with_hotel(mar_description, () => {
+  with_hotel(mar_description, mar_records, () => {
     stderr = """
       listing-check: h/description.txt:2:1: pick one of these with --read-as:
       listing-check:   {adults}
@@ -235,7 +228,7 @@ fn positions(arguments: Str) -> Text {
 }
 
 test "a repeat is accepted and reopened too, unless it's read another way" with scenarios {
-  with_hotel("A pool.\n\nA\npool.\n\nNearby:\nA pool.\n\nA pool!", () => {
+  with_hotel("A pool.\n\nA\npool.\n\nNearby:\nA pool.\n\nA pool!", mar_records, () => {
     expect positions("--accept 4:1 --reason Yes h") == "h:1:3 h:4:1"
     expect positions("h") == "h:9:3 h:7:3"
     expect positions("--reopen 1:3 h") == "h:1:3 h:4:1"
@@ -244,13 +237,13 @@ test "a repeat is accepted and reopened too, unless it's read another way" with 
 }
 
 test "findings with the same position and reading are accepted together" with scenarios {
-  with_hotel("No pool or swimming pool.", () => {
+  with_hotel("No pool or swimming pool.", mar_records, () => {
     expect positions("--accept 1:1 --reason Yes h") == "h:1:1 h:1:1"
   })
 }
 
 test "accepting uses the phrase list that it's given" with scenarios {
-  with_hotel("A dip.", () => {
+  with_hotel("A dip.", mar_records, () => {
     write_file("mine", run_command("--print-phrases").stdout + "amenity pool: dip\n")
     expect positions("--phrases mine --accept 1:3 --reason Yes h") == "h:1:3"
     expect run_command("--phrases mine h").exit_code == 0
@@ -265,7 +258,7 @@ fn expect_refusal(arguments: Str) {
 }
 
 test "a refused command prints nothing and changes nothing" with scenarios {
-  with_hotel(mar_description + "Breakfast is $15.", () => {
+  with_hotel(mar_description + "Breakfast is $15.", mar_records, () => {
     if each(true, false) { write_file("h/accepted.json", pool_accepted) }
     for arguments in [
       "--accept 1:14 h",
@@ -309,7 +302,7 @@ test "a refused command prints nothing and changes nothing" with scenarios {
 }
 
 test "a file that can't be used is left alone" with scenarios {
-  with_hotel(mar_description, () => {
+  with_hotel(mar_description, mar_records, () => {
     write_file("h/accepted.json", each(unusable_files()))
     expect_refusal("--accept 1:14 --reason Yes h")
     expect_refusal("--reopen 1:14 h")
@@ -318,7 +311,7 @@ test "a file that can't be used is left alone" with scenarios {
 }
 
 test "reopening chooses among the accepted findings" with scenarios {
-  with_hotel(mar_description, () => {
+  with_hotel(mar_description, mar_records, () => {
     children = adults.replace("15", "8")
     for reading in [adults, children] {
       expect positions("--accept 2:1 --read-as '{reading}' --reason Menu h") == "h:2:1"
@@ -334,7 +327,7 @@ test "reopening chooses among the accepted findings" with scenarios {
 }
 
 test "a lapsed finding can be accepted afresh" with scenarios {
-  with_hotel("Relax by the pool.", () => {
+  with_hotel("Relax by the pool.", mar_records, () => {
     write_file("h/accepted.json", pool_accepted)
     write_file("h/records.json", mar_records.replace("oct", "sep"))
     expect run_command("--accept 1:14 --reason Shorter h").stdout
@@ -345,15 +338,9 @@ test "a lapsed finding can be accepted afresh" with scenarios {
 }
 
 test "reopening clears a lapsed acceptance for good" with scenarios {
-  with_hotel("Enjoy free parking.\n", () => {
-    inn_records = `
-      {
-        "name": "Alder Inn",
-        "currency": "USD",
-        "fees": [{"name": "parking", "amount": 25, "per": "night"}]
-      }
-      `
-    write_file("h/records.json", inn_records)
+  inn_records =
+    records_with(`"fees": [{"name": "parking", "amount": 25, "per": "night"}]`, "Alder Inn")
+  with_hotel("Enjoy free parking.\n", inn_records, () => {
     expect positions("--accept 1:7 --reason 'Free for direct bookings' h") == "h:1:7"
     write_file("h/records.json", inn_records.replace("25", "30"))
 
@@ -379,7 +366,7 @@ test "reopening clears a lapsed acceptance for good" with scenarios {
 }
 
 test "reopening chooses among the accepted and lapsed findings together" with scenarios {
-  with_hotel(mar_description, () => {
+  with_hotel(mar_description, mar_records, () => {
     expect positions("--accept 2:1 --read-as '{adults}' --reason Old h") == "h:2:1"
     write_file("h/records.json", mar_records.replace("15", "18"))
     children = adults.replace("15", "8")
@@ -394,7 +381,7 @@ test "reopening chooses among the accepted and lapsed findings together" with sc
 }
 
 test "accepting what's unconfirmed leaves out money and keeps earlier reasons" with scenarios {
-  with_hotel("A gym. Free WiFi. A pool. A sauna. A bar. A gym.", () => {
+  with_hotel("A gym. Free WiFi. A pool. A sauna. A bar. A gym.", mar_records, () => {
     expect positions("--accept 1:29 --reason Mine h") == "h:1:29"
     expect positions("--accept unconfirmed --reason Visit h") == "h:1:3 h:1:38 h:1:45"
     expect positions("h") == "h:1:8 h:1:21"
@@ -404,7 +391,7 @@ test "accepting what's unconfirmed leaves out money and keeps earlier reasons" w
 }
 
 test "accepting what's unconfirmed takes lapsed findings too" with scenarios {
-  with_hotel("Relax by the pool.", () => {
+  with_hotel("Relax by the pool.", mar_records, () => {
     expect run_command("--accept unconfirmed --reason Visit h") == CommandResult {}
     expect read_file("h/accepted.json") is none
 
@@ -416,12 +403,8 @@ test "accepting what's unconfirmed takes lapsed findings too" with scenarios {
 }
 
 test "one bad folder doesn't keep the others from being accepted" with scenarios {
-  with_hotel("A gym.", () => {
-    for folder in ["bad", "last"] {
-      write_file("{folder}/description.txt", "A bar.")
-      write_file("{folder}/records.json", mar_records)
-    }
-
+  with_hotel("A gym.", mar_records, () => {
+    for folder in ["bad", "last"] { write_hotel(folder, "A bar.", mar_records) }
     write_file("bad/accepted.json", "not json")
     run = run_command("--accept unconfirmed --reason Visit --json h gone bad h last")
     expect run.exit_code == 2 and run.stdout.lines().size == 2
@@ -432,7 +415,7 @@ test "one bad folder doesn't keep the others from being accepted" with scenarios
 }
 
 test "acceptances outlast a new paragraph, but not a new fee" with scenarios {
-  with_hotel(mar_description, () => {
+  with_hotel(mar_description, mar_records, () => {
     season = "The season is given on the page"
     expect run_command("--accept 1:14 --reason '{season}' h")
       == CommandResult { stdout: "{pool_finding}  Accepted:  {season}\n\n" }
@@ -496,7 +479,7 @@ table Change | arguments: Str {
 
 // The pool and the adults' breakfast are accepted already.
 fn with_acceptances(scene: fn()) {
-  with_hotel(mar_description, () => {
+  with_hotel(mar_description, mar_records, () => {
     expect positions("--accept 1:14 --reason First h") == "h:1:14"
     expect positions("--accept 2:1 --read-as '{adults}' --reason Menu h") == "h:2:1"
     scene()
@@ -549,7 +532,6 @@ fn World.line(self, sentence: Sentence) -> Int {
 fn World.write(self) {
   var lines = List.filled(9, "")
   for sentence in Sentence.all { lines[@line(sentence) - 1] = sentence.text }
-  write_file("h/description.txt", lines.join("\n"))
 
   var amenities: List<Text> = [`{"name": "pool", "months": "jan-@"}`]
   amenities[0] = amenities[0].replace("@", ["dec", "may", "jun"][@pool])
@@ -565,7 +547,7 @@ fn World.write(self) {
 
   currency = if @is_in_euros { "EUR" } else { "USD" }
   lists = "\"amenities\": [{amenities.join(",")}], \"fees\": [{fees.join(",")}]"
-  write_file("h/records.json", "\{\"name\": \"Inn\", \"currency\": \"{currency}\", {lists}}")
+  write_hotel("h", lines.join("\n"), records_with(lists, currency: currency))
 }
 
 // The sentence's verdict, and all else that its acceptance depends on.
@@ -642,7 +624,7 @@ fn Model.expect_report(self) {
 test "any run of commands and edits matches a plain model" (world: World, steps: [Step; 12])
     with scenarios {
   set_time_limit(120s)
-  with_hotel("", () => {
+  with_hotel("", mar_records, () => {
     var model = Model { world }
     world.write()
     for at, step in steps {

@@ -1,5 +1,5 @@
 import server/scenarios { CommandResult, run_command, write_file }
-import ./folders { expect_check, records_with, with_hotel, write_hotel }
+import ./folder_helpers { expect_check, records_with, with_hotel, write_hotel }
 
 const inn_records = `
   {

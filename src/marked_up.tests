@@ -1,14 +1,7 @@
 // Runs the program on descriptions that have HTML in them.
 
 import server/scenarios { CommandResult, run_command, write_file }
-import ./main
-
-// The records have these fields besides a name.
-fn with_hotel(description: Str, fields: Str, scene: fn()) {
-  records = "\{\"name\": \"Alder Inn\", {fields}}"
-  files: [(Str, [u8])] = [("h/description.txt", description), ("h/records.json", records)]
-  scenarios.run(main.main, autostart: false, files: files, scene)
-}
+import ./folder_helpers { expect_check, records_with, with_hotel }
 
 fn all_confirmed(count: Int) -> CommandResult {
   claims = count.with_noun("claim", "claims")
@@ -17,18 +10,19 @@ fn all_confirmed(count: Int) -> CommandResult {
   }
 }
 
-const paid_parking = `
-  "currency": "USD",
-  "amenities": [{"name": "pool", "available": false}, {"name": "spa", "available": false}],
-  "fees": [{"name": "parking", "amount": 25, "per": "night"}]
+const alder_inn = `
+  {
+    "name": "Alder Inn",
+    "currency": "USD",
+    "amenities": [{"name": "pool", "available": false}, {"name": "spa", "available": false}],
+    "fees": [{"name": "parking", "amount": 25, "per": "night"}]
+  }
   `
 
 test "a link's address and title claim nothing" with scenarios {
   description =
     `There is <STRONG>no</STRONG> pool. See <a href="/spa" title="Free parking">our map</a>.`
-  with_hotel(description + "\n", paid_parking, () => {
-    expect run_command("h") == all_confirmed(1)
-  })
+  expect_check(description + "\n", alder_inn, all_confirmed(1))
 }
 
 test "paragraphs and breaks part sentences as they do in plain text" with scenarios {
@@ -39,11 +33,10 @@ test "paragraphs and breaks part sentences as they do in plain text" with scenar
 
     """
   fields = `
-    "currency": "USD",
     "amenities": [{"name": "pool", "available": false}, {"name": "spa", "available": false}],
     "fees": [{"name": "wifi", "amount": 0}, {"name": "parking", "amount": 0}]
     `
-  with_hotel(description, fields, () => { expect run_command("h") == all_confirmed(4) })
+  expect_check(description, records_with(fields, "Alder Inn"), all_confirmed(4))
 }
 
 test "signs for less and more hide nothing between them" with scenarios {
@@ -53,23 +46,21 @@ test "signs for less and more hide nothing between them" with scenarios {
     Children <5 are welcome. There is <em>no</em> pool. Groups >8 should call.
 
     """
-  with_hotel(description, paid_parking, () => {
-    stdout = """
-      h/description.txt:1:7: contradicted (money), Alder Inn
-        Sentence:  Enjoy free parking.
-        Words:     free parking
-        Read as:   no charge for parking
-        Record:    fees[0] parking: 25.00 USD per night
+  stdout = """
+    h/description.txt:1:7: contradicted (money), Alder Inn
+      Sentence:  Enjoy free parking.
+      Words:     free parking
+      Read as:   no charge for parking
+      Record:    fees[0] parking: 25.00 USD per night
 
-      2 claims in 1 listing: 1 contradicted, 0 unconfirmed, 1 confirmed.
+    2 claims in 1 listing: 1 contradicted, 0 unconfirmed, 1 confirmed.
 
-      """
-    expect run_command("h") == CommandResult { exit_code: 1, stdout }
-  })
+    """
+  expect_check(description, alder_inn, CommandResult { exit_code: 1, stdout })
 }
 
 test "a finding is quoted, placed and accepted as it stands in the file" with scenarios {
-  with_hotel("<p>Hello</p>\n<p>Café<br>Enjoy <b>fr<i>ee</i></b> parking.</p>", paid_parking, () => {
+  with_hotel("<p>Hello</p>\n<p>Café<br>Enjoy <b>fr<i>ee</i></b> parking.</p>", alder_inn, () => {
     finding = """
       h/description.txt:2:21: contradicted (money), Alder Inn
         Sentence:  Enjoy <b>fr<i>ee</i></b> parking.
@@ -93,31 +84,33 @@ test "a finding is quoted, placed and accepted as it stands in the file" with sc
 
 test "a no-break space doesn't part free from parking" with scenarios {
   fields = `
-    "currency": "USD",
     "fees": [
       {"name": "parking", "amount": 0},
       {"name": "wifi", "amount": 0},
       {"name": "breakfast", "amount": 0}
     ]
     `
-  with_hotel("Enjoy free&nbsp;parking. Fr<b>ee</b> WiFi &amp; breakfast.\n", fields, () => {
-    expect run_command("h") == all_confirmed(3)
-  })
+  expect_check(
+    "Enjoy free&nbsp;parking. Fr<b>ee</b> WiFi &amp; breakfast.\n",
+    records_with(fields, "Alder Inn"),
+    all_confirmed(3),
+  )
 }
 
 test "an entity doesn't hide a charge, even after the hotel's name" with scenarios {
-  with_hotel("Alder&nbsp;Inn&rsquo;s guests get free&nbsp;parking.", paid_parking, () => {
-    stdout = """
-      h/description.txt:1:35: contradicted (money), Alder Inn
-        Sentence:  Alder&nbsp;Inn&rsquo;s guests get free&nbsp;parking.
-        Words:     free&nbsp;parking
-        Read as:   no charge for parking
-        Record:    fees[0] parking: 25.00 USD per night
+  stdout = """
+    h/description.txt:1:35: contradicted (money), Alder Inn
+      Sentence:  Alder&nbsp;Inn&rsquo;s guests get free&nbsp;parking.
+      Words:     free&nbsp;parking
+      Read as:   no charge for parking
+      Record:    fees[0] parking: 25.00 USD per night
 
-      1 claim in 1 listing: 1 contradicted, 0 unconfirmed, 0 confirmed.
+    1 claim in 1 listing: 1 contradicted, 0 unconfirmed, 0 confirmed.
 
-      """
-    expect run_command("h") == CommandResult { exit_code: 1, stdout }
+    """
+  expect_check("Alder&nbsp;Inn&rsquo;s guests get free&nbsp;parking.", alder_inn, CommandResult {
+    exit_code: 1,
+    stdout,
   })
 }
 
@@ -125,15 +118,14 @@ test "prices and denials may be written with entities" with scenarios {
   description =
     "Parking is &euro;25 per night. We don&#39;t have a pool. Breakfast is &#x20AC;15.\n"
   fields = `
-    "currency": "EUR",
     "amenities": [{"name": "pool", "available": false}],
     "fees": [{"name": "parking", "amount": 25, "per": "night"}, {"name": "breakfast", "amount": 15}]
     `
-  with_hotel(description, fields, () => { expect run_command("h") == all_confirmed(3) })
+  expect_check(description, records_with(fields, "Alder Inn", "EUR"), all_confirmed(3))
 }
 
 test "the records and the phrase list have no markup" with scenarios {
-  with_hotel("A &lt;i&gt;dip.", `"amenities": [{"name": "<b>pool"}]`, () => {
+  with_hotel("A &lt;i&gt;dip.", `{"name": "Alder Inn", "amenities": [{"name": "<b>pool"}]}`, () => {
     write_file("mine", "amenity pool: <i>dip, pool")
     run = run_command("--phrases mine h")
     expect run.stdout.contains("  Words:     &lt;i&gt;dip\n  Read as:   has pool\n")

@@ -1,16 +1,7 @@
 // Runs the program on wording that's easy to read as something else, and so to let a charge pass.
 
-import server/scenarios { CommandResult, run_command }
-import ./main
-
-// The records have these fields besides a name and a currency.
-fn expect_check(description: Str, fields: Str, expected: CommandResult) {
-  records = "\{\"name\": \"Alder Inn\", \"currency\": \"USD\", {fields}}"
-  files: [(Str, [u8])] = [("h/description.txt", description), ("h/records.json", records)]
-  scenarios.run(main.main, autostart: false, files: files, () => {
-    expect run_command("h") == expected
-  })
-}
+import server/scenarios { CommandResult }
+import ./folder_helpers { expect_check, records_with }
 
 test "what is included at no extra cost is promised free" with scenarios {
   description = """
@@ -43,7 +34,8 @@ test "what is included at no extra cost is promised free" with scenarios {
     8 claims in 1 listing: 1 contradicted, 0 unconfirmed, 7 confirmed.
 
     """
-  expect_check(description, fields, CommandResult { exit_code: 1, stdout })
+  records = records_with(fields, "Alder Inn")
+  expect_check(description, records, CommandResult { exit_code: 1, stdout })
 }
 
 test "naming some rooms among all of them hides no exception" with scenarios {
@@ -96,7 +88,8 @@ test "naming some rooms among all of them hides no exception" with scenarios {
     7 claims in 1 listing: 4 contradicted, 0 unconfirmed, 3 confirmed.
 
     """
-  expect_check(description, fields, CommandResult { exit_code: 1, stdout })
+  records = records_with(fields, "Alder Inn")
+  expect_check(description, records, CommandResult { exit_code: 1, stdout })
 }
 
 test "a room whose name starts with a digit is judged by its own records" with scenarios {
@@ -136,7 +129,8 @@ test "a room whose name starts with a digit is judged by its own records" with s
     4 claims in 1 listing: 2 contradicted, 0 unconfirmed, 2 confirmed.
 
     """
-  expect_check(description, fields, CommandResult { exit_code: 1, stdout })
+  records = records_with(fields, "Alder Inn")
+  expect_check(description, records, CommandResult { exit_code: 1, stdout })
 }
 
 test "a second price is checked, and a former one is not" with scenarios {
@@ -172,7 +166,8 @@ test "a second price is checked, and a former one is not" with scenarios {
     7 claims in 1 listing: 2 contradicted, 0 unconfirmed, 5 confirmed.
 
     """
-  expect_check(description, fields, CommandResult { exit_code: 1, stdout })
+  records = records_with(fields, "Alder Inn")
+  expect_check(description, records, CommandResult { exit_code: 1, stdout })
 }
 
 test "what is free beside its worth is confirmed by no charge" with scenarios {
@@ -197,7 +192,8 @@ test "what is free beside its worth is confirmed by no charge" with scenarios {
     5 claims in 1 listing: 0 contradicted, 0 unconfirmed, 5 confirmed.
 
     """
-  expect_check(description, fields, CommandResult { stdout })
+  records = records_with(fields, "Alder Inn")
+  expect_check(description, records, CommandResult { stdout })
 }
 
 test "what is free beside its worth is contradicted by that amount" with scenarios {
@@ -225,7 +221,8 @@ test "what is free beside its worth is contradicted by that amount" with scenari
     2 claims in 1 listing: 2 contradicted, 0 unconfirmed, 0 confirmed.
 
     """
-  expect_check(description, fields, CommandResult { exit_code: 1, stdout })
+  records = records_with(fields, "Alder Inn")
+  expect_check(description, records, CommandResult { exit_code: 1, stdout })
 }
 
 test "true sentences on lists, rates and distances pass, and a charge among them does not"
@@ -267,5 +264,6 @@ test "true sentences on lists, rates and distances pass, and a charge among them
     10 claims in 1 listing: 1 contradicted, 0 unconfirmed, 9 confirmed.
 
     """
-  expect_check(description, fields, CommandResult { exit_code: 1, stdout })
+  records = records_with(fields, "Alder Inn")
+  expect_check(description, records, CommandResult { exit_code: 1, stdout })
 }

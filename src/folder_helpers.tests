@@ -3,9 +3,9 @@
 import server/scenarios { CommandResult, run_command, write_file }
 import ./main
 
-// The text of records.json for a hotel that charges in US dollars, and has these other fields.
-pub fn records_with(fields: Str, name: Str = "Inn") -> Text {
-  "\{\"name\": \"{name}\", \"currency\": \"USD\", {fields}}"
+// The text of a records.json that has these fields besides a name and a currency.
+pub fn records_with(fields: Str, name: Str = "Inn", currency: Str = "USD") -> Text {
+  "\{\"name\": \"{name}\", \"currency\": \"{currency}\", {fields}}"
 }
 
 pub fn write_hotel(folder: Str, description: Str, records: Str) {
