@@ -24,3 +24,19 @@ pub fn with_hotel(description: Str, records: Str, scene: fn()) {
 pub fn expect_check(description: Str, records: Str, expected: CommandResult) {
   with_hotel(description, records, () => { expect run_command("h") == expected })
 }
+
+// Checks a description against records with these fields, and returns each verdict with how it was
+// read, in the report's order.
+pub fn reported(description: Str, fields: Str) -> Text {
+  var report = List<Text>(), verdict = ""
+  with_hotel(description, records_with(fields), () => {
+    for line in run_command("h --all").stdout.lines() {
+      if line.starts_with("h/") { verdict = line.split_in(ascii_set(" ,")).list()[1] }
+      if line.strip_prefix("  Read as:") is some(reading) {
+        report.push("{verdict}: {reading.trim()}")
+      }
+    }
+  })
+
+  report.join("; ")
+}

@@ -1,5 +1,5 @@
 import server/scenarios { CommandResult, run_command, write_file }
-import ./folder_helpers { expect_check, records_with, with_hotel, write_hotel }
+import ./folder_helpers { expect_check, records_with, reported, with_hotel, write_hotel }
 
 const inn_records = `
   {
@@ -10,22 +10,17 @@ const inn_records = `
   }
   `
 
-fn with_inn(description: Str, scene: fn()) {
-  files: [(Str, [u8])] = [("inn/description.txt", description), ("inn/records.json", inn_records)]
-  scenarios.run(main, autostart: false, files: files, scene)
-}
-
 test "each doubtful sentence is shown beside its record" with scenarios {
-  with_inn("\u{feff}A gym and a sauna.\nSwim in our\r\nheated pool\u{1b}!", () => {
+  with_hotel("\u{feff}A gym and a sauna.\nSwim in our\r\nheated pool\u{1b}!", inn_records, () => {
     stdout = """
-      inn/description.txt:3:8: contradicted, Inn
+      h/description.txt:3:8: contradicted, Inn
         Sentence:  Swim in our
                    heated pool\u{fffd}!
         Words:     pool
         Read as:   has pool
         Record:    amenities[1] pool: available, Jun-Aug only
 
-      inn/description.txt:1:13: unconfirmed, Inn
+      h/description.txt:1:13: unconfirmed, Inn
         Sentence:  A gym and a sauna.
         Words:     sauna
         Read as:   has sauna
@@ -34,20 +29,19 @@ test "each doubtful sentence is shown beside its record" with scenarios {
       3 claims in 1 listing: 1 contradicted, 1 unconfirmed, 1 confirmed.
 
       """
-    expect run_command("inn/") == CommandResult { exit_code: 1, stdout }
-    expect run_command("inn --all").stdout.contains("inn/description.txt:1:3: confirmed, Inn\n")
+    expect run_command("h/") == CommandResult { exit_code: 1, stdout }
+    expect run_command("h --all").stdout.contains("h/description.txt:1:3: confirmed, Inn\n")
   })
 }
 
 test "an unconfirmed claim doesn't fail the check" with scenarios {
-  with_inn(each("", "A sauna"), () => { expect run_command("inn").exit_code == 0 })
+  with_hotel(each("", "A sauna"), inn_records, () => { expect run_command("h").exit_code == 0 })
 }
 
 test "a listing that can't be read is reported, and the rest are checked" with scenarios {
-  with_inn("A gym", () => {
-    write_file("bad/description.txt", "A gym")
-    write_file("bad/records.json", `{"name": " "}`)
-    expect run_command("gone bad inn") == CommandResult {
+  with_hotel("A gym", inn_records, () => {
+    write_hotel("bad", "A gym", `{"name": " "}`)
+    expect run_command("gone bad h") == CommandResult {
       exit_code: 2,
       stdout: "1 claim in 1 listing: 0 contradicted, 0 unconfirmed, 1 confirmed.\n",
       stderr: "listing-check: gone/description.txt: no such file or folder\n"
@@ -59,17 +53,17 @@ test "a listing that can't be read is reported, and the rest are checked" with s
 }
 
 test "the phrase list can be printed, edited and used" with scenarios {
-  with_inn("Take a dip", () => {
-    expect run_command("inn").exit_code == 0
+  with_hotel("Take a dip", inn_records, () => {
+    expect run_command("h").exit_code == 0
     write_file("mine", run_command("--print-phrases").stdout + "amenity pool: dip\n")
-    expect run_command("inn --phrases mine").exit_code == 1
+    expect run_command("h --phrases mine").exit_code == 1
 
     write_file("mine", "amenity pool: pool\namenity gym: gym")
-    expect run_command("inn --phrases mine").stderr
-      == "listing-check: inn/records.json: note: \"parking\" isn't in the phrase list\n"
+    expect run_command("h --phrases mine").stderr
+      == "listing-check: h/records.json: note: \"parking\" isn't in the phrase list\n"
 
     write_file("mine", "pool: dip")
-    expect run_command("inn --phrases mine") == CommandResult {
+    expect run_command("h --phrases mine") == CommandResult {
       exit_code: 2,
       stderr: "listing-check: mine: line 1: \"pool\" isn't a meaning\n",
     }
@@ -77,555 +71,506 @@ test "the phrase list can be printed, edited and used" with scenarios {
 }
 
 test "JSON has the exact words, with money first across hotels" with scenarios {
-  with_inn("A pool", () => {
-    write_file("lodge/description.txt", "A gym.\nOh, FREE\tparking!")
-    write_file("lodge/records.json", inn_records)
-    [first, second] = run_command("--json inn lodge").stdout.lines() else panic("two findings")
+  with_hotel("A pool", inn_records, () => {
+    write_hotel("lodge", "A gym.\nOh, FREE\tparking!", inn_records)
+    [first, second] = run_command("--json h lodge").stdout.lines() else panic("two findings")
     expect first
       == `{"verdict":"contradicted","is_about_money":true,"hotel":"Inn",`
         + `"file":"lodge/description.txt",`
         + `"sentence":{"text":"Oh, FREE\tparking!","line":2,"column":1},`
         + `"words":{"text":"FREE\tparking","line":2,"column":5},"read_as":"no charge for parking",`
         + `"rooms":[],"records":[{"path":"fees[0]","says":"parking: 25.00 USD per night"}]}`
-    expect second.contains(`"file":"inn/description.txt"`)
+    expect second.contains(`"file":"h/description.txt"`)
   })
 }
 
 test "a kind of room in the hotel's name doesn't hide a charge" with scenarios {
-  with_inn("", () => {
-    write_file("h/description.txt", "Harbour Suites offers free parking.\n")
-    h_records = `
-      {
-        "name": "Harbour Suites",
-        "currency": "USD",
-        "fees": [{"name": "parking", "amount": 10}],
-        "rooms": [{"name": "Family Suite"}, {"name": "Twin"}]
-      }
-      `
-    write_file("h/records.json", h_records)
+  records = `
+    {
+      "name": "Harbour Suites",
+      "currency": "USD",
+      "fees": [{"name": "parking", "amount": 10}],
+      "rooms": [{"name": "Family Suite"}, {"name": "Twin"}]
+    }
+    `
 
-    stdout = """
-      h/description.txt:1:23: contradicted (money), Harbour Suites
-        Sentence:  Harbour Suites offers free parking.
-        Words:     free parking
-        Read as:   no charge for parking
-        Record:    fees[0] parking: 10.00 USD
+  stdout = """
+    h/description.txt:1:23: contradicted (money), Harbour Suites
+      Sentence:  Harbour Suites offers free parking.
+      Words:     free parking
+      Read as:   no charge for parking
+      Record:    fees[0] parking: 10.00 USD
 
-      1 claim in 1 listing: 1 contradicted, 0 unconfirmed, 0 confirmed.
+    1 claim in 1 listing: 1 contradicted, 0 unconfirmed, 0 confirmed.
 
-      """
-    expect run_command("h") == CommandResult { exit_code: 1, stdout }
+    """
+  expect_check("Harbour Suites offers free parking.\n", records, CommandResult {
+    exit_code: 1,
+    stdout,
   })
 }
 
 test "a season or an amenity in the hotel's name means nothing" with scenarios {
-  with_inn("", () => {
-    write_file("a/description.txt", "Welcome to the Palm Beach Hotel.\nThe beach is nearby.\n")
-    a_records = `
-      {
-        "name": "The Palm Beach Hotel",
-        "amenities": [{"name": "beach", "location": "nearby"}]
-      }
-      `
-    write_file("a/records.json", a_records)
-    write_file("b/description.txt", "Free parking at Summer Lodge.\n")
-    b_records = `
-      {
-        "name": "Summer Lodge",
-        "currency": "USD",
-        "fees": [
-          {"name": "parking", "amount": 0, "months": "jun-aug"},
-          {"name": "parking", "amount": 10, "months": "sep-may"}
-        ]
-      }
-      `
-    write_file("b/records.json", b_records)
+  records = `
+    {
+      "name": "The Palm Beach Hotel",
+      "amenities": [{"name": "beach", "location": "nearby"}]
+    }
+    `
+  other_records = `
+    {
+      "name": "Summer Lodge",
+      "currency": "USD",
+      "fees": [
+        {"name": "parking", "amount": 0, "months": "jun-aug"},
+        {"name": "parking", "amount": 10, "months": "sep-may"}
+      ]
+    }
+    `
 
-    stdout = """
-      b/description.txt:1:1: contradicted (money), Summer Lodge
-        Sentence:  Free parking at Summer Lodge.
-        Words:     Free parking
-        Read as:   no charge for parking
-        Record:    fees[1] parking: 10.00 USD, in Sep-May
+  stdout = """
+    other/description.txt:1:1: contradicted (money), Summer Lodge
+      Sentence:  Free parking at Summer Lodge.
+      Words:     Free parking
+      Read as:   no charge for parking
+      Record:    fees[1] parking: 10.00 USD, in Sep-May
 
-      2 claims in 2 listings: 1 contradicted, 0 unconfirmed, 1 confirmed.
+    2 claims in 2 listings: 1 contradicted, 0 unconfirmed, 1 confirmed.
 
-      """
-    expect run_command("a b") == CommandResult { exit_code: 1, stdout }
+    """
+  with_hotel("Welcome to the Palm Beach Hotel.\nThe beach is nearby.\n", records, () => {
+    write_hotel("other", "Free parking at Summer Lodge.\n", other_records)
+    expect run_command("h other") == CommandResult { exit_code: 1, stdout }
   })
 }
 
 test "what rooms include is promised free" with scenarios {
-  with_inn("", () => {
-    description = """
-      All rooms include breakfast.
-      All rooms include a TV.
-      Amenities include parking.
-      The Family Suite includes breakfast.
-      The Twin does not include breakfast.
-      """
-    write_file("h/description.txt", description)
-    h_records = `
-      {
-        "name": "Inn",
-        "currency": "USD",
-        "amenities": [{"name": "breakfast"}, {"name": "TV"}, {"name": "parking"}],
-        "fees": [
-          {"name": "breakfast", "amount": 15},
-          {"name": "breakfast", "amount": 0, "rooms": ["Family Suite"]},
-          {"name": "parking", "amount": 10}
-        ],
-        "rooms": [{"name": "Family Suite"}, {"name": "Twin"}]
-      }
-      `
-    write_file("h/records.json", h_records)
+  description = """
+    All rooms include breakfast.
+    All rooms include a TV.
+    Amenities include parking.
+    The Family Suite includes breakfast.
+    The Twin does not include breakfast.
+    """
+  records = `
+    {
+      "name": "Inn",
+      "currency": "USD",
+      "amenities": [{"name": "breakfast"}, {"name": "TV"}, {"name": "parking"}],
+      "fees": [
+        {"name": "breakfast", "amount": 15},
+        {"name": "breakfast", "amount": 0, "rooms": ["Family Suite"]},
+        {"name": "parking", "amount": 10}
+      ],
+      "rooms": [{"name": "Family Suite"}, {"name": "Twin"}]
+    }
+    `
 
-    stdout = """
-      h/description.txt:1:1: contradicted (money), Inn
-        Sentence:  All rooms include breakfast.
-        Words:     All rooms include breakfast
-        Read as:   no charge for breakfast
-        Fails for: Twin
-        Record:    fees[0] breakfast: 15.00 USD
+  stdout = """
+    h/description.txt:1:1: contradicted (money), Inn
+      Sentence:  All rooms include breakfast.
+      Words:     All rooms include breakfast
+      Read as:   no charge for breakfast
+      Fails for: Twin
+      Record:    fees[0] breakfast: 15.00 USD
 
-      5 claims in 1 listing: 1 contradicted, 0 unconfirmed, 4 confirmed.
+    5 claims in 1 listing: 1 contradicted, 0 unconfirmed, 4 confirmed.
 
-      """
-    expect run_command("h") == CommandResult { exit_code: 1, stdout }
-  })
+    """
+  expect_check(description, records, CommandResult { exit_code: 1, stdout })
 }
 
 test "a fee's name may be in capitals" with scenarios {
-  with_inn("", () => {
-    write_file("h/description.txt", "Free parking.\n")
-    h_records = `
-      {
-        "name": "Inn",
-        "currency": "USD",
-        "fees": [{"name": "Parking Fee", "amount": 10}]
-      }
-      `
-    write_file("h/records.json", h_records)
+  records = `
+    {
+      "name": "Inn",
+      "currency": "USD",
+      "fees": [{"name": "Parking Fee", "amount": 10}]
+    }
+    `
 
-    stdout = """
-      h/description.txt:1:1: contradicted (money), Inn
-        Sentence:  Free parking.
-        Words:     Free parking
-        Read as:   no charge for parking
-        Record:    fees[0] Parking Fee: 10.00 USD
+  stdout = """
+    h/description.txt:1:1: contradicted (money), Inn
+      Sentence:  Free parking.
+      Words:     Free parking
+      Read as:   no charge for parking
+      Record:    fees[0] Parking Fee: 10.00 USD
 
-      1 claim in 1 listing: 1 contradicted, 0 unconfirmed, 0 confirmed.
+    1 claim in 1 listing: 1 contradicted, 0 unconfirmed, 0 confirmed.
 
-      """
-    expect run_command("h") == CommandResult { exit_code: 1, stdout }
-  })
+    """
+  expect_check("Free parking.\n", records, CommandResult { exit_code: 1, stdout })
 }
 
 test "some units, or some chalets, aren't all rooms" with scenarios {
-  with_inn("", () => {
-    description = """
-      Some units have a balcony.
-      Some chalets have a balcony.
-      All units have a balcony.
-      """
-    write_file("h/description.txt", description)
-    h_records = `
-      {
-        "name": "Inn",
-        "amenities": [
-          {"name": "balcony", "available": false},
-          {"name": "balcony", "rooms": ["Family Suite"]}
-        ],
-        "rooms": [{"name": "Family Suite"}, {"name": "Twin"}]
-      }
-      `
-    write_file("h/records.json", h_records)
+  description = """
+    Some units have a balcony.
+    Some chalets have a balcony.
+    All units have a balcony.
+    """
+  records = `
+    {
+      "name": "Inn",
+      "amenities": [
+        {"name": "balcony", "available": false},
+        {"name": "balcony", "rooms": ["Family Suite"]}
+      ],
+      "rooms": [{"name": "Family Suite"}, {"name": "Twin"}]
+    }
+    `
 
-    stdout = """
-      h/description.txt:3:1: contradicted, Inn
-        Sentence:  All units have a balcony.
-        Words:     All units have a balcony
-        Read as:   has balcony
-        Fails for: Twin
-        Record:    amenities[0] balcony: not available
+  stdout = """
+    h/description.txt:3:1: contradicted, Inn
+      Sentence:  All units have a balcony.
+      Words:     All units have a balcony
+      Read as:   has balcony
+      Fails for: Twin
+      Record:    amenities[0] balcony: not available
 
-      h/description.txt:2:1: unconfirmed, Inn
-        Sentence:  Some chalets have a balcony.
-        Words:     Some chalets have a balcony
-        Read as:   has balcony, in "chalets" (no such room in the records)
-        Open for:  "chalets" (no such room in the records)
-        Record:    none settles this
+    h/description.txt:2:1: unconfirmed, Inn
+      Sentence:  Some chalets have a balcony.
+      Words:     Some chalets have a balcony
+      Read as:   has balcony, in "chalets" (no such room in the records)
+      Open for:  "chalets" (no such room in the records)
+      Record:    none settles this
 
-      3 claims in 1 listing: 1 contradicted, 1 unconfirmed, 1 confirmed.
+    3 claims in 1 listing: 1 contradicted, 1 unconfirmed, 1 confirmed.
 
-      """
-    expect run_command("h") == CommandResult { exit_code: 1, stdout }
-  })
+    """
+  expect_check(description, records, CommandResult { exit_code: 1, stdout })
 }
 
 test "a closing time doesn't deny what closes" with scenarios {
-  with_inn("", () => {
-    description = """
-      The gym closes at 10 pm.
-      The bar closes at midnight.
-      The sauna is closed from 22:00 to 06:00.
-      Free breakfast is served from 7 am to 10 am.
-      """
-    write_file("h/description.txt", description)
-    h_records = `
-      {
-        "name": "Inn",
-        "currency": "USD",
-        "amenities": [{"name": "gym"}, {"name": "bar"}, {"name": "sauna"}],
-        "fees": [{"name": "breakfast", "amount": 15}]
-      }
-      `
-    write_file("h/records.json", h_records)
+  description = """
+    The gym closes at 10 pm.
+    The bar closes at midnight.
+    The sauna is closed from 22:00 to 06:00.
+    Free breakfast is served from 7 am to 10 am.
+    """
+  records = `
+    {
+      "name": "Inn",
+      "currency": "USD",
+      "amenities": [{"name": "gym"}, {"name": "bar"}, {"name": "sauna"}],
+      "fees": [{"name": "breakfast", "amount": 15}]
+    }
+    `
 
-    stdout = """
-      h/description.txt:4:1: contradicted (money), Inn
-        Sentence:  Free breakfast is served from 7 am to 10 am.
-        Words:     Free breakfast
-        Read as:   no charge for breakfast
-        Record:    fees[0] breakfast: 15.00 USD
+  stdout = """
+    h/description.txt:4:1: contradicted (money), Inn
+      Sentence:  Free breakfast is served from 7 am to 10 am.
+      Words:     Free breakfast
+      Read as:   no charge for breakfast
+      Record:    fees[0] breakfast: 15.00 USD
 
-      4 claims in 1 listing: 1 contradicted, 0 unconfirmed, 3 confirmed.
+    4 claims in 1 listing: 1 contradicted, 0 unconfirmed, 3 confirmed.
 
-      """
-    expect run_command("h") == CommandResult { exit_code: 1, stdout }
-  })
+    """
+  expect_check(description, records, CommandResult { exit_code: 1, stdout })
 }
 
 test "a distance means nearby, and a length doesn't" with scenarios {
-  with_inn("", () => {
-    description = """
-      The beach is 300 m from the hotel.
-      The hotel is 1 mile from the golf course.
-      The tennis court is within 500 yards.
-      We have a 25 m pool.
-      """
-    write_file("h/description.txt", description)
-    h_records = `
-      {
-        "name": "Inn",
-        "amenities": [
-          {"name": "beach", "location": "nearby"},
-          {"name": "golf course", "location": "nearby"},
-          {"name": "tennis court", "location": "nearby"},
-          {"name": "pool", "location": "nearby"}
-        ]
-      }
-      `
-    write_file("h/records.json", h_records)
+  description = """
+    The beach is 300 m from the hotel.
+    The hotel is 1 mile from the golf course.
+    The tennis court is within 500 yards.
+    We have a 25 m pool.
+    """
+  records = `
+    {
+      "name": "Inn",
+      "amenities": [
+        {"name": "beach", "location": "nearby"},
+        {"name": "golf course", "location": "nearby"},
+        {"name": "tennis court", "location": "nearby"},
+        {"name": "pool", "location": "nearby"}
+      ]
+    }
+    `
 
-    stdout = """
-      h/description.txt:4:16: contradicted, Inn
-        Sentence:  We have a 25 m pool.
-        Words:     pool
-        Read as:   has pool
-        Record:    amenities[3] pool: available nearby
+  stdout = """
+    h/description.txt:4:16: contradicted, Inn
+      Sentence:  We have a 25 m pool.
+      Words:     pool
+      Read as:   has pool
+      Record:    amenities[3] pool: available nearby
 
-      4 claims in 1 listing: 1 contradicted, 0 unconfirmed, 3 confirmed.
+    4 claims in 1 listing: 1 contradicted, 0 unconfirmed, 3 confirmed.
 
-      """
-    expect run_command("h") == CommandResult { exit_code: 1, stdout }
-  })
+    """
+  expect_check(description, records, CommandResult { exit_code: 1, stdout })
 }
 
 test "what's in some chalets isn't promised of all rooms" with scenarios {
-  with_inn("", () => {
-    description = """
-      There is a balcony in some chalets.
-      Free parking in most cases.
-      There is a balcony in some units.
-      """
-    write_file("h/description.txt", description)
-    h_records = `
-      {
-        "name": "Inn",
-        "currency": "USD",
-        "amenities": [
-          {"name": "balcony", "available": false},
-          {"name": "balcony", "rooms": ["Family Suite"]}
-        ],
-        "fees": [
-          {"name": "parking", "amount": 25, "per": "night"},
-          {"name": "parking", "amount": 0, "rooms": ["Family Suite"]}
-        ],
-        "rooms": [{"name": "Family Suite"}, {"name": "Twin"}]
-      }
-      `
-    write_file("h/records.json", h_records)
+  description = """
+    There is a balcony in some chalets.
+    Free parking in most cases.
+    There is a balcony in some units.
+    """
+  records = `
+    {
+      "name": "Inn",
+      "currency": "USD",
+      "amenities": [
+        {"name": "balcony", "available": false},
+        {"name": "balcony", "rooms": ["Family Suite"]}
+      ],
+      "fees": [
+        {"name": "parking", "amount": 25, "per": "night"},
+        {"name": "parking", "amount": 0, "rooms": ["Family Suite"]}
+      ],
+      "rooms": [{"name": "Family Suite"}, {"name": "Twin"}]
+    }
+    `
 
-    stdout = """
-      h/description.txt:2:1: unconfirmed (money), Inn
-        Sentence:  Free parking in most cases.
-        Words:     Free parking in most cases
-        Read as:   no charge for parking, in "cases" (no such room in the records)
-        Open for:  "cases" (no such room in the records)
-        Record:    none settles this
+  stdout = """
+    h/description.txt:2:1: unconfirmed (money), Inn
+      Sentence:  Free parking in most cases.
+      Words:     Free parking in most cases
+      Read as:   no charge for parking, in "cases" (no such room in the records)
+      Open for:  "cases" (no such room in the records)
+      Record:    none settles this
 
-      h/description.txt:1:12: unconfirmed, Inn
-        Sentence:  There is a balcony in some chalets.
-        Words:     balcony in some chalets
-        Read as:   has balcony, in "chalets" (no such room in the records)
-        Open for:  "chalets" (no such room in the records)
-        Record:    none settles this
+    h/description.txt:1:12: unconfirmed, Inn
+      Sentence:  There is a balcony in some chalets.
+      Words:     balcony in some chalets
+      Read as:   has balcony, in "chalets" (no such room in the records)
+      Open for:  "chalets" (no such room in the records)
+      Record:    none settles this
 
-      3 claims in 1 listing: 0 contradicted, 2 unconfirmed, 1 confirmed.
+    3 claims in 1 listing: 0 contradicted, 2 unconfirmed, 1 confirmed.
 
-      """
-    expect run_command("h") == CommandResult { exit_code: 0, stdout }
-  })
+    """
+  expect_check(description, records, CommandResult { exit_code: 0, stdout })
 }
 
 test "a clause about the hotel takes no rooms from the one before" with scenarios {
-  with_inn("", () => {
-    description = """
-      Some rooms have a balcony, and we offer free parking.
-      Many shops are nearby, and we offer free parking.
-      The Family Suite has a balcony and the hotel offers free parking.
-      The Family Suite has a balcony, and Harbour Suites offers free parking.
-      The Family Suite has a TV, and there is a balcony.
-      """
-    write_file("h/description.txt", description)
-    h_records = `
-      {
-        "name": "Harbour Suites",
-        "currency": "USD",
-        "amenities": [
-          {"name": "balcony", "available": false},
-          {"name": "balcony", "rooms": ["Family Suite"]},
-          {"name": "TV"}
-        ],
-        "fees": [
-          {"name": "parking", "amount": 25, "per": "night"},
-          {"name": "parking", "amount": 0, "rooms": ["Family Suite"]}
-        ],
-        "rooms": [{"name": "Family Suite"}, {"name": "Twin"}]
-      }
-      `
-    write_file("h/records.json", h_records)
+  description = """
+    Some rooms have a balcony, and we offer free parking.
+    Many shops are nearby, and we offer free parking.
+    The Family Suite has a balcony and the hotel offers free parking.
+    The Family Suite has a balcony, and Harbour Suites offers free parking.
+    The Family Suite has a TV, and there is a balcony.
+    """
+  records = `
+    {
+      "name": "Harbour Suites",
+      "currency": "USD",
+      "amenities": [
+        {"name": "balcony", "available": false},
+        {"name": "balcony", "rooms": ["Family Suite"]},
+        {"name": "TV"}
+      ],
+      "fees": [
+        {"name": "parking", "amount": 25, "per": "night"},
+        {"name": "parking", "amount": 0, "rooms": ["Family Suite"]}
+      ],
+      "rooms": [{"name": "Family Suite"}, {"name": "Twin"}]
+    }
+    `
 
-    stdout = """
-      h/description.txt:1:41: contradicted (money), Harbour Suites
-        Sentence:  Some rooms have a balcony, and we offer free parking.
-        Words:     free parking
-        Read as:   no charge for parking
-        Fails for: Twin
-        Record:    fees[0] parking: 25.00 USD per night
+  stdout = """
+    h/description.txt:1:41: contradicted (money), Harbour Suites
+      Sentence:  Some rooms have a balcony, and we offer free parking.
+      Words:     free parking
+      Read as:   no charge for parking
+      Fails for: Twin
+      Record:    fees[0] parking: 25.00 USD per night
 
-      h/description.txt:2:37: contradicted (money), Harbour Suites
-        Sentence:  Many shops are nearby, and we offer free parking.
-        Words:     free parking
-        Read as:   no charge for parking
-        Fails for: Twin
-        Record:    fees[0] parking: 25.00 USD per night
+    h/description.txt:2:37: contradicted (money), Harbour Suites
+      Sentence:  Many shops are nearby, and we offer free parking.
+      Words:     free parking
+      Read as:   no charge for parking
+      Fails for: Twin
+      Record:    fees[0] parking: 25.00 USD per night
 
-      h/description.txt:3:53: contradicted (money), Harbour Suites
-        Sentence:  The Family Suite has a balcony and the hotel offers free parking.
-        Words:     free parking
-        Read as:   no charge for parking
-        Fails for: Twin
-        Record:    fees[0] parking: 25.00 USD per night
+    h/description.txt:3:53: contradicted (money), Harbour Suites
+      Sentence:  The Family Suite has a balcony and the hotel offers free parking.
+      Words:     free parking
+      Read as:   no charge for parking
+      Fails for: Twin
+      Record:    fees[0] parking: 25.00 USD per night
 
-      h/description.txt:4:59: contradicted (money), Harbour Suites
-        Sentence:  The Family Suite has a balcony, and Harbour Suites offers free parking.
-        Words:     free parking
-        Read as:   no charge for parking
-        Fails for: Twin
-        Record:    fees[0] parking: 25.00 USD per night
+    h/description.txt:4:59: contradicted (money), Harbour Suites
+      Sentence:  The Family Suite has a balcony, and Harbour Suites offers free parking.
+      Words:     free parking
+      Read as:   no charge for parking
+      Fails for: Twin
+      Record:    fees[0] parking: 25.00 USD per night
 
-      9 claims in 1 listing: 4 contradicted, 0 unconfirmed, 5 confirmed.
+    9 claims in 1 listing: 4 contradicted, 0 unconfirmed, 5 confirmed.
 
-      """
-    expect run_command("h") == CommandResult { exit_code: 1, stdout }
-  })
+    """
+  expect_check(description, records, CommandResult { exit_code: 1, stdout })
 }
 
 test "what rates include is promised free, in the rooms that they're for" with scenarios {
-  with_inn("", () => {
-    description = """
-      Rates also include breakfast.
-      Rates for the Twin include breakfast.
-      Rates for the Family Suite include breakfast.
-      """
-    write_file("h/description.txt", description)
-    h_records = `
-      {
-        "name": "Inn",
-        "currency": "USD",
-        "amenities": [{"name": "breakfast"}],
-        "fees": [
-          {"name": "breakfast", "amount": 15},
-          {"name": "breakfast", "amount": 0, "rooms": ["Family Suite"]}
-        ],
-        "rooms": [{"name": "Family Suite"}, {"name": "Twin"}]
-      }
-      `
-    write_file("h/records.json", h_records)
+  description = """
+    Rates also include breakfast.
+    Rates for the Twin include breakfast.
+    Rates for the Family Suite include breakfast.
+    """
+  records = `
+    {
+      "name": "Inn",
+      "currency": "USD",
+      "amenities": [{"name": "breakfast"}],
+      "fees": [
+        {"name": "breakfast", "amount": 15},
+        {"name": "breakfast", "amount": 0, "rooms": ["Family Suite"]}
+      ],
+      "rooms": [{"name": "Family Suite"}, {"name": "Twin"}]
+    }
+    `
 
-    stdout = """
-      h/description.txt:1:1: contradicted (money), Inn
-        Sentence:  Rates also include breakfast.
-        Words:     Rates also include breakfast
-        Read as:   no charge for breakfast
-        Fails for: Twin
-        Record:    fees[0] breakfast: 15.00 USD
+  stdout = """
+    h/description.txt:1:1: contradicted (money), Inn
+      Sentence:  Rates also include breakfast.
+      Words:     Rates also include breakfast
+      Read as:   no charge for breakfast
+      Fails for: Twin
+      Record:    fees[0] breakfast: 15.00 USD
 
-      h/description.txt:2:1: contradicted (money), Inn
-        Sentence:  Rates for the Twin include breakfast.
-        Words:     Rates for the Twin include breakfast
-        Read as:   no charge for breakfast, in Twin
-        Fails for: Twin
-        Record:    fees[0] breakfast: 15.00 USD
+    h/description.txt:2:1: contradicted (money), Inn
+      Sentence:  Rates for the Twin include breakfast.
+      Words:     Rates for the Twin include breakfast
+      Read as:   no charge for breakfast, in Twin
+      Fails for: Twin
+      Record:    fees[0] breakfast: 15.00 USD
 
-      3 claims in 1 listing: 2 contradicted, 0 unconfirmed, 1 confirmed.
+    3 claims in 1 listing: 2 contradicted, 0 unconfirmed, 1 confirmed.
 
-      """
-    expect run_command("h") == CommandResult { exit_code: 1, stdout }
-  })
+    """
+  expect_check(description, records, CommandResult { exit_code: 1, stdout })
 }
 
 test "what rates don't include isn't free" with scenarios {
-  with_inn("", () => {
-    description = """
-      Rates do not include breakfast.
-      The price doesn't include the sauna.
-      Rates do not include the resort fee.
-      Rates include WiFi but not breakfast.
-      Prices do not include WiFi.
-      """
-    write_file("h/description.txt", description)
-    h_records = `
-      {
-        "name": "Inn",
-        "currency": "USD",
-        "amenities": [{"name": "breakfast"}, {"name": "sauna"}, {"name": "wifi"}],
-        "fees": [
-          {"name": "resort fee", "amount": 35, "per": "night", "mandatory": true},
-          {"name": "breakfast", "amount": 15},
-          {"name": "sauna", "amount": 10},
-          {"name": "wifi", "amount": 0}
-        ]
-      }
-      `
-    write_file("h/records.json", h_records)
+  description = """
+    Rates do not include breakfast.
+    The price doesn't include the sauna.
+    Rates do not include the resort fee.
+    Rates include WiFi but not breakfast.
+    Prices do not include WiFi.
+    """
+  records = `
+    {
+      "name": "Inn",
+      "currency": "USD",
+      "amenities": [{"name": "breakfast"}, {"name": "sauna"}, {"name": "wifi"}],
+      "fees": [
+        {"name": "resort fee", "amount": 35, "per": "night", "mandatory": true},
+        {"name": "breakfast", "amount": 15},
+        {"name": "sauna", "amount": 10},
+        {"name": "wifi", "amount": 0}
+      ]
+    }
+    `
 
-    stdout = """
-      h/description.txt:5:1: contradicted (money), Inn
-        Sentence:  Prices do not include WiFi.
-        Words:     Prices do not include WiFi
-        Read as:   wifi not free
-        Record:    fees[3] wifi: 0.00 USD
+  stdout = """
+    h/description.txt:5:1: contradicted (money), Inn
+      Sentence:  Prices do not include WiFi.
+      Words:     Prices do not include WiFi
+      Read as:   wifi not free
+      Record:    fees[3] wifi: 0.00 USD
 
-      6 claims in 1 listing: 1 contradicted, 0 unconfirmed, 5 confirmed.
+    6 claims in 1 listing: 1 contradicted, 0 unconfirmed, 5 confirmed.
 
-      """
-    expect run_command("h") == CommandResult { exit_code: 1, stdout }
-  })
+    """
+  expect_check(description, records, CommandResult { exit_code: 1, stdout })
 }
 
 test "a fee that rates or rooms don't include costs the amount that's given" with scenarios {
-  with_inn("", () => {
-    description = """
-      Rates do not include a resort fee of $35 per night.
-      Rates do not include a resort fee of $20 per night.
-      Rooms do not include a resort fee of $20 per night.
-      """
-    write_file("h/description.txt", description)
-    h_records = `
-      {
-        "name": "Inn",
-        "currency": "USD",
-        "fees": [{"name": "resort fee", "amount": 35, "per": "night", "mandatory": true}]
-      }
-      `
-    write_file("h/records.json", h_records)
+  description = """
+    Rates do not include a resort fee of $35 per night.
+    Rates do not include a resort fee of $20 per night.
+    Rooms do not include a resort fee of $20 per night.
+    """
+  records = `
+    {
+      "name": "Inn",
+      "currency": "USD",
+      "fees": [{"name": "resort fee", "amount": 35, "per": "night", "mandatory": true}]
+    }
+    `
 
-    stdout = """
-      h/description.txt:2:1: contradicted (money), Inn
-        Sentence:  Rates do not include a resort fee of $20 per night.
-        Words:     Rates do not include a resort fee of $20 per night
-        Read as:   resort fee at 20.00 USD per night
-        Record:    fees[0] resort fee: 35.00 USD per night, mandatory
+  stdout = """
+    h/description.txt:2:1: contradicted (money), Inn
+      Sentence:  Rates do not include a resort fee of $20 per night.
+      Words:     Rates do not include a resort fee of $20 per night
+      Read as:   resort fee at 20.00 USD per night
+      Record:    fees[0] resort fee: 35.00 USD per night, mandatory
 
-      h/description.txt:3:1: contradicted (money), Inn
-        Sentence:  Rooms do not include a resort fee of $20 per night.
-        Words:     Rooms do not include a resort fee of $20 per night
-        Read as:   resort fee at 20.00 USD per night
-        Record:    fees[0] resort fee: 35.00 USD per night, mandatory
+    h/description.txt:3:1: contradicted (money), Inn
+      Sentence:  Rooms do not include a resort fee of $20 per night.
+      Words:     Rooms do not include a resort fee of $20 per night
+      Read as:   resort fee at 20.00 USD per night
+      Record:    fees[0] resort fee: 35.00 USD per night, mandatory
 
-      3 claims in 1 listing: 2 contradicted, 0 unconfirmed, 1 confirmed.
+    3 claims in 1 listing: 2 contradicted, 0 unconfirmed, 1 confirmed.
 
-      """
-    expect run_command("h") == CommandResult { exit_code: 1, stdout }
-  })
+    """
+  expect_check(description, records, CommandResult { exit_code: 1, stdout })
 }
 
 test "a fee isn't confirmed at too low an amount that it shares with parking" with scenarios {
-  with_inn("", () => {
-    write_file("h/description.txt", "Rates do not include the resort fee or parking, at $20 each.")
-    h_records = `
-      {
-        "name": "Inn",
-        "currency": "USD",
-        "fees": [
-          {"name": "resort fee", "amount": 35, "per": "night"},
-          {"name": "parking", "amount": 20, "per": "night"}
-        ]
-      }
-      `
-    write_file("h/records.json", h_records)
+  records = `
+    {
+      "name": "Inn",
+      "currency": "USD",
+      "fees": [
+        {"name": "resort fee", "amount": 35, "per": "night"},
+        {"name": "parking", "amount": 20, "per": "night"}
+      ]
+    }
+    `
 
-    stdout = """
-      h/description.txt:1:1: contradicted (money), Inn
-        Sentence:  Rates do not include the resort fee or parking, at $20 each.
-        Words:     Rates do not include the resort fee or parking, at $20
-        Read as:   resort fee at 20.00 USD
-        Record:    fees[0] resort fee: 35.00 USD per night
+  stdout = """
+    h/description.txt:1:1: contradicted (money), Inn
+      Sentence:  Rates do not include the resort fee or parking, at $20 each.
+      Words:     Rates do not include the resort fee or parking, at $20
+      Read as:   resort fee at 20.00 USD
+      Record:    fees[0] resort fee: 35.00 USD per night
 
-      2 claims in 1 listing: 1 contradicted, 0 unconfirmed, 1 confirmed.
+    2 claims in 1 listing: 1 contradicted, 0 unconfirmed, 1 confirmed.
 
-      """
-    expect run_command("h") == CommandResult { exit_code: 1, stdout }
-  })
+    """
+  expect_check(
+    "Rates do not include the resort fee or parking, at $20 each.",
+    records,
+    CommandResult { exit_code: 1, stdout },
+  )
 }
 
 test "what only some rates include is unconfirmed" with scenarios {
-  with_inn("", () => {
-    description = """
-      Some rates include breakfast.
-      Breakfast is included in selected rates.
-      """
-    write_file("h/description.txt", description)
-    h_records = `
-      {
-        "name": "Inn",
-        "currency": "USD",
-        "fees": [{"name": "breakfast", "amount": 15}]
-      }
-      `
-    write_file("h/records.json", h_records)
+  description = """
+    Some rates include breakfast.
+    Breakfast is included in selected rates.
+    """
+  records = `
+    {
+      "name": "Inn",
+      "currency": "USD",
+      "fees": [{"name": "breakfast", "amount": 15}]
+    }
+    `
 
-    stdout = """
-      h/description.txt:1:1: unconfirmed (money), Inn
-        Sentence:  Some rates include breakfast.
-        Words:     Some rates include breakfast
-        Read as:   no charge for breakfast, with a condition or unclear wording
-        Record:    none settles this
+  stdout = """
+    h/description.txt:1:1: unconfirmed (money), Inn
+      Sentence:  Some rates include breakfast.
+      Words:     Some rates include breakfast
+      Read as:   no charge for breakfast, with a condition or unclear wording
+      Record:    none settles this
 
-      h/description.txt:2:1: unconfirmed (money), Inn
-        Sentence:  Breakfast is included in selected rates.
-        Words:     Breakfast is included in selected rates
-        Read as:   no charge for breakfast, with a condition or unclear wording
-        Record:    none settles this
+    h/description.txt:2:1: unconfirmed (money), Inn
+      Sentence:  Breakfast is included in selected rates.
+      Words:     Breakfast is included in selected rates
+      Read as:   no charge for breakfast, with a condition or unclear wording
+      Record:    none settles this
 
-      2 claims in 1 listing: 0 contradicted, 2 unconfirmed, 0 confirmed.
+    2 claims in 1 listing: 0 contradicted, 2 unconfirmed, 0 confirmed.
 
-      """
-    expect run_command("h") == CommandResult { exit_code: 0, stdout }
-  })
+    """
+  expect_check(description, records, CommandResult { exit_code: 0, stdout })
 }
 
 // Sentences about the inn, in the order that their findings are shown. The last two tie.
@@ -643,13 +588,12 @@ test "every problem of every listing is printed once, with money first" (
   second: List<Sample>,
   shows_all: Bool,
 ) with scenarios {
-  with_inn(first.map(sample => sample.text).join("\n"), () => {
-    write_file("lodge/description.txt", second.map(sample => sample.text).join("\n"))
-    write_file("lodge/records.json", inn_records)
+  with_hotel(first.map(sample => sample.text).join("\n"), inn_records, () => {
+    write_hotel("lodge", second.map(sample => sample.text).join("\n"), inn_records)
 
     var expected = List<(Text, Sample)>()
     for rank in 0..=(if shows_all { 4 } else { 3 }) {
-      for (folder, samples) in [("inn", first[..]), ("lodge", second[..])] {
+      for (folder, samples) in [("h", first[..]), ("lodge", second[..])] {
         for at, sample in samples {
           if sample.rank == rank { expected.push(("{folder}/description.txt:{at + 1}", sample)) }
         }
@@ -657,7 +601,7 @@ test "every problem of every listing is printed once, with money first" (
     }
 
     flags = if shows_all { " --all" } else { "" }
-    run = run_command("inn lodge{flags}")
+    run = run_command("h lodge{flags}")
     headings = run.stdout.lines().filter(line => line.contains("description.txt"))
     expect headings.size == expected.size
     for at, (position, sample) in expected {
@@ -670,7 +614,7 @@ test "every problem of every listing is printed once, with money first" (
     is_contradicted = expected.any(((_, sample)) => sample.verdict == "contradicted")
     expect run.exit_code == if is_contradicted { 1 } else { 0 }
 
-    json_run = run_command("inn lodge --json{flags}")
+    json_run = run_command("h lodge --json{flags}")
     lines = json_run.stdout.lines()
     expect json_run.exit_code == run.exit_code and lines.size == expected.size
     for at, (position, sample) in expected {
@@ -683,72 +627,44 @@ test "every problem of every listing is printed once, with money first" (
   })
 }
 
-// Checks a description against records with these fields, and returns each verdict with how it was
-// read, in the report's order.
-fn reported(description: Str, fields: Str) -> Text {
-  write_file("h/description.txt", description)
-  write_file("h/records.json", "\{\"name\": \"Inn\", \"currency\": \"USD\", {fields}}")
-  var report = List<Text>(), verdict = ""
-  for line in run_command("h --all").stdout.lines() {
-    if line.starts_with("h/") { verdict = line.split_in(ascii_set(" ,")).list()[1] }
-    if line.strip_prefix("  Read as:") is some(reading) {
-      report.push("{verdict}: {reading.trim()}")
-    }
-  }
-
-  report.join("; ")
-}
-
 const paid_parking = `"fees": [{"name": "parking", "amount": 25, "per": "night"}]`
 const resort_fee = `"fees": [{"name": "resort fee", "amount": 35, "per": "night"}]`
 
 test "free reaches the last item of a list, whatever follows it" with scenarios {
-  with_inn("", () => {
-    expect reported("Free WiFi and parking for all guests.", paid_parking)
-      == "contradicted: no charge for parking; unconfirmed: no charge for wifi"
-    expect reported("We don't charge a booking fee or a resort fee.", resort_fee)
-      == "contradicted: no charge for resort fee; unconfirmed: no charge for booking fee"
-    expect reported("Free, secure parking.", paid_parking) == "contradicted: no charge for parking"
-  })
+  expect reported("Free WiFi and parking for all guests.", paid_parking)
+    == "contradicted: no charge for parking; unconfirmed: no charge for wifi"
+  expect reported("We don't charge a booking fee or a resort fee.", resort_fee)
+    == "contradicted: no charge for resort fee; unconfirmed: no charge for booking fee"
+  expect reported("Free, secure parking.", paid_parking) == "contradicted: no charge for parking"
 }
 
 test "a range of dates takes in the months between its ends" with scenarios {
-  with_inn("", () => {
-    fees = `"fees": [{"name": "parking", "amount": 0, "months": "sep-may"},`
-      + `{"name": "parking", "amount": 25, "months": "jun-aug"}]`
-    expect reported("Free parking from 1st May to 30th September.", fees)
-      == "contradicted: no charge for parking, in May-Sep"
-  })
+  fees = `"fees": [{"name": "parking", "amount": 0, "months": "sep-may"},`
+    + `{"name": "parking", "amount": 25, "months": "jun-aug"}]`
+  expect reported("Free parking from 1st May to 30th September.", fees)
+    == "contradicted: no charge for parking, in May-Sep"
 }
 
 test "a fee keeps the amount on the next line of its sentence" with scenarios {
-  with_inn("", () => {
-    expect reported("Rates do not include a resort fee of\n$20 per night.", resort_fee)
-      == "contradicted: resort fee at 20.00 USD per night"
-  })
+  expect reported("Rates do not include a resort fee of\n$20 per night.", resort_fee)
+    == "contradicted: resort fee at 20.00 USD per night"
 }
 
 test "a fee isn't confirmed at too low an amount in the next sentence" with scenarios {
-  with_inn("", () => {
-    expect reported("Rates do not include the resort fee. The fee is $20 per night.", resort_fee)
-      == "unconfirmed: resort fee not free, beside an amount that may be its own"
-  })
+  expect reported("Rates do not include the resort fee. The fee is $20 per night.", resort_fee)
+    == "unconfirmed: resort fee not free, beside an amount that may be its own"
 }
 
 test "a price is compared only with fees for its own period" with scenarios {
-  with_inn("", () => {
-    expect reported("Parking is $25 per month.", paid_parking)
-      == "unconfirmed: parking at 25.00 USD per month"
-    expect reported("Parking is $5 per hour.", paid_parking.replace("night", "car per night"))
-      == "unconfirmed: parking at 5.00 USD per hour"
-  })
+  expect reported("Parking is $25 per month.", paid_parking)
+    == "unconfirmed: parking at 25.00 USD per month"
+  expect reported("Parking is $5 per hour.", paid_parking.replace("night", "car per night"))
+    == "unconfirmed: parking at 5.00 USD per hour"
 }
 
 test "a fee's name may end in any word for a charge" with scenarios {
-  with_inn("", () => {
-    fees = `"fees": [{"name": "parking", "amount": 0}, {"name": "Parking fees", "amount": 25}]`
-    expect reported("Free parking.", fees) == "contradicted: no charge for parking"
-  })
+  fees = `"fees": [{"name": "parking", "amount": 0}, {"name": "Parking fees", "amount": 25}]`
+  expect reported("Free parking.", fees) == "contradicted: no charge for parking"
 }
 
 const seasonal_parking = `
@@ -759,17 +675,13 @@ const seasonal_parking = `
   `
 
 test "from a price holds if it's that low in any month" with scenarios {
-  with_inn("", () => {
-    expect reported("Parking from $20.", seasonal_parking) == "confirmed: parking from 20.00 USD"
-  })
+  expect reported("Parking from $20.", seasonal_parking) == "confirmed: parking from 20.00 USD"
 }
 
 test "a range of prices fails if a fee is above it" with scenarios {
-  with_inn("", () => {
-    fees = `"fees": [{"name": "parking", "amount": 20}, {"name": "parking", "amount": 50}]`
-    expect reported("Rates do not include parking ($20 to $30).", fees)
-      == "contradicted: parking from 20.00 to 30.00 USD"
-  })
+  fees = `"fees": [{"name": "parking", "amount": 20}, {"name": "parking", "amount": 50}]`
+  expect reported("Rates do not include parking ($20 to $30).", fees)
+    == "contradicted: parking from 20.00 to 30.00 USD"
 }
 
 const one_balcony = `
@@ -779,536 +691,453 @@ const one_balcony = `
   `
 
 test "a balcony in some rooms only needs one" with scenarios {
-  with_inn("", () => {
-    description = each("Balcony (some rooms only).", "Half of the rooms have a balcony.")
-    expect reported(description, one_balcony) == "confirmed: has balcony, in some rooms"
-  })
+  description = each("Balcony (some rooms only).", "Half of the rooms have a balcony.")
+  expect reported(description, one_balcony) == "confirmed: has balcony, in some rooms"
 }
 
 test "an or between other things doesn't make all rooms into some" with scenarios {
-  with_inn("", () => {
-    expect reported("All rooms have a balcony overlooking the garden or the sea.", one_balcony)
-      == "contradicted: has balcony"
-  })
+  expect reported("All rooms have a balcony overlooking the garden or the sea.", one_balcony)
+    == "contradicted: has balcony"
 }
 
 test "a count of beds or guests isn't lost on the way" with scenarios {
-  with_inn("", () => {
-    rooms = `"rooms": [{"name": "Twin", "sleeps": 2, "beds": [{"kind": "single", "count": 2}]}]`
-    expect reported("The Twin has three large single beds.", rooms)
-      == "contradicted: has 3 single beds"
-    expect reported("The Twin sleeps 2 adults, 2 children.", rooms) == "contradicted: sleeps 4"
-  })
+  rooms = `"rooms": [{"name": "Twin", "sleeps": 2, "beds": [{"kind": "single", "count": 2}]}]`
+  expect reported("The Twin has three large single beds.", rooms)
+    == "contradicted: has 3 single beds"
+  expect reported("The Twin sleeps 2 adults, 2 children.", rooms) == "contradicted: sleeps 4"
 }
 
 test "a list of room numbers isn't all rooms" with scenarios {
-  with_inn("", () => {
-    fields = `
-      "amenities": [{"name": "balcony", "available": false},
-        {"name": "balcony", "rooms": ["101", "102"]}],
-      "rooms": [{"name": "101"}, {"name": "102"}, {"name": "103"}]
-      `
-    expect reported("Rooms 101 and 102 have a balcony.", fields)
-      == "confirmed: has balcony, in 101 / 102"
-  })
+  fields = `
+    "amenities": [{"name": "balcony", "available": false},
+      {"name": "balcony", "rooms": ["101", "102"]}],
+    "rooms": [{"name": "101"}, {"name": "102"}, {"name": "103"}]
+    `
+  expect reported("Rooms 101 and 102 have a balcony.", fields)
+    == "confirmed: has balcony, in 101 / 102"
 }
 
 test "everyday denials aren't read as their opposites" with scenarios {
-  with_inn("", () => {
-    expect reported("Zero resort fees.", resort_fee) == "contradicted: no charge for resort fee"
-    expect reported("Parking costs nothing.", paid_parking) == "contradicted: no charge for parking"
-    expect reported("Rates do not cover parking.", paid_parking) == "confirmed: parking not free"
-    expect reported("We haven't got a gym.", `"amenities": [{"name": "gym"}]`)
-      == "contradicted: no gym"
-  })
+  expect reported("Zero resort fees.", resort_fee) == "contradicted: no charge for resort fee"
+  expect reported("Parking costs nothing.", paid_parking) == "contradicted: no charge for parking"
+  expect reported("Rates do not cover parking.", paid_parking) == "confirmed: parking not free"
+  expect reported("We haven't got a gym.", `"amenities": [{"name": "gym"}]`)
+    == "contradicted: no gym"
 }
 
 test "what a room's price is said to be including is promised free" with scenarios {
-  with_inn("", () => {
-    write_file(
-      "h/description.txt",
-      """
-        Rooms from $99 including breakfast.
-        Rates start at $99, inclusive of WiFi and breakfast.
-        The Family Suite is $199 per night, including parking.
-        We have many amenities, including parking.
+  description = """
+    Rooms from $99 including breakfast.
+    Rates start at $99, inclusive of WiFi and breakfast.
+    The Family Suite is $199 per night, including parking.
+    We have many amenities, including parking.
 
-        """,
-    )
-    write_file(
-      "h/records.json",
-      `
-        {
-          "name": "Inn",
-          "currency": "USD",
-          "amenities": [{"name": "parking"}, {"name": "breakfast"}],
-          "fees": [
-            {"name": "parking", "amount": 25, "per": "night"},
-            {"name": "breakfast", "amount": 15},
-            {"name": "wifi", "amount": 0}
-          ],
-          "rooms": [{"name": "Deluxe"}, {"name": "Family Suite"}]
-        }
-        `,
-    )
+    """
+  records = `
+    {
+      "name": "Inn",
+      "currency": "USD",
+      "amenities": [{"name": "parking"}, {"name": "breakfast"}],
+      "fees": [
+        {"name": "parking", "amount": 25, "per": "night"},
+        {"name": "breakfast", "amount": 15},
+        {"name": "wifi", "amount": 0}
+      ],
+      "rooms": [{"name": "Deluxe"}, {"name": "Family Suite"}]
+    }
+    `
 
-    stdout = """
-      h/description.txt:1:1: contradicted (money), Inn
-        Sentence:  Rooms from $99 including breakfast.
-        Words:     Rooms from $99 including breakfast
-        Read as:   no charge for breakfast
-        Record:    fees[1] breakfast: 15.00 USD
+  stdout = """
+    h/description.txt:1:1: contradicted (money), Inn
+      Sentence:  Rooms from $99 including breakfast.
+      Words:     Rooms from $99 including breakfast
+      Read as:   no charge for breakfast
+      Record:    fees[1] breakfast: 15.00 USD
 
-      h/description.txt:2:1: contradicted (money), Inn
-        Sentence:  Rates start at $99, inclusive of WiFi and breakfast.
-        Words:     Rates start at $99, inclusive of WiFi and breakfast
-        Read as:   no charge for breakfast
-        Record:    fees[1] breakfast: 15.00 USD
+    h/description.txt:2:1: contradicted (money), Inn
+      Sentence:  Rates start at $99, inclusive of WiFi and breakfast.
+      Words:     Rates start at $99, inclusive of WiFi and breakfast
+      Read as:   no charge for breakfast
+      Record:    fees[1] breakfast: 15.00 USD
 
-      h/description.txt:3:5: contradicted (money), Inn
-        Sentence:  The Family Suite is $199 per night, including parking.
-        Words:     Family Suite is $199 per night, including parking
-        Read as:   no charge for parking, in Family Suite
-        Fails for: Family Suite
-        Record:    fees[0] parking: 25.00 USD per night
+    h/description.txt:3:5: contradicted (money), Inn
+      Sentence:  The Family Suite is $199 per night, including parking.
+      Words:     Family Suite is $199 per night, including parking
+      Read as:   no charge for parking, in Family Suite
+      Fails for: Family Suite
+      Record:    fees[0] parking: 25.00 USD per night
 
-      5 claims in 1 listing: 3 contradicted, 0 unconfirmed, 2 confirmed.
+    5 claims in 1 listing: 3 contradicted, 0 unconfirmed, 2 confirmed.
 
-      """
-    expect run_command("h") == CommandResult { exit_code: 1, stdout }
-  })
+    """
+  expect_check(description, records, CommandResult { exit_code: 1, stdout })
 }
 
 test "a nightly fee contradicts a price per stay that has no fee of its own" with scenarios {
-  with_inn("", () => {
-    write_file(
-      "h/description.txt",
-      """
-        Parking is $25 per stay.
-        Rates do not include the resort fee of $60 per stay.
-        Parking is $3 per hour.
-        Pets are $50 per stay.
+  description = """
+    Parking is $25 per stay.
+    Rates do not include the resort fee of $60 per stay.
+    Parking is $3 per hour.
+    Pets are $50 per stay.
 
-        """,
-    )
-    write_file(
-      "h/records.json",
-      `
-        {
-          "name": "Inn",
-          "currency": "USD",
-          "fees": [
-            {"name": "parking", "amount": 25, "per": "night"},
-            {"name": "resort fee", "amount": 35, "per": "night", "mandatory": true},
-            {"name": "pets", "amount": 50, "per": "stay"},
-            {"name": "pets", "amount": 10, "per": "night"}
-          ]
-        }
-        `,
-    )
+    """
+  records = `
+    {
+      "name": "Inn",
+      "currency": "USD",
+      "fees": [
+        {"name": "parking", "amount": 25, "per": "night"},
+        {"name": "resort fee", "amount": 35, "per": "night", "mandatory": true},
+        {"name": "pets", "amount": 50, "per": "stay"},
+        {"name": "pets", "amount": 10, "per": "night"}
+      ]
+    }
+    `
 
-    stdout = """
-      h/description.txt:1:1: contradicted (money), Inn
-        Sentence:  Parking is $25 per stay.
-        Words:     Parking is $25 per stay
-        Read as:   parking at 25.00 USD per stay
-        Record:    fees[0] parking: 25.00 USD per night
+  stdout = """
+    h/description.txt:1:1: contradicted (money), Inn
+      Sentence:  Parking is $25 per stay.
+      Words:     Parking is $25 per stay
+      Read as:   parking at 25.00 USD per stay
+      Record:    fees[0] parking: 25.00 USD per night
 
-      h/description.txt:2:1: contradicted (money), Inn
-        Sentence:  Rates do not include the resort fee of $60 per stay.
-        Words:     Rates do not include the resort fee of $60 per stay
-        Read as:   resort fee at 60.00 USD per stay
-        Record:    fees[1] resort fee: 35.00 USD per night, mandatory
+    h/description.txt:2:1: contradicted (money), Inn
+      Sentence:  Rates do not include the resort fee of $60 per stay.
+      Words:     Rates do not include the resort fee of $60 per stay
+      Read as:   resort fee at 60.00 USD per stay
+      Record:    fees[1] resort fee: 35.00 USD per night, mandatory
 
-      h/description.txt:3:1: unconfirmed (money), Inn
-        Sentence:  Parking is $3 per hour.
-        Words:     Parking is $3 per hour
-        Read as:   parking at 3.00 USD per hour
-        Record:    none settles this
+    h/description.txt:3:1: unconfirmed (money), Inn
+      Sentence:  Parking is $3 per hour.
+      Words:     Parking is $3 per hour
+      Read as:   parking at 3.00 USD per hour
+      Record:    none settles this
 
-      4 claims in 1 listing: 2 contradicted, 1 unconfirmed, 1 confirmed.
+    4 claims in 1 listing: 2 contradicted, 1 unconfirmed, 1 confirmed.
 
-      """
-    expect run_command("h") == CommandResult { exit_code: 1, stdout }
-  })
+    """
+  expect_check(description, records, CommandResult { exit_code: 1, stdout })
 }
 
 test "a cost in a table is its item's" with scenarios {
-  with_inn("", () => {
-    write_file(
-      "h/description.txt",
-      """
-        Parking | Free
-        Breakfast | $10
-        WiFi | Free
+  description = """
+    Parking | Free
+    Breakfast | $10
+    WiFi | Free
 
-        Parking:
-        Free
+    Parking:
+    Free
 
-        """,
-    )
-    write_file(
-      "h/records.json",
-      `
-        {
-          "name": "Inn",
-          "currency": "USD",
-          "amenities": [{"name": "parking"}, {"name": "breakfast"}],
-          "fees": [
-            {"name": "parking", "amount": 25, "per": "night"},
-            {"name": "breakfast", "amount": 15},
-            {"name": "wifi", "amount": 0}
-          ]
-        }
-        `,
-    )
+    """
+  records = `
+    {
+      "name": "Inn",
+      "currency": "USD",
+      "amenities": [{"name": "parking"}, {"name": "breakfast"}],
+      "fees": [
+        {"name": "parking", "amount": 25, "per": "night"},
+        {"name": "breakfast", "amount": 15},
+        {"name": "wifi", "amount": 0}
+      ]
+    }
+    `
 
-    stdout = """
-      h/description.txt:1:1: contradicted (money), Inn
-        Sentence:  Parking | Free
-        Words:     Parking | Free
-        Read as:   no charge for parking
-        Record:    fees[0] parking: 25.00 USD per night
+  stdout = """
+    h/description.txt:1:1: contradicted (money), Inn
+      Sentence:  Parking | Free
+      Words:     Parking | Free
+      Read as:   no charge for parking
+      Record:    fees[0] parking: 25.00 USD per night
 
-      h/description.txt:2:1: contradicted (money), Inn
-        Sentence:  Breakfast | $10
-        Words:     Breakfast | $10
-        Read as:   breakfast at 10.00 USD
-        Record:    fees[1] breakfast: 15.00 USD
+    h/description.txt:2:1: contradicted (money), Inn
+      Sentence:  Breakfast | $10
+      Words:     Breakfast | $10
+      Read as:   breakfast at 10.00 USD
+      Record:    fees[1] breakfast: 15.00 USD
 
-      h/description.txt:5:1: contradicted (money), Inn
-        Sentence:  Parking:
-                   Free
-        Words:     Parking:
-                   Free
-        Read as:   no charge for parking
-        Record:    fees[0] parking: 25.00 USD per night
+    h/description.txt:5:1: contradicted (money), Inn
+      Sentence:  Parking:
+                 Free
+      Words:     Parking:
+                 Free
+      Read as:   no charge for parking
+      Record:    fees[0] parking: 25.00 USD per night
 
-      4 claims in 1 listing: 3 contradicted, 0 unconfirmed, 1 confirmed.
+    4 claims in 1 listing: 3 contradicted, 0 unconfirmed, 1 confirmed.
 
-      """
-    expect run_command("h") == CommandResult { exit_code: 1, stdout }
-  })
+    """
+  expect_check(description, records, CommandResult { exit_code: 1, stdout })
 }
 
 test "a price for a longer period isn't compared with a nightly fee" with scenarios {
-  with_inn("", () => {
-    write_file(
-      "h/description.txt",
-      """
-        Parking is $25 for 3 nights.
-        Parking is $75 for 3 nights.
-        Weekly parking is $25.
-        Daily parking is $25.
+  description = """
+    Parking is $25 for 3 nights.
+    Parking is $75 for 3 nights.
+    Weekly parking is $25.
+    Daily parking is $25.
 
-        """,
-    )
-    write_file(
-      "h/records.json",
-      `
-        {
-          "name": "Inn",
-          "currency": "USD",
-          "fees": [{"name": "parking", "amount": 25, "per": "night"}]
-        }
-        `,
-    )
+    """
+  records = `
+    {
+      "name": "Inn",
+      "currency": "USD",
+      "fees": [{"name": "parking", "amount": 25, "per": "night"}]
+    }
+    `
 
-    stdout = """
-      h/description.txt:1:1: unconfirmed (money), Inn
-        Sentence:  Parking is $25 for 3 nights.
-        Words:     Parking is $25 for 3 nights
-        Read as:   parking at 25.00 USD, with a condition or unclear wording
-        Record:    none settles this
+  stdout = """
+    h/description.txt:1:1: unconfirmed (money), Inn
+      Sentence:  Parking is $25 for 3 nights.
+      Words:     Parking is $25 for 3 nights
+      Read as:   parking at 25.00 USD, with a condition or unclear wording
+      Record:    none settles this
 
-      h/description.txt:2:1: unconfirmed (money), Inn
-        Sentence:  Parking is $75 for 3 nights.
-        Words:     Parking is $75 for 3 nights
-        Read as:   parking at 75.00 USD, with a condition or unclear wording
-        Record:    none settles this
+    h/description.txt:2:1: unconfirmed (money), Inn
+      Sentence:  Parking is $75 for 3 nights.
+      Words:     Parking is $75 for 3 nights
+      Read as:   parking at 75.00 USD, with a condition or unclear wording
+      Record:    none settles this
 
-      h/description.txt:3:1: unconfirmed (money), Inn
-        Sentence:  Weekly parking is $25.
-        Words:     Weekly parking is $25
-        Read as:   parking at 25.00 USD per week
-        Record:    none settles this
+    h/description.txt:3:1: unconfirmed (money), Inn
+      Sentence:  Weekly parking is $25.
+      Words:     Weekly parking is $25
+      Read as:   parking at 25.00 USD per week
+      Record:    none settles this
 
-      4 claims in 1 listing: 0 contradicted, 3 unconfirmed, 1 confirmed.
+    4 claims in 1 listing: 0 contradicted, 3 unconfirmed, 1 confirmed.
 
-      """
-    expect run_command("h") == CommandResult { exit_code: 0, stdout }
-  })
+    """
+  expect_check(description, records, CommandResult { exit_code: 0, stdout })
 }
 
 test "a nightly fee doesn't confirm a price whose per stay stands apart" with scenarios {
-  with_inn("", () => {
-    expect reported("Parking per stay is $25.", paid_parking)
-      == "contradicted: parking at 25.00 USD per stay"
-  })
+  expect reported("Parking per stay is $25.", paid_parking)
+    == "contradicted: parking at 25.00 USD per stay"
 }
 
 test "other dollars aren't US dollars" with scenarios {
-  with_inn("", () => {
-    write_file(
-      "a/description.txt",
-      """
-        Parking is CA$25.
-        Parking is $25 AUD.
+  description = """
+    Parking is CA$25.
+    Parking is $25 AUD.
 
-        """,
-    )
-    write_file(
-      "a/records.json",
-      `
-        {
-          "name": "Inn",
-          "currency": "USD",
-          "fees": [{"name": "parking", "amount": 25, "per": "night"}]
-        }
-        `,
-    )
-    write_file(
-      "b/description.txt",
-      """
-        Parking is $20.
-        Parking is 25 CAD.
-        Parking is US$25.
+    """
+  records = `
+    {
+      "name": "Inn",
+      "currency": "USD",
+      "fees": [{"name": "parking", "amount": 25, "per": "night"}]
+    }
+    `
+  other_description = """
+    Parking is $20.
+    Parking is 25 CAD.
+    Parking is US$25.
 
-        """,
-    )
-    write_file(
-      "b/records.json",
-      `
-        {
-          "name": "Inn",
-          "currency": "CAD",
-          "fees": [{"name": "parking", "amount": 25, "per": "night"}]
-        }
-        `,
-    )
+    """
+  other_records = `
+    {
+      "name": "Inn",
+      "currency": "CAD",
+      "fees": [{"name": "parking", "amount": 25, "per": "night"}]
+    }
+    `
 
-    stdout = """
-      b/description.txt:1:1: contradicted (money), Inn
-        Sentence:  Parking is $20.
-        Words:     Parking is $20
-        Read as:   parking at 20.00 CAD
-        Record:    fees[0] parking: 25.00 CAD per night
+  stdout = """
+    other/description.txt:1:1: contradicted (money), Inn
+      Sentence:  Parking is $20.
+      Words:     Parking is $20
+      Read as:   parking at 20.00 CAD
+      Record:    fees[0] parking: 25.00 CAD per night
 
-      a/description.txt:1:1: unconfirmed (money), Inn
-        Sentence:  Parking is CA$25.
-        Words:     Parking is CA$25
-        Read as:   parking at 25.00 CAD
-        Record:    none settles this
+    h/description.txt:1:1: unconfirmed (money), Inn
+      Sentence:  Parking is CA$25.
+      Words:     Parking is CA$25
+      Read as:   parking at 25.00 CAD
+      Record:    none settles this
 
-      a/description.txt:2:1: unconfirmed (money), Inn
-        Sentence:  Parking is $25 AUD.
-        Words:     Parking is $25 AUD
-        Read as:   parking at 25.00 AUD
-        Record:    none settles this
+    h/description.txt:2:1: unconfirmed (money), Inn
+      Sentence:  Parking is $25 AUD.
+      Words:     Parking is $25 AUD
+      Read as:   parking at 25.00 AUD
+      Record:    none settles this
 
-      b/description.txt:3:1: unconfirmed (money), Inn
-        Sentence:  Parking is US$25.
-        Words:     Parking is US$25
-        Read as:   parking at 25.00 USD
-        Record:    none settles this
+    other/description.txt:3:1: unconfirmed (money), Inn
+      Sentence:  Parking is US$25.
+      Words:     Parking is US$25
+      Read as:   parking at 25.00 USD
+      Record:    none settles this
 
-      5 claims in 2 listings: 1 contradicted, 3 unconfirmed, 1 confirmed.
+    5 claims in 2 listings: 1 contradicted, 3 unconfirmed, 1 confirmed.
 
-      """
-    expect run_command("a b") == CommandResult { exit_code: 1, stdout }
+    """
+  with_hotel(description, records, () => {
+    write_hotel("other", other_description, other_records)
+    expect run_command("h other") == CommandResult { exit_code: 1, stdout }
   })
 }
 
 test "rooms with one thing or another make one claim" with scenarios {
-  with_inn("", () => {
-    write_file(
-      "h/description.txt",
-      """
-        All rooms have a king bed or a queen bed.
-        All rooms have a king or queen bed.
-        The Deluxe has a king bed or two queen beds.
-        All rooms have a balcony or a terrace.
-        Some rooms have a bunk bed or a single bed.
+  description = """
+    All rooms have a king bed or a queen bed.
+    All rooms have a king or queen bed.
+    The Deluxe has a king bed or two queen beds.
+    All rooms have a balcony or a terrace.
+    Some rooms have a bunk bed or a single bed.
 
-        """,
-    )
-    write_file(
-      "h/records.json",
-      `
-        {
-          "name": "Inn",
-          "currency": "USD",
-          "amenities": [
-            {"name": "balcony", "available": false},
-            {"name": "balcony", "rooms": ["Deluxe"]},
-            {"name": "terrace", "rooms": ["Family Suite"]}
-          ],
-          "rooms": [
-            {"name": "Deluxe", "sleeps": 2, "beds": [{"kind": "king"}]},
-            {"name": "Family Suite", "sleeps": 4, "beds": [{"kind": "queen", "count": 2}]},
-            {"name": "Attic", "sleeps": 1, "beds": [{"kind": "single"}]}
-          ]
-        }
-        `,
-    )
+    """
+  records = `
+    {
+      "name": "Inn",
+      "currency": "USD",
+      "amenities": [
+        {"name": "balcony", "available": false},
+        {"name": "balcony", "rooms": ["Deluxe"]},
+        {"name": "terrace", "rooms": ["Family Suite"]}
+      ],
+      "rooms": [
+        {"name": "Deluxe", "sleeps": 2, "beds": [{"kind": "king"}]},
+        {"name": "Family Suite", "sleeps": 4, "beds": [{"kind": "queen", "count": 2}]},
+        {"name": "Attic", "sleeps": 1, "beds": [{"kind": "single"}]}
+      ]
+    }
+    `
 
-    stdout = """
-      h/description.txt:1:1: contradicted, Inn
-        Sentence:  All rooms have a king bed or a queen bed.
-        Words:     All rooms have a king bed or a queen bed
-        Read as:   has 1 king bed or 1 queen bed
-        Fails for: Attic
-        Record:    rooms[2] Attic: sleeps 1, 1 × single
+  stdout = """
+    h/description.txt:1:1: contradicted, Inn
+      Sentence:  All rooms have a king bed or a queen bed.
+      Words:     All rooms have a king bed or a queen bed
+      Read as:   has 1 king bed or 1 queen bed
+      Fails for: Attic
+      Record:    rooms[2] Attic: sleeps 1, 1 × single
 
-      h/description.txt:2:1: contradicted, Inn
-        Sentence:  All rooms have a king or queen bed.
-        Words:     All rooms have a king or queen bed
-        Read as:   has 1 king bed or 1 queen bed
-        Fails for: Attic
-        Record:    rooms[2] Attic: sleeps 1, 1 × single
+    h/description.txt:2:1: contradicted, Inn
+      Sentence:  All rooms have a king or queen bed.
+      Words:     All rooms have a king or queen bed
+      Read as:   has 1 king bed or 1 queen bed
+      Fails for: Attic
+      Record:    rooms[2] Attic: sleeps 1, 1 × single
 
-      h/description.txt:4:1: unconfirmed, Inn
-        Sentence:  All rooms have a balcony or a terrace.
-        Words:     All rooms have a balcony or a terrace
-        Read as:   has balcony or terrace
-        Open for:  Attic
-        Record:    none settles this
+    h/description.txt:4:1: unconfirmed, Inn
+      Sentence:  All rooms have a balcony or a terrace.
+      Words:     All rooms have a balcony or a terrace
+      Read as:   has balcony or terrace
+      Open for:  Attic
+      Record:    none settles this
 
-      5 claims in 1 listing: 2 contradicted, 1 unconfirmed, 2 confirmed.
+    5 claims in 1 listing: 2 contradicted, 1 unconfirmed, 2 confirmed.
 
-      """
-    expect run_command("h") == CommandResult { exit_code: 1, stdout }
-  })
+    """
+  expect_check(description, records, CommandResult { exit_code: 1, stdout })
 }
 
 test "minutes to a place put it nearby" with scenarios {
-  with_inn("", () => {
-    fields = `"amenities": [{"name": "beach", "location": "nearby"}]`
-    expect reported("5 minutes to the beach.", fields) == "confirmed: has beach, nearby"
-  })
+  fields = `"amenities": [{"name": "beach", "location": "nearby"}]`
+  expect reported("5 minutes to the beach.", fields) == "confirmed: has beach, nearby"
 }
 
 test "gluten free isn't a word on the price" with scenarios {
-  with_inn("", () => {
-    fields = `"amenities": [{"name": "breakfast"}], "fees": [{"name": "breakfast", "amount": 15}]`
-    expect reported("Gluten free breakfast.", fields) == "confirmed: has breakfast"
-  })
+  fields = `"amenities": [{"name": "breakfast"}], "fees": [{"name": "breakfast", "amount": 15}]`
+  expect reported("Gluten free breakfast.", fields) == "confirmed: has breakfast"
 }
 
 test "fall and the warmer months aren't all year" with scenarios {
-  with_inn("", () => {
-    fields = `"amenities": [{"name": "pool", "months": "jun-nov"}]`
-    expect reported("The pool is open in fall.", fields) == "confirmed: has pool, in Sep-Nov"
-    expect reported("The pool is open in the warmer months.", fields)
-      == "confirmed: has pool, in some months"
-  })
+  fields = `"amenities": [{"name": "pool", "months": "jun-nov"}]`
+  expect reported("The pool is open in fall.", fields) == "confirmed: has pool, in Sep-Nov"
+  expect reported("The pool is open in the warmer months.", fields)
+    == "confirmed: has pool, in some months"
 }
 
 test "closed until June doesn't mean closed in June" with scenarios {
-  with_inn("", () => {
-    fields = `"amenities": [{"name": "pool", "months": "jun-nov"}]`
-    expect reported("The pool is closed until June.", fields)
-      == "unconfirmed: no pool, with a condition or unclear wording"
-  })
+  fields = `"amenities": [{"name": "pool", "months": "jun-nov"}]`
+  expect reported("The pool is closed until June.", fields)
+    == "unconfirmed: no pool, with a condition or unclear wording"
 }
 
 test "true sentences on distances, diets, seasons and the hotel's size pass" with scenarios {
-  with_inn("", () => {
-    write_file(
-      "h/description.txt",
-      """
-        5 minutes to the beach.
-        Gluten free breakfast is available.
-        The pool is open in fall.
-        The pool is open in the warmer months.
-        The pool is closed until June.
-        We can accommodate 40 guests.
-        We can accommodate 5 guests in the Family Suite.
+  description = """
+    5 minutes to the beach.
+    Gluten free breakfast is available.
+    The pool is open in fall.
+    The pool is open in the warmer months.
+    The pool is closed until June.
+    We can accommodate 40 guests.
+    We can accommodate 5 guests in the Family Suite.
 
-        """,
-    )
-    write_file(
-      "h/records.json",
-      `
-        {
-          "name": "Inn",
-          "currency": "USD",
-          "amenities": [
-            {"name": "beach", "location": "nearby"},
-            {"name": "breakfast"},
-            {"name": "pool", "months": "jun-nov"}
-          ],
-          "fees": [
-            {"name": "parking", "amount": 25, "per": "night"},
-            {"name": "breakfast", "amount": 15}
-          ],
-          "rooms": [
-            {"name": "Deluxe", "sleeps": 2, "beds": [{"kind": "king"}]},
-            {"name": "Family Suite", "sleeps": 4, "beds": [{"kind": "queen", "count": 2}]},
-            {"name": "Attic", "sleeps": 1, "beds": [{"kind": "single"}]}
-          ]
-        }
-        `,
-    )
+    """
+  records = `
+    {
+      "name": "Inn",
+      "currency": "USD",
+      "amenities": [
+        {"name": "beach", "location": "nearby"},
+        {"name": "breakfast"},
+        {"name": "pool", "months": "jun-nov"}
+      ],
+      "fees": [
+        {"name": "parking", "amount": 25, "per": "night"},
+        {"name": "breakfast", "amount": 15}
+      ],
+      "rooms": [
+        {"name": "Deluxe", "sleeps": 2, "beds": [{"kind": "king"}]},
+        {"name": "Family Suite", "sleeps": 4, "beds": [{"kind": "queen", "count": 2}]},
+        {"name": "Attic", "sleeps": 1, "beds": [{"kind": "single"}]}
+      ]
+    }
+    `
 
-    stdout = """
-      h/description.txt:7:8: contradicted, Inn
-        Sentence:  We can accommodate 5 guests in the Family Suite.
-        Words:     accommodate 5 guests in the Family Suite
-        Read as:   sleeps 5, in Family Suite
-        Fails for: Family Suite
-        Record:    rooms[1] Family Suite: sleeps 4, 2 × queen
+  stdout = """
+    h/description.txt:7:8: contradicted, Inn
+      Sentence:  We can accommodate 5 guests in the Family Suite.
+      Words:     accommodate 5 guests in the Family Suite
+      Read as:   sleeps 5, in Family Suite
+      Fails for: Family Suite
+      Record:    rooms[1] Family Suite: sleeps 4, 2 × queen
 
-      h/description.txt:5:5: unconfirmed, Inn
-        Sentence:  The pool is closed until June.
-        Words:     pool is closed until June
-        Read as:   no pool, with a condition or unclear wording
-        Record:    none settles this
+    h/description.txt:5:5: unconfirmed, Inn
+      Sentence:  The pool is closed until June.
+      Words:     pool is closed until June
+      Read as:   no pool, with a condition or unclear wording
+      Record:    none settles this
 
-      6 claims in 1 listing: 1 contradicted, 1 unconfirmed, 4 confirmed.
+    6 claims in 1 listing: 1 contradicted, 1 unconfirmed, 4 confirmed.
 
-      """
-    expect run_command("h") == CommandResult { exit_code: 1, stdout }
-  })
+    """
+  expect_check(description, records, CommandResult { exit_code: 1, stdout })
 }
 
 test "dollars follow the records, and a balcony or a patio needs every room" with scenarios {
-  with_inn("", () => {
-    description = "Parking is 10 dollars per night. All rooms have a balcony or a patio.\n"
-    write_file("h/description.txt", description)
-    h_records = `
-      {
-        "name": "Hotel Mar",
-        "currency": "CAD",
-        "amenities": [
-          {"name": "balcony", "rooms": ["Suite"]},
-          {"name": "balcony", "available": false, "rooms": ["Twin"]}
-        ],
-        "fees": [{"name": "parking", "amount": 25, "per": "night"}],
-        "rooms": [{"name": "Twin"}, {"name": "Suite"}]
-      }
-      `
-    write_file("h/records.json", h_records)
+  description = "Parking is 10 dollars per night. All rooms have a balcony or a patio.\n"
+  records = `
+    {
+      "name": "Hotel Mar",
+      "currency": "CAD",
+      "amenities": [
+        {"name": "balcony", "rooms": ["Suite"]},
+        {"name": "balcony", "available": false, "rooms": ["Twin"]}
+      ],
+      "fees": [{"name": "parking", "amount": 25, "per": "night"}],
+      "rooms": [{"name": "Twin"}, {"name": "Suite"}]
+    }
+    `
 
-    stdout = """
-      h/description.txt:1:1: contradicted (money), Hotel Mar
-        Sentence:  Parking is 10 dollars per night.
-        Words:     Parking is 10 dollars per night
-        Read as:   parking at 10.00 CAD per night
-        Record:    fees[0] parking: 25.00 CAD per night
+  stdout = """
+    h/description.txt:1:1: contradicted (money), Hotel Mar
+      Sentence:  Parking is 10 dollars per night.
+      Words:     Parking is 10 dollars per night
+      Read as:   parking at 10.00 CAD per night
+      Record:    fees[0] parking: 25.00 CAD per night
 
-      h/description.txt:1:34: unconfirmed, Hotel Mar
-        Sentence:  All rooms have a balcony or a patio.
-        Words:     All rooms have a balcony
-        Read as:   has balcony or something else
-        Open for:  Twin
-        Record:    none settles this
+    h/description.txt:1:34: unconfirmed, Hotel Mar
+      Sentence:  All rooms have a balcony or a patio.
+      Words:     All rooms have a balcony
+      Read as:   has balcony or something else
+      Open for:  Twin
+      Record:    none settles this
 
-      2 claims in 1 listing: 1 contradicted, 1 unconfirmed, 0 confirmed.
+    2 claims in 1 listing: 1 contradicted, 1 unconfirmed, 0 confirmed.
 
-      """
-    expect run_command("h") == CommandResult { exit_code: 1, stdout }
-  })
+    """
+  expect_check(description, records, CommandResult { exit_code: 1, stdout })
 }
 
 const parking_by_room = `
@@ -1320,38 +1149,30 @@ const parking_by_room = `
   `
 
 test "rooms in a list, or before rates, aren't the ones that a claim is about" with scenarios {
-  with_inn("", () => {
-    expect reported("Family rooms, free parking and a gym are available.", parking_by_room)
-      == "contradicted: no charge for parking; unconfirmed: has gym"
-    expect reported("Room rates for the Family Suite include parking.", parking_by_room)
-      == "confirmed: no charge for parking, in Family Suite"
-  })
+  expect reported("Family rooms, free parking and a gym are available.", parking_by_room)
+    == "contradicted: no charge for parking; unconfirmed: has gym"
+  expect reported("Room rates for the Family Suite include parking.", parking_by_room)
+    == "confirmed: no charge for parking, in Family Suite"
 }
 
 test "the amount of a rate or a credit isn't an amenity's price" with scenarios {
-  with_inn("", () => {
-    expect reported("Parking is included in the rate of $25.", paid_parking)
-      == "contradicted: no charge for parking"
-    expect reported("Parking is not included in the rate of $99.", paid_parking)
-      == "confirmed: parking not free"
-    expect reported("A resort fee of $35 covers WiFi and a $10 dining credit.", resort_fee)
-      == "unconfirmed: has wifi; confirmed: resort fee at 35.00 USD"
-  })
+  expect reported("Parking is included in the rate of $25.", paid_parking)
+    == "contradicted: no charge for parking"
+  expect reported("Parking is not included in the rate of $99.", paid_parking)
+    == "confirmed: parking not free"
+  expect reported("A resort fee of $35 covers WiFi and a $10 dining credit.", resort_fee)
+    == "unconfirmed: has wifi; confirmed: resort fee at 35.00 USD"
 }
 
 test "a price is checked though members don't pay it" with scenarios {
-  with_inn("", () => {
-    expect reported("Parking is $20 per night, and is free for members.", paid_parking)
-      == "contradicted: parking at 20.00 USD per night; "
-        + "unconfirmed: no charge for parking, with a condition or unclear wording"
-  })
+  expect reported("Parking is $20 per night, and is free for members.", paid_parking)
+    == "contradicted: parking at 20.00 USD per night; "
+      + "unconfirmed: no charge for parking, with a condition or unclear wording"
 }
 
 test "a sentence that stops at not is about the price before it" with scenarios {
-  with_inn("", () => {
-    expect reported("WiFi is free. Parking is not.", paid_parking)
-      == "unconfirmed: no charge for wifi; confirmed: parking not free"
-  })
+  expect reported("WiFi is free. Parking is not.", paid_parking)
+    == "unconfirmed: no charge for wifi; confirmed: parking not free"
 }
 
 test "a phrase list of one's own replaces the built-in one" with scenarios {
