@@ -1,10 +1,9 @@
 import random
 import ./months
-import ./topics
+import ./reading_helpers { Piece, findings_at, is_found_at_its_position, pieces }
 
 fn findings_of(description: Str) -> List<Finding> {
-  list = phrases.parse(phrases.built_in)
-  var hotel = records.read(`
+  hotel = records.read(`
     {
       "name": "Inn",
       "amenities": [{"name": "TV"}, {"name": "TV", "available": false, "rooms": ["B"]}],
@@ -12,8 +11,7 @@ fn findings_of(description: Str) -> List<Finding> {
     }
     `)
 
-  _ = topics.assign(edit hotel, list)
-  check(Listing { file: "inn.txt", description, hotel }, list)
+  findings_at(hotel, description)
 }
 
 test "a finding has the sentence, its words and the record" {
@@ -46,27 +44,6 @@ test "money comes first, then contradictions, and ties keep their order" (
   expected.extend(given.filter(finding => finding.verdict is :confirmed))
   put_money_first(edit given)
   expect given == expected
-}
-
-const pieces: List<Text> = [
-  "no", "not", "all", "some", "of them", "rooms", "room", "suite", "A", "B", "Garden", "except",
-  "but", "which", "and", "or", "with", ",", ";", ":", "(", ".", "?", "-", "\n", "\r\n\r\n", "It",
-  "is", "are", "have", "in", "the", "TV", "parking", "resort fee", "no hidden fees", "free", "fee",
-  "from", "$", "4", "4294967295", "99999999999999999999", "per night", "nearby", "summer", "May",
-  "all year", "to", "between", "only", "otherwise", "weekends", "sleeps", "up to", "guests",
-  "king bed", "beds", "café", "include", "do", "units", "chalets", "closes", "pm", "22:00", "noon",
-  "m", "within", "of", ")", "we", "the hotel", "offers", "rates", "stay", "stays", "they",
-  "included", "including", "inclusive of", "|", "for", "nights", "weekly", "per stay", "A$", "AUD",
-  "king", "fall", "until", "gluten", "was", "now", "worth", "waived", "$4", "isn't", "closed",
-  "extra", "throughout", "rest", "such as", "too", "hotel's", "there",
-]
-
-type Piece = Int where 0 <= it < pieces.size
-
-// Walks to the position by characters, as a person would.
-fn is_found_at_its_position(quote: Quote, description: Str) -> Bool {
-  from_line = description.split_inclusive('\n')[quote.line - 1..].join("")
-  from_line[from_line.first_chars(quote.column - 1).size..].starts_with(quote.text)
 }
 
 fn expect_exact_quotes(description: Str) {
@@ -130,7 +107,6 @@ test "markup changes no finding but for its quotations, which read as they did" 
 }
 
 test "every kind of subject is quoted exactly, beside any two qualifiers" {
-  list = phrases.parse(phrases.built_in)
   subject = each(
     "weekly parking",
     "a resort fee",
@@ -157,10 +133,7 @@ test "every kind of subject is quoted exactly, beside any two qualifiers" {
   for first in endings {
     for second in endings {
       description = "Rooms have {subject}{first}{second}."
-      for finding in check(
-        Listing { file: "inn.txt", description, hotel: Hotel { name: "Inn" } },
-        list,
-      ) {
+      for finding in findings_at(Hotel { name: "Inn" }, description) {
         expect is_found_at_its_position(finding.sentence, description)
         expect is_found_at_its_position(finding.words, description)
         expect finding.sentence.text.contains(finding.words.text)
@@ -198,7 +171,7 @@ type HotelName = Int where 0 <= it < hotel_names.size
 
 // The verdicts at a hotel of this name, which stands wherever the description has an @. Each comes
 // with how it was read, up to any words that are quoted from the description.
-fn verdicts_at(name: Str, description: Str, list: PhraseList) -> List<(Verdict, Text)> {
+fn verdicts_at(name: Str, description: Str) -> List<(Verdict, Text)> {
   var hotel = records.read(`
     {
       "name": "Inn",
@@ -209,9 +182,8 @@ fn verdicts_at(name: Str, description: Str, list: PhraseList) -> List<(Verdict, 
     `)
 
   hotel.name = name
-  _ = topics.assign(edit hotel, list)
   text = description.replace("@", name)
-  check(Listing { file: "inn.txt", description: text, hotel }, list).map(finding => {
+  findings_at(hotel, text).map(finding => {
     expect is_found_at_its_position(finding.sentence, text)
     expect is_found_at_its_position(finding.words, text)
     (finding.verdict, "{finding.read_as.cut('"').0}")
@@ -222,17 +194,15 @@ test "the hotel's name changes no verdict in a jumble of phrases" (
   chosen: List<(Piece, Piece, Piece, Bool)>,
   name: HotelName,
 ) {
-  list = phrases.parse(phrases.built_in)
   text = chosen
     .map(((a, b, c, is_named)) => {
       "{pieces[a]} {pieces[b]} {pieces[c]}{if is_named { " @" } else { "" }}"
     })
     .join(" ")
-  expect verdicts_at(hotel_names[name], text, list) == verdicts_at("Zed", text, list)
+  expect verdicts_at(hotel_names[name], text) == verdicts_at("Zed", text)
 }
 
 test "the hotel's name changes no verdict in everyday wording" {
-  list = phrases.parse(phrases.built_in)
   text = each(
     "@ offers free parking.",
     "@'s parking is free.",
@@ -245,14 +215,12 @@ test "the hotel's name changes no verdict in everyday wording" {
     "No king bed in Garden @ rooms",
     "Some sunny The @ rooms have a TV",
   )
-  for name in hotel_names {
-    expect verdicts_at(name, text, list) == verdicts_at("Zed", text, list)
-  }
+  for name in hotel_names { expect verdicts_at(name, text) == verdicts_at("Zed", text) }
 }
 
 // The verdicts on claims about money, where only the suite is spared the fees.
-fn money_verdicts(description: Str, list: PhraseList) -> List<Verdict> {
-  var hotel = records.read(`
+fn money_verdicts(description: Str) -> List<Verdict> {
+  hotel = records.read(`
     {
       "name": "Inn",
       "fees": [
@@ -265,15 +233,12 @@ fn money_verdicts(description: Str, list: PhraseList) -> List<Verdict> {
     }
     `)
 
-  _ = topics.assign(edit hotel, list)
-  check(Listing { file: "inn.txt", description, hotel }, list)
+  findings_at(hotel, description)
     .filter(finding => finding.is_about_money)
     .map(finding => finding.verdict)
 }
 
 test "what rooms include is true only if they aren't billed for it" {
-  list = phrases.parse(phrases.built_in)
-
   // Whether it's true that these rooms include it, and that they don't.
   groups: List<(Text, Bool, Bool)> = [
     ("Rooms", false, false),
@@ -302,15 +267,14 @@ test "what rooms include is true only if they aren't billed for it" {
       ] {
         text = "{rooms} {verb} {items}"
         expected: List<Verdict> = [if is_true { :confirmed } else { :contradicted }]
-        expect (text, money_verdicts(text, list)) == (text, expected)
+        expect (text, money_verdicts(text)) == (text, expected)
       }
     }
   }
 }
 
 test "a claim about some rooms isn't contradicted while one is an example" {
-  list = phrases.parse(phrases.built_in)
-  var hotel = records.read(`
+  hotel = records.read(`
     {
       "name": "Inn",
       "amenities": [
@@ -322,7 +286,6 @@ test "a claim about some rooms isn't contradicted while one is an example" {
     }
     `)
 
-  _ = topics.assign(edit hotel, list)
   var misread = List<Text>()
   opening = each("", "All rooms have a TV, and ", "In summer ")
   for word in ["some", "many", "a few", "most of our", "several of the resort's"] {
@@ -336,7 +299,7 @@ test "a claim about some rooms isn't contradicted while one is an example" {
           "contain a balcony",
         ] {
           description = "{opening}{word} {adjectives} {noun} {rest}."
-          balcony = check(Listing { file: "inn.txt", description, hotel }, list)
+          balcony = findings_at(hotel, description)
             .last_where(finding => finding.read_as.starts_with("has balcony"))
           if balcony?.verdict is not some(:confirmed | :unconfirmed) { misread.push(description) }
         }
@@ -369,7 +332,6 @@ const rates: List<(Text, Bool, Bool)> = [
 ]
 
 test "what rates include is true only if their rooms aren't billed for it" {
-  list = phrases.parse(phrases.built_in)
   service = each("breakfast", "a hot breakfast", "the resort fee")
   for (subject, is_true, _) in rates {
     for verb in ["include", "also include", "will usually include"] {
@@ -381,15 +343,15 @@ test "what rates include is true only if their rooms aren't billed for it" {
       ] {
         text = "{subject} {verb} {items}"
         expected: List<Verdict> = [if is_true { :confirmed } else { :contradicted }]
-        expect (text, money_verdicts(text, list)) == (text, expected)
+        expect (text, money_verdicts(text)) == (text, expected)
       }
     }
   }
 }
 
 // The verdicts on claims about one thing, at a hotel that charges $35 a night for it.
-fn verdicts_on(topic: Str, description: Str, list: PhraseList) -> List<Verdict> {
-  var hotel = records.read(`
+fn verdicts_on(topic: Str, description: Str) -> List<Verdict> {
+  hotel = records.read(`
     {
       "name": "Inn",
       "fees": [
@@ -401,8 +363,7 @@ fn verdicts_on(topic: Str, description: Str, list: PhraseList) -> List<Verdict> 
     }
     `)
 
-  _ = topics.assign(edit hotel, list)
-  check(Listing { file: "inn.txt", description, hotel }, list)
+  findings_at(hotel, description)
     .filter(finding => finding.read_as.contains(topic))
     .map(finding => finding.verdict)
 }
@@ -421,7 +382,6 @@ const ways_to_leave_out: List<Text> = [
 ]
 
 test "what isn't included is confirmed at its recorded amount, and contradicted at any other" {
-  list = phrases.parse(phrases.built_in)
   topic = each("resort fee", "parking", "sauna")
   for opening in ways_to_leave_out {
     for item in [
@@ -438,14 +398,13 @@ test "what isn't included is confirmed at its recorded amount, and contradicted 
     ] {
       for (amount, verdict) in [(20, Verdict.contradicted), (35, Verdict.confirmed)] {
         text = opening.replace("@", item).replace("#", topic).replace("%", "${amount} per night")
-        expect "{text} {verdicts_on(topic, text, list)}" == "{text} {[verdict]}"
+        expect "{text} {verdicts_on(topic, text)}" == "{text} {[verdict]}"
       }
     }
   }
 }
 
 test "a fee that isn't included is never confirmed beside too low an amount" {
-  list = phrases.parse(phrases.built_in)
   var texts: List<Text> = [
     "The resort fee is not included in rates and costs $20 per night.",
     "The resort fee isn't included in the price ($20 per night).",
@@ -476,7 +435,7 @@ test "a fee that isn't included is never confirmed beside too low an amount" {
   }
 
   expect texts.filter(text => {
-    verdicts_on("resort fee", text, list)[..] is not [:contradicted | :unconfirmed]
+    verdicts_on("resort fee", text)[..] is not [:contradicted | :unconfirmed]
   }) == []
 }
 
@@ -516,7 +475,6 @@ const ways_to_give_an_amount: List<Text> = [
 ]
 
 test "a fee is never confirmed at too low an amount, wherever the sentence puts it" {
-  list = phrases.parse(phrases.built_in)
   more_ways: List<Text> = [
     "We do not include @ in our rates.",
     "Rates are $99, not including @.",
@@ -529,14 +487,13 @@ test "a fee is never confirmed at too low an amount, wherever the sentence puts 
   for items in lists_with_the_fee {
     texts = ways_to_give_an_amount.map(way => opening.replace("@", way.replace("#", items)))
     expect texts.filter(text => {
-      found = verdicts_on("resort fee", text, list)
+      found = verdicts_on("resort fee", text)
       found.is_empty() or found.has(:confirmed)
     }) == []
   }
 }
 
 test "an amount that may be a charge's own keeps it from being confirmed" {
-  list = phrases.parse(phrases.built_in)
   for (topic, text) in [
     ("resort fee", "At $20 per night, the resort fee is not included in rates."),
     ("resort fee", "The resort fee and parking, at $20 each, are not included in rates."),
@@ -548,20 +505,19 @@ test "an amount that may be a charge's own keeps it from being confirmed" {
     ("parking", "Rates do not include parking or the resort fee, both $20."),
     ("parking", "At $20 per night, parking is not included in rates."),
   ] {
-    expect "{text} {verdicts_on(topic, text, list)}" == "{text} {[Verdict.unconfirmed]}"
+    expect "{text} {verdicts_on(topic, text)}" == "{text} {[Verdict.unconfirmed]}"
   }
 
   // One that has its own period is a claim of its own.
   both = "Rates do not include a resort fee of $35 a night or $100 a week."
-  expect verdicts_on("resort fee", both, list) == [:confirmed, :unconfirmed]
+  expect verdicts_on("resort fee", both) == [:confirmed, :unconfirmed]
 
   // It can still fail by its own amount.
-  expect verdicts_on("resort fee", "Rates don't include a resort fee of $30 or tips ($5).", list)
+  expect verdicts_on("resort fee", "Rates don't include a resort fee of $30 or tips ($5).")
     == [:contradicted]
 }
 
 test "an amount that's plainly something else's leaves a fee confirmed" {
-  list = phrases.parse(phrases.built_in)
   for text in [
     "Rates from $9 do not include the resort fee.",
     "Rooms, from $9, do not include the resort fee.",
@@ -583,12 +539,11 @@ test "an amount that's plainly something else's leaves a fee confirmed" {
     "Rates do not include the resort fee.\n\nFrom $9 a night.",
     "Extras, at $20 each:\n- towels\nRates do not include the resort fee.",
   ] {
-    expect "{text} {verdicts_on("resort fee", text, list)}" == "{text} {[Verdict.confirmed]}"
+    expect "{text} {verdicts_on("resort fee", text)}" == "{text} {[Verdict.confirmed]}"
   }
 }
 
 test "a fee is never confirmed at too low an amount that comes by itself just after it" {
-  list = phrases.parse(phrases.built_in)
   opening = each(
     "Rates do not include the resort fee. ",
     "Rooms do not include parking or the resort fee.\n",
@@ -607,7 +562,7 @@ test "a fee is never confirmed at too low an amount that comes by itself just af
     "We charge $20 per room per night.",
   ] {
     text = opening + rest
-    expect (text, verdicts_on("resort fee", text, list).has(:confirmed)) == (text, false)
+    expect (text, verdicts_on("resort fee", text).has(:confirmed)) == (text, false)
   }
 }
 
@@ -622,15 +577,13 @@ const periods: List<(List<Text>, List<Text>)> = [
 ]
 
 test "a fee settles a price for its own period, or a nightly one per stay, however that's written" {
-  list = phrases.parse(phrases.built_in)
   recorded = each(0..periods.size)
   for per in periods[recorded].1 {
-    var hotel = Hotel { name: "Inn", fees: [records.Fee { name: "parking", amount: 25, per }] }
-    _ = topics.assign(edit hotel, list)
+    hotel = Hotel { name: "Inn", fees: [records.Fee { name: "parking", amount: 25, per }] }
     for at, (spellings, _) in periods {
       for said in spellings {
         description = "Parking is $25 {said}. Parking is $5 {said}."
-        found = check(Listing { file: "inn.txt", description, hotel }, list)
+        found = findings_at(hotel, description)
         expected: List<Verdict> = if at == recorded {
           [:confirmed, :contradicted]
         } else if spellings.has("per stay") and periods[recorded].1.has("night") {
@@ -652,7 +605,6 @@ test "from is about the lowest fee of any room and month, and a range's top abou
   low: Dollars,
   width: Dollars,
 ) {
-  list = phrases.parse(phrases.built_in)
   var hotel = Hotel {
     name: "Inn",
     rooms: [records.Room { name: "Twin" }, records.Room { name: "Attic" }],
@@ -667,7 +619,6 @@ test "from is about the lowest fee of any room and month, and a range's top abou
     })
   }
 
-  _ = topics.assign(edit hotel, list)
   high = low + width - 1
   is_reached = amounts.any(amount => amount <= low)
   is_in_range = is_reached and amounts.all(amount => amount <= high)
@@ -681,7 +632,7 @@ test "from is about the lowest fee of any room and month, and a range's top abou
     ("{low}–{high} dollars", is_in_range),
     ("between ${low} and ${high}", is_in_range),
   ] {
-    found = check(Listing { file: "inn.txt", description: "Parking is {price}.", hotel }, list)
+    found = findings_at(hotel, "Parking is {price}.")
     expected: List<Verdict> = [if holds { :confirmed } else { :contradicted }]
     expect (price, found.map(finding => finding.verdict)) == (price, expected)
   }
@@ -697,11 +648,9 @@ const currencies: List<(Text, List<Text>)> = [
 ]
 
 test "a fee settles a price exactly when they're in the same currency, however that's written" {
-  list = phrases.parse(phrases.built_in)
   (recorded, _) = each(currencies)
   fee = records.Fee { name: "parking", amount: 25, per: "night" }
-  var hotel = Hotel { name: "Inn", currency: recorded, fees: [fee] }
-  _ = topics.assign(edit hotel, list)
+  hotel = Hotel { name: "Inn", currency: recorded, fees: [fee] }
 
   dollar = if recorded == "EUR" { "USD" } else { recorded }
   bare: (Text, List<Text>) = (dollar, ["$@", "a $@", "@ dollars"])
@@ -709,7 +658,7 @@ test "a fee settles a price exactly when they're in the same currency, however t
     for said in spellings {
       (right, wrong) = (said.replace("@", "25"), said.replace("@", "5"))
       description = "Parking is {right} a night. Parking is {wrong} a night."
-      found = check(Listing { file: "inn.txt", description, hotel }, list)
+      found = findings_at(hotel, description)
       expected: List<Verdict> = if code == recorded {
         [:confirmed, :contradicted]
       } else {
@@ -725,7 +674,7 @@ test "a fee settles a price exactly when they're in the same currency, however t
 // What a room's records say that it has. They say nothing where there's none.
 data Fittings { balcony: Bool?, terrace: Bool?, king: Bool? }
 
-fn hotel_with(rooms: [Fittings], list: PhraseList) -> Hotel {
+fn hotel_with(rooms: [Fittings]) -> Hotel {
   var hotel = Hotel { name: "Inn" }
   for at, room in rooms {
     name: Text = if at == 0 { "Loft" } else { "Attic" }
@@ -741,7 +690,6 @@ fn hotel_with(rooms: [Fittings], list: PhraseList) -> Hotel {
     }
   }
 
-  _ = topics.assign(edit hotel, list)
   hotel
 }
 
@@ -755,8 +703,7 @@ fn verdict_if(holds: Bool?) -> Verdict {
 }
 
 test "one thing or another fails just where the records rule them all out" (rooms: [Fittings; 2]) {
-  list = phrases.parse(phrases.built_in)
-  hotel = hotel_with(rooms, list)
+  hotel = hotel_with(rooms)
   for (choice, has) in [
     ("a balcony or a terrace", rooms.map(it => has_one([it.balcony, it.terrace]))),
     ("a king or two queen beds", rooms.map(it => it.king)),
@@ -772,7 +719,7 @@ test "one thing or another fails just where the records rule them all out" (room
       ("The Attic has", has[1]),
     ] {
       description = "{subject} {choice}."
-      found = check(Listing { file: "inn.txt", description, hotel }, list)
+      found = findings_at(hotel, description)
       expect (description, found.map(it => it.verdict)) == (description, [verdict_if(holds)])
       expect found[0].words.text.ends_with(choice)
     }
@@ -780,14 +727,13 @@ test "one thing or another fails just where the records rule them all out" (room
 
   // The phrase list lacks patios, so no record rules one out.
   description = "All rooms have a balcony or a patio. The Attic has a patio, terrace or balcony."
-  found = check(Listing { file: "inn.txt", description, hotel }, list)
+  found = findings_at(hotel, description)
   is_shown = [rooms.all(it => it.balcony == true), [rooms[1].terrace, rooms[1].balcony].has(true)]
   expect found.map(it => it.verdict)
     == is_shown.map(it => if it { Verdict.confirmed } else { Verdict.unconfirmed })
 }
 
 test "a promise to every room fails just where one pays, whichever are named" (pays: [Bool; 3]) {
-  list = phrases.parse(phrases.built_in)
   var hotel = Hotel { name: "Harbour View" }
   for at, name in ["Attic Double", "Deluxe Twin", "Family Suite"] {
     hotel.rooms.push(records.Room { name })
@@ -798,7 +744,6 @@ test "a promise to every room fails just where one pays, whichever are named" (p
     })
   }
 
-  _ = topics.assign(edit hotel, list)
   var texts: List<Text> = [
     "WiFi is free in every suite and every room.",
     "In all rooms, including the Family Suite, WiFi is free.",
@@ -838,7 +783,7 @@ test "a promise to every room fails just where one pays, whichever are named" (p
 
   expected: List<Verdict> = [verdict_if(not pays.has(true))]
   for description in texts {
-    found = check(Listing { file: "inn.txt", description, hotel }, list)
+    found = findings_at(hotel, description)
     expect "{description} {found.map(it => it.verdict)}" == "{description} {expected}"
   }
 }
@@ -847,7 +792,6 @@ test "each price with its own period is judged by the fee for that period" (
   said: [Dollars; 3],
   billed: [Dollars; 3],
 ) {
-  list = phrases.parse(phrases.built_in)
   var hotel = Hotel { name: "Inn" }, prices = List<Text>(), expected = List<Verdict>()
   for at, per in ["hour", "day", "week"] {
     hotel.fees.push(records.Fee {
@@ -860,7 +804,6 @@ test "each price with its own period is judged by the fee for that period" (
     expected.push(verdict_if(said[at] == billed[at]))
   }
 
-  _ = topics.assign(edit hotel, list)
   var texts: List<Text> = [
     "We charge {prices.join(" or ")} for parking.",
     "Parking | {prices.join(" | ")}",
@@ -886,8 +829,7 @@ test "each price with its own period is judged by the fee for that period" (
   }
 
   for description in texts {
-    found = check(Listing { file: "inn.txt", description, hotel }, list)
-      .filter(it => it.read_as.starts_with("parking"))
+    found = findings_at(hotel, description).filter(it => it.read_as.starts_with("parking"))
     expect "{description} {found.map(it => it.verdict)}" == "{description} {expected}"
     expect every at, price in prices { found[at].words.text.contains(price) }
   }

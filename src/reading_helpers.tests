@@ -1,10 +1,13 @@
-// Helpers for the tests that look at how a description is read, with no records to judge it by.
+// Helpers for the tests that read and judge a description without running the whole program.
 
+import ./findings { Finding, Listing }
 import ./months
 import ./phrases { PhraseList }
 import ./promises { Promise }
+import ./quotes { Quote }
 import ./reading
 import ./records { Hotel, Room }
+import ./topics
 import ./wording
 
 pub const built_in_list: PhraseList = phrases.parse(phrases.built_in) catch _ {
@@ -60,4 +63,32 @@ pub fn understood_and_quoted(description: Str, hotel: Hotel = inn()) -> List<Tex
 // This is for a loop, since a failure shows the description.
 pub fn expect_understood(description: Str, expected: Str) {
   expect "{description} = {understood(description)}" == "{description} = {expected}"
+}
+
+// Judges a description by these records, once their names are matched to the phrase list.
+pub fn findings_at(take hotel: Hotel, description: Str) -> List<Finding> {
+  _ = topics.assign(edit hotel, built_in_list)
+  findings.check(Listing { file: "inn.txt", description, hotel }, built_in_list)
+}
+
+// Words and signs to jumble, which between them set off most of the rules.
+pub const pieces: List<Text> = [
+  "no", "not", "all", "some", "of them", "rooms", "room", "suite", "A", "B", "Garden", "except",
+  "but", "which", "and", "or", "with", ",", ";", ":", "(", ".", "?", "-", "\n", "\r\n\r\n", "It",
+  "is", "are", "have", "in", "the", "TV", "parking", "resort fee", "no hidden fees", "free", "fee",
+  "from", "$", "4", "4294967295", "99999999999999999999", "per night", "nearby", "summer", "May",
+  "all year", "to", "between", "only", "otherwise", "weekends", "sleeps", "up to", "guests",
+  "king bed", "beds", "café", "include", "do", "units", "chalets", "closes", "pm", "22:00", "noon",
+  "m", "within", "of", ")", "we", "the hotel", "offers", "rates", "stay", "stays", "they",
+  "included", "including", "inclusive of", "|", "for", "nights", "weekly", "per stay", "A$", "AUD",
+  "king", "fall", "until", "gluten", "was", "now", "worth", "waived", "$4", "isn't", "closed",
+  "extra", "throughout", "rest", "such as", "too", "hotel's", "there",
+]
+
+pub type Piece = Int where 0 <= it < pieces.size
+
+// Walks to the position by characters, as a person would.
+pub fn is_found_at_its_position(quote: Quote, description: Str) -> Bool {
+  from_line = description.split_inclusive('\n')[quote.line - 1..].join("")
+  from_line[from_line.first_chars(quote.column - 1).size..].starts_with(quote.text)
 }
