@@ -1,6 +1,8 @@
 import random
 import ./months
-import ./reading_helpers { Piece, findings_at, is_found_at_its_position, pieces }
+import ./reading_helpers {
+  Dollars, Piece, findings_at, is_found_at_its_position, money_verdicts, pieces, verdict_if,
+}
 
 fn findings_of(description: Str) -> List<Finding> {
   hotel = records.read(`
@@ -216,26 +218,6 @@ test "the hotel's name changes no verdict in everyday wording" {
     "Some sunny The @ rooms have a TV",
   )
   for name in hotel_names { expect verdicts_at(name, text) == verdicts_at("Zed", text) }
-}
-
-// The verdicts on claims about money, where only the suite is spared the fees.
-fn money_verdicts(description: Str) -> List<Verdict> {
-  hotel = records.read(`
-    {
-      "name": "Inn",
-      "fees": [
-        {"name": "breakfast", "amount": 15},
-        {"name": "breakfast", "amount": 0, "rooms": ["Family Suite"]},
-        {"name": "resort fee", "amount": 30},
-        {"name": "resort fee", "amount": 0, "rooms": ["Family Suite"]}
-      ],
-      "rooms": [{"name": "Family Suite"}, {"name": "Twin"}]
-    }
-    `)
-
-  findings_at(hotel, description)
-    .filter(finding => finding.is_about_money)
-    .map(finding => finding.verdict)
 }
 
 test "what rooms include is true only if they aren't billed for it" {
@@ -598,8 +580,6 @@ test "a fee settles a price for its own period, or a nightly one per stay, howev
   }
 }
 
-type Dollars = Int where 1 <= it <= 4
-
 test "from is about the lowest fee of any room and month, and a range's top about the highest" (
   amounts: [Dollars; 4],
   low: Dollars,
@@ -696,10 +676,6 @@ fn hotel_with(rooms: [Fittings]) -> Hotel {
 // Whether a room has one of these, or none if that's up to a missing record.
 fn has_one(things: [Bool?]) -> Bool? {
   if things.has(true) { true } else if things.has(none) { none } else { false }
-}
-
-fn verdict_if(holds: Bool?) -> Verdict {
-  if holds is none { :unconfirmed } else if holds == true { :confirmed } else { :contradicted }
 }
 
 test "one thing or another fails just where the records rule them all out" (rooms: [Fittings; 2]) {

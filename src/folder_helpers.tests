@@ -8,6 +8,16 @@ pub fn records_with(fields: Str, name: Str = "Inn", currency: Str = "USD") -> Te
   "\{\"name\": \"{name}\", \"currency\": \"{currency}\", {fields}}"
 }
 
+// Fields that the tests of several rules use.
+pub const paid_parking = `"fees": [{"name": "parking", "amount": 25, "per": "night"}]`
+pub const resort_fee = `"fees": [{"name": "resort fee", "amount": 35, "per": "night"}]`
+
+pub const one_balcony = `
+  "amenities": [{"name": "TV"}, {"name": "balcony", "available": false},
+    {"name": "balcony", "rooms": ["Family Suite"]}],
+  "rooms": [{"name": "Family Suite"}, {"name": "Twin"}]
+  `
+
 pub fn write_hotel(folder: Str, description: Str, records: Str) {
   write_file("{folder}/description.txt", description)
   write_file("{folder}/records.json", records)

@@ -1,5 +1,8 @@
 import server/scenarios { CommandResult, run_command, write_file }
-import ./folder_helpers { expect_check, records_with, reported, with_hotel, write_hotel }
+import ./folder_helpers {
+  expect_check, one_balcony, paid_parking, records_with, reported, resort_fee, with_hotel,
+  write_hotel,
+}
 
 const inn_records = `
   {
@@ -627,9 +630,6 @@ test "every problem of every listing is printed once, with money first" (
   })
 }
 
-const paid_parking = `"fees": [{"name": "parking", "amount": 25, "per": "night"}]`
-const resort_fee = `"fees": [{"name": "resort fee", "amount": 35, "per": "night"}]`
-
 test "free reaches the last item of a list, whatever follows it" with scenarios {
   expect reported("Free WiFi and parking for all guests.", paid_parking)
     == "contradicted: no charge for parking; unconfirmed: no charge for wifi"
@@ -683,12 +683,6 @@ test "a range of prices fails if a fee is above it" with scenarios {
   expect reported("Rates do not include parking ($20 to $30).", fees)
     == "contradicted: parking from 20.00 to 30.00 USD"
 }
-
-const one_balcony = `
-  "amenities": [{"name": "TV"}, {"name": "balcony", "available": false},
-    {"name": "balcony", "rooms": ["Family Suite"]}],
-  "rooms": [{"name": "Family Suite"}, {"name": "Twin"}]
-  `
 
 test "a balcony in some rooms only needs one" with scenarios {
   description = each("Balcony (some rooms only).", "Half of the rooms have a balcony.")

@@ -370,12 +370,15 @@ test "a sentence that starts with it finishes the one before" {
   expect quoted("We have parking. It is free.") == "parking. It is free"
 }
 
-test "wording from real listings" {
+test "seasons in real listings" {
   expect understood(
     each("Parking is $25, or free from October to April", "Parking is $25 (free October-April)")
   ) == "parking at 25.00 USD, in May-Sep; no charge for parking, in Oct-Apr"
   expect understood("Parking is free in winter and $25 during the rest of the year.")
     == "no charge for parking, in Dec-Feb; parking at 25.00 USD, in Mar-Nov"
+}
+
+test "free, and not free, in real listings" {
   expect understood("Kids stay free and breakfast is included.") == "no charge for breakfast"
   expect understood("A city tax of €2.50 is not included.") == "city tax at 2.50 EUR"
   expect understood(
@@ -383,6 +386,9 @@ test "wording from real listings" {
   ) == "parking not free; breakfast not free"
   expect understood("Parking isn't free, but WiFi is.") == "parking not free; no charge for wifi"
   expect understood("We no longer offer free parking.") == "parking not free"
+}
+
+test "rooms in real listings" {
   expect understood("All rooms have a TV except the Attic, which has a bath.")
     == "has tv, in {all_but_attic}; has bathtub, in The Attic"
   expect understood("We offer rooms that have a TV.") == "has tv, in some rooms"

@@ -8,6 +8,7 @@ import ./quotes { Quote }
 import ./reading
 import ./records { Hotel, Room }
 import ./topics
+import ./verdicts { Verdict }
 import ./wording
 
 pub const built_in_list: PhraseList = phrases.parse(phrases.built_in) catch _ {
@@ -70,6 +71,34 @@ pub fn findings_at(take hotel: Hotel, description: Str) -> List<Finding> {
   _ = topics.assign(edit hotel, built_in_list)
   findings.check(Listing { file: "inn.txt", description, hotel }, built_in_list)
 }
+
+// The verdicts on claims about money, where only the suite is spared the fees.
+pub fn money_verdicts(description: Str) -> List<Verdict> {
+  hotel = records.read(`
+    {
+      "name": "Inn",
+      "fees": [
+        {"name": "breakfast", "amount": 15},
+        {"name": "breakfast", "amount": 0, "rooms": ["Family Suite"]},
+        {"name": "resort fee", "amount": 30},
+        {"name": "resort fee", "amount": 0, "rooms": ["Family Suite"]}
+      ],
+      "rooms": [{"name": "Family Suite"}, {"name": "Twin"}]
+    }
+    `)
+
+  findings_at(hotel, description)
+    .filter(finding => finding.is_about_money)
+    .map(finding => finding.verdict)
+}
+
+// It's unconfirmed if nothing says whether it holds.
+pub fn verdict_if(holds: Bool?) -> Verdict {
+  if holds is none { :unconfirmed } else if holds == true { :confirmed } else { :contradicted }
+}
+
+// There are few amounts, so that drawn ones often match.
+pub type Dollars = Int where 1 <= it <= 4
 
 // Words and signs to jumble, which between them set off most of the rules.
 pub const pieces: List<Text> = [
