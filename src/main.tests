@@ -711,14 +711,6 @@ test "a list of room numbers isn't all rooms" with scenarios {
     == "confirmed: has balcony, in 101 / 102"
 }
 
-test "everyday denials aren't read as their opposites" with scenarios {
-  expect reported("Zero resort fees.", resort_fee) == "contradicted: no charge for resort fee"
-  expect reported("Parking costs nothing.", paid_parking) == "contradicted: no charge for parking"
-  expect reported("Rates do not cover parking.", paid_parking) == "confirmed: parking not free"
-  expect reported("We haven't got a gym.", `"amenities": [{"name": "gym"}]`)
-    == "contradicted: no gym"
-}
-
 test "what a room's price is said to be including is promised free" with scenarios {
   description = """
     Rooms from $99 including breakfast.

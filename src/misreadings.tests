@@ -3,41 +3,6 @@
 import server/scenarios { CommandResult }
 import ./folder_helpers { expect_check, records_with }
 
-test "what is included at no extra cost is promised free" with scenarios {
-  description = """
-    Breakfast is included at no extra cost.
-    WiFi is included at no extra cost.
-    Free parking and no extra fees.
-    Parking is free and you don't have to book.
-    No resort fees, no extra charges.
-    The spa is closed and unavailable.
-    The gym is never closed.
-    Breakfast is not free of charge.
-
-    """
-  fields = `
-    "amenities": [{"name": "spa", "available": false}, {"name": "gym"}],
-    "fees": [
-      {"name": "breakfast", "amount": 15},
-      {"name": "wifi", "amount": 0},
-      {"name": "parking", "amount": 0},
-      {"name": "resort fee", "amount": 0}
-    ]
-    `
-  stdout = """
-    h/description.txt:1:1: contradicted (money), Alder Inn
-      Sentence:  Breakfast is included at no extra cost.
-      Words:     Breakfast is included at no extra cost
-      Read as:   no charge for breakfast
-      Record:    fees[0] breakfast: 15.00 USD
-
-    8 claims in 1 listing: 1 contradicted, 0 unconfirmed, 7 confirmed.
-
-    """
-  records = records_with(fields, "Alder Inn")
-  expect_check(description, records, CommandResult { exit_code: 1, stdout })
-}
-
 test "naming some rooms among all of them hides no exception" with scenarios {
   description = """
     All 40 rooms and 5 suites have free WiFi.

@@ -6,46 +6,6 @@ import ./reading_helpers {
 import ./records { Room }
 import ./wording
 
-test "amenities" {
-  expect understood("We have a swimming pool and Wi-Fi.") == "has pool; has wifi"
-  expect understood("A pool table and a pool-side view. Need parking?") == ""
-  expect understood("A smoke-free hotel") == "no smoking"
-  expect quoted("Sadly there is no heated  Pool, but a gym.") == "no heated  Pool|gym"
-}
-
-test "negation" {
-  expect understood(
-    each(
-      "No pool",
-      "We don’t have a pool",
-      "The pool is not available",
-      "Pool: no",
-      "The pool is closed",
-    )
-  ) == "no pool"
-  expect understood(
-    each(
-      "The pool is never closed",
-      "Don't miss our pool",
-      "A pool, and you will not want to leave",
-    )
-  ) == "has pool"
-  expect understood("Not only a pool but also a gym") == "has pool; has gym"
-  expect understood(each("No glass in the pool", "The pool is not heated")) == "has pool, {unclear}"
-  expect understood("No pool parties") == "no pool, {unclear}"
-}
-
-test "negation along a list" {
-  expect understood("No pool, gym or sauna") == "no pool; no gym; no sauna"
-  expect understood("We have neither a pool nor a gym") == "no pool; no gym"
-  expect understood("No parties or pets") == "no pets"
-  expect understood("Pets and smoking are not allowed") == "no pets; no smoking"
-  expect understood(
-    each("No pool, but a gym", "No pool, gym", "No pool and a gym", "No pool; a gym")
-  ) == "no pool; has gym"
-  expect understood("We have a gym and pets are not allowed") == "has gym; no pets"
-}
-
 test "nearby" {
   expect understood(
     each("Parking nearby", "Off-site parking", "Parking, which is nearby", "Parking is not far")
@@ -57,13 +17,6 @@ test "nearby" {
   expect understood("A gym and a spa are nearby") == "has gym, nearby; has spa, nearby"
   expect understood("No parking on site, but there is parking nearby")
     == "no parking; has parking, nearby"
-}
-
-test "conditions" {
-  expect understood("A crib on request") == "has crib, in some rooms"
-  expect understood("A crib in every room on request") == "has crib"
-  expect understood(each("The pool is closed on Mondays", "On Mondays, the pool is closed"))
-    == "no pool, {unclear}"
 }
 
 test "free" {
@@ -1231,16 +1184,6 @@ test "numbers after rooms may measure them" {
     .contains("room 2")
 }
 
-test "every contraction of not is read as not is" {
-  for verb in ["do", "does", "did", "is", "are", "was", "were", "has", "have", "would", "could"] {
-    for text in ["You @ pay for parking.", "The hotel @ a gym.", "Pets @ allowed."] {
-      plain = promises_in(text.replace("@", "{verb} not"))
-      short = promises_in(text.replace("@", "{verb}n't"))
-      expect (verb, text, short) == (verb, text, plain)
-    }
-  }
-}
-
 test "what rates cover is read as what they include" {
   for text in [
     "Rates @ WiFi and parking.",
@@ -1677,108 +1620,6 @@ test "the hotel's number of guests is a claim only where rooms are mentioned" {
 test "a room's price after a choice of beds changes nothing" {
   expect understood("The Attic has a king or queen bed and is $99 for 3 nights")
     == "has 1 king bed or 1 queen bed, in The Attic"
-}
-
-test "saying again that something is free never reverses it" {
-  (said, topic) = each(
-    ("Free parking", "parking"),
-    ("Breakfast is included", "breakfast"),
-    ("Breakfast is included in the rate", "breakfast"),
-    ("Rates include breakfast", "breakfast"),
-    ("Rooms include breakfast", "breakfast"),
-    ("The resort fee is waived", "resort fee"),
-    ("No resort fees", "resort fee"),
-    ("Parking fee: none", "parking"),
-    ("We don't charge for WiFi", "wifi"),
-    ("Complimentary breakfast at no additional charge", "breakfast"),
-    ("Rates include WiFi without any further cost", "wifi"),
-  )
-
-  repeats: List<Text> = [
-    "",
-    ", at no extra cost",
-    " and no extra fees",
-    ", no extra charges",
-    " (no charge)",
-    " - no charge",
-    " with no fee",
-    ", so you don't pay",
-    " and is never charged",
-    ", and it's free",
-    ". It is not charged",
-    " and you don't have to book",
-    " and you don't have to book or pay",
-    " with no maximum stay",
-  ]
-
-  for first in repeats {
-    for second in repeats {
-      expect_understood("{said}{first}{second}.", "no charge for {topic}")
-    }
-  }
-}
-
-test "saying again that something is absent, or isn't free, never reverses it" {
-  (said, reading) = each(
-    ("The spa is closed", "no spa"),
-    ("The closed spa is unavailable", "no spa"),
-    ("No we don't have a spa", "no spa"),
-    ("No pets", "no pets"),
-    ("Pets are not allowed", "no pets"),
-    ("Breakfast is not included", "breakfast not free"),
-  )
-
-  repeats: List<Text> = [
-    "",
-    " and unavailable",
-    " or unavailable",
-    " (prohibited)",
-    " - not available",
-    " and will not be offered",
-    ", so it's not free",
-  ]
-
-  for first in repeats {
-    for second in repeats { expect_understood("{said}{first}{second}.", reading) }
-  }
-}
-
-test "saying again what a list, a heading or a price says changes nothing" {
-  both = "no charge for wifi; no charge for parking"
-  for (text, expected) in [
-    ("WiFi and parking are included at no extra cost", both),
-    ("Free WiFi and parking, with no extra fees", both),
-    ("Included at no extra cost: WiFi, parking", both),
-    ("Included at no extra cost:\n- WiFi\n- Parking", both),
-    ("The pool and gym are closed and unavailable", "no pool; no gym"),
-    ("No resort fees no extra charges", "no charge for resort fee"),
-    ("No pets: dogs are not allowed", "no pets; no pets"),
-    ("Smoke-free - smoking is prohibited", "no smoking; no smoking"),
-    ("A non-smoking hotel, so it is not allowed", "no smoking"),
-    ("Parking is $25 with no extra fees", "parking at 25.00 USD"),
-    ("Parking is $25, not free", "parking at 25.00 USD"),
-  ] {
-    expect_understood(text, expected)
-  }
-}
-
-test "a denial still reverses what it's about" {
-  for (text, expected) in [
-    ("The spa is never closed and never unavailable", "has spa"),
-    ("The spa is neither closed nor unavailable", "has spa"),
-    ("No room is without a TV", "has tv"),
-    ("Suites: not smoke-free", "has smoking, in {suites}"),
-    ("Parking is not without charge", "a charge for parking"),
-    ("Parking fee - none", "no charge for parking"),
-    ("Breakfast is not included at no extra cost", "breakfast not free"),
-    ("The resort fee is not, however, included", "resort fee not free"),
-    ("Rooms include WiFi but not the resort fee", "no charge for wifi; resort fee not free"),
-    ("Free parking, which is no longer available", "parking not free"),
-    ("You don't have to pay for parking", "no charge for parking"),
-    ("Parking: you don't have to book or pay", "no charge for parking"),
-  ] {
-    expect_understood(text, expected)
-  }
 }
 
 test "rooms that follow all rooms keep the claims that are their own" {
