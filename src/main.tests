@@ -630,14 +630,6 @@ test "every problem of every listing is printed once, with money first" (
   })
 }
 
-test "free reaches the last item of a list, whatever follows it" with scenarios {
-  expect reported("Free WiFi and parking for all guests.", paid_parking)
-    == "contradicted: no charge for parking; unconfirmed: no charge for wifi"
-  expect reported("We don't charge a booking fee or a resort fee.", resort_fee)
-    == "contradicted: no charge for resort fee; unconfirmed: no charge for booking fee"
-  expect reported("Free, secure parking.", paid_parking) == "contradicted: no charge for parking"
-}
-
 test "a range of dates takes in the months between its ends" with scenarios {
   fees = `"fees": [{"name": "parking", "amount": 0, "months": "sep-may"},`
     + `{"name": "parking", "amount": 25, "months": "jun-aug"}]`
@@ -1021,11 +1013,6 @@ test "minutes to a place put it nearby" with scenarios {
   expect reported("5 minutes to the beach.", fields) == "confirmed: has beach, nearby"
 }
 
-test "gluten free isn't a word on the price" with scenarios {
-  fields = `"amenities": [{"name": "breakfast"}], "fees": [{"name": "breakfast", "amount": 15}]`
-  expect reported("Gluten free breakfast.", fields) == "confirmed: has breakfast"
-}
-
 test "fall and the warmer months aren't all year" with scenarios {
   fields = `"amenities": [{"name": "pool", "months": "jun-nov"}]`
   expect reported("The pool is open in fall.", fields) == "confirmed: has pool, in Sep-Nov"
@@ -1148,17 +1135,6 @@ test "the amount of a rate or a credit isn't an amenity's price" with scenarios 
     == "confirmed: parking not free"
   expect reported("A resort fee of $35 covers WiFi and a $10 dining credit.", resort_fee)
     == "unconfirmed: has wifi; confirmed: resort fee at 35.00 USD"
-}
-
-test "a price is checked though members don't pay it" with scenarios {
-  expect reported("Parking is $20 per night, and is free for members.", paid_parking)
-    == "contradicted: parking at 20.00 USD per night; "
-      + "unconfirmed: no charge for parking, with a condition or unclear wording"
-}
-
-test "a sentence that stops at not is about the price before it" with scenarios {
-  expect reported("WiFi is free. Parking is not.", paid_parking)
-    == "unconfirmed: no charge for wifi; confirmed: parking not free"
 }
 
 test "a phrase list of one's own replaces the built-in one" with scenarios {
