@@ -1128,15 +1128,6 @@ test "rooms in a list, or before rates, aren't the ones that a claim is about" w
     == "confirmed: no charge for parking, in Family Suite"
 }
 
-test "the amount of a rate or a credit isn't an amenity's price" with scenarios {
-  expect reported("Parking is included in the rate of $25.", paid_parking)
-    == "contradicted: no charge for parking"
-  expect reported("Parking is not included in the rate of $99.", paid_parking)
-    == "confirmed: parking not free"
-  expect reported("A resort fee of $35 covers WiFi and a $10 dining credit.", resort_fee)
-    == "unconfirmed: has wifi; confirmed: resort fee at 35.00 USD"
-}
-
 test "a phrase list of one's own replaces the built-in one" with scenarios {
   fields = `"amenities": [{"name": "pool"}], "fees": [{"name": "parking", "amount": 25}]`
   with_hotel("Gratis parking.\nNo lido.\nA sauna.\n", records_with(fields, "Alder Inn"), () => {

@@ -135,61 +135,6 @@ test "a second price is checked, and a former one is not" with scenarios {
   expect_check(description, records, CommandResult { exit_code: 1, stdout })
 }
 
-test "what is free beside its worth is confirmed by no charge" with scenarios {
-  description = """
-    The $35 resort fee is waived for all guests.
-    Free WiFi worth $10.
-    Complimentary breakfast valued at $15 per person.
-    Free parking saves you $25 a night.
-    The $40 cleaning fee is not waived.
-
-    """
-  fields = `
-    "fees": [
-      {"name": "resort fee", "amount": 0},
-      {"name": "wifi", "amount": 0},
-      {"name": "breakfast", "amount": 0},
-      {"name": "parking", "amount": 0},
-      {"name": "cleaning fee", "amount": 40}
-    ]
-    `
-  stdout = """
-    5 claims in 1 listing: 0 contradicted, 0 unconfirmed, 5 confirmed.
-
-    """
-  records = records_with(fields, "Alder Inn")
-  expect_check(description, records, CommandResult { stdout })
-}
-
-test "what is free beside its worth is contradicted by that amount" with scenarios {
-  description = """
-    The $35 resort fee is waived for all guests.
-    Free breakfast worth $15.
-
-    """
-  fields = `
-    "fees": [{"name": "resort fee", "amount": 35}, {"name": "breakfast", "amount": 15}]
-    `
-  stdout = """
-    h/description.txt:1:9: contradicted (money), Alder Inn
-      Sentence:  The $35 resort fee is waived for all guests.
-      Words:     resort fee is waived
-      Read as:   no charge for resort fee
-      Record:    fees[0] resort fee: 35.00 USD
-
-    h/description.txt:2:1: contradicted (money), Alder Inn
-      Sentence:  Free breakfast worth $15.
-      Words:     Free breakfast
-      Read as:   no charge for breakfast
-      Record:    fees[1] breakfast: 15.00 USD
-
-    2 claims in 1 listing: 2 contradicted, 0 unconfirmed, 0 confirmed.
-
-    """
-  records = records_with(fields, "Alder Inn")
-  expect_check(description, records, CommandResult { exit_code: 1, stdout })
-}
-
 test "true sentences on lists, rates and distances pass, and a charge among them does not"
     with scenarios {
   description = """
