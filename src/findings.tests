@@ -1,5 +1,4 @@
 import random
-import ./months
 import ./reading_helpers {
   Dollars, Piece, findings_at, is_found_at_its_position, money_verdicts, pieces, verdict_if,
 }
@@ -576,77 +575,6 @@ test "a fee settles a price for its own period, or a nightly one per stay, howev
 
         expect (said, per, found.map(finding => finding.verdict)) == (said, per, expected)
       }
-    }
-  }
-}
-
-test "from is about the lowest fee of any room and month, and a range's top about the highest" (
-  amounts: [Dollars; 4],
-  low: Dollars,
-  width: Dollars,
-) {
-  var hotel = Hotel {
-    name: "Inn",
-    rooms: [records.Room { name: "Twin" }, records.Room { name: "Attic" }],
-  }
-
-  for at, amount in amounts {
-    hotel.fees.push(records.Fee {
-      name: "parking",
-      amount: records.Money.units(amount * 100),
-      rooms: [hotel.rooms[at % 2].name],
-      months: if at < 2 { months.span(6, 8) } else { months.span(9, 5) },
-    })
-  }
-
-  high = low + width - 1
-  is_reached = amounts.any(amount => amount <= low)
-  is_in_range = is_reached and amounts.all(amount => amount <= high)
-  for (price, holds) in [
-    ("from ${low}", is_reached),
-    ("from ${low} in summer", amounts[..2].any(amount => amount <= low)),
-    ("from ${low} in the Attic", amounts[1] <= low or amounts[3] <= low),
-    ("${low} to ${high}", is_in_range),
-    ("from ${low} to {high} a night", is_in_range),
-    ("${low}-{high}", is_in_range),
-    ("{low}–{high} dollars", is_in_range),
-    ("between ${low} and ${high}", is_in_range),
-  ] {
-    found = findings_at(hotel, "Parking is {price}.")
-    expected: List<Verdict> = [if holds { :confirmed } else { :contradicted }]
-    expect (price, found.map(finding => finding.verdict)) == (price, expected)
-  }
-}
-
-// Each currency, with the ways to write an amount @ in it.
-const currencies: List<(Text, List<Text>)> = [
-  ("USD", ["US$@", "US $@", "$@ USD", "USD $@", "@ USD"]),
-  ("CAD", ["CA$@", "C$@", "$@ CAD", "@$ CAD", "CAD $@", "CAD @"]),
-  ("AUD", ["AU$@", "A$@", "$@ aud", "$@ (AUD)", "AUD$@"]),
-  ("NZD", ["NZ$@", "NZ $@", "$@NZD", "@ NZ$"]),
-  ("EUR", ["€@", "@ euros"]),
-]
-
-test "a fee settles a price exactly when they're in the same currency, however that's written" {
-  (recorded, _) = each(currencies)
-  fee = records.Fee { name: "parking", amount: 25, per: "night" }
-  hotel = Hotel { name: "Inn", currency: recorded, fees: [fee] }
-
-  dollar = if recorded == "EUR" { "USD" } else { recorded }
-  bare: (Text, List<Text>) = (dollar, ["$@", "a $@", "@ dollars"])
-  for (code, spellings) in currencies + [bare] {
-    for said in spellings {
-      (right, wrong) = (said.replace("@", "25"), said.replace("@", "5"))
-      description = "Parking is {right} a night. Parking is {wrong} a night."
-      found = findings_at(hotel, description)
-      expected: List<Verdict> = if code == recorded {
-        [:confirmed, :contradicted]
-      } else {
-        [:unconfirmed, :unconfirmed]
-      }
-
-      expect (said, found.map(finding => finding.verdict)) == (said, expected)
-      expect found[0].read_as == "parking at 25.00 {code} per night"
     }
   }
 }

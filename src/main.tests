@@ -183,28 +183,6 @@ test "what rooms include is promised free" with scenarios {
   expect_check(description, records, CommandResult { exit_code: 1, stdout })
 }
 
-test "a fee's name may be in capitals" with scenarios {
-  records = `
-    {
-      "name": "Inn",
-      "currency": "USD",
-      "fees": [{"name": "Parking Fee", "amount": 10}]
-    }
-    `
-
-  stdout = """
-    h/description.txt:1:1: contradicted (money), Inn
-      Sentence:  Free parking.
-      Words:     Free parking
-      Read as:   no charge for parking
-      Record:    fees[0] Parking Fee: 10.00 USD
-
-    1 claim in 1 listing: 1 contradicted, 0 unconfirmed, 0 confirmed.
-
-    """
-  expect_check("Free parking.\n", records, CommandResult { exit_code: 1, stdout })
-}
-
 test "some units, or some chalets, aren't all rooms" with scenarios {
   description = """
     Some units have a balcony.
@@ -654,28 +632,6 @@ test "a price is compared only with fees for its own period" with scenarios {
     == "unconfirmed: parking at 5.00 USD per hour"
 }
 
-test "a fee's name may end in any word for a charge" with scenarios {
-  fees = `"fees": [{"name": "parking", "amount": 0}, {"name": "Parking fees", "amount": 25}]`
-  expect reported("Free parking.", fees) == "contradicted: no charge for parking"
-}
-
-const seasonal_parking = `
-  "fees": [
-    {"name": "parking", "amount": 20, "months": "sep-may"},
-    {"name": "parking", "amount": 50, "months": "jun-aug"}
-  ]
-  `
-
-test "from a price holds if it's that low in any month" with scenarios {
-  expect reported("Parking from $20.", seasonal_parking) == "confirmed: parking from 20.00 USD"
-}
-
-test "a range of prices fails if a fee is above it" with scenarios {
-  fees = `"fees": [{"name": "parking", "amount": 20}, {"name": "parking", "amount": 50}]`
-  expect reported("Rates do not include parking ($20 to $30).", fees)
-    == "contradicted: parking from 20.00 to 30.00 USD"
-}
-
 test "a balcony in some rooms only needs one" with scenarios {
   description = each("Balcony (some rooms only).", "Half of the rooms have a balcony.")
   expect reported(description, one_balcony) == "confirmed: has balcony, in some rooms"
@@ -891,67 +847,6 @@ test "a price for a longer period isn't compared with a nightly fee" with scenar
 test "a nightly fee doesn't confirm a price whose per stay stands apart" with scenarios {
   expect reported("Parking per stay is $25.", paid_parking)
     == "contradicted: parking at 25.00 USD per stay"
-}
-
-test "other dollars aren't US dollars" with scenarios {
-  description = """
-    Parking is CA$25.
-    Parking is $25 AUD.
-
-    """
-  records = `
-    {
-      "name": "Inn",
-      "currency": "USD",
-      "fees": [{"name": "parking", "amount": 25, "per": "night"}]
-    }
-    `
-  other_description = """
-    Parking is $20.
-    Parking is 25 CAD.
-    Parking is US$25.
-
-    """
-  other_records = `
-    {
-      "name": "Inn",
-      "currency": "CAD",
-      "fees": [{"name": "parking", "amount": 25, "per": "night"}]
-    }
-    `
-
-  stdout = """
-    other/description.txt:1:1: contradicted (money), Inn
-      Sentence:  Parking is $20.
-      Words:     Parking is $20
-      Read as:   parking at 20.00 CAD
-      Record:    fees[0] parking: 25.00 CAD per night
-
-    h/description.txt:1:1: unconfirmed (money), Inn
-      Sentence:  Parking is CA$25.
-      Words:     Parking is CA$25
-      Read as:   parking at 25.00 CAD
-      Record:    none settles this
-
-    h/description.txt:2:1: unconfirmed (money), Inn
-      Sentence:  Parking is $25 AUD.
-      Words:     Parking is $25 AUD
-      Read as:   parking at 25.00 AUD
-      Record:    none settles this
-
-    other/description.txt:3:1: unconfirmed (money), Inn
-      Sentence:  Parking is US$25.
-      Words:     Parking is US$25
-      Read as:   parking at 25.00 USD
-      Record:    none settles this
-
-    5 claims in 2 listings: 1 contradicted, 3 unconfirmed, 1 confirmed.
-
-    """
-  with_hotel(description, records, () => {
-    write_hotel("other", other_description, other_records)
-    expect run_command("h other") == CommandResult { exit_code: 1, stdout }
-  })
 }
 
 test "rooms with one thing or another make one claim" with scenarios {

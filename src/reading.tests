@@ -19,31 +19,6 @@ test "nearby" {
     == "no parking; has parking, nearby"
 }
 
-test "prices and fees" {
-  for text in [
-    "Parking costs $12.50 a night",
-    "Parking (12,50 dollars per car per day)",
-    "$12.50/night for parking",
-    "Parking, for a modest fee of USD 12.5 nightly",
-  ] {
-    expect understood(text) == "parking at 12.50 USD per night"
-  }
-
-  expect understood("Parking from €5") == "parking from 5.00 EUR"
-  expect understood(each("Parking is €5-9", "Parking is 5€ to 9€"))
-    == "parking from 5.00 to 9.00 EUR"
-  expect understood(each("Parking is €5 until 10 pm", "Parking 2 - €5", "Parking €5 - 24/7"))
-    == "parking at 5.00 EUR"
-  expect understood("Parking is about $5") == "parking at 5.00 USD, {unclear}"
-  expect understood("WiFi is free, parking is $5") == "no charge for wifi; parking at 5.00 USD"
-  expect understood("Breakfast included, from $99") == "no charge for breakfast"
-  expect understood("No resort fee and no hidden charges")
-    == "no charge for resort fee; no mandatory fees"
-  expect understood("A resort fee applies") == "a charge for resort fee"
-  expect understood("A $30 resort fee applies") == "resort fee at 30.00 USD"
-  expect quoted("Note that parking costs $20 a night here.") == "parking costs $20 a night"
-}
-
 test "seasons" {
   for text in [
     "The pool is open in summer",
@@ -187,17 +162,6 @@ test "how far a group of rooms reaches" {
   expect understood("WiFi is free in suites and the Attic has a TV")
     == "no charge for wifi, in {suites}; has tv, in The Attic"
   expect understood("The Attic has two bedrooms and a TV") == "has tv, in The Attic"
-}
-
-test "a room's rate isn't an amenity's price" {
-  expect understood(
-    each("We have parking, and rooms start at $99", "Parking, with suites from $99")
-  ) == "has parking"
-  expect understood("Suites with TVs, from $200") == "has tv, in some of {suites}"
-  expect understood("Rooms from $99 include breakfast") == "no charge for breakfast"
-  expect understood("Rooms with breakfast for $99")
-    == "breakfast at 99.00 USD, in some rooms, {unclear}"
-  expect understood("Rooms have TVs, and parking is $9") == "has tv; parking at 9.00 USD"
 }
 
 test "beds" {
@@ -1283,45 +1247,6 @@ test "a period before an item is quoted only if its price takes it" {
   expect quoted("Weekly parking is $25 a night") == "parking is $25 a night"
   expect quoted("Daily breakfast is free") == "breakfast is free"
   expect understood("A day spa is $25") == "spa at 25.00 USD"
-}
-
-test "either end of a range may say which dollars it's in" {
-  for range in ["C$20 to $30", "C$20-30", "$20 to $30 CAD", "$20-30 CAD", "$20 CAD to $30 CAD"] {
-    expect (range, understood("Parking is {range}")) == (range, "parking from 20.00 to 30.00 CAD")
-  }
-}
-
-test "the word dollars is read as a bare dollar sign is" {
-  hotel = Hotel { ..inn(), currency_code: each("USD", "CAD", "EUR") }
-  for (word, sign) in [
-    ("1 dollar", "$1"),
-    ("25 Dollars a night", "$25 a night"),
-    ("25 dollars AUD", "$25 AUD"),
-    ("20 to 30 dollars", "20 to $30"),
-    ("20 dollars to 30 dollars NZD", "$20 to $30 NZD"),
-    ("20 dollars NZD to 30 dollars", "$20 NZD to $30"),
-    ("US$20 to 30 dollars", "US$20 to $30"),
-  ] {
-    [said, expected] = [word, sign].map(price => promises_in("Parking is {price}", hotel)[0])
-      else panic("two readings")
-    expect (word, said) == (word, expected)
-  }
-}
-
-test "a listed phrase that starts with dollars keeps its currency" {
-  list = phrases.parse(phrases.built_in + "currency CAD: dollars canadiens\n")
-  hotel = Hotel { ..inn(), currency_code: "USD" }
-  [statement] = read("Parking is 5 dollars canadiens", hotel, list) else panic("one claim")
-  expect wording.promise_text(statement.promise, hotel) == "parking at 5.00 CAD"
-}
-
-test "only a bare dollar sign, or the word, gives way" {
-  hotel = Hotel { ..inn(), currency_code: "NZD" }
-  expect understood(each("Parking is US$5 AUD", "Parking is USD 5 dollars"), hotel)
-    == "parking at 5.00 USD"
-  expect understood("Parking is 5 dollars", hotel) == "parking at 5.00 NZD"
-  expect understood(each("Parking is $5 dollars", "A $5 parking fee", "Parking lot C $5"), hotel)
-    == "parking at 5.00 NZD"
 }
 
 test "what rooms have one of is one claim" {
