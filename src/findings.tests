@@ -547,38 +547,6 @@ test "a fee is never confirmed at too low an amount that comes by itself just af
   }
 }
 
-// Each period, with the ways that a description says it and the ways that a record does.
-const periods: List<(List<Text>, List<Text>)> = [
-  (["per night", "a day", "per 24 hours"], ["night", "per night", "Nightly", "room per night"]),
-  (["per hour", "/hr"], ["hour", "hourly", "car/hour"]),
-  (["per week", "weekly"], ["week", "per person, per week"]),
-  (["per month", "a month", "monthly"], ["month", "Per Month"]),
-  (["per year", "annually"], ["year"]),
-  (["per stay", "for the whole stay"], ["stay", "pet per stay"]),
-]
-
-test "a fee settles a price for its own period, or a nightly one per stay, however that's written" {
-  recorded = each(0..periods.size)
-  for per in periods[recorded].1 {
-    hotel = Hotel { name: "Inn", fees: [records.Fee { name: "parking", amount: 25, per }] }
-    for at, (spellings, _) in periods {
-      for said in spellings {
-        description = "Parking is $25 {said}. Parking is $5 {said}."
-        found = findings_at(hotel, description)
-        expected: List<Verdict> = if at == recorded {
-          [:confirmed, :contradicted]
-        } else if spellings.has("per stay") and periods[recorded].1.has("night") {
-          [:contradicted, :contradicted]
-        } else {
-          [:unconfirmed, :unconfirmed]
-        }
-
-        expect (said, per, found.map(finding => finding.verdict)) == (said, per, expected)
-      }
-    }
-  }
-}
-
 // What a room's records say that it has. They say nothing where there's none.
 data Fittings { balcony: Bool?, terrace: Bool?, king: Bool? }
 

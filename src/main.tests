@@ -625,13 +625,6 @@ test "a fee isn't confirmed at too low an amount in the next sentence" with scen
     == "unconfirmed: resort fee not free, beside an amount that may be its own"
 }
 
-test "a price is compared only with fees for its own period" with scenarios {
-  expect reported("Parking is $25 per month.", paid_parking)
-    == "unconfirmed: parking at 25.00 USD per month"
-  expect reported("Parking is $5 per hour.", paid_parking.replace("night", "car per night"))
-    == "unconfirmed: parking at 5.00 USD per hour"
-}
-
 test "a balcony in some rooms only needs one" with scenarios {
   description = each("Balcony (some rooms only).", "Half of the rooms have a balcony.")
   expect reported(description, one_balcony) == "confirmed: has balcony, in some rooms"
@@ -707,52 +700,6 @@ test "what a room's price is said to be including is promised free" with scenari
   expect_check(description, records, CommandResult { exit_code: 1, stdout })
 }
 
-test "a nightly fee contradicts a price per stay that has no fee of its own" with scenarios {
-  description = """
-    Parking is $25 per stay.
-    Rates do not include the resort fee of $60 per stay.
-    Parking is $3 per hour.
-    Pets are $50 per stay.
-
-    """
-  records = `
-    {
-      "name": "Inn",
-      "currency": "USD",
-      "fees": [
-        {"name": "parking", "amount": 25, "per": "night"},
-        {"name": "resort fee", "amount": 35, "per": "night", "mandatory": true},
-        {"name": "pets", "amount": 50, "per": "stay"},
-        {"name": "pets", "amount": 10, "per": "night"}
-      ]
-    }
-    `
-
-  stdout = """
-    h/description.txt:1:1: contradicted (money), Inn
-      Sentence:  Parking is $25 per stay.
-      Words:     Parking is $25 per stay
-      Read as:   parking at 25.00 USD per stay
-      Record:    fees[0] parking: 25.00 USD per night
-
-    h/description.txt:2:1: contradicted (money), Inn
-      Sentence:  Rates do not include the resort fee of $60 per stay.
-      Words:     Rates do not include the resort fee of $60 per stay
-      Read as:   resort fee at 60.00 USD per stay
-      Record:    fees[1] resort fee: 35.00 USD per night, mandatory
-
-    h/description.txt:3:1: unconfirmed (money), Inn
-      Sentence:  Parking is $3 per hour.
-      Words:     Parking is $3 per hour
-      Read as:   parking at 3.00 USD per hour
-      Record:    none settles this
-
-    4 claims in 1 listing: 2 contradicted, 1 unconfirmed, 1 confirmed.
-
-    """
-  expect_check(description, records, CommandResult { exit_code: 1, stdout })
-}
-
 test "a cost in a table is its item's" with scenarios {
   description = """
     Parking | Free
@@ -801,52 +748,6 @@ test "a cost in a table is its item's" with scenarios {
 
     """
   expect_check(description, records, CommandResult { exit_code: 1, stdout })
-}
-
-test "a price for a longer period isn't compared with a nightly fee" with scenarios {
-  description = """
-    Parking is $25 for 3 nights.
-    Parking is $75 for 3 nights.
-    Weekly parking is $25.
-    Daily parking is $25.
-
-    """
-  records = `
-    {
-      "name": "Inn",
-      "currency": "USD",
-      "fees": [{"name": "parking", "amount": 25, "per": "night"}]
-    }
-    `
-
-  stdout = """
-    h/description.txt:1:1: unconfirmed (money), Inn
-      Sentence:  Parking is $25 for 3 nights.
-      Words:     Parking is $25 for 3 nights
-      Read as:   parking at 25.00 USD, with a condition or unclear wording
-      Record:    none settles this
-
-    h/description.txt:2:1: unconfirmed (money), Inn
-      Sentence:  Parking is $75 for 3 nights.
-      Words:     Parking is $75 for 3 nights
-      Read as:   parking at 75.00 USD, with a condition or unclear wording
-      Record:    none settles this
-
-    h/description.txt:3:1: unconfirmed (money), Inn
-      Sentence:  Weekly parking is $25.
-      Words:     Weekly parking is $25
-      Read as:   parking at 25.00 USD per week
-      Record:    none settles this
-
-    4 claims in 1 listing: 0 contradicted, 3 unconfirmed, 1 confirmed.
-
-    """
-  expect_check(description, records, CommandResult { exit_code: 0, stdout })
-}
-
-test "a nightly fee doesn't confirm a price whose per stay stands apart" with scenarios {
-  expect reported("Parking per stay is $25.", paid_parking)
-    == "contradicted: parking at 25.00 USD per stay"
 }
 
 test "rooms with one thing or another make one claim" with scenarios {

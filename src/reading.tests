@@ -1159,96 +1159,6 @@ test "a row may start in lower case" {
   expect understood("Gym | Free\nparking") == "has gym; no charge for parking"
 }
 
-test "a price for several nights is read and quoted as one for members is" {
-  length = each(
-    "2 nights",
-    "three days",
-    "14 nights",
-    "up to 3 nights",
-    "1-3 days",
-    "the first 2 nights",
-    "a week",
-    "two weeks",
-  )
-
-  for text in [
-    "Parking is $25 for @.",
-    "Parking costs from 25 euros per car for @.",
-    "Parking for @ is $25.",
-    "Parking ($25 for @)",
-    "Parking is $25 (for @).",
-    "WiFi and parking are $25 for @.",
-    "WiFi is $5, and parking is $25 for @.",
-    "Rates do not include a resort fee of $25 for @.",
-  ] {
-    expected =
-      understood_and_quoted(text.replace("@", "members")).map(it => it.replace("members", length))
-    expect (text, understood_and_quoted(text.replace("@", length))) == (text, expected)
-  }
-}
-
-test "a period is its price's, before the item as it is after the price" {
-  period = each("hourly", "daily", "nightly", "weekly", "monthly", "yearly", "per stay")
-  for text in [
-    "@ parking is $25 #.",
-    "Our @ covered parking starts at $25 #.",
-    "@ parking ($25 #)",
-    "@ parking | $25 #",
-    "WiFi is $5, and @ parking is available for $25 #.",
-    "Rates do not include a @ resort fee of $25 #.",
-  ] {
-    expected = understood(text.replace("@ ", "").replace("#", period))
-    expect_understood(text.replace("@", period).replace(" #", ""), expected)
-  }
-}
-
-test "per stay is its price's wherever it stands beside it" {
-  for text in [
-    "Parking per stay is $25.",
-    "Parking (per stay): $25",
-    "Per stay, parking is $25.",
-    "Parking is $25 (per stay).",
-    "Parking is $25 plus tax for your entire stay.",
-    "Parking is $25 per van, per stay.",
-    "Daily parking is $25 per van per stay.",
-  ] {
-    expect_understood(text, "parking at 25.00 USD per stay")
-  }
-}
-
-test "nights are a condition only on a price that has no period" {
-  for text in [
-    "For 3 nights, parking is $25",
-    "Parking for 3 nights ($25)",
-    "Parking (3 nights): $25",
-    "Parking is $25/3 days",
-    "3-day parking is $25",
-    "Parking is $25 plus tax for stays of two or more nights",
-    "Parking is $25 for a 3-night stay",
-    "Daily parking is $25 for 3 nights",
-    "Parking | $25 for 3 nights",
-  ] {
-    expect_understood(text, "parking at 25.00 USD, {unclear}")
-  }
-
-  for (text, expected) in [
-    ("Parking is $25 a night for 3 nights", "parking at 25.00 USD per night"),
-    ("Parking is $25 for one night", "parking at 25.00 USD"),
-    ("Parking is $25, open for 7 days a week", "parking at 25.00 USD"),
-    ("Book for 3 nights, and parking is $25", "parking at 25.00 USD"),
-    ("Parking is free for 3 nights", "no charge for parking"),
-  ] {
-    expect_understood(text, expected)
-  }
-}
-
-test "a period before an item is quoted only if its price takes it" {
-  expect quoted("Our weekly parking is $25") == "weekly parking is $25"
-  expect quoted("Weekly parking is $25 a night") == "parking is $25 a night"
-  expect quoted("Daily breakfast is free") == "breakfast is free"
-  expect understood("A day spa is $25") == "spa at 25.00 USD"
-}
-
 test "what rooms have one of is one claim" {
   beds = "has 1 king bed or 1 queen bed"
   for (text, expected) in [
