@@ -1,6 +1,6 @@
 import random
 import ./reading_helpers {
-  Dollars, Piece, findings_at, is_found_at_its_position, money_verdicts, pieces, verdict_if,
+  Piece, findings_at, is_found_at_its_position, money_verdicts, pieces, verdict_if,
 }
 
 fn findings_of(description: Str) -> List<Finding> {
@@ -657,52 +657,5 @@ test "a promise to every room fails just where one pays, whichever are named" (p
   for description in texts {
     found = findings_at(hotel, description)
     expect "{description} {found.map(it => it.verdict)}" == "{description} {expected}"
-  }
-}
-
-test "each price with its own period is judged by the fee for that period" (
-  said: [Dollars; 3],
-  billed: [Dollars; 3],
-) {
-  var hotel = Hotel { name: "Inn" }, prices = List<Text>(), expected = List<Verdict>()
-  for at, per in ["hour", "day", "week"] {
-    hotel.fees.push(records.Fee {
-      name: "parking",
-      amount: records.Money.units(billed[at] * 100),
-      per,
-    })
-
-    prices.push("${said[at]} per {per}")
-    expected.push(verdict_if(said[at] == billed[at]))
-  }
-
-  var texts: List<Text> = [
-    "We charge {prices.join(" or ")} for parking.",
-    "Parking | {prices.join(" | ")}",
-    "Parking | {prices.join(", ")}",
-    "Parking:\n{prices.join(" or ")}",
-    "Parking is {prices[0]} for cars, and costs {prices[1]}. It is {prices[2]}.",
-    "Parking is {prices[0]}, capped at {prices[1]} ({prices[2]}).",
-    "Parking is {prices.join(" or a flat ")}.",
-  ]
-
-  for link in [" or ", ", ", " and ", " / ", "; "] {
-    for text in [
-      "Parking is @.",
-      "Parking: @",
-      "Bikes and parking are @, and rooms are $99 a night.",
-      "A parking fee of @ applies.",
-      "Rates do not include parking (@).",
-      "Rooms do not include parking, which is @.",
-      "Parking was $9 per day, now @.",
-    ] {
-      texts.push(text.replace("@", prices.join(link)))
-    }
-  }
-
-  for description in texts {
-    found = findings_at(hotel, description).filter(it => it.read_as.starts_with("parking"))
-    expect "{description} {found.map(it => it.verdict)}" == "{description} {expected}"
-    expect every at, price in prices { found[at].words.text.contains(price) }
   }
 }

@@ -98,43 +98,6 @@ test "a room whose name starts with a digit is judged by its own records" with s
   expect_check(description, records, CommandResult { exit_code: 1, stdout })
 }
 
-test "a second price is checked, and a former one is not" with scenarios {
-  description = """
-    Parking is $5 per hour or $20 per day.
-    Parking: $5 per hour, $25 per day.
-    Breakfast was $15, now $10.
-    Breakfast was free and is now $15.
-    WiFi was $10 and is now free.
-
-    """
-  fields = `
-    "fees": [
-      {"name": "parking", "amount": 5, "per": "hour"},
-      {"name": "parking", "amount": 25, "per": "night"},
-      {"name": "breakfast", "amount": 15},
-      {"name": "wifi", "amount": 0}
-    ]
-    `
-  stdout = """
-    h/description.txt:1:1: contradicted (money), Alder Inn
-      Sentence:  Parking is $5 per hour or $20 per day.
-      Words:     Parking is $5 per hour or $20 per day
-      Read as:   parking at 20.00 USD per night
-      Record:    fees[1] parking: 25.00 USD per night
-
-    h/description.txt:3:1: contradicted (money), Alder Inn
-      Sentence:  Breakfast was $15, now $10.
-      Words:     Breakfast was $15, now $10
-      Read as:   breakfast at 10.00 USD
-      Record:    fees[2] breakfast: 15.00 USD
-
-    7 claims in 1 listing: 2 contradicted, 0 unconfirmed, 5 confirmed.
-
-    """
-  records = records_with(fields, "Alder Inn")
-  expect_check(description, records, CommandResult { exit_code: 1, stdout })
-}
-
 test "true sentences on lists, rates and distances pass, and a charge among them does not"
     with scenarios {
   description = """

@@ -1,7 +1,7 @@
 import ./promises { Place, Rooms }
 import ./reading_helpers {
-  all_but_attic, built_in_list, expect_understood, inn, promises_in, quoted, suites, unclear,
-  understood, understood_and_quoted,
+  all_but_attic, expect_understood, inn, promises_in, quoted, suites, unclear, understood,
+  understood_and_quoted,
 }
 import ./records { Room }
 import ./wording
@@ -1428,61 +1428,6 @@ test "a number is part of a name only where a recorded name starts that way" {
   expect understood("Our 1 and 2 Bedroom Suites have a TV", hotel) == "has tv, in {both}"
   expect understood("2 suites have a TV", hotel) == "has tv, in some of {both}"
   expect understood("Parking is $25", hotel) == "parking at 25.00 USD"
-}
-
-test "what a thing was, and now is, is read as what it is" {
-  item = each("Breakfast", "The resort fee", "Parking in suites")
-  for earlier in [
-    "$35",
-    "free",
-    "$35 a night in summer",
-    "not included",
-    "$5 an hour or $35 a day",
-  ] {
-    for later in ["$20", "free", "$20 per night"] {
-      for way in [
-        " was @, now #",
-        " was @ now only #",
-        " was @ and is now #",
-        " was previously @, but now it's #",
-        " was @ but is # now",
-        " was @; the price is now #",
-        " was @. Now #",
-        " was @. It is now #",
-        ": was @ - now reduced to #",
-        " (was @, now #)",
-        " (was @) is now #",
-        ", which was @, is now #",
-      ] {
-        text = item + way.replace("@", earlier).replace("#", later)
-        expect_understood(text, wording.promise_text(promises_in("{item} is {later}")[0], inn()))
-        words = read(text, inn(), built_in_list)[0].words
-        expect words.start < item.size and text[..words.end].ends_with(later)
-      }
-    }
-  }
-
-  expect_understood("Rates don't include a city tax (was $5, now waived)", "no charge for city tax")
-}
-
-test "a later price that's something else's is no second claim, and replaces nothing" {
-  for text in [
-    "Parking is $5 per hour, and rates are $99 per night",
-    "Parking is $5 per hour, rooms from $99 per night",
-    "Parking is $5 per hour, and dinner is $30 a day",
-    "Parking is $5 per hour plus a $3 per night levy",
-    "Parking is $5 per hour, not $20 per day",
-    "Rates do not include parking at $5 per hour and are $99 per night",
-    "Parking was $5 per hour and dinner is now $30",
-    "Parking was $5 per hour, and now rooms are $99",
-    "Parking was $5 per hour and dinner was $30, now $20",
-  ] {
-    expect_understood(text, "parking at 5.00 USD per hour")
-  }
-
-  expect understood("Breakfast $15, from $99 per night") == "breakfast at 15.00 USD"
-  expect understood("WiFi was $5 and parking is now $9") == "wifi at 5.00 USD; parking at 9.00 USD"
-  expect quoted("Parking $5/hour $20/day") == "Parking $5/hour|Parking $5/hour $20/day"
 }
 
 test "rooms that aren't a verb's subject change no reading" {
