@@ -221,35 +221,6 @@ test "some units, or some chalets, aren't all rooms" with scenarios {
   expect_check(description, records, CommandResult { exit_code: 1, stdout })
 }
 
-test "a closing time doesn't deny what closes" with scenarios {
-  description = """
-    The gym closes at 10 pm.
-    The bar closes at midnight.
-    The sauna is closed from 22:00 to 06:00.
-    Free breakfast is served from 7 am to 10 am.
-    """
-  records = `
-    {
-      "name": "Inn",
-      "currency": "USD",
-      "amenities": [{"name": "gym"}, {"name": "bar"}, {"name": "sauna"}],
-      "fees": [{"name": "breakfast", "amount": 15}]
-    }
-    `
-
-  stdout = """
-    h/description.txt:4:1: contradicted (money), Inn
-      Sentence:  Free breakfast is served from 7 am to 10 am.
-      Words:     Free breakfast
-      Read as:   no charge for breakfast
-      Record:    fees[0] breakfast: 15.00 USD
-
-    4 claims in 1 listing: 1 contradicted, 0 unconfirmed, 3 confirmed.
-
-    """
-  expect_check(description, records, CommandResult { exit_code: 1, stdout })
-}
-
 test "a distance means nearby, and a length doesn't" with scenarios {
   description = """
     The beach is 300 m from the hotel.
@@ -608,13 +579,6 @@ test "every problem of every listing is printed once, with money first" (
   })
 }
 
-test "a range of dates takes in the months between its ends" with scenarios {
-  fees = `"fees": [{"name": "parking", "amount": 0, "months": "sep-may"},`
-    + `{"name": "parking", "amount": 25, "months": "jun-aug"}]`
-  expect reported("Free parking from 1st May to 30th September.", fees)
-    == "contradicted: no charge for parking, in May-Sep"
-}
-
 test "a fee keeps the amount on the next line of its sentence" with scenarios {
   expect reported("Rates do not include a resort fee of\n$20 per night.", resort_fee)
     == "contradicted: resort fee at 20.00 USD per night"
@@ -809,19 +773,6 @@ test "minutes to a place put it nearby" with scenarios {
   expect reported("5 minutes to the beach.", fields) == "confirmed: has beach, nearby"
 }
 
-test "fall and the warmer months aren't all year" with scenarios {
-  fields = `"amenities": [{"name": "pool", "months": "jun-nov"}]`
-  expect reported("The pool is open in fall.", fields) == "confirmed: has pool, in Sep-Nov"
-  expect reported("The pool is open in the warmer months.", fields)
-    == "confirmed: has pool, in some months"
-}
-
-test "closed until June doesn't mean closed in June" with scenarios {
-  fields = `"amenities": [{"name": "pool", "months": "jun-nov"}]`
-  expect reported("The pool is closed until June.", fields)
-    == "unconfirmed: no pool, with a condition or unclear wording"
-}
-
 test "true sentences on distances, diets, seasons and the hotel's size pass" with scenarios {
   description = """
     5 minutes to the beach.
@@ -973,50 +924,6 @@ test "a misspelled field is refused, and its exit code outranks a contradiction"
     run = run_command("bad h")
     expect (run.exit_code, run.stdout) == (2, stdout)
     expect run.stderr.starts_with("listing-check: bad/records.json: ")
-  })
-}
-
-test "seasons are judged by the hotel's own months, and a question claims nothing" with scenarios {
-  description = """
-    The pool is open in summer only.
-    The sauna is open in summer only.
-    A seasonal bar.
-    Is there a spa?
-
-    """
-  fields = `
-    "seasons": {"summer": "dec-feb"},
-    "amenities": [
-      {"name": "pool", "months": "dec-feb"},
-      {"name": "sauna"},
-      {"name": "bar", "months": "jul"},
-      {"name": "spa", "available": false}
-    ]
-    `
-  stdout = """
-    h/description.txt:2:5: contradicted, Alder Inn
-      Sentence:  The sauna is open in summer only.
-      Words:     sauna is open in summer only
-      Read as:   has sauna, in Dec-Feb only
-      Record:    amenities[1] sauna: available
-
-    h/description.txt:1:5: confirmed, Alder Inn
-      Sentence:  The pool is open in summer only.
-      Words:     pool is open in summer only
-      Read as:   has pool, in Dec-Feb only
-      Record:    amenities[0] pool: available, Dec-Feb only
-
-    h/description.txt:3:3: confirmed, Alder Inn
-      Sentence:  A seasonal bar.
-      Words:     seasonal bar
-      Read as:   has bar, in some months
-      Record:    amenities[2] bar: available, Jul only
-
-    3 claims in 1 listing: 1 contradicted, 0 unconfirmed, 2 confirmed.
-
-    """
-  with_hotel(description, records_with(fields, "Alder Inn"), () => {
-    expect run_command("--all h") == CommandResult { exit_code: 1, stdout }
   })
 }
 

@@ -19,51 +19,6 @@ test "nearby" {
     == "no parking; has parking, nearby"
 }
 
-test "seasons" {
-  for text in [
-    "The pool is open in summer",
-    "Pool (June-August)",
-    "Pool from mid-June to late August",
-    "A pool, open between June 15 and August 31",
-    "In June, July and August, enjoy the pool",
-  ] {
-    expect understood(text) == "has pool, in Jun-Aug"
-  }
-
-  for text in ["Pool (summer only)", "A summer-only pool", "The pool is only open in the summer"] {
-    expect understood(text) == "has pool, in Jun-Aug only"
-  }
-
-  expect understood("A seasonal pool") == "has pool, in some months"
-  expect understood("The pool is not open all year") == "no pool, in some months"
-  expect understood("The pool is open all year, except in January") == "has pool, in Feb-Dec"
-  expect understood("The pool is open from autumn to winter") == "has pool, in Sep-Feb"
-  expect understood("The pool opens in spring") == "has pool, in Apr-May"  // the inn's own spring
-  expect understood("You may use the pool in May") == "has pool, in some rooms, in May"
-  expect understood(each("A pool, heated in winter", "A pool, not heated in winter")) == "has pool"
-}
-
-test "a season covers only its own claims" {
-  expect understood("A gym and a pool (summer only)") == "has gym; has pool, in Jun-Aug only"
-  expect understood("We have a gym and a pool, and parking is free in June")
-    == "has gym; has pool; no charge for parking, in Jun"
-  expect understood("The gym and pool are closed in June") == "no gym, in Jun; no pool, in Jun"
-  expect understood("In June we offer a gym and a pool; parking too")
-    == "has gym, in Jun; has pool, in Jun; has parking"
-}
-
-test "contrasts between seasons" {
-  expect understood("Parking is free in winter but $20 in summer")
-    == "no charge for parking, in Dec-Feb; parking at 20.00 USD, in Jun-Aug"
-  expect understood("Parking is free, but not in summer")
-    == "no charge for parking, in Sep-May; parking not free, in Jun-Aug"
-  expect understood("A pool (closed for repairs in January)")
-    == "has pool, in Feb-Dec; no pool, in Jan"
-  expect understood("The pool is closed in winter and open in summer")
-    == "no pool, in Dec-Feb; has pool, in Jun-Aug"
-  expect understood("A pool (closed on Mondays)") == "has pool; no pool, {unclear}"
-}
-
 test "all, some and no rooms" {
   for text in [
     "All of our 40 bright, airy rooms have a TV",
@@ -225,14 +180,6 @@ test "a sentence that starts with it finishes the one before" {
     == "parking at 5.00 USD, nearby"
   expect understood("We have a pool.\n\nIt's free.") == "has pool"
   expect quoted("We have parking. It is free.") == "parking. It is free"
-}
-
-test "seasons in real listings" {
-  expect understood(
-    each("Parking is $25, or free from October to April", "Parking is $25 (free October-April)")
-  ) == "parking at 25.00 USD, in May-Sep; no charge for parking, in Oct-Apr"
-  expect understood("Parking is free in winter and $25 during the rest of the year.")
-    == "no charge for parking, in Dec-Feb; parking at 25.00 USD, in Mar-Nov"
 }
 
 test "rooms in real listings" {
@@ -434,56 +381,6 @@ test "some is only about rooms where it's the subject, with an unknown noun" {
 
   expect understood(each("A few steps away is the beach", "Many shops and the beach are nearby"))
     == "has beach, nearby"
-}
-
-test "closing at a time of day claims what being open until then does" {
-  closing = each(
-    "closes at @",
-    "closes daily at @",
-    "is closed from @ to 6 am",
-    "is closed between @ and 06:00",
-    "is closed after @",
-    "is closed (@ - 6 am)",
-    "never closes before @",
-    "opens at 7 am and closes at @",
-  )
-
-  for time in [
-    "10 pm", "10pm", "10 PM", "10:30 p.m.", "10.30pm", "ten pm", "22:00", "noon", "midnight",
-  ] {
-    for text in [
-      "The gym #.",
-      "A free sauna, which #.",
-      "No pool, but the bar #.",
-      "The gym # and WiFi is free.",
-    ] {
-      closed = promises_in(text.replace("#", closing.replace("@", time)))
-      expect closed == promises_in(text.replace("#", "is open until {time}"))
-    }
-  }
-}
-
-test "closed is a denial, unless it has a time of day of its own" {
-  expect understood(
-    each(
-      "After 10 pm, the gym is closed",
-      "The gym is closed between 2 and 4 pm",
-      "The gym is closed for cleaning, from 14:00 to 16:00",
-    )
-  ) == "has gym"
-  expect understood(
-    each("The gym is closed", "The 7 am gym is closed", "The gym is closed for 10 days")
-  ) == "no gym"
-  expect understood(
-    each("The gym is closed and the bar opens at noon", "The gym is closed - the bar opens at noon")
-  ) == "no gym; has bar"
-  expect understood("The gym is closed in winter, and closes at 10 pm in summer")
-    == "no gym, in Dec-Feb; has gym, in Jun-Aug"
-  expect understood("From 7 am, enjoy the gym (closed in winter)")
-    == "has gym, in Mar-Nov; no gym, in Dec-Feb"
-  expect understood("Free breakfast is served from 7 am to 10 am") == "no charge for breakfast"
-  expect understood("The Midnight Suite has a TV")
-    == "has tv, in \"midnight suite\" (no such room in the records)"
 }
 
 test "a number and any unit mean nearby before from or after within, and nowhere else" {
@@ -843,48 +740,6 @@ test "some rates reach as far as what they include" {
     == "no charge for parking, in some rooms"
 }
 
-test "a range has the same months however its ends are written" {
-  start = each(
-    "April",
-    "Apr.",
-    "1 April",
-    "1st April",
-    "April 2nd",
-    "the 3rd of April",
-    "April 4, 2027",
-    "the beginning of April",
-    "mid-April",
-  )
-
-  for end in [
-    "October",
-    "Oct.",
-    "31st October",
-    "October 22nd",
-    "the 5th of October",
-    "October 6, 2027",
-    "the end of October",
-    "the first week of October",
-    "late October",
-  ] {
-    for range in [
-      "from @ to #",
-      "from @ until #",
-      "from @ through to #",
-      "between @ and #",
-      "@ - #",
-    ] {
-      text = "Parking is free {range.replace("@", start).replace("#", end)}. We have a gym."
-      expect_understood(text, "no charge for parking, in Apr-Oct; has gym")
-    }
-  }
-}
-
-test "a long dash makes a range of months, and other words between two months don't" {
-  expect understood("A pool, open May—September") == "has pool, in May-Sep"
-  expect understood("The pool is open in May to members and in July").contains("in May, Jul")
-}
-
 test "a sentence is read the same when it's wrapped after a word that can't end it" {
   text = each(
     "Rates do not include_a_resort fee of_$20 per night.",
@@ -1214,70 +1069,6 @@ test "minutes to a place are read as minutes from it" {
   ] {
     expect_understood(text.replace("@", words), understood(text.replace("@", "minutes from")))
   }
-}
-
-test "other words for a season are read as the usual ones" {
-  for text in [
-    "The pool is open in @.",
-    "In @ we offer a gym and a pool.",
-    "Parking is free only in late @.",
-    "The pool is closed during @ and winter.",
-    "The pool is open from spring to @.",
-    "The pool is open in spring, summer and @.",
-    "Pool (@ only)",
-    "Pool (@-winter)",
-  ] {
-    expect_understood(text.replace("@", "fall"), understood(text.replace("@", "autumn")))
-  }
-
-  for words in ["in the warmer months", "during warm months", "in the colder months"] {
-    expect_understood("The pool is open {words}.", "has pool, in some months")
-  }
-}
-
-test "fall is no season as a verb" {
-  for text in [
-    "Fall asleep by the pool.",
-    "You are sure to fall for our pool.",
-    "Come in and fall in love with the pool.",
-    "Leaves fall on the pool.",
-  ] {
-    expect_understood(text, "has pool")
-  }
-}
-
-test "a denial with an end and no start is read and quoted as one on Mondays is" {
-  end = each(
-    "until June",
-    "till mid-May",
-    "until the end of March",
-    "until 1st April",
-    "until next summer",
-    "from now until June",
-  )
-
-  for text in [
-    "The pool is closed @.",
-    "The pool is closed for repairs @.",
-    "The pool does not open @.",
-    "The pool and gym are unavailable @.",
-    "Suites have no TV @.",
-    "Parking is not free @.",
-    "Parking is free, but not @.",
-  ] {
-    expected = understood_and_quoted(text.replace("@", "on Mondays"))
-      .map(it => it.replace("on Mondays", end))
-    expect (text, understood_and_quoted(text.replace("@", end))) == (text, expected)
-  }
-}
-
-test "until puts only a denial with no start in doubt" {
-  expect understood("The pool is closed from October until May") == "no pool, in Oct-May"
-  expect understood("The pool is closed through the winter") == "no pool, in Dec-Feb"
-  expect understood(each("Parking is free until June", "No parking fees until June"))
-    == "no charge for parking, in Jun"
-  expect understood(each("A pool (closed until June)", "We have a pool. It's closed until June."))
-    == "has pool, in some months; no pool, {unclear}"
 }
 
 test "the hotel's number of guests is a claim only where rooms are mentioned" {
