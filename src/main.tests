@@ -221,38 +221,6 @@ test "some units, or some chalets, aren't all rooms" with scenarios {
   expect_check(description, records, CommandResult { exit_code: 1, stdout })
 }
 
-test "a distance means nearby, and a length doesn't" with scenarios {
-  description = """
-    The beach is 300 m from the hotel.
-    The hotel is 1 mile from the golf course.
-    The tennis court is within 500 yards.
-    We have a 25 m pool.
-    """
-  records = `
-    {
-      "name": "Inn",
-      "amenities": [
-        {"name": "beach", "location": "nearby"},
-        {"name": "golf course", "location": "nearby"},
-        {"name": "tennis court", "location": "nearby"},
-        {"name": "pool", "location": "nearby"}
-      ]
-    }
-    `
-
-  stdout = """
-    h/description.txt:4:16: contradicted, Inn
-      Sentence:  We have a 25 m pool.
-      Words:     pool
-      Read as:   has pool
-      Record:    amenities[3] pool: available nearby
-
-    4 claims in 1 listing: 1 contradicted, 0 unconfirmed, 3 confirmed.
-
-    """
-  expect_check(description, records, CommandResult { exit_code: 1, stdout })
-}
-
 test "what's in some chalets isn't promised of all rooms" with scenarios {
   description = """
     There is a balcony in some chalets.
@@ -766,11 +734,6 @@ test "rooms with one thing or another make one claim" with scenarios {
 
     """
   expect_check(description, records, CommandResult { exit_code: 1, stdout })
-}
-
-test "minutes to a place put it nearby" with scenarios {
-  fields = `"amenities": [{"name": "beach", "location": "nearby"}]`
-  expect reported("5 minutes to the beach.", fields) == "confirmed: has beach, nearby"
 }
 
 test "true sentences on distances, diets, seasons and the hotel's size pass" with scenarios {

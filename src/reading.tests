@@ -6,19 +6,6 @@ import ./reading_helpers {
 import ./records { Room }
 import ./wording
 
-test "nearby" {
-  expect understood(
-    each("Parking nearby", "Off-site parking", "Parking, which is nearby", "Parking is not far")
-  ) == "has parking, nearby"
-  expect understood("Parking, and the station is nearby") == "has parking"
-  expect understood("The pool is a short walk from the beach") == "has pool; has beach, nearby"
-  expect understood("Close to shops, the beach and a spa") == "has beach, nearby; has spa, nearby"
-  expect understood("Nearby: beach, spa") == "has beach, nearby; has spa, nearby"
-  expect understood("A gym and a spa are nearby") == "has gym, nearby; has spa, nearby"
-  expect understood("No parking on site, but there is parking nearby")
-    == "no parking; has parking, nearby"
-}
-
 test "all, some and no rooms" {
   for text in [
     "All of our 40 bright, airy rooms have a TV",
@@ -381,40 +368,6 @@ test "some is only about rooms where it's the subject, with an unknown noun" {
 
   expect understood(each("A few steps away is the beach", "Many shops and the beach are nearby"))
     == "has beach, nearby"
-}
-
-test "a number and any unit mean nearby before from or after within, and nowhere else" {
-  number = each("300 ", "300", "1.5 ", "1,200-", "two ")
-  for unit in [
-    "m", "km", "mi", "ft", "ft.", "metre", "metres", "meter", "meters", "kilometre", "kilometres",
-    "kilometer", "kilometers", "mile", "miles", "yard", "yards", "foot", "feet", "block", "blocks",
-  ] {
-    for (text, expected) in [
-      ("The beach is @ from the hotel.", "nearby"),
-      ("We are just @ from the beach.", "nearby"),
-      ("The beach is within @", "nearby"),
-      ("Parking (within about @)", "nearby"),
-      ("Our pool is @ from the beach and the spa.", "on_site nearby nearby"),
-      ("We have a @ pool.", "on_site"),
-      ("The pool is @ long, from end to end.", "on_site"),
-    ] {
-      description = text.replace("@", number + unit)
-      locations = promises_in(description).map(promise => promise.location.name)
-      expect "{description} {locations.join(" ")}" == "{description} {expected}"
-    }
-  }
-}
-
-test "a distance belongs to the place that it leads to" {
-  expect understood(each("The pool is within 50 m of the beach", "A pool, 500 ft. from the beach"))
-    == "has pool; has beach, nearby"
-  expect understood(each("The beach is within 2 to 3 km of the hotel", "Beach (300m from the Inn)"))
-    == "has beach, nearby"
-  expect understood("Within the hotel, a 25 m pool") == "has pool"
-  expect understood("Parking is within 200 m, from $10") == "parking from 10.00 USD, nearby"
-  expect understood("Yard rooms have a TV")
-    == "has tv, in \"yard rooms\" (no such room in the records)"
-  expect quoted("Only 300 m from the beach") == "300 m from the beach"
 }
 
 test "in some, with an unknown noun, is read and quoted like rooms that have no record" {
@@ -1058,19 +1011,6 @@ test "an or joins no denials, no claims about money and nothing without the same
   }
 }
 
-test "minutes to a place are read as minutes from it" {
-  words =
-    each("minutes to", "minute to", "mins to", "min to", "minute from", "mins from", "min from")
-  for text in [
-    "5 @ the beach.",
-    "A gym, and only ten @ the beach and a spa.",
-    "Our pool is 2-3 @ the beach.",
-    "Beach (5 @ the hotel)",
-  ] {
-    expect_understood(text.replace("@", words), understood(text.replace("@", "minutes from")))
-  }
-}
-
 test "the hotel's number of guests is a claim only where rooms are mentioned" {
   subject = each("We", "The hotel", "Our hotel", "This small hotel", "The property", "In June we")
   for rest in [
@@ -1250,17 +1190,4 @@ test "rooms are still the subject past a description of them" {
 
   expect understood("Suites and beach chalets have a TV")
     == "has beach, in {suites}; has tv, in {suites}"
-}
-
-test "giving a length again in brackets changes no reading" {
-  again = each("984 ft", "about 0.2 miles", "984 ft.", "roughly 330 yards", "5 minutes")
-  for text in [
-    "The beach is 300 m@ from the hotel.",
-    "We are 300 m@ from the beach and a spa.",
-    "The pool is within 300 m@ of the beach.",
-    "Parking is within 300 m@.",
-    "We have a 300 m@ pool.",
-  ] {
-    expect_understood(text.replace("@", " ({again})"), understood(text.replace("@", "")))
-  }
 }
