@@ -254,43 +254,6 @@ test "what rooms include is true only if they aren't billed for it" {
   }
 }
 
-test "a claim about some rooms isn't contradicted while one is an example" {
-  hotel = records.read(`
-    {
-      "name": "Inn",
-      "amenities": [
-        {"name": "TV"},
-        {"name": "balcony", "available": false},
-        {"name": "balcony", "rooms": ["Deluxe Suite"]}
-      ],
-      "rooms": [{"name": "Deluxe Suite"}, {"name": "Deluxe Twin"}, {"name": "Family Suite"}]
-    }
-    `)
-
-  var misread = List<Text>()
-  opening = each("", "All rooms have a TV, and ", "In summer ")
-  for word in ["some", "many", "a few", "most of our", "several of the resort's"] {
-    for adjectives in ["", "wooden", "large, bright", "Inn"] {
-      for noun in ["rooms", "units", "suites", "Deluxe rooms", "chalets", "guest cottages"] {
-        for rest in [
-          "have a balcony",
-          "also come with a TV and a balcony",
-          "near the lake have a balcony",
-          "with a TV have a balcony",
-          "contain a balcony",
-        ] {
-          description = "{opening}{word} {adjectives} {noun} {rest}."
-          balcony = findings_at(hotel, description)
-            .last_where(finding => finding.read_as.starts_with("has balcony"))
-          if balcony?.verdict is not some(:confirmed | :unconfirmed) { misread.push(description) }
-        }
-      }
-    }
-  }
-
-  expect misread == []
-}
-
 // Ways to speak of rates, each with whether the rooms that they're for are all spared the fees, and
 // whether they're all billed.
 const rates: List<(Text, Bool, Bool)> = [

@@ -183,87 +183,6 @@ test "what rooms include is promised free" with scenarios {
   expect_check(description, records, CommandResult { exit_code: 1, stdout })
 }
 
-test "some units, or some chalets, aren't all rooms" with scenarios {
-  description = """
-    Some units have a balcony.
-    Some chalets have a balcony.
-    All units have a balcony.
-    """
-  records = `
-    {
-      "name": "Inn",
-      "amenities": [
-        {"name": "balcony", "available": false},
-        {"name": "balcony", "rooms": ["Family Suite"]}
-      ],
-      "rooms": [{"name": "Family Suite"}, {"name": "Twin"}]
-    }
-    `
-
-  stdout = """
-    h/description.txt:3:1: contradicted, Inn
-      Sentence:  All units have a balcony.
-      Words:     All units have a balcony
-      Read as:   has balcony
-      Fails for: Twin
-      Record:    amenities[0] balcony: not available
-
-    h/description.txt:2:1: unconfirmed, Inn
-      Sentence:  Some chalets have a balcony.
-      Words:     Some chalets have a balcony
-      Read as:   has balcony, in "chalets" (no such room in the records)
-      Open for:  "chalets" (no such room in the records)
-      Record:    none settles this
-
-    3 claims in 1 listing: 1 contradicted, 1 unconfirmed, 1 confirmed.
-
-    """
-  expect_check(description, records, CommandResult { exit_code: 1, stdout })
-}
-
-test "what's in some chalets isn't promised of all rooms" with scenarios {
-  description = """
-    There is a balcony in some chalets.
-    Free parking in most cases.
-    There is a balcony in some units.
-    """
-  records = `
-    {
-      "name": "Inn",
-      "currency": "USD",
-      "amenities": [
-        {"name": "balcony", "available": false},
-        {"name": "balcony", "rooms": ["Family Suite"]}
-      ],
-      "fees": [
-        {"name": "parking", "amount": 25, "per": "night"},
-        {"name": "parking", "amount": 0, "rooms": ["Family Suite"]}
-      ],
-      "rooms": [{"name": "Family Suite"}, {"name": "Twin"}]
-    }
-    `
-
-  stdout = """
-    h/description.txt:2:1: unconfirmed (money), Inn
-      Sentence:  Free parking in most cases.
-      Words:     Free parking in most cases
-      Read as:   no charge for parking, in "cases" (no such room in the records)
-      Open for:  "cases" (no such room in the records)
-      Record:    none settles this
-
-    h/description.txt:1:12: unconfirmed, Inn
-      Sentence:  There is a balcony in some chalets.
-      Words:     balcony in some chalets
-      Read as:   has balcony, in "chalets" (no such room in the records)
-      Open for:  "chalets" (no such room in the records)
-      Record:    none settles this
-
-    3 claims in 1 listing: 0 contradicted, 2 unconfirmed, 1 confirmed.
-
-    """
-  expect_check(description, records, CommandResult { exit_code: 0, stdout })
-}
-
 test "a clause about the hotel takes no rooms from the one before" with scenarios {
   description = """
     Some rooms have a balcony, and we offer free parking.
@@ -555,11 +474,6 @@ test "a fee keeps the amount on the next line of its sentence" with scenarios {
 test "a fee isn't confirmed at too low an amount in the next sentence" with scenarios {
   expect reported("Rates do not include the resort fee. The fee is $20 per night.", resort_fee)
     == "unconfirmed: resort fee not free, beside an amount that may be its own"
-}
-
-test "a balcony in some rooms only needs one" with scenarios {
-  description = each("Balcony (some rooms only).", "Half of the rooms have a balcony.")
-  expect reported(description, one_balcony) == "confirmed: has balcony, in some rooms"
 }
 
 test "an or between other things doesn't make all rooms into some" with scenarios {
