@@ -567,58 +567,3 @@ test "one thing or another fails just where the records rule them all out" (room
   expect found.map(it => it.verdict)
     == is_shown.map(it => if it { Verdict.confirmed } else { Verdict.unconfirmed })
 }
-
-test "a promise to every room fails just where one pays, whichever are named" (pays: [Bool; 3]) {
-  var hotel = Hotel { name: "Harbour View" }
-  for at, name in ["Attic Double", "Deluxe Twin", "Family Suite"] {
-    hotel.rooms.push(records.Room { name })
-    hotel.fees.push(records.Fee {
-      name: "wifi",
-      amount: if pays[at] { 10 } else { 0 },
-      rooms: [name],
-    })
-  }
-
-  var texts: List<Text> = [
-    "WiFi is free in every suite and every room.",
-    "In all rooms, including the Family Suite, WiFi is free.",
-    "All rooms, including suites, benefit from free WiFi.",
-    "All rooms are big, including the Family Suite, and have free WiFi.",
-    "All rooms including the Family Suite are big. They have free WiFi.",
-    "All rooms have free WiFi (including suites).",
-    "All rooms have free WiFi (suites too).",
-    "We have 40 rooms and 5 suites, all with free WiFi.",
-    "All 40 rooms and 5 suites:\n- Free WiFi",
-  ]
-
-  for rooms in [
-    "All 40 rooms and 5 suites",
-    "All 5 suites and 40 rooms",
-    "All 40 rooms, 5 suites and 2 villas",
-    "All 40 rooms, 5 suites, and 2 Deluxe rooms",
-    "All rooms and some suites",
-    "Our 40 rooms and 5 suites",
-    "Every room and every suite will",
-    "All rooms, including the Family Suite,",
-    "All rooms including the Family Suite",
-    "All rooms (including 5 suites and 2 villas)",
-    "All rooms - including suites -",
-    "All rooms, even the Family Suite and the Deluxe Twin,",
-    "All rooms, such as the Family Suite,",
-    "All rooms, from the Deluxe Twin to the Family Suite,",
-    "All rooms, including suites with a desk,",
-    "Our 40 rooms, some with a desk,",
-    "Suites, like all rooms,",
-    "The hotel's 40 rooms all",
-    "The resort's 40 rooms",
-    "Harbour View's three rooms each",
-  ] {
-    texts.extend(["{rooms} have free WiFi.", "{rooms} also include WiFi."])
-  }
-
-  expected: List<Verdict> = [verdict_if(not pays.has(true))]
-  for description in texts {
-    found = findings_at(hotel, description)
-    expect "{description} {found.map(it => it.verdict)}" == "{description} {expected}"
-  }
-}

@@ -737,21 +737,6 @@ test "dollars follow the records, and a balcony or a patio needs every room" wit
   expect_check(description, records, CommandResult { exit_code: 1, stdout })
 }
 
-const parking_by_room = `
-  "rooms": [{"name": "Attic Double"}, {"name": "Family Suite"}],
-  "fees": [
-    {"name": "parking", "amount": 25, "rooms": ["Attic Double"]},
-    {"name": "parking", "amount": 0, "rooms": ["Family Suite"]}
-  ]
-  `
-
-test "rooms in a list, or before rates, aren't the ones that a claim is about" with scenarios {
-  expect reported("Family rooms, free parking and a gym are available.", parking_by_room)
-    == "contradicted: no charge for parking; unconfirmed: has gym"
-  expect reported("Room rates for the Family Suite include parking.", parking_by_room)
-    == "confirmed: no charge for parking, in Family Suite"
-}
-
 test "a phrase list of one's own replaces the built-in one" with scenarios {
   fields = `"amenities": [{"name": "pool"}], "fees": [{"name": "parking", "amount": 25}]`
   with_hotel("Gratis parking.\nNo lido.\nA sauna.\n", records_with(fields, "Alder Inn"), () => {

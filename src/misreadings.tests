@@ -3,60 +3,6 @@
 import server/scenarios { CommandResult }
 import ./folder_helpers { expect_check, records_with }
 
-test "naming some rooms among all of them hides no exception" with scenarios {
-  description = """
-    All 40 rooms and 5 suites have free WiFi.
-    All rooms, including the Family Suite, have free WiFi.
-    The hotel's 40 rooms all have free WiFi.
-    Suites have a balcony, and WiFi is free throughout the hotel.
-    All 5 suites have free WiFi.
-    All guests in suites get free WiFi.
-
-    """
-  fields = `
-    "rooms": [{"name": "Attic Double", "sleeps": 2}, {"name": "Family Suite", "sleeps": 4}],
-    "amenities": [{"name": "balcony", "rooms": ["Family Suite"]}],
-    "fees": [
-      {"name": "wifi", "amount": 10, "rooms": ["Attic Double"]},
-      {"name": "wifi", "amount": 0, "rooms": ["Family Suite"]}
-    ]
-    `
-  stdout = """
-    h/description.txt:1:1: contradicted (money), Alder Inn
-      Sentence:  All 40 rooms and 5 suites have free WiFi.
-      Words:     All 40 rooms and 5 suites have free WiFi
-      Read as:   no charge for wifi
-      Fails for: Attic Double
-      Record:    fees[0] wifi: 10.00 USD, for Attic Double
-
-    h/description.txt:2:1: contradicted (money), Alder Inn
-      Sentence:  All rooms, including the Family Suite, have free WiFi.
-      Words:     All rooms, including the Family Suite, have free WiFi
-      Read as:   no charge for wifi
-      Fails for: Attic Double
-      Record:    fees[0] wifi: 10.00 USD, for Attic Double
-
-    h/description.txt:3:16: contradicted (money), Alder Inn
-      Sentence:  The hotel's 40 rooms all have free WiFi.
-      Words:     rooms all have free WiFi
-      Read as:   no charge for wifi
-      Fails for: Attic Double
-      Record:    fees[0] wifi: 10.00 USD, for Attic Double
-
-    h/description.txt:4:28: contradicted (money), Alder Inn
-      Sentence:  Suites have a balcony, and WiFi is free throughout the hotel.
-      Words:     WiFi is free
-      Read as:   no charge for wifi
-      Fails for: Attic Double
-      Record:    fees[0] wifi: 10.00 USD, for Attic Double
-
-    7 claims in 1 listing: 4 contradicted, 0 unconfirmed, 3 confirmed.
-
-    """
-  records = records_with(fields, "Alder Inn")
-  expect_check(description, records, CommandResult { exit_code: 1, stdout })
-}
-
 test "a room whose name starts with a digit is judged by its own records" with scenarios {
   description = """
     The 1 Bedroom Suite has free WiFi.

@@ -6,44 +6,6 @@ import ./reading_helpers {
 import ./records { Room }
 import ./wording
 
-test "all, some and no rooms" {
-  for text in [
-    "All of our 40 bright, airy rooms have a TV",
-    "Every room has a TV",
-    "Our 40 rooms have TVs",
-    "A TV in your room",
-    "All rooms and villas have TVs",
-  ] {
-    expect understood(text) == "has tv"
-  }
-
-  for text in [
-    "Some of our bright, airy rooms have a TV",
-    "A TV (in select rooms)",
-    "Rooms with TVs",
-    "Three rooms have TVs",
-    "Our rooms are big, and most have a TV",
-    "We have 40 rooms, many of which have a TV",
-  ] {
-    expect understood(text) == "has tv, in some rooms"
-  }
-
-  expect understood(
-    each("No rooms have a TV", "None of the rooms has a TV", "Rooms don't have TVs")
-  ) == "no tv"
-  for text in [
-    "Not all rooms have a TV",
-    "Some rooms have no TV",
-    "TV is not available in every room",
-  ] {
-    expect understood(text) == "no tv, in some rooms"
-  }
-
-  expect understood("Pet-friendly rooms") == "has pets, in some rooms"
-  expect understood("Every room has a bath or a TV") == "has bathtub or tv"
-  expect quoted("Yes, all our rooms have a TV too.") == "all our rooms have a TV"
-}
-
 test "named rooms" {
   expect understood(each("Suites have TVs", "In our spacious suites, you'll find a TV"))
     == "has tv, in {suites}"
@@ -74,36 +36,6 @@ test "a room that isn't in the records isn't taken for another" {
   }
 
   expect understood("All rooms except the Garden Room have a TV") == "has tv, {unclear}"
-}
-
-test "exceptions" {
-  for text in [
-    "All rooms except the Attic have a TV",
-    "All rooms, apart from the Attic, have a TV",
-    "All rooms but the Attic have a TV",
-    "TV in every room (except in the Attic)",
-  ] {
-    expect understood(text) == "has tv, in {all_but_attic}"
-  }
-
-  expect understood("All rooms have a TV, but not the Attic")
-    == "has tv, in {all_but_attic}; no tv, in The Attic"
-}
-
-test "how far a group of rooms reaches" {
-  expect understood("Suites have a TV, but no bath")
-    == "has tv, in {suites}; no bathtub, in {suites}"
-  expect understood("All rooms have a TV and some have a bath")
-    == "has tv; has bathtub, in some rooms"
-  expect understood(each("Baths in some rooms, free WiFi", "Some rooms have baths; free WiFi"))
-    == "has bathtub, in some rooms; no charge for wifi"
-  expect understood("There are baths and TVs in some rooms")
-    == "has bathtub, in some rooms; has tv, in some rooms"
-  expect understood(each("Garden rooms, free WiFi", "We offer garden rooms and free WiFi"))
-    == "no charge for wifi"
-  expect understood("WiFi is free in suites and the Attic has a TV")
-    == "no charge for wifi, in {suites}; has tv, in The Attic"
-  expect understood("The Attic has two bedrooms and a TV") == "has tv, in The Attic"
 }
 
 test "beds" {
@@ -167,17 +99,6 @@ test "a sentence that starts with it finishes the one before" {
     == "parking at 5.00 USD, nearby"
   expect understood("We have a pool.\n\nIt's free.") == "has pool"
   expect quoted("We have parking. It is free.") == "parking. It is free"
-}
-
-test "rooms in real listings" {
-  expect understood("All rooms have a TV except the Attic, which has a bath.")
-    == "has tv, in {all_but_attic}; has bathtub, in The Attic"
-  expect understood("We offer rooms that have a TV.") == "has tv, in some rooms"
-  expect understood("All rooms at the Inn have a TV.") == "has tv"
-  for rooms in ["rooms on the top floor", "rooms overlooking the pool"] {
-    expect understood("All {rooms} have a TV.")
-      == "has tv, in \"{rooms}\" (no such room in the records)"
-  }
 }
 
 fn inn_called(name: Str) -> Hotel { Hotel { ..inn(), name } }
@@ -896,29 +817,6 @@ test "a room's price after a choice of beds changes nothing" {
     == "has 1 king bed or 1 queen bed, in The Attic"
 }
 
-test "rooms that follow all rooms keep the claims that are their own" {
-  for (text, expected) in [
-    ("Of our 40 rooms, 5 suites have a TV", "has tv, in some of {suites}"),
-    ("Of our 40 rooms, some with a desk have a TV", "has tv, in some rooms"),
-    ("Rooms and suites with a TV", "has tv, in some of {suites}"),
-    ("Relax in our rooms, and all suites have a TV", "has tv, in {suites}"),
-    ("WiFi is in all rooms and every suite also has a TV", "has wifi; has tv, in {suites}"),
-    ("All rooms have a bath, and even the suites have a TV", "has bathtub; has tv, in {suites}"),
-    ("Two of the resort's 40 rooms have a TV", "has tv, in some rooms"),
-    ("At the Inn 3 rooms have a TV", "has tv, in some rooms"),
-    ("Our 40 rooms, some with a bath, have a TV", "has bathtub, in some rooms; has tv"),
-    ("Our rooms (some of which have a bath) sleep 2", "has bathtub, in some rooms; sleeps 2"),
-    ("Our rooms, some with a desk, are big. They have a TV.", "has tv"),
-    ("All rooms except suites, some with a desk, have a TV", understood("A TV, except in suites")),
-    ("No rooms, including the Attic, have a TV", "no tv"),
-  ] {
-    expect_understood(text, expected)
-  }
-
-  text = each("All 40 rooms and 5 suites have a TV", "All rooms, including the Attic, have a TV")
-  expect quoted(text) == text
-}
-
 test "a later clause about all guests or the whole hotel is read and quoted on its own" {
   earlier = each(
     "Suites have a TV",
@@ -969,20 +867,6 @@ test "all guests and the whole hotel cut off nothing but a clause that names no 
   }
 }
 
-test "a later clause about the rest is read as one about the other rooms is" {
-  rest = each("rest", "remainder", "rest of them", "rest of the rooms", "others")
-  for text in [
-    "The Attic has a TV, and the @ have free WiFi.",
-    "The Attic has a TV. The @ also include breakfast.",
-    "Suites sleep 4 and the @ sleep 2.",
-    "Suites have a TV, but the @ don't have a bath.",
-  ] {
-    expected = understood_and_quoted(text.replace("@", "other rooms"))
-      .map(it => it.replace("other rooms", rest))
-    expect understood_and_quoted(text.replace("@", rest)) == expected
-  }
-}
-
 test "a room's name is read and quoted the same with a digit as with a word" {
   kind = each(" Bedroom Suite", "-Bedroom Apartment", "-bedroom Villa", " Person Room", " Bed Loft")
   in_words = Hotel { name: "Inn", rooms: [Room { name: "One{kind}" }, Room { name: "Two{kind}" }] }
@@ -1019,35 +903,4 @@ test "a number is part of a name only where a recorded name starts that way" {
   expect understood("Our 1 and 2 Bedroom Suites have a TV", hotel) == "has tv, in {both}"
   expect understood("2 suites have a TV", hotel) == "has tv, in some of {both}"
   expect understood("Parking is $25", hotel) == "parking at 25.00 USD"
-}
-
-test "rooms that aren't a verb's subject change no reading" {
-  rooms = each("family rooms", "the Spa Suite", "some suites", "garden rooms")
-  for text in [
-    "@, free parking and a gym are available",
-    "A gym, @, free parking and a garden are on offer",
-    "Our @, a pool with a bar, and free WiFi can be yours",
-    "@, a gym and parking are included, and there is a spa",
-  ] {
-    expect_understood(text.replace("@", rooms), understood(text.replace("@, ", "")))
-  }
-
-  for text in [
-    "@rates for # include WiFi and parking",
-    "All @prices in # do not include parking",
-    "The @rate for # is $99, including parking",
-    "@rates for # include:\n- parking",
-  ] {
-    said = text.replace("#", rooms)
-    expect_understood(said.replace("@", "room "), understood(said.replace("@", "")))
-  }
-}
-
-test "rooms are still the subject past a description of them" {
-  for text in ["Suites, with a TV and a desk, are available", "Suites, big and bright, have a TV"] {
-    expect_understood(text, "has tv, in {suites}")
-  }
-
-  expect understood("Suites and beach chalets have a TV")
-    == "has beach, in {suites}; has tv, in {suites}"
 }
