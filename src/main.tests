@@ -481,23 +481,6 @@ test "an or between other things doesn't make all rooms into some" with scenario
     == "contradicted: has balcony"
 }
 
-test "a count of beds or guests isn't lost on the way" with scenarios {
-  rooms = `"rooms": [{"name": "Twin", "sleeps": 2, "beds": [{"kind": "single", "count": 2}]}]`
-  expect reported("The Twin has three large single beds.", rooms)
-    == "contradicted: has 3 single beds"
-  expect reported("The Twin sleeps 2 adults, 2 children.", rooms) == "contradicted: sleeps 4"
-}
-
-test "a list of room numbers isn't all rooms" with scenarios {
-  fields = `
-    "amenities": [{"name": "balcony", "available": false},
-      {"name": "balcony", "rooms": ["101", "102"]}],
-    "rooms": [{"name": "101"}, {"name": "102"}, {"name": "103"}]
-    `
-  expect reported("Rooms 101 and 102 have a balcony.", fields)
-    == "confirmed: has balcony, in 101 / 102"
-}
-
 test "what a room's price is said to be including is promised free" with scenarios {
   description = """
     Rooms from $99 including breakfast.

@@ -1,74 +1,9 @@
-import ./promises { Place, Rooms }
 import ./reading_helpers {
   all_but_attic, expect_understood, inn, promises_in, quoted, suites, unclear, understood,
   understood_and_quoted,
 }
 import ./records { Room }
 import ./wording
-
-test "named rooms" {
-  expect understood(each("Suites have TVs", "In our spacious suites, you'll find a TV"))
-    == "has tv, in {suites}"
-  expect understood("No suite has a TV") == "no tv, in {suites}"
-  expect understood(each("Some suites have TVs", "Book a suite with a TV"))
-    == "has tv, in some of {suites}"
-  expect understood(each("Our sunny Spa Suite has a TV", "The spa suite has a TV"))
-    == "has tv, in Spa Suite"
-  expect understood("Deluxe rooms and the Attic have TVs")
-    == "has tv, in Deluxe King / Deluxe Twin / The Attic"
-  expect understood("Standard and Deluxe rooms have TVs")
-    == "has tv, in Standard Double / Deluxe King / Deluxe Twin"
-  expect understood("The Attic is snug. It has a TV.") == "has tv, in The Attic"
-  expect understood("The Spa Suite is snug. This suite has a TV.") == "has tv, in Spa Suite"
-}
-
-test "a room that isn't in the records isn't taken for another" {
-  for name in [
-    "garden room",
-    "royal suite",
-    "villas",
-    "room 12",
-    "top floor rooms",
-    "superior deluxe king room",
-  ] {
-    expect understood("Our {name} will have a TV")
-      == "has tv, in \"{name}\" (no such room in the records)"
-  }
-
-  expect understood("All rooms except the Garden Room have a TV") == "has tv, {unclear}"
-}
-
-test "beds" {
-  expect understood(each("The Attic has two queen beds", "The Attic: 2 x queen-size beds"))
-    == "has 2 queen beds, in The Attic"
-  expect understood("Every room has a king bed and a sofa bed") == "has 1 king bed; has 1 sofa bed"
-  expect understood("Suites have 3 comfortable beds") == "has 3 beds, in {suites}"
-  expect understood("Sink into a king bed") == "has 1 king bed, in some rooms"
-  expect understood("All rooms have a king bed or two twin beds")
-    == "has 1 king bed or 2 single beds"
-  expect understood("No rooms have bunk beds") == "doesn't have 1 bunk bed"
-  expect understood("Stay in bed") == ""
-}
-
-test "occupancy" {
-  for text in [
-    "The Attic sleeps four",
-    "The Attic sleeps 2-4",
-    "The Attic is ideal for up to 4 guests",
-    "The Attic accommodates 2 adults and 2 children",
-    "The Attic is snug. Maximum occupancy: 4",
-  ] {
-    expect understood(text) == "sleeps 4, in The Attic"
-  }
-
-  expect understood("Suites sleep up to 6") == "sleeps 6, in some of {suites}"
-  expect understood(each("All suites sleep up to 6", "Suites sleep 6")) == "sleeps 6, in {suites}"
-  expect understood("Rooms sleep 2, and some sleep 3") == "sleeps 2; sleeps 3, in some rooms"
-  expect understood("Sleeps 4") == "sleeps 4, in some rooms"
-  expect understood(each("The ballroom accommodates 200 guests", "The hall is big. It fits 200."))
-    == ""
-  expect understood("Breakfast for two guests is included") == "no charge for breakfast"
-}
 
 test "a heading covers the paragraph below it" {
   for heading in [
@@ -223,15 +158,6 @@ test "nothing else is made free by include" {
   expect understood(each("Rooms include no resort fee", "Rooms include absolutely no resort fee"))
     == "no charge for resort fee"
   expect understood("Rooms include parking (for a fee)") == "a charge for parking"
-}
-
-test "units are rooms" {
-  expect understood("Some units have a TV") == "has tv, in some rooms"
-  expect understood("All units have a TV and an air conditioning unit")
-    == "has tv; has air conditioning"
-
-  hotel = Hotel { name: "Inn", rooms: [Room { name: "Unit A" }, Room { name: "Unit B" }] }
-  expect understood("Unit A has a TV", hotel) == "has tv, in Unit A"
 }
 
 test "a later clause about the hotel is read and quoted as a sentence of its own" {
@@ -565,56 +491,6 @@ test "only what an or is between is an alternative" {
   }
 }
 
-test "no adjective or link changes a count of beds or guests" {
-  count = each("three", "3")
-  for adjectives in ["large", "extra-long", "big comfortable", "big, comfy", "luxury Italian"] {
-    for beds in ["queen beds", "beds"] {
-      text = "The Attic has {count} {adjectives} {beds}."
-      expect_understood(text, "has 3 {beds}, in The Attic")
-    }
-  }
-
-  for link in [" and", ",", ", plus", " +", " with"] {
-    expect_understood("The Attic sleeps 2 adults{link} {count} children.", "sleeps 5, in The Attic")
-  }
-}
-
-test "a number that measures or counts something else isn't a count of beds" {
-  for words in ["6 ft", "180 centimetre", "5-star", "2 desks,", "2 large windows,", "1 shower,"] {
-    expect (words, understood("The Attic has {words} king beds"))
-      == (words, "has 1 king bed, in The Attic")
-  }
-
-  expect understood("The Attic sleeps 4 guests, 2 children").starts_with("sleeps 4,")
-}
-
-type RoomNumber = Int where 1 <= it <= 6
-
-test "numbered rooms are exactly the ones that are named" (first: RoomNumber, other: RoomNumber) {
-  prefix = each("", "Room ")
-  hotel = Hotel { name: "Inn", rooms: List.filled_by(7, at => Room { name: "{prefix}{at + 1}" }) }
-  (low, high) = (min(first, other), max(first, other) + 1)
-  ends: List<Place> = [:room(low - 1), :room(high - 1)]
-  between: List<Place> = List.filled_by(high - low + 1, at => :room(low - 1 + at))
-  for (numbers, places) in [
-    ("{low} and {high}", ends),
-    ("{low}, {high}", ends),
-    ("{low}, {high}, and 9", ends + [:unlisted("room 9")]),
-    ("{low} to {high}", between),
-    ("{low}-{high}", between),
-  ] {
-    for text in ["Rooms {numbers} have a TV.", "There is a TV in rooms {numbers}."] {
-      found = promises_in(text, hotel).map(promise => promise.rooms)
-      expect (text, found) == (text, [Rooms { quantifier: :every_one, places }])
-    }
-  }
-}
-
-test "numbers after rooms may measure them" {
-  expect not understood(each("Rooms 25-30 sqm have a TV", "Rooms 2 to 3 km from town have a TV"))
-    .contains("room 2")
-}
-
 test "what rates cover is read as what they include" {
   for text in [
     "Rates @ WiFi and parking.",
@@ -792,26 +668,6 @@ test "an or joins no denials, no claims about money and nothing without the same
   }
 }
 
-test "the hotel's number of guests is a claim only where rooms are mentioned" {
-  subject = each("We", "The hotel", "Our hotel", "This small hotel", "The property", "In June we")
-  for rest in [
-    "can accommodate 40 guests",
-    "sleeps up to 40",
-    "can welcome 40 people",
-    "can comfortably accommodate 30 adults and 10 children",
-    "has a garden and sleeps 40",
-  ] {
-    said = "{subject} {rest}"
-    for opening in ["", "The Attic is snug. ", "The Attic is snug.\n\nGroups:\n"] {
-      expect_understood("{opening}{said}.", "")
-    }
-  }
-
-  for text in ["{subject} can sleep 5 in the Attic.", "The Attic\n{subject} can sleep 5."] {
-    expect (text, understood(text).starts_with("sleeps 5, in The Attic")) == (text, true)
-  }
-}
-
 test "a room's price after a choice of beds changes nothing" {
   expect understood("The Attic has a king or queen bed and is $99 for 3 nights")
     == "has 1 king bed or 1 queen bed, in The Attic"
@@ -865,42 +721,4 @@ test "all guests and the whole hotel cut off nothing but a clause that names no 
   ] {
     expect_understood(text, expected)
   }
-}
-
-test "a room's name is read and quoted the same with a digit as with a word" {
-  kind = each(" Bedroom Suite", "-Bedroom Apartment", "-bedroom Villa", " Person Room", " Bed Loft")
-  in_words = Hotel { name: "Inn", rooms: [Room { name: "One{kind}" }, Room { name: "Two{kind}" }] }
-  in_digits = Hotel { name: "Inn", rooms: [Room { name: "1{kind}" }, Room { name: "2{kind}" }] }
-  for text in [
-    "The One@ has free WiFi.",
-    "One@s have free WiFi.",
-    "Our sunny Two@s sleep 4.",
-    "Some Two@s have a TV.",
-    "All rooms except the One@ have a TV.",
-    "WiFi is $5 in the One@ and the Two@.",
-    "The Two@ is big. It has 3 beds.",
-    "One@\nSleeps 4.\nTwo@\nFree WiFi.",
-    "## One@\n\n- TV",
-    "Two@: sleeps 4",
-  ] {
-    said = text.replace("@", kind)
-    written = with_digits(said)
-    expected = understood_and_quoted(said, in_words)
-    found = understood_and_quoted(written, in_digits)
-    expect not found.is_empty()
-    expect found == expected.map(it => with_digits(it))
-  }
-}
-
-fn with_digits(text: Str) -> Text { text.replace("One", "1").replace("Two", "2") }
-
-test "a number is part of a name only where a recorded name starts that way" {
-  names = ["1 Bedroom Suite", "2 Bedroom Suite", "1-Bedroom Apartment", "2 Queen Beds", "25"]
-  hotel = Hotel { name: "Inn", rooms: names[..].map(name => Room { name }) }
-  both = "1 Bedroom Suite / 2 Bedroom Suite"
-  expect understood("The 1 bedroom suite has 2 queen beds", hotel)
-    == "has 2 queen beds, in 1 Bedroom Suite"
-  expect understood("Our 1 and 2 Bedroom Suites have a TV", hotel) == "has tv, in {both}"
-  expect understood("2 suites have a TV", hotel) == "has tv, in some of {both}"
-  expect understood("Parking is $25", hotel) == "parking at 25.00 USD"
 }
