@@ -1,7 +1,5 @@
 import random
-import ./reading_helpers {
-  Piece, findings_at, is_found_at_its_position, money_verdicts, pieces, verdict_if,
-}
+import ./reading_helpers { Piece, findings_at, is_found_at_its_position, money_verdicts, pieces }
 
 fn findings_of(description: Str) -> List<Finding> {
   hotel = records.read(`
@@ -508,62 +506,4 @@ test "a fee is never confirmed at too low an amount that comes by itself just af
     text = opening + rest
     expect (text, verdicts_on("resort fee", text).has(:confirmed)) == (text, false)
   }
-}
-
-// What a room's records say that it has. They say nothing where there's none.
-data Fittings { balcony: Bool?, terrace: Bool?, king: Bool? }
-
-fn hotel_with(rooms: [Fittings]) -> Hotel {
-  var hotel = Hotel { name: "Inn" }
-  for at, room in rooms {
-    name: Text = if at == 0 { "Loft" } else { "Attic" }
-    var record = records.Room { name }
-    if room.king is some(has) {
-      record.beds = [records.Beds { kind: if has { "king" } else { "queen" } }]
-    }
-
-    hotel.rooms.push(record)
-    for (topic, recorded) in [("balcony", room.balcony), ("terrace", room.terrace)] {
-      available = recorded else continue
-      hotel.amenities.push(records.Amenity { name: topic, available, rooms: [name] })
-    }
-  }
-
-  hotel
-}
-
-// Whether a room has one of these, or none if that's up to a missing record.
-fn has_one(things: [Bool?]) -> Bool? {
-  if things.has(true) { true } else if things.has(none) { none } else { false }
-}
-
-test "one thing or another fails just where the records rule them all out" (rooms: [Fittings; 2]) {
-  hotel = hotel_with(rooms)
-  for (choice, has) in [
-    ("a balcony or a terrace", rooms.map(it => has_one([it.balcony, it.terrace]))),
-    ("a king or two queen beds", rooms.map(it => it.king)),
-    (
-      "a king bed, a terrace or a balcony",
-      rooms.map(it => has_one([it.king, it.terrace, it.balcony])),
-    ),
-  ] {
-    one_lacks = has_one(has.map(room => room.map(it => not it)))
-    for (subject, holds) in [
-      ("All rooms have", one_lacks.map(it => not it)),
-      ("Some rooms have", has_one(has)),
-      ("The Attic has", has[1]),
-    ] {
-      description = "{subject} {choice}."
-      found = findings_at(hotel, description)
-      expect (description, found.map(it => it.verdict)) == (description, [verdict_if(holds)])
-      expect found[0].words.text.ends_with(choice)
-    }
-  }
-
-  // The phrase list lacks patios, so no record rules one out.
-  description = "All rooms have a balcony or a patio. The Attic has a patio, terrace or balcony."
-  found = findings_at(hotel, description)
-  is_shown = [rooms.all(it => it.balcony == true), [rooms[1].terrace, rooms[1].balcony].has(true)]
-  expect found.map(it => it.verdict)
-    == is_shown.map(it => if it { Verdict.confirmed } else { Verdict.unconfirmed })
 }

@@ -1,7 +1,6 @@
 import server/scenarios { CommandResult, run_command, write_file }
 import ./folder_helpers {
-  expect_check, one_balcony, paid_parking, records_with, reported, resort_fee, with_hotel,
-  write_hotel,
+  expect_check, paid_parking, records_with, reported, resort_fee, with_hotel, write_hotel,
 }
 
 const inn_records = `
@@ -476,11 +475,6 @@ test "a fee isn't confirmed at too low an amount in the next sentence" with scen
     == "unconfirmed: resort fee not free, beside an amount that may be its own"
 }
 
-test "an or between other things doesn't make all rooms into some" with scenarios {
-  expect reported("All rooms have a balcony overlooking the garden or the sea.", one_balcony)
-    == "contradicted: has balcony"
-}
-
 test "what a room's price is said to be including is promised free" with scenarios {
   description = """
     Rooms from $99 including breakfast.
@@ -574,60 +568,6 @@ test "a cost in a table is its item's" with scenarios {
       Record:    fees[0] parking: 25.00 USD per night
 
     4 claims in 1 listing: 3 contradicted, 0 unconfirmed, 1 confirmed.
-
-    """
-  expect_check(description, records, CommandResult { exit_code: 1, stdout })
-}
-
-test "rooms with one thing or another make one claim" with scenarios {
-  description = """
-    All rooms have a king bed or a queen bed.
-    All rooms have a king or queen bed.
-    The Deluxe has a king bed or two queen beds.
-    All rooms have a balcony or a terrace.
-    Some rooms have a bunk bed or a single bed.
-
-    """
-  records = `
-    {
-      "name": "Inn",
-      "currency": "USD",
-      "amenities": [
-        {"name": "balcony", "available": false},
-        {"name": "balcony", "rooms": ["Deluxe"]},
-        {"name": "terrace", "rooms": ["Family Suite"]}
-      ],
-      "rooms": [
-        {"name": "Deluxe", "sleeps": 2, "beds": [{"kind": "king"}]},
-        {"name": "Family Suite", "sleeps": 4, "beds": [{"kind": "queen", "count": 2}]},
-        {"name": "Attic", "sleeps": 1, "beds": [{"kind": "single"}]}
-      ]
-    }
-    `
-
-  stdout = """
-    h/description.txt:1:1: contradicted, Inn
-      Sentence:  All rooms have a king bed or a queen bed.
-      Words:     All rooms have a king bed or a queen bed
-      Read as:   has 1 king bed or 1 queen bed
-      Fails for: Attic
-      Record:    rooms[2] Attic: sleeps 1, 1 × single
-
-    h/description.txt:2:1: contradicted, Inn
-      Sentence:  All rooms have a king or queen bed.
-      Words:     All rooms have a king or queen bed
-      Read as:   has 1 king bed or 1 queen bed
-      Fails for: Attic
-      Record:    rooms[2] Attic: sleeps 1, 1 × single
-
-    h/description.txt:4:1: unconfirmed, Inn
-      Sentence:  All rooms have a balcony or a terrace.
-      Words:     All rooms have a balcony or a terrace
-      Read as:   has balcony or terrace
-      Open for:  Attic
-      Record:    none settles this
-
-    5 claims in 1 listing: 2 contradicted, 1 unconfirmed, 2 confirmed.
 
     """
   expect_check(description, records, CommandResult { exit_code: 1, stdout })

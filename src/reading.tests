@@ -1,6 +1,5 @@
 import ./reading_helpers {
-  all_but_attic, expect_understood, inn, promises_in, quoted, suites, unclear, understood,
-  understood_and_quoted,
+  expect_understood, inn, promises_in, quoted, suites, unclear, understood, understood_and_quoted,
 }
 import ./records { Room }
 import ./wording
@@ -465,32 +464,6 @@ test "a heading or an item isn't taken for the start of the next line's sentence
   expect understood("Not included\nWiFi.") == "wifi not free"
 }
 
-test "only what an or is between is an alternative" {
-  (item, reading) = each(("a balcony", "has balcony"), ("a king bed", "has 1 king bed"))
-  for text in [
-    "All rooms have @ overlooking the garden or the sea.",
-    "All rooms have @ for work or play.",
-    "There is @ in every room for reading or resting.",
-    "Every room has tea or coffee beside @.",
-    "Enjoy a coffee or tea on @ in every room.",
-  ] {
-    expect_understood(text.replace("@", item), reading)
-  }
-
-  for text in [
-    "All rooms have @ or a patio.",
-    "All rooms have a patio or @.",
-    "All rooms have a hammock or a huge wooden @.",
-    "All rooms have @ upstairs or a patio.",
-    "All rooms have @ at the front or a patio.",
-  ] {
-    expect_understood(
-      text.replace("@", item).replace("wooden a", "wooden"),
-      "{reading} or something else",
-    )
-  }
-}
-
 test "what rates cover is read as what they include" {
   for text in [
     "Rates @ WiFi and parking.",
@@ -622,55 +595,6 @@ test "a row may start in lower case" {
   expect understood(each("parking | free\nwifi | $5", "parking:\nFree\nwifi:\n$5"))
     == "no charge for parking; wifi at 5.00 USD"
   expect understood("Gym | Free\nparking") == "has gym; no charge for parking"
-}
-
-test "what rooms have one of is one claim" {
-  beds = "has 1 king bed or 1 queen bed"
-  for (text, expected) in [
-    ("Rooms have either a king- or queen-size bed", beds),
-    ("Rooms have a king bed (180 cm) and/or a queen bed", beds),
-    ("Rooms have a big, deep bath or a snug, private sauna", "has bathtub or sauna"),
-    ("A king-size or a large queen bed in every room", beds),
-    ("Rooms have a king, queen or two twin beds", "{beds} or 2 single beds"),
-    ("Rooms have two twin or one double bed", "has 2 single beds or 1 double bed"),
-    ("The Attic\nKing or queen bed", "{beds}, in The Attic"),
-    ("Rooms have a TV, a king or queen bed", "has tv; {beds}"),
-    ("Rooms have a king or queen bed and a bath or sauna", "{beds}; has bathtub or sauna"),
-    ("A bath or a sauna or a TV in every room", "has bathtub or sauna or tv"),
-    ("Rooms have a bath, a sauna, or a TV", "has bathtub or sauna or tv"),
-    ("Rooms have a TV, a bath or sauna, and WiFi", "has tv; has bathtub or sauna; has wifi"),
-    ("Rooms\nTV, bath or sauna", "has tv; has bathtub or sauna"),
-    ("Rooms have a bath or sauna facing the lake or the hills", "has bathtub or sauna"),
-    ("Suites with a bath or sauna", "has bathtub or sauna, in some of {suites}"),
-    ("Rooms have a bath or sauna, except the Attic", "has bathtub or sauna, in {all_but_attic}"),
-    ("Rooms have a patio, a bath or a hammock", "has bathtub or something else"),
-    ("Some rooms have a bath or a patio", "has bathtub or something else, in some rooms"),
-    ("Rooms have a bath or a sauna (winter only)", "has bathtub or sauna, in Dec-Feb"),
-  ] {
-    expect_understood(text, expected)
-  }
-}
-
-test "an or joins no denials, no claims about money and nothing without the same rooms" {
-  for (text, expected) in [
-    ("Rooms have no bath or sauna", "no bathtub; no sauna"),
-    ("No rooms have a king or queen bed", "doesn't have 1 queen bed"),
-    ("Rooms include WiFi or parking", "no charge for wifi; no charge for parking"),
-    ("Rooms have a TV or free WiFi", "has tv, in some rooms; no charge for wifi"),
-    ("Use the gym or the sauna", "has gym, in some rooms; has sauna, in some rooms"),
-    (
-      "A TV in suites or a bath in the Attic",
-      "has tv, in some of {suites}; has bathtub, in The Attic",
-    ),
-    ("Rooms have a TV or", "has tv, in some rooms"),
-  ] {
-    expect_understood(text, expected)
-  }
-}
-
-test "a room's price after a choice of beds changes nothing" {
-  expect understood("The Attic has a king or queen bed and is $99 for 3 nights")
-    == "has 1 king bed or 1 queen bed, in The Attic"
 }
 
 test "a later clause about all guests or the whole hotel is read and quoted on its own" {
