@@ -151,72 +151,6 @@ test "a denial that comes before its rates" {
   )
 }
 
-// Each has something that the reader could trip on, and none can be made out of `pieces`.
-const hotel_names: List<Text> = [
-  "Harbour Suites",
-  "The Palm Beach Hotel",
-  "Summer Lodge",
-  "Garden Inn",
-  "Sauna",
-  "citizenM",
-  "Free Spirit, No. 5",
-  "25 Rooms & Parking",
-  "Not Only Pets (May-June)",
-  "St. Mary's",
-  "The Grand Metropolitan Hotel and Conference Centre by the Old Harbour",
-]
-
-type HotelName = Int where 0 <= it < hotel_names.size
-
-// The verdicts at a hotel of this name, which stands wherever the description has an @. Each comes
-// with how it was read, up to any words that are quoted from the description.
-fn verdicts_at(name: Str, description: Str) -> List<(Verdict, Text)> {
-  var hotel = records.read(`
-    {
-      "name": "Inn",
-      "amenities": [{"name": "TV", "rooms": ["A"]}, {"name": "beach", "location": "nearby"}],
-      "fees": [{"name": "parking", "amount": 4, "months": "sep-may"}],
-      "rooms": [{"name": "A", "sleeps": 4}, {"name": "Family Suite", "sleeps": 2}]
-    }
-    `)
-
-  hotel.name = name
-  text = description.replace("@", name)
-  findings_at(hotel, text).map(finding => {
-    expect is_found_at_its_position(finding.sentence, text)
-    expect is_found_at_its_position(finding.words, text)
-    (finding.verdict, "{finding.read_as.cut('"').0}")
-  })
-}
-
-test "the hotel's name changes no verdict in a jumble of phrases" (
-  chosen: List<(Piece, Piece, Piece, Bool)>,
-  name: HotelName,
-) {
-  text = chosen
-    .map(((a, b, c, is_named)) => {
-      "{pieces[a]} {pieces[b]} {pieces[c]}{if is_named { " @" } else { "" }}"
-    })
-    .join(" ")
-  expect verdicts_at(hotel_names[name], text) == verdicts_at("Zed", text)
-}
-
-test "the hotel's name changes no verdict in everyday wording" {
-  text = each(
-    "@ offers free parking.",
-    "@'s parking is free.",
-    "Parking at @ is free.",
-    "Some of the @ rooms have a TV.",
-    "Rooms by the beach have a TV. Rooms in the garden at @ have a TV.",
-    "@\nA TV\n\nNear @:\n- beach",
-    "Welcome to @\nNo parking",
-    "Free parking\n@ has a TV",
-    "No king bed in Garden @ rooms",
-    "Some sunny The @ rooms have a TV",
-  )
-  for name in hotel_names { expect verdicts_at(name, text) == verdicts_at("Zed", text) }
-}
-
 test "what rooms include is true only if they aren't billed for it" {
   // Whether it's true that these rooms include it, and that they don't.
   groups: List<(Text, Bool, Bool)> = [

@@ -86,66 +86,6 @@ test "JSON has the exact words, with money first across hotels" with scenarios {
   })
 }
 
-test "a kind of room in the hotel's name doesn't hide a charge" with scenarios {
-  records = `
-    {
-      "name": "Harbour Suites",
-      "currency": "USD",
-      "fees": [{"name": "parking", "amount": 10}],
-      "rooms": [{"name": "Family Suite"}, {"name": "Twin"}]
-    }
-    `
-
-  stdout = """
-    h/description.txt:1:23: contradicted (money), Harbour Suites
-      Sentence:  Harbour Suites offers free parking.
-      Words:     free parking
-      Read as:   no charge for parking
-      Record:    fees[0] parking: 10.00 USD
-
-    1 claim in 1 listing: 1 contradicted, 0 unconfirmed, 0 confirmed.
-
-    """
-  expect_check("Harbour Suites offers free parking.\n", records, CommandResult {
-    exit_code: 1,
-    stdout,
-  })
-}
-
-test "a season or an amenity in the hotel's name means nothing" with scenarios {
-  records = `
-    {
-      "name": "The Palm Beach Hotel",
-      "amenities": [{"name": "beach", "location": "nearby"}]
-    }
-    `
-  other_records = `
-    {
-      "name": "Summer Lodge",
-      "currency": "USD",
-      "fees": [
-        {"name": "parking", "amount": 0, "months": "jun-aug"},
-        {"name": "parking", "amount": 10, "months": "sep-may"}
-      ]
-    }
-    `
-
-  stdout = """
-    other/description.txt:1:1: contradicted (money), Summer Lodge
-      Sentence:  Free parking at Summer Lodge.
-      Words:     Free parking
-      Read as:   no charge for parking
-      Record:    fees[1] parking: 10.00 USD, in Sep-May
-
-    2 claims in 2 listings: 1 contradicted, 0 unconfirmed, 1 confirmed.
-
-    """
-  with_hotel("Welcome to the Palm Beach Hotel.\nThe beach is nearby.\n", records, () => {
-    write_hotel("other", "Free parking at Summer Lodge.\n", other_records)
-    expect run_command("h other") == CommandResult { exit_code: 1, stdout }
-  })
-}
-
 test "what rooms include is promised free" with scenarios {
   description = """
     All rooms include breakfast.

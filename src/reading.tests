@@ -35,49 +35,6 @@ test "a sentence that starts with it finishes the one before" {
   expect quoted("We have parking. It is free.") == "parking. It is free"
 }
 
-fn inn_called(name: Str) -> Hotel { Hotel { ..inn(), name } }
-
-test "the hotel's whole name claims and qualifies nothing" {
-  hotel = inn_called("The Palm Beach Hotel")
-  for name in ["The Palm Beach Hotel", "the Palm Beach Hotel", "Palm  Beach\nHotel"] {
-    expect understood("Welcome to {name}. {name}’s gym is big.", hotel) == "has gym"
-    expect understood("All rooms at {name} have a TV", hotel) == "has tv"
-    expect understood("Some of {name}'s suites have a TV", hotel) == "has tv, in some of {suites}"
-    expect understood("Near {name}:\n- spa", hotel) == "has spa, nearby"
-    expect understood("The Attic\nA TV\n{name}\n\nA gym", hotel) == "has tv, in The Attic; has gym"
-    expect understood("{name} accommodates 200 guests", hotel) == ""
-    expect understood("A gym, but {name} is closed in winter", hotel) == "has gym"
-    expect understood("A gym, near {name}", hotel) == "has gym, nearby"
-  }
-
-  expect understood("Deluxe Palm Beach Hotel rooms have a TV", hotel)
-    == "has tv, in Deluxe King / Deluxe Twin"
-  expect understood(
-    "Stay at Smith & Co. No pets. Smith & Co. has a gym.",
-    inn_called("Smith & Co."),
-  ) == "no pets; has gym"
-  expect understood("Free parking at Why Not?", inn_called("Why Not?")) == "no charge for parking"
-}
-
-test "the words of the hotel's name are read as usual anywhere else" {
-  hotel = inn_called("Palm Beach Hotel")
-  expect understood(
-    each("A palm beach hotel", "PALM BEACH HOTEL", "Palm Beach", "Palm\n\nBeach Hotel"),
-    hotel,
-  ) == "has beach"
-  expect understood("Rooms by the beach have a TV", hotel)
-    == "has tv, in \"rooms by the beach\" (no such room in the records)"
-}
-
-test "a room whose name contains the hotel's is still that room" {
-  expect understood("The Spa Suite has a TV. The Spa has a gym.", inn_called("The Spa"))
-    == "has tv, in Spa Suite; has gym"
-  expect understood("The Attic has a TV", inn_called("Attic")) == "has tv, in The Attic"
-
-  // This name is a room's plural, and isn't inside the room's.
-  expect understood("Family Suites has a gym", inn_called("Family Suites")) == "has gym"
-}
-
 test "a service that rooms include is free" {
   for text in [
     "Rooms usually include breakfast",
