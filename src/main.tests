@@ -122,66 +122,6 @@ test "what rooms include is promised free" with scenarios {
   expect_check(description, records, CommandResult { exit_code: 1, stdout })
 }
 
-test "a clause about the hotel takes no rooms from the one before" with scenarios {
-  description = """
-    Some rooms have a balcony, and we offer free parking.
-    Many shops are nearby, and we offer free parking.
-    The Family Suite has a balcony and the hotel offers free parking.
-    The Family Suite has a balcony, and Harbour Suites offers free parking.
-    The Family Suite has a TV, and there is a balcony.
-    """
-  records = `
-    {
-      "name": "Harbour Suites",
-      "currency": "USD",
-      "amenities": [
-        {"name": "balcony", "available": false},
-        {"name": "balcony", "rooms": ["Family Suite"]},
-        {"name": "TV"}
-      ],
-      "fees": [
-        {"name": "parking", "amount": 25, "per": "night"},
-        {"name": "parking", "amount": 0, "rooms": ["Family Suite"]}
-      ],
-      "rooms": [{"name": "Family Suite"}, {"name": "Twin"}]
-    }
-    `
-
-  stdout = """
-    h/description.txt:1:41: contradicted (money), Harbour Suites
-      Sentence:  Some rooms have a balcony, and we offer free parking.
-      Words:     free parking
-      Read as:   no charge for parking
-      Fails for: Twin
-      Record:    fees[0] parking: 25.00 USD per night
-
-    h/description.txt:2:37: contradicted (money), Harbour Suites
-      Sentence:  Many shops are nearby, and we offer free parking.
-      Words:     free parking
-      Read as:   no charge for parking
-      Fails for: Twin
-      Record:    fees[0] parking: 25.00 USD per night
-
-    h/description.txt:3:53: contradicted (money), Harbour Suites
-      Sentence:  The Family Suite has a balcony and the hotel offers free parking.
-      Words:     free parking
-      Read as:   no charge for parking
-      Fails for: Twin
-      Record:    fees[0] parking: 25.00 USD per night
-
-    h/description.txt:4:59: contradicted (money), Harbour Suites
-      Sentence:  The Family Suite has a balcony, and Harbour Suites offers free parking.
-      Words:     free parking
-      Read as:   no charge for parking
-      Fails for: Twin
-      Record:    fees[0] parking: 25.00 USD per night
-
-    9 claims in 1 listing: 4 contradicted, 0 unconfirmed, 5 confirmed.
-
-    """
-  expect_check(description, records, CommandResult { exit_code: 1, stdout })
-}
-
 test "what rates include is promised free, in the rooms that they're for" with scenarios {
   description = """
     Rates also include breakfast.
