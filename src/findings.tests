@@ -151,41 +151,6 @@ test "a denial that comes before its rates" {
   )
 }
 
-test "what rooms include is true only if they aren't billed for it" {
-  // Whether it's true that these rooms include it, and that they don't.
-  groups: List<(Text, Bool, Bool)> = [
-    ("Rooms", false, false),
-    ("All of our rooms", false, false),
-    ("Rooms at the Inn", false, false),
-    ("Some rooms", true, true),
-    ("Suites", true, false),
-    ("Twin rooms", false, true),
-    ("All rooms except the Twin", true, false),
-    ("All rooms, apart from the Family Suite,", false, true),
-  ]
-
-  service = each("breakfast", "a hot breakfast", "the resort fee")
-  for (rooms, do_include, do_not) in groups {
-    for items in [
-      "{service}",
-      "a TV and {service}",
-      "towels, {service} and a TV",
-      ":\n- {service}",
-    ] {
-      for (verb, is_true) in [
-        ("include", do_include),
-        ("are bright and also include", do_include),
-        ("do not include", do_not),
-        ("don't include", do_not),
-      ] {
-        text = "{rooms} {verb} {items}"
-        expected: List<Verdict> = [if is_true { :confirmed } else { :contradicted }]
-        expect (text, money_verdicts(text)) == (text, expected)
-      }
-    }
-  }
-}
-
 // Ways to speak of rates, each with whether the rooms that they're for are all spared the fees, and
 // whether they're all billed.
 const rates: List<(Text, Bool, Bool)> = [

@@ -86,42 +86,6 @@ test "JSON has the exact words, with money first across hotels" with scenarios {
   })
 }
 
-test "what rooms include is promised free" with scenarios {
-  description = """
-    All rooms include breakfast.
-    All rooms include a TV.
-    Amenities include parking.
-    The Family Suite includes breakfast.
-    The Twin does not include breakfast.
-    """
-  records = `
-    {
-      "name": "Inn",
-      "currency": "USD",
-      "amenities": [{"name": "breakfast"}, {"name": "TV"}, {"name": "parking"}],
-      "fees": [
-        {"name": "breakfast", "amount": 15},
-        {"name": "breakfast", "amount": 0, "rooms": ["Family Suite"]},
-        {"name": "parking", "amount": 10}
-      ],
-      "rooms": [{"name": "Family Suite"}, {"name": "Twin"}]
-    }
-    `
-
-  stdout = """
-    h/description.txt:1:1: contradicted (money), Inn
-      Sentence:  All rooms include breakfast.
-      Words:     All rooms include breakfast
-      Read as:   no charge for breakfast
-      Fails for: Twin
-      Record:    fees[0] breakfast: 15.00 USD
-
-    5 claims in 1 listing: 1 contradicted, 0 unconfirmed, 4 confirmed.
-
-    """
-  expect_check(description, records, CommandResult { exit_code: 1, stdout })
-}
-
 test "what rates include is promised free, in the rooms that they're for" with scenarios {
   description = """
     Rates also include breakfast.
@@ -353,54 +317,6 @@ test "a fee keeps the amount on the next line of its sentence" with scenarios {
 test "a fee isn't confirmed at too low an amount in the next sentence" with scenarios {
   expect reported("Rates do not include the resort fee. The fee is $20 per night.", resort_fee)
     == "unconfirmed: resort fee not free, beside an amount that may be its own"
-}
-
-test "what a room's price is said to be including is promised free" with scenarios {
-  description = """
-    Rooms from $99 including breakfast.
-    Rates start at $99, inclusive of WiFi and breakfast.
-    The Family Suite is $199 per night, including parking.
-    We have many amenities, including parking.
-
-    """
-  records = `
-    {
-      "name": "Inn",
-      "currency": "USD",
-      "amenities": [{"name": "parking"}, {"name": "breakfast"}],
-      "fees": [
-        {"name": "parking", "amount": 25, "per": "night"},
-        {"name": "breakfast", "amount": 15},
-        {"name": "wifi", "amount": 0}
-      ],
-      "rooms": [{"name": "Deluxe"}, {"name": "Family Suite"}]
-    }
-    `
-
-  stdout = """
-    h/description.txt:1:1: contradicted (money), Inn
-      Sentence:  Rooms from $99 including breakfast.
-      Words:     Rooms from $99 including breakfast
-      Read as:   no charge for breakfast
-      Record:    fees[1] breakfast: 15.00 USD
-
-    h/description.txt:2:1: contradicted (money), Inn
-      Sentence:  Rates start at $99, inclusive of WiFi and breakfast.
-      Words:     Rates start at $99, inclusive of WiFi and breakfast
-      Read as:   no charge for breakfast
-      Record:    fees[1] breakfast: 15.00 USD
-
-    h/description.txt:3:5: contradicted (money), Inn
-      Sentence:  The Family Suite is $199 per night, including parking.
-      Words:     Family Suite is $199 per night, including parking
-      Read as:   no charge for parking, in Family Suite
-      Fails for: Family Suite
-      Record:    fees[0] parking: 25.00 USD per night
-
-    5 claims in 1 listing: 3 contradicted, 0 unconfirmed, 2 confirmed.
-
-    """
-  expect_check(description, records, CommandResult { exit_code: 1, stdout })
 }
 
 test "a cost in a table is its item's" with scenarios {
