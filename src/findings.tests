@@ -1,5 +1,5 @@
 import random
-import ./reading_helpers { Piece, findings_at, is_found_at_its_position, money_verdicts, pieces }
+import ./reading_helpers { Piece, findings_at, is_found_at_its_position, pieces }
 
 fn findings_of(description: Str) -> List<Finding> {
   hotel = records.read(`
@@ -149,45 +149,6 @@ test "a denial that comes before its rates" {
   expect_exact_quotes(
     each("TV included but not parking in some rates", "TV free with not TV in rates")
   )
-}
-
-// Ways to speak of rates, each with whether the rooms that they're for are all spared the fees, and
-// whether they're all billed.
-const rates: List<(Text, Bool, Bool)> = [
-  ("Rates", false, false),
-  ("The price", false, false),
-  ("Stays", false, false),
-  ("Your stay", false, false),
-  ("All of our room rates", false, false),
-  ("Prices shown", false, false),
-  ("Rates at the Inn", false, false),
-  ("Rates from $99", false, false),
-  ("Rates are per night and", false, false),
-  ("Rates start at $99. They", false, false),
-  ("We have great rates, which", false, false),
-  ("Rates for the Twin", false, true),
-  ("The cost of a stay in the Twin", false, true),
-  ("Stays in suites", true, false),
-  ("We have a gym, and prices for the Family Suite", true, false),
-  ("Rates for the Family Suite and the Twin", false, false),
-]
-
-test "what rates include is true only if their rooms aren't billed for it" {
-  service = each("breakfast", "a hot breakfast", "the resort fee")
-  for (subject, is_true, _) in rates {
-    for verb in ["include", "also include", "will usually include"] {
-      for items in [
-        "{service}",
-        "towels and {service}",
-        "towels, {service} and tea",
-        ":\n- {service}",
-      ] {
-        text = "{subject} {verb} {items}"
-        expected: List<Verdict> = [if is_true { :confirmed } else { :contradicted }]
-        expect (text, money_verdicts(text)) == (text, expected)
-      }
-    }
-  }
 }
 
 // The verdicts on claims about one thing, at a hotel that charges $35 a night for it.

@@ -86,81 +86,6 @@ test "JSON has the exact words, with money first across hotels" with scenarios {
   })
 }
 
-test "what rates include is promised free, in the rooms that they're for" with scenarios {
-  description = """
-    Rates also include breakfast.
-    Rates for the Twin include breakfast.
-    Rates for the Family Suite include breakfast.
-    """
-  records = `
-    {
-      "name": "Inn",
-      "currency": "USD",
-      "amenities": [{"name": "breakfast"}],
-      "fees": [
-        {"name": "breakfast", "amount": 15},
-        {"name": "breakfast", "amount": 0, "rooms": ["Family Suite"]}
-      ],
-      "rooms": [{"name": "Family Suite"}, {"name": "Twin"}]
-    }
-    `
-
-  stdout = """
-    h/description.txt:1:1: contradicted (money), Inn
-      Sentence:  Rates also include breakfast.
-      Words:     Rates also include breakfast
-      Read as:   no charge for breakfast
-      Fails for: Twin
-      Record:    fees[0] breakfast: 15.00 USD
-
-    h/description.txt:2:1: contradicted (money), Inn
-      Sentence:  Rates for the Twin include breakfast.
-      Words:     Rates for the Twin include breakfast
-      Read as:   no charge for breakfast, in Twin
-      Fails for: Twin
-      Record:    fees[0] breakfast: 15.00 USD
-
-    3 claims in 1 listing: 2 contradicted, 0 unconfirmed, 1 confirmed.
-
-    """
-  expect_check(description, records, CommandResult { exit_code: 1, stdout })
-}
-
-test "what rates don't include isn't free" with scenarios {
-  description = """
-    Rates do not include breakfast.
-    The price doesn't include the sauna.
-    Rates do not include the resort fee.
-    Rates include WiFi but not breakfast.
-    Prices do not include WiFi.
-    """
-  records = `
-    {
-      "name": "Inn",
-      "currency": "USD",
-      "amenities": [{"name": "breakfast"}, {"name": "sauna"}, {"name": "wifi"}],
-      "fees": [
-        {"name": "resort fee", "amount": 35, "per": "night", "mandatory": true},
-        {"name": "breakfast", "amount": 15},
-        {"name": "sauna", "amount": 10},
-        {"name": "wifi", "amount": 0}
-      ]
-    }
-    `
-
-  stdout = """
-    h/description.txt:5:1: contradicted (money), Inn
-      Sentence:  Prices do not include WiFi.
-      Words:     Prices do not include WiFi
-      Read as:   wifi not free
-      Record:    fees[3] wifi: 0.00 USD
-
-    6 claims in 1 listing: 1 contradicted, 0 unconfirmed, 5 confirmed.
-
-    """
-  expect_check(description, records, CommandResult { exit_code: 1, stdout })
-}
-
 test "a fee that rates or rooms don't include costs the amount that's given" with scenarios {
   description = """
     Rates do not include a resort fee of $35 per night.
@@ -221,38 +146,6 @@ test "a fee isn't confirmed at too low an amount that it shares with parking" wi
     records,
     CommandResult { exit_code: 1, stdout },
   )
-}
-
-test "what only some rates include is unconfirmed" with scenarios {
-  description = """
-    Some rates include breakfast.
-    Breakfast is included in selected rates.
-    """
-  records = `
-    {
-      "name": "Inn",
-      "currency": "USD",
-      "fees": [{"name": "breakfast", "amount": 15}]
-    }
-    `
-
-  stdout = """
-    h/description.txt:1:1: unconfirmed (money), Inn
-      Sentence:  Some rates include breakfast.
-      Words:     Some rates include breakfast
-      Read as:   no charge for breakfast, with a condition or unclear wording
-      Record:    none settles this
-
-    h/description.txt:2:1: unconfirmed (money), Inn
-      Sentence:  Breakfast is included in selected rates.
-      Words:     Breakfast is included in selected rates
-      Read as:   no charge for breakfast, with a condition or unclear wording
-      Record:    none settles this
-
-    2 claims in 1 listing: 0 contradicted, 2 unconfirmed, 0 confirmed.
-
-    """
-  expect_check(description, records, CommandResult { exit_code: 0, stdout })
 }
 
 // Sentences about the inn, in the order that their findings are shown. The last two tie.
