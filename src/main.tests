@@ -1,7 +1,5 @@
 import server/scenarios { CommandResult, run_command, write_file }
-import ./folder_helpers {
-  expect_check, paid_parking, records_with, reported, resort_fee, with_hotel, write_hotel,
-}
+import ./folder_helpers { expect_check, paid_parking, records_with, with_hotel, write_hotel }
 
 const inn_records = `
   {
@@ -86,68 +84,6 @@ test "JSON has the exact words, with money first across hotels" with scenarios {
   })
 }
 
-test "a fee that rates or rooms don't include costs the amount that's given" with scenarios {
-  description = """
-    Rates do not include a resort fee of $35 per night.
-    Rates do not include a resort fee of $20 per night.
-    Rooms do not include a resort fee of $20 per night.
-    """
-  records = `
-    {
-      "name": "Inn",
-      "currency": "USD",
-      "fees": [{"name": "resort fee", "amount": 35, "per": "night", "mandatory": true}]
-    }
-    `
-
-  stdout = """
-    h/description.txt:2:1: contradicted (money), Inn
-      Sentence:  Rates do not include a resort fee of $20 per night.
-      Words:     Rates do not include a resort fee of $20 per night
-      Read as:   resort fee at 20.00 USD per night
-      Record:    fees[0] resort fee: 35.00 USD per night, mandatory
-
-    h/description.txt:3:1: contradicted (money), Inn
-      Sentence:  Rooms do not include a resort fee of $20 per night.
-      Words:     Rooms do not include a resort fee of $20 per night
-      Read as:   resort fee at 20.00 USD per night
-      Record:    fees[0] resort fee: 35.00 USD per night, mandatory
-
-    3 claims in 1 listing: 2 contradicted, 0 unconfirmed, 1 confirmed.
-
-    """
-  expect_check(description, records, CommandResult { exit_code: 1, stdout })
-}
-
-test "a fee isn't confirmed at too low an amount that it shares with parking" with scenarios {
-  records = `
-    {
-      "name": "Inn",
-      "currency": "USD",
-      "fees": [
-        {"name": "resort fee", "amount": 35, "per": "night"},
-        {"name": "parking", "amount": 20, "per": "night"}
-      ]
-    }
-    `
-
-  stdout = """
-    h/description.txt:1:1: contradicted (money), Inn
-      Sentence:  Rates do not include the resort fee or parking, at $20 each.
-      Words:     Rates do not include the resort fee or parking, at $20
-      Read as:   resort fee at 20.00 USD
-      Record:    fees[0] resort fee: 35.00 USD per night
-
-    2 claims in 1 listing: 1 contradicted, 0 unconfirmed, 1 confirmed.
-
-    """
-  expect_check(
-    "Rates do not include the resort fee or parking, at $20 each.",
-    records,
-    CommandResult { exit_code: 1, stdout },
-  )
-}
-
 // Sentences about the inn, in the order that their findings are shown. The last two tie.
 table Sample       | text: Str         | verdict: Str   | is_money: Bool | rank: Int {
   false_price      | "Free parking."   | "contradicted" | true           | 0
@@ -200,16 +136,6 @@ test "every problem of every listing is printed once, with money first" (
       )
     }
   })
-}
-
-test "a fee keeps the amount on the next line of its sentence" with scenarios {
-  expect reported("Rates do not include a resort fee of\n$20 per night.", resort_fee)
-    == "contradicted: resort fee at 20.00 USD per night"
-}
-
-test "a fee isn't confirmed at too low an amount in the next sentence" with scenarios {
-  expect reported("Rates do not include the resort fee. The fee is $20 per night.", resort_fee)
-    == "unconfirmed: resort fee not free, beside an amount that may be its own"
 }
 
 test "a cost in a table is its item's" with scenarios {

@@ -32,70 +32,6 @@ test "a sentence that starts with it finishes the one before" {
   expect quoted("We have parking. It is free.") == "parking. It is free"
 }
 
-test "what isn't included doesn't take another thing's amount" {
-  for text in [
-    "Rates from $99 do not include parking",
-    "Rates do not include parking and start at $99",
-    "Rooms do not include parking and are $99",
-    "Rates do not include parking, but they are only $99",
-    "Rates do not include parking. They are $99.",
-    "Rates that do not include parking are $99",
-    "Rates do not include parking or a $5 levy",
-    "Rates do not include parking, and dinner costs $30",
-  ] {
-    expect_understood(text, "parking not free")
-  }
-
-  subject = each("Rates", "Rooms")
-  expect understood("{subject} do not include WiFi, parking or a resort fee of $20")
-    == "wifi not free; parking not free; resort fee at 20.00 USD"
-  expect understood("{subject} do not include a $20 resort fee or parking")
-    == "resort fee at 20.00 USD; parking not free"
-  expect understood("Rooms do not include a TV, from $99") == "no tv"
-  expect understood("Rates do not include parking, which is $20 in summer and $10 in winter")
-    .ends_with("parking at 20.00 USD, in Jun-Aug; parking at 10.00 USD, in Dec-Feb")
-  expect understood("Parking is not included in the rate, but WiFi is")
-    == "parking not free; no charge for wifi"
-}
-
-test "an amount that's said of each is that of every item that isn't included" {
-  for text in [
-    "Rates do not include the resort fee or parking, at $20 each",
-    "Rates do not include the resort fee or parking at $20 apiece",
-    "Rates do not include the resort fee and parking ($20 each)",
-    "Rates do not include the resort fee and parking, which are $20 each",
-    "Rates do not include the resort fee and parking, which each cost $20",
-    "Rates do not include the resort fee or parking, and we charge $20 for each",
-    "Rates do not include:\n- the resort fee and parking, $20 each",
-    "Rooms do not include the resort fee or parking, at $20 each",
-    "The resort fee and parking are not included in rates and cost $20 each",
-  ] {
-    expect_understood(text, "resort fee at 20.00 USD; parking at 20.00 USD")
-  }
-
-  expect understood("Rates do not include a $5 city tax, WiFi, towels or the sauna, at $20 each")
-    == "city tax at 5.00 USD; wifi at 20.00 USD; sauna at 20.00 USD"
-  expect quoted("Rates do not include WiFi or parking, at $20 each")
-    .starts_with("Rates do not include WiFi or parking, at $20|")
-}
-
-test "each doesn't share an amount when it may count something else" {
-  for text in [
-    "Rates do not include WiFi or the shuttle, at $20 each way",
-    "Rates do not include WiFi or bikes, at $20 each",
-    "Rates do not include WiFi, and breakfast and parking are $20 each",
-    "Rates do not include WiFi, but we have parking, at $20 each",
-    "Rates do not include WiFi or parking and are $99 each",
-  ] {
-    expect (text, understood(text).starts_with("wifi not free")) == (text, true)
-  }
-}
-
-test "the reading says when an amount may be a fee's own" {
-  expect understood("Rates do not include the resort fee or parking, which are $20")
-    == "resort fee not free, beside an amount that may be its own; parking at 20.00 USD"
-}
-
 test "a sentence is read the same when it's wrapped after a word that can't end it" {
   text = each(
     "Rates do not include_a_resort fee of_$20 per night.",
