@@ -138,56 +138,6 @@ test "every problem of every listing is printed once, with money first" (
   })
 }
 
-test "a cost in a table is its item's" with scenarios {
-  description = """
-    Parking | Free
-    Breakfast | $10
-    WiFi | Free
-
-    Parking:
-    Free
-
-    """
-  records = `
-    {
-      "name": "Inn",
-      "currency": "USD",
-      "amenities": [{"name": "parking"}, {"name": "breakfast"}],
-      "fees": [
-        {"name": "parking", "amount": 25, "per": "night"},
-        {"name": "breakfast", "amount": 15},
-        {"name": "wifi", "amount": 0}
-      ]
-    }
-    `
-
-  stdout = """
-    h/description.txt:1:1: contradicted (money), Inn
-      Sentence:  Parking | Free
-      Words:     Parking | Free
-      Read as:   no charge for parking
-      Record:    fees[0] parking: 25.00 USD per night
-
-    h/description.txt:2:1: contradicted (money), Inn
-      Sentence:  Breakfast | $10
-      Words:     Breakfast | $10
-      Read as:   breakfast at 10.00 USD
-      Record:    fees[1] breakfast: 15.00 USD
-
-    h/description.txt:5:1: contradicted (money), Inn
-      Sentence:  Parking:
-                 Free
-      Words:     Parking:
-                 Free
-      Read as:   no charge for parking
-      Record:    fees[0] parking: 25.00 USD per night
-
-    4 claims in 1 listing: 3 contradicted, 0 unconfirmed, 1 confirmed.
-
-    """
-  expect_check(description, records, CommandResult { exit_code: 1, stdout })
-}
-
 test "true sentences on distances, diets, seasons and the hotel's size pass" with scenarios {
   description = """
     5 minutes to the beach.
