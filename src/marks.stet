@@ -105,7 +105,11 @@ table class_of(role: Role) -> Class {
 }
 
 pub fn Mark.plays(self, role: Role) -> Bool {
-  @sense == :phrase(:role(role)) or (role is :include and @sense is :including(_))
+  match @sense {
+    :phrase(:role(own)) => own == role
+    :including(_) => role is :include
+    else => false
+  }
 }
 
 // Its words start with a cue of this kind, and hold all of that cue.
