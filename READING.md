@@ -45,23 +45,31 @@ Each row gives a kind of wording, how it's read, and where that stops working.
 
 ## Other limits
 These can hide a charge or let a false claim pass:
-- A lone "No" or "None" in the next line or cell isn't its item's, so "Resort fee | None" is confirmed by a fee. On a line of its own, it denies the items below it.
-- Any season or month in a claim is the one that's tested, even in "free outside summer", "every season but summer", "opened in June 2020" or "on Summer Street".
-- Guests and beds are counted short in "2 adults and a child", "2 adults and up to 2 children", "sleeps 2 or 3", "one king and one double bed" and "two (2) double beds".
-- "Free WiFi/parking", "free WiFi, parking, breakfast", "no-fee parking", "rates exclude parking" and a list under "What's included:" only say that there's parking.
-- A `p` tag or a blank line parts an item from its cost, and a list from its heading. A long line with no stop runs into the next, even at a `br`.
-- "We have 40 rooms with free WiFi" needs only one such room.
-- "A one-time fee of $25" and "$25 each week" have no period, and nor does a `per` of `room night`. A price per night is confirmed beside a further fee per stay.
-- A record with a name such as "Parking (summer)" or "non-smoking" isn't matched, and only gets a note. A room that's named "Sea View" hides a claim of one.
+- A lone "No" or "None" in the next line or cell isn't its item's, so "Resort fee | None" is confirmed by a fee. On a line of its own, it denies the items below it, so "Pets:", "No", "Spa:" and "Yes" on four lines are read as pets and no spa. So does a "No" that answers a question.
+- Any season or month in a claim is the one that's tested, even in "free outside summer", "every season but summer", "opened in June 2020" or "on Summer Street". That can call a true sentence false too.
+- Guests and beds are counted short in "2 adults and a child", "2 adults and up to 2 children", "2 adults and 2 young children", "sleeps 2 or 3", "one king and one double bed" and "two (2) double beds".
+- "Free WiFi/parking", "free WiFi, parking, breakfast", "no-fee parking", "rates exclude parking" and a list under "What's included:" or "Free amenities:" only say that there's parking.
+- A `p` tag or a blank line parts an item from its cost, and a list from its heading. A long line with no stop runs into the next, even at a `br`, so the "free" that ends one can go to the "No pets" below it.
+- An entity that isn't known stays in its word, so `We don&apos;t charge for parking` is read as a charge. `Parking &mdash; free` and `Free par&shy;king` hide one too.
+- "We have 40 rooms with free WiFi" needs only one such room. Under the heading "Family Suite:", even "Free WiFi throughout the hotel" is about that suite alone.
+- "A one-time fee of $25" and "$25 each week" have no period, and nor does a `per` of `room night`, `calendar day` or `nights`. Such a `per` gets no note, and its fee confirms "$25 per stay". A price per night is confirmed beside a further fee per stay.
+- A record with a name such as "Parking (summer)" or "non-smoking" isn't matched, and only gets a note. So "free parking" is confirmed by a "parking" fee of 0 beside a charge for "Parking (summer)". To record that there's no smoking, write `smoking` with `available` false.
+- A room that's named "Sea View" hides a claim of one.
 - An empty phrase list, or a description in UTF-16 with no byte-order mark, gives "0 claims" and exit 0.
+- `--reopen` can't clear an acceptance while its finding is confirmed. So if a fee goes from $25 to 0 and later comes back, the old acceptance hides it again.
 
 These can call a true sentence false:
 - An amenity's word counts even in a place's name, so "the city of Bath" is read as a bathtub.
-- "No more than 2 guests" is read as "doesn't sleep 2".
+- "No more than 2 guests" and "cannot sleep more than 2 guests" are read as "doesn't sleep 2".
+- "Rates do not include non-smoking rooms" is read as no smoking in some rooms.
 - "Beach: 200 m" is read as on site.
 - "Parking is free, but the spa is closed" is read as "spa not free".
 - `<h2>Family Suite</h2>` isn't a heading, so what's below it is promised of all rooms.
-- A hotel's own summer doesn't move its winter, so give both.
+- A hotel's own summer doesn't move its winter, so give both. With only `{"summer": "dec-feb"}`, "pool closed in winter" is about December to February too.
+
+These are limits on files and time:
+- A hotel's file that's a link out of its folder is refused, with exit 2. The message's advice about package.stet is for a programmer, and an editor can't follow it. A link to the folder itself works.
+- Time grows with the square of the rooms, if each has its own fees. That took 0.4 s for 500 rooms, and 13 s for 3,000.
 
 ## HTML in a description
 A description is read as a guest sees it. Findings still quote the file, with any markup inside the quotation, and count lines and columns there. The records and the phrase list have no markup.

@@ -93,7 +93,7 @@ Only tested:
 - Which records a finding cites, and which rooms it names. A separate model of the judging checks those, and the verdicts, on drawn hotels.
 - Telling when two findings are the same, the rooms and cited records in their grounds, that order doesn't count, and that a changed fee is worded differently. So "an acceptance never hides a changed charge" is proved only from there on. A plain model checks whole runs of commands and edits.
 - That a command does change what it names, which commands are refused, and that `accepted.json` reads back.
-- That no acceptance is lost to a kill, a power cut, a disk error or two commands at once. These are simulated. It isn't proved that the lock is held all the way from reading to saving.
+- That no acceptance is lost to a kill, a power cut, a disk error or two commands at once. These are simulated. It isn't proved that the acceptances are read after the lock is taken, or that it's held all the way to the save.
 - Reading the files, gathering the listings' findings, the rest of their order, printing the report and the exit code.
 
 Checked at run time: the records are refused if an amount is negative, a name is blank, or a room is repeated or unknown. An index or a sum that isn't proved safe is checked as it's used, and stops the program if it's wrong.
