@@ -1,0 +1,2 @@
+Enjoy free parking and a sauna.
+Our pool is open in summer.
